@@ -1,0 +1,112 @@
+// Which ground each patch covers in each season.
+//
+// Patches merge and split, so a name is no guide to whether two counts overlap. Everything else
+// works with pieces of ground, which are never divided and keep their names for good.
+
+import unicode
+import ./season { Season }
+import ./sheet { Row }
+
+pub type Piece = Text
+pub type Ground = Set<Piece>
+
+// A patch's boundary holds from `since` until a later row gives the same name other ground.
+pub data Patch { name: Text, since: Season, ground: Ground }
+
+type Origin { piece: Piece, since: Season }
+
+// Both maps are keyed by `unicode.name_key`, and each patch's boundaries are oldest first.
+pub type Atlas { boundaries: Map<Text, List<Patch>> = Map(), origins: Map<Text, Origin> = Map() }
+
+pub fn read_atlas(text: Str) -> Atlas {
+  rows = sheet.rows(text, ["season", "patch", "ground"], ["new_ground"])
+  var dated = List<(Season, Row)>()
+  for row in take rows { dated.push((row.season(), row)) }
+  dated.sort_by(((since, _)) => since)
+
+  var atlas = Atlas {}
+  (first_season, _) = dated.first() else return atlas
+  for (since, row) in dated {
+    for name in listed_names(row, "new_ground") { atlas.add_piece(name, since, row) }
+    if since == first_season {
+      for name in existing_names(row) { atlas.add_piece(name, since, row) }
+    }
+  }
+
+  for (since, row) in dated { atlas.add_patch(since, row) }
+
+  atlas
+}
+
+fn listed_names(row: Row, column: Str) -> List<Text> {
+  if row.text(column).is_empty() { return [] }
+  list = row.name(column)
+  names: List<Text> = list.split('+').map(name => "{unicode.trim(name)}")
+  if names.any(name => name.is_empty()) {
+    fail row.mistake("{column} needs a name on each side of +")
+  }
+
+  names
+}
+
+// A row that lists no ground at all covers the piece that has the patch's own name.
+fn existing_names(row: Row) -> List<Text> {
+  lists_nothing = row.text("ground").is_empty() and row.text("new_ground").is_empty()
+  listed_names(row, if lists_nothing { "patch" } else { "ground" })
+}
+
+fn Atlas.add_piece(edit self, name: Str, since: Season, row: Row) {
+  origin = @origins.get_or_insert(unicode.name_key(name), Origin { piece: name, since })
+  if origin.since < since {
+    fail row.mistake("\"{name}\" isn't new: an earlier season has it")
+  }
+}
+
+// Unknown ground is refused. If a misspelling made new ground, the real ground would look
+// unvisited, and its estimate would be added to its own count.
+fn Atlas.piece(self, name: Str, season: Season, row: Row) -> Piece {
+  if @origins.get(unicode.name_key(name)) is some(origin) and origin.since <= season {
+    return origin.piece
+  }
+
+  fail row.mistake(
+    "\"{name}\" isn't known ground. If it was split from a patch, list it in that patch's ground "
+      + "too. If the colony has spread, list it under new_ground"
+  )
+}
+
+fn Atlas.add_patch(edit self, since: Season, row: Row) {
+  name = row.name("patch")
+  var ground = Set<Piece>()
+  for listed in existing_names(row) + listed_names(row, "new_ground") {
+    if not ground.add(@piece(listed, since, row)) {
+      fail row.mistake("\"{listed}\" is listed twice")
+    }
+  }
+
+  edit history = @boundaries.get_or_insert(unicode.name_key(name), [])
+  if history.last()?.since == since {
+    fail row.mistake("\"{name}\" already has a row for this season")
+  }
+
+  history.push(Patch { name, since, ground })
+}
+
+pub fn Atlas.find(self, name: Str, season: Season) -> Patch? {
+  in_force(try @boundaries.get(unicode.name_key(name)), season)
+}
+
+// Every patch that can be counted in a season. These may overlap, since a merged patch's parts
+// keep their names.
+pub fn Atlas.patches(self, season: Season) -> List<Patch> {
+  @boundaries.values().filter_map(history => in_force(history, season))
+}
+
+fn in_force(history: [Patch], season: Season) -> Patch? {
+  history.last_where(patch => patch.since <= season)
+}
+
+// Ground never leaves the colony, so leaving a patch out of a later season can't hide it.
+pub fn Atlas.colony(self, season: Season) -> Ground {
+  Set.of(@origins.values().filter(origin => origin.since <= season).map(origin => origin.piece))
+}

@@ -1,0 +1,58 @@
+import ./sheet { Mistake }
+
+const history = """
+  season,patch,ground,new_ground
+  2025,East,,
+  2023,Beach,,
+  2023,Gully,,
+  2023,Ridge,East + West,
+  2024/25,Beach,beach + GULLY,
+  2025,Moraine,,Moraine
+  2025,Top,West + Moraine,
+  """
+
+fn ground_of(name: Str, season: Season) -> List<Piece>? {
+  read_atlas(history).find(name, season).map(patch => patch.ground.keys())
+}
+
+fn complaint(rows: Str) -> Text {
+  _ = read_atlas("season,patch,ground,new_ground\n2023,A,,\n{rows}") catch e {
+    return "{e.line}: {e.message}"
+  }
+
+  "accepted"
+}
+
+test "a name means the ground that it had in that season" {
+  expect ground_of("Beach", 2022) is none
+  expect ground_of("Beach", 2023) == ["Beach"]
+  expect ground_of(" BEACH", each(2024, 2030)) == ["Beach", "Gully"]
+  expect ground_of("East", 2024) is none
+  expect ground_of("East", 2025) == ["East"]
+}
+
+test "a patch can still be counted after it has merged or split" {
+  expect ground_of("Gully", 2025) == ["Gully"]
+  expect ground_of("Ridge", 2025) == ["East", "West"]
+  expect read_atlas(history).patches(2024).map(patch => patch.name) == ["Beach", "Gully", "Ridge"]
+}
+
+test "the colony keeps its old ground as it spreads" {
+  atlas = read_atlas(history)
+  expect atlas.colony(2024).keys() == ["Beach", "Gully", "East", "West"]
+  expect atlas.colony(2025).keys().sorted() == ["Beach", "East", "Gully", "Moraine", "West"]
+}
+
+test "a misspelling or a half-recorded split can't add ground" {
+  expect complaint("2024,AB,A + Bb,").starts_with(`3: "Bb" isn't known ground`)
+  expect complaint("2024,A east,,").starts_with(`3: "A east" isn't known ground`)
+  expect complaint("2024,C,B,\n2025,B,,B").starts_with(`3: "B" isn't known ground`)
+  expect complaint("2024,B,,a") == `3: "a" isn't new: an earlier season has it`
+}
+
+test "an ambiguous row is refused" {
+  expect complaint("2023,a,B,") == `3: "a" already has a row for this season`
+  expect complaint("2023,B,A + a,") == `3: "a" is listed twice`
+  expect complaint("2023,B,A +,") == "3: ground needs a name on each side of +"
+  expect complaint("23,B,,") == `3: "23" isn't a season such as 2024 or 2024/25`
+}
