@@ -1,5 +1,3 @@
-import ./sheet { Mistake }
-
 const history = """
   season,patch,ground,new_ground
   2025,East,,
