@@ -1,0 +1,143 @@
+// Finds a season's peak from the reference plots, and how far below it they were on any day.
+
+import time
+import unicode
+import ./season { Calendar, Season }
+import ./sheet { Nests }
+
+type Check { date: time.Date, nests: Nests }
+
+// One plot's checks in one season, in order of date, with at most one for a day.
+type Plot { checks: List<Check> } where not checks.is_empty()
+
+// The day on which the plots held the most nests.
+pub data Peak {
+  date: time.Date,
+  nests: Int,
+  plots_used: Int,  // A plot whose checks don't span the peak can't be compared with it.
+  plots_checked: Int,
+  may_be_missed: Bool,  // The checks show no rise before it, or no fall after it.
+}
+
+pub type Timing { pub readonly peak: Peak, plots: List<Plot> }
+
+pub type Occupied = Int where it >= 1
+
+// The nests that the same plots held at the peak and on the day of a count.
+pub data Correction {
+  at_peak: Occupied,
+  on_day: Occupied,
+  is_interpolated: Bool = false,
+  relative_error: F64 = 0.0,
+}
+
+pub table Obstacle | message: Str {
+  no_plots         | "no plot was checked this season"
+  outside_checks   | "the plot checks don't span this day and the peak"
+  empty_plots      | "the plots were empty"
+  too_large        | "it would be more than all the world's penguins"
+}
+
+pub fn read_timings(text: Str, calendar: Calendar) -> Map<Season, Timing> {
+  var by_season = Map<Season, Map<Text, Map<time.Date, Nests>>>()
+  for row in sheet.rows(text, ["date", "plot", "nests"]) {
+    date = row.date()
+    name = row.name("plot")
+    edit by_plot = by_season.get_or_insert(calendar.season_of(date), Map())
+    edit by_date = by_plot.get_or_insert(unicode.name_key(name), Map())
+    if by_date.has(date) { fail row.mistake("\"{name}\" already has a check on {date}") }
+    by_date[date] = row.nests()
+  }
+
+  Map.of_pairs(by_season.map((season, by_plot) => {
+    plots = by_plot.map((_, by_date) => Plot {
+      checks: by_date.map((date, nests) => Check { date, nests }).sorted_by(check => check.date),
+    })
+
+    (season, timing_of(plots))
+  }))
+}
+
+fn timing_of(plots: [Plot]) -> Timing {
+  dates = Set.of(plots.flat_map(plot => plot.checks.map(check => check.date))).keys().sorted()
+  date = dates.min_by(day => (-nests_in(plots, day), -plots.count(plot => plot.spans(day))))
+    else panic("a season is only listed for a check")
+  used = plots.filter(plot => plot.spans(date))
+  ends = [dates[0], dates[dates.size - 1]]
+  peak = Peak {
+    date,
+    nests: nests_in(used, date),
+    plots_used: used.size,
+    plots_checked: plots.size,
+    may_be_missed: ends.any(end => nests_in(plots, end) == nests_in(plots, date)),
+  }
+
+  Timing { peak, plots: used }
+}
+
+fn nests_in(plots: [Plot], date: time.Date) -> Int { plots.sum(plot => plot.nests_on(date)) }
+
+fn Plot.spans(self, date: time.Date) -> Bool {
+  @checks[0].date <= date <= @checks[@checks.size - 1].date
+}
+
+fn Plot.was_checked(self, date: time.Date) -> Bool { @checks.any(check => check.date == date) }
+
+// A missed day lies on the line between the checks around it, to the nearest nest. Outside its
+// checks a plot is held level, so that one that starts late or stops early can't pose as a peak.
+fn Plot.nests_on(self, date: time.Date) -> Int {
+  next = @checks.partition_point(check => check.date < date)
+  after = @checks.get(next) else return @checks[next - 1].nests
+  before = @checks.get(next - 1) else return after.nests
+  gone = time.days_between(before.date, date)
+  span = time.days_between(before.date, after.date)
+  (before.nests * (span - gone) + after.nests * gone + span / 2) / span
+}
+
+pub fn Timing.correction(self, date: time.Date) -> Correction {
+  plots = @plots.filter(plot => plot.spans(date))
+  if plots.is_empty() { fail Obstacle.outside_checks }
+
+  Correction {
+    at_peak: Occupied.of(nests_in(plots, @peak.date)) else fail Obstacle.empty_plots,
+    on_day: Occupied.of(nests_in(plots, date)) else fail Obstacle.empty_plots,
+    is_interpolated: plots.any(plot => not plot.was_checked(date)),
+    relative_error: share_error(plots.map(plot => {
+      (F64(plot.nests_on(@peak.date)), F64(plot.nests_on(date)))
+    })),
+  }
+}
+
+// The relative standard error of the share of nests that were left, from each plot's nests at the
+// peak and on the day. A few plots can agree by luck, so it's never less than the chance variation
+// in a sample of that many nests.
+fn share_error(plots: [(F64, F64)]) -> F64 {
+  at_peak = plots.sum(plot => plot.0)
+  share = plots.sum(plot => plot.1) / at_peak
+  by_chance = share * max(1.0 - share, 0.0) / at_peak
+  between_plots = if plots.size < 2 {
+    0.0
+  } else {
+    scatter = plots.sum(plot => (plot.1 - share * plot.0).powi(2))
+    scatter * F64(plots.size) / F64(plots.size - 1) / at_peak.powi(2)
+  }
+
+  max(by_chance, between_plots).sqrt() / share
+}
+
+// Scales a count to the peak. When only some plots span the day, they may have held more nests
+// then than at the colony's peak. The nests that were seen are real, so the count then stands.
+pub fn Correction.adjust(self, nests: Nests) -> Nests {
+  claim if succeeds { result >= nests }
+  claim if succeeds and nests == 0 { result == 0 }
+  claim if @on_day >= @at_peak { succeeds and result == nests }
+  claim if succeeds and @on_day < @at_peak {
+    -@on_day <= 2 * (result * @on_day - nests * @at_peak) <= @on_day
+  }
+
+  claim if fails { nests * @at_peak > sheet.max_nests * @on_day }
+
+  if @on_day >= @at_peak { return nests }
+  pairs = nests.mul_div(@at_peak, @on_day, :half_up) else fail Obstacle.too_large
+  Nests.of(pairs) else fail Obstacle.too_large
+}
