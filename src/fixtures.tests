@@ -1,0 +1,32 @@
+// Helpers that several modules' tests share.
+import time
+import ./counts { Count }
+import ./patches { Patch }
+import ./plots
+import ./season { Calendar }
+import ./sheet { Nests }
+import ./survey { Survey }
+
+// Each letter of the name is a piece of the patch's ground.
+pub fn patch(name: Str) -> Patch {
+  Patch { name, since: 2024, ground: Set.of(name.char_list().map(letter => "{letter}")) }
+}
+
+pub fn count(name: Str, day: Int, nests: Nests) -> Count {
+  date = time.Date.of(2024, 12, day) else panic("not a date")
+  Count { season: 2024, patch: patch(name), date, nests }
+}
+
+// The plot peaks on the 2nd, is down to 80% on the 3rd and 50% on the 4th, and is then not checked.
+const checks = """
+  date,plot,nests
+  2024-12-01,P,90
+  2024-12-02,P,100
+  2024-12-03,P,80
+  2024-12-04,P,50
+  """
+
+pub fn survey_of(counts: [Count]) -> Survey {
+  timing = plots.read_timings(checks, Calendar {}).get(2024)
+  survey.survey_patch(counts[0].patch, counts, timing, 5)
+}
