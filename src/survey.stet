@@ -2,9 +2,10 @@
 
 import ./counts { Count }
 import ./estimate { Estimate }
-import ./patches { Patch }
+import ./patches { Ground, Patch }
 import ./plots { Correction, Obstacle, Timing }
 import ./sheet { Nests }
+import ./tally { Entry, Tally }
 
 pub type Percent = Decimal(2) where 0 <= it <= 100, "must be a percentage from 0 to 100"
 
@@ -80,4 +81,30 @@ fn average(readings: [Reading], count_error: F64) -> Estimate? {
 
 fn weighted_mean(samples: [Sample], value: fn(Sample) -> F64) -> F64 {
   samples.sum(sample => sample.share * value(sample)) / samples.sum(sample => sample.share)
+}
+
+// Where counts overlap, the earlier in this order is used: an adjusted count before a raw one, then
+// the larger patch, since it leaves less ground to be guessed, and then the newer boundary.
+pub fn by_preference(surveys: [Survey]) -> List<Survey> {
+  surveys.sorted_by(found => {
+    (found.estimate is none, -found.patch.ground.size, -found.patch.since, found.patch.name[..])
+  })
+}
+
+pub fn tally_surveys(colony: Ground, surveys: [Survey]) -> Tally {
+  var tally = Tally.new(colony)
+  for found in by_preference(surveys) {
+    if found.entry() is some(entry) { _ = tally.add(entry) }
+  }
+
+  tally
+}
+
+// This is none if every count was rejected.
+pub fn Survey.entry(self) -> Entry? {
+  (name, ground) = (@patch.name, @patch.ground)
+  if @estimate is some(estimate) { return Entry { name, ground, estimate, basis: :adjusted } }
+  kept = @readings.filter(reading => reading.adjustment is not :rejected(_))
+  most_seen = try kept.map(reading => reading.count.nests).max()
+  Entry { name, ground, estimate: Estimate { pairs: most_seen }, basis: :unadjusted }
 }

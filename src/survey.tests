@@ -37,3 +37,39 @@ test "a season without plots has no estimate" {
 test "a patch that was visited and found empty is estimated at 0" {
   expect estimate_of([count("a", 3, 0)]) == Estimate {}
 }
+
+// The colony is a, b and c, and each count is of a different patch.
+fn tally_of(counts: [Count]) -> Tally {
+  tally_surveys(patch("abc").ground, counts.map(one => survey_of([one])))
+}
+
+test "a merged patch is used in place of its parts, whichever was recorded first" {
+  var counts = [count("a", 2, 40), count("b", 2, 50), count("ab", 2, 100), count("c", 2, 7)]
+  if each(false, true) { counts.reverse() }
+  expect tally_of(counts).entries.map(entry => entry.name) == ["ab", "c"]
+  expect tally_of(counts).total().pairs == 107
+  expect tally_of(counts).is_complete()
+}
+
+test "of two patches that cross, the newer is used" {
+  older = Count { ..count("ab", 2, 10), patch: Patch { ..patch("ab"), since: 2020 } }
+  found = tally_of([older, count("bc", 2, 20), count("a", 2, 3)])
+  expect found.entries.map(entry => entry.name) == ["bc", "a"]
+}
+
+test "an unvisited patch leaves the total incomplete, and an empty one doesn't" {
+  expect tally_of([count("ab", 2, 100)]).unknown().keys() == ["c"]
+  expect not tally_of([count("ab", 2, 100)]).is_complete()
+  expect tally_of([count("ab", 2, 100), count("c", 2, 0)]).is_complete()
+}
+
+test "a count that can't be adjusted adds its nests, and leaves the total incomplete" {
+  found = tally_of([count("ab", 2, 100), count("c", 9, 7), count("abc", 9, 60)])
+  expect found.total().pairs == 107
+  expect not found.is_complete()
+}
+
+test "a patch whose counts were all rejected is unknown" {
+  found = tally_of([Count { ..count("abc", 2, 100), reject_reason: "fog" }])
+  expect found.entries.is_empty() and found.unknown().size == 3
+}
