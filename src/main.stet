@@ -3,21 +3,30 @@
 import cli
 import io
 import system
+import ./census
 import ./counts
 import ./patches
+import ./plots
 import ./report
 import ./season { Calendar, Month }
 import ./sheet { Mistake }
+import ./survey { Percent }
 
 // Estimates a penguin colony's breeding pairs from nest counts.
 data Options {
-  counts: cli.File,         // CSV of date, patch, nests and optionally reject_reason
-  patches: cli.File,        // CSV of season, patch, ground and optionally new_ground
-  season_start: Month = 7,  // the month in which a season starts
+  counts: cli.File,          // CSV of date, patch, nests and optionally reject_reason
+  patches: cli.File,         // CSV of season, patch, ground and optionally new_ground
+  plots: cli.File,           // CSV of date, plot and nests
+  count_error: Percent = 5,  // the standard error of one count
+  season_start: Month = 7,   // the month in which a season starts
 }
 
 Options is cli.Cli {
-  counts as "COUNTS", patches as "PATCHES", season_start as "--season-start MONTH"
+  counts as "COUNTS",
+  patches as "PATCHES",
+  plots as "PLOTS",
+  count_error as "--count-error PERCENT",
+  season_start as "--season-start MONTH"
 }
 
 type Failure { exit_code: u8, message: LogLine }
@@ -39,7 +48,9 @@ fn run(options: Options) {
   calendar = Calendar { first_month: options.season_start }
   atlas = load(options.patches, text => patches.read_atlas(text))
   all_counts = load(options.counts, text => counts.read_counts(text, atlas, calendar))
-  io.write_stdout(report.render(all_counts, calendar)) catch e {
+  timings = load(options.plots, text => plots.read_timings(text, calendar))
+  settings = census.Settings { calendar, count_error: options.count_error }
+  io.write_stdout(report.render(census.take_census(atlas, all_counts, timings, settings))) catch e {
     fail Failure { exit_code: 3, message: "the report is incomplete: {e.reason}" }
   }
 }

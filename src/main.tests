@@ -8,14 +8,24 @@ const patches_file = """
   2024,Shore,Beach + Gully
   """
 
+// Each season peaks on 2 December, and is down to 80% on the 4th, when the checks end.
+fn plots_file() -> Text {
+  var text = "date,plot,nests\n"
+  for year in 2023..=2025 {
+    text.add("{year}-12-01,P,90\n{year}-12-02,P,100\n{year}-12-04,P,80\n")
+  }
+
+  text
+}
+
 fn with_colony(scene: fn()) {
-  files: [(Str, [u8])] = [("patches", patches_file)]
+  files: [(Str, [u8])] = [("patches", patches_file), ("plots", plots_file())]
   scenarios.run(main, autostart: false, files: files, scene)
 }
 
 fn run_census(count_rows: Str, options: Str = "") -> CommandResult {
   write_file("counts", "date,patch,nests,reject_reason\n{count_rows}")
-  run_command("counts patches {options}")
+  run_command("counts patches plots {options}")
 }
 
 // Returns the report's lines, with " | " between columns in place of their padding.
@@ -31,9 +41,61 @@ fn refusal(exit_code: u8, message: Str) -> CommandResult {
   CommandResult { exit_code, stderr: "census: {message}\n" }
 }
 
-test "raw counts are shown as they were recorded" with scenarios {
+test "raw counts are shown beside the estimates, whatever became of them" with scenarios {
   with_colony(() => {
-    expect report_lines("2024-01-05,beach,1234,").has("2023/24 | Beach | 2024-01-05 | 1234")
+    lines = report_lines("""
+      2024-01-05,beach,321,
+      2023-12-04,Beach,5,fog
+      2023-12-03,Beach,1800,
+      2023-12-02,Gully,0,
+      """)
+    expect lines.has("2023/24 | 2,000 | 1,776 to 2,252")
+    expect lines.has("Beach | 2023-12-03 | 1800 | ~90/100 | 2,000 | 2,000 | 1,776 to 2,252")
+    expect lines.has("2023-12-04 | 5 | rejected: fog")
+    expect lines.has(
+      "2024-01-05 | 321 | not adjusted: the plot checks don't span this day and the peak"
+    )
+    expect lines.has("Gully | 2023-12-02 | 0 | 100/100 | 0 | 0 | 0 to 0")
+  })
+}
+
+test "a part of a merged patch is shown, but isn't added to it" with scenarios {
+  with_colony(() => {
+    lines = report_lines("2024-12-02,Beach,60,\n2024-12-02,Shore,100,")
+    expect lines.has("2024/25 | 100 | 90 to 111")
+    expect lines.has("Beach | 2024-12-02 | 60 | 100/100 | 60 | left out: overlaps Shore")
+  })
+}
+
+test "an unvisited patch is unknown, and so is the total" with scenarios {
+  with_colony(() => {
+    lines = report_lines("2023-12-02,Beach,100,")
+    expect lines.has("2023/24 | 100 + unknown | 90 or more | INCOMPLETE")
+    expect lines.has("Gully | not visited | unknown")
+    expect report_lines("2023-12-02,Beach,100,fog").has("2023/24 | unknown | INCOMPLETE")
+  })
+}
+
+test "a season without plots gives only the nests that were seen" with scenarios {
+  with_colony(() => {
+    lines = report_lines("2026-12-02,Shore,100,")
+    expect lines.has("2026/27 | 100 + unknown | 100 or more | INCOMPLETE")
+    expect lines.has("No reference plot was checked, so no count could be adjusted.")
+  })
+}
+
+test "a peak at the end of the checks gets a warning" with scenarios {
+  with_colony(() => {
+    write_file("plots", "date,plot,nests\n2024-12-02,P,100\n2024-12-03,P,90\n")
+    expect report_lines("2024-12-02,Shore,100,")
+      .has("2024/25 | 100 | 90 to 111 | peak may be missed")
+  })
+}
+
+test "the options set the season and the error of a count" with scenarios {
+  with_colony(() => {
+    expect report_lines("2024-12-02,Shore,1000,", "--season-start 1 --count-error 2.5")
+      .has("2024 | 1,000 | 952 to 1,051")
   })
 }
 
@@ -49,7 +111,7 @@ test "a mistake names its file and line, and no report is printed" with scenario
 
 test "a missing file or a bad option exits with 2" with scenarios {
   with_colony(() => {
-    expect run_command("none patches") == refusal(2, "none: no such file or folder")
+    expect run_command("none patches plots") == refusal(2, "none: no such file or folder")
     expect run_census("2023-12-01,Beach,1,", "--season-start 13").exit_code == 2
   })
 }

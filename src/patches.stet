@@ -110,3 +110,22 @@ fn in_force(history: [Patch], season: Season) -> Patch? {
 pub fn Atlas.colony(self, season: Season) -> Ground {
   Set.of(@origins.values().filter(origin => origin.since <= season).map(origin => origin.piece))
 }
+
+pub data Area { name: Text, ground: Ground }
+
+// Names some ground as the team would: by the newest patches that fit in it, and then by piece.
+pub fn name_areas(ground: Ground, patches: [Patch]) -> List<Area> {
+  var areas = List<Area>(), named = Set<Piece>()
+  inside = patches.filter(patch => ground.has_all(patch.ground))
+  for patch in inside.sorted_by(patch => (-patch.since, -patch.ground.size)) {
+    if named.has_any(patch.ground) { continue }
+    named.add_all(patch.ground)
+    areas.push(Area { name: patch.name, ground: patch.ground })
+  }
+
+  for piece in ground.difference(named) {
+    areas.push(Area { name: "ground {piece}", ground: Set.of([piece]) })
+  }
+
+  areas
+}

@@ -54,3 +54,9 @@ test "an ambiguous row is refused" {
   expect complaint("2023,B,A +,") == "3: ground needs a name on each side of +"
   expect complaint("23,B,,") == `3: "23" isn't a season such as 2024 or 2024/25`
 }
+
+test "ground is named by its newest patches, and otherwise by piece" {
+  patches = read_atlas(history).patches(2025)
+  areas = name_areas(Set.of(["Beach", "Gully", "West"]), patches)
+  expect areas.map(area => area.name) == ["Beach", "ground West"]
+}

@@ -1,14 +1,162 @@
 // Lays the census out as text.
 
-import unicode
-import ./counts { Count }
+import unicode { Align }
+import ./census { Census, Year }
+import ./estimate { Estimate }
+import ./patches { Ground }
+import ./plots { Peak }
 import ./season { Calendar }
+import ./survey { Reading, Survey }
+import ./tally { Entry, Tally }
 
-pub fn render(counts: [Count], calendar: Calendar) -> Text {
-  var rows: List<List<Text>> = [["Season", "Patch", "Date", "Raw count"]]
-  for count in counts {
-    rows.push([calendar.label(count.season), count.patch.name, "{count.date}", "{count.nests}"])
+const legend = """
+  Plots: the reference plots' nests on the day / at the peak. ~ marks a check that was interpolated.
+  At peak: the raw count, scaled by the plots. Pairs: what goes into the season's total.
+  """
+
+pub fn render(census: Census) -> Text {
+  calendar = census.settings.calendar
+  var sections: List<Text> = [totals(census.years, calendar)]
+  for year in census.years { sections.push(season_section(year, calendar)) }
+  sections.push("{legend}\n")
+  sections.join("\n")
+}
+
+fn heading(title: Str) -> Text { "{title}\n{"=".repeat(title.size)}\n" }
+
+fn notes(parts: [Text]) -> Text { parts.filter(part => not part.is_empty()).join("; ") }
+
+fn range_text(estimate: Estimate) -> Text {
+  (low, high) = estimate.range()
+  "{low.with_commas()} to {high.with_commas()}"
+}
+
+// ## Colony totals
+
+fn totals(years: [Year], calendar: Calendar) -> Text {
+  var rows: List<List<Text>> = [["Season", "Breeding pairs", "95% range", "Notes"]]
+  for year in years {
+    (pairs, range) = total_text(year.tally)
+    rows.push([calendar.label(year.season), pairs, range, total_notes(year)])
   }
 
-  unicode.format_table(rows, [:left, :left, :left, :right])
+  heading("Colony totals") + unicode.format_table(rows, [:left, :right, :right])
+}
+
+// An incomplete total never appears as a bare number, and has no upper limit.
+fn total_text(tally: Tally) -> (Text, Text) {
+  total = tally.total()
+  if tally.is_complete() { return (total.pairs.with_commas(), range_text(total)) }
+  if tally.entries.is_empty() { return ("unknown", "") }
+  ("{total.pairs.with_commas()} + unknown", "{total.range().0.with_commas()} or more")
+}
+
+fn total_notes(year: Year) -> Text {
+  var parts = List<Text>()
+  if not year.tally.is_complete() { parts.push("INCOMPLETE") }
+  if year.peak is some(peak) and peak.may_be_missed { parts.push("peak may be missed") }
+  notes(parts)
+}
+
+// ## One season
+
+// A row of a season's table.
+type Line {
+  patch: Text = "",
+  date: Text = "",
+  raw: Text = "",
+  plots: Text = "",
+  at_peak: Text = "",
+  pairs: Text = "",
+  range: Text = "",
+  note: Text = "",
+}
+
+const line_alignments: List<Align> = [:left, :left, :right, :right, :right, :right, :right]
+
+fn Line.cells(self) -> List<Text> {
+  [@patch, @date, @raw, @plots, @at_peak, @pairs, @range, @note]
+}
+
+fn season_section(year: Year, calendar: Calendar) -> Text {
+  entries = Map.of(year.tally.entries, entry => (entry.name, entry))
+  var lines =
+    year.surveys.flat_map(found => survey_lines(found, entries.get(found.patch.name), year.tally))
+  for area in year.unknown {
+    lines.push(Line { patch: area.name, date: why_uncounted(area.ground, year), pairs: "unknown" })
+  }
+
+  (pairs, range) = total_text(year.tally)
+  lines.push(Line { patch: "Total", pairs, range })
+
+  header: List<Text> = [
+    "Patch", "Date", "Raw count", "Plots", "At peak", "Pairs", "95% range", "Notes",
+  ]
+  rows = unicode.format_table([header] + lines.map(line => line.cells()), line_alignments)
+  heading("Season {calendar.label(year.season)}") + "{peak_text(year.peak)}\n\n{rows}"
+}
+
+fn peak_text(found: Peak?) -> Text {
+  peak = found else return "No reference plot was checked, so no count could be adjusted."
+  var text = "The peak was on {peak.date}, with {peak.nests.with_noun("nest", "nests")} in "
+    + "{peak.plots_used.with_noun("reference plot", "reference plots")}."
+  if peak.plots_used < peak.plots_checked {
+    text.add(
+      "\nPlots left out, since their checks don't span that day: {peak.plots_checked - peak.plots_used}."
+    )
+  }
+
+  if peak.may_be_missed {
+    text.add("\nThe checks don't show both a rise and a fall, so the estimates may be too low.")
+  }
+
+  text
+}
+
+fn why_uncounted(ground: Ground, year: Year) -> Text {
+  if year.surveys.any(found => found.patch.ground.has_any(ground)) {
+    "no usable count"
+  } else {
+    "not visited"
+  }
+}
+
+// There's a line for each count, and the first also has the patch's estimate.
+fn survey_lines(found: Survey, entry: Entry?, tally: Tally) -> List<Line> {
+  var lines = found.readings.map(reading => reading_line(reading))
+  edit first = lines[0]
+  first.patch = found.patch.name
+  if entry is some(used) {
+    if used.basis is :unadjusted {
+      first.pairs = "{used.estimate.pairs.with_commas()} or more"
+    } else {
+      first.pairs = used.estimate.pairs.with_commas()
+      first.range = range_text(used.estimate)
+    }
+  } else {
+    others = tally.entries.filter(other => other.ground.has_any(found.patch.ground))
+    if not others.is_empty() {
+      first.note =
+        notes([first.note, "left out: overlaps {others.map(other => other.name).join(", ")}"])
+    }
+  }
+
+  lines
+}
+
+fn reading_line(reading: Reading) -> Line {
+  claim result.raw == "{reading.count.nests}"
+
+  var line = Line { date: "{reading.count.date}", raw: "{reading.count.nests}" }
+  match reading.adjustment {
+    :adjusted(pairs, correction) => {
+      mark = if correction.is_interpolated { "~" } else { "" }
+      line.plots = "{mark}{correction.on_day}/{correction.at_peak}"
+      line.at_peak = pairs.with_commas()
+    }
+    :unadjusted(obstacle) => line.note = "not adjusted: {obstacle.message}"
+    :rejected(reason) => line.note = "rejected: {reason}"
+  }
+
+  line
 }
