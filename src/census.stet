@@ -3,17 +3,23 @@
 import ./counts { Count }
 import ./patches { Area, Atlas }
 import ./plots { Peak, Timing }
+import ./recount { Recount }
 import ./season { Calendar, Season }
 import ./survey { Percent, Survey }
 import ./tally { Tally }
 
-pub data Settings { calendar: Calendar = Calendar {}, count_error: Percent = 5 }
+pub data Settings {
+  calendar: Calendar = Calendar {},
+  count_error: Percent = 5,
+  tolerance: Percent = 10,
+}
 
 pub data Year {
   season: Season,
   peak: Peak?,
   surveys: List<Survey>,
   tally: Tally,
+  recounts: List<Recount>,
   unknown: List<Area> = [],
 }
 
@@ -52,5 +58,6 @@ fn count_year(
   })
 
   tally = survey.tally_surveys(atlas.colony(season), surveys)
-  Year { season, peak: timing?.peak, surveys, tally }
+  recounts = recount.find_recounts(surveys, settings.tolerance)
+  Year { season, peak: timing?.peak, surveys, tally, recounts }
 }

@@ -17,6 +17,7 @@ data Options {
   counts: cli.File,          // CSV of date, patch, nests and optionally reject_reason
   patches: cli.File,         // CSV of season, patch, ground and optionally new_ground
   plots: cli.File,           // CSV of date, plot and nests
+  tolerance: Percent = 10,   // how far apart repeat counts may be
   count_error: Percent = 5,  // the standard error of one count
   season_start: Month = 7,   // the month in which a season starts
 }
@@ -25,6 +26,7 @@ Options is cli.Cli {
   counts as "COUNTS",
   patches as "PATCHES",
   plots as "PLOTS",
+  tolerance as "--tolerance PERCENT",
   count_error as "--count-error PERCENT",
   season_start as "--season-start MONTH"
 }
@@ -49,7 +51,12 @@ fn run(options: Options) {
   atlas = load(options.patches, text => patches.read_atlas(text))
   all_counts = load(options.counts, text => counts.read_counts(text, atlas, calendar))
   timings = load(options.plots, text => plots.read_timings(text, calendar))
-  settings = census.Settings { calendar, count_error: options.count_error }
+  settings = census.Settings {
+    calendar,
+    count_error: options.count_error,
+    tolerance: options.tolerance,
+  }
+
   io.write_stdout(report.render(census.take_census(atlas, all_counts, timings, settings))) catch e {
     fail Failure { exit_code: 3, message: "the report is incomplete: {e.reason}" }
   }

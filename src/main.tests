@@ -67,6 +67,28 @@ test "a part of a merged patch is shown, but isn't added to it" with scenarios {
   })
 }
 
+test "counts that disagree are listed for recounting, and stay in the total" with scenarios {
+  with_colony(() => {
+    rows = """
+      2023-12-02,Beach,100,
+      2023-12-04,Beach,100,
+      2023-12-02,Gully,40,
+      2023-12-02,Gully,60,
+      2024-12-02,Shore,100,
+      2024-12-02,Beach,150,
+      """
+    lines = report_lines(rows)
+    expect lines.has(
+      "2023/24 | Beach | 22.2% | at peak, 100 from 2023-12-02 and 125 from 2023-12-04"
+    )
+    expect lines.has("2023/24 | Gully | 40.0% | 40 and 60 nests, both on 2023-12-02")
+    expect lines.has("2024/25 | Shore | 40.0% | at peak, 100 as a whole and 150 in Beach")
+    expect lines.has("2024/25 | 100 | 90 to 111 | recount needed")
+    expect lines.has("Shore | 2024-12-02 | 100 | 100/100 | 100 | 100 | 90 to 111 | RECOUNT")
+    expect report_lines(rows, "--tolerance 40").has("No repeat counts disagree.")
+  })
+}
+
 test "an unvisited patch is unknown, and so is the total" with scenarios {
   with_colony(() => {
     lines = report_lines("2023-12-02,Beach,100,")

@@ -5,8 +5,9 @@ import ./census { Census, Year }
 import ./estimate { Estimate }
 import ./patches { Ground }
 import ./plots { Peak }
+import ./recount { Reason }
 import ./season { Calendar }
-import ./survey { Reading, Survey }
+import ./survey { Percent, Reading, Survey }
 import ./tally { Entry, Tally }
 
 const legend = """
@@ -16,7 +17,10 @@ const legend = """
 
 pub fn render(census: Census) -> Text {
   calendar = census.settings.calendar
-  var sections: List<Text> = [totals(census.years, calendar)]
+  var sections: List<Text> = [
+    totals(census.years, calendar),
+    recounts(census.years, calendar, census.settings.tolerance),
+  ]
   for year in census.years { sections.push(season_section(year, calendar)) }
   sections.push("{legend}\n")
   sections.join("\n")
@@ -54,8 +58,49 @@ fn total_text(tally: Tally) -> (Text, Text) {
 fn total_notes(year: Year) -> Text {
   var parts = List<Text>()
   if not year.tally.is_complete() { parts.push("INCOMPLETE") }
+  if not year.recounts.is_empty() { parts.push("recount needed") }
   if year.peak is some(peak) and peak.may_be_missed { parts.push("peak may be missed") }
   notes(parts)
+}
+
+// ## Recounts
+
+fn recounts(years: [Year], calendar: Calendar, tolerance: Percent) -> Text {
+  var rows: List<List<Text>> = [["Season", "Patch", "Gap", "Counts"]]
+  for year in years {
+    for flag in year.recounts {
+      (gap, counts) = reason_text(flag.reason)
+      rows.push([calendar.label(year.season), flag.patch, "{(100.0 * gap).to_fixed(1)}%", counts])
+    }
+  }
+
+  heading("Recounts (tolerance {tolerance.text().without_trailing_zeros()}%)")
+    + if rows.size == 1 {
+      "No repeat counts disagree.\n"
+    } else {
+      unicode.format_table(rows, [:left, :left, :right])
+    }
+}
+
+fn reason_text(reason: Reason) -> (F64, Text) {
+  match reason {
+    :repeats(repeat) => {
+      (first_date, first) = repeat.first
+      (second_date, second) = repeat.second
+      text = if first_date == second_date {
+        "{first} and {second} nests, both on {first_date}"
+      } else {
+        "at peak, {first.with_commas()} from {first_date} and {second.with_commas()} from {second_date}"
+      }
+
+      (recount.gap(first, second), text)
+    }
+    :parts(whole, names, sum) => {
+      text =
+        "at peak, {whole.with_commas()} as a whole and {sum.with_commas()} in {names.join(" + ")}"
+      (recount.gap(whole, sum), text)
+    }
+  }
 }
 
 // ## One season
@@ -81,7 +126,7 @@ fn Line.cells(self) -> List<Text> {
 fn season_section(year: Year, calendar: Calendar) -> Text {
   entries = Map.of(year.tally.entries, entry => (entry.name, entry))
   var lines =
-    year.surveys.flat_map(found => survey_lines(found, entries.get(found.patch.name), year.tally))
+    year.surveys.flat_map(found => survey_lines(found, entries.get(found.patch.name), year))
   for area in year.unknown {
     lines.push(Line { patch: area.name, date: why_uncounted(area.ground, year), pairs: "unknown" })
   }
@@ -122,10 +167,14 @@ fn why_uncounted(ground: Ground, year: Year) -> Text {
 }
 
 // There's a line for each count, and the first also has the patch's estimate.
-fn survey_lines(found: Survey, entry: Entry?, tally: Tally) -> List<Line> {
+fn survey_lines(found: Survey, entry: Entry?, year: Year) -> List<Line> {
   var lines = found.readings.map(reading => reading_line(reading))
   edit first = lines[0]
   first.patch = found.patch.name
+  if year.recounts.any(flag => flag.patch == found.patch.name) {
+    first.note = notes(["RECOUNT", first.note])
+  }
+
   if entry is some(used) {
     if used.basis is :unadjusted {
       first.pairs = "{used.estimate.pairs.with_commas()} or more"
@@ -134,7 +183,7 @@ fn survey_lines(found: Survey, entry: Entry?, tally: Tally) -> List<Line> {
       first.range = range_text(used.estimate)
     }
   } else {
-    others = tally.entries.filter(other => other.ground.has_any(found.patch.ground))
+    others = year.tally.entries.filter(other => other.ground.has_any(found.patch.ground))
     if not others.is_empty() {
       first.note =
         notes([first.note, "left out: overlaps {others.map(other => other.name).join(", ")}"])

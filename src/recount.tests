@@ -1,0 +1,55 @@
+import ./counts { Count }
+import ./fixtures { count, survey_of }
+
+fn recounts(counts: [Count], tolerance: Percent = 10) -> List<Recount> {
+  surveys = counts.group_by(one => one.patch.name).map((_, repeats) => survey_of(repeats))
+  find_recounts(surveys, tolerance)
+}
+
+fn flagged(counts: [Count]) -> List<Text> { recounts(counts).map(recount => recount.patch) }
+
+test "a gap of exactly the tolerance passes, and one more nest doesn't" {
+  expect flagged([count("a", 2, 950), count("a", 2, 1050)]) == []
+  expect flagged([count("a", 2, 950), count("a", 2, 1051)]) == ["a"]
+  expect flagged([count("a", 2, 0), count("a", 2, 0)]) == []
+  expect flagged([count("a", 2, 0), count("a", 2, 1)]) == ["a"]
+  expect recounts([count("a", 2, 1000), count("a", 2, 1001)], 0).size == 1
+}
+
+test "counts on different days are compared at the peak" {
+  expect flagged([count("a", 2, 1000), count("a", 4, 500)]) == []
+  expect flagged([count("a", 2, 1000), count("a", 4, 1000)]) == ["a"]
+}
+
+test "counts that can't be adjusted are only compared on the same day" {
+  expect flagged([count("a", 9, 100), count("a", 9, 200)]) == ["a"]
+  expect flagged([count("a", 9, 100), count("a", 2, 200)]) == []
+}
+
+test "the widest gap is shown, and rejecting the wrong count clears the flag" {
+  good = [count("a", 2, 100), count("a", 2, 104)]
+  wrong = count("a", 2, 50)
+  expect recounts([good[0], wrong, good[1]])[0].reason is :repeats(repeat)
+    and (repeat.first.1, repeat.second.1) == (50, 104)
+  expect flagged([good[0], Count { ..wrong, reject_reason: "fog" }, good[1]]) == []
+}
+
+test "a merged patch is checked against the sum of its parts" {
+  expect flagged([count("ab", 2, 100), count("a", 2, 40), count("b", 4, 30)]) == []
+  expect recounts([count("ab", 2, 100), count("a", 2, 40), count("b", 2, 30)])
+    == [Recount { patch: "ab", reason: :parts(100, ["a", "b"], 70) }]
+}
+
+test "some of the parts can only show that the whole is too small" {
+  expect flagged([count("ab", 2, 100), count("a", 2, 10)]) == []
+  expect flagged([count("ab", 2, 100), count("a", 2, 150)]) == ["ab"]
+}
+
+test "parts that overlap each other aren't added together" {
+  expect flagged([count("abc", 2, 100), count("ab", 2, 70), count("a", 2, 40), count("c", 2, 30)])
+    == []
+}
+
+test "two names for the same ground are flagged once" {
+  expect flagged([count("ab", 2, 100), count("ba", 2, 70)]) == ["ab"]
+}
