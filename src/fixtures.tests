@@ -6,6 +6,7 @@ import ./plots
 import ./season { Calendar }
 import ./sheet { Nests }
 import ./survey { Survey }
+import ./tally { Tally }
 
 // Each letter of the name is a piece of the patch's ground.
 pub fn patch(name: Str) -> Patch {
@@ -29,4 +30,10 @@ const checks = """
 pub fn survey_of(counts: [Count]) -> Survey {
   timing = plots.read_timings(checks, Calendar {}).get(2024)
   survey.survey_patch(counts[0].patch, counts, timing, 5)
+}
+
+// A season of the colony a to f, whose patches were counted at the peak.
+pub fn tally_of(patch_counts: [(Str, Nests)]) -> Tally {
+  surveys = patch_counts.map(((name, nests)) => survey_of([count(name, 2, nests)]))
+  survey.tally_surveys(patch("abcdef").ground, surveys)
 }
