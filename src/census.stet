@@ -1,5 +1,6 @@
 // Works out everything that the report says.
 
+import ./compare { Match }
 import ./counts { Count }
 import ./patches { Area, Atlas }
 import ./plots { Peak, Timing }
@@ -12,6 +13,7 @@ pub data Settings {
   calendar: Calendar = Calendar {},
   count_error: Percent = 5,
   tolerance: Percent = 10,
+  baseline: Season? = none,  // Without one, each season is compared with the one before.
 }
 
 pub data Year {
@@ -23,8 +25,11 @@ pub data Year {
   unknown: List<Area> = [],
 }
 
+// In each match, "ours" is the earlier season.
+pub data Comparison { earlier: Season, later: Season, matches: List<Match>, left_out: List<Area> }
+
 // There's a year for each season that has a count, oldest first.
-pub data Census { settings: Settings, years: List<Year> }
+pub data Census { settings: Settings, years: List<Year>, comparisons: List<Comparison> }
 
 pub fn take_census(
   atlas: Atlas,
@@ -42,7 +47,31 @@ pub fn take_census(
     year.unknown = patches.name_areas(year.tally.unknown(), atlas.patches(year.season))
   }
 
-  Census { settings, years }
+  comparisons = pairs_to_compare(years, settings.baseline)
+    .map(((earlier, later)) => { compare_years(years[earlier], years[later], atlas) })
+  Census { settings, years, comparisons }
+}
+
+// Returns positions in `years`, with the earlier first.
+fn pairs_to_compare(years: [Year], baseline: Season?) -> List<(Int, Int)> {
+  base = baseline.map(season => {
+    years.find_where(year => year.season == season) else panic("main checks the baseline")
+  })
+
+  var pairs = List<(Int, Int)>()
+  for at in 0..years.size {
+    other = base else at - 1
+    if other >= 0 and other != at { pairs.push((min(at, other), max(at, other))) }
+  }
+
+  pairs
+}
+
+fn compare_years(earlier: Year, later: Year, atlas: Atlas) -> Comparison {
+  matches = compare.matches(compare.blocks(earlier.tally, later.tally))
+  matched = compare.ground_of(matches.flat_map(one => one.ours))
+  left_out = patches.name_areas(later.tally.colony.difference(matched), atlas.patches(later.season))
+  Comparison { earlier: earlier.season, later: later.season, matches, left_out }
 }
 
 fn count_year(

@@ -4,11 +4,11 @@ import cli
 import io
 import system
 import ./census
-import ./counts
+import ./counts { Count }
 import ./patches
 import ./plots
 import ./report
-import ./season { Calendar, Month }
+import ./season { Calendar, Month, Season }
 import ./sheet { Mistake }
 import ./survey { Percent }
 
@@ -19,6 +19,7 @@ data Options {
   plots: cli.File,           // CSV of date, plot and nests
   tolerance: Percent = 10,   // how far apart repeat counts may be
   count_error: Percent = 5,  // the standard error of one count
+  baseline: Text?,           // compare each season with this one, not with the one before
   season_start: Month = 7,   // the month in which a season starts
 }
 
@@ -28,6 +29,7 @@ Options is cli.Cli {
   plots as "PLOTS",
   tolerance as "--tolerance PERCENT",
   count_error as "--count-error PERCENT",
+  baseline as "--baseline SEASON",
   season_start as "--season-start MONTH"
 }
 
@@ -46,6 +48,14 @@ fn load<T: Owned>(file: cli.File, parse: fn(Str) -> T fails Mistake) -> T {
   }
 }
 
+fn find_baseline(text: Str, all_counts: [Count]) -> Season {
+  if season.parse(text) is some(baseline) and all_counts.any(count => count.season == baseline) {
+    return baseline
+  }
+
+  fail Failure { exit_code: 2, message: "--baseline must be a season that has counts, not {text}" }
+}
+
 fn run(options: Options) {
   calendar = Calendar { first_month: options.season_start }
   atlas = load(options.patches, text => patches.read_atlas(text))
@@ -55,6 +65,7 @@ fn run(options: Options) {
     calendar,
     count_error: options.count_error,
     tolerance: options.tolerance,
+    baseline: if options.baseline is some(text) { find_baseline(text, all_counts) } else { none },
   }
 
   io.write_stdout(report.render(census.take_census(atlas, all_counts, timings, settings))) catch e {

@@ -89,6 +89,47 @@ test "counts that disagree are listed for recounting, and stay in the total" wit
   })
 }
 
+const three_seasons = """
+  2025-12-02,Beach,330,
+  2023-12-02,Beach,300,
+  2023-12-02,Gully,700,
+  2024-12-04,Shore,640,
+  """
+
+test "each season is compared with the one before, across a merge" with scenarios {
+  with_colony(() => {
+    lines = report_lines(three_seasons)
+    expect lines.filter(line => line.starts_with("Equivalent"))
+      == ["Equivalent ground, 2023/24 to 2024/25", "Equivalent ground, 2024/25 to 2025/26"]
+    expect lines.has("Beach + Gully -> Shore | 1,000 | 800 | -20.0% | -31.9% to -6.0%")
+    expect lines.has("No ground has adjusted counts in both.")
+  })
+}
+
+test "--baseline compares every season with one" with scenarios {
+  with_colony(() => {
+    lines = report_lines(three_seasons, "--baseline 2023/24")
+    expect lines.has("Equivalent ground, 2023/24 to 2025/26")
+    expect lines.has("All of this ground | 300 | 330 | +10.0% | -4.2% to +26.3%")
+    expect lines.has("Left out, for lack of matching counts in both: Gully")
+    expect report_lines(three_seasons, "--baseline 2025")
+        .filter(line => line.starts_with("Equivalent"))
+      == ["Equivalent ground, 2023/24 to 2025/26", "Equivalent ground, 2024/25 to 2025/26"]
+    expect run_census(three_seasons, "--baseline 2020")
+      == refusal(2, "--baseline must be a season that has counts, not 2020")
+  })
+}
+
+test "a change from empty ground has no percentage" with scenarios {
+  with_colony(() => {
+    lines = report_lines(
+      "2023-12-02,Beach,0,\n2023-12-02,Gully,8,\n2024-12-02,Beach,5,\n2024-12-02,Gully,0,"
+    )
+    expect lines.has("Beach | 0 | 5 | was empty")
+    expect lines.has("Gully | 8 | 0 | -100.0%")
+  })
+}
+
 test "an unvisited patch is unknown, and so is the total" with scenarios {
   with_colony(() => {
     lines = report_lines("2023-12-02,Beach,100,")

@@ -1,7 +1,8 @@
 // Lays the census out as text.
 
 import unicode { Align }
-import ./census { Census, Year }
+import ./census { Census, Comparison, Year }
+import ./compare
 import ./estimate { Estimate }
 import ./patches { Ground }
 import ./plots { Peak }
@@ -21,6 +22,7 @@ pub fn render(census: Census) -> Text {
     totals(census.years, calendar),
     recounts(census.years, calendar, census.settings.tolerance),
   ]
+  for comparison in census.comparisons { sections.push(comparison_section(comparison, calendar)) }
   for year in census.years { sections.push(season_section(year, calendar)) }
   sections.push("{legend}\n")
   sections.join("\n")
@@ -101,6 +103,53 @@ fn reason_text(reason: Reason) -> (F64, Text) {
       (recount.gap(whole, sum), text)
     }
   }
+}
+
+// ## Comparisons
+
+fn comparison_section(comparison: Comparison, calendar: Calendar) -> Text {
+  (earlier, later) = (calendar.label(comparison.earlier), calendar.label(comparison.later))
+  var text = heading("Equivalent ground, {earlier} to {later}")
+  if comparison.matches.is_empty() { return text + "No ground has adjusted counts in both.\n" }
+
+  var rows = comparison.matches
+    .map(one => {
+      (old_name, new_name) = (names(one.ours), names(one.theirs))
+      name = if old_name == new_name { new_name } else { "{old_name} -> {new_name}" }
+      change_row(name, compare.pairs_in(one.ours), compare.pairs_in(one.theirs))
+    })
+    .sorted()
+  (before, after) = compare.totals(comparison.matches)
+  rows.insert(0, ["Ground", earlier, later, "Change", "95% range"])
+  rows.push(change_row("All of this ground", before, after))
+  text.add(unicode.format_table(rows, [:left, :right, :right, :right, :right]))
+  if not comparison.left_out.is_empty() {
+    left_out = comparison.left_out.map(area => area.name).sorted().join(", ")
+    text.add("Left out, for lack of matching counts in both: {left_out}\n")
+  }
+
+  text
+}
+
+fn names(entries: [Entry]) -> Text { entries.map(entry => entry.name).sorted().join(" + ") }
+
+fn change_row(name: Str, before: Estimate, after: Estimate) -> List<Text> {
+  var row: List<Text> = [name, before.pairs.with_commas(), after.pairs.with_commas()]
+  if compare.change(before, after) is some(change) {
+    row.push(percent_change(change.ratio))
+    if change.range is some((low, high)) {
+      row.push("{percent_change(low)} to {percent_change(high)}")
+    }
+  } else {
+    row.push(if after.pairs == 0 { "still empty" } else { "was empty" })
+  }
+
+  row
+}
+
+fn percent_change(ratio: F64) -> Text {
+  size = (100.0 * (ratio - 1.0)).abs().to_fixed(1)
+  if size == "0.0" { "0.0%" } else if ratio > 1.0 { "+{size}%" } else { "-{size}%" }
 }
 
 // ## One season
