@@ -2,6 +2,7 @@
 
 import ./compare { Match }
 import ./counts { Count }
+import ./fill { Source }
 import ./patches { Area, Atlas }
 import ./plots { Peak, Timing }
 import ./recount { Recount }
@@ -43,13 +44,30 @@ pub fn take_census(
 
   years.sort_by(year => year.season)
 
-  for edit year in years {
-    year.unknown = patches.name_areas(year.tally.unknown(), atlas.patches(year.season))
+  for at in 0..years.size {
+    (tally, unknown) = complete_year(years[at], years, atlas)
+    years[at].tally = tally
+    years[at].unknown = unknown
   }
 
   comparisons = pairs_to_compare(years, settings.baseline)
     .map(((earlier, later)) => { compare_years(years[earlier], years[later], atlas) })
   Census { settings, years, comparisons }
+}
+
+// Returns the year's tally with its gaps filled in, and the ground that's still unknown.
+fn complete_year(year: Year, years: [Year], atlas: Atlas) -> (Tally, List<Area>) {
+  var sources = List<Source>()
+  for other in years {
+    if other.season != year.season {
+      sources.push(Source { season: other.season, tally: other.tally })
+    }
+  }
+
+  var tally = copy year.tally
+  named = atlas.patches(year.season)
+  fill.fill_gaps(edit tally, year.season, sources, named)
+  (tally, patches.name_areas(tally.unknown(), named))
 }
 
 // Returns positions in `years`, with the earlier first.

@@ -139,6 +139,23 @@ test "an unvisited patch is unknown, and so is the total" with scenarios {
   })
 }
 
+test "an unvisited patch is estimated from another season, but never compared" with scenarios {
+  with_colony(() => {
+    lines = report_lines(three_seasons)
+    expect lines.has("Gully | not visited | 770 | 495 to 1,197 | estimated from 2023/24")
+    expect lines.has("2025/26 | 1,100 | 805 to 1,503 | includes 770 on uncounted ground")
+    expect lines.has("No ground has adjusted counts in both.")
+  })
+}
+
+test "a patch whose only count was rejected is estimated once" with scenarios {
+  with_colony(() => {
+    lines = report_lines("{three_seasons}\n2025-12-02,Gully,9,fog")
+    expect lines.has("Gully | 2025-12-02 | 9 | rejected: fog")
+    expect lines.has("Gully | no usable count | 770 | 495 to 1,197 | estimated from 2023/24")
+  })
+}
+
 test "a season without plots gives only the nests that were seen" with scenarios {
   with_colony(() => {
     lines = report_lines("2026-12-02,Shore,100,")

@@ -6,7 +6,7 @@ import ./compare
 import ./estimate { Estimate }
 import ./patches { Ground }
 import ./plots { Peak }
-import ./recount { Reason }
+import ./recount { Reason, Recount }
 import ./season { Calendar }
 import ./survey { Percent, Reading, Survey }
 import ./tally { Entry, Tally }
@@ -60,6 +60,11 @@ fn total_text(tally: Tally) -> (Text, Text) {
 fn total_notes(year: Year) -> Text {
   var parts = List<Text>()
   if not year.tally.is_complete() { parts.push("INCOMPLETE") }
+  filled = year.tally.entries.filter(entry => entry.basis is :filled(_))
+  if not filled.is_empty() {
+    parts.push("includes {compare.pairs_in(filled).pairs.with_commas()} on uncounted ground")
+  }
+
   if not year.recounts.is_empty() { parts.push("recount needed") }
   if year.peak is some(peak) and peak.may_be_missed { parts.push("peak may be missed") }
   notes(parts)
@@ -173,9 +178,19 @@ fn Line.cells(self) -> List<Text> {
 }
 
 fn season_section(year: Year, calendar: Calendar) -> Text {
-  entries = Map.of(year.tally.entries, entry => (entry.name, entry))
-  var lines =
-    year.surveys.flat_map(found => survey_lines(found, entries.get(found.patch.name), year))
+  counted = year.tally.entries.filter(entry => entry.basis is not :filled(_))
+  var lines = year.surveys.flat_map(found => survey_lines(found, counted, year.recounts))
+  for entry in year.tally.entries {
+    :filled(source) = entry.basis else continue
+    lines.push(Line {
+      patch: entry.name,
+      date: why_uncounted(entry.ground, year),
+      pairs: entry.estimate.pairs.with_commas(),
+      range: range_text(entry.estimate),
+      note: "estimated from {calendar.label(source)}",
+    })
+  }
+
   for area in year.unknown {
     lines.push(Line { patch: area.name, date: why_uncounted(area.ground, year), pairs: "unknown" })
   }
@@ -216,15 +231,15 @@ fn why_uncounted(ground: Ground, year: Year) -> Text {
 }
 
 // There's a line for each count, and the first also has the patch's estimate.
-fn survey_lines(found: Survey, entry: Entry?, year: Year) -> List<Line> {
+fn survey_lines(found: Survey, counted: [Entry], flags: [Recount]) -> List<Line> {
   var lines = found.readings.map(reading => reading_line(reading))
   edit first = lines[0]
   first.patch = found.patch.name
-  if year.recounts.any(flag => flag.patch == found.patch.name) {
+  if flags.any(flag => flag.patch == found.patch.name) {
     first.note = notes(["RECOUNT", first.note])
   }
 
-  if entry is some(used) {
+  if counted.first_where(entry => entry.name == found.patch.name) is some(used) {
     if used.basis is :unadjusted {
       first.pairs = "{used.estimate.pairs.with_commas()} or more"
     } else {
@@ -232,7 +247,7 @@ fn survey_lines(found: Survey, entry: Entry?, year: Year) -> List<Line> {
       first.range = range_text(used.estimate)
     }
   } else {
-    others = year.tally.entries.filter(other => other.ground.has_any(found.patch.ground))
+    others = counted.filter(other => other.ground.has_any(found.patch.ground))
     if not others.is_empty() {
       first.note =
         notes([first.note, "left out: overlaps {others.map(other => other.name).join(", ")}"])

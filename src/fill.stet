@@ -1,0 +1,82 @@
+// Estimates the ground that nobody counted, from a season in which somebody did.
+
+import ./compare { Block, Match }
+import ./estimate { Estimate }
+import ./patches { Ground, Patch, Piece }
+import ./season { Season }
+import ./sheet
+import ./tally { Entry, Tally }
+
+// A patch is taken to stray from the colony's trend by at least this share in a year.
+const least_yearly_drift = 0.1
+
+pub data Source { season: Season, tally: read Tally }
+
+// Each gap takes the nearest season that can fill it, and the earlier of two that are equally near.
+// `named` are this season's patches.
+pub fn fill_gaps(edit tally: Tally, season: Season, sources: [Source], named: [Patch]) {
+  // Ground that was empty in a nearer season can't be judged by the pairs that it held in a
+  // farther.
+  var last_seen_empty = Set<Piece>()
+  for source in sources.sorted_by(other => ((other.season - season).abs(), other.season)) {
+    unknown = tally.unknown().difference(last_seen_empty)
+    if unknown.is_empty() { return }
+    blocks = compare.blocks(tally, source.tally)
+    trend = find_trend(compare.matches(blocks), (source.season - season).abs())
+    for block in blocks {
+      ground = gap_in(block) else continue
+      if compare.pairs_in(block.theirs).pairs == 0 { last_seen_empty.add_all(ground) }
+      if not unknown.has_all(ground) { continue }
+      estimate = project(block, trend else continue) else continue
+      name = patches.name_areas(ground, named).map(area => area.name).sorted().join(" + ")
+      _ = tally.add(Entry { name, ground, estimate, basis: :filled(source.season) })
+    }
+  }
+}
+
+// The part of a block that only the other season counted, if that season counted all of the block.
+fn gap_in(block: Block) -> Ground? {
+  (ours, theirs) = (compare.ground_of(block.ours), compare.ground_of(block.theirs))
+  if theirs.size > ours.size and theirs.has_all(ours) { theirs.difference(ours) } else { none }
+}
+
+// Both variances are relative. `drift_variance` is for how far one patch strays from the ratio.
+type Trend { ratio: F64, variance: F64, drift_variance: F64 }
+
+fn find_trend(matches: [Match], years_apart: Int) -> Trend? {
+  (ours, theirs) = compare.totals(matches)
+  if ours.pairs == 0 or theirs.pairs == 0 { return none }
+  ratio = F64(ours.pairs) / F64(theirs.pairs)
+
+  var scatter = 0.0, averaging = 0.0
+  for one in matches {
+    (now, then) = (compare.pairs_in(one.ours).pairs, compare.pairs_in(one.theirs).pairs)
+    if then == 0 { continue }
+    weight = F64(then) / F64(theirs.pairs)
+    scatter += weight * (F64(now) / F64(then) / ratio - 1.0).powi(2)
+    averaging += weight.powi(2)
+  }
+
+  seen_drift = if averaging < 1.0 { scatter / (1.0 - averaging) } else { 0.0 }
+  drift_variance = max(seen_drift, least_yearly_drift.powi(2) * F64(years_apart))
+
+  // The last term keeps a trend that rests on a handful of pairs from looking certain.
+  variance = ours.relative_variance()
+    + theirs.relative_variance()
+    + drift_variance * averaging
+    + 1.0 / F64(ours.pairs)
+  Trend { ratio, variance, drift_variance }
+}
+
+// Carries the whole block over by the trend, and takes away the part that was counted this season.
+fn project(block: Block, trend: Trend) -> Estimate? {
+  (counted, source) = (compare.pairs_in(block.ours), compare.pairs_in(block.theirs))
+  expected = F64(source.pairs) * trend.ratio
+  pairs = try (expected - F64(counted.pairs)).round().to_int(low: 1, high: sheet.max_nests)
+  drift = trend.drift_variance * expected.powi(2) + expected
+  Estimate {
+    pairs,
+    own_variance: source.own_variance * trend.ratio.powi(2) + drift + counted.own_variance,
+    shared_error: expected * trend.variance.sqrt(),
+  }
+}

@@ -1,0 +1,73 @@
+import ./fixtures { patch, tally_of }
+import ./sheet { Nests }
+
+type Counts = List<(Text, Nests)>
+
+fn filled_tally(now: Counts, others: [(Season, Counts)]) -> Tally {
+  var tally = tally_from(now)
+  tallies = others.map(((_, counts)) => tally_from(counts))
+  var sources = List<Source>()
+  for at, other in tallies { sources.push(Source { season: others[at].0, tally: other }) }
+  fill_gaps(edit tally, 2024, sources, ["a", "b", "c"].map(name => patch(name)))
+  tally
+}
+
+fn tally_from(counts: Counts) -> Tally {
+  tally_of(counts.map(((name, nests)) => (name[..], nests)))
+}
+
+// Says what was filled in for 2024.
+fn fills(now: Counts, others: [(Season, Counts)]) -> List<Text> {
+  filled_tally(now, others).entries.filter_map(entry => {
+    :filled(season) = entry.basis else return none
+    "{entry.name} {entry.estimate.pairs} from {season}"
+  })
+}
+
+test "a gap follows the trend on the ground that both seasons counted" {
+  expect fills([("a", 80)], [(2023, [("a", 100), ("b", 500)])]) == ["b 400 from 2023"]
+}
+
+test "the nearest season is used, and the earlier one in a tie" {
+  others: List<(Season, Counts)> = [
+    (2020, [("a", 100), ("b", 1), ("c", 1)]),
+    (2025, [("a", 100), ("b", 25), ("c", 35)]),
+    (2023, [("a", 100), ("b", 23)]),
+  ]
+  expect fills([("a", 100)], others) == ["b 23 from 2023", "c 35 from 2025"]
+}
+
+test "the counted part of an old merged patch is taken away" {
+  expect fills([("a", 200), ("b", 250)], [(2023, [("a", 100), ("bc", 300)])]) == ["c 350 from 2023"]
+  expect fills([("a", 100), ("b", 300)], [(2023, [("a", 100), ("bc", 300)])]) == []
+}
+
+test "ground that one season has filled isn't filled again from a merged patch" {
+  expect fills([("a", 10)], [(2023, [("a", 10), ("b", 5)]), (2022, [("a", 10), ("bc", 50)])])
+    == ["b 5 from 2023"]
+}
+
+test "ground that was last seen empty stays unknown" {
+  others: List<(Season, Counts)> = [(2023, [("a", 10), ("b", 0)]), (2022, [("a", 10), ("b", 50)])]
+  expect filled_tally([("a", 10)], others).unknown().has("b")
+}
+
+test "nothing is filled without a trend" {
+  expect fills([("a", 10)], [(2023, [("b", 50)])]) == []
+  expect fills([("a", 0)], [(2023, [("a", 10), ("b", 50)])]) == []
+  expect fills([("a", 10)], [(2023, [("a", 0), ("b", 50)])]) == []
+}
+
+test "ground that the colony spread to later isn't filled in" {
+  expect fills([("a", 10)], [(2025, [("a", 10), ("z", 50), ("by", 50)])]) == []
+}
+
+test "a fill is less certain than a count, and more so from further away or when patches differ" {
+  steady: Counts = [("a", 1000), ("b", 1000), ("c", 1000)]
+  uneven: Counts = [("a", 500), ("b", 1500), ("c", 1000)]
+  errors = [(2023, steady), (2019, steady), (2023, uneven)].map(other => {
+    filled_tally([("a", 1000), ("b", 1000)], [other]).entries[2].estimate.variance().sqrt()
+  })
+
+  expect 100.0 < errors[0] < errors[1] < errors[2]
+}
