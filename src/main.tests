@@ -82,7 +82,7 @@ test "counts that disagree are listed for recounting, and stay in the total" wit
       "2023/24 | Beach | 22.2% | at peak, 100 from 2023-12-02 and 125 from 2023-12-04"
     )
     expect lines.has("2023/24 | Gully | 40.0% | 40 and 60 nests, both on 2023-12-02")
-    expect lines.has("2024/25 | Shore | 40.0% | at peak, 100 as a whole and 150 in Beach")
+    expect lines.has("2024/25 | Shore | 40.0% | at peak, 100 as a whole and 150 or more in Beach")
     expect lines.has("2024/25 | 100 | 90 to 111 | recount needed")
     expect lines.has("Shore | 2024-12-02 | 100 | 100/100 | 100 | 100 | 90 to 111 | RECOUNT")
     expect report_lines(rows, "--tolerance 40").has("No repeat counts disagree.")

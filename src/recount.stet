@@ -5,35 +5,57 @@ import ./survey { Percent, Reading, Survey }
 import ./tally { Entry }
 
 // Two figures are too far apart if the gap is more than the tolerance's share of their mean.
-pub fn is_beyond(a: Int, b: Int, tolerance: Percent) -> Bool {
+fn is_beyond(a: Int, b: Int, tolerance: Percent) -> Bool {
   claim result == (20_000 * max(a - b, b - a) > tolerance.units * (a + b))
 
   20_000 * i128((a - b).abs()) > i128(tolerance.units) * (a + b)
 }
 
-// What two repeat counts say. On the same day they're compared as they were recorded, which needs
-// no plots. On different days they're compared at the peak, so that lost nests aren't a fault.
-pub data Repeat { first: (time.Date, Int), second: (time.Date, Int) }
+// A count that couldn't be adjusted only gives a minimum for the peak.
+pub data Figure { pairs: Int, is_minimum: Bool = false }
 
-fn compared(a: Reading, b: Reading) -> Repeat? {
-  if a.adjustment is :rejected(_) or b.adjustment is :rejected(_) { return none }
-  if a.count.date == b.count.date {
-    return Repeat { first: (a.count.date, a.count.nests), second: (b.count.date, b.count.nests) }
-  }
-
-  :adjusted(first, _) = a.adjustment else return none
-  :adjusted(second, _) = b.adjustment else return none
-  Repeat { first: (a.count.date, first), second: (b.count.date, second) }
+// A minimum can show that another figure is too low, but never that it's too high.
+fn conflict(a: Figure, b: Figure, tolerance: Percent) -> Bool {
+  lower = if a.pairs < b.pairs { a } else { b }
+  not lower.is_minimum and is_beyond(a.pairs, b.pairs, tolerance)
 }
 
-pub fn gap(a: Int, b: Int) -> F64 { 2.0 * F64((a - b).abs()) / F64(a + b) }
+pub fn gap(a: Figure, b: Figure) -> F64 {
+  2.0 * F64((a.pairs - b.pairs).abs()) / F64(a.pairs + b.pairs)
+}
+
+// What two repeat counts say. On the same day they're compared as they were recorded, which needs
+// no plots. On different days they're compared at the peak, so that lost nests aren't a fault.
+pub data Repeat { first: (time.Date, Figure), second: (time.Date, Figure) }
+
+fn compared(a: Reading, b: Reading) -> Repeat? {
+  is_same_day = a.count.date == b.count.date
+  Repeat {
+    first: (a.count.date, try figure_of(a, is_same_day)),
+    second: (b.count.date, try figure_of(b, is_same_day)),
+  }
+}
+
+fn figure_of(reading: Reading, as_recorded: Bool) -> Figure? {
+  match reading.adjustment {
+    :rejected(_) => none
+    :adjusted(pairs, _) => Figure { pairs: if as_recorded { reading.count.nests } else { pairs } }
+    :unadjusted(_) => Figure { pairs: reading.count.nests, is_minimum: not as_recorded }
+  }
+}
 
 fn Repeat.gap(self) -> F64 { gap(@first.1, @second.1) }
 
 spec fn disagree(a: Reading, b: Reading, tolerance: Percent) -> Bool {
   if a.adjustment is :rejected(_) or b.adjustment is :rejected(_) { return false }
   if a.count.date == b.count.date { return too_far(a.count.nests, b.count.nests, tolerance) }
-  a.adjustment is :adjusted(x, _) and b.adjustment is :adjusted(y, _) and too_far(x, y, tolerance)
+  is_too_low(a, b, tolerance) or is_too_low(b, a, tolerance)
+}
+
+// Whether a's pairs at the peak are too far below b's, or else below the nests that b saw.
+spec fn is_too_low(a: Reading, b: Reading, tolerance: Percent) -> Bool {
+  other = if b.adjustment is :adjusted(pairs, _) { pairs } else { b.count.nests }
+  a.adjustment is :adjusted(own, _) and own < other and too_far(own, other, tolerance)
 }
 
 // A tolerance's units are hundredths of a percent.
@@ -51,7 +73,7 @@ fn worst_repeat(readings: [Reading], tolerance: Percent) -> Repeat? {
   for later in 0..readings.size {
     for earlier in 0..later {
       repeat = compared(readings[earlier], readings[later]) else continue
-      if not is_beyond(repeat.first.1, repeat.second.1, tolerance) { continue }
+      if not conflict(repeat.first.1, repeat.second.1, tolerance) { continue }
       if worst is some(known) and known.gap() >= repeat.gap() { continue }
       worst = repeat
     }
@@ -62,7 +84,8 @@ fn worst_repeat(readings: [Reading], tolerance: Percent) -> Repeat? {
 
 pub type Reason =
   | repeats(Repeat)
-  | parts(whole: Int, names: List<Text>, sum: Int)  // A patch disagrees with the patches inside it.
+  // A patch disagrees with the patches inside it.
+  | parts(whole: Figure, names: List<Text>, sum: Figure)
 
 pub data Recount { patch: Text, reason: Reason }
 
@@ -74,11 +97,11 @@ pub fn find_recounts(surveys: [Survey], tolerance: Percent) -> List<Recount> {
     }
   }
 
-  adjusted = survey.by_preference(surveys)
+  largest_first = survey.by_preference(surveys)
     .filter_map(found => found.entry())
-    .filter(entry => entry.basis is :adjusted)
-  for at, whole in adjusted {
-    if against_parts(whole, adjusted[at + 1..], tolerance) is some(reason) {
+    .sorted_by(entry => -entry.ground.size)
+  for at, whole in largest_first {
+    if against_parts(whole, largest_first[at + 1..], tolerance) is some(reason) {
       recounts.push(Recount { patch: whole.name, reason })
     }
   }
@@ -94,10 +117,8 @@ fn against_parts(whole: Entry, smaller: [Entry], tolerance: Percent) -> Reason? 
     if whole.ground.has_all(entry.ground) { _ = parts.add(entry) }
   }
 
-  (pairs, sum) = (whole.estimate.pairs, parts.total().pairs)
-  if not (parts.is_complete() or sum > pairs) or not is_beyond(pairs, sum, tolerance) {
-    return none
-  }
-
-  :parts(pairs, parts.entries.map(entry => entry.name), sum)
+  figure = Figure { pairs: whole.estimate.pairs, is_minimum: whole.basis is :unadjusted }
+  sum = Figure { pairs: parts.total().pairs, is_minimum: not parts.is_complete() }
+  if not conflict(figure, sum, tolerance) { return none }
+  :parts(figure, parts.entries.map(entry => entry.name), sum)
 }

@@ -21,23 +21,35 @@ test "counts on different days are compared at the peak" {
   expect flagged([count("a", 2, 1000), count("a", 4, 1000)]) == ["a"]
 }
 
-test "counts that can't be adjusted are only compared on the same day" {
+test "counts that can't be adjusted are compared as they are on the same day" {
   expect flagged([count("a", 9, 100), count("a", 9, 200)]) == ["a"]
   expect flagged([count("a", 9, 100), count("a", 2, 200)]) == []
+}
+
+test "more nests than the estimate allows are flagged, even if they can't be adjusted" {
+  expect flagged([count("a", 2, 100), count("a", 9, 200)]) == ["a"]
+  expect flagged([count("a", 8, 100), count("a", 9, 200)]) == []
+  expect flagged([count("ab", 9, 200), count("a", 2, 50), count("b", 2, 50)]) == ["ab"]
+  expect flagged([count("ab", 2, 100), count("a", 9, 200)]) == ["ab"]
+  expect flagged([count("ab", 9, 20), count("a", 2, 50), count("b", 2, 50)]) == []
 }
 
 test "the widest gap is shown, and rejecting the wrong count clears the flag" {
   good = [count("a", 2, 100), count("a", 2, 104)]
   wrong = count("a", 2, 50)
   expect recounts([good[0], wrong, good[1]])[0].reason is :repeats(repeat)
-    and (repeat.first.1, repeat.second.1) == (50, 104)
+    and (repeat.first.1.pairs, repeat.second.1.pairs) == (50, 104)
   expect flagged([good[0], Count { ..wrong, reject_reason: "fog" }, good[1]]) == []
 }
 
 test "a merged patch is checked against the sum of its parts" {
   expect flagged([count("ab", 2, 100), count("a", 2, 40), count("b", 4, 30)]) == []
-  expect recounts([count("ab", 2, 100), count("a", 2, 40), count("b", 2, 30)])
-    == [Recount { patch: "ab", reason: :parts(100, ["a", "b"], 70) }]
+  expect recounts([count("ab", 2, 100), count("a", 2, 40), count("b", 2, 30)]) == [
+    Recount {
+      patch: "ab",
+      reason: :parts(Figure { pairs: 100 }, ["a", "b"], Figure { pairs: 70 }),
+    },
+  ]
 }
 
 test "some of the parts can only show that the whole is too small" {

@@ -6,7 +6,7 @@ import ./compare
 import ./estimate { Estimate }
 import ./patches { Ground }
 import ./plots { Peak }
-import ./recount { Reason, Recount }
+import ./recount { Figure, Reason, Recount }
 import ./season { Calendar }
 import ./survey { Percent, Reading, Survey }
 import ./tally { Entry, Tally }
@@ -95,19 +95,23 @@ fn reason_text(reason: Reason) -> (F64, Text) {
       (first_date, first) = repeat.first
       (second_date, second) = repeat.second
       text = if first_date == second_date {
-        "{first} and {second} nests, both on {first_date}"
+        "{first.pairs} and {second.pairs} nests, both on {first_date}"
       } else {
-        "at peak, {first.with_commas()} from {first_date} and {second.with_commas()} from {second_date}"
+        "at peak, {figure_text(first)} from {first_date} and {figure_text(second)} from {second_date}"
       }
 
       (recount.gap(first, second), text)
     }
     :parts(whole, names, sum) => {
       text =
-        "at peak, {whole.with_commas()} as a whole and {sum.with_commas()} in {names.join(" + ")}"
+        "at peak, {figure_text(whole)} as a whole and {figure_text(sum)} in {names.join(" + ")}"
       (recount.gap(whole, sum), text)
     }
   }
+}
+
+fn figure_text(figure: Figure) -> Text {
+  figure.pairs.with_commas() + if figure.is_minimum { " or more" } else { "" }
 }
 
 // ## Comparisons
