@@ -51,11 +51,19 @@ test "raw counts are shown beside the estimates, whatever became of them" with s
       """)
     expect lines.has("2023/24 | 2,000 | 1,776 to 2,252")
     expect lines.has("Beach | 2023-12-03 | 1800 | ~90/100 | 2,000 | 2,000 | 1,776 to 2,252")
-    expect lines.has("2023-12-04 | 5 | rejected: fog")
+    expect lines.has("Beach | 2023-12-04 | 5 | rejected: fog")
     expect lines.has(
-      "2024-01-05 | 321 | not adjusted: the plot checks don't span this day and the peak"
+      "Beach | 2024-01-05 | 321 | not adjusted: the plot checks don't span this day and the peak"
     )
     expect lines.has("Gully | 2023-12-02 | 0 | 100/100 | 0 | 0 | 0 to 0")
+  })
+}
+
+test "an estimate never stands beside a rejected count" with scenarios {
+  with_colony(() => {
+    lines = report_lines("2024-12-01,Shore,5,fog\n2024-12-02,Shore,100,")
+    expect lines.has("Shore | 2024-12-01 | 5 | rejected: fog")
+    expect lines.has("Shore | 2024-12-02 | 100 | 100/100 | 100 | 100 | 90 to 111")
   })
 }
 

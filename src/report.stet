@@ -234,11 +234,13 @@ fn why_uncounted(ground: Ground, year: Year) -> Text {
   }
 }
 
-// There's a line for each count, and the first also has the patch's estimate.
+// There's a line for each count. The patch's estimate goes beside the first that it rests on.
 fn survey_lines(found: Survey, counted: [Entry], flags: [Recount]) -> List<Line> {
   var lines = found.readings.map(reading => reading_line(reading))
-  edit first = lines[0]
-  first.patch = found.patch.name
+  at = found.readings.find_where(reading => reading.adjustment is :adjusted(_, _))
+    else found.readings.find_where(reading => reading.adjustment is :unadjusted(_))
+    else 0
+  edit first = lines[at]
   if flags.any(flag => flag.patch == found.patch.name) {
     first.note = notes(["RECOUNT", first.note])
   }
@@ -264,7 +266,8 @@ fn survey_lines(found: Survey, counted: [Entry], flags: [Recount]) -> List<Line>
 fn reading_line(reading: Reading) -> Line {
   claim result.raw == "{reading.count.nests}"
 
-  var line = Line { date: "{reading.count.date}", raw: "{reading.count.nests}" }
+  count = reading.count
+  var line = Line { patch: count.patch.name, date: "{count.date}", raw: "{count.nests}" }
   match reading.adjustment {
     :adjusted(pairs, correction) => {
       mark = if correction.is_interpolated { "~" } else { "" }
