@@ -1,0 +1,45 @@
+#!/bin/sh
+# Runs the built program on far more than any colony has: 40 seasons of 1,000 patches, with three
+# counts each and 20 plots. Patches merge in pairs halfway, and a tenth are missed in each season.
+set -eu
+
+awk 'BEGIN {
+  print "season,patch,ground" > "patches.csv"
+  for (p = 0; p < 1000; p++) print "1980,A" p "," > "patches.csv"
+  for (p = 0; p < 1000; p += 2) print "2000,M" p ",A" p " + A" p + 1 > "patches.csv"
+  print "date,plot,nests" > "plots.csv"
+  print "date,patch,nests" > "counts.csv"
+  for (year = 1980; year < 2020; year++) {
+    for (plot = 0; plot < 20; plot++)
+      for (day = 1; day <= 31; day++)
+        printf "%d-12-%02d,P%d,%d\n", year, day, plot, (day == 1 ? 90 : 102 - day) > "plots.csv"
+    for (p = 0; p < 1000; p++) {
+      if (int(p / 2) % 10 == year % 10) continue
+      for (day = 2; day <= 22; day += 10) {
+        printf "%d-12-%02d,A%d,%d\n", year, day, p, 10 * (102 - day) > "counts.csv"
+        if (year >= 2000 && p % 2 == 0)
+          printf "%d-12-%02d,M%d,%d\n", year, day, p, 20 * (102 - day) > "counts.csv"
+      }
+    }
+  }
+}'
+
+"$PROGRAM" counts.csv patches.csv plots.csv > report
+[ "$(grep -c '^[0-9/]*  *1,000,000 .*includes 100,000 on uncounted ground$' report)" = 40 ]
+grep -q '^No repeat counts disagree' report
+[ "$(grep -c '^[AM][0-9]*  *[0-9]*-12-' report)" = "$(($(wc -l < counts.csv) - 1))" ]
+
+# The largest count that's allowed, scaled by the most extreme plots.
+printf 'season,patch,ground\n2024,A,\n2024,B,\n' > patches.csv
+printf 'date,plot,nests\n2024-12-01,P,100000000\n2024-12-02,P,1\n' > plots.csv
+printf 'date,patch,nests\n2024-12-01,A,100000000\n2024-12-02,A,100000000\n2024-12-02,B,1\n' > counts.csv
+"$PROGRAM" counts.csv patches.csv plots.csv > report
+grep -q '^2024/25  *200,000,000 ' report
+grep -q 'not adjusted' report
+
+# A report that can't be written isn't a success.
+if [ -c /dev/full ]; then
+  code=0
+  "$PROGRAM" counts.csv patches.csv plots.csv > /dev/full 2> error || code=$?
+  [ "$code" = 3 ]
+fi
