@@ -16,3 +16,17 @@ SPEC.md is a brief, so these were decided without the owner.
 4. Every raw count appears in the report as it was recorded.
 5. A count is scaled to the peak by what the reference plots show, and never to fewer pairs than the nests that were seen.
 6. Years are compared only on the very same ground, and only where it was really counted in both.
+
+## Other rules
+- The report has the seasons that have at least one count, and "the season before" is the last of those.
+- A blank `nests`, more than 100,000,000 nests, or two checks of one plot on one day is a mistake in the file. Two identical rows of counts are two counts.
+- After the first season, ground that no row has introduced is refused, so that a misspelling can't add ground.
+- Ground never leaves the colony, and a patch can still be counted under its old name after a merge or a split.
+- Ground that the colony spread to isn't part of earlier totals, or of a comparison with an earlier season.
+- A tie for the peak goes to the day that more plots span, and then to the earlier. If the first or last day of checks is as high as the peak, the report warns that the peak may have been missed.
+- A correction uses only the plots whose checks span both the peak and the count's day. If they held more on that day than at the peak, the count stands as it is.
+- A patch with no count that can be adjusted adds its highest raw count to the total, which is then incomplete.
+- Counts of a patch on the same day are compared raw. Otherwise an unadjusted count is a minimum, so it's flagged only if it's too far above an adjusted one. The same goes for some of a merged patch's parts.
+- Among overlapping patches, an adjusted count comes first, then the patch with more pieces, then the newer boundary, then the name. They're taken in that order with no search for a better fit, so boundaries that cross can leave ground with "no usable count", which is then treated as unvisited.
+- If two seasons are equally near, unvisited ground is estimated from the earlier.
+- If the other season counted unvisited ground only within a larger patch, this season's counted part is subtracted. If that leaves nothing, the next nearest season is tried.
