@@ -44,12 +44,10 @@ test "the widest gap is shown, and rejecting the wrong count clears the flag" {
 
 test "a merged patch is checked against the sum of its parts" {
   expect flagged([count("ab", 2, 100), count("a", 2, 40), count("b", 4, 30)]) == []
-  expect recounts([count("ab", 2, 100), count("a", 2, 40), count("b", 2, 30)]) == [
-    Recount {
-      patch: "ab",
-      reason: :parts(Figure { pairs: 100 }, ["a", "b"], Figure { pairs: 70 }),
-    },
-  ]
+  expect recounts([count("ab", 2, 100), count("a", 2, 40), count("b", 2, 30)])
+      is [Recount { patch: "ab", reason: :parts(breakdown) }]
+    and breakdown.sides() == (Figure { pairs: 100 }, Figure { pairs: 70 })
+    and breakdown.parts.entries.map(entry => entry.name) == ["a", "b"]
 }
 
 test "some of the parts can only show that the whole is too small" {

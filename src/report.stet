@@ -4,9 +4,10 @@ import unicode { Align }
 import ./census { Census, Comparison, Year }
 import ./compare
 import ./estimate { Estimate }
+import ./figures { Figure }
 import ./patches { Ground }
 import ./plots { Peak }
-import ./recount { Figure, Reason, Recount }
+import ./recount { Reason, Recount }
 import ./season { Calendar }
 import ./survey { Percent, Reading, Survey }
 import ./tally { Entry, Tally }
@@ -100,12 +101,13 @@ fn reason_text(reason: Reason) -> (F64, Text) {
         "at peak, {figure_text(first)} from {first_date} and {figure_text(second)} from {second_date}"
       }
 
-      (recount.gap(first, second), text)
+      (figures.gap(first, second), text)
     }
-    :parts(whole, names, sum) => {
-      text =
-        "at peak, {figure_text(whole)} as a whole and {figure_text(sum)} in {names.join(" + ")}"
-      (recount.gap(whole, sum), text)
+    :parts(breakdown) => {
+      (whole, sum) = breakdown.sides()
+      parts = breakdown.parts.entries.map(entry => entry.name).join(" + ")
+      text = "at peak, {figure_text(whole)} as a whole and {figure_text(sum)} in {parts}"
+      (figures.gap(whole, sum), text)
     }
   }
 }

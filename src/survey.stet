@@ -83,21 +83,14 @@ fn weighted_mean(samples: [Sample], value: fn(Sample) -> F64) -> F64 {
   samples.sum(sample => sample.share * value(sample)) / samples.sum(sample => sample.share)
 }
 
-// Where counts overlap, the earlier in this order is used: an adjusted count before a raw one, then
-// the larger patch, since it leaves less ground to be guessed, and then the newer boundary.
-pub fn by_preference(surveys: [Survey]) -> List<Survey> {
-  surveys.sorted_by(found => {
-    (found.estimate is none, -found.patch.ground.size, -found.patch.since, found.patch.name[..])
-  })
+// Where counts overlap, the lower rank is used: an adjusted count before a raw one, then the larger
+// patch, since it leaves less ground to be guessed, and then the newer boundary.
+pub fn Survey.rank(self) -> (Bool, Int, Int, Str) {
+  (@estimate is none, -@patch.ground.size, -@patch.since, @patch.name[..])
 }
 
 pub fn tally_surveys(colony: Ground, surveys: [Survey]) -> Tally {
-  var tally = Tally.new(colony)
-  for found in by_preference(surveys) {
-    if found.entry() is some(entry) { _ = tally.add(entry) }
-  }
-
-  tally
+  Tally.of(colony, surveys.sorted_by(found => found.rank()).filter_map(found => found.entry()))
 }
 
 // This is none if every count was rejected.

@@ -30,6 +30,13 @@ pub fn Tally.new(colony: Ground) -> Tally {
   Tally { colony, entries: [], covered: Set() }
 }
 
+// Takes the entries in order, and leaves out each that overlaps one that it has taken.
+pub fn Tally.of(colony: Ground, entries: [Entry]) -> Tally {
+  var tally = Tally.new(colony)
+  for entry in entries { _ = tally.add(entry) }
+  tally
+}
+
 // Returns false, and adds nothing, if the entry would break one of the rules above.
 pub fn Tally.add(edit self, entry: Entry) -> Bool {
   claim result
