@@ -97,6 +97,16 @@ test "counts that disagree are listed for recounting, and stay in the total" wit
   })
 }
 
+test "a merged patch is checked against its parts on a day without plot checks" with scenarios {
+  with_colony(() => {
+    lines = report_lines("2024-12-05,Shore,900,\n2024-12-05,Beach,400,\n2024-12-05,Gully,100,")
+    expect lines.has(
+      "2024/25 | Shore | 57.1% | on 2024-12-05, 900 as a whole and 500 in Beach + Gully"
+    )
+    expect lines.has("2024/25 | 900 + unknown | 900 or more | INCOMPLETE; recount needed")
+  })
+}
+
 const three_seasons = """
   2025-12-02,Beach,330,
   2023-12-02,Beach,300,

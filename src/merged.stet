@@ -1,18 +1,22 @@
 // Checks a merged patch against its parts, since counting both is a repeat count too.
 
+import time
 import ./figures { Figure }
 import ./survey { Percent, Survey }
 import ./tally { Entry, Tally }
 
-// A merged patch, beside some of the patches inside it.
-pub data Breakdown { whole: Entry, parts: Tally }
+// A merged patch, beside some of the patches inside it. With a `day`, these are that day's counts
+// as they were recorded, which needs no plots. Without one, they're the estimates at the peak.
+pub data Breakdown { day: time.Date?, whole: Entry, parts: Tally }
 
 // The whole's figure, and the sum of the parts. If only some of the parts were counted, they can
 // still show that the whole is too small.
 pub fn Breakdown.sides(self) -> (Figure, Figure) {
+  is_at_peak = @day is none
+  is_short = if is_at_peak { not @parts.is_complete() } else { not @parts.unknown().is_empty() }
   (
-    Figure { pairs: @whole.estimate.pairs, is_minimum: @whole.basis is :unadjusted },
-    Figure { pairs: @parts.total().pairs, is_minimum: not @parts.is_complete() },
+    Figure { pairs: @whole.estimate.pairs, is_minimum: is_at_peak and @whole.basis is :unadjusted },
+    Figure { pairs: @parts.total().pairs, is_minimum: is_short },
   )
 }
 
@@ -25,9 +29,28 @@ fn is_part(part: Survey, whole: Survey) -> Bool {
 
 pub fn against_parts(whole: Survey, surveys: [Survey], tolerance: Percent) -> Breakdown? {
   var parts = surveys.filter(part => is_part(part, whole))
+  if parts.is_empty() { return none }
   parts.sort_by(part => (-part.patch.ground.size, part.rank()))
-  entries = parts.filter_map(part => part.entry())
-  breakdown = Breakdown { whole: try whole.entry(), parts: Tally.of(whole.patch.ground, entries) }
+
+  if mismatch(whole, parts, none, tolerance) is some(at_peak) { return at_peak }
+  for reading in whole.readings {
+    if mismatch(whole, parts, reading.count.date, tolerance) is some(on_day) { return on_day }
+  }
+
+  none
+}
+
+fn mismatch(whole: Survey, parts: [Survey], day: time.Date?, tolerance: Percent) -> Breakdown? {
+  breakdown = Breakdown {
+    day,
+    whole: try entry_of(whole, day),
+    parts: Tally.of(whole.patch.ground, parts.filter_map(part => entry_of(part, day))),
+  }
+
   (figure, sum) = breakdown.sides()
   if figures.conflict(figure, sum, tolerance) { breakdown } else { none }
+}
+
+fn entry_of(found: Survey, day: time.Date?) -> Entry? {
+  if day is some(date) { found.entry_on(date) } else { found.entry() }
 }

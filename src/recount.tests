@@ -63,3 +63,30 @@ test "parts that overlap each other aren't added together" {
 test "two names for the same ground are flagged once" {
   expect flagged([count("ab", 2, 100), count("ba", 2, 70)]) == ["ab"]
 }
+
+test "a merged patch and its parts are compared as they are on the same day" {
+  expect flagged([count("ab", 9, 900), count("a", 9, 400), count("b", 9, 100)]) == ["ab"]
+  expect flagged([count("ab", 9, 300), count("a", 9, 400), count("b", 9, 100)]) == ["ab"]
+  expect flagged([count("ab", 9, 510), count("a", 9, 400), count("b", 9, 100)]) == []
+  expect flagged([count("ab", 9, 900), count("a", 9, 400), count("b", 8, 100)]) == []
+  expect flagged([count("ab", 9, 300), count("a", 9, 400)]) == ["ab"]
+}
+
+test "counts on other days don't hide a day on which the parts disagreed" {
+  expect flagged([
+    count("ab", 2, 1000),
+    count("ab", 9, 900),
+    count("a", 9, 400),
+    count("b", 9, 100),
+  ]) == ["ab"]
+}
+
+test "a day's repeats are averaged, without the rejected ones, before the parts are added up" {
+  parts = [
+    count("a", 9, 940),
+    count("a", 9, 961),
+    Count { ..count("a", 9, 7), reject_reason: "fog" },
+  ]
+  expect flagged(parts + [count("b", 9, 0), count("ab", 9, 1051)]) == []
+  expect flagged(parts + [count("b", 9, 0), count("ab", 9, 1052)]) == ["ab"]
+}

@@ -106,7 +106,8 @@ fn reason_text(reason: Reason) -> (F64, Text) {
     :parts(breakdown) => {
       (whole, sum) = breakdown.sides()
       parts = breakdown.parts.entries.map(entry => entry.name).join(" + ")
-      text = "at peak, {figure_text(whole)} as a whole and {figure_text(sum)} in {parts}"
+      when = if breakdown.day is some(date) { "on {date}" } else { "at peak" }
+      text = "{when}, {figure_text(whole)} as a whole and {figure_text(sum)} in {parts}"
       (figures.gap(whole, sum), text)
     }
   }

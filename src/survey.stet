@@ -1,5 +1,6 @@
 // Brings one patch's counts in one season together into an estimate.
 
+import time
 import ./counts { Count }
 import ./estimate { Estimate }
 import ./patches { Ground, Patch }
@@ -12,6 +13,8 @@ pub type Percent = Decimal(2) where 0 <= it <= 100, "must be a percentage from 0
 pub type Adjustment = adjusted(Nests, Correction) | unadjusted(Obstacle) | rejected(Text)
 
 pub data Reading { count: Count, adjustment: Adjustment }
+
+pub fn Reading.is_kept(self) -> Bool { @adjustment is not :rejected(_) }
 
 pub data Survey {
   patch: Patch,
@@ -97,7 +100,18 @@ pub fn tally_surveys(colony: Ground, surveys: [Survey]) -> Tally {
 pub fn Survey.entry(self) -> Entry? {
   (name, ground) = (@patch.name, @patch.ground)
   if @estimate is some(estimate) { return Entry { name, ground, estimate, basis: :adjusted } }
-  kept = @readings.filter(reading => reading.adjustment is not :rejected(_))
+  kept = @readings.filter(reading => reading.is_kept())
   most_seen = try kept.map(reading => reading.count.nests).max()
   Entry { name, ground, estimate: Estimate { pairs: most_seen }, basis: :unadjusted }
+}
+
+// The nests that were seen on one day. That's the mean, to the nearest nest, of its counts.
+pub fn Survey.entry_on(self, date: time.Date) -> Entry? {
+  seen = @readings.filter_map(reading => {
+    if reading.is_kept() and reading.count.date == date { Int(reading.count.nests) } else { none }
+  })
+
+  if seen.is_empty() { return none }
+  estimate = Estimate { pairs: (seen.sum() + seen.size / 2) / seen.size }
+  Entry { name: @patch.name, ground: @patch.ground, estimate, basis: :unadjusted }
 }
