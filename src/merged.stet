@@ -32,9 +32,21 @@ pub fn against_parts(whole: Survey, surveys: [Survey], tolerance: Percent) -> Br
   if parts.is_empty() { return none }
   parts.sort_by(part => (-part.patch.ground.size, part.rank()))
 
-  if mismatch(whole, parts, none, tolerance) is some(at_peak) { return at_peak }
+  on_day = same_day_mismatch(whole, parts, tolerance)
+
+  // Counts that are all from one day share a correction, so only its rounding could part them.
+  if on_day is none and share_one_day(whole, parts) { return none }
+  mismatch(whole, parts, none, tolerance) else on_day
+}
+
+fn share_one_day(whole: Survey, parts: [Survey]) -> Bool {
+  first = whole.readings.first_where(reading => reading.is_kept()) else return false
+  whole.is_all_from(first.count.date) and parts.all(part => part.is_all_from(first.count.date))
+}
+
+fn same_day_mismatch(whole: Survey, parts: [Survey], tolerance: Percent) -> Breakdown? {
   for reading in whole.readings {
-    if mismatch(whole, parts, reading.count.date, tolerance) is some(on_day) { return on_day }
+    if mismatch(whole, parts, reading.count.date, tolerance) is some(found) { return found }
   }
 
   none

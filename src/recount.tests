@@ -90,3 +90,9 @@ test "a day's repeats are averaged, without the rejected ones, before the parts 
   expect flagged(parts + [count("b", 9, 0), count("ab", 9, 1051)]) == []
   expect flagged(parts + [count("b", 9, 0), count("ab", 9, 1052)]) == ["ab"]
 }
+
+test "parts that added up on the day aren't flagged for how they round at the peak" {
+  expect flagged([count("ab", 3, 2), count("a", 3, 1), count("b", 3, 1)]) == []
+  expect recounts([count("ab", 3, 100), count("a", 3, 50), count("b", 3, 50)], 0).is_empty()
+  expect flagged([count("ab", 3, 100), count("a", 3, 50), count("b", 4, 50)]) == ["ab"]
+}

@@ -115,3 +115,7 @@ pub fn Survey.entry_on(self, date: time.Date) -> Entry? {
   estimate = Estimate { pairs: (seen.sum() + seen.size / 2) / seen.size }
   Entry { name: @patch.name, ground: @patch.ground, estimate, basis: :unadjusted }
 }
+
+pub fn Survey.is_all_from(self, date: time.Date) -> Bool {
+  @readings.all(reading => reading.count.date == date or not reading.is_kept())
+}
