@@ -2,6 +2,7 @@
 
 import time
 import ./figures { Figure }
+import ./patches { Ground }
 import ./survey { Percent, Survey }
 import ./tally { Entry, Tally }
 
@@ -53,14 +54,27 @@ fn same_day_mismatch(whole: Survey, parts: [Survey], tolerance: Percent) -> Brea
 }
 
 fn mismatch(whole: Survey, parts: [Survey], day: time.Date?, tolerance: Percent) -> Breakdown? {
-  breakdown = Breakdown {
-    day,
-    whole: try entry_of(whole, day),
-    parts: Tally.of(whole.patch.ground, parts.filter_map(part => entry_of(part, day))),
+  entry = try entry_of(whole, day)
+  for way in ways_to_add_up(entry.ground, parts.filter_map(part => entry_of(part, day))) {
+    breakdown = Breakdown { day, whole: entry, parts: way }
+    (figure, sum) = breakdown.sides()
+    if figures.conflict(figure, sum, tolerance) { return breakdown }
   }
 
-  (figure, sum) = breakdown.sides()
-  if figures.conflict(figure, sum, tolerance) { breakdown } else { none }
+  none
+}
+
+// Parts that overlap can't be added together. So each part that no sum has yet starts another.
+fn ways_to_add_up(ground: Ground, parts: [Entry]) -> List<Tally> {
+  var ways = List<Tally>(), used = Set<Text>()
+  for at, part in parts {
+    if used.has(part.name) { continue }
+    way = Tally.of(ground, parts[at..] + parts[..at])
+    for entry in way.entries { used.add(entry.name) }
+    ways.push(way)
+  }
+
+  ways
 }
 
 fn entry_of(found: Survey, day: time.Date?) -> Entry? {

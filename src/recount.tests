@@ -96,3 +96,10 @@ test "parts that added up on the day aren't flagged for how they round at the pe
   expect recounts([count("ab", 3, 100), count("a", 3, 50), count("b", 3, 50)], 0).is_empty()
   expect flagged([count("ab", 3, 100), count("a", 3, 50), count("b", 4, 50)]) == ["ab"]
 }
+
+test "a count of an overlapping part doesn't hide the parts that disagree" {
+  pieces = [count("a", 2, 50), count("b", 2, 50), count("c", 2, 50)]
+  expect flagged([count("abc", 2, 1000), count("ab", 9, 10)] + pieces) == ["abc"]
+  expect flagged([count("abc", 2, 150), count("ab", 9, 10)] + pieces) == []
+  expect flagged([count("abc", 2, 100), count("ab", 2, 30), count("bc", 2, 500)]) == ["abc"]
+}
