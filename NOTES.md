@@ -4,7 +4,8 @@
 SPEC.md is a brief, so these were decided without the owner.
 
 - **What is the tolerance?** 10% of the two counts' mean, unless `--tolerance` says otherwise.
-- **Does a flagged patch stay in the total?** Yes, with a wider range, until the team rejects the count that was wrong.
+- **Does a flagged patch stay in the total?** Yes, until the team rejects the count that was wrong. Its range is wider only if its own adjusted counts disagree.
+- **What if a count that was left out saw more nests than the total has for that ground?** Beyond the tolerance, that patch is flagged and the total says "recount needed". The total and its range aren't raised, since either figure may be the wrong one, so until the recount they can be below the nests that were seen.
 - **What stands in for a patch that nobody reached?** Its count in the nearest season, scaled by the change on ground counted in both. That season may be a later one, so adding a year's counts can revise an earlier total.
 - **What if the patch was empty in that season?** It gets no estimate, since an estimate of 0 would treat it as empty. So an abandoned patch has to be recorded as 0 each season, or the total is marked incomplete.
 - **How large are the errors that the data can't show?** One count is taken to be off by 5% (`--count-error`), and a patch to drift from the colony's trend by at least 10% in a year. A biologist should confirm both.
@@ -12,7 +13,7 @@ SPEC.md is a brief, so these were decided without the owner.
 ## Rules that must always hold
 1. No ground is counted twice, whether alone, in a merged patch or in an estimate for unvisited ground.
 2. An unvisited patch is never treated as empty. It gets an estimate above zero, or the total says that it's incomplete.
-3. Repeat counts that disagree beyond the tolerance are flagged for recounting, and no others are.
+3. Repeat counts that disagree beyond the tolerance are flagged for recounting, and so is a count that's that far above what the total has for its ground. No others are.
 4. Every raw count appears in the report as it was recorded.
 5. A count is scaled to the peak by what the reference plots show, and never to fewer pairs than the nests that were seen.
 6. Years are compared only on the very same ground, and only where it was really counted in both.
@@ -29,6 +30,7 @@ SPEC.md is a brief, so these were decided without the owner.
 - Counts of a patch on the same day are compared raw. Otherwise an unadjusted count is a minimum, so it's flagged only if it's too far above an adjusted one.
 - A merged patch is compared with the sum of its parts at the peak, and raw on each day that it was counted, using the mean of a patch's counts on that day. Parts that don't cover it are a minimum. If all of those counts are from one day and agree as they are, that settles it.
 - Parts that overlap each other go into separate sums, largest first, until each has been in one. Not every combination is tried.
+- Each count is checked, by itself, against the figures in the total that overlap it, unless they're only a minimum for its ground. It isn't listed for that if all of its ground is already flagged.
 - Among overlapping patches, an adjusted count comes first, then the patch with more pieces, then the newer boundary, then the name. They're taken in that order with no search for a better fit, so boundaries that cross can leave ground with "no usable count", which is then treated as unvisited.
 - If two seasons are equally near, unvisited ground is estimated from the earlier.
 - If the other season counted unvisited ground only within a larger patch, this season's counted part is subtracted. If that leaves nothing, the next nearest season is tried.

@@ -23,7 +23,7 @@ pub data Year {
   surveys: List<Survey>,
   tally: Tally,
   recounts: List<Recount>,
-  unknown: List<Area> = [],
+  unknown: List<Area>,
 }
 
 // In each match, "ours" is the earlier season.
@@ -32,22 +32,26 @@ pub data Comparison { earlier: Season, later: Season, matches: List<Match>, left
 // There's a year for each season that has a count, oldest first.
 pub data Census { settings: Settings, years: List<Year>, comparisons: List<Comparison> }
 
+// A season as its own counts leave it, before its gaps are filled from the others.
+data Fieldwork { season: Season, surveys: List<Survey>, tally: Tally }
+
 pub fn take_census(
   atlas: Atlas,
   counts: [Count],
   timings: Map<Season, Timing>,
   settings: Settings,
 ) -> Census {
-  var years = counts.group_by(count => count.season).map((season, its_counts) => {
-    count_year(season, atlas, its_counts, timings.get(season), settings)
+  var seasons = counts.group_by(count => count.season).map((season, its_counts) => {
+    count_season(season, atlas, its_counts, timings.get(season), settings.count_error)
   })
 
-  years.sort_by(year => year.season)
+  seasons.sort_by(work => work.season)
+  tallies = seasons.map(work => (work.season, work.tally))
 
-  for at in 0..years.size {
-    (tally, unknown) = complete_year(years[at], years, atlas)
-    years[at].tally = tally
-    years[at].unknown = unknown
+  var years = List<Year>()
+  for work in take seasons {
+    peak = timings.get(work.season)?.peak
+    years.push(complete_year(work, peak, tallies, atlas, settings.tolerance))
   }
 
   comparisons = pairs_to_compare(years, settings.baseline)
@@ -55,19 +59,25 @@ pub fn take_census(
   Census { settings, years, comparisons }
 }
 
-// Returns the year's tally with its gaps filled in, and the ground that's still unknown.
-fn complete_year(year: Year, years: [Year], atlas: Atlas) -> (Tally, List<Area>) {
+// Fills in the gaps from the other seasons' `tallies`. Only then can the total be checked.
+fn complete_year(
+  take work: Fieldwork,
+  peak: Peak?,
+  tallies: [(Season, Tally)],
+  atlas: Atlas,
+  tolerance: Percent,
+) -> Year {
   var sources = List<Source>()
-  for other in years {
-    if other.season != year.season {
-      sources.push(Source { season: other.season, tally: other.tally })
-    }
+  for other in tallies {
+    if other.0 != work.season { sources.push(Source { season: other.0, tally: other.1 }) }
   }
 
-  var tally = copy year.tally
-  named = atlas.patches(year.season)
-  fill.fill_gaps(edit tally, year.season, sources, named)
-  (tally, patches.name_areas(tally.unknown(), named))
+  var tally = take work.tally
+  named = atlas.patches(work.season)
+  fill.fill_gaps(edit tally, work.season, sources, named)
+  recounts = recount.find_recounts(work.surveys, tally, tolerance)
+  unknown = patches.name_areas(tally.unknown(), named)
+  Year { season: work.season, peak, surveys: work.surveys, tally, recounts, unknown }
 }
 
 // Returns positions in `years`, with the earlier first.
@@ -92,19 +102,18 @@ fn compare_years(earlier: Year, later: Year, atlas: Atlas) -> Comparison {
   Comparison { earlier: earlier.season, later: later.season, matches, left_out }
 }
 
-fn count_year(
+fn count_season(
   season: Season,
   atlas: Atlas,
   counts: [Count],
   timing: Timing?,
-  settings: Settings,
-) -> Year {
+  count_error: Percent,
+) -> Fieldwork {
   in_order = counts.sorted_by(count => (count.patch.name[..], count.date))
   surveys = in_order.group_by(count => count.patch.name).map((_, repeats) => {
-    survey.survey_patch(repeats[0].patch, repeats, timing, settings.count_error)
+    survey.survey_patch(repeats[0].patch, repeats, timing, count_error)
   })
 
   tally = survey.tally_surveys(atlas.colony(season), surveys)
-  recounts = recount.find_recounts(surveys, settings.tolerance)
-  Year { season, peak: timing?.peak, surveys, tally, recounts }
+  Fieldwork { season, surveys, tally }
 }

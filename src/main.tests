@@ -107,6 +107,22 @@ test "a merged patch is checked against its parts on a day without plot checks" 
   })
 }
 
+test "an estimate for uncounted ground is checked against a count that was left out"
+    with scenarios {
+  with_colony(() => {
+    rows = "2023-12-02,Beach,400,\n2023-12-02,Gully,100,\n2024-12-02,Beach,400,\n"
+    lines = report_lines("{rows}2024-12-05,Shore,900,")
+    expect lines.has(
+      "2024/25 | Shore | 57.1% | at peak, 900 or more, but the total has 500 for Beach + Gully"
+    )
+    expect lines.has(
+      "2024/25 | 500 | 447 to 559 | includes 100 on uncounted ground; recount needed"
+    )
+    expect lines.any(line => line.starts_with("Shore | 2024-12-05 | 900 | RECOUNT;"))
+    expect report_lines("{rows}2024-12-05,Shore,520,").has("No repeat counts disagree.")
+  })
+}
+
 const three_seasons = """
   2025-12-02,Beach,330,
   2023-12-02,Beach,300,

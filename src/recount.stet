@@ -3,7 +3,9 @@
 import time
 import ./figures { Figure, conflict, too_far }
 import ./merged { Breakdown }
+import ./patches { Piece }
 import ./survey { Percent, Reading, Survey }
+import ./tally { Tally }
 
 // What two repeat counts say. On the same day they're compared as they were recorded, which needs
 // no plots. On different days they're compared at the peak, so that lost nests aren't a fault.
@@ -58,23 +60,59 @@ fn worst_repeat(readings: [Reading], tolerance: Percent) -> Repeat? {
   worst
 }
 
+// A patch's counts show at least `least` pairs, but the total has fewer on the ground that holds
+// it.
+pub data Shortfall { least: Int, cover: Tally }
+
+// A count that's left out of the total still shows how many pairs there were. The figures that
+// stand in for it may cover more ground, so they can only be found too low.
+fn against_total(found: Survey, tally: Tally, tolerance: Percent) -> Shortfall? {
+  least = try found.least_pairs()
+  ground = found.patch.ground
+  cover = Tally.of(ground, tally.entries.filter(entry => entry.ground.has_any(ground)))
+  allowed = Figure { pairs: cover.total().pairs, is_minimum: not cover.is_complete() }
+  if not conflict(Figure { pairs: least, is_minimum: true }, allowed, tolerance) { return none }
+  Shortfall { least, cover }
+}
+
 pub type Reason =
   | repeats(Repeat)
   | parts(Breakdown)  // A patch disagrees with the patches inside it.
+  | total(Shortfall)
 
 pub data Recount { patch: Text, reason: Reason }
 
-pub fn find_recounts(surveys: [Survey], tolerance: Percent) -> List<Recount> {
-  var recounts = List<Recount>()
-  for found in surveys {
-    if worst_repeat(found.readings, tolerance) is some(repeat) {
-      recounts.push(Recount { patch: found.patch.name, reason: :repeats(repeat) })
-    }
+// `tally` is the season's total, with its gaps filled in.
+pub fn find_recounts(surveys: [Survey], tally: Tally, tolerance: Percent) -> List<Recount> {
+  var recounts = surveys.flat_map(found => disagreements(found, surveys, tolerance))
 
-    if merged.against_parts(found, surveys, tolerance) is some(breakdown) {
-      recounts.push(Recount { patch: found.patch.name, reason: :parts(breakdown) })
+  // Ground that will be recounted anyway isn't listed again for the total.
+  var flagged = Set<Piece>()
+  for found in surveys {
+    if recounts.any(recount => recount.patch == found.patch.name) {
+      flagged.add_all(found.patch.ground)
+    }
+  }
+
+  for found in surveys {
+    if flagged.has_all(found.patch.ground) { continue }
+    if against_total(found, tally, tolerance) is some(shortfall) {
+      recounts.push(Recount { patch: found.patch.name, reason: :total(shortfall) })
     }
   }
 
   recounts.sorted_by(recount => recount.patch[..])
+}
+
+fn disagreements(found: Survey, surveys: [Survey], tolerance: Percent) -> List<Recount> {
+  var recounts = List<Recount>()
+  if worst_repeat(found.readings, tolerance) is some(repeat) {
+    recounts.push(Recount { patch: found.patch.name, reason: :repeats(repeat) })
+  }
+
+  if merged.against_parts(found, surveys, tolerance) is some(breakdown) {
+    recounts.push(Recount { patch: found.patch.name, reason: :parts(breakdown) })
+  }
+
+  recounts
 }

@@ -1,9 +1,9 @@
 import ./counts { Count }
-import ./fixtures { count, survey_of }
+import ./fixtures { count, patch, survey_of }
 
 fn recounts(counts: [Count], tolerance: Percent = 10) -> List<Recount> {
   surveys = counts.group_by(one => one.patch.name).map((_, repeats) => survey_of(repeats))
-  find_recounts(surveys, tolerance)
+  find_recounts(surveys, survey.tally_surveys(patch("abcd").ground, surveys), tolerance)
 }
 
 fn flagged(counts: [Count]) -> List<Text> { recounts(counts).map(recount => recount.patch) }
@@ -102,4 +102,18 @@ test "a count of an overlapping part doesn't hide the parts that disagree" {
   expect flagged([count("abc", 2, 1000), count("ab", 9, 10)] + pieces) == ["abc"]
   expect flagged([count("abc", 2, 150), count("ab", 9, 10)] + pieces) == []
   expect flagged([count("abc", 2, 100), count("ab", 2, 30), count("bc", 2, 500)]) == ["abc"]
+}
+
+test "a count across a boundary is flagged if the total has too few for the ground around it" {
+  used = [count("ab", 2, 450), count("cd", 2, 500)]
+  expect flagged(used + [count("bc", 9, 1050)]) == []
+  expect flagged(used + [count("bc", 9, 1051)]) == ["bc"]
+  expect flagged([count("ab", 2, 450), count("c", 2, 500), count("bc", 4, 600)]) == ["bc"]
+  expect flagged(used + [count("bc", 2, 1)]) == []
+  expect flagged(used + [Count { ..count("bc", 9, 5000), reject_reason: "fog" }]) == []
+}
+
+test "a total that's only a minimum for a count's ground can't be too low for it" {
+  expect flagged([count("ab", 2, 450), count("bc", 2, 5000)]) == []
+  expect flagged([count("ab", 2, 450), count("c", 9, 500), count("bc", 2, 5000)]) == []
 }

@@ -110,6 +110,13 @@ fn reason_text(reason: Reason) -> (F64, Text) {
       text = "{when}, {figure_text(whole)} as a whole and {figure_text(sum)} in {parts}"
       (figures.gap(whole, sum), text)
     }
+    :total(shortfall) => {
+      least = Figure { pairs: shortfall.least, is_minimum: true }
+      allowed = Figure { pairs: shortfall.cover.total().pairs }
+      text = "at peak, {figure_text(least)}, but the total has {figure_text(allowed)} for "
+        + names(shortfall.cover.entries)
+      (figures.gap(least, allowed), text)
+    }
   }
 }
 

@@ -100,10 +100,15 @@ pub fn tally_surveys(colony: Ground, surveys: [Survey]) -> Tally {
 pub fn Survey.entry(self) -> Entry? {
   (name, ground) = (@patch.name, @patch.ground)
   if @estimate is some(estimate) { return Entry { name, ground, estimate, basis: :adjusted } }
-  kept = @readings.filter(reading => reading.is_kept())
-  most_seen = try kept.map(reading => reading.count.nests).max()
-  Entry { name, ground, estimate: Estimate { pairs: most_seen }, basis: :unadjusted }
+  Entry { name, ground, estimate: Estimate { pairs: try @most_seen() }, basis: :unadjusted }
 }
+
+fn Survey.most_seen(self) -> Nests? {
+  @readings.filter(reading => reading.is_kept()).map(reading => reading.count.nests).max()
+}
+
+// The patch held at least its estimate at the peak, and at least the nests that any count saw.
+pub fn Survey.least_pairs(self) -> Int? { max(Int(try @most_seen()), @estimate?.pairs else 0) }
 
 // The nests that were seen on one day. That's the mean, to the nearest nest, of its counts.
 pub fn Survey.entry_on(self, date: time.Date) -> Entry? {
