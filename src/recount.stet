@@ -69,7 +69,7 @@ pub data Shortfall { least: Int, cover: Tally }
 fn against_total(found: Survey, tally: Tally, tolerance: Percent) -> Shortfall? {
   least = try found.least_pairs()
   ground = found.patch.ground
-  cover = Tally.of(ground, tally.entries.filter(entry => entry.ground.has_any(ground)))
+  cover = Tally.of(ground, tally.overlapping(ground))
   allowed = Figure { pairs: cover.total().pairs, is_minimum: not cover.is_complete() }
   if not conflict(Figure { pairs: least, is_minimum: true }, allowed, tolerance) { return none }
   Shortfall { least, cover }

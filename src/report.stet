@@ -192,8 +192,7 @@ fn Line.cells(self) -> List<Text> {
 }
 
 fn season_section(year: Year, calendar: Calendar) -> Text {
-  counted = year.tally.entries.filter(entry => entry.basis is not :filled(_))
-  var lines = year.surveys.flat_map(found => survey_lines(found, counted, year.recounts))
+  var lines = year.surveys.flat_map(found => survey_lines(found, year.tally, year.recounts))
   for entry in year.tally.entries {
     :filled(source) = entry.basis else continue
     lines.push(Line {
@@ -245,7 +244,7 @@ fn why_uncounted(ground: Ground, year: Year) -> Text {
 }
 
 // There's a line for each count. The patch's estimate goes beside the first that it rests on.
-fn survey_lines(found: Survey, counted: [Entry], flags: [Recount]) -> List<Line> {
+fn survey_lines(found: Survey, tally: Tally, flags: [Recount]) -> List<Line> {
   var lines = found.readings.map(reading => reading_line(reading))
   at = found.readings.find_where(reading => reading.adjustment is :adjusted(_, _))
     else found.readings.find_where(reading => reading.adjustment is :unadjusted(_))
@@ -255,6 +254,7 @@ fn survey_lines(found: Survey, counted: [Entry], flags: [Recount]) -> List<Line>
     first.note = notes(["RECOUNT", first.note])
   }
 
+  counted = tally.overlapping(found.patch.ground).filter(entry => entry.basis is not :filled(_))
   if counted.first_where(entry => entry.name == found.patch.name) is some(used) {
     if used.basis is :unadjusted {
       first.pairs = "{used.estimate.pairs.with_commas()} or more"
@@ -262,12 +262,9 @@ fn survey_lines(found: Survey, counted: [Entry], flags: [Recount]) -> List<Line>
       first.pairs = used.estimate.pairs.with_commas()
       first.range = range_text(used.estimate)
     }
-  } else {
-    others = counted.filter(other => other.ground.has_any(found.patch.ground))
-    if not others.is_empty() {
-      first.note =
-        notes([first.note, "left out: overlaps {others.map(other => other.name).join(", ")}"])
-    }
+  } else if not counted.is_empty() {
+    others = counted.map(other => other.name).join(", ")
+    first.note = notes([first.note, "left out: overlaps {others}"])
   }
 
   lines

@@ -11,13 +11,21 @@ pub type Basis =
 
 pub data Entry { name: Text, ground: Ground, estimate: Estimate, basis: Basis }
 
-pub type Tally { pub readonly colony: Ground, pub readonly entries: List<Entry>, covered: Ground }
+pub type Tally {
+  pub readonly colony: Ground,
+  pub readonly entries: List<Entry>,
+  holders: Map<Piece, Size>,  // where in `entries` each piece is
+}
   // No ground is counted twice.
   claim every piece: Piece { @entries.count(entry => entry.ground.has(piece)) <= 1 }
   // Ground that nobody counted is never entered as empty.
   claim every entry in @entries { not is_guessed_empty(entry) }
   claim every piece: Piece {
-    @covered.has(piece) == @entries.any(entry => entry.ground.has(piece))
+    @holders.has(piece) == @entries.any(entry => entry.ground.has(piece))
+  }
+  claim every _, at in @holders { at < @entries.size }
+  claim every at, entry in @entries {
+    every piece: Piece { entry.ground.has(piece) == (@holders.get(piece) == at) }
   }
 
 fn is_guessed_empty(entry: Entry) -> Bool {
@@ -27,7 +35,7 @@ fn is_guessed_empty(entry: Entry) -> Bool {
 pub fn Tally.new(colony: Ground) -> Tally {
   claim result.entries.is_empty() and result.colony == colony
 
-  Tally { colony, entries: [], covered: Set() }
+  Tally { colony, entries: [], holders: Map() }
 }
 
 // Takes the entries in order, and leaves out each that overlaps one that it has taken.
@@ -45,10 +53,42 @@ pub fn Tally.add(edit self, entry: Entry) -> Bool {
   claim identical(@entries, if result { old @entries + [entry] } else { old @entries })
   claim @colony == old @colony
 
-  if is_guessed_empty(entry) or @covered.has_any(entry.ground) { return false }
-  @covered.add_all(entry.ground)
+  if is_guessed_empty(entry) or entry.ground.any(piece => @holders.has(piece)) { return false }
+  hold(edit @holders, entry.ground, @entries.size)
   @entries.push(entry)
   true
+}
+
+fn hold(edit holders: Map<Piece, Size>, ground: Ground, at: Size) {
+  claim every piece: Piece {
+    holders.get(piece) == if ground.has(piece) { at } else { (old holders).get(piece) }
+  }
+
+  for piece in ground { holders[piece] = at }
+}
+
+// The entries that have any of this ground.
+pub fn Tally.overlapping(self, ground: Ground) -> List<Entry> {
+  claim identical(result, @entries.filter(entry => entry.ground.has_any(ground)))
+
+  var is_hit = List.filled(@entries.size, false)
+  for piece in ground {
+    invariant every at in 0..@entries.size {
+      is_hit[at] == any done in ground { not _rest.has(done) and @holders.get(done) == at }
+    }
+
+    if @holders.get(piece) is some(at) { is_hit[at] = true }
+  }
+
+  prove every at, entry in @entries { is_hit[at] == entry.ground.has_any(ground) }
+  var found = List<Entry>()
+  for at, entry in @entries {
+    invariant identical(found, @entries[..at].filter(one => one.ground.has_any(ground)))
+
+    if is_hit[at] { found.push(entry) }
+  }
+
+  found
 }
 
 // The ground whose pairs are missing from the total.
@@ -57,7 +97,7 @@ pub fn Tally.unknown(self) -> Ground {
     result.has(piece) == (@colony.has(piece) and not @entries.any(entry => entry.ground.has(piece)))
   }
 
-  @colony.difference(@covered)
+  @colony.difference(Set.of(@holders.keys()))
 }
 
 // Whether the total stands for the whole colony at its peak.
@@ -66,7 +106,8 @@ pub fn Tally.is_complete(self) -> Bool {
     == ((every piece in @colony { @entries.any(entry => entry.ground.has(piece)) })
       and every entry in @entries { entry.basis is not :unadjusted })
 
-  @covered.has_all(@colony) and @entries.all(entry => entry.basis is not :unadjusted)
+  @colony.all(piece => @holders.has(piece))
+    and @entries.all(entry => entry.basis is not :unadjusted)
 }
 
 pub fn Tally.total(self) -> Estimate {
