@@ -6,7 +6,7 @@ import ./estimate { Estimate }
 import ./patches { Ground, Patch }
 import ./plots { Correction, Obstacle, Timing }
 import ./sheet { Nests }
-import ./tally { Entry, Tally }
+import ./tally { Entry, Tally, is_settled }
 
 pub type Percent = Decimal(2) where 0 <= it <= 100, "must be a percentage from 0 to 100"
 
@@ -93,11 +93,120 @@ pub fn Survey.rank(self) -> (Bool, Int, Int, Str) {
 }
 
 pub fn tally_surveys(colony: Ground, surveys: [Survey]) -> Tally {
-  Tally.of(colony, surveys.sorted_by(found => found.rank()).filter_map(found => found.entry()))
+  claim identical(result.colony, colony)
+  claim every entry in result.entries {
+    any found in surveys { stands_for(entry, found) }
+  }
+
+  claim every found in surveys { is_accounted_for(found, result.entries) }
+
+  offered = entries_by_rank(surveys)
+  tally = Tally.of(colony, offered)
+  prove every found in surveys { is_accounted_for(found, tally.entries) } by {
+    if offered.find_where(entry => stands_for(entry, found)) is some(at) {
+      prove is_settled(offered, at, tally.entries)
+      prove every earlier in offered[..at] { outranks(earlier, offered[at]) }
+    }
+  }
+
+  tally
+}
+
+fn entries_by_rank(surveys: [Survey]) -> List<Entry> {
+  claim every entry in result {
+    any found in surveys { stands_for(entry, found) }
+  }
+
+  claim every found in surveys {
+    not is_usable(found) or any entry in result { stands_for(entry, found) }
+  }
+
+  claim every later in 0..result.size {
+    every earlier in 0..later { outranks(result[earlier], result[later]) }
+  }
+
+  ranked = surveys.sorted_by(found => found.rank())
+  prove every later in 0..ranked.size {
+    every earlier in 0..later { not (ranked[later].rank() < ranked[earlier].rank()) }
+  }
+
+  prove every later in 0..ranked.size {
+    every earlier in 0..later { is_preferred(ranked[earlier], ranked[later]) }
+  }
+
+  var entries = List<Entry>()
+  for at, found in ranked {
+    invariant every entry in entries {
+      any done in ranked[..at] { stands_for(entry, done) }
+    }
+
+    invariant every done in ranked[..at] {
+      not is_usable(done) or any entry in entries { stands_for(entry, done) }
+    }
+
+    invariant every later in 0..entries.size {
+      every earlier in 0..later { outranks(entries[earlier], entries[later]) }
+    }
+
+    if found.entry() is some(entry) { entries.push(entry) }
+  }
+
+  entries
+}
+
+spec fn is_preferred(a: Survey, b: Survey) -> Bool {
+  if (a.estimate is none) != (b.estimate is none) { return b.estimate is none }
+  a.patch.ground.size >= b.patch.ground.size
+}
+
+spec fn outranks(a: Entry, b: Entry) -> Bool {
+  (a.basis is :adjusted and b.basis is :unadjusted)
+    or (a.basis == b.basis and a.ground.size >= b.ground.size)
+}
+
+pub spec fn is_usable(found: Survey) -> Bool {
+  found.estimate is not none or found.readings.any(reading => reading.is_kept())
+}
+
+// Whether an entry is this patch's own figure, on this patch's own ground.
+pub spec fn stands_for(entry: Entry, found: Survey) -> Bool {
+  if entry.name != found.patch.name or not identical(entry.ground, found.patch.ground) {
+    return false
+  }
+
+  if found.estimate is some(estimate) {
+    return entry.basis is :adjusted and identical(entry.estimate, estimate)
+  }
+
+  entry.basis is :unadjusted and is_most_seen(entry.estimate.pairs, found)
+}
+
+spec fn is_most_seen(nests: Int, found: Survey) -> Bool {
+  (any reading in found.readings { reading.is_kept() and reading.count.nests == nests })
+    and every reading in found.readings { not reading.is_kept() or reading.count.nests <= nests }
+}
+
+// A patch with a usable count is in the total, or gave way to a count that overlaps it. An adjusted
+// count only gives way to another, of a patch that's at least as large.
+pub spec fn is_accounted_for(found: Survey, entries: [Entry]) -> Bool {
+  if not is_usable(found) { return true }
+  any entry in entries { stands_for(entry, found) or displaces(entry, found) }
+}
+
+spec fn displaces(entry: Entry, found: Survey) -> Bool {
+  is_as_large = entry.ground.size >= found.patch.ground.size
+  entry.ground.has_any(found.patch.ground) and match entry.basis {
+    :adjusted => is_as_large or found.estimate is none
+    :unadjusted => is_as_large and found.estimate is none
+    :filled(_) => false
+  }
 }
 
 // This is none if every count was rejected.
 pub fn Survey.entry(self) -> Entry? {
+  claim (result is not none) == is_usable(self)
+  claim if result is some(entry) { stands_for(entry, self) }
+
   (name, ground) = (@patch.name, @patch.ground)
   if @estimate is some(estimate) { return Entry { name, ground, estimate, basis: :adjusted } }
   Entry { name, ground, estimate: Estimate { pairs: try @most_seen() }, basis: :unadjusted }

@@ -33,16 +33,39 @@ fn is_guessed_empty(entry: Entry) -> Bool {
 }
 
 pub fn Tally.new(colony: Ground) -> Tally {
-  claim result.entries.is_empty() and result.colony == colony
+  claim result.entries.is_empty() and identical(result.colony, colony)
 
   Tally { colony, entries: [], holders: Map() }
 }
 
 // Takes the entries in order, and leaves out each that overlaps one that it has taken.
 pub fn Tally.of(colony: Ground, entries: [Entry]) -> Tally {
+  claim identical(result.colony, colony)
+  claim every taken in result.entries { is_among(taken, entries) }
+  claim every at in 0..entries.size { is_settled(entries, at, result.entries) }
+
   var tally = Tally.new(colony)
-  for entry in entries { _ = tally.add(entry) }
+  for done, entry in entries {
+    invariant identical(tally.colony, colony)
+    invariant every taken in tally.entries { is_among(taken, entries[..done]) }
+    invariant every at in 0..done { is_settled(entries, at, tally.entries) }
+
+    _ = tally.add(entry)
+  }
+
   tally
+}
+
+pub spec fn is_among(entry: Entry, entries: [Entry]) -> Bool {
+  any other in entries { identical(other, entry) }
+}
+
+// Whether the entry at `at` was taken, or had a reason not to be.
+pub spec fn is_settled(offered: [Entry], at: Int, taken: [Entry]) -> Bool {
+  entry = offered.get(at) else return false
+  is_guessed_empty(entry) or is_among(entry, taken) or any earlier in offered[..at] {
+    is_among(earlier, taken) and earlier.ground.has_any(entry.ground)
+  }
 }
 
 // Returns false, and adds nothing, if the entry would break one of the rules above.
@@ -51,7 +74,7 @@ pub fn Tally.add(edit self, entry: Entry) -> Bool {
     == ((entry.basis is not :filled(_) or entry.estimate.pairs > 0)
       and every earlier in old @entries { not earlier.ground.has_any(entry.ground) })
   claim identical(@entries, if result { old @entries + [entry] } else { old @entries })
-  claim @colony == old @colony
+  claim identical(@colony, old @colony)
 
   if is_guessed_empty(entry) or entry.ground.any(piece => @holders.has(piece)) { return false }
   hold(edit @holders, entry.ground, @entries.size)
