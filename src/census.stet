@@ -41,15 +41,26 @@ pub fn take_census(
   timings: Map<Season, Timing>,
   settings: Settings,
 ) -> Census {
-  var seasons = counts.group_by(count => count.season).map((season, its_counts) => {
-    count_season(season, atlas, its_counts, timings.get(season), settings.count_error)
-  })
+  // Every count is under its own season and patch, once, and nothing else is there.
+  claim result.years.all_distinct(year => year.season)
+  claim every count in counts {
+    any year in result.years { year.season == count.season }
+  }
 
-  seasons.sort_by(work => work.season)
+  claim every year in result.years { are_filed(in_season(counts, year.season), year.surveys) }
+
+  seasons = count_seasons(atlas, counts, timings, settings.count_error)
   tallies = seasons.map(work => (work.season, work.tally))
 
   var years = List<Year>()
-  for work in take seasons {
+  spec counted = seasons
+  for at, work in take seasons {
+    invariant years.size == at
+    invariant every done in 0..at {
+      years[done].season == counted[done].season
+        and identical(years[done].surveys, counted[done].surveys)
+    }
+
     peak = timings.get(work.season)?.peak
     years.push(complete_year(work, peak, tallies, atlas, settings.tolerance))
   }
@@ -57,6 +68,26 @@ pub fn take_census(
   comparisons = pairs_to_compare(years, settings.baseline)
     .map(((earlier, later)) => { compare_years(years[earlier], years[later], atlas) })
   Census { settings, years, comparisons }
+}
+
+spec fn in_season(counts: [Count], season: Season) -> [Count] {
+  counts.filter(count => count.season == season)
+}
+
+// Whether each patch that was counted has one survey, which holds just that patch's counts.
+spec fn are_filed(counts: [Count], surveys: [Survey]) -> Bool {
+  surveys.all_distinct(found => found.patch.name)
+    and (every count in counts {
+      any found in surveys { found.patch.name == count.patch.name }
+    })
+    and every found in surveys { holds_own_counts(found, counts) }
+}
+
+spec fn holds_own_counts(found: Survey, counts: [Count]) -> Bool {
+  own = counts.filter(count => count.patch.name == found.patch.name)
+  is_permutation(found.readings.map(reading => reading.count), own)
+    and found.readings.size > 0
+    and identical(found.patch, found.readings[0].count.patch)
 }
 
 // Fills in the gaps from the other seasons' `tallies`. Only then can the total be checked.
@@ -67,6 +98,8 @@ fn complete_year(
   atlas: Atlas,
   tolerance: Percent,
 ) -> Year {
+  claim result.season == old work.season and identical(result.surveys, old work.surveys)
+
   var sources = List<Source>()
   for other in tallies {
     if other.0 != work.season { sources.push(Source { season: other.0, tally: other.1 }) }
@@ -102,18 +135,71 @@ fn compare_years(earlier: Year, later: Year, atlas: Atlas) -> Comparison {
   Comparison { earlier: earlier.season, later: later.season, matches, left_out }
 }
 
-fn count_season(
-  season: Season,
+fn count_seasons(
   atlas: Atlas,
   counts: [Count],
-  timing: Timing?,
+  timings: Map<Season, Timing>,
   count_error: Percent,
-) -> Fieldwork {
-  in_order = counts.sorted_by(count => (count.patch.name[..], count.date))
-  surveys = in_order.group_by(count => count.patch.name).map((_, repeats) => {
-    survey.survey_patch(repeats[0].patch, repeats, timing, count_error)
-  })
+) -> List<Fieldwork> {
+  claim result.all_distinct(work => work.season)
+  claim every count in counts {
+    any work in result { work.season == count.season }
+  }
 
-  tally = survey.tally_surveys(atlas.colony(season), surveys)
-  Fieldwork { season, surveys, tally }
+  claim every work in result { are_filed(in_season(counts, work.season), work.surveys) }
+
+  groups = counts.group_by(count => count.season).entry_list()
+  prove groups.all_distinct(group => group.key)
+  prove every group in groups { identical(group.value, in_season(counts, group.key)) }
+  var seasons = List<Fieldwork>()
+  for at, group in groups {
+    invariant seasons.size == at
+    invariant every done in 0..at {
+      seasons[done].season == groups[done].key
+        and are_filed(groups[done].value, seasons[done].surveys)
+    }
+
+    surveys = survey_patches(group.value, timings.get(group.key), count_error)
+    tally = survey.tally_surveys(atlas.colony(group.key), surveys)
+    seasons.push(Fieldwork { season: group.key, surveys, tally })
+  }
+
+  prove seasons.all_distinct(work => work.season)
+  prove every count in counts {
+    any work in seasons { work.season == count.season }
+  }
+
+  prove every work in seasons { are_filed(in_season(counts, work.season), work.surveys) }
+  seasons.sort_by(work => work.season)
+  seasons
+}
+
+fn survey_patches(counts: [Count], timing: Timing?, count_error: Percent) -> List<Survey> {
+  claim are_filed(counts, result)
+
+  in_order = counts.sorted_by(count => (count.patch.name[..], count.date))
+  prove is_permutation(in_order, counts)
+  groups = in_order.group_by(count => count.patch.name).entry_list()
+  prove groups.all_distinct(group => group.key)
+  prove every count in counts {
+    any group in groups { group.key == count.patch.name }
+  }
+
+  var surveys = List<Survey>()
+  for at, group in groups {
+    invariant surveys.size == at
+    invariant every done in 0..at {
+      surveys[done].patch.name == groups[done].key and holds_own_counts(surveys[done], counts)
+    }
+
+    prove identical(group.value, in_order.filter(count => count.patch.name == group.key))
+    proof permutation_filter(in_order, counts, count => count.patch.name == group.key)
+    found = survey.survey_patch(group.value[0].patch, group.value, timing, count_error)
+    prove found.patch.name == group.key
+    prove identical(found.readings.map(reading => reading.count), group.value)
+    prove holds_own_counts(found, counts)
+    surveys.push(found)
+  }
+
+  surveys
 }

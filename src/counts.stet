@@ -3,7 +3,7 @@
 import time
 import ./patches { Atlas, Patch }
 import ./season { Calendar, Season }
-import ./sheet { Mistake, Nests }
+import ./sheet { Mistake, Nests, Row }
 
 pub data Count {
   season: Season,
@@ -14,19 +14,42 @@ pub data Count {
 }
 
 pub fn read_counts(text: Str, atlas: Atlas, calendar: Calendar) -> List<Count> {
-  var counts = List<Count>()
-  for row in sheet.rows(text, ["date", "patch", "nests"], ["reject_reason"]) {
-    date = row.date()
-    name = row.name("patch")
-    season = calendar.season_of(date)
-    patch = atlas.find(name, season)
-      else fail row.mistake("the patches file has no \"{name}\" in {calendar.label(season)}")
-    reason = row.text("reject_reason")
-    reject_reason: Text? = if reason.is_empty() { none } else { reason }
-    counts.push(Count { season, patch, date, nests: row.nests(), reject_reason })
+  // Each row becomes one count, unless the whole file is refused.
+  claim if succeeds and count_rows(text) returns rows {
+    result.size == rows.size and every at, row in rows { records(result[at], row, atlas, calendar) }
   }
 
+  counts = count_rows(text).map(row => read_count(row, atlas, calendar))
   if counts.is_empty() { fail Mistake { line: 1, message: "there are no counts" } }
 
   counts
+}
+
+fn count_rows(text: Str) -> List<Row> {
+  sheet.rows(text, ["date", "patch", "nests"], ["reject_reason"])
+}
+
+fn read_count(row: Row, atlas: Atlas, calendar: Calendar) -> Count {
+  claim if succeeds { records(result, row, atlas, calendar) }
+
+  date = row.date()
+  name = row.name("patch")
+  season = calendar.season_of(date)
+  patch = atlas.find(name, season)
+    else fail row.mistake("the patches file has no \"{name}\" in {calendar.label(season)}")
+  reason = row.text("reject_reason")
+  reject_reason: Text? = if reason.is_empty() { none } else { reason }
+  Count { season, patch, date, nests: row.nests(), reject_reason }
+}
+
+// Whether a count says what its row does, with the boundary that its patch had in that season.
+spec fn records(count: Count, row: Row, atlas: Atlas, calendar: Calendar) -> Bool {
+  row.date() returns date
+    and count.date == date
+    and row.nests() returns nests
+    and count.nests == nests
+    and count.season == calendar.season_of(count.date)
+    and atlas.find(row.text("patch"), count.season) is some(patch)
+    and identical(count.patch, patch)
+    and (count.reject_reason is none) == row.text("reject_reason").is_empty()
 }

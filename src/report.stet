@@ -245,6 +245,9 @@ fn why_uncounted(ground: Ground, year: Year) -> Text {
 
 // There's a line for each count. The patch's estimate goes beside the first that it rests on.
 fn survey_lines(found: Survey, tally: Tally, flags: [Recount]) -> List<Line> {
+  claim result.size == found.readings.size
+  claim every at, reading in found.readings { result[at].shows(reading) }
+
   var lines = found.readings.map(reading => reading_line(reading))
   at = found.readings.find_where(reading => reading.adjustment is :adjusted(_, _))
     else found.readings.find_where(reading => reading.adjustment is :unadjusted(_))
@@ -270,8 +273,12 @@ fn survey_lines(found: Survey, tally: Tally, flags: [Recount]) -> List<Line> {
   lines
 }
 
+spec fn Line.shows(self, reading: Reading) -> Bool {
+  @patch == reading.count.patch.name and @raw == "{reading.count.nests}"
+}
+
 fn reading_line(reading: Reading) -> Line {
-  claim result.raw == "{reading.count.nests}"
+  claim result.shows(reading)
 
   count = reading.count
   var line = Line { patch: count.patch.name, date: "{count.date}", raw: "{count.nests}" }

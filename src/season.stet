@@ -10,6 +10,9 @@ pub type Month = Int where 1 <= it <= 12, "must be a month from 1 to 12"
 pub data Calendar { first_month: Month = 7 }
 
 pub fn Calendar.season_of(self, date: time.Date) -> Season {
+  // The date is in the twelve months from that season's first.
+  claim 0 <= 12 * (date.year - result) + date.month - @first_month < 12
+
   if date.month >= @first_month { date.year } else { date.year - 1 }
 }
 

@@ -32,6 +32,7 @@ pub fn survey_patch(
   // No count is dropped or changed, whatever becomes of it.
   claim result.readings.size == counts.size
   claim every at, count in counts { identical(result.readings[at].count, count) }
+  claim identical(result.patch, patch)
 
   readings = counts.map(count => Reading { count, adjustment: adjust(count, timing) })
   estimate = average(readings, F64(count_error.units) / 10_000.0)
