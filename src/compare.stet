@@ -1,8 +1,8 @@
 // Lines up two seasons' counts on the same ground, however the boundaries changed between them.
 
-import graph
 import ./estimate { Estimate }
 import ./patches { Ground, Piece }
+import ./regions
 import ./tally { Entry, Tally }
 
 // Patches from two seasons that are linked by the ground that they share. Either side may be empty.
@@ -12,14 +12,10 @@ pub data Block { ours: List<Entry> = [], theirs: List<Entry> = [] }
 pub fn blocks(ours: Tally, theirs: Tally) -> List<Block> {
   our_entries = ours.adjusted()
   entries = our_entries + theirs.adjusted()
-  var links = graph.UnionFind.new(), first_holder = Map<Piece, Int>()
-  for at, entry in entries {
-    for piece in entry.ground { _ = links.union(at, first_holder.get_or_insert(piece, at)) }
-  }
-
+  numbers = regions.number(entries)
   var by_root = Map<Int, Block>()
   for at, entry in entries {
-    edit block = by_root.get_or_insert(links.find(at), Block {})
+    edit block = by_root.get_or_insert(numbers[entry.ground.keys()[0]], Block {})
     if at < our_entries.size { block.ours.push(entry) } else { block.theirs.push(entry) }
   }
 
