@@ -49,6 +49,9 @@ pub fn take_census(
 
   claim every year in result.years { are_filed(in_season(counts, year.season), year.surveys) }
 
+  // A comparison lines up the totals of the two seasons that it names.
+  claim every comparison in result.comparisons { is_among_years(comparison, result.years) }
+
   seasons = count_seasons(atlas, counts, timings, settings.count_error)
   tallies = seasons.map(work => (work.season, work.tally))
 
@@ -65,8 +68,7 @@ pub fn take_census(
     years.push(complete_year(work, peak, tallies, atlas, settings.tolerance))
   }
 
-  comparisons = pairs_to_compare(years, settings.baseline)
-    .map(((earlier, later)) => { compare_years(years[earlier], years[later], atlas) })
+  comparisons = compare_all(years, settings.baseline, atlas)
   Census { settings, years, comparisons }
 }
 
@@ -113,6 +115,31 @@ fn complete_year(
   Year { season: work.season, peak, surveys: work.surveys, tally, recounts, unknown }
 }
 
+fn compare_all(years: [Year], baseline: Season?, atlas: Atlas) -> List<Comparison> {
+  claim every comparison in result { is_among_years(comparison, years) }
+
+  var comparisons = List<Comparison>()
+  for (earlier, later) in pairs_to_compare(years, baseline) {
+    invariant every comparison in comparisons { is_among_years(comparison, years) }
+
+    comparisons.push(compare_years(years[earlier], years[later], atlas))
+  }
+
+  comparisons
+}
+
+spec fn is_among_years(comparison: Comparison, years: [Year]) -> Bool {
+  any earlier in years {
+    any later in years { compares(comparison, earlier, later) }
+  }
+}
+
+spec fn compares(comparison: Comparison, earlier: Year, later: Year) -> Bool {
+  comparison.earlier == earlier.season
+    and comparison.later == later.season
+    and compare.line_up(comparison.matches, earlier.tally, later.tally)
+}
+
 // Returns positions in `years`, with the earlier first.
 fn pairs_to_compare(years: [Year], baseline: Season?) -> List<(Int, Int)> {
   base = baseline.map(season => {
@@ -129,7 +156,9 @@ fn pairs_to_compare(years: [Year], baseline: Season?) -> List<(Int, Int)> {
 }
 
 fn compare_years(earlier: Year, later: Year, atlas: Atlas) -> Comparison {
-  matches = compare.matches(compare.blocks(earlier.tally, later.tally))
+  claim compares(result, earlier, later)
+
+  matches = compare.equivalent_ground(earlier.tally, later.tally)
   matched = compare.ground_of(matches.flat_map(one => one.ours))
   left_out = patches.name_areas(later.tally.colony.difference(matched), atlas.patches(later.season))
   Comparison { earlier: earlier.season, later: later.season, matches, left_out }
