@@ -15,22 +15,52 @@ pub data Source { season: Season, tally: read Tally }
 // Each gap takes the nearest season that can fill it, and the earlier of two that are equally near.
 // `named` are this season's patches.
 pub fn fill_gaps(edit tally: Tally, season: Season, sources: [Source], named: [Patch]) {
+  claim only_fills(old tally, tally, sources)
+
   // Ground that was empty in a nearer season can't be judged by the pairs that it held in a
   // farther.
   var last_seen_empty = Set<Piece>()
   for source in sources.sorted_by(other => ((other.season - season).abs(), other.season)) {
+    invariant only_fills(old tally, tally, sources)
+
+    prove any other in sources { identical(other, source) }
     unknown = tally.unknown().difference(last_seen_empty)
     if unknown.is_empty() { return }
     blocks = compare.blocks(tally, source.tally)
     trend = find_trend(compare.matches(blocks), (source.season - season).abs())
     for block in blocks {
+      invariant only_fills(old tally, tally, sources)
+
       ground = gap_in(block) else continue
       if compare.pairs_in(block.theirs).pairs == 0 { last_seen_empty.add_all(ground) }
       if not unknown.has_all(ground) { continue }
       estimate = project(block, trend else continue) else continue
       name = patches.name_areas(ground, named).map(area => area.name).sorted().join(" + ")
-      _ = tally.add(Entry { name, ground, estimate, basis: :filled(source.season) })
+      entry = Entry { name, ground, estimate, basis: :filled(source.season) }
+      prove tally.colony.has_all(entry.ground)
+      prove rests_on(entry, source)
+      _ = tally.add(entry)
     }
+  }
+}
+
+// Whether the counts are left as they were, and all that's added is marked as an estimate, for the
+// colony's own ground, from a season that counted that ground.
+pub spec fn only_fills(before: Tally, after: Tally, sources: [Source]) -> Bool {
+  size = before.entries.size
+  identical(after.colony, before.colony)
+    and size <= after.entries.size
+    and (every at in 0..size { identical(after.entries[at], before.entries[at]) })
+    and every at in size..after.entries.size { is_fill(after.entries[at], before.colony, sources) }
+}
+
+pub spec fn is_fill(entry: Entry, colony: Ground, sources: [Source]) -> Bool {
+  colony.has_all(entry.ground) and any source in sources { rests_on(entry, source) }
+}
+
+spec fn rests_on(entry: Entry, source: Source) -> Bool {
+  entry.basis == :filled(source.season) and every piece in entry.ground {
+    source.tally.entries.any(counted => counted.basis is :adjusted and counted.ground.has(piece))
   }
 }
 

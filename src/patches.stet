@@ -115,15 +115,30 @@ pub data Area { name: Text, ground: Ground }
 
 // Names some ground as the team would: by the newest patches that fit in it, and then by piece.
 pub fn name_areas(ground: Ground, patches: [Patch]) -> List<Area> {
+  // The areas have each piece of the ground once, and nothing else.
+  claim every piece: Piece {
+    result.count(area => area.ground.has(piece)) == Int(ground.has(piece))
+  }
+
   var areas = List<Area>(), named = Set<Piece>()
   inside = patches.filter(patch => ground.has_all(patch.ground))
   for patch in inside.sorted_by(patch => (-patch.since, -patch.ground.size)) {
+    invariant ground.has_all(named)
+    invariant every piece: Piece {
+      areas.count(area => area.ground.has(piece)) == Int(named.has(piece))
+    }
+
     if named.has_any(patch.ground) { continue }
     named.add_all(patch.ground)
     areas.push(Area { name: patch.name, ground: patch.ground })
   }
 
-  for piece in ground.difference(named) {
+  unnamed = ground.difference(named)
+  for piece in unnamed {
+    invariant every other: Piece {
+      areas.count(area => area.ground.has(other)) == Int(ground.has(other) and not _rest.has(other))
+    }
+
     areas.push(Area { name: "ground {piece}", ground: Set.of([piece]) })
   }
 

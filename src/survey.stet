@@ -12,7 +12,11 @@ pub type Percent = Decimal(2) where 0 <= it <= 100, "must be a percentage from 0
 
 pub type Adjustment = adjusted(Nests, Correction) | unadjusted(Obstacle) | rejected(Text)
 
-pub data Reading { count: Count, adjustment: Adjustment }
+pub type Reading { pub readonly count: Count, pub readonly adjustment: Adjustment }
+  // Only the team can reject a count.
+  claim (@adjustment is :rejected(_)) == (@count.reject_reason is not none)
+  // No count is scaled to fewer pairs than the nests that were seen.
+  claim if @adjustment is :adjusted(pairs, _) { pairs >= @count.nests }
 
 pub fn Reading.is_kept(self) -> Bool { @adjustment is not :rejected(_) }
 
@@ -33,13 +37,30 @@ pub fn survey_patch(
   claim result.readings.size == counts.size
   claim every at, count in counts { identical(result.readings[at].count, count) }
   claim identical(result.patch, patch)
+  claim every reading in result.readings { is_scaled(reading.count, reading.adjustment, timing) }
+  claim (result.estimate is not none)
+    == result.readings.any(reading => reading.adjustment is :adjusted(_, _))
 
   readings = counts.map(count => Reading { count, adjustment: adjust(count, timing) })
   estimate = average(readings, F64(count_error.units) / 10_000.0)
   Survey { patch, readings, estimate }
 }
 
+// Whether a count that's kept is scaled by its own day's correction, whenever the plots give one.
+spec fn is_scaled(count: Count, adjustment: Adjustment, timing: Timing?) -> Bool {
+  if count.reject_reason is not none { return adjustment is :rejected(_) }
+  if timing is some(plots)
+      and plots.correction(count.date) returns correction
+      and correction.adjust(count.nests) returns pairs {
+    return adjustment is :adjusted(scaled, used) and scaled == pairs and identical(used, correction)
+  }
+
+  adjustment is :unadjusted(_)
+}
+
 fn adjust(count: Count, timing: Timing?) -> Adjustment {
+  claim is_scaled(count, result, timing)
+
   if count.reject_reason is some(reason) { return :rejected(reason) }
   plots = timing else return :unadjusted(:no_plots)
   correction = plots.correction(count.date) catch obstacle { return :unadjusted(obstacle) }
