@@ -2,7 +2,7 @@
 
 // The two errors are in pairs. They're kept apart because they add up differently: slips in
 // counting different patches tend to cancel, but every patch is scaled by the same few plots.
-pub data Estimate { pairs: Int = 0, own_variance: F64 = 0.0, shared_error: F64 = 0.0 }
+pub data Estimate { pairs: Size = 0, own_variance: F64 = 0.0, shared_error: F64 = 0.0 }
 
 pub fn sum(parts: [Estimate]) -> Estimate {
   claim result.pairs == parts.sum(part => part.pairs)

@@ -18,7 +18,11 @@ pub type Reading { pub readonly count: Count, pub readonly adjustment: Adjustmen
   // No count is scaled to fewer pairs than the nests that were seen.
   claim if @adjustment is :adjusted(pairs, _) { pairs >= @count.nests }
 
-pub fn Reading.is_kept(self) -> Bool { @adjustment is not :rejected(_) }
+pub fn Reading.is_kept(self) -> Bool {
+  claim result == (@count.reject_reason is none)
+
+  @adjustment is not :rejected(_)
+}
 
 pub data Survey {
   patch: Patch,
@@ -243,15 +247,34 @@ pub fn Survey.least_pairs(self) -> Int? { max(Int(try @most_seen()), @estimate?.
 
 // The nests that were seen on one day. That's the mean, to the nearest nest, of its counts.
 pub fn Survey.entry_on(self, date: time.Date) -> Entry? {
-  seen = @readings.filter_map(reading => {
-    if reading.is_kept() and reading.count.date == date { Int(reading.count.nests) } else { none }
-  })
+  claim (result is none) == seen_on(self, date).is_empty()
+  claim if result is some(entry) { stands_for_day(entry, self, date) }
 
+  seen = @readings
+    .filter(reading => reading.is_kept() and reading.count.date == date)
+    .map(reading => Int(reading.count.nests))
   if seen.is_empty() { return none }
   estimate = Estimate { pairs: (seen.sum() + seen.size / 2) / seen.size }
   Entry { name: @patch.name, ground: @patch.ground, estimate, basis: :unadjusted }
 }
 
+spec fn seen_on(found: Survey, date: time.Date) -> [Int] {
+  found.readings
+    .filter(reading => reading.is_kept() and reading.count.date == date)
+    .map(reading => Int(reading.count.nests))
+}
+
+pub spec fn stands_for_day(entry: Entry, found: Survey, date: time.Date) -> Bool {
+  seen = seen_on(found, date)
+  entry.name == found.patch.name
+    and identical(entry.ground, found.patch.ground)
+    and entry.basis is :unadjusted
+    and seen.size > 0
+    and -seen.size <= 2 * (entry.estimate.pairs * seen.size - seen.sum()) <= seen.size
+}
+
 pub fn Survey.is_all_from(self, date: time.Date) -> Bool {
+  claim result == not any reading in @readings { reading.is_kept() and reading.count.date != date }
+
   @readings.all(reading => reading.count.date == date or not reading.is_kept())
 }

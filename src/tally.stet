@@ -43,12 +43,15 @@ pub fn Tally.of(colony: Ground, entries: [Entry]) -> Tally {
   claim identical(result.colony, colony)
   claim every taken in result.entries { is_among(taken, entries) }
   claim every at in 0..entries.size { is_settled(entries, at, result.entries) }
+  claim if can_all_be_taken(entries) { identical(result.entries, entries) }
 
   var tally = Tally.new(colony)
   for done, entry in entries {
     invariant identical(tally.colony, colony)
     invariant every taken in tally.entries { is_among(taken, entries[..done]) }
     invariant every at in 0..done { is_settled(entries, at, tally.entries) }
+
+    invariant if can_all_be_taken(entries) { identical(tally.entries, entries[..done]) }
 
     _ = tally.add(entry)
   }
@@ -58,6 +61,11 @@ pub fn Tally.of(colony: Ground, entries: [Entry]) -> Tally {
 
 pub spec fn is_among(entry: Entry, entries: [Entry]) -> Bool {
   any other in entries { identical(other, entry) }
+}
+
+pub spec fn can_all_be_taken(entries: [Entry]) -> Bool {
+  (every entry in entries { not is_guessed_empty(entry) })
+    and every piece: Piece { entries.count(entry => entry.ground.has(piece)) <= 1 }
 }
 
 // Whether the entry at `at` was taken, or had a reason not to be.
