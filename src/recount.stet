@@ -3,9 +3,9 @@
 import time
 import ./figures { Figure, conflict, too_far }
 import ./merged { Breakdown }
-import ./patches { Piece }
+import ./patches { Ground, Piece }
 import ./survey { Percent, Reading, Survey }
-import ./tally { Tally }
+import ./tally { Tally, can_all_be_taken }
 
 // What two repeat counts say. On the same day they're compared as they were recorded, which needs
 // no plots. On different days they're compared at the peak, so that lost nests aren't a fault.
@@ -41,15 +41,29 @@ spec fn is_too_low(a: Reading, b: Reading, tolerance: Percent) -> Bool {
   a.adjustment is :adjusted(own, _) and own < other and too_far(own, other, tolerance)
 }
 
+spec fn any_disagree(readings: [Reading], tolerance: Percent) -> Bool {
+  any later in 0..readings.size {
+    any earlier in 0..later { disagree(readings[earlier], readings[later], tolerance) }
+  }
+}
+
 // Returns the two of a patch's counts that are furthest apart, if any two disagree.
 fn worst_repeat(readings: [Reading], tolerance: Percent) -> Repeat? {
-  claim (result is none) == every later in 0..readings.size {
-    every earlier in 0..later { not disagree(readings[earlier], readings[later], tolerance) }
-  }
+  claim (result is not none) == any_disagree(readings, tolerance)
 
   var worst: Repeat? = none
   for later in 0..readings.size {
+    invariant (worst is none) == every done in 0..later {
+      every other in 0..done { not disagree(readings[other], readings[done], tolerance) }
+    }
+
+    spec was_none = worst is none
     for earlier in 0..later {
+      invariant (worst is none)
+        == (was_none and every other in 0..earlier {
+          not disagree(readings[other], readings[later], tolerance)
+        })
+
       repeat = compared(readings[earlier], readings[later]) else continue
       if not conflict(repeat.first.1, repeat.second.1, tolerance) { continue }
       if worst is some(known) and known.gap() >= repeat.gap() { continue }
@@ -67,12 +81,27 @@ pub data Shortfall { least: Int, cover: Tally }
 // A count that's left out of the total still shows how many pairs there were. The figures that
 // stand in for it may cover more ground, so they can only be found too low.
 fn against_total(found: Survey, tally: Tally, tolerance: Percent) -> Shortfall? {
+  claim (result is not none) == is_above_total(found, tally, tolerance)
+
   least = try found.least_pairs()
   ground = found.patch.ground
-  cover = Tally.of(ground, tally.overlapping(ground))
+  around = tally.overlapping(ground)
+  prove can_all_be_taken(around)
+  cover = Tally.of(ground, around)
   allowed = Figure { pairs: cover.total().pairs, is_minimum: not cover.is_complete() }
   if not conflict(Figure { pairs: least, is_minimum: true }, allowed, tolerance) { return none }
   Shortfall { least, cover }
+}
+
+// Whether the total has full figures for all of a patch's ground, and they're too few for it.
+spec fn is_above_total(found: Survey, tally: Tally, tolerance: Percent) -> Bool {
+  around = tally.entries.filter(entry => entry.ground.has_any(found.patch.ground))
+  pairs = around.sum(entry => entry.estimate.pairs)
+  found.least_pairs() is some(least)
+    and least > pairs
+    and too_far(least, pairs, tolerance)
+    and (every piece in found.patch.ground { around.any(entry => entry.ground.has(piece)) })
+    and every entry in around { entry.basis is not :unadjusted }
 }
 
 pub type Reason =
@@ -82,37 +111,118 @@ pub type Reason =
 
 pub data Recount { patch: Text, reason: Reason }
 
+// Whether the list has every patch that should be counted again, and no other.
+pub spec fn are_exact(
+  recounts: [Recount],
+  surveys: [Survey],
+  tally: Tally,
+  tolerance: Percent,
+) -> Bool {
+  (every recount in recounts {
+    any found in surveys { is_due(recount, found, surveys, tally, tolerance) }
+  })
+    and (every found in surveys {
+      not must_recount(found, surveys, tolerance) or is_listed(found, recounts)
+    })
+    and every found in surveys {
+      not is_above_total(found, tally, tolerance)
+        or is_all_listed(found.patch.ground, surveys, recounts)
+    }
+}
+
+spec fn is_due(
+  recount: Recount,
+  found: Survey,
+  surveys: [Survey],
+  tally: Tally,
+  tolerance: Percent,
+) -> Bool {
+  recount.patch == found.patch.name and match recount.reason {
+    :repeats(_) => any_disagree(found.readings, tolerance)
+    :parts(breakdown) => breakdown.is_justified(found, surveys, tolerance)
+    :total(_) => is_above_total(found, tally, tolerance)
+  }
+}
+
+spec fn must_recount(found: Survey, surveys: [Survey], tolerance: Percent) -> Bool {
+  any_disagree(found.readings, tolerance) or merged.is_contradicted(found, surveys, tolerance)
+}
+
+spec fn is_listed(found: Survey, recounts: [Recount]) -> Bool {
+  recounts.any(recount => recount.patch == found.patch.name)
+}
+
+spec fn is_all_listed(ground: Ground, surveys: [Survey], recounts: [Recount]) -> Bool {
+  every piece in ground {
+    any found in surveys { found.patch.ground.has(piece) and is_listed(found, recounts) }
+  }
+}
+
 // `tally` is the season's total, with its gaps filled in.
 pub fn find_recounts(surveys: [Survey], tally: Tally, tolerance: Percent) -> List<Recount> {
-  var recounts = surveys.flat_map(found => disagreements(found, surveys, tolerance))
+  claim are_exact(result, surveys, tally, tolerance)
 
-  // Ground that will be recounted anyway isn't listed again for the total.
-  var flagged = Set<Piece>()
-  for found in surveys {
-    if recounts.any(recount => recount.patch == found.patch.name) {
-      flagged.add_all(found.patch.ground)
+  var recounts = List<Recount>()
+  for at, found in surveys {
+    invariant every recount in recounts {
+      any other in surveys { is_due(recount, other, surveys, tally, tolerance) }
+    }
+
+    invariant every done in surveys[..at] {
+      not must_recount(done, surveys, tolerance) or is_listed(done, recounts)
+    }
+
+    if worst_repeat(found.readings, tolerance) is some(repeat) {
+      recounts.push(Recount { patch: found.patch.name, reason: :repeats(repeat) })
+    }
+
+    if merged.against_parts(found, surveys, tolerance) is some(breakdown) {
+      recounts.push(Recount { patch: found.patch.name, reason: :parts(breakdown) })
     }
   }
 
-  for found in surveys {
+  // Ground that will be recounted anyway isn't listed again for the total.
+  flagged = flagged_ground(surveys, recounts)
+  for at, found in surveys {
+    invariant every recount in recounts {
+      any other in surveys { is_due(recount, other, surveys, tally, tolerance) }
+    }
+
+    invariant every other in surveys {
+      not must_recount(other, surveys, tolerance) or is_listed(other, recounts)
+    }
+
+    invariant is_all_listed(flagged, surveys, recounts)
+    invariant every done in surveys[..at] {
+      not is_above_total(done, tally, tolerance)
+        or is_all_listed(done.patch.ground, surveys, recounts)
+    }
+
     if flagged.has_all(found.patch.ground) { continue }
     if against_total(found, tally, tolerance) is some(shortfall) {
       recounts.push(Recount { patch: found.patch.name, reason: :total(shortfall) })
     }
   }
 
-  recounts.sorted_by(recount => recount.patch[..])
+  prove are_exact(recounts, surveys, tally, tolerance)
+  spec unsorted = recounts
+  in_order = recounts.sorted_by(recount => recount.patch[..])
+  proof permutation_has_same_items(in_order, unsorted)
+  prove every found in surveys { is_listed(found, in_order) == is_listed(found, unsorted) }
+  in_order
 }
 
-fn disagreements(found: Survey, surveys: [Survey], tolerance: Percent) -> List<Recount> {
-  var recounts = List<Recount>()
-  if worst_repeat(found.readings, tolerance) is some(repeat) {
-    recounts.push(Recount { patch: found.patch.name, reason: :repeats(repeat) })
+fn flagged_ground(surveys: [Survey], recounts: [Recount]) -> Ground {
+  claim is_all_listed(result, surveys, recounts)
+
+  var ground = Set<Piece>()
+  for found in surveys {
+    invariant is_all_listed(ground, surveys, recounts)
+
+    if recounts.any(recount => recount.patch == found.patch.name) {
+      ground.add_all(found.patch.ground)
+    }
   }
 
-  if merged.against_parts(found, surveys, tolerance) is some(breakdown) {
-    recounts.push(Recount { patch: found.patch.name, reason: :parts(breakdown) })
-  }
-
-  recounts
+  ground
 }

@@ -243,7 +243,16 @@ fn Survey.most_seen(self) -> Nests? {
 }
 
 // The patch held at least its estimate at the peak, and at least the nests that any count saw.
-pub fn Survey.least_pairs(self) -> Int? { max(Int(try @most_seen()), @estimate?.pairs else 0) }
+pub fn Survey.least_pairs(self) -> Size? {
+  claim (result is not none) == @readings.any(reading => reading.is_kept())
+  claim if result is some(least) {
+    (every reading in @readings { not reading.is_kept() or reading.count.nests <= least })
+      and (@estimate?.pairs else 0) <= least
+      and (least == @estimate?.pairs or is_most_seen(least, self))
+  }
+
+  max(try @most_seen(), @estimate?.pairs else 0)
+}
 
 // The nests that were seen on one day. That's the mean, to the nearest nest, of its counts.
 pub fn Survey.entry_on(self, date: time.Date) -> Entry? {
