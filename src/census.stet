@@ -3,7 +3,7 @@
 import ./compare { Match }
 import ./counts { Count }
 import ./fill { Source }
-import ./patches { Area, Atlas }
+import ./patches { Area, Atlas, Piece }
 import ./plots { Peak, Timing }
 import ./recount { Recount }
 import ./season { Calendar, Season }
@@ -49,6 +49,12 @@ pub fn take_census(
 
   claim every year in result.years { are_filed(in_season(counts, year.season), year.surveys) }
 
+  // A total has each good count on its own ground, and says what ground it lacks.
+  claim every year in result.years { is_added_up(year, atlas) }
+
+  // The recounts are the ones that are due, so a total can't pass as final while a count belies it.
+  claim every year in result.years { is_checked(year, settings.tolerance) }
+
   // A comparison lines up the totals of the two seasons that it names.
   claim every comparison in result.comparisons { is_among_years(comparison, result.years) }
 
@@ -59,6 +65,10 @@ pub fn take_census(
   spec counted = seasons
   for at, work in take seasons {
     invariant years.size == at
+    invariant every year in years {
+      is_added_up(year, atlas) and is_checked(year, settings.tolerance)
+    }
+
     invariant every done in 0..at {
       years[done].season == counted[done].season
         and identical(years[done].surveys, counted[done].surveys)
@@ -92,6 +102,36 @@ spec fn holds_own_counts(found: Survey, counts: [Count]) -> Bool {
     and identical(found.patch, found.readings[0].count.patch)
 }
 
+spec fn is_tallied(work: Fieldwork, atlas: Atlas) -> Bool {
+  is_colony(work.tally, work.season, atlas) and has_every_count(work.tally, work.surveys)
+}
+
+spec fn is_colony(tally: Tally, season: Season, atlas: Atlas) -> Bool {
+  every piece: Piece { tally.colony.has(piece) == atlas.has_ground(piece, season) }
+}
+
+// Whether each figure is a patch's own or is marked as an estimate, and no count is needlessly left
+// out.
+spec fn has_every_count(tally: Tally, surveys: [Survey]) -> Bool {
+  (every entry in tally.entries {
+    entry.basis is :filled(_) or any found in surveys { survey.stands_for(entry, found) }
+  }) and every found in surveys { survey.is_accounted_for(found, tally.entries) }
+}
+
+spec fn is_added_up(year: Year, atlas: Atlas) -> Bool {
+  is_colony(year.tally, year.season, atlas)
+    and has_every_count(year.tally, year.surveys)
+    and every piece: Piece {
+      year.unknown.count(area => area.ground.has(piece))
+        == Int(year.tally.colony.has(piece) and not compare.holds(year.tally.entries, piece))
+    }
+}
+
+spec fn is_checked(year: Year, tolerance: Percent) -> Bool {
+  recount.are_exact(year.recounts, year.surveys, year.tally, tolerance)
+    and not recount.is_misleading(year.tally, year.surveys, year.recounts, tolerance)
+}
+
 // Fills in the gaps from the other seasons' `tallies`. Only then can the total be checked.
 fn complete_year(
   take work: Fieldwork,
@@ -101,16 +141,20 @@ fn complete_year(
   tolerance: Percent,
 ) -> Year {
   claim result.season == old work.season and identical(result.surveys, old work.surveys)
+  proved require is_tallied(work, atlas)
+  claim is_added_up(result, atlas) and is_checked(result, tolerance)
 
   var sources = List<Source>()
   for other in tallies {
     if other.0 != work.season { sources.push(Source { season: other.0, tally: other.1 }) }
   }
 
-  var tally = take work.tally
+  var tally = copy work.tally
   named = atlas.patches(work.season)
   fill.fill_gaps(edit tally, work.season, sources, named)
   recounts = recount.find_recounts(work.surveys, tally, tolerance)
+  proof recount.never_misleads(tally, work.surveys, recounts, tolerance)
+  prove has_every_count(tally, work.surveys)
   unknown = patches.name_areas(tally.unknown(), named)
   Year { season: work.season, peak, surveys: work.surveys, tally, recounts, unknown }
 }
@@ -176,6 +220,7 @@ fn count_seasons(
   }
 
   claim every work in result { are_filed(in_season(counts, work.season), work.surveys) }
+  claim every work in result { is_tallied(work, atlas) }
 
   groups = counts.group_by(count => count.season).entry_list()
   prove groups.all_distinct(group => group.key)
@@ -183,6 +228,7 @@ fn count_seasons(
   var seasons = List<Fieldwork>()
   for at, group in groups {
     invariant seasons.size == at
+    invariant every work in seasons { is_tallied(work, atlas) }
     invariant every done in 0..at {
       seasons[done].season == groups[done].key
         and are_filed(groups[done].value, seasons[done].surveys)

@@ -108,7 +108,13 @@ fn in_force(history: [Patch], season: Season) -> Patch? {
 
 // Ground never leaves the colony, so leaving a patch out of a later season can't hide it.
 pub fn Atlas.colony(self, season: Season) -> Ground {
+  claim every piece: Piece { result.has(piece) == @has_ground(piece, season) }
+
   Set.of(@origins.values().filter(origin => origin.since <= season).map(origin => origin.piece))
+}
+
+pub spec fn Atlas.has_ground(self, piece: Piece, season: Season) -> Bool {
+  any _, origin in @origins { origin.piece == piece and origin.since <= season }
 }
 
 pub data Area { name: Text, ground: Ground }

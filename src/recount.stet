@@ -158,6 +158,62 @@ spec fn is_all_listed(ground: Ground, surveys: [Survey], recounts: [Recount]) ->
   }
 }
 
+// The harm that the list is there to prevent: a total that looks final, but is well below the
+// nests that somebody saw on the colony's ground.
+pub spec fn is_misleading(
+  tally: Tally,
+  surveys: [Survey],
+  recounts: [Recount],
+  tolerance: Percent,
+) -> Bool {
+  total = tally.entries.sum(entry => entry.estimate.pairs)
+  tally.is_complete() and recounts.is_empty() and any found in surveys {
+    not found.patch.ground.is_empty()
+      and tally.colony.has_all(found.patch.ground)
+      and any reading in found.readings { saw_more(reading, total, tolerance) }
+  }
+}
+
+spec fn saw_more(reading: Reading, pairs: Int, tolerance: Percent) -> Bool {
+  reading.count.reject_reason is none
+    and reading.count.nests > pairs
+    and too_far(reading.count.nests, pairs, tolerance)
+}
+
+pub proof fn never_misleads(
+  tally: Tally,
+  surveys: [Survey],
+  recounts: [Recount],
+  tolerance: Percent,
+) {
+  require are_exact(recounts, surveys, tally, tolerance)
+  claim not is_misleading(tally, surveys, recounts, tolerance)
+
+  total = tally.entries.sum(entry => entry.estimate.pairs)
+  prove every found in surveys {
+    every reading in found.readings {
+      if tally.is_complete()
+          and tally.colony.has_all(found.patch.ground)
+          and saw_more(reading, total, tolerance) {
+        is_above_total(found, tally, tolerance)
+      }
+    }
+  } by {
+    around = tally.entries.filter(entry => entry.ground.has_any(found.patch.ground))
+    pairs = around.sum(entry => entry.estimate.pairs)
+    prove 0 <= pairs <= total
+    prove found.least_pairs() is some(least) and least >= reading.count.nests
+    if found.least_pairs() is some(least) {
+      widens(least, reading.count.nests, total, pairs, tolerance)
+    }
+  }
+}
+
+proof fn widens(higher: Int, high: Int, low: Int, lower: Int, tolerance: Percent) {
+  require higher >= high > low >= lower, too_far(high, low, tolerance)
+  claim too_far(higher, lower, tolerance)
+}
+
 // `tally` is the season's total, with its gaps filled in.
 pub fn find_recounts(surveys: [Survey], tally: Tally, tolerance: Percent) -> List<Recount> {
   claim are_exact(result, surveys, tally, tolerance)
