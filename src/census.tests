@@ -33,6 +33,10 @@ fn Visit.nests(self) -> Int {
 }
 
 fn perfect_census(visits: [Visit]) -> Census {
+  census_of_counts(visits.map(visit => (visit, visit.nests())))
+}
+
+fn census_of_counts(seen: [(Visit, Int)]) -> Census {
   var patch_rows = "", plot_rows = ""
   for mask in 1..=15 {
     patch_rows.add("2021,M{mask},{pieces_of(mask).map(piece => "g{piece}").join("+")}\n")
@@ -44,9 +48,9 @@ fn perfect_census(visits: [Visit]) -> Census {
     }
   }
 
-  count_rows = visits.map(visit => {
+  count_rows = seen.map(((visit, nests)) => {
     reason = if visit.is_rejected { "fog" } else { "" }
-    "202{visit.age}-12-0{visit.day},M{visit.mask},{visit.nests()},{reason}\n"
+    "202{visit.age}-12-0{visit.day},M{visit.mask},{nests},{reason}\n"
   })
 
   census_of(patch_rows, count_rows.join(""), plot_rows)
@@ -85,6 +89,129 @@ test "the report has a line for every raw count, and no other" (first: Visit, re
 
   recorded = visits.map(visit => "M{visit.mask} 202{visit.age}-12-0{visit.day} {visit.nests()}")
   expect shown.sorted() == recorded.sorted()
+}
+
+// ## Wrong counts
+
+// Each seed gives 8 sets of counts, of which one in four is a quarter or four times the truth.
+// Half of the counts are from the second season, so that they often overlap.
+fn for_wrong_counts(seed: u32, check: fn([(Visit, Int)])) {
+  var rng = random.new(seed)
+  for _ in 0..8 {
+    check(List.filled_by(1 + rng.below(12), _ => {
+      visit = Visit {
+        age: [1, 2, 2, 3][rng.below(4)],
+        mask: 1 + rng.below(15),
+        day: 1 + rng.below(4),
+        is_rejected: rng.below(8) == 0,
+      }
+
+      (visit, visit.nests() * [1, 16, 4, 4, 4, 4, 4, 4][rng.below(8)] / 4)
+    }))
+  }
+}
+
+fn label(age: Int) -> Text { "202{age}/2{age + 1}" }
+
+// The lines from a heading to the next.
+fn section(text: Str, title: Str) -> List<Text> {
+  lines = text.lines()
+  start = (lines.find(title) else panic("no such section")) + 2
+  size = lines[start..].find_where(line => line.starts_with("==")) else lines.size - start
+  lines[start..start + size - 1].map(line => "{line}")
+}
+
+fn first_words(line: Str, count: Int) -> Text { line.words().list().first_items(count).join(" ") }
+
+fn total_line(text: Str, age: Int) -> Text {
+  section(text, "Colony totals").first_where(line => line.starts_with(label(age)))
+    else panic("no total")
+}
+
+fn is_far_above(high: Int, low: Int) -> Bool { 20 * (high - low) > high + low }
+
+test "a total that's printed as final is never far below the nests that were seen" (seed: u32) {
+  for_wrong_counts(seed, seen => {
+    text = report.render(census_of_counts(seen))
+    for (visit, nests) in seen {
+      line = total_line(text, visit.age)
+      if visit.is_rejected or line.contains("unknown") or line.contains("recount needed") {
+        continue
+      }
+
+      expect line.words().list()[1].replace(",", "").to_int() is some(total)
+        and not is_far_above(nests, total)
+    }
+  })
+}
+
+test "a patch is flagged if any patch inside it had far more nests on the same day" (seed: u32) {
+  for_wrong_counts(seed, seen => {
+    listed = section(report.render(census_of_counts(seen)), "Recounts (tolerance 10%)")
+      .map(line => first_words(line, 2))
+    kept = seen.filter(((visit, _)) => not visit.is_rejected)
+    for (whole, nests) in kept {
+      inside = kept.filter(((part, _)) => {
+        (part.age, part.day) == (whole.age, whole.day) and (part.mask | whole.mask) == whole.mask
+      })
+
+      // A part's repeats are averaged, so all of them have to be too high.
+      is_belied = inside.any(((part, _)) => {
+        inside.all(((other, more)) => other.mask != part.mask or is_far_above(more, nests))
+      })
+
+      expect not is_belied or listed.has("{label(whole.age)} M{whole.mask}")
+    }
+  })
+}
+
+test "each season's counts, flags and gaps are printed under that season" (seed: u32) {
+  for_wrong_counts(seed, seen => {
+    census = census_of_counts(seen)
+    text = report.render(census)
+    for year in census.years {
+      age = year.season - 2020
+      lines = section(text, "Season {label(age)}").filter(line => not line.starts_with("The peak"))
+      expect lines.filter(line => line.contains("-12-")).map(line => first_words(line, 3)).sorted()
+        == seen
+          .filter(((visit, _)) => visit.age == age)
+          .map(((visit, nests)) => "M{visit.mask} 202{age}-12-0{visit.day} {nests}")
+          .sorted()
+
+      flagged = year.recounts.map(flag => flag.patch)
+      expect section(text, "Recounts (tolerance 10%)")
+          .filter(line => line.starts_with(label(age)))
+          .map(line => first_words(line, 2))
+        == flagged.map(name => "{label(age)} {name}")
+      expect Set.of(
+        lines.filter(line => line.contains("RECOUNT")).map(line => first_words(line, 1))
+      ) == Set.of(flagged)
+      expect total_line(text, age).contains("recount needed") == not flagged.is_empty()
+
+      expect total_line(text, age).contains("unknown") == not year.tally.is_complete()
+      expect lines
+          .filter(line => line.ends_with("unknown") and not line.starts_with("Total"))
+          .map(line => first_words(line, 1))
+        == year.unknown.map(area => area.name)
+      expect lines.count(line => line.contains("estimated from"))
+        == year.tally.entries.count(entry => entry.basis is :filled(_))
+    }
+  })
+}
+
+test "the order of the rows changes no total, flag or comparison" (seed: u32) {
+  for_wrong_counts(seed, seen => {
+    [ours, theirs] = [census_of_counts(seen), census_of_counts(seen.reversed())].map(census => {
+      (
+        census.years.map(year => (year.tally.total().pairs, year.recounts.map(flag => flag.patch))),
+        census.comparisons.map(
+          one => (one.matches.size, one.left_out.map(area => area.name).sorted())
+        ),
+      )
+    }) else panic("there are two")
+
+    expect ours == theirs
+  })
 }
 
 // ## Realistic counts
