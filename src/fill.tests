@@ -52,6 +52,11 @@ test "ground that was last seen empty stays unknown" {
   expect filled_tally([("a", 10)], others).unknown().has("b")
 }
 
+test "ground that was empty then, and isn't now, is part of the trend" {
+  expect fills([("a", 100), ("b", 50)], [(2023, [("a", 100), ("b", 0), ("c", 200)])])
+    == ["c 300 from 2023"]
+}
+
 test "nothing is filled without a trend" {
   expect fills([("a", 10)], [(2023, [("b", 50)])]) == []
   expect fills([("a", 0)], [(2023, [("a", 10), ("b", 50)])]) == []

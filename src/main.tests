@@ -161,6 +161,8 @@ test "a change from empty ground has no percentage" with scenarios {
     )
     expect lines.has("Beach | 0 | 5 | was empty")
     expect lines.has("Gully | 8 | 0 | -100.0%")
+    expect report_lines("2023-12-02,Beach,0,\n2024-12-02,Beach,0,")
+      .has("Beach | 0 | 0 | still empty")
   })
 }
 
@@ -203,6 +205,14 @@ test "a peak at the end of the checks gets a warning" with scenarios {
     write_file("plots", "date,plot,nests\n2024-12-02,P,100\n2024-12-03,P,90\n")
     expect report_lines("2024-12-02,Shore,100,")
       .has("2024/25 | 100 | 90 to 111 | peak may be missed")
+  })
+}
+
+test "the report says when a plot's checks don't span the peak" with scenarios {
+  with_colony(() => {
+    write_file("plots", "{plots_file()}2024-12-04,Q,50\n")
+    expect report_lines("2024-12-02,Shore,100,")
+      .has("Plots left out, since their checks don't span that day: 1.")
   })
 }
 

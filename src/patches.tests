@@ -60,3 +60,40 @@ test "ground is named by its newest patches, and otherwise by piece" {
   areas = name_areas(Set.of(["Beach", "Gully", "West"]), patches)
   expect areas.map(area => area.name) == ["Beach", "ground West"]
 }
+
+// ## Against a plain version
+
+// Each name has a boundary or none in each of three seasons, with a bit for each of three pieces.
+type Mask = Int where 0 <= it <= 7
+
+fn pieces_of(mask: Int) -> List<Piece> {
+  [0, 1, 2].filter(bit => (mask >> bit) % 2 == 1).map(bit => "g{bit}")
+}
+
+test "a patch has its latest boundary, and the colony has all the ground so far" (
+  masks: [[Mask; 3]; 3],
+  is_reversed: Bool,
+) {
+  var rows = List<Text>(), known = 0, colonies = List<Int>()
+  for age in 0..3 {
+    for name, mask in masks[age] {
+      if mask == 0 { continue }
+      (existing, added) = (pieces_of(mask & known), pieces_of(mask & ~known))
+      rows.push("202{age},P{name},{existing.join("+")},{added.join("+")}\n")
+    }
+
+    for mask in masks[age] { known |= mask }
+    colonies.push(known)
+  }
+
+  if is_reversed { rows.reverse() }
+  atlas = read_atlas("season,patch,ground,new_ground\n{rows.join("")}")
+  for age in 0..3 {
+    expect atlas.colony(2020 + age) == Set.of(pieces_of(colonies[age]))
+    for name in 0..3 {
+      latest = masks[..age + 1].map(season => season[name]).filter(mask => mask != 0).last()
+      expect atlas.find("p{name}", 2020 + age)?.ground
+        == latest.map(mask => Set.of(pieces_of(mask)))
+    }
+  }
+}

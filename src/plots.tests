@@ -74,3 +74,54 @@ test "a plot can't have two checks on one day" {
     Calendar {},
   ) fails Mistake { line: 3, .. }
 }
+
+test "a plot that was empty at the peak gives no correction" {
+  expect shares(["10 30 20 -", "0 0 0 5"], 4) fails :empty_plots
+}
+
+// ## Against a plain version
+
+// A plot's nests on each of five days, or none for a day that was missed.
+type Few = Int where 0 <= it <= 9
+type Days = [Few?; 5]
+
+// What a plot shows on a day, if it was checked on that day or on both sides of it.
+fn shown(days: Days, day: Int) -> Int? {
+  before = try days[..day + 1].find_last_where(nests => nests is not none)
+  after = day + (try days[day..].find_where(nests => nests is not none))
+  (first, last) = (F64(try days[before]), F64(try days[after]))
+  along = if after == before { 0.0 } else { F64(day - before) / F64(after - before) }
+  (first + (last - first) * along).round().to_int()
+}
+
+// Outside its checks, a plot keeps the nests of the nearest one.
+fn held(days: Days, day: Int) -> Int {
+  nearest = [0, 1, 2, 3, 4].filter(at => days[at] is not none).min_by(at => (at - day).abs())
+  shown(days, day) else days[nearest else panic("it has a check")] else panic("it's a check")
+}
+
+test "the peak and each day's share are those of a plain version" (drawn: [Days; 3]) {
+  plots = drawn.filter(days => days.any(nests => nests is not none))
+  if plots.is_empty() { return }
+  written = plots.map(days => days.map(nests => nests.map(n => "{n}") else "-").join(" "))
+  texts = written.map(text => text[..])
+
+  var peak = -1, best = (-1, -1)
+  for day in 0..5 {
+    score = (plots.sum(days => held(days, day)), plots.count(days => shown(days, day) is not none))
+    if plots.any(days => days[day] is not none) and score > best { (peak, best) = (day, score) }
+  }
+
+  expect timing(texts).peak.date == december(peak + 1)
+  for day in 0..5 {
+    usable = plots.filter(days => shown(days, day) is not none and shown(days, peak) is not none)
+    (on_day, at_peak) = (usable.sum(days => held(days, day)), usable.sum(days => held(days, peak)))
+    if usable.is_empty() {
+      expect shares(texts, day + 1) fails :outside_checks
+    } else if on_day == 0 or at_peak == 0 {
+      expect shares(texts, day + 1) fails :empty_plots
+    } else {
+      expect shares(texts, day + 1) == (on_day, at_peak)
+    }
+  }
+}

@@ -39,6 +39,8 @@ test "the widest gap is shown, and rejecting the wrong count clears the flag" {
   wrong = count("a", 2, 50)
   expect recounts([good[0], wrong, good[1]])[0].reason is :repeats(repeat)
     and (repeat.first.1.pairs, repeat.second.1.pairs) == (50, 104)
+  expect recounts([good[1], wrong, good[0]])[0].reason is :repeats(widest)
+    and (widest.first.1.pairs, widest.second.1.pairs) == (104, 50)
   expect flagged([good[0], Count { ..wrong, reject_reason: "fog" }, good[1]]) == []
 }
 

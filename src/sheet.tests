@@ -28,4 +28,5 @@ test "a damaged file is refused with its line" {
 test "dates and names are checked" {
   expect rows("date\n2024-02-30\n", ["date"])[0].date() fails Mistake { line: 2, .. }
   expect rows("patch\n\"a\nb\"\n", ["patch"])[0].name("patch") fails Mistake { line: 2, .. }
+  expect rows("patch,nests\n ,1\n", ["patch"])[0].name("patch") fails Mistake { line: 2, .. }
 }

@@ -73,3 +73,22 @@ test "a patch whose counts were all rejected is unknown" {
   found = tally_of([Count { ..count("abc", 2, 100), reject_reason: "fog" }])
   expect found.entries.is_empty() and found.unknown().size == 3
 }
+
+type Day = Int where 1 <= it <= 4
+
+test "an estimate lies among its counts at the peak" (first: (Day, u16), rest: List<(Day, u16)>) {
+  found = survey_of(([first] + rest).map(((day, nests)) => count("a", day, nests)))
+  at_peak = found.readings.filter_map(reading => {
+    if reading.adjustment is :adjusted(pairs, _) { pairs } else { none }
+  })
+
+  expect found.estimate is some(estimate)
+    and at_peak.any(pairs => pairs <= estimate.pairs)
+    and at_peak.any(pairs => pairs >= estimate.pairs)
+}
+
+test "a count that would scale beyond all belief stays as it was seen" {
+  found = survey_of([count("a", 4, 60_000_000)])
+  expect found.readings[0].adjustment == :unadjusted(:too_large)
+  expect found.entry()?.estimate == Estimate { pairs: 60_000_000 }
+}
