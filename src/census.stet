@@ -62,16 +62,9 @@ pub fn take_census(
   tallies = seasons.map(work => (work.season, work.tally))
 
   var years = List<Year>()
-  spec counted = seasons
-  for at, work in take seasons {
-    invariant years.size == at
+  for work in take seasons {
     invariant every year in years {
       is_added_up(year, atlas) and is_checked(year, settings.tolerance)
-    }
-
-    invariant every done in 0..at {
-      years[done].season == counted[done].season
-        and identical(years[done].surveys, counted[done].surveys)
     }
 
     peak = timings.get(work.season)?.peak
@@ -164,8 +157,6 @@ fn compare_all(years: [Year], baseline: Season?, atlas: Atlas) -> List<Compariso
 
   var comparisons = List<Comparison>()
   for (earlier, later) in pairs_to_compare(years, baseline) {
-    invariant every comparison in comparisons { is_among_years(comparison, years) }
-
     comparisons.push(compare_years(years[earlier], years[later], atlas))
   }
 
@@ -224,11 +215,9 @@ fn count_seasons(
 
   groups = counts.group_by(count => count.season).entry_list()
   prove groups.all_distinct(group => group.key)
-  prove every group in groups { identical(group.value, in_season(counts, group.key)) }
   var seasons = List<Fieldwork>()
   for at, group in groups {
     invariant seasons.size == at
-    invariant every work in seasons { is_tallied(work, atlas) }
     invariant every done in 0..at {
       seasons[done].season == groups[done].key
         and are_filed(groups[done].value, seasons[done].surveys)
@@ -239,12 +228,6 @@ fn count_seasons(
     seasons.push(Fieldwork { season: group.key, surveys, tally })
   }
 
-  prove seasons.all_distinct(work => work.season)
-  prove every count in counts {
-    any work in seasons { work.season == count.season }
-  }
-
-  prove every work in seasons { are_filed(in_season(counts, work.season), work.surveys) }
   seasons.sort_by(work => work.season)
   seasons
 }

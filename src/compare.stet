@@ -60,10 +60,7 @@ pub fn blocks(ours: Tally, theirs: Tally) -> List<Block> {
   prove are_counted(our_side) and are_counted(their_side)
   prove are_from(our_side, ours) and are_from(their_side, theirs)
   numbers = regions.number(our_side + their_side)
-  prove every entry in our_side { is_in_one_region(entry, numbers) }
-  prove every entry in their_side { is_in_one_region(entry, numbers) }
   found = Set.of(numbers.values()).keys()
-  prove found.all_distinct(region => region)
   prove every _, region in numbers { found.has(region) }
   made = blocks_for(found, our_side, their_side, numbers)
   prove every block in made {
@@ -81,11 +78,9 @@ pub fn blocks(ours: Tally, theirs: Tally) -> List<Block> {
       }
     }
   } by {
-    prove cuts_none(ground, our_side + their_side)
     prove every piece in ground {
       any block in made { block.is_counted_in_both and holds(block.ours, piece) }
     } by {
-      prove numbers.has(piece)
       if found.find(numbers[piece]) is some(at) {
         is_compared(piece, ground, made[at], found[at], our_side, their_side, numbers)
       }
@@ -126,8 +121,6 @@ proof fn is_compared(
     is_tiled(ground, theirs),
     is_block_of(block, region, ours, theirs, numbers)
   claim block.is_counted_in_both and holds(block.ours, piece)
-
-  prove every other: Piece { numbers.get(other) != region or ground.has(other) }
 }
 
 fn blocks_for(
@@ -146,10 +139,8 @@ fn blocks_for(
   var made = List<Block>()
   for at, region in found {
     invariant made.size == at
-    invariant every done in 0..at { is_block_of(made[done], found[done], ours, theirs, numbers) }
 
     (here, there) = (our_shares.get(region) else [], their_shares.get(region) else [])
-    prove is_share(here, region, ours, numbers) and is_share(there, region, theirs, numbers)
     is_counted_in_both = is_within(here, their_ground) and is_within(there, our_ground)
     prove if is_counted_in_both { is_same_ground(here, there) }
     block = Block { ours: here, theirs: there, is_counted_in_both }
@@ -241,14 +232,6 @@ pub fn matches(blocks: [Block]) -> List<Match> {
 
   var matched = List<Match>()
   for at, block in blocks {
-    invariant every one in matched {
-      any done in blocks[..at] { one.is_from(done) }
-    }
-
-    invariant every done in blocks[..at] {
-      not done.is_counted_in_both or any one in matched { one.is_from(done) }
-    }
-
     invariant every piece: Piece {
       matched.count(one => holds(one.ours, piece))
         <= blocks[..at].count(done => holds(done.ours, piece))

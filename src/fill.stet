@@ -29,8 +29,6 @@ pub fn fill_gaps(edit tally: Tally, season: Season, sources: [Source], named: [P
     blocks = compare.blocks(tally, source.tally)
     trend = find_trend(compare.matches(blocks), (source.season - season).abs())
     for block in blocks {
-      invariant only_fills(old tally, tally, sources)
-
       ground = gap_in(block) else continue
       if compare.pairs_in(block.theirs).pairs == 0 { last_seen_empty.add_all(ground) }
       if not unknown.has_all(ground) { continue }

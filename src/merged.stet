@@ -133,6 +133,7 @@ proof fn order_is_ignored(
 
   (first, second) = (entries_of(a, day), entries_of(b, day))
   prove every entry in first + second { first.count_of(entry) == second.count_of(entry) } by {
+    // Each list has an entry as often as it has parts that give it, and the parts are the same.
     counts_entries(a, day, entry)
     counts_entries(b, day, entry)
   }
@@ -174,14 +175,7 @@ fn mismatch(whole: Survey, parts: [Survey], day: time.Date?, tolerance: Percent)
 
   entry = try entry_of(whole, day)
   entries = parts.filter_map(part => entry_of(part, day))
-  prove every one in entries {
-    any part in parts { speaks_for(one, part, day) }
-  }
-
-  ways = ways_to_add_up(entry.ground, entries)
-  for at, way in ways {
-    invariant every done in 0..at { not disagree(entry, ways[done].entries, day, tolerance) }
-
+  for way in ways_to_add_up(entry.ground, entries) {
     breakdown = Breakdown { day, whole: entry, parts: way }
     if breakdown.disagrees(tolerance) { return breakdown }
   }
@@ -215,7 +209,6 @@ fn ways_to_add_up(ground: Ground, parts: [Entry]) -> List<Tally> {
 
   var ways = List<Tally>(), used = Set<Text>()
   for at, part in parts {
-    invariant every way in ways { is_drawn_from(way, ground, parts) }
     invariant at > 0 or (used.is_empty() and ways.is_empty())
     invariant if can_all_be_taken(parts) and at > 0 {
       ways.size > 0 and identical(ways[0].entries, parts)

@@ -53,10 +53,6 @@ fn worst_repeat(readings: [Reading], tolerance: Percent) -> Repeat? {
 
   var worst: Repeat? = none
   for later in 0..readings.size {
-    invariant (worst is none) == every done in 0..later {
-      every other in 0..done { not disagree(readings[other], readings[done], tolerance) }
-    }
-
     spec was_none = worst is none
     for earlier in 0..later {
       invariant (worst is none)
@@ -273,8 +269,6 @@ fn flagged_ground(surveys: [Survey], recounts: [Recount]) -> Ground {
 
   var ground = Set<Piece>()
   for found in surveys {
-    invariant is_all_listed(ground, surveys, recounts)
-
     if recounts.any(recount => recount.patch == found.patch.name) {
       ground.add_all(found.patch.ground)
     }

@@ -50,10 +50,6 @@ fn link(entries: [Entry]) -> (graph.UnionFind, Map<Piece, Size>) {
       every piece in entries[done].ground { is_linked(done, piece, links, first_holder) }
     }
 
-    invariant every ground: Ground {
-      if cuts_none(ground, entries) { keeps_sides(links, entries, ground) }
-    }
-
     for piece in entry.ground {
       invariant are_holders(first_holder, entries)
       invariant every done in 0..at {

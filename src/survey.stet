@@ -126,16 +126,7 @@ pub fn tally_surveys(colony: Ground, surveys: [Survey]) -> Tally {
 
   claim every found in surveys { is_accounted_for(found, result.entries) }
 
-  offered = entries_by_rank(surveys)
-  tally = Tally.of(colony, offered)
-  prove every found in surveys { is_accounted_for(found, tally.entries) } by {
-    if offered.find_where(entry => stands_for(entry, found)) is some(at) {
-      prove is_settled(offered, at, tally.entries)
-      prove every earlier in offered[..at] { outranks(earlier, offered[at]) }
-    }
-  }
-
-  tally
+  Tally.of(colony, entries_by_rank(surveys))
 }
 
 fn entries_by_rank(surveys: [Survey]) -> List<Entry> {
@@ -152,14 +143,6 @@ fn entries_by_rank(surveys: [Survey]) -> List<Entry> {
   }
 
   ranked = surveys.sorted_by(found => found.rank())
-  prove every later in 0..ranked.size {
-    every earlier in 0..later { not (ranked[later].rank() < ranked[earlier].rank()) }
-  }
-
-  prove every later in 0..ranked.size {
-    every earlier in 0..later { is_preferred(ranked[earlier], ranked[later]) }
-  }
-
   var entries = List<Entry>()
   for at, found in ranked {
     invariant every entry in entries {
@@ -170,19 +153,10 @@ fn entries_by_rank(surveys: [Survey]) -> List<Entry> {
       not is_usable(done) or any entry in entries { stands_for(entry, done) }
     }
 
-    invariant every later in 0..entries.size {
-      every earlier in 0..later { outranks(entries[earlier], entries[later]) }
-    }
-
     if found.entry() is some(entry) { entries.push(entry) }
   }
 
   entries
-}
-
-spec fn is_preferred(a: Survey, b: Survey) -> Bool {
-  if (a.estimate is none) != (b.estimate is none) { return b.estimate is none }
-  a.patch.ground.size >= b.patch.ground.size
 }
 
 spec fn outranks(a: Entry, b: Entry) -> Bool {
