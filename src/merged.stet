@@ -33,8 +33,9 @@ fn is_part(part: Survey, whole: Survey) -> Bool {
   }
 
   (size, whole_size) = (part.patch.ground.size, whole.patch.ground.size)
-  (size < whole_size or (size == whole_size and whole.rank() < part.rank()))
+  size <= whole_size
     and whole.patch.ground.has_all(part.patch.ground)
+    and (size < whole_size or whole.rank() < part.rank())
 }
 
 // Whether a whole is too far from the sum of some parts, by a figure that's more than a minimum.

@@ -98,13 +98,12 @@ pub fn Timing.correction(self, date: time.Date) -> Correction {
   plots = @plots.filter(plot => plot.spans(date))
   if plots.is_empty() { fail Obstacle.outside_checks }
 
+  nests = plots.map(plot => (plot.nests_on(@peak.date), plot.nests_on(date)))
   Correction {
-    at_peak: Occupied.of(nests_in(plots, @peak.date)) else fail Obstacle.empty_plots,
-    on_day: Occupied.of(nests_in(plots, date)) else fail Obstacle.empty_plots,
+    at_peak: Occupied.of(nests.sum(plot => plot.0)) else fail Obstacle.empty_plots,
+    on_day: Occupied.of(nests.sum(plot => plot.1)) else fail Obstacle.empty_plots,
     is_interpolated: plots.any(plot => not plot.was_checked(date)),
-    relative_error: share_error(plots.map(plot => {
-      (F64(plot.nests_on(@peak.date)), F64(plot.nests_on(date)))
-    })),
+    relative_error: share_error(nests.map(plot => (F64(plot.0), F64(plot.1)))),
   }
 }
 
