@@ -38,6 +38,14 @@ fn is_part(part: Survey, whole: Survey) -> Bool {
     and (size < whole_size or whole.rank() < part.rank())
 }
 
+// So two names for the same ground are compared, and only once.
+pub proof fn one_name_is_the_whole(a: Survey, b: Survey) {
+  require a.patch.ground == b.patch.ground, a.patch.name != b.patch.name
+  claim if is_part(a, b) returns is_inside and is_part(b, a) returns is_around {
+    is_inside != is_around
+  }
+}
+
 // Whether a whole is too far from the sum of some parts, by a figure that's more than a minimum.
 spec fn disagree(whole: Entry, parts: [Entry], day: time.Date?, tolerance: Percent) -> Bool {
   sum = parts.sum(part => part.estimate.pairs)

@@ -17,6 +17,16 @@ type Origin { piece: Piece, since: Season }
 
 // Both maps are keyed by `unicode.name_key`, and each patch's boundaries are oldest first.
 pub type Atlas { boundaries: Map<Text, List<Patch>> = Map(), origins: Map<Text, Origin> = Map() }
+  // A patch covers some of the colony's ground, and no other.
+  claim every _, history in @boundaries {
+    every patch in history { is_known(patch.ground, patch.since, @origins) }
+  }
+
+spec fn is_known(ground: Ground, season: Season, origins: Map<Text, Origin>) -> Bool {
+  not ground.is_empty() and every piece in ground {
+    any _, origin in origins { origin.piece == piece and origin.since <= season }
+  }
+}
 
 pub fn read_atlas(text: Str) -> Atlas {
   rows = sheet.rows(text, ["season", "patch", "ground"], ["new_ground"])
@@ -39,6 +49,8 @@ pub fn read_atlas(text: Str) -> Atlas {
 }
 
 fn listed_names(row: Row, column: Str) -> List<Text> {
+  claim if succeeds { result.is_empty() == row.text(column).is_empty() }
+
   if row.text(column).is_empty() { return [] }
   list = row.name(column)
   names: List<Text> = list.split('+').map(name => "{unicode.trim(name)}")
@@ -75,15 +87,28 @@ fn Atlas.piece(self, name: Str, season: Season, row: Row) -> Piece {
   )
 }
 
-fn Atlas.add_patch(edit self, since: Season, row: Row) {
-  name = row.name("patch")
+fn Atlas.listed_ground(self, since: Season, row: Row) -> Ground {
+  proved require not row.text("patch").is_empty()
+  claim if succeeds { is_known(result, since, @origins) }
+
+  names = existing_names(row) + listed_names(row, "new_ground")
+  prove names.size > 0
   var ground = Set<Piece>()
-  for listed in existing_names(row) + listed_names(row, "new_ground") {
+  for at, listed in names {
+    invariant ground.size == at
+    invariant every piece in ground { @has_ground(piece, since) }
+
     if not ground.add(@piece(listed, since, row)) {
       fail row.mistake("\"{listed}\" is listed twice")
     }
   }
 
+  ground
+}
+
+fn Atlas.add_patch(edit self, since: Season, row: Row) {
+  name = row.name("patch")
+  ground = @listed_ground(since, row)
   edit history = @boundaries.get_or_insert(unicode.name_key(name), [])
   if history.last()?.since == since {
     fail row.mistake("\"{name}\" already has a row for this season")
@@ -93,6 +118,11 @@ fn Atlas.add_patch(edit self, since: Season, row: Row) {
 }
 
 pub fn Atlas.find(self, name: Str, season: Season) -> Patch? {
+  claim if result is some(patch) { not patch.ground.is_empty() }
+  claim if result is some(patch) {
+    every piece in patch.ground { @has_ground(piece, season) }
+  }
+
   in_force(try @boundaries.get(unicode.name_key(name)), season)
 }
 
