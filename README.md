@@ -48,20 +48,32 @@ All are UTF-8 CSV with a header. Rows can be in any order, other columns are ign
 
 ## The method
 1. **The peak** is the day on which the plots together held the most nests. A count is multiplied by their nests at the peak over their nests on its day. Missed checks are interpolated, but nothing is guessed before the first or after the last.
-2. **Repeat counts** are averaged, each weighted by the share of nests still there. They're flagged if any two disagree at the peak, or if a merged patch disagrees with its parts.
-3. **Where counted patches overlap,** the larger goes into the total, and the other is only shown.
+2. **Repeat counts** are averaged, each weighted by the share of nests still there. They're flagged if any two disagree, or if a merged patch disagrees with its parts, whether at the peak or as counted on one day.
+3. **Where counted patches overlap,** the larger goes into the total, and the other is only shown. It's flagged if it shows far more pairs than the total has for the ground around it.
 4. **Unvisited ground** takes its count from the nearest season that has one, scaled by the change on ground counted in both. Failing that it's unknown, and the total reads `1,234 + unknown`.
 5. **Years are compared** on the smallest groups of patches that cover the same ground in both. Estimates for unvisited ground are never compared.
 6. **The 95% ranges** are log-normal, and allow for counting error, for the plots being a small sample, and for an unvisited patch straying from the trend. They assume that the patches lose nests as the plots do.
 
 ## What's proved, and what's tested
-Proved for every input:
+The proofs hold for every input on which the program finishes. They start from the rows and cells that were read, and stop at the results, before those are printed. No rule relies on a check at run time.
+
+**Raw counts.** Each row of counts reaches its own season and patch exactly once, with its date and its nests, and has a line of that patch's in the table with that number. Only a `reject_reason` rejects it. Splitting the file into rows, reading a cell, and printing those lines under their season are only tested.
+
+**Scaling.** Given the plots' two figures for its day, a count is scaled to the nearest pair, and never to fewer than the nests seen. Finding the peak and those figures, and averaging repeats at the peak, are only tested.
+
+**Totals.**
 - No piece of ground is in two of the figures that a season's total adds up.
-- No estimate for unvisited ground is zero. A total counts as complete only if it covers all of the colony's ground, and has no unadjusted count in it.
-- A disagreement is found among a patch's counts exactly when two of them are beyond the tolerance.
-- Given the plots' two figures, a count is scaled to the nearest pair, and never to fewer than the nests seen.
-- Estimating a patch drops and changes none of its raw counts, and a count's line in the report holds the number that was read.
+- Each figure is a counted patch's own, on that patch's ground, or is marked as an estimate.
+- A patch with a usable count is only left out for another count that overlaps it. An adjusted count only gives way to an adjusted count of at least as many pieces.
+- No estimate for unvisited ground is zero. A total is complete only if it covers all of the colony's ground and has no unadjusted count, and the ground that it lacks is exactly what's listed as unknown.
+- A patch's ground is part of the colony's. That both are what the patches file says is only tested, and so are ties between overlapping patches, and which ground gets an estimate, from which season and of what size.
 
-Checked on every run: the two sides of a comparison cover the same ground, and hold only adjusted counts.
+**Recounts.**
+- A patch is listed if two of its counts disagree beyond the tolerance.
+- It's listed if it disagrees with the sum of its parts, at the peak or as counted on one day. Counts that are all from one day need only agree on that day. The case of parts that overlap each other is only tested.
+- If a count is too far above the total's full figures for the ground around it, all of its ground is listed. So a complete total with no recount is never further below the nests that any one count saw than the tolerance allows, unless that count was rejected.
+- No patch is listed without one of those three kinds of disagreement. That rounding at the peak doesn't flag counts from one day is only tested, and so are the figures that are shown as the reason.
 
-Only tested: reading the files, including which ground a patch and the colony have; finding the peak and the plots' figures; averaging; choosing among overlapping patches; checking a merged patch against its parts; the size of an estimate for unvisited ground; finding the ground to compare; the ranges; and that every count, flag and warning reaches the printed report. The tests include made-up colonies of known size. In 400 noisy ones the ranges held the true total about 98% of the time, so they're a little cautious. They haven't been checked against field data.
+**Comparisons.** The two sides of a comparison are the very same ground, and are adjusted counts from the totals of the two seasons that it names. No ground is in it twice, and it has all the ground that those counts cover exactly in both. Which seasons are compared, the list of what's left out, and the percentages are only tested.
+
+The ranges, the options and the printed report are only tested too. The tests compare the plots' figures and the boundaries with plain versions, and run made-up colonies of known size, with perfect counts and with wrong ones. In 400 noisy ones the ranges held the true total about 98% of the time, so they're a little cautious. They haven't been checked against field data.
