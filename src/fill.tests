@@ -42,6 +42,10 @@ test "the counted part of an old merged patch is taken away" {
   expect fills([("a", 100), ("b", 300)], [(2023, [("a", 100), ("bc", 300)])]) == []
 }
 
+test "a counted patch isn't taken away from an old one that it reaches out of" {
+  expect fills([("a", 10), ("bc", 5)], [(2023, [("a", 10), ("cde", 50)])]) == []
+}
+
 test "ground that one season has filled isn't filled again from a merged patch" {
   expect fills([("a", 10)], [(2023, [("a", 10), ("b", 5)]), (2022, [("a", 10), ("bc", 50)])])
     == ["b 5 from 2023"]

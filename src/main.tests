@@ -154,6 +154,16 @@ test "--baseline compares every season with one" with scenarios {
   })
 }
 
+test "ground that the colony spread to is named as left out of a comparison" with scenarios {
+  with_colony(() => {
+    write_file("patches", "season,patch,ground,new_ground\n2023,Beach,,\n2024,Scree,,Scree\n")
+    lines = report_lines("2023-12-02,Beach,100,\n2024-12-02,Beach,100,\n2024-12-02,Scree,50,")
+    expect lines.has("2023/24 | 100 | 90 to 111")
+    expect lines.any(line => line.starts_with("All of this ground | 100 | 100 | 0.0%"))
+    expect lines.has("Left out, for lack of matching counts in both: Scree")
+  })
+}
+
 test "a change from empty ground has no percentage" with scenarios {
   with_colony(() => {
     lines = report_lines(
@@ -196,6 +206,9 @@ test "a season without plots gives only the nests that were seen" with scenarios
   with_colony(() => {
     lines = report_lines("2026-12-02,Shore,100,")
     expect lines.has("2026/27 | 100 + unknown | 100 or more | INCOMPLETE")
+    expect lines.has(
+      "Shore | 2026-12-02 | 100 | 100 or more | not adjusted: no plot was checked this season"
+    )
     expect lines.has("No reference plot was checked, so no count could be adjusted.")
   })
 }

@@ -119,3 +119,14 @@ test "a total that's only a minimum for a count's ground can't be too low for it
   expect flagged([count("ab", 2, 450), count("bc", 2, 5000)]) == []
   expect flagged([count("ab", 2, 450), count("c", 9, 500), count("bc", 2, 5000)]) == []
 }
+
+test "parts are added up largest first, and a later sum is made up with the larger ones" {
+  parts = [count("a", 2, 50), count("b", 2, 50), count("ab", 9, 90), count("cd", 2, 50)]
+  sums = [100, 1000].map(whole => {
+    [Recount { reason: :parts(breakdown), .. }] =
+      recounts([count("abcd", 2, whole)] + parts) else return "none"
+    breakdown.parts.entries.map(entry => entry.name).join("+")
+  })
+
+  expect sums == ["cd+ab", "a+b+cd"]
+}
