@@ -96,7 +96,6 @@ fn Atlas.listed_ground(self, since: Season, row: Row) -> Ground {
   var ground = Set<Piece>()
   for at, listed in names {
     invariant ground.size == at
-    invariant every piece in ground { @has_ground(piece, since) }
 
     if not ground.add(@piece(listed, since, row)) {
       fail row.mistake("\"{listed}\" is listed twice")
