@@ -55,7 +55,7 @@ All are UTF-8 CSV with a header. Rows can be in any order, other columns are ign
 6. **The 95% ranges** are log-normal, and allow for counting error, for the plots being a small sample, and for an unvisited patch straying from the trend. They assume that the patches lose nests as the plots do.
 
 ## What's proved, and what's tested
-The proofs hold for every input on which the program finishes. They start from the rows and cells that were read, and stop at the results, before those are printed. No rule relies on a check at run time.
+The proofs hold for every input on which the program finishes. They start from the rows and cells that were read, and stop at the results, before those are printed.
 
 **Raw counts.** Each row of counts reaches its own season and patch exactly once, with its date and its nests, and has a line of that patch's in the table with that number. Only a `reject_reason` rejects it. Splitting the file into rows, reading a cell, and printing those lines under their season are only tested.
 
