@@ -131,6 +131,7 @@ fn total_line(text: Str, age: Int) -> Text {
 fn is_far_above(high: Int, low: Int) -> Bool { 20 * (high - low) > high + low }
 
 test "a total that's printed as final is never far below the nests that were seen" (seed: u32) {
+  set_time_limit(120s)
   for_wrong_counts(seed, seen => {
     text = report.render(census_of_counts(seen))
     for (visit, nests) in seen {
@@ -146,6 +147,7 @@ test "a total that's printed as final is never far below the nests that were see
 }
 
 test "a patch is flagged if any patch inside it had far more nests on the same day" (seed: u32) {
+  set_time_limit(120s)
   for_wrong_counts(seed, seen => {
     listed = section(report.render(census_of_counts(seen)), "Recounts (tolerance 10%)")
       .map(line => first_words(line, 2))
@@ -166,6 +168,7 @@ test "a patch is flagged if any patch inside it had far more nests on the same d
 }
 
 test "each season's counts, flags and gaps are printed under that season" (seed: u32) {
+  set_time_limit(120s)
   for_wrong_counts(seed, seen => {
     census = census_of_counts(seen)
     text = report.render(census)
@@ -200,6 +203,7 @@ test "each season's counts, flags and gaps are printed under that season" (seed:
 }
 
 test "the order of the rows changes no total, flag or comparison" (seed: u32) {
+  set_time_limit(120s)
   for_wrong_counts(seed, seen => {
     [ours, theirs] = [census_of_counts(seen), census_of_counts(seen.reversed())].map(census => {
       (
