@@ -55,6 +55,27 @@ test "an ambiguous row is refused" {
   expect complaint("23,B,,") == `3: "23" isn't a season such as 2024 or 2024/25`
 }
 
+test "a patch's name can't pass for a piece of other ground" {
+  expect complaint("2023,Ridge,East + West,\n2023,Upper,Ridge + A,")
+    .starts_with(`4: "Ridge" is also a patch, with other ground`)
+  expect complaint("2023,B,,\n2023,C,,\n2024,A,A + B,\n2025,All,A + C,")
+    .starts_with(`6: "A" is also a patch, with other ground`)
+  expect complaint("2023,B,,\n2023,C,,\n2024,A,A + B,\n2025,All,A + B + C,") == "accepted"
+}
+
+test "a patch can't lose ground without a word" {
+  expect complaint("2024,A,,Scree").starts_with(`3: "A" no longer covers the ground "A"`)
+  merged = "2023,B,,\n2023,C,,\n2024,A,A + B,\n"
+  expect complaint("{merged}2025,A,{each("", "A + C")},")
+    .starts_with(`6: "A" no longer covers the ground "B"`)
+  expect complaint("{merged}2025,A,,\n2025,B,,") == "accepted"
+}
+
+test "a + in a patch's name doesn't divide it into pieces" {
+  expect complaint("2023,North 1+2,,") == "3: a patch with + in its name has to list its ground"
+  expect complaint("2023,North 1+2,N1 + N2,") == "accepted"
+}
+
 test "ground is named by its newest patches, and otherwise by piece" {
   patches = read_atlas(history).patches(2025)
   areas = name_areas(Set.of(["Beach", "Gully", "West"]), patches)
