@@ -118,3 +118,49 @@ test "a patch has its latest boundary, and the colony has all the ground so far"
     }
   }
 }
+
+// ## As a team might write it
+
+// One patch takes in another, or else spreads. The team may write that with the patches' names,
+// where the file asks for pieces.
+type Pick = Int where 0 <= it <= 3
+type Wording = pieces | names | blank
+data Growth { patch: Pick, other: Pick, is_later: Bool, keeps_name: Bool, wording: Wording }
+
+test "a history of merges is read as it was meant, or else refused" (steps: [Growth; 3]) {
+  var current: List<(Text, List<Piece>)> = [
+    ("A", ["A"]),
+    ("B", ["B"]),
+    ("C", ["C"]),
+    ("D", ["East", "West"]),
+  ]
+  var rows = "2020,A,,\n2020,B,,\n2020,C,,\n2020,D,East + West,\n", season = 2020
+  for at, step in steps {
+    if step.is_later { season += 1 }
+    (old_name, own) = current.remove(step.patch % current.size)
+    name: Text = if step.is_later and step.keeps_name { old_name } else { "M{at}" }
+    if step.other < current.size {
+      (other_name, more) = current.remove(step.other)
+      listed = if step.wording is :pieces { own + more } else { [old_name, other_name] }
+      rows.add("{season},{name},{listed.join("+")},\n")
+      current.push((name, own + more))
+    } else {
+      listed: Text = match step.wording {
+        :pieces => own.join("+")
+        :blank if name == old_name => ""
+        :blank | :names => old_name
+      }
+
+      rows.add("{season},{name},{listed},new{at}\n")
+      current.push((name, own + ["new{at}"]))
+    }
+  }
+
+  atlas = read_atlas("season,patch,ground,new_ground\n{rows}") catch _ {
+    expect steps.any(step => step.wording is not :pieces)
+    return
+  }
+
+  expect atlas.colony(season) == Set.of(current.flat_map(((_, pieces)) => pieces))
+  for (name, pieces) in current { expect atlas.find(name, season)?.ground == Set.of(pieces) }
+}
