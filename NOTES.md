@@ -22,6 +22,7 @@ SPEC.md is a brief, so these were decided without the owner.
 - The report has the seasons that have at least one count, and "the season before" is the last of those.
 - A blank `nests`, more than 100,000,000 nests, or two checks of one plot on one day is a mistake in the file. Two identical rows of counts are two counts.
 - After the first season, ground that no row has introduced is refused, so that a misspelling can't add ground.
+- Ground that a patch gives up has to be in another row of that season, and a patch with `+` in its name has to list its ground.
 - Ground never leaves the colony, and a patch can still be counted under its old name after a merge or a split.
 - Ground that the colony spread to isn't part of earlier totals, or of a comparison with an earlier season.
 - A tie for the peak goes to the day that more plots span, and then to the earlier. If the first or last day of checks is as high as the peak, the report warns that the peak may have been missed.

@@ -43,7 +43,16 @@ pub fn read_atlas(text: Str) -> Atlas {
     }
   }
 
-  for (since, row) in dated { atlas.add_patch(since, row) }
+  var listed = Map<Season, Ground>()
+  for (since, row) in dated {
+    listed.get_or_insert(since, Set()).add_all(atlas.add_patch(since, row))
+  }
+
+  for (since, row) in dated {
+    patch = atlas.find(row.text("patch"), since) else panic("every row was added")
+    atlas.check_names(patch, row)
+    atlas.check_lost_ground(patch, listed[since], row)
+  }
 
   atlas
 }
@@ -64,6 +73,10 @@ fn listed_names(row: Row, column: Str) -> List<Text> {
 // A row that lists no ground at all covers the piece that has the patch's own name.
 fn existing_names(row: Row) -> List<Text> {
   lists_nothing = row.text("ground").is_empty() and row.text("new_ground").is_empty()
+  if lists_nothing and row.text("patch").has('+') {
+    fail row.mistake("a patch with + in its name has to list its ground")
+  }
+
   listed_names(row, if lists_nothing { "patch" } else { "ground" })
 }
 
@@ -105,7 +118,8 @@ fn Atlas.listed_ground(self, since: Season, row: Row) -> Ground {
   ground
 }
 
-fn Atlas.add_patch(edit self, since: Season, row: Row) {
+// Returns the patch's ground.
+fn Atlas.add_patch(edit self, since: Season, row: Row) -> Ground {
   name = row.name("patch")
   ground = @listed_ground(since, row)
   edit history = @boundaries.get_or_insert(unicode.name_key(name), [])
@@ -114,6 +128,35 @@ fn Atlas.add_patch(edit self, since: Season, row: Row) {
   }
 
   history.push(Patch { name, since, ground })
+  ground
+}
+
+// A name in a list may have been meant as the piece or as the patch, so both have to come to the
+// same ground. Otherwise an overlap could go unseen, and its ground be counted twice.
+fn Atlas.check_names(self, patch: Patch, row: Row) {
+  for piece in patch.ground {
+    namesake = @find(piece, patch.since) else continue
+    if not namesake.ground.has(piece) or not patch.ground.has_all(namesake.ground) {
+      fail row.mistake(
+        "\"{piece}\" is also a patch, with other ground. List that patch's pieces, or give the "
+          + "piece another name in every row"
+      )
+    }
+  }
+}
+
+// Ground that's dropped by a slip would look unvisited, and its estimate would be added to the
+// count that includes it. `listed` is the ground in all of this season's rows.
+fn Atlas.check_lost_ground(self, patch: Patch, listed: Ground, row: Row) {
+  before = @find(patch.name, patch.since - 1) else return
+  for piece in before.ground {
+    if not listed.has(piece) {
+      fail row.mistake(
+        "\"{patch.name}\" no longer covers the ground \"{piece}\". List that here, or in another "
+          + "row for this season"
+      )
+    }
+  }
 }
 
 pub fn Atlas.find(self, name: Str, season: Season) -> Patch? {

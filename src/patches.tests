@@ -105,6 +105,9 @@ test "a patch has its latest boundary, and the colony has all the ground so far"
 
     for mask in masks[age] { known |= mask }
     colonies.push(known)
+
+    // This takes up whatever ground the others give up.
+    if known != 0 { rows.push("202{age},All,{pieces_of(known).join("+")},\n") }
   }
 
   if is_reversed { rows.reverse() }
