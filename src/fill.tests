@@ -80,3 +80,19 @@ test "a fill is less certain than a count, and more so from further away or when
 
   expect 100.0 < errors[0] < errors[1] < errors[2]
 }
+
+// The range of the estimate for c, which held 1,000 pairs the season before.
+fn range_of_c(now: Counts, then: Counts) -> (Int, Int) {
+  tally = filled_tally(now, [(2023, then + [("c", 1000)])])
+  tally.entries[now.size].estimate.range()
+}
+
+test "a trend from one pair doesn't look certain" {
+  // With two pairs in place of the one, the estimate would be 15,000 and not 30,000.
+  expect range_of_c([("a", 30)], [("a", 1)]).0 < 15_000
+}
+
+test "a trend that comes from ground that was empty doesn't look certain" {
+  // The estimate is 6,000, though the only patch that held pairs hasn't changed.
+  expect range_of_c([("a", 100), ("b", 500)], [("a", 100), ("b", 0)]).0 < 1000
+}
