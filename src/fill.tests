@@ -96,3 +96,25 @@ test "a trend that comes from ground that was empty doesn't look certain" {
   // The estimate is 6,000, though the only patch that held pairs hasn't changed.
   expect range_of_c([("a", 100), ("b", 500)], [("a", 100), ("b", 0)]).0 < 1000
 }
+
+type Handful = Int where 1 <= it <= 40
+
+test "one more pair on the counted ground never takes an estimate out of its range" (
+  now: Handful,
+  then: Handful,
+) {
+  (low, high) = range_of_c([("a", now)], [("a", then)])
+  expect low <= 1000 * (now + 1) / then <= high
+  expect low <= 1000 * now / (then + 1) <= high
+}
+
+test "when other ground fills up, the range still allows for no change" (
+  steady: Handful,
+  was_empty: Bool,
+  times: Handful,
+) {
+  // b held one pair or none, and now holds up to four times as many as a.
+  now: Counts = [("a", 100 * steady), ("b", 10 * steady * times)]
+  (low, high) = range_of_c(now, [("a", 100 * steady), ("b", if was_empty { 0 } else { 1 })])
+  expect low <= 1000 <= high
+}
