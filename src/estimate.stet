@@ -23,6 +23,16 @@ pub fn Estimate.relative_variance(self) -> F64 {
   @variance() / F64(@pairs).powi(2)
 }
 
+// Each sample has a figure before and one after. Returns the variance of the ratio of their sums,
+// after over before, going by how much the samples differ.
+pub fn ratio_variance(samples: [(F64, F64)]) -> F64 {
+  if samples.size < 2 { return 0.0 }
+  before = samples.sum(sample => sample.0)
+  ratio = samples.sum(sample => sample.1) / before
+  scatter = samples.sum(sample => (sample.1 - ratio * sample.0).powi(2))
+  scatter * F64(samples.size) / F64(samples.size - 1) / before.powi(2)
+}
+
 const errors_in_95_percent = 1.96
 
 // A 95% range runs from a value divided by this to the value times this. Such a log-normal range

@@ -76,9 +76,10 @@ fn find_trend(matches: [Match], years_apart: Int) -> Trend? {
   if ours.pairs == 0 or theirs.pairs == 0 { return none }
   ratio = F64(ours.pairs) / F64(theirs.pairs)
 
-  var scatter = 0.0, averaging = 0.0
+  var scatter = 0.0, averaging = 0.0, occupied = List<(F64, F64)>()
   for one in matches {
     (now, then) = (compare.pairs_in(one.ours).pairs, compare.pairs_in(one.theirs).pairs)
+    if then > 0 or now > 0 { occupied.push((F64(then), F64(now))) }
     if then == 0 { continue }
     weight = F64(then) / F64(theirs.pairs)
     scatter += weight * (F64(now) / F64(then) / ratio - 1.0).powi(2)
@@ -88,11 +89,14 @@ fn find_trend(matches: [Match], years_apart: Int) -> Trend? {
   seen_drift = if averaging < 1.0 { scatter / (1.0 - averaging) } else { 0.0 }
   drift_variance = max(seen_drift, least_yearly_drift.powi(2) * F64(years_apart))
 
+  // Ground that was empty has no drift to measure, but it moves the ratio all the same.
+  between_patches = estimate.ratio_variance(occupied) / ratio.powi(2)
+
   // The last term keeps a trend that rests on a handful of pairs from looking certain.
   variance = ours.relative_variance()
     + theirs.relative_variance()
-    + drift_variance * averaging
-    + 1.0 / F64(ours.pairs)
+    + max(drift_variance * averaging, between_patches)
+    + 1.0 / F64(min(ours.pairs, theirs.pairs))
   Trend { ratio, variance, drift_variance }
 }
 

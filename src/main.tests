@@ -188,8 +188,8 @@ test "an unvisited patch is unknown, and so is the total" with scenarios {
 test "an unvisited patch is estimated from another season, but never compared" with scenarios {
   with_colony(() => {
     lines = report_lines(three_seasons)
-    expect lines.has("Gully | not visited | 770 | 495 to 1,197 | estimated from 2023/24")
-    expect lines.has("2025/26 | 1,100 | 805 to 1,503 | includes 770 on uncounted ground")
+    expect lines.has("Gully | not visited | 770 | 494 to 1,198 | estimated from 2023/24")
+    expect lines.has("2025/26 | 1,100 | 804 to 1,504 | includes 770 on uncounted ground")
     expect lines.has("No ground has adjusted counts in both.")
   })
 }
@@ -198,7 +198,7 @@ test "a patch whose only count was rejected is estimated once" with scenarios {
   with_colony(() => {
     lines = report_lines("{three_seasons}\n2025-12-02,Gully,9,fog")
     expect lines.has("Gully | 2025-12-02 | 9 | rejected: fog")
-    expect lines.has("Gully | no usable count | 770 | 495 to 1,197 | estimated from 2023/24")
+    expect lines.has("Gully | no usable count | 770 | 494 to 1,198 | estimated from 2023/24")
   })
 }
 

@@ -2,6 +2,7 @@
 
 import time
 import unicode
+import ./estimate
 import ./season { Calendar, Season }
 import ./sheet { Nests }
 
@@ -114,14 +115,7 @@ fn share_error(plots: [(F64, F64)]) -> F64 {
   at_peak = plots.sum(plot => plot.0)
   share = plots.sum(plot => plot.1) / at_peak
   by_chance = share * max(1.0 - share, 0.0) / at_peak
-  between_plots = if plots.size < 2 {
-    0.0
-  } else {
-    scatter = plots.sum(plot => (plot.1 - share * plot.0).powi(2))
-    scatter * F64(plots.size) / F64(plots.size - 1) / at_peak.powi(2)
-  }
-
-  max(by_chance, between_plots).sqrt() / share
+  max(by_chance, estimate.ratio_variance(plots)).sqrt() / share
 }
 
 // Scales a count to the peak. When only some plots span the day, they may have held more nests
