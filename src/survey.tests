@@ -38,6 +38,10 @@ test "a patch that was visited and found empty is estimated at 0" {
   expect estimate_of([count("a", 3, 0)]) == Estimate {}
 }
 
+test "a patch that was found empty after nests were lost may have held some at the peak" {
+  expect estimate_of([count("a", 4, 0)]).range().1 >= 4
+}
+
 // The colony is a, b and c, and each count is of a different patch.
 fn tally_of(counts: [Count]) -> Tally {
   tally_surveys(patch("abc").ground, counts.map(one => survey_of([one])))
