@@ -1,4 +1,6 @@
 import ./fixtures { count, patch, survey_of }
+import ./plots
+import ./season
 
 fn estimate_of(counts: [Count]) -> Estimate { survey_of(counts).estimate else panic("no estimate") }
 
@@ -40,6 +42,33 @@ test "a patch that was visited and found empty is estimated at 0" {
 
 test "a patch that was found empty after nests were lost may have held some at the peak" {
   expect estimate_of([count("a", 4, 0)]).range().1 >= 4
+}
+
+// The chance of each number of nests being left, if each is still there with the chance `share`.
+fn chances_left(pairs: Int, share: F64) -> List<F64> {
+  var chances: List<F64> = [1.0]
+  for _ in 0..pairs {
+    chances = List.filled_by(chances.size + 1, left => {
+      (chances.get(left) else 0.0) * (1.0 - share) + (chances.get(left - 1) else 0.0) * share
+    })
+  }
+
+  chances
+}
+
+test "however few pairs a patch had, and however late it's counted, they're seldom above the range" {
+  percent = each(5, 10, 25, 50, 80, 95)
+  checks = "date,plot,nests\n2024-12-01,P,100\n2024-12-02,P,{percent}\n"
+  timing = plots.read_timings(checks, season.Calendar {}).get(2024)
+  for pairs in 1..=60 {
+    var missed = 0.0
+    for left, chance in chances_left(pairs, F64(percent) / 100.0) {
+      found = survey_patch(patch("a"), [count("a", 2, left)], timing, 5)
+      if (found.estimate else panic("no estimate")).range().1 < pairs { missed += chance }
+    }
+
+    expect missed < 0.05
+  }
 }
 
 // The colony is a, b and c, and each count is of a different patch.
