@@ -27,6 +27,7 @@ SPEC.md is a brief, so these were decided without the owner.
 - Ground that the colony spread to isn't part of earlier totals, or of a comparison with an earlier season.
 - A tie for the peak goes to the day that more plots span, and then to the earlier. If the first or last day of checks is as high as the peak, the report warns that the peak may have been missed.
 - A correction uses only the plots whose checks span both the peak and the count's day. If they held more on that day than at the peak, the count stands as it is.
+- A count of 0 gives 0 pairs, but its range goes above 0 if the plots were below their peak that day.
 - A patch with no count that can be adjusted adds its highest raw count to the total, which is then incomplete.
 - Counts of a patch on the same day are compared raw. Otherwise an unadjusted count is a minimum, so it's flagged only if it's too far above an adjusted one.
 - A merged patch is compared with the sum of its parts at the peak, and raw on each day that it was counted, using the mean of a patch's counts on that day. Parts that don't cover it are a minimum. If all of those counts are from one day and agree as they are, that settles it.

@@ -81,6 +81,10 @@ fn Reading.sample(self) -> Sample? {
   Sample { pairs: F64(pairs), share, timing_error: correction.relative_error }
 }
 
+// A patch that was found empty may have lost its last nests by chance. By the statisticians' rule
+// of three, it's as uncertain as a count of that many.
+const nests_behind_zero = 3.0
+
 // Each count is weighted by the share of nests that were there to be seen, so a late count with a
 // large correction can't outweigh one from the peak.
 fn average(readings: [Reading], count_error: F64) -> Estimate? {
@@ -99,7 +103,8 @@ fn average(readings: [Reading], count_error: F64) -> Estimate? {
 
   // A patch loses a few more or fewer nests than the plots by chance. Recounting doesn't help here.
   share = weighted_mean(samples, sample => sample.share)
-  chance_losses = mean * (1.0 - share) / share
+  at_risk = if mean > 0.0 { mean } else { nests_behind_zero / share }
+  chance_losses = at_risk * (1.0 - share) / share
 
   Estimate {
     pairs: estimate.whole(mean),

@@ -37,7 +37,8 @@ test "a season without plots has no estimate" {
 }
 
 test "a patch that was visited and found empty is estimated at 0" {
-  expect estimate_of([count("a", 3, 0)]) == Estimate {}
+  expect estimate_of([count("a", 2, 0)]) == Estimate {}
+  expect estimate_of([count("a", 3, 0)]).pairs == 0
 }
 
 test "a patch that was found empty after nests were lost may have held some at the peak" {
