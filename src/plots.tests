@@ -57,6 +57,11 @@ test "checks that show no rise or no fall may have missed the peak" {
   expect timing([each("30 20 10", "10 20 30", "10 30 30", "30")]).peak.may_be_missed
 }
 
+test "a plot that's left out can't vouch for the peak" {
+  expect timing(["5 6 - - -", "- - - 100 90", "- - - 100 90"]).peak.may_be_missed
+  expect timing(["- - - 6 5", "90 100 - - -", "90 100 - - -"]).peak.may_be_missed
+}
+
 test "plots that disagree give a less certain correction" {
   agreeing = timing(["0 50 40", "0 50 40"]).correction(december(3))
   differing = timing(["0 50 30", "0 50 50"]).correction(december(3))
