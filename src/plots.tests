@@ -105,11 +105,13 @@ fn held(days: Days, day: Int) -> Int {
   shown(days, day) else days[nearest else panic("it has a check")] else panic("it's a check")
 }
 
+fn written(days: Days) -> Text { days.map(nests => nests.map(n => "{n}") else "-").join(" ") }
+
 test "the peak and each day's share are those of a plain version" (drawn: [Days; 3]) {
   plots = drawn.filter(days => days.any(nests => nests is not none))
   if plots.is_empty() { return }
-  written = plots.map(days => days.map(nests => nests.map(n => "{n}") else "-").join(" "))
-  texts = written.map(text => text[..])
+  lines = plots.map(days => written(days))
+  texts = lines.map(text => text[..])
 
   var peak = -1, best = (-1, -1)
   for day in 0..5 {
@@ -128,5 +130,19 @@ test "the peak and each day's share are those of a plain version" (drawn: [Days;
     } else {
       expect shares(texts, day + 1) == (on_day, at_peak)
     }
+  }
+}
+
+test "a peak goes without a warning only if its own plots were seen to rise and fall" (
+  drawn: [Days; 3],
+) {
+  plots = drawn.filter(days => days.any(nests => nests is not none))
+  if plots.is_empty() { return }
+  lines = plots.map(days => written(days))
+  peak = timing(lines.map(text => text[..])).peak
+  day = time.days_between(december(1), peak.date)
+  used = plots.filter(days => shown(days, day) is not none)
+  for side in [0, 4] {
+    expect peak.may_be_missed or used.sum(days => held(days, side)) < peak.nests
   }
 }
