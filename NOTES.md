@@ -25,7 +25,7 @@ SPEC.md is a brief, so these were decided without the owner.
 - Ground that a patch gives up has to be in another row of that season, and a patch with `+` in its name has to list its ground.
 - Ground never leaves the colony, and a patch can still be counted under its old name after a merge or a split.
 - Ground that the colony spread to isn't part of earlier totals, or of a comparison with an earlier season.
-- A tie for the peak goes to the day that more plots span, and then to the earlier. If the first or last day of checks is as high as the peak, the report warns that the peak may have been missed.
+- A tie for the peak goes to the day that more plots span, and then to the earlier. If the first or last day of checks is as high as the peak, in all the plots or in those that span the peak, the report warns that the peak may have been missed.
 - A correction uses only the plots whose checks span both the peak and the count's day. If they held more on that day than at the peak, the count stands as it is.
 - A count of 0 gives 0 pairs, but its range goes above 0 if the plots were below their peak that day.
 - A patch with no count that can be adjusted adds its highest raw count to the total, which is then incomplete.

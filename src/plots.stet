@@ -70,7 +70,9 @@ fn timing_of(plots: [Plot]) -> Timing {
     nests: nests_in(used, date),
     plots_used: used.size,
     plots_checked: plots.size,
-    may_be_missed: ends.any(end => nests_in(plots, end) == nests_in(plots, date)),
+    may_be_missed: ends.any(end => {
+      nests_in(plots, end) == nests_in(plots, date) or nests_in(used, end) >= nests_in(used, date)
+    }),
   }
 
   Timing { peak, plots: used }
