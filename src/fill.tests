@@ -56,6 +56,15 @@ test "ground that was last seen empty stays unknown" {
   expect filled_tally([("a", 10)], others).unknown().has("b")
 }
 
+test "ground that was last seen empty stays unknown when a boundary has moved" {
+  expect fills([("ab", 300), ("f", 100)], [(2023, [("a", 500), ("bc", 0), ("f", 100)])]) == []
+  others: List<(Season, Counts)> = [
+    (2023, [("bc", 0), ("f", 100)]),
+    (2022, [("c", 50), ("f", 100)]),
+  ]
+  expect fills([("ab", 300), ("f", 100)], others) == []
+}
+
 test "ground that was empty then, and isn't now, is part of the trend" {
   expect fills([("a", 100), ("b", 50)], [(2023, [("a", 100), ("b", 0), ("c", 200)])])
     == ["c 300 from 2023"]
