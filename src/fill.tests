@@ -1,3 +1,4 @@
+import random
 import ./fixtures { patch, tally_of }
 import ./sheet { Nests }
 
@@ -126,4 +127,34 @@ test "when other ground fills up, the range still allows for no change" (
   now: Counts = [("a", 100 * steady), ("b", 10 * steady * times)]
   (low, high) = range_of_c(now, [("a", 100 * steady), ("b", if was_empty { 0 } else { 1 })])
   expect low <= 1000 <= high
+}
+
+// The pieces a to d are dealt into up to three patches, or left unvisited. f never changes.
+fn drawn_counts(edit rng: random.Rng) -> Counts {
+  var names: List<Text> = ["", "", "", ""]
+  for piece in ["a", "b", "c", "d"] { names[rng.below(4)].add(piece) }
+  var counts: Counts = [("f", 100)]
+  for name in names[1..] {
+    if not name.is_empty() { counts.push((name, [0, 10, 500][rng.below(3)])) }
+  }
+
+  counts
+}
+
+fn was_empty(piece: Piece, counts: Counts) -> Bool {
+  counts.any(((name, nests)) => name.contains(piece) and nests == 0)
+}
+
+test "however boundaries move, ground that was last seen empty gets no estimate" (seed: u32) {
+  var rng = random.new(seed)
+  for _ in 0..20 {
+    (now, near, far) = (drawn_counts(edit rng), drawn_counts(edit rng), drawn_counts(edit rng))
+    for entry in filled_tally(now, [(2022, far), (2023, near)]).entries {
+      :filled(season) = entry.basis else continue
+      expect not entry.ground.all(
+        piece => was_empty(piece, if season == 2023 { near } else { far })
+      )
+      expect season == 2023 or not entry.ground.any(piece => was_empty(piece, near))
+    }
+  }
 }
