@@ -26,12 +26,13 @@ pub fn fill_gaps(edit tally: Tally, season: Season, sources: [Source], named: [P
     prove any other in sources { identical(other, source) }
     unknown = tally.unknown().difference(last_seen_empty)
     if unknown.is_empty() { return }
+    empty = compare.ground_of(source.tally.adjusted().filter(entry => entry.estimate.pairs == 0))
+    last_seen_empty.add_all(empty)
     blocks = compare.blocks(tally, source.tally)
     trend = find_trend(compare.matches(blocks), (source.season - season).abs())
     for block in blocks {
       ground = gap_in(block) else continue
-      if compare.pairs_in(block.theirs).pairs == 0 { last_seen_empty.add_all(ground) }
-      if not unknown.has_all(ground) { continue }
+      if not unknown.has_all(ground) or empty.has_all(ground) { continue }
       estimate = project(block, trend else continue) else continue
       name = patches.name_areas(ground, named).map(area => area.name).sorted().join(" + ")
       entry = Entry { name, ground, estimate, basis: :filled(source.season) }
