@@ -140,6 +140,15 @@ test "each season is compared with the one before, across a merge" with scenario
   })
 }
 
+test "a patch that's counted in both seasons is compared, even if a total leaves it out"
+    with scenarios {
+  with_colony(() => {
+    lines = report_lines("2023-12-02,Beach,500,\n2024-12-02,Shore,700,\n2024-12-02,Beach,400,")
+    expect lines.has("Beach | 500 | 400 | -20.0% | -30.3% to -8.1%")
+    expect lines.has("Left out, for lack of matching counts in both: Gully")
+  })
+}
+
 test "--baseline compares every season with one" with scenarios {
   with_colony(() => {
     lines = report_lines(three_seasons, "--baseline 2023/24")
