@@ -80,6 +80,30 @@ test "perfect counts show the true change on any ground that's compared" (
   }
 }
 
+// Whether some of these patches cover the ground exactly, without overlapping.
+fn can_tile(ground: Int, masks: [Int]) -> Bool {
+  ground == 0 or masks.any(mask => (mask | ground) == ground and can_tile(ground - mask, masks))
+}
+
+test "any ground that both seasons counted is compared, whatever else they counted" (seed: u32) {
+  set_time_limit(120s)
+
+  // The boundaries move between the seasons, but those of one season don't cross.
+  var rng = random.new(seed)
+  before = [1, 2, 4, 8, 3, 12, 15].filter(mask => rng.below(2) == 0)
+  after = [1, 2, 4, 8, 6, 7, 15].filter(mask => rng.below(2) == 0)
+  if before.is_empty() or after.is_empty() { return }
+  visits = before.map(mask => Visit { age: 1, mask, day: 2, is_rejected: false })
+    + after.map(mask => Visit { age: 2, mask, day: 2, is_rejected: false })
+  compared = perfect_census(visits).comparisons[0].matches.flat_map(one => one.ours)
+  var comparable = 0
+  for ground in 1..=15 {
+    if can_tile(ground, before) and can_tile(ground, after) { comparable |= ground }
+  }
+
+  expect compare.pairs_in(compared).pairs == true_pairs(comparable, 1)
+}
+
 test "the report has a line for every raw count, and no other" (first: Visit, rest: List<Visit>) {
   visits = [first] + rest
   shown = report.render(perfect_census(visits)).lines().filter_map(line => {
