@@ -50,9 +50,9 @@ All are UTF-8 CSV with a header. Rows can be in any order, other columns are ign
 ## The method
 1. **The peak** is the day on which the plots together held the most nests. A count is multiplied by their nests at the peak over their nests on its day. Missed checks are interpolated, but nothing is guessed before the first or after the last.
 2. **Repeat counts** are averaged, each weighted by the share of nests still there. They're flagged if any two disagree, or if a merged patch disagrees with its parts, whether at the peak or as counted on one day.
-3. **Where counted patches overlap,** the larger goes into the total, and the other is only shown. It's flagged if it shows far more pairs than the total has for the ground around it.
+3. **Where counted patches overlap,** the larger goes into the total, and the other is left out. That one is flagged if it shows far more pairs than the total has for the ground around it.
 4. **Unvisited ground** takes its count from the nearest season that has one, scaled by the change on ground counted in both. Failing that it's unknown, and the total reads `1,234 + unknown`.
-5. **Years are compared** on the smallest groups of patches that cover the same ground in both. Estimates for unvisited ground are never compared.
+5. **Years are compared** on the smallest groups of patches that cover the same ground in both totals. Where the totals don't line up, counts that were left out of them are used too. Estimates for unvisited ground are never compared.
 6. **The 95% ranges** are log-normal, and allow for counting error, for the plots being a small sample, and for an unvisited patch straying from the trend. They assume that the patches lose nests as the plots do.
 
 ## What's proved, and what's tested
@@ -75,6 +75,6 @@ The proofs hold for every input on which the program finishes. They start from t
 - If a count is too far above the total's full figures for the ground around it, all of its ground is listed. So a complete total with no recount is never further below the nests that any one count saw than the tolerance allows, unless that count was rejected.
 - No patch is listed without one of those three kinds of disagreement. That rounding at the peak doesn't flag counts from one day is only tested, and so are the figures that are shown as the reason.
 
-**Comparisons.** The two sides of a comparison are the very same ground, and are adjusted counts from the totals of the two seasons that it names. No ground is in it twice, and it has all the ground that those counts cover exactly in both. Which seasons are compared, the list of what's left out, and the percentages are only tested.
+**Comparisons.** The two sides of a comparison are the very same ground, and are adjusted counts from the two seasons that it names. No ground is in it twice, and it has all the ground that the totals' adjusted counts cover exactly in both. Finding more among the counts that were left out, which seasons are compared, the list of what's left out, and the percentages are only tested.
 
 The ranges, the options and the printed report are only tested too. The tests compare the plots' figures and the boundaries with plain versions, and run made-up colonies of known size, with perfect counts and with wrong ones. In 400 noisy ones the ranges held the true total about 98% of the time, so they're a little cautious. They haven't been checked against field data.

@@ -3,12 +3,12 @@
 import ./compare { Match }
 import ./counts { Count }
 import ./fill { Source }
-import ./patches { Area, Atlas, Piece }
+import ./patches { Area, Atlas, Ground, Piece }
 import ./plots { Peak, Timing }
 import ./recount { Recount }
 import ./season { Calendar, Season }
 import ./survey { Percent, Survey }
-import ./tally { Tally }
+import ./tally { Entry, Tally, is_among }
 
 pub data Settings {
   calendar: Calendar = Calendar {},
@@ -55,7 +55,7 @@ pub fn take_census(
   // The recounts are the ones that are due, so a total can't pass as final while a count belies it.
   claim every year in result.years { is_checked(year, settings.tolerance) }
 
-  // A comparison lines up the totals of the two seasons that it names.
+  // A comparison lines up the counts of the two seasons that it names.
   claim every comparison in result.comparisons { is_among_years(comparison, result.years) }
 
   seasons = count_seasons(atlas, counts, timings, settings.count_error)
@@ -173,6 +173,16 @@ spec fn compares(comparison: Comparison, earlier: Year, later: Year) -> Bool {
   comparison.earlier == earlier.season
     and comparison.later == later.season
     and compare.line_up(comparison.matches, earlier.tally, later.tally)
+    and every one in comparison.matches {
+      are_own(one.ours, earlier) and are_own(one.theirs, later)
+    }
+}
+
+spec fn are_own(entries: [Entry], year: Year) -> Bool {
+  every entry in entries {
+    is_among(entry, year.tally.entries)
+      or any found in year.surveys { survey.stands_for(entry, found) }
+  }
 }
 
 // Returns positions in `years`, with the earlier first.
@@ -193,10 +203,33 @@ fn pairs_to_compare(years: [Year], baseline: Season?) -> List<(Int, Int)> {
 fn compare_years(earlier: Year, later: Year, atlas: Atlas) -> Comparison {
   claim compares(result, earlier, later)
 
-  matches = compare.equivalent_ground(earlier.tally, later.tally)
+  of_totals = compare.equivalent_ground(earlier.tally, later.tally)
+  taken = compare.ground_of(of_totals.flat_map(one => one.ours))
+  of_the_rest =
+    compare.match_overlapping(counted_outside(taken, earlier), counted_outside(taken, later))
+  prove every one in of_totals { every entry in one.ours { taken.has_all(entry.ground) } }
+  prove every one in of_the_rest { every entry in one.ours { not taken.has_any(entry.ground) } }
+  prove every piece: Piece {
+    of_totals.count(one => compare.holds(one.ours, piece)) == 0
+      or of_the_rest.count(one => compare.holds(one.ours, piece)) == 0
+  }
+
+  matches = of_totals + of_the_rest
   matched = compare.ground_of(matches.flat_map(one => one.ours))
   left_out = patches.name_areas(later.tally.colony.difference(matched), atlas.patches(later.season))
   Comparison { earlier: earlier.season, later: later.season, matches, left_out }
+}
+
+// A season's adjusted counts that have none of this ground, whether or not they're in its total.
+fn counted_outside(ground: Ground, year: Year) -> List<Entry> {
+  claim are_own(result, year)
+  claim every entry in result { not ground.has_any(entry.ground) }
+
+  survey.entries_by_rank(
+    year.surveys.filter(
+      found => found.estimate is not none and not ground.has_any(found.patch.ground)
+    )
+  )
 }
 
 fn count_seasons(

@@ -249,11 +249,10 @@ spec fn Match.is_from(self, block: Block) -> Bool {
   identical(@ours, block.ours) and identical(@theirs, block.theirs)
 }
 
-// Whether these matches are made of the two seasons' own entries, have no ground twice, and have
-// all the ground that can be compared.
+// Whether these matches have no ground twice, and have all the ground on which the two tallies can
+// be compared.
 pub spec fn line_up(matched: [Match], ours: Tally, theirs: Tally) -> Bool {
-  (every one in matched { are_from(one.ours, ours) and are_from(one.theirs, theirs) })
-    and (every piece: Piece { matched.count(one => holds(one.ours, piece)) <= 1 })
+  (every piece: Piece { matched.count(one => holds(one.ours, piece)) <= 1 })
     and every ground: Ground {
       not is_comparable(ground, ours, theirs) or every piece in ground {
         any one in matched { holds(one.ours, piece) }
@@ -263,8 +262,33 @@ pub spec fn line_up(matched: [Match], ours: Tally, theirs: Tally) -> Bool {
 
 pub fn equivalent_ground(ours: Tally, theirs: Tally) -> List<Match> {
   claim line_up(result, ours, theirs)
+  claim every one in result { are_from(one.ours, ours) and are_from(one.theirs, theirs) }
 
   matches(blocks(ours, theirs))
+}
+
+// Matches up entries that may overlap, of which each season's are in order of preference. One that
+// reaches beyond the other season's can't be matched, so it makes way for the patches inside it.
+pub fn match_overlapping(ours: [Entry], theirs: [Entry]) -> List<Match> {
+  claim every one in result { are_among(one.ours, ours) and are_among(one.theirs, theirs) }
+  claim every piece: Piece { result.count(one => holds(one.ours, piece)) <= 1 }
+
+  var here = copy ours, there = copy theirs
+  loop {
+    invariant are_among(here, ours) and are_among(there, theirs)
+
+    shared = ground_of(here).intersection(ground_of(there))
+    if is_within(here, shared) and is_within(there, shared) {
+      return equivalent_ground(Tally.of(shared, here), Tally.of(shared, there))
+    }
+
+    here.retain(entry => shared.has_all(entry.ground))
+    there.retain(entry => shared.has_all(entry.ground))
+  }
+}
+
+spec fn are_among(entries: [Entry], offered: [Entry]) -> Bool {
+  every entry in entries { is_among(entry, offered) }
 }
 
 // The pairs on all of the matched ground, in our season and in theirs.

@@ -134,7 +134,7 @@ pub fn tally_surveys(colony: Ground, surveys: [Survey]) -> Tally {
   Tally.of(colony, entries_by_rank(surveys))
 }
 
-fn entries_by_rank(surveys: [Survey]) -> List<Entry> {
+pub fn entries_by_rank(surveys: [Survey]) -> List<Entry> {
   claim every entry in result {
     any found in surveys { stands_for(entry, found) }
   }
