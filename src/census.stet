@@ -207,8 +207,14 @@ fn compare_years(earlier: Year, later: Year, atlas: Atlas) -> Comparison {
   taken = compare.ground_of(of_totals.flat_map(one => one.ours))
   of_the_rest =
     compare.match_overlapping(counted_outside(taken, earlier), counted_outside(taken, later))
-  prove every one in of_totals { every entry in one.ours { taken.has_all(entry.ground) } }
-  prove every one in of_the_rest { every entry in one.ours { not taken.has_any(entry.ground) } }
+  prove every one in of_totals {
+    every entry in one.ours { taken.has_all(entry.ground) }
+  }
+
+  prove every one in of_the_rest {
+    every entry in one.ours { not taken.has_any(entry.ground) }
+  }
+
   prove every piece: Piece {
     of_totals.count(one => compare.holds(one.ours, piece)) == 0
       or of_the_rest.count(one => compare.holds(one.ours, piece)) == 0

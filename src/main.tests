@@ -107,6 +107,21 @@ test "a merged patch is checked against its parts on a day without plot checks" 
   })
 }
 
+test "the same ground in two layouts is a repeat count" with scenarios {
+  with_colony(() => {
+    write_file("patches", "season,patch,ground\n2024,N,a+b\n2024,S,c+d\n2024,W,a+c\n2024,E,b+d\n")
+    rows = "2024-12-02,N,900,\n2024-12-02,S,900,\n2024-12-02,W,500,\n2024-12-02,E,500,"
+    lines = report_lines(rows)
+    expect lines.has("2024/25 | 1,000 | 933 to 1,072 | recount needed")
+    for name in ["N", "S"] {
+      expect lines.has("2024/25 | {name} | 57.1% | at peak, 1,800 in N + S and 1,000 in E + W")
+    }
+
+    expect report_lines(rows.replace("12-02", "12-05"))
+      .has("2024/25 | N | 57.1% | on 2024-12-05, 1,800 in N + S and 1,000 in E + W")
+  })
+}
+
 test "an estimate for uncounted ground is checked against a count that was left out"
     with scenarios {
   with_colony(() => {
