@@ -1,3 +1,4 @@
+import random
 import ./counts { Count }
 import ./fixtures { count, patch, survey_of }
 
@@ -135,4 +136,53 @@ test "counts across a boundary are flagged if they're too many together, though 
   used = [count("ab", 2, 500), count("cd", 2, 500), count("ef", 2, 500)]
   expect flagged(used + [count("bc", 2, 1000), count("de", 2, 1000)]) == ["bc", "de"]
   expect flagged(used + [count("bc", 2, 800), count("de", 2, 800)]) == []
+}
+
+// ## Two layouts, against a plain version
+
+// Deals the pieces a to f into up to three patches. At the peak a piece has 40, 100 or 200 pairs.
+fn drawn_layout(days: [Int], is_wrong: Bool, edit rng: random.Rng) -> List<Count> {
+  var names: List<Text> = ["", "", ""], pairs = [0, 0, 0]
+  for at, piece in ["a", "b", "c", "d", "e", "f"] {
+    holder = rng.below(3)
+    names[holder].add(piece)
+    pairs[holder] += [40, 100, 200][if is_wrong { rng.below(3) } else { at % 3 }]
+  }
+
+  [0, 1, 2].filter(at => not names[at].is_empty()).map(at => {
+    day = days[rng.below(days.size)]
+    count(names[at], day, if day == 4 { pairs[at] / 2 } else { pairs[at] })
+  })
+}
+
+// The ground and the pairs of each choice of a layout's patches.
+fn choices(layout: [Count]) -> List<(Ground, Int)> {
+  List.filled_by(1 << layout.size, mask => {
+    var ground = Set<Piece>(), pairs = 0
+    for at, one in layout {
+      if (mask >> at) % 2 == 0 { continue }
+      ground.add_all(one.patch.ground)
+      pairs += one.nests * if one.date.day == 4 { 2 } else { 1 }
+    }
+
+    (ground, pairs)
+  })
+}
+
+test "however two layouts cut the ground, they're flagged if they disagree on any of it" (
+  seed: u32,
+) {
+  var rng = random.new(seed)
+
+  // They're counted on days with plot checks, or all on one day without.
+  days: List<Int> = if rng.below(2) == 0 { [2, 4] } else { [9] }
+  is_wrong = rng.below(4) > 0
+  (ours, theirs) = (drawn_layout(days, false, edit rng), drawn_layout(days, is_wrong, edit rng))
+  disagree = choices(ours).any(((ground, a)) => {
+    choices(theirs).any(((other, b)) => ground == other and 20 * (a - b).abs() > a + b)
+  })
+
+  is_flagged = not flagged(ours + theirs).is_empty()
+  expect is_flagged or not disagree
+  expect is_wrong or not is_flagged
 }
