@@ -13,12 +13,14 @@ pub data Breakdown { day: time.Date?, whole: Entry, parts: Tally }
 // The whole's figure, and the sum of the parts. If only some of the parts were counted, they can
 // still show that the whole is too small.
 pub fn Breakdown.sides(self) -> (Figure, Figure) {
-  is_at_peak = @day is none
-  is_short = if is_at_peak { not @parts.is_complete() } else { not @parts.unknown().is_empty() }
-  (
-    Figure { pairs: @whole.estimate.pairs, is_minimum: is_at_peak and @whole.basis is :unadjusted },
-    Figure { pairs: @parts.total().pairs, is_minimum: is_short },
-  )
+  is_minimum = @day is none and @whole.basis is :unadjusted
+  (Figure { pairs: @whole.estimate.pairs, is_minimum }, sum_of(@parts, @day))
+}
+
+// What some patches show for a tally's ground, on a day or else at the peak.
+pub fn sum_of(parts: Tally, day: time.Date?) -> Figure {
+  is_short = if day is none { not parts.is_complete() } else { not parts.unknown().is_empty() }
+  Figure { pairs: parts.total().pairs, is_minimum: is_short }
 }
 
 // Of two names for the same ground, the one that a total prefers is taken as the whole.
@@ -55,7 +57,7 @@ spec fn disagree(whole: Entry, parts: [Entry], day: time.Date?, tolerance: Perce
     and (day is not none or every part in parts { part.basis is not :unadjusted })
 }
 
-spec fn speaks_for(entry: Entry, found: Survey, day: time.Date?) -> Bool {
+pub spec fn speaks_for(entry: Entry, found: Survey, day: time.Date?) -> Bool {
   if day is some(date) {
     survey.stands_for_day(entry, found, date)
   } else {
@@ -236,7 +238,7 @@ spec fn is_drawn_from(way: Tally, ground: Ground, parts: [Entry]) -> Bool {
   identical(way.colony, ground) and every entry in way.entries { is_among(entry, parts) }
 }
 
-fn entry_of(found: Survey, day: time.Date?) -> Entry? {
+pub fn entry_of(found: Survey, day: time.Date?) -> Entry? {
   claim (result is none)
     == if day is some(date) { found.entry_on(date) is none } else { not survey.is_usable(found) }
   claim if result is some(entry) { speaks_for(entry, found, day) }

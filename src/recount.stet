@@ -1,6 +1,7 @@
 // Finds the counts of the same ground that disagree beyond the tolerance.
 
 import time
+import ./crossing { Layouts }
 import ./figures { Figure, conflict, too_far }
 import ./merged { Breakdown }
 import ./patches { Ground, Piece }
@@ -103,6 +104,7 @@ spec fn is_above_total(found: Survey, tally: Tally, tolerance: Percent) -> Bool 
 pub type Reason =
   | repeats(Repeat)
   | parts(Breakdown)  // A patch disagrees with the patches inside it.
+  | layouts(Layouts)  // It's among patches that have far more than others on the same ground.
   | total(Shortfall)
 
 pub data Recount { patch: Text, reason: Reason }
@@ -136,8 +138,13 @@ spec fn is_due(
   recount.patch == found.patch.name and match recount.reason {
     :repeats(_) => any_disagree(found.readings, tolerance)
     :parts(breakdown) => breakdown.is_justified(found, surveys, tolerance)
+    :layouts(layouts) => layouts.is_justified(surveys, tolerance) and is_higher(found, layouts)
     :total(_) => is_above_total(found, tally, tolerance)
   }
+}
+
+spec fn is_higher(found: Survey, layouts: Layouts) -> Bool {
+  any entry in layouts.higher.entries { entry.name == found.patch.name }
 }
 
 spec fn must_recount(found: Survey, surveys: [Survey], tolerance: Percent) -> Bool {
@@ -214,6 +221,7 @@ proof fn widens(higher: Int, high: Int, low: Int, lower: Int, tolerance: Percent
 pub fn find_recounts(surveys: [Survey], tally: Tally, tolerance: Percent) -> List<Recount> {
   claim are_exact(result, surveys, tally, tolerance)
 
+  crossed = crossing.disagreements(surveys, tolerance)
   var recounts = List<Recount>()
   for at, found in surveys {
     invariant every recount in recounts {
@@ -230,6 +238,11 @@ pub fn find_recounts(surveys: [Survey], tally: Tally, tolerance: Percent) -> Lis
 
     if merged.against_parts(found, surveys, tolerance) is some(breakdown) {
       recounts.push(Recount { patch: found.patch.name, reason: :parts(breakdown) })
+    }
+
+    if crossed.first_where(one => one.higher.entries.any(entry => entry.name == found.patch.name))
+        is some(layouts) {
+      recounts.push(Recount { patch: found.patch.name, reason: :layouts(layouts) })
     }
   }
 

@@ -1,5 +1,6 @@
 // Lays the census out as text.
 
+import time
 import unicode { Align }
 import ./census { Census, Comparison, Year }
 import ./compare
@@ -106,9 +107,15 @@ fn reason_text(reason: Reason) -> (F64, Text) {
     :parts(breakdown) => {
       (whole, sum) = breakdown.sides()
       parts = breakdown.parts.entries.map(entry => entry.name).join(" + ")
-      when = if breakdown.day is some(date) { "on {date}" } else { "at peak" }
-      text = "{when}, {figure_text(whole)} as a whole and {figure_text(sum)} in {parts}"
+      text =
+        "{when(breakdown.day)}, {figure_text(whole)} as a whole and {figure_text(sum)} in {parts}"
       (figures.gap(whole, sum), text)
+    }
+    :layouts(layouts) => {
+      (high, low) = layouts.sides()
+      text = "{when(layouts.day)}, {figure_text(high)} in {names(layouts.higher.entries)} and "
+        + "{figure_text(low)} in {names(layouts.lower.entries)}"
+      (figures.gap(high, low), text)
     }
     :total(shortfall) => {
       least = Figure { pairs: shortfall.least, is_minimum: true }
@@ -118,6 +125,10 @@ fn reason_text(reason: Reason) -> (F64, Text) {
       (figures.gap(least, allowed), text)
     }
   }
+}
+
+fn when(day: time.Date?) -> Text {
+  if day is some(date) { "on {date}" } else { "at peak" }
 }
 
 fn figure_text(figure: Figure) -> Text {
