@@ -142,6 +142,20 @@ test "an estimate for uncounted ground is checked against a count that was left 
   })
 }
 
+test "an estimate can't be far above a count that includes its ground" with scenarios {
+  with_colony(() => {
+    write_file(
+      "patches",
+      "season,patch,ground\n2023,West,a+b\n2023,Far,c\n2024,East,b+c\n2024,Bay,a+b\n",
+    )
+    rows = "2023-12-02,West,500,\n2023-12-02,Far,1000,\n2024-12-02,Bay,500,\n"
+    lines = report_lines("{rows}2024-12-02,East,100,")
+    expect lines.any(line => line.ends_with("includes 1,000 on uncounted ground; recount needed"))
+    expect lines.has("2024/25 | East | 163.6% | at peak, 100, but the total has 1,000 for Far")
+    expect report_lines("{rows}2024-12-02,East,950,").has("No repeat counts disagree.")
+  })
+}
+
 const three_seasons = """
   2025-12-02,Beach,330,
   2023-12-02,Beach,300,
