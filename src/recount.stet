@@ -101,6 +101,22 @@ spec fn is_above_total(found: Survey, tally: Tally, tolerance: Percent) -> Bool 
     and every entry in around { entry.basis is not :unadjusted }
 }
 
+// Whether the total has far more pairs inside a patch, some of them estimated, than it was counted
+// at.
+spec fn is_below_total(found: Survey, tally: Tally, tolerance: Percent) -> Bool {
+  around = tally.entries.filter(entry => entry.ground.has_any(found.patch.ground))
+  inside = around.filter(entry => found.patch.ground.has_all(entry.ground))
+  pairs = inside.sum(entry => entry.estimate.pairs)
+  found.estimate is some(own)
+    and own.pairs < pairs
+    and too_far(own.pairs, pairs, tolerance)
+    and inside.any(entry => entry.basis is :filled(_))
+}
+
+spec fn belies_total(found: Survey, tally: Tally, tolerance: Percent) -> Bool {
+  is_above_total(found, tally, tolerance) or is_below_total(found, tally, tolerance)
+}
+
 pub type Reason =
   | repeats(Repeat)
   | parts(Breakdown)  // A patch disagrees with the patches inside it.
@@ -123,7 +139,7 @@ pub spec fn are_exact(
       not must_recount(found, surveys, tolerance) or is_listed(found, recounts)
     })
     and every found in surveys {
-      not is_above_total(found, tally, tolerance)
+      not belies_total(found, tally, tolerance)
         or is_all_listed(found.patch.ground, surveys, recounts)
     }
 }
@@ -259,7 +275,7 @@ pub fn find_recounts(surveys: [Survey], tally: Tally, tolerance: Percent) -> Lis
 
     invariant is_all_listed(flagged, surveys, recounts)
     invariant every done in surveys[..at] {
-      not is_above_total(done, tally, tolerance)
+      not belies_total(done, tally, tolerance)
         or is_all_listed(done.patch.ground, surveys, recounts)
     }
 
