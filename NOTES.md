@@ -13,7 +13,7 @@ SPEC.md is a brief, so these were decided without the owner.
 ## Rules that must always hold
 1. No ground is counted twice, whether alone, in a merged patch or in an estimate for unvisited ground.
 2. An unvisited patch is never treated as empty. It gets an estimate above zero, or the total says that it's incomplete.
-3. Repeat counts that disagree beyond the tolerance are flagged for recounting, and so is a count that's that far above what the total has for its ground. No others are.
+3. Repeat counts that disagree beyond the tolerance are flagged for recounting, and so is a count that's that far above what the total has for its ground, or that far below what the total estimates inside it. No others are.
 4. Every raw count appears in the report as it was recorded.
 5. A count is scaled to the peak by what the reference plots show, and never to fewer pairs than the nests that were seen.
 6. Years are compared only on the very same ground, and only where it was really counted in both.

@@ -50,7 +50,7 @@ All are UTF-8 CSV with a header. Rows can be in any order, other columns are ign
 ## The method
 1. **The peak** is the day on which the plots together held the most nests. A count is multiplied by their nests at the peak over their nests on its day. Missed checks are interpolated, but nothing is guessed before the first or after the last.
 2. **Repeat counts** are averaged, each weighted by the share of nests still there. They're flagged if any two disagree, if a merged patch disagrees with its parts, or if two layouts of patches disagree on the same ground, whether at the peak or as counted on one day.
-3. **Where counted patches overlap,** the larger goes into the total, and the other is left out. That one is flagged if it shows far more pairs than the total has for the ground around it.
+3. **Where counted patches overlap,** the larger goes into the total, and the other is left out. That one is flagged if it shows far more pairs than the total has for the ground around it, or far fewer than the total has estimated inside it.
 4. **Unvisited ground** takes its count from the nearest season that has one, scaled by the change on ground counted in both. Failing that it's unknown, and the total reads `1,234 + unknown`.
 5. **Years are compared** on the smallest groups of patches that cover the same ground in both totals. Where the totals don't line up, counts that were left out of them are used too. Estimates for unvisited ground are never compared.
 6. **The 95% ranges** are log-normal, and allow for counting error, for the plots being a small sample, and for an unvisited patch straying from the trend. They assume that the patches lose nests as the plots do.
@@ -73,7 +73,8 @@ The proofs hold for every input on which the program finishes. They start from t
 - A patch is listed if two of its counts disagree beyond the tolerance.
 - It's listed if it disagrees with the sum of its parts, at the peak or as counted on one day. Counts that are all from one day need only agree on that day. The case of parts that overlap each other is only tested.
 - If a count is too far above the total's full figures for the ground around it, all of its ground is listed. So a complete total with no recount is never further below the nests that any one count saw than the tolerance allows, unless that count was rejected.
-- No patch is listed without one of those three kinds of disagreement, unless it's among some patches that have too many pairs for others that cover their ground. Finding such layouts is only tested. So are the figures that are shown as the reason, and that rounding at the peak doesn't flag a merged patch against parts from the same day.
+- If a patch's pairs at the peak are too far below the total's figures inside it, and any of those is an estimate, all of its ground is listed too.
+- No patch is listed without one of those four kinds of disagreement, unless it's among some patches that have too many pairs for others that cover their ground. Finding such layouts is only tested. So are the figures that are shown as the reason, and that rounding at the peak doesn't flag a merged patch against parts from the same day.
 
 **Comparisons.** The two sides of a comparison are the very same ground, and are adjusted counts from the two seasons that it names. No ground is in it twice, and it has all the ground that the totals' adjusted counts cover exactly in both. Finding more among the counts that were left out, which seasons are compared, the list of what's left out, and the percentages are only tested.
 

@@ -1,12 +1,13 @@
 // Finds the counts of the same ground that disagree beyond the tolerance.
 
 import time
+import ./compare
 import ./crossing { Layouts }
 import ./figures { Figure, conflict, too_far }
 import ./merged { Breakdown }
 import ./patches { Ground, Piece }
 import ./survey { Percent, Reading, Survey }
-import ./tally { Tally, can_all_be_taken }
+import ./tally { Entry, Tally, can_all_be_taken }
 
 // What two repeat counts say. On the same day they're compared as they were recorded, which needs
 // no plots. On different days they're compared at the peak, so that lost nests aren't a fault.
@@ -101,6 +102,22 @@ spec fn is_above_total(found: Survey, tally: Tally, tolerance: Percent) -> Bool 
     and every entry in around { entry.basis is not :unadjusted }
 }
 
+// A patch was counted at `pairs`, but the total has more on ground that's inside it.
+pub data Surplus { pairs: Int, inside: List<Entry> }
+
+// Counts inside the patch have been checked as its parts, so this is only for estimates.
+fn against_estimates(found: Survey, tally: Tally, tolerance: Percent) -> Surplus? {
+  claim (result is not none) == is_below_total(found, tally, tolerance)
+
+  own = Figure { pairs: try found.estimate?.pairs }
+  ground = found.patch.ground
+  inside = tally.overlapping(ground).filter(entry => ground.has_all(entry.ground))
+  if not inside.any(entry => entry.basis is :filled(_)) { return none }
+  sum = Figure { pairs: compare.pairs_in(inside).pairs, is_minimum: true }
+  if not conflict(own, sum, tolerance) { return none }
+  Surplus { pairs: own.pairs, inside }
+}
+
 // Whether the total has far more pairs inside a patch, some of them estimated, than it was counted
 // at.
 spec fn is_below_total(found: Survey, tally: Tally, tolerance: Percent) -> Bool {
@@ -122,6 +139,7 @@ pub type Reason =
   | parts(Breakdown)  // A patch disagrees with the patches inside it.
   | layouts(Layouts)  // It's among patches that have far more than others on the same ground.
   | total(Shortfall)
+  | estimates(Surplus)
 
 pub data Recount { patch: Text, reason: Reason }
 
@@ -156,6 +174,7 @@ spec fn is_due(
     :parts(breakdown) => breakdown.is_justified(found, surveys, tolerance)
     :layouts(layouts) => layouts.is_justified(surveys, tolerance) and is_higher(found, layouts)
     :total(_) => is_above_total(found, tally, tolerance)
+    :estimates(_) => is_below_total(found, tally, tolerance)
   }
 }
 
@@ -282,6 +301,8 @@ pub fn find_recounts(surveys: [Survey], tally: Tally, tolerance: Percent) -> Lis
     if flagged.has_all(found.patch.ground) { continue }
     if against_total(found, tally, tolerance) is some(shortfall) {
       recounts.push(Recount { patch: found.patch.name, reason: :total(shortfall) })
+    } else if against_estimates(found, tally, tolerance) is some(surplus) {
+      recounts.push(Recount { patch: found.patch.name, reason: :estimates(surplus) })
     }
   }
 

@@ -124,6 +124,13 @@ fn reason_text(reason: Reason) -> (F64, Text) {
         + names(shortfall.cover.entries)
       (figures.gap(least, allowed), text)
     }
+    :estimates(surplus) => {
+      own = Figure { pairs: surplus.pairs }
+      sum = Figure { pairs: compare.pairs_in(surplus.inside).pairs }
+      text = "at peak, {figure_text(own)}, but the total has {figure_text(sum)} for "
+        + names(surplus.inside)
+      (figures.gap(own, sum), text)
+    }
   }
 }
 
