@@ -5,7 +5,7 @@ import time
 import ./compare { ground_of, holds }
 import ./figures { Figure, too_far }
 import ./merged { entry_of, speaks_for }
-import ./patches { Piece }
+import ./patches { Ground, Piece }
 import ./survey { Percent, Survey }
 import ./tally { Entry, Tally, is_among }
 
@@ -43,9 +43,8 @@ pub fn disagreements(surveys: [Survey], tolerance: Percent) -> List<Layouts> {
   claim every layouts in result { layouts.is_justified(surveys, tolerance) }
 
   var found = List<Layouts>()
-  for (day, ours, theirs) in pairs_of_layouts(surveys) {
-    if excess(ours, theirs, surveys, day, tolerance) is some(layouts) { found.push(layouts) }
-    if excess(theirs, ours, surveys, day, tolerance) is some(layouts) { found.push(layouts) }
+  for (day, inner, outer) in pairs_of_layouts(surveys) {
+    if excess(inner, outer, surveys, day, tolerance) is some(layouts) { found.push(layouts) }
   }
 
   found
@@ -58,15 +57,15 @@ type Layout = List<Size>
 type Holders = Map<Piece, List<Size>>
 
 fn excess(
-  more: Layout,
-  fewer: Layout,
+  inner: Layout,
+  outer: Layout,
   surveys: [Survey],
   day: time.Date?,
   tolerance: Percent,
 ) -> Layouts? {
   claim if result is some(layouts) { layouts.is_justified(surveys, tolerance) }
 
-  (high, low) = (entries_of(more, surveys, day), entries_of(fewer, surveys, day))
+  (high, low) = (entries_of(inner, surveys, day), entries_of(outer, surveys, day))
   (higher, lower) = (Tally.of(ground_of(low), high), Tally.of(ground_of(high), low))
   (above, below) = (merged.sum_of(higher, day), merged.sum_of(lower, day))
   if above.pairs <= below.pairs or not figures.conflict(above, below, tolerance) { return none }
@@ -79,7 +78,8 @@ fn entries_of(layout: Layout, surveys: [Survey], day: time.Date?) -> List<Entry>
   layout.filter_map(at => entry_of(surveys[at], day))
 }
 
-// Starts from each two patches that cross, unless an earlier pair of layouts has them both.
+// Starts from each two patches that cross, unless an earlier pair of layouts has them both. In each
+// pair that's returned, the second layout covers the first.
 fn pairs_of_layouts(surveys: [Survey]) -> List<(time.Date?, Layout, Layout)> {
   var holders: Holders = Map()
   for at, found in surveys {
@@ -98,14 +98,27 @@ fn pairs_of_layouts(surveys: [Survey]) -> List<(time.Date?, Layout, Layout)> {
       if entry_of(surveys[a], day) is none or entry_of(surveys[b], day) is none { continue }
       (ours, theirs) = grow(a, b, surveys, holders, day)
       compared.push(Set.of(ours + theirs))
-
-      // Counts that are all from one day share a correction, so only its rounding could part them.
-      if day is none and days_of(ours + theirs, surveys).size == 1 { continue }
-      pairs.push((day, ours, theirs))
+      for (inner, outer) in [nest(ours, theirs, surveys), nest(theirs, ours, surveys)] {
+        // Counts that are all from one day share a correction, so only rounding could part them.
+        if day is none and days_of(inner + outer, surveys).size == 1 { continue }
+        pairs.push((day, inner, outer))
+      }
     }
   }
 
   pairs
+}
+
+// Keeps the patches of `inner` that `outer` covers, and the patches of `outer` that cover them.
+fn nest(inner: Layout, outer: Layout, surveys: [Survey]) -> (Layout, Layout) {
+  cover = ground_in(outer, surveys)
+  covered = inner.filter(at => cover.has_all(surveys[at].patch.ground))
+  ground = ground_in(covered, surveys)
+  (covered, outer.filter(at => surveys[at].patch.ground.any(piece => ground.has(piece))))
+}
+
+fn ground_in(layout: Layout, surveys: [Survey]) -> Ground {
+  Set.of(layout.flat_map(at => surveys[at].patch.ground.keys()))
 }
 
 // The pairs of patches that overlap, with neither inside the other.

@@ -138,6 +138,17 @@ test "counts across a boundary are flagged if they're too many together, though 
   expect flagged(used + [count("bc", 2, 800), count("de", 2, 800)]) == []
 }
 
+test "a patch that reaches out of the other layout doesn't hide those inside it" {
+  others = [count("ad", 2, 80), count("cd", 2, 80), count("ef", 2, 150)]
+  expect flagged(others + [count("aef", 2, 340)]) == ["aef"]
+  expect flagged(others + [count("aef", 2, 240)]) == []
+}
+
+test "layouts that agreed on the day aren't flagged for how they round at the peak" {
+  counts = [count("ab", 3, 100), count("cd", 3, 100), count("ac", 3, 98), count("bd", 3, 102)]
+  expect recounts(counts, 0).is_empty()
+}
+
 // ## Two layouts, against a plain version
 
 // Deals the pieces a to f into up to three patches. At the peak a piece has 40, 100 or 200 pairs.
