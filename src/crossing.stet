@@ -18,6 +18,10 @@ pub fn Layouts.sides(self) -> (Figure, Figure) {
   (merged.sum_of(@higher, @day), merged.sum_of(@lower, @day))
 }
 
+// The patch that a disagreement is listed under. To list it under each would take the square of
+// their number.
+pub fn Layouts.lead(self) -> Text? { @higher.entries.first()?.name }
+
 // Whether these are patches' own figures, and the lower have far too few for the higher's ground.
 pub spec fn Layouts.is_justified(self, surveys: [Survey], tolerance: Percent) -> Bool {
   high = @higher.entries.sum(entry => entry.estimate.pairs)
@@ -112,7 +116,7 @@ fn pairs_of_layouts(surveys: [Survey]) -> List<(time.Date?, Layout, Layout)> {
 // Keeps the patches of `inner` that `outer` covers, and the patches of `outer` that cover them.
 fn nest(inner: Layout, outer: Layout, surveys: [Survey]) -> (Layout, Layout) {
   cover = ground_in(outer, surveys)
-  covered = inner.filter(at => cover.has_all(surveys[at].patch.ground))
+  covered = inner.filter(at => cover.has_all(surveys[at].patch.ground)).sorted()
   ground = ground_in(covered, surveys)
   (covered, outer.filter(at => surveys[at].patch.ground.any(piece => ground.has(piece))))
 }

@@ -113,12 +113,8 @@ test "the same ground in two layouts is a repeat count" with scenarios {
     rows = "2024-12-02,N,900,\n2024-12-02,S,900,\n2024-12-02,W,500,\n2024-12-02,E,500,"
     lines = report_lines(rows)
     expect lines.has("2024/25 | 1,000 | 933 to 1,072 | recount needed")
-    for name in ["N", "S"] {
-      expect lines.has(
-        "2024/25 | {name} | 57.1% | on 2024-12-02, 1,800 in N + S and 1,000 in E + W"
-      )
-    }
-
+    expect lines.filter(line => line.contains("57.1%"))
+      == ["2024/25 | N | 57.1% | on 2024-12-02, 1,800 in N + S and 1,000 in E + W"]
     expect report_lines(rows.replace("12-02,E,500", "12-04,E,400"))
       .has("2024/25 | N | 57.1% | at peak, 1,800 in N + S and 1,000 in E + W")
     expect report_lines(rows.replace("12-02", "12-05"))

@@ -137,7 +137,8 @@ spec fn belies_total(found: Survey, tally: Tally, tolerance: Percent) -> Bool {
 pub type Reason =
   | repeats(Repeat)
   | parts(Breakdown)  // A patch disagrees with the patches inside it.
-  | layouts(Layouts)  // It's among patches that have far more than others on the same ground.
+  // It's the first of some patches that have far more than others on the same ground.
+  | layouts(Layouts)
   | total(Shortfall)
   | estimates(Surplus)
 
@@ -275,8 +276,7 @@ pub fn find_recounts(surveys: [Survey], tally: Tally, tolerance: Percent) -> Lis
       recounts.push(Recount { patch: found.patch.name, reason: :parts(breakdown) })
     }
 
-    if crossed.first_where(one => one.higher.entries.any(entry => entry.name == found.patch.name))
-        is some(layouts) {
+    if crossed.first_where(one => one.lead() == found.patch.name) is some(layouts) {
       recounts.push(Recount { patch: found.patch.name, reason: :layouts(layouts) })
     }
   }

@@ -134,7 +134,7 @@ test "parts are added up largest first, and a later sum is made up with the larg
 
 test "counts across a boundary are flagged if they're too many together, though not one by one" {
   used = [count("ab", 2, 500), count("cd", 2, 500), count("ef", 2, 500)]
-  expect flagged(used + [count("bc", 2, 1000), count("de", 2, 1000)]) == ["bc", "de"]
+  expect flagged(used + [count("bc", 2, 1000), count("de", 2, 1000)]) == ["bc"]
   expect flagged(used + [count("bc", 2, 800), count("de", 2, 800)]) == []
 }
 

@@ -29,6 +29,20 @@ awk 'BEGIN {
 grep -q '^No repeat counts disagree' report
 [ "$(grep -c '^[AM][0-9]*  *[0-9]*-12-' report)" = "$(($(wc -l < counts.csv) - 1))" ]
 
+# Two layouts of 500 patches that interlock all along the shore, and disagree in every season.
+awk 'BEGIN {
+  print "season,patch,ground" > "patches.csv"
+  for (p = 0; p < 1000; p++) print "1980,A" p ",g" p " + g" p + 1 > "patches.csv"
+  print "date,patch,nests" > "counts.csv"
+  for (year = 1980; year < 2020; year++)
+    for (p = 0; p < 1000; p++)
+      printf "%d-12-02,A%d,%d\n", year, p, (p % 2 ? 1300 : 1000) > "counts.csv"
+}'
+
+"$PROGRAM" counts.csv patches.csv plots.csv > report
+[ "$(grep -c '^[0-9/]*  *A1  .* 648,700 or more in A1 + .* and 500,000 in A0 + ' report)" = 40 ]
+[ "$(wc -c < report)" -lt 10000000 ]
+
 # The largest count that's allowed, scaled by the most extreme plots.
 printf 'season,patch,ground\n2024,A,\n2024,B,\n' > patches.csv
 printf 'date,plot,nests\n2024-12-01,P,100000000\n2024-12-02,P,1\n' > plots.csv
