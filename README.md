@@ -60,7 +60,7 @@ The proofs hold for every input on which the program finishes. They start from t
 
 **Raw counts.** Each row of counts reaches its own season and patch exactly once, with its date and its nests, and has a line of that patch's in the table with that number. Only a `reject_reason` rejects it. Splitting the file into rows, reading a cell, and printing those lines under their season are only tested.
 
-**Scaling.** Given the plots' two figures for its day, a count is scaled to the nearest pair, and never to fewer than the nests seen. Finding the peak and those figures, and averaging repeats at the peak, are only tested.
+**Scaling.** A count that isn't rejected is scaled by its own season's plots on its own day, whenever they give two figures for it and the result is at most 100,000,000. It's scaled to the nearest pair, and never to fewer than the nests seen. Finding the peak and those figures, and averaging repeats at the peak, are only tested.
 
 **Totals.**
 - No piece of ground is in two of the figures that a season's total adds up.

@@ -49,6 +49,9 @@ pub fn take_census(
 
   claim every year in result.years { are_filed(in_season(counts, year.season), year.surveys) }
 
+  // Each count is scaled by its own season's plots.
+  claim every year in result.years { are_scaled(year.surveys, timings.get(year.season)) }
+
   // A total has each good count on its own ground, and says what ground it lacks.
   claim every year in result.years { is_added_up(year, atlas) }
 
@@ -93,6 +96,12 @@ spec fn holds_own_counts(found: Survey, counts: [Count]) -> Bool {
   is_permutation(found.readings.map(reading => reading.count), own)
     and found.readings.size > 0
     and identical(found.patch, found.readings[0].count.patch)
+}
+
+spec fn are_scaled(surveys: [Survey], timing: Timing?) -> Bool {
+  every found in surveys {
+    every reading in found.readings { survey.is_scaled(reading.count, reading.adjustment, timing) }
+  }
 }
 
 spec fn is_tallied(work: Fieldwork, atlas: Atlas) -> Bool {
@@ -250,6 +259,7 @@ fn count_seasons(
   }
 
   claim every work in result { are_filed(in_season(counts, work.season), work.surveys) }
+  claim every work in result { are_scaled(work.surveys, timings.get(work.season)) }
   claim every work in result { is_tallied(work, atlas) }
 
   groups = counts.group_by(count => count.season).entry_list()
@@ -273,6 +283,7 @@ fn count_seasons(
 
 fn survey_patches(counts: [Count], timing: Timing?, count_error: Percent) -> List<Survey> {
   claim are_filed(counts, result)
+  claim are_scaled(result, timing)
 
   in_order = counts.sorted_by(count => (count.patch.name[..], count.date))
   prove is_permutation(in_order, counts)

@@ -51,7 +51,7 @@ pub fn survey_patch(
 }
 
 // Whether a count that's kept is scaled by its own day's correction, whenever the plots give one.
-spec fn is_scaled(count: Count, adjustment: Adjustment, timing: Timing?) -> Bool {
+pub spec fn is_scaled(count: Count, adjustment: Adjustment, timing: Timing?) -> Bool {
   if count.reject_reason is not none { return adjustment is :rejected(_) }
   if timing is some(plots)
       and plots.correction(count.date) returns correction
