@@ -5,7 +5,12 @@ SPEC.md is a brief, so these were decided without the owner.
 
 - **What is the tolerance?** 10% of the two counts' mean, unless `--tolerance` says otherwise.
 - **Does a flagged patch stay in the total?** Yes, until the team rejects the count that was wrong. Its range is wider only if its own adjusted counts disagree.
-- **What if a count that was left out saw more nests than the total has for that ground?** Beyond the tolerance, that patch is flagged and the total says "recount needed". The total and its range aren't raised, since either figure may be the wrong one, so until the recount they can be below the nests that were seen.
+- **Should a flag show on what's worked out from that count?** It doesn't. A comparison, or another season's estimate, uses a flagged patch with no mark. It could be marked, or wait for the recount.
+- **What if a count that was left out contradicts the total?** Beyond the tolerance, that patch is flagged and the total says "recount needed". The total and its range aren't moved, since either figure may be the wrong one, so until the recount they can be below the nests that were seen. The total could be shown as incomplete instead.
+- **Should every combination of overlapping counts be tried?** It isn't, since that can take exponential time. With three or more layouts of the same ground in one season, a disagreement can go unflagged. And where boundaries cross, a total can estimate some ground, or leave it unknown, though another choice of counts would have covered it.
+- **Should a count that was left out of its total help to estimate another season?** It doesn't. If one season counted Shore and both of its parts, and the next reached only Beach, then Gully is estimated from Shore less Beach, or is unknown if no other ground gives a trend. Gully's own count could be used.
+- **Should two patches with the very same ground be refused?** They're taken as two names for it. So if a split is written as `East,Ridge` and `West,Ridge`, only one half goes into the total, with no flag if the halves are alike.
+- **How far can the plot checks be trusted?** A gap of any length is interpolated, with no warning even if the peak could be in it. A mistyped check, or a plot that was only checked before the others began, can become the peak. A biologist could set limits for these.
 - **What stands in for a patch that nobody reached?** Its count in the nearest season, scaled by the change on ground counted in both. That season may be a later one, so adding a year's counts can revise an earlier total.
 - **What if the patch was empty in that season?** It gets no estimate, since an estimate of 0 would treat it as empty. So an abandoned patch has to be recorded as 0 each season, or the total is marked incomplete.
 - **How large are the errors that the data can't show?** One count is taken to be off by 5% (`--count-error`), and a patch to drift from the colony's trend by at least 10% in a year. A biologist should confirm both.
@@ -35,5 +40,6 @@ SPEC.md is a brief, so these were decided without the owner.
 - Two patches that cross are each grown into a layout, with other counted patches, until both cover the same ground or no more fit. The layouts are compared as a merged patch and its parts are, and a disagreement is listed once, under the first name on the higher side. Not every layout is tried.
 - Each count is checked, by itself, against the figures in the total that overlap it, unless they're only a minimum for its ground. It isn't listed for that if all of its ground is already flagged.
 - Among overlapping patches, an adjusted count comes first, then the patch with more pieces, then the newer boundary, then the name. They're taken in that order with no search for a better fit, so boundaries that cross can leave ground with "no usable count", which is then treated as unvisited. The count that was left out is still checked against the total.
+- Ground on which the totals can't be compared is tried again with all of its adjusted counts, less those that reach onto ground that the other season lacks.
 - If two seasons are equally near, unvisited ground is estimated from the earlier.
-- If the other season counted unvisited ground only within a larger patch, this season's counted part is subtracted. If that leaves nothing, the next nearest season is tried.
+- If the other season's total has unvisited ground within a larger patch, this season's counted part is subtracted. If that leaves nothing, the next nearest season is tried.

@@ -51,7 +51,7 @@ All are UTF-8 CSV with a header. Rows can be in any order, other columns are ign
 1. **The peak** is the day on which the plots together held the most nests. A count is multiplied by their nests at the peak over their nests on its day. Missed checks are interpolated, but nothing is guessed before the first or after the last.
 2. **Repeat counts** are averaged, each weighted by the share of nests still there. They're flagged if any two disagree, if a merged patch disagrees with its parts, or if two layouts of patches disagree on the same ground, whether at the peak or as counted on one day.
 3. **Where counted patches overlap,** the larger goes into the total, and the other is left out. That one is flagged if it shows far more pairs than the total has for the ground around it, or far fewer than the total has estimated inside it.
-4. **Unvisited ground** takes its count from the nearest season that has one, scaled by the change on ground counted in both. Failing that it's unknown, and the total reads `1,234 + unknown`.
+4. **Unvisited ground** takes its count from the nearest season whose total has one, scaled by the change on ground that both totals counted. Failing that it's unknown, and the total reads `1,234 + unknown`.
 5. **Years are compared** on the smallest groups of patches that cover the same ground in both totals. Where the totals don't line up, counts that were left out of them are used too. Estimates for unvisited ground are never compared.
 6. **The 95% ranges** are log-normal, and allow for counting error, for the plots being a small sample, and for an unvisited patch straying from the trend. They assume that the patches lose nests as the plots do.
 
