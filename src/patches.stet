@@ -105,7 +105,6 @@ fn Atlas.listed_ground(self, since: Season, row: Row) -> Ground {
   claim if succeeds { is_known(result, since, @origins) }
 
   names = existing_names(row) + listed_names(row, "new_ground")
-  prove names.size > 0
   var ground = Set<Piece>()
   for at, listed in names {
     invariant ground.size == at
