@@ -39,7 +39,7 @@ All are UTF-8 CSV with a header. Rows can be in any order, other columns are ign
     2025,Ridge West,,
     2025,Moraine,,Moraine
 
-- A row with no ground covers one piece of ground that has the patch's own name.
+- A row with no ground, old or new, covers one piece of ground that has the patch's own name.
 - To **merge**, list the pieces, as Shore does. The merged patch may keep an old name.
 - To **split**, add the new patches, and list their pieces in the old patch's rows, as Ridge does.
 - If the colony **spreads**, list the piece under the optional `new_ground`. If it joins a patch, list that patch's old pieces under `ground` too.
