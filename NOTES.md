@@ -38,7 +38,7 @@ SPEC.md is a brief, so these were decided without the owner.
 - A merged patch is compared with the sum of its parts at the peak, and raw on each day that it was counted, using the mean of a patch's counts on that day. Parts that don't cover it are a minimum. If all of those counts are from one day and agree as they are, that settles it.
 - Parts that overlap each other go into separate sums, largest first, until each has been in one. Not every combination is tried.
 - Two patches that cross are each grown into a layout, with other counted patches, until both cover the same ground or no more fit. The layouts are compared as a merged patch and its parts are, and a disagreement is listed once, under the first name on the higher side. Not every layout is tried.
-- Each count is checked, by itself, against the figures in the total that overlap it, unless they're only a minimum for its ground. It isn't listed for that if all of its ground is already flagged.
+- Each count is checked, by itself, against the figures in the total that overlap it, unless they're only a minimum for its ground. It isn't listed for that if all of its ground is already flagged. That check is at the peak, so rounding can flag a count of a few nests.
 - Among overlapping patches, an adjusted count comes first, then the patch with more pieces, then the newer boundary, then the name. They're taken in that order with no search for a better fit, so boundaries that cross can leave ground with "no usable count", which is then treated as unvisited. The count that was left out is still checked against the total.
 - Ground on which the totals can't be compared is tried again with all of its adjusted counts, less those that reach onto ground that the other season lacks.
 - If two seasons are equally near, unvisited ground is estimated from the earlier.
