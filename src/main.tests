@@ -290,3 +290,32 @@ test "a missing file or a bad option exits with 2" with scenarios {
     expect run_census("2023-12-01,Beach,1,", "--season-start 13").exit_code == 2
   })
 }
+
+// ## Totals that must not pass as final
+
+const steady_plots = """
+  date,plot,nests
+  2023-11-30,P,90
+  2023-12-01,P,100
+  2023-12-02,P,95
+  2024-11-30,P,90
+  2024-12-01,P,100
+  2024-12-02,P,95
+  """
+
+test "a split that gives both halves the same ground is refused, with what to write"
+    with scenarios {
+  with_colony(() => {
+    rows = "2023-12-01,Ridge,1000,\n2024-12-01,East,510,\n2024-12-01,West,490,"
+    write_file("plots", steady_plots)
+    write_file("patches", "season,patch,ground\n2023,Ridge,\n2024,East,Ridge\n2024,West,Ridge\n")
+    expect run_census(rows) == refusal(
+      1,
+      `patches: line 4: "West" has the very same ground as "East". To split a patch, give each `
+        + "new patch its own piece of ground, and list all of those pieces in the old patch's rows",
+    )
+
+    write_file("patches", "season,patch,ground\n2023,Ridge,East + West\n2024,East,\n2024,West,\n")
+    expect report_lines(rows).has("2024/25 | 1,000 | 933 to 1,072")
+  })
+}
