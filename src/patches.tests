@@ -76,6 +76,13 @@ test "a + in a patch's name doesn't divide it into pieces" {
   expect complaint("2023,North 1+2,N1 + N2,") == "accepted"
 }
 
+test "a patch can take a new name in a later season, but can't have two in one" {
+  expect complaint("2024,Strand,A,\n2025,Cove,A,") == "accepted"
+  expect complaint("2023,Strand,A,").starts_with(`3: "Strand" has the very same ground as "A"`)
+  expect complaint("2024,B,,x + y\n2024,C,Y + X,")
+    .starts_with(`4: "C" has the very same ground as "B"`)
+}
+
 test "ground is named by its newest patches, and otherwise by piece" {
   patches = read_atlas(history).patches(2025)
   areas = name_areas(Set.of(["Beach", "Gully", "West"]), patches)
@@ -91,10 +98,8 @@ fn pieces_of(mask: Int) -> List<Piece> {
   [0, 1, 2].filter(bit => (mask >> bit) % 2 == 1).map(bit => "g{bit}")
 }
 
-test "a patch has its latest boundary, and the colony has all the ground so far" (
-  masks: [[Mask; 3]; 3],
-  is_reversed: Bool,
-) {
+// Returns the file, and the colony in each season.
+fn written(masks: [[Mask; 3]; 3], is_reversed: Bool) -> (Text, List<Int>) {
   var rows = List<Text>(), known = 0, colonies = List<Int>()
   for age in 0..3 {
     for name, mask in masks[age] {
@@ -107,11 +112,43 @@ test "a patch has its latest boundary, and the colony has all the ground so far"
     colonies.push(known)
 
     // This takes up whatever ground the others give up.
-    if known != 0 { rows.push("202{age},All,{pieces_of(known).join("+")},\n") }
+    if known != 0 and not masks[age].has(known) {
+      rows.push("202{age},All,{pieces_of(known).join("+")},\n")
+    }
   }
 
   if is_reversed { rows.reverse() }
-  atlas = read_atlas("season,patch,ground,new_ground\n{rows.join("")}")
+  ("season,patch,ground,new_ground\n{rows.join("")}", colonies)
+}
+
+test "a file is refused if and only if two of a season's rows have the same ground" (
+  masks: [[Mask; 3]; 3],
+  is_reversed: Bool,
+) {
+  has_twins =
+    masks.any(season => season.any(mask => mask != 0 and season.count(other => other == mask) > 1))
+  _ = read_atlas(written(masks, is_reversed).0) catch e {
+    expect has_twins and e.message.contains("has the very same ground as")
+    return
+  }
+
+  expect not has_twins
+}
+
+test "a patch has its latest boundary, and the colony has all the ground so far" (
+  drawn: [[Mask; 3]; 3],
+  is_reversed: Bool,
+) {
+  // A season can't have two rows with the same ground, so the second is dropped.
+  var masks = drawn
+  for edit season in masks {
+    for name in 1..3 {
+      if season[..name].has(season[name]) { season[name] = 0 }
+    }
+  }
+
+  (text, colonies) = written(masks, is_reversed)
+  atlas = read_atlas(text)
   for age in 0..3 {
     expect atlas.colony(2020 + age) == Set.of(pieces_of(colonies[age]))
     for name in 0..3 {
