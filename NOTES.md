@@ -9,7 +9,6 @@ SPEC.md is a brief, so these were decided without the owner.
 - **What if a count that was left out contradicts the total?** Beyond the tolerance, that patch is flagged and the total says "recount needed". The total and its range aren't moved, since either figure may be the wrong one, so until the recount they can be below the nests that were seen. The total could be shown as incomplete instead.
 - **Should every combination of overlapping counts be tried?** It isn't, since that can take exponential time. With three or more layouts of the same ground in one season, a disagreement can go unflagged. And where boundaries cross, a total can estimate some ground, or leave it unknown, though another choice of counts would have covered it.
 - **Should a count that was left out of its total help to estimate another season?** It doesn't. If one season counted Shore and both of its parts, and the next reached only Beach, then Gully is estimated from Shore less Beach, or is unknown if no other ground gives a trend. Gully's own count could be used.
-- **Should two patches with the very same ground be refused?** They're taken as two names for it. So if a split is written as `East,Ridge` and `West,Ridge`, only one half goes into the total, with no flag if the halves are alike.
 - **How far can the plot checks be trusted?** A gap of any length is interpolated, with no warning even if the peak could be in it. A mistyped check, or a plot that was only checked before the others began, can become the peak. A biologist could set limits for these.
 - **What stands in for a patch that nobody reached?** Its count in the nearest season, scaled by the change on ground counted in both. That season may be a later one, so adding a year's counts can revise an earlier total.
 - **What if the patch was empty in that season?** It gets no estimate, since an estimate of 0 would treat it as empty. So an abandoned patch has to be recorded as 0 each season, or the total is marked incomplete.
@@ -28,6 +27,7 @@ SPEC.md is a brief, so these were decided without the owner.
 - A blank `nests`, more than 100,000,000 nests, or two checks of one plot on one day is a mistake in the file. Two identical rows of counts are two counts.
 - After the first season, ground that no row has introduced is refused, so that a misspelling can't add ground.
 - Ground that a patch gives up has to be in another row of that season, and a patch with `+` in its name has to list its ground.
+- Patches that get the very same ground in different seasons are two names for it. If both are counted, they're compared as repeats, and one goes into the total.
 - Ground never leaves the colony, and a patch can still be counted under its old name after a merge or a split.
 - Ground that the colony spread to isn't part of earlier totals, or of a comparison with an earlier season.
 - A tie for the peak goes to the day that more plots span, and then to the earlier. If the first or last day of checks is as high as the peak, in all the plots or in those that span the peak, the report warns that the peak may have been missed.

@@ -41,7 +41,8 @@ All are UTF-8 CSV with a header. Rows can be in any order, other columns are ign
 
 - A row with no ground, old or new, covers one piece of ground that has the patch's own name.
 - To **merge**, list the pieces, as Shore does. The merged patch may keep an old name.
-- To **split**, add the new patches, and list their pieces in the old patch's rows, as Ridge does.
+- To **split**, add the new patches, and list their pieces in the old patch's rows, as Ridge does. Two rows of one season can't have the very same ground.
+- To **rename**, give the same ground to the new name in a later season.
 - If the colony **spreads**, list the piece under the optional `new_ground`. If it joins a patch, list that patch's old pieces under `ground` too.
 - Always list pieces, and not patches. A name that could be either is refused, unless both come to the same ground.
 

@@ -48,10 +48,12 @@ pub fn read_atlas(text: Str) -> Atlas {
     listed.get_or_insert(since, Set()).add_all(atlas.add_patch(since, row))
   }
 
+  var owners: Owners = Map()
   for (since, row) in dated {
     patch = atlas.find(row.text("patch"), since) else panic("every row was added")
     atlas.check_names(patch, row)
     atlas.check_lost_ground(patch, listed[since], row)
+    check_own_ground(patch, edit owners, row)
   }
 
   atlas
@@ -155,6 +157,21 @@ fn Atlas.check_lost_ground(self, patch: Patch, listed: Ground, row: Row) {
           + "row for this season"
       )
     }
+  }
+}
+
+// The patch that a season's rows give each list of pieces to. The pieces are sorted.
+type Owners = Map<(Season, List<Piece>), Text>
+
+// Two patches on the same ground are two names for it, so a total has only one of them. Within a
+// season that's likelier to be a split, which would lose a half.
+fn check_own_ground(patch: Patch, edit owners: Owners, row: Row) {
+  owner = owners.get_or_insert((patch.since, patch.ground.keys().sorted()), patch.name)
+  if owner != patch.name {
+    fail row.mistake(
+      "\"{patch.name}\" has the very same ground as \"{owner}\". To split a patch, give each new "
+        + "patch its own piece of ground, and list all of those pieces in the old patch's rows"
+    )
   }
 }
 
