@@ -1,5 +1,6 @@
 // These tests make up colonies whose true size is known, and see whether the census finds it.
 import random
+import ./fixtures { timings_of }
 import ./report
 
 fn census_of(patch_rows: Str, count_rows: Str, plot_rows: Str) -> Census {
@@ -7,7 +8,7 @@ fn census_of(patch_rows: Str, count_rows: Str, plot_rows: Str) -> Census {
   take_census(
     atlas,
     counts.read_counts("date,patch,nests,reject_reason\n{count_rows}", atlas, Calendar {}),
-    plots.read_timings("date,plot,nests\n{plot_rows}", Calendar {}),
+    timings_of("date,plot,nests\n{plot_rows}"),
     Settings {},
   )
 }

@@ -1,9 +1,10 @@
 // Helpers that several modules' tests share.
 import time
+import ./checks { read_checks }
 import ./counts { Count }
 import ./patches { Patch }
-import ./plots
-import ./season { Calendar }
+import ./plots { Timing }
+import ./season { Calendar, Season }
 import ./sheet { Nests }
 import ./survey { Survey }
 import ./tally { Tally }
@@ -19,7 +20,7 @@ pub fn count(name: Str, day: Int, nests: Nests) -> Count {
 }
 
 // The plot peaks on the 2nd, is down to 80% on the 3rd and 50% on the 4th, and is then not checked.
-const checks = """
+const plots_file = """
   date,plot,nests
   2024-12-01,P,90
   2024-12-02,P,100
@@ -27,9 +28,12 @@ const checks = """
   2024-12-04,P,50
   """
 
+pub fn timings_of(text: Str) -> Map<Season, Timing> {
+  plots.find_timings(read_checks(text, Calendar {}))
+}
+
 pub fn survey_of(counts: [Count]) -> Survey {
-  timing = plots.read_timings(checks, Calendar {}).get(2024)
-  survey.survey_patch(counts[0].patch, counts, timing, 5)
+  survey.survey_patch(counts[0].patch, counts, timings_of(plots_file).get(2024), 5)
 }
 
 // A season of the colony a to f, whose patches were counted at the peak.

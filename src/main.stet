@@ -4,6 +4,7 @@ import cli
 import io
 import system
 import ./census
+import ./checks
 import ./counts { Count }
 import ./patches
 import ./plots
@@ -60,7 +61,8 @@ fn run(options: Options) {
   calendar = Calendar { first_month: options.season_start }
   atlas = load(options.patches, text => patches.read_atlas(text))
   all_counts = load(options.counts, text => counts.read_counts(text, atlas, calendar))
-  timings = load(options.plots, text => plots.read_timings(text, calendar))
+  all_checks = load(options.plots, text => checks.read_checks(text, calendar))
+  timings = plots.find_timings(all_checks)
   settings = census.Settings {
     calendar,
     count_error: options.count_error,

@@ -1,12 +1,10 @@
 // Finds a season's peak from the reference plots, and how far below it they were on any day.
 
 import time
-import unicode
+import ./checks { Check, by_plot }
 import ./estimate
-import ./season { Calendar, Season }
+import ./season { Season }
 import ./sheet { Nests }
-
-type Check { date: time.Date, nests: Nests }
 
 // One plot's checks in one season, in order of date, with at most one for a day.
 type Plot { checks: List<Check> } where not checks.is_empty()
@@ -39,24 +37,10 @@ pub table Obstacle | message: Str {
   too_large        | "it would be more than all the world's penguins"
 }
 
-pub fn read_timings(text: Str, calendar: Calendar) -> Map<Season, Timing> {
-  var by_season = Map<Season, Map<Text, Map<time.Date, Nests>>>()
-  for row in sheet.rows(text, ["date", "plot", "nests"]) {
-    date = row.date()
-    name = row.name("plot")
-    edit by_plot = by_season.get_or_insert(calendar.season_of(date), Map())
-    edit by_date = by_plot.get_or_insert(unicode.name_key(name), Map())
-    if by_date.has(date) { fail row.mistake("\"{name}\" already has a check on {date}") }
-    by_date[date] = row.nests()
-  }
-
-  Map.of_pairs(by_season.map((season, by_plot) => {
-    plots = by_plot.map((_, by_date) => Plot {
-      checks: by_date.map((date, nests) => Check { date, nests }).sorted_by(check => check.date),
-    })
-
-    (season, timing_of(plots))
-  }))
+pub fn find_timings(checks: [Check]) -> Map<Season, Timing> {
+  by_season =
+    by_plot(checks).map(own => Plot { checks: own }).group_by(plot => plot.checks[0].season)
+  Map.of_pairs(by_season.map((season, plots) => (season, timing_of(plots))))
 }
 
 fn timing_of(plots: [Plot]) -> Timing {

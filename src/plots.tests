@@ -1,3 +1,4 @@
+import ./fixtures { timings_of }
 import ./sheet { Mistake }
 
 fn december(day: Int) -> time.Date { time.Date.of(2024, 12, day) else panic("not a date") }
@@ -11,7 +12,7 @@ fn timing(plots: [Str]) -> Timing {
     }
   }
 
-  read_timings(text, Calendar {}).get(2024) else panic("no checks")
+  timings_of(text).get(2024) else panic("no checks")
 }
 
 fn shares(plots: [Str], day: Int) -> (Int, Int) {
@@ -74,10 +75,10 @@ test "an absurd result is refused" {
 }
 
 test "a plot can't have two checks on one day" {
-  expect read_timings(
-    "date,plot,nests\n2024-12-01,P,3\n2024-12-01,p,4\n",
-    Calendar {},
-  ) fails Mistake { line: 3, .. }
+  expect timings_of("date,plot,nests\n2024-12-01,P,3\n2024-12-01,p,4\n") fails Mistake {
+    line: 3,
+    ..,
+  }
 }
 
 test "a plot that was empty at the peak gives no correction" {

@@ -1,6 +1,4 @@
-import ./fixtures { count, patch, survey_of }
-import ./plots
-import ./season
+import ./fixtures { count, patch, survey_of, timings_of }
 
 fn estimate_of(counts: [Count]) -> Estimate { survey_of(counts).estimate else panic("no estimate") }
 
@@ -60,7 +58,7 @@ fn chances_left(pairs: Int, share: F64) -> List<F64> {
 test "however few pairs a patch had, and however late it's counted, they're seldom above the range" {
   percent = each(5, 10, 25, 50, 80, 95)
   checks = "date,plot,nests\n2024-12-01,P,100\n2024-12-02,P,{percent}\n"
-  timing = plots.read_timings(checks, season.Calendar {}).get(2024)
+  timing = timings_of(checks).get(2024)
   for pairs in 1..=60 {
     var missed = 0.0
     for left, chance in chances_left(pairs, F64(percent) / 100.0) {
