@@ -319,3 +319,44 @@ test "a split that gives both halves the same ground is refused, with what to wr
     expect report_lines(rows).has("2024/25 | 1,000 | 933 to 1,072")
   })
 }
+
+// `expected` is all that's printed before the legend.
+fn expect_report(count_rows: Str, patch_rows: Str, plot_rows: Str, expected: Str) {
+  files: [(Str, [u8])] = [("counts", count_rows), ("patches", patch_rows), ("plots", plot_rows)]
+  scenarios.run(main, autostart: false, files: files, () => {
+    outcome = run_command("counts patches plots")
+    expect (outcome.exit_code, outcome.stderr) == (0, "")
+    expect outcome.stdout.cut_text("\n\nPlots: the reference").0 == expected
+  })
+}
+
+test "a mistyped plot check is listed as doubtful, and is still used" with scenarios {
+  count_rows = "date,patch,nests\n2024-12-01,Beach,500\n"
+  patch_rows = "season,patch,ground\n2024,Beach,\n"
+  plot_rows = """
+    date,plot,nests
+    2024-11-30,P,90
+    2024-12-01,P,100
+    2024-12-02,P,990
+    2024-12-03,P,98
+    """
+  expect_report(count_rows, patch_rows, plot_rows, """
+    Colony totals
+    =============
+    Season   Breeding pairs       95% range  Notes
+    2024/25           4,950  3,951 to 6,201  doubtful plot check
+
+    Recounts (tolerance 10%)
+    ========================
+    No repeat counts disagree.
+
+    Season 2024/25
+    ==============
+    The peak was on 2024-12-02, with 990 nests in 1 reference plot.
+    Doubtful check: P on 2024-12-02, 990 between 100 and 98
+
+    Patch  Date        Raw count    Plots  At peak  Pairs       95% range  Notes
+    Beach  2024-12-01        500  100/990    4,950  4,950  3,951 to 6,201
+    Total                                           4,950  3,951 to 6,201
+    """)
+}
