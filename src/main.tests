@@ -1,4 +1,5 @@
 // These tests run the real main on a simulated machine.
+import random
 import server/scenarios { CommandResult, run_command, write_file }
 
 const patches_file = """
@@ -359,4 +360,119 @@ test "a mistyped plot check is listed as doubtful, and is still used" with scena
     Beach  2024-12-01        500  100/990    4,950  4,950  3,951 to 6,201
     Total                                           4,950  3,951 to 6,201
     """)
+}
+
+test "a check is only doubtful beyond a quarter and from 5 nests, up or down" with scenarios {
+  count_rows = "date,patch,nests\n2024-12-01,Beach,500\n"
+  patch_rows = "season,patch,ground\n2024,Beach,\n"
+  plot_rows = """
+    date,plot,nests
+    2024-11-30,P,80
+    2024-12-01,P,100
+    2024-12-02,P,80
+    2024-11-30,Q,8
+    2024-12-01,Q,12
+    2024-12-02,Q,8
+    2024-11-30,R,15
+    2024-12-01,R,10
+    2024-12-02,R,15
+    2024-11-30,S,79
+    2024-12-01,S,100
+    2024-12-02,S,79
+    """
+  expect_report(count_rows, patch_rows, plot_rows, """
+    Colony totals
+    =============
+    Season   Breeding pairs   95% range  Notes
+    2024/25             500  453 to 552  doubtful plot check
+
+    Recounts (tolerance 10%)
+    ========================
+    No repeat counts disagree.
+
+    Season 2024/25
+    ==============
+    The peak was on 2024-12-01, with 222 nests in 4 reference plots.
+    Doubtful check: R on 2024-12-01, 10 between 15 and 15
+    Doubtful check: S on 2024-12-01, 100 between 79 and 79
+
+    Patch  Date        Raw count    Plots  At peak  Pairs   95% range  Notes
+    Beach  2024-12-01        500  222/222      500    500  453 to 552
+    Total                                             500  453 to 552
+    """)
+}
+
+// ## Drawn plot checks, against a plain version
+
+data DrawnCheck { year: Int, day: Int, plot: Text, nests: Int }
+
+// Many pairs of these are just inside or outside the limits for a doubtful check.
+const drawn_nests = [0, 4, 5, 9, 20, 25, 26, 79, 80, 100, 990, 1990]
+
+// Two plots, whose names are typed in either case, are checked on some of these days in two
+// seasons. The checks are in order of date, and then of plot.
+fn drawn_checks(days: [Int], edit rng: random.Rng) -> List<DrawnCheck> {
+  var drawn = List<DrawnCheck>()
+  for year in [2023, 2024] {
+    for day in days {
+      for spellings in [["p", "P"], ["q", "Q"]] {
+        if rng.below(3) == 0 { continue }
+        nests = drawn_nests[rng.below(drawn_nests.size)]
+        drawn.push(DrawnCheck { year, day, plot: spellings[rng.below(2)], nests })
+      }
+    }
+  }
+
+  drawn
+}
+
+fn DrawnCheck.date(self) -> Text { "{@year}-12-{@day.zero_pad(2)}" }
+
+// The rows are shuffled, and both seasons have a count.
+fn report_on(drawn: [DrawnCheck], edit rng: random.Rng) -> List<Text> {
+  var rows = drawn.map(check => "{check.date()},{check.plot},{check.nests}\n")
+  rng.shuffle(edit rows)
+  write_file("plots", "date,plot,nests\n{rows.join("")}")
+  report_lines("2023-12-03,Beach,300,\n2023-12-02,Gully,70,\n2024-12-03,Beach,400,")
+}
+
+fn total_row(lines: [Text], year: Int) -> Text {
+  lines.first_where(line => line.starts_with("{year}/")) else panic("no total")
+}
+
+// The lines between a season's heading and its table.
+fn lines_on_peak(lines: [Text], year: Int) -> List<Text> {
+  start = (lines.find_where(line => line.starts_with("Season {year}")) else panic("no season")) + 2
+  copy lines[start..start + (lines[start..].find("") else panic("no table"))]
+}
+
+fn doubtful_line(check: DrawnCheck, drawn: [DrawnCheck]) -> Text? {
+  own = drawn.filter(
+    other => other.year == check.year and other.plot.equals_no_case_ascii(check.plot)
+  )
+  before = (try own.last_where(other => other.day < check.day)).nests
+  after = (try own.first_where(other => other.day > check.day)).nests
+  (low, high) = if check.nests > before {
+    (max(before, after), check.nests)
+  } else {
+    (check.nests, min(before, after))
+  }
+
+  if F64(high) <= 1.25 * F64(low) or high < low + 5 { return none }
+  "Doubtful check: {check.plot} on {check.date()}, {check.nests} between {before} and {after}"
+}
+
+test "each check that stands out from its neighbours is listed and noted, and no other" (seed: u32)
+    with scenarios {
+  var rng = random.new(seed)
+  drawn = drawn_checks([1, 2, 3, 4, 5], edit rng)
+  with_colony(() => {
+    lines = report_on(drawn, edit rng)
+    for year in [2023, 2024] {
+      doubtful =
+        drawn.filter(check => check.year == year).filter_map(check => doubtful_line(check, drawn))
+      expect lines_on_peak(lines, year).filter(line => line.contains(" check: ")) == doubtful
+      expect total_row(lines, year).ends_with("doubtful plot check") == not doubtful.is_empty()
+    }
+  })
 }
