@@ -48,6 +48,8 @@ All are UTF-8 CSV with a header. Rows can be in any order, other columns are ign
 
 **Plots** has `date`, `plot` and `nests`, with a row for each day's check of each reference plot. Leave out the days that were missed.
 
+A check is **doubtful** if it's far above its plot's previous and next checks that season, or both are far above it. That means by more than a quarter of the lower figure, and by at least 5 nests. It's listed, and its season's total is marked, but it's still used. Small slips go unnoticed, and so does any in a plot's first or last check.
+
 ## The method
 1. **The peak** is the day on which the plots together held the most nests. A count is multiplied by their nests at the peak over their nests on its day. Missed checks are interpolated, but nothing is guessed before the first or after the last.
 2. **Repeat counts** are averaged, each weighted by the share of nests still there. They're flagged if any two disagree, if a merged patch disagrees with its parts, or if two layouts of patches disagree on the same ground, whether at the peak or as counted on one day.

@@ -107,7 +107,7 @@ test "any ground that both seasons counted is compared, whatever else they count
 
 test "the report has a line for every raw count, and no other" (first: Visit, rest: List<Visit>) {
   visits = [first] + rest
-  shown = report.render(perfect_census(visits)).lines().filter_map(line => {
+  shown = report.render(perfect_census(visits), []).lines().filter_map(line => {
     [patch, date, raw, ..] = line.words().list() else return none
     if patch.starts_with("M") and date.contains("-12-") { "{patch} {date} {raw}" } else { none }
   })
@@ -158,7 +158,7 @@ fn is_far_above(high: Int, low: Int) -> Bool { 20 * (high - low) > high + low }
 test "a total that's printed as final is never far below the nests that were seen" (seed: u32) {
   set_time_limit(120s)
   for_wrong_counts(seed, seen => {
-    text = report.render(census_of_counts(seen))
+    text = report.render(census_of_counts(seen), [])
     for (visit, nests) in seen {
       line = total_line(text, visit.age)
       if visit.is_rejected or line.contains("unknown") or line.contains("recount needed") {
@@ -174,7 +174,7 @@ test "a total that's printed as final is never far below the nests that were see
 test "a patch is flagged if any patch inside it had far more nests on the same day" (seed: u32) {
   set_time_limit(120s)
   for_wrong_counts(seed, seen => {
-    listed = section(report.render(census_of_counts(seen)), "Recounts (tolerance 10%)")
+    listed = section(report.render(census_of_counts(seen), []), "Recounts (tolerance 10%)")
       .map(line => first_words(line, 2))
     kept = seen.filter(((visit, _)) => not visit.is_rejected)
     for (whole, nests) in kept {
@@ -196,7 +196,7 @@ test "each season's counts, flags and gaps are printed under that season" (seed:
   set_time_limit(120s)
   for_wrong_counts(seed, seen => {
     census = census_of_counts(seen)
-    text = report.render(census)
+    text = report.render(census, [])
     for year in census.years {
       age = year.season - 2020
       lines = section(text, "Season {label(age)}").filter(line => not line.starts_with("The peak"))

@@ -70,7 +70,8 @@ fn run(options: Options) {
     baseline: if options.baseline is some(text) { find_baseline(text, all_counts) } else { none },
   }
 
-  io.write_stdout(report.render(census.take_census(atlas, all_counts, timings, settings))) catch e {
+  results = census.take_census(atlas, all_counts, timings, settings)
+  io.write_stdout(report.render(results, checks.find_remarks(all_checks))) catch e {
     fail Failure { exit_code: 3, message: "the report is incomplete: {e.reason}" }
   }
 }

@@ -3,13 +3,14 @@
 import time
 import unicode { Align }
 import ./census { Census, Comparison, Year }
+import ./checks { Remark }
 import ./compare
 import ./estimate { Estimate }
 import ./figures { Figure }
 import ./patches { Ground }
 import ./plots { Peak }
 import ./recount { Reason, Recount }
-import ./season { Calendar }
+import ./season { Calendar, Season }
 import ./survey { Percent, Reading, Survey }
 import ./tally { Entry, Tally }
 
@@ -18,14 +19,18 @@ const legend = """
   At peak: the raw count, scaled by the plots. Pairs: what goes into the season's total.
   """
 
-pub fn render(census: Census) -> Text {
+pub fn render(census: Census, remarks: [Remark]) -> Text {
   calendar = census.settings.calendar
+  by_season = remarks.group_by(remark => remark.check.season)
   var sections: List<Text> = [
-    totals(census.years, calendar),
+    totals(census.years, by_season, calendar),
     recounts(census.years, calendar, census.settings.tolerance),
   ]
   for comparison in census.comparisons { sections.push(comparison_section(comparison, calendar)) }
-  for year in census.years { sections.push(season_section(year, calendar)) }
+  for year in census.years {
+    sections.push(season_section(year, by_season.get(year.season) else [], calendar))
+  }
+
   sections.push("{legend}\n")
   sections.join("\n")
 }
@@ -41,11 +46,12 @@ fn range_text(estimate: Estimate) -> Text {
 
 // ## Colony totals
 
-fn totals(years: [Year], calendar: Calendar) -> Text {
+fn totals(years: [Year], remarks: Map<Season, List<Remark>>, calendar: Calendar) -> Text {
   var rows: List<List<Text>> = [["Season", "Breeding pairs", "95% range", "Notes"]]
   for year in years {
     (pairs, range) = total_text(year.tally)
-    rows.push([calendar.label(year.season), pairs, range, total_notes(year)])
+    note = total_notes(year, remarks.get(year.season) else [])
+    rows.push([calendar.label(year.season), pairs, range, note])
   }
 
   heading("Colony totals") + unicode.format_table(rows, [:left, :right, :right])
@@ -59,7 +65,7 @@ fn total_text(tally: Tally) -> (Text, Text) {
   ("{total.pairs.with_commas()} + unknown", "{total.range().0.with_commas()} or more")
 }
 
-fn total_notes(year: Year) -> Text {
+fn total_notes(year: Year, remarks: [Remark]) -> Text {
   var parts = List<Text>()
   if not year.tally.is_complete() { parts.push("INCOMPLETE") }
   filled = year.tally.entries.filter(entry => entry.basis is :filled(_))
@@ -69,6 +75,7 @@ fn total_notes(year: Year) -> Text {
 
   if not year.recounts.is_empty() { parts.push("recount needed") }
   if year.peak is some(peak) and peak.may_be_missed { parts.push("peak may be missed") }
+  if remarks.any(remark => remark.finding is :doubtful(_, _)) { parts.push("doubtful plot check") }
   notes(parts)
 }
 
@@ -209,7 +216,7 @@ fn Line.cells(self) -> List<Text> {
   [@patch, @date, @raw, @plots, @at_peak, @pairs, @range, @note]
 }
 
-fn season_section(year: Year, calendar: Calendar) -> Text {
+fn season_section(year: Year, remarks: [Remark], calendar: Calendar) -> Text {
   var lines = year.surveys.flat_map(found => survey_lines(found, year.tally, year.recounts))
   for entry in year.tally.entries {
     :filled(source) = entry.basis else continue
@@ -233,7 +240,8 @@ fn season_section(year: Year, calendar: Calendar) -> Text {
     "Patch", "Date", "Raw count", "Plots", "At peak", "Pairs", "95% range", "Notes",
   ]
   rows = unicode.format_table([header] + lines.map(line => line.cells()), line_alignments)
-  heading("Season {calendar.label(year.season)}") + "{peak_text(year.peak)}\n\n{rows}"
+  heading("Season {calendar.label(year.season)}")
+    + "{peak_text(year.peak)}\n{remarks_text(remarks)}\n{rows}"
 }
 
 fn peak_text(found: Peak?) -> Text {
@@ -251,6 +259,15 @@ fn peak_text(found: Peak?) -> Text {
   }
 
   text
+}
+
+fn remarks_text(remarks: [Remark]) -> Text { remarks.map(remark => remark_line(remark)).join("") }
+
+fn remark_line(remark: Remark) -> Text {
+  check = "{remark.check.plot} on {remark.check.date}, {remark.check.nests}"
+  match remark.finding {
+    :doubtful(before, after) => "Doubtful check: {check} between {before} and {after}\n"
+  }
 }
 
 fn why_uncounted(ground: Ground, year: Year) -> Text {
