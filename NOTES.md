@@ -21,16 +21,19 @@ SPEC.md is a brief, so these were decided without the owner.
 4. Every raw count appears in the report as it was recorded.
 5. A count is scaled to the peak by what the reference plots show, and never to fewer pairs than the nests that were seen.
 6. Years are compared only on the very same ground, and only where it was really counted in both.
+7. Rejecting a plot check gives the same figures as deleting its row, and it still appears in the report.
+8. Warnings and marks never change a figure.
 
 ## Other rules
-- The report has the seasons that have at least one count, and "the season before" is the last of those.
-- A blank `nests`, more than 100,000,000 nests, or two checks of one plot on one day is a mistake in the file. Two identical rows of counts are two counts.
+- The report has the seasons that have at least one count, and "the season before" is the last of those. Rejected checks from any other season are listed at the end, under "Seasons with no counts".
+- A blank `nests`, more than 100,000,000 nests, or two checks of one plot on one day that aren't rejected, is a mistake in the file. Two identical rows of counts are two counts.
 - After the first season, ground that no row has introduced is refused, so that a misspelling can't add ground.
 - Ground that a patch gives up has to be in another row of that season, and a patch with `+` in its name has to list its ground.
 - Patches that get the very same ground in different seasons are two names for it. If both are counted, they're compared as repeats, and one goes into the total.
 - Ground never leaves the colony, and a patch can still be counted under its old name after a merge or a split.
 - Ground that the colony spread to isn't part of earlier totals, or of a comparison with an earlier season.
 - A tie for the peak goes to the day that more plots span, and then to the earlier. If the first or last day of checks is as high as the peak, in all the plots or in those that span the peak, the report warns that the peak may have been missed.
+- Every plot's checks are judged for being doubtful, even if they don't span the peak. Doubtful and rejected checks are listed by date, plot (ignoring case) and nests, each as its row has it.
 - A correction uses only the plots whose checks span both the peak and the count's day. If they held more on that day than at the peak, the count stands as it is.
 - A count of 0 gives 0 pairs, but its range goes above 0 if the plots were below their peak that day.
 - A patch with no count that can be adjusted adds its highest raw count to the total, which is then incomplete.

@@ -46,9 +46,9 @@ All are UTF-8 CSV with a header. Rows can be in any order, other columns are ign
 - If the colony **spreads**, list the piece under the optional `new_ground`. If it joins a patch, list that patch's old pieces under `ground` too.
 - Always list pieces, and not patches. A name that could be either is refused, unless both come to the same ground.
 
-**Plots** has `date`, `plot` and `nests`, with a row for each day's check of each reference plot. Leave out the days that were missed.
+**Plots** has `date`, `plot` and `nests`, with a row for each day's check of each reference plot. Leave out the days that were missed. To reject a check, say why in an optional `reject_reason` column. It's still listed, but the figures are as if its row were deleted, and another check of that plot may share its day.
 
-A check is **doubtful** if it's far above its plot's previous and next checks that season, or both are far above it. That means by more than a quarter of the lower figure, and by at least 5 nests. It's listed, and its season's total is marked, but it's still used. Small slips go unnoticed, and so does any in a plot's first or last check.
+A check is **doubtful** if it's far above its plot's previous and next checks that season, or both are far above it. That means by more than a quarter of the lower figure, and by at least 5 nests. It's listed, and its season's total is marked, but it's used until it's rejected. Small slips go unnoticed, and so does any in a plot's first or last check.
 
 ## The method
 1. **The peak** is the day on which the plots together held the most nests. A count is multiplied by their nests at the peak over their nests on its day. Missed checks are interpolated, but nothing is guessed before the first or after the last.

@@ -5,36 +5,47 @@ import unicode
 import ./season { Calendar, Season }
 import ./sheet { Nests }
 
-pub data Check { season: Season, plot: Text, date: time.Date, nests: Nests }
+pub data Check {
+  season: Season,
+  plot: Text,
+  date: time.Date,
+  nests: Nests,
+  reject_reason: Text? = none,  // A rejected check is listed, but plays no part in any figure.
+}
 
 pub fn read_checks(text: Str, calendar: Calendar) -> List<Check> {
   var checks = List<Check>(), taken = Set<(Text, time.Date)>()
-  for row in sheet.rows(text, ["date", "plot", "nests"]) {
+  for row in sheet.rows(text, ["date", "plot", "nests"], ["reject_reason"]) {
     date = row.date()
     plot = row.name("plot")
-    if not taken.add((unicode.name_key(plot), date)) {
+    reject_reason = row.reject_reason()
+    if reject_reason is none and not taken.add((unicode.name_key(plot), date)) {
       fail row.mistake("\"{plot}\" already has a check on {date}")
     }
 
-    checks.push(Check { season: calendar.season_of(date), plot, date, nests: row.nests() })
+    season = calendar.season_of(date)
+    checks.push(Check { season, plot, date, nests: row.nests(), reject_reason })
   }
 
   checks
 }
 
-// Each list is one plot's checks in one season, in order of date.
+// Each list is one plot's checks in one season, in order of date, without the rejected ones.
 pub fn by_plot(checks: [Check]) -> List<List<Check>> {
   checks
+    .filter(check => check.reject_reason is none)
     .group_by(check => (check.season, unicode.name_key(check.plot)))
     .map((_, own) => own.sorted_by(check => check.date))
 }
 
 pub type Finding =
   | doubtful(before: Nests, after: Nests)  // It's out of line with these neighbours.
+  | rejected(Text)
 
 // A check that the report lists.
 pub data Remark { check: Check, finding: Finding }
 
+// Returns them by date, plot and nests. Any tie is broken too, so the rows' order doesn't matter.
 pub fn find_remarks(checks: [Check]) -> List<Remark> {
   var remarks = List<Remark>()
   for own in by_plot(checks) {
@@ -46,7 +57,22 @@ pub fn find_remarks(checks: [Check]) -> List<Remark> {
     }
   }
 
-  remarks.sorted_by(remark => (remark.check.date, unicode.name_key(remark.check.plot)))
+  for check in checks {
+    if check.reject_reason is some(reason) {
+      remarks.push(Remark { check, finding: :rejected(reason) })
+    }
+  }
+
+  remarks.sorted_by(remark => {
+    check = remark.check
+    (
+      check.date,
+      unicode.name_key(check.plot),
+      check.nests,
+      "{check.reject_reason else ""}",
+      "{check.plot}",
+    )
+  })
 }
 
 fn is_doubtful(before: Nests, nests: Nests, after: Nests) -> Bool {

@@ -37,9 +37,7 @@ fn read_count(row: Row, atlas: Atlas, calendar: Calendar) -> Count {
   season = calendar.season_of(date)
   patch = atlas.find(name, season)
     else fail row.mistake("the patches file has no \"{name}\" in {calendar.label(season)}")
-  reason = row.text("reject_reason")
-  reject_reason: Text? = if reason.is_empty() { none } else { reason }
-  Count { season, patch, date, nests: row.nests(), reject_reason }
+  Count { season, patch, date, nests: row.nests(), reject_reason: row.reject_reason() }
 }
 
 // Whether a count says what its row does, with the boundary that its patch had in that season.

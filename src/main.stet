@@ -17,7 +17,7 @@ import ./survey { Percent }
 data Options {
   counts: cli.File,          // CSV of date, patch, nests and optionally reject_reason
   patches: cli.File,         // CSV of season, patch, ground and optionally new_ground
-  plots: cli.File,           // CSV of date, plot and nests
+  plots: cli.File,           // CSV of date, plot, nests and optionally reject_reason
   tolerance: Percent = 10,   // how far apart repeat counts may be
   count_error: Percent = 5,  // the standard error of one count
   baseline: Text?,           // compare each season with this one, not with the one before

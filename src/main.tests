@@ -402,9 +402,99 @@ test "a check is only doubtful beyond a quarter and from 5 nests, up or down" wi
     """)
 }
 
+test "a rejected check is listed but not used, and another may share its day" with scenarios {
+  count_rows = """
+    date,patch,nests
+    2024-12-02,Beach,495
+    2024-12-04,Beach,470
+    """
+  patch_rows = "season,patch,ground\n2024,Beach,\n"
+  plot_rows = """
+    date,plot,nests,reject_reason
+    2024-11-30,P,90,
+    2024-12-01,P,100,
+    2024-12-04,P,9,fog
+    2024-12-02,P,990,typing slip
+    2024-12-02,P,99,
+    2024-12-03,P,98,
+    2024-12-05,P,90,
+    """
+  expect_report(count_rows, patch_rows, plot_rows, """
+    Colony totals
+    =============
+    Season   Breeding pairs   95% range  Notes
+    2024/25             500  462 to 542
+
+    Recounts (tolerance 10%)
+    ========================
+    No repeat counts disagree.
+
+    Season 2024/25
+    ==============
+    The peak was on 2024-12-01, with 100 nests in 1 reference plot.
+    Rejected check: P on 2024-12-02, 990 (typing slip)
+    Rejected check: P on 2024-12-04, 9 (fog)
+
+    Patch  Date        Raw count    Plots  At peak  Pairs   95% range  Notes
+    Beach  2024-12-02        495   99/100      500    500  462 to 542
+    Beach  2024-12-04        470  ~94/100      500
+    Total                                             500  462 to 542
+    """)
+}
+
+test "a rejected check is listed even if its season has no other check, or no count"
+    with scenarios {
+  with_colony(() => {
+    write_file(
+      "plots",
+      """
+        date,plot,nests,reject_reason
+        2024-12-02,P,1000,"fog\nand wind"
+        2042-12-01,P,10,
+        2042-12-02,P,99,
+        2042-12-03,P,10,
+        2042-12-04,P,98,wrong year
+        """,
+    )
+    lines = report_lines("2024-12-02,Shore,100,")
+    expect lines_on_peak(lines, 2024) == [
+      "No reference plot was checked, so no count could be adjusted.",
+      "Rejected check: P on 2024-12-02, 1000 (fog\u{fffd}and wind)",
+    ]
+    expect lines.filter(line => line.contains("2042"))
+      == ["Rejected check: P on 2042-12-04, 98 (wrong year)"]
+  })
+}
+
+test "doubtful and rejected checks are listed together, by date, plot and nests" with scenarios {
+  with_colony(() => {
+    write_file(
+      "plots",
+      """
+        date,plot,nests,reject_reason
+        2024-12-03,a,20,
+        2024-12-02,B,1,fog
+        2024-12-02,A,100,slip
+        2024-12-02,a,50,
+        2024-12-02,a,9,fog
+        2024-12-01,B,7,snow
+        2024-12-01,a,20,
+        """,
+    )
+    expect lines_on_peak(report_lines("2024-12-02,Shore,100,"), 2024) == [
+      "The peak was on 2024-12-02, with 50 nests in 1 reference plot.",
+      "Rejected check: B on 2024-12-01, 7 (snow)",
+      "Rejected check: a on 2024-12-02, 9 (fog)",
+      "Doubtful check: a on 2024-12-02, 50 between 20 and 20",
+      "Rejected check: A on 2024-12-02, 100 (slip)",
+      "Rejected check: B on 2024-12-02, 1 (fog)",
+    ]
+  })
+}
+
 // ## Drawn plot checks, against a plain version
 
-data DrawnCheck { year: Int, day: Int, plot: Text, nests: Int }
+data DrawnCheck { year: Int, day: Int, plot: Text, nests: Int, reject_reason: Text = "" }
 
 // Many pairs of these are just inside or outside the limits for a doubtful check.
 const drawn_nests = [0, 4, 5, 9, 20, 25, 26, 79, 80, 100, 990, 1990]
@@ -430,9 +520,9 @@ fn DrawnCheck.date(self) -> Text { "{@year}-12-{@day.zero_pad(2)}" }
 
 // The rows are shuffled, and both seasons have a count.
 fn report_on(drawn: [DrawnCheck], edit rng: random.Rng) -> List<Text> {
-  var rows = drawn.map(check => "{check.date()},{check.plot},{check.nests}\n")
+  var rows = drawn.map(check => "{check.date()},{check.plot},{check.nests},{check.reject_reason}\n")
   rng.shuffle(edit rows)
-  write_file("plots", "date,plot,nests\n{rows.join("")}")
+  write_file("plots", "date,plot,nests,reject_reason\n{rows.join("")}")
   report_lines("2023-12-03,Beach,300,\n2023-12-02,Gully,70,\n2024-12-03,Beach,400,")
 }
 
@@ -473,6 +563,24 @@ test "each check that stands out from its neighbours is listed and noted, and no
         drawn.filter(check => check.year == year).filter_map(check => doubtful_line(check, drawn))
       expect lines_on_peak(lines, year).filter(line => line.contains(" check: ")) == doubtful
       expect total_row(lines, year).ends_with("doubtful plot check") == not doubtful.is_empty()
+    }
+  })
+}
+
+test "rejecting checks gives the report that deleting them does, with a line for each" (seed: u32)
+    with scenarios {
+  var rng = random.new(seed)
+  kept = drawn_checks([1, 2, 3, 4, 5].filter(_ => rng.below(2) == 0), edit rng)
+  rejected =
+    drawn_checks([1, 3, 4, 20], edit rng).map(check => DrawnCheck { ..check, reject_reason: "fog" })
+  with_colony(() => {
+    lines = report_on(kept + rejected, edit rng)
+    expect lines.filter(line => not line.starts_with("Rejected")) == report_on(kept, edit rng)
+    for year in [2023, 2024] {
+      expect lines_on_peak(lines, year).filter(line => line.starts_with("Rejected"))
+        == rejected
+          .filter(check => check.year == year)
+          .map(check => "Rejected check: {check.plot} on {check.date()}, {check.nests} (fog)")
     }
   })
 }

@@ -1,5 +1,6 @@
 // Lays the census out as text.
 
+import printf
 import time
 import unicode { Align }
 import ./census { Census, Comparison, Year }
@@ -31,6 +32,7 @@ pub fn render(census: Census, remarks: [Remark]) -> Text {
     sections.push(season_section(year, by_season.get(year.season) else [], calendar))
   }
 
+  if rejected_elsewhere(remarks, census.years) is some(section) { sections.push(section) }
   sections.push("{legend}\n")
   sections.join("\n")
 }
@@ -261,12 +263,22 @@ fn peak_text(found: Peak?) -> Text {
   text
 }
 
+// A season with no counts has no section, but a check may have been rejected for its wrong year.
+fn rejected_elsewhere(remarks: [Remark], years: [Year]) -> Text? {
+  shown = Set.of(years.map(year => year.season))
+  others =
+    remarks.filter(remark => remark.finding is :rejected(_) and not shown.has(remark.check.season))
+  if others.is_empty() { return none }
+  heading("Seasons with no counts") + remarks_text(others)
+}
+
 fn remarks_text(remarks: [Remark]) -> Text { remarks.map(remark => remark_line(remark)).join("") }
 
 fn remark_line(remark: Remark) -> Text {
   check = "{remark.check.plot} on {remark.check.date}, {remark.check.nests}"
   match remark.finding {
     :doubtful(before, after) => "Doubtful check: {check} between {before} and {after}\n"
+    :rejected(reason) => "Rejected check: {check} ({printf.replace_control_chars(reason)})\n"
   }
 }
 

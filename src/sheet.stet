@@ -59,6 +59,11 @@ pub fn Row.name(self, column: Str) -> Text {
   name
 }
 
+pub fn Row.reject_reason(self) -> Text? {
+  reason = @text("reject_reason")
+  if reason.is_empty() { none } else { reason }
+}
+
 pub fn Row.date(self) -> time.Date {
   text = @name("date")
   time.Date.read(text) else fail @mistake("\"{text}\" isn't a date such as 2024-12-03")
