@@ -492,6 +492,63 @@ test "doubtful and rejected checks are listed together, by date, plot and nests"
   })
 }
 
+test "a gap of more than 7 days beside the peak gets a warning" with scenarios {
+  count_rows = """
+    date,patch,nests
+    2023-12-01,Beach,500
+    2024-12-01,Strand,500
+    """
+  patch_rows = """
+    season,patch,ground
+    2023,Beach,
+    2024,Strand,Beach
+    """
+  plot_rows = """
+    date,plot,nests
+    2023-11-24,P,90
+    2023-12-01,P,100
+    2023-12-08,P,95
+    2023-12-28,P,80
+    2024-11-23,P,90
+    2024-12-01,P,101
+    2024-12-02,P,95
+    """
+  expect_report(count_rows, patch_rows, plot_rows, """
+    Colony totals
+    =============
+    Season   Breeding pairs   95% range  Notes
+    2023/24             500  453 to 552
+    2024/25             500  453 to 552  peak may be missed
+
+    Recounts (tolerance 10%)
+    ========================
+    No repeat counts disagree.
+
+    Equivalent ground, 2023/24 to 2024/25
+    =====================================
+    Ground              2023/24  2024/25  Change         95% range
+    Beach -> Strand         500      500    0.0%  -12.9% to +14.8%
+    All of this ground      500      500    0.0%  -12.9% to +14.8%
+
+    Season 2023/24
+    ==============
+    The peak was on 2023-12-01, with 100 nests in 1 reference plot.
+
+    Patch  Date        Raw count    Plots  At peak  Pairs   95% range  Notes
+    Beach  2023-12-01        500  100/100      500    500  453 to 552
+    Total                                             500  453 to 552
+
+    Season 2024/25
+    ==============
+    The peak was on 2024-12-01, with 101 nests in 1 reference plot.
+    The plots weren't checked between 2024-11-23 and 2024-12-01, so the estimates may be too low.
+
+    Patch   Date        Raw count    Plots  At peak  Pairs   95% range  Notes
+    Strand  2024-12-01        500  101/101      500    500  453 to 552
+    Total                                              500  453 to 552
+    """)
+}
+
 // ## Drawn plot checks, against a plain version
 
 data DrawnCheck { year: Int, day: Int, plot: Text, nests: Int, reject_reason: Text = "" }
