@@ -641,3 +641,45 @@ test "rejecting checks gives the report that deleting them does, with a line for
     }
   })
 }
+
+// The gaps of more than 7 days beside the peak, in the checks of the plots that span it.
+fn gap_lines(season: [DrawnCheck], peak: DrawnCheck) -> List<Text> {
+  used = season.filter(check => {
+    own = season.filter(other => other.plot.equals_no_case_ascii(check.plot))
+    own.any(other => other.day <= peak.day) and own.any(other => other.day >= peak.day)
+  })
+
+  var lines = List<Text>()
+  for at in 1..used.size {
+    (first, second) = (used[at - 1], used[at])
+    if second.day - first.day > 7 and (first.day == peak.day or second.day == peak.day) {
+      lines.push(
+        "The plots weren't checked between {first.date()} and {second.date()}, so the estimates "
+          + "may be too low."
+      )
+    }
+  }
+
+  lines
+}
+
+test "each long gap beside the peak has a line in its place, and the total has one note" (seed: u32)
+    with scenarios {
+  var rng = random.new(seed)
+  drawn = drawn_checks([1, 2, 9, 10, 17, 18, 26].filter(_ => rng.below(3) > 0), edit rng)
+  with_colony(() => {
+    lines = report_on(drawn, edit rng)
+    for year in [2023, 2024] {
+      season = drawn.filter(check => check.year == year)
+      shown = lines_on_peak(lines, year)
+      peak = season.first_where(check => shown[0].contains(check.date())) else continue
+      gaps = gap_lines(season, peak)
+      expect shown
+        == shown.filter(line => not line.contains("weren't") and not line.starts_with("Doubtful"))
+          + gaps
+          + shown.filter(line => line.starts_with("Doubtful"))
+      expect total_row(lines, year).count("peak may be missed")
+        == Int(not gaps.is_empty() or shown.any(line => line.contains("a rise and a fall")))
+    }
+  })
+}
