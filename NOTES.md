@@ -33,6 +33,7 @@ SPEC.md is a brief, so these were decided without the owner.
 - Ground never leaves the colony, and a patch can still be counted under its old name after a merge or a split.
 - Ground that the colony spread to isn't part of earlier totals, or of a comparison with an earlier season.
 - A tie for the peak goes to the day that more plots span, and then to the earlier. If the first or last day of checks is as high as the peak, in all the plots or in those that span the peak, the report warns that the peak may have been missed.
+- A gap of any length in a plot's checks is interpolated. The report also warns of a missed peak, with a line for each gap, if the plots that span the peak were last checked more than 7 days before it, or next checked more than 7 days after it.
 - Every plot's checks are judged for being doubtful, even if they don't span the peak. Doubtful and rejected checks are listed by date, plot (ignoring case) and nests, each as its row has it.
 - A correction uses only the plots whose checks span both the peak and the count's day. If they held more on that day than at the peak, the count stands as it is.
 - A count of 0 gives 0 pairs, but its range goes above 0 if the plots were below their peak that day.

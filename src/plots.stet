@@ -15,8 +15,16 @@ pub data Peak {
   nests: Int,
   plots_used: Int,  // A plot whose checks don't span the peak can't be compared with it.
   plots_checked: Int,
-  may_be_missed: Bool,  // The checks show no rise before it, or no fall after it.
+  lacks_rise_or_fall: Bool = false,  // The checks show no rise before it, or no fall after it.
+  long_gaps: List<Gap> = [],         // These are next to it, and the earlier is first.
 }
+
+// Two days on which the plots were checked, with no check between them.
+pub data Gap { from: time.Date, to: time.Date }
+
+const longest_safe_gap_days = 7
+
+pub fn Peak.may_be_missed(self) -> Bool { @lacks_rise_or_fall or not @long_gaps.is_empty() }
 
 pub type Timing { pub readonly peak: Peak, plots: List<Plot> }
 
@@ -44,7 +52,7 @@ pub fn find_timings(checks: [Check]) -> Map<Season, Timing> {
 }
 
 fn timing_of(plots: [Plot]) -> Timing {
-  dates = Set.of(plots.flat_map(plot => plot.checks.map(check => check.date))).keys().sorted()
+  dates = days_checked(plots)
   date = dates.min_by(day => (-nests_in(plots, day), -plots.count(plot => plot.spans(day))))
     else panic("a season is only listed for a check")
   used = plots.filter(plot => plot.spans(date))
@@ -54,12 +62,24 @@ fn timing_of(plots: [Plot]) -> Timing {
     nests: nests_in(used, date),
     plots_used: used.size,
     plots_checked: plots.size,
-    may_be_missed: ends.any(end => {
+    lacks_rise_or_fall: ends.any(end => {
       nests_in(plots, end) == nests_in(plots, date) or nests_in(used, end) >= nests_in(used, date)
     }),
+    long_gaps: long_gaps_beside(date, days_checked(used)),
   }
 
   Timing { peak, plots: used }
+}
+
+fn days_checked(plots: [Plot]) -> List<time.Date> {
+  Set.of(plots.flat_map(plot => plot.checks.map(check => check.date))).keys().sorted()
+}
+
+fn long_gaps_beside(peak: time.Date, days: [time.Date]) -> List<Gap> {
+  var gaps = List<Gap>()
+  if days.last_where(day => day < peak) is some(from) { gaps.push(Gap { from, to: peak }) }
+  if days.first_where(day => day > peak) is some(to) { gaps.push(Gap { from: peak, to }) }
+  gaps.filter(gap => time.days_between(gap.from, gap.to) > longest_safe_gap_days)
 }
 
 fn nests_in(plots: [Plot], date: time.Date) -> Int { plots.sum(plot => plot.nests_on(date)) }

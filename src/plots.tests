@@ -22,7 +22,7 @@ fn shares(plots: [Str], day: Int) -> (Int, Int) {
 
 test "the peak is the first day on which the plots together held the most" {
   expect timing(["10 30 28 28 20", "10 15 22 22 20"]).peak
-    == Peak { date: december(3), nests: 50, plots_used: 2, plots_checked: 2, may_be_missed: false }
+    == Peak { date: december(3), nests: 50, plots_used: 2, plots_checked: 2 }
 }
 
 test "a count is scaled by the plots, before the peak and after it" {
@@ -41,7 +41,7 @@ test "a missed check is interpolated, and isn't read as an empty plot" {
 test "a plot that starts late moves neither the peak nor a correction" {
   plots = ["10 30 25 20 15", "- - - 90 80"]
   expect timing(plots).peak
-    == Peak { date: december(2), nests: 30, plots_used: 1, plots_checked: 2, may_be_missed: false }
+    == Peak { date: december(2), nests: 30, plots_used: 1, plots_checked: 2 }
   expect shares(plots, 5) == (15, 30)
 }
 
@@ -55,12 +55,12 @@ test "nothing is guessed outside the checks, or from empty plots" {
 }
 
 test "checks that show no rise or no fall may have missed the peak" {
-  expect timing([each("30 20 10", "10 20 30", "10 30 30", "30")]).peak.may_be_missed
+  expect timing([each("30 20 10", "10 20 30", "10 30 30", "30")]).peak.may_be_missed()
 }
 
 test "a plot that's left out can't vouch for the peak" {
-  expect timing(["5 6 - - -", "- - - 100 90", "- - - 100 90"]).peak.may_be_missed
-  expect timing(["- - - 6 5", "90 100 - - -", "90 100 - - -"]).peak.may_be_missed
+  expect timing(["5 6 - - -", "- - - 100 90", "- - - 100 90"]).peak.may_be_missed()
+  expect timing(["- - - 6 5", "90 100 - - -", "90 100 - - -"]).peak.may_be_missed()
 }
 
 test "plots that disagree give a less certain correction" {
@@ -144,6 +144,6 @@ test "a peak goes without a warning only if its own plots were seen to rise and 
   day = time.days_between(december(1), peak.date)
   used = plots.filter(days => shown(days, day) is not none)
   for side in [0, 4] {
-    expect peak.may_be_missed or used.sum(days => held(days, side)) < peak.nests
+    expect peak.may_be_missed() or used.sum(days => held(days, side)) < peak.nests
   }
 }

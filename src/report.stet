@@ -76,7 +76,7 @@ fn total_notes(year: Year, remarks: [Remark]) -> Text {
   }
 
   if not year.recounts.is_empty() { parts.push("recount needed") }
-  if year.peak is some(peak) and peak.may_be_missed { parts.push("peak may be missed") }
+  if year.peak is some(peak) and peak.may_be_missed() { parts.push("peak may be missed") }
   if remarks.any(remark => remark.finding is :doubtful(_, _)) { parts.push("doubtful plot check") }
   notes(parts)
 }
@@ -256,8 +256,14 @@ fn peak_text(found: Peak?) -> Text {
     )
   }
 
-  if peak.may_be_missed {
+  if peak.lacks_rise_or_fall {
     text.add("\nThe checks don't show both a rise and a fall, so the estimates may be too low.")
+  }
+
+  for gap in peak.long_gaps {
+    text.add(
+      "\nThe plots weren't checked between {gap.from} and {gap.to}, so the estimates may be too low."
+    )
   }
 
   text
