@@ -549,6 +549,134 @@ test "a gap of more than 7 days beside the peak gets a warning" with scenarios {
     """)
 }
 
+test "an estimate that's scaled from a disputed count says so" with scenarios {
+  count_rows = """
+    date,patch,nests
+    2023-12-01,Beach,400
+    2023-12-01,Gully,200
+    2023-12-01,Gully,2000
+    2024-12-01,Beach,400
+    """
+  patch_rows = """
+    season,patch,ground
+    2023,Beach,
+    2023,Gully,
+    """
+  expect_report(count_rows, patch_rows, steady_plots, """
+    Colony totals
+    =============
+    Season   Breeding pairs     95% range  Notes
+    2023/24           1,500  505 to 4,449  recount needed
+    2024/25           1,500  496 to 4,537  includes 1,100 on uncounted ground; estimate uses a disputed count
+
+    Recounts (tolerance 10%)
+    ========================
+    Season   Patch     Gap  Counts
+    2023/24  Gully  163.6%  200 and 2000 nests, both on 2023-12-01
+
+    Equivalent ground, 2023/24 to 2024/25
+    =====================================
+    Ground              2023/24  2024/25  Change         95% range
+    Beach                   400      400    0.0%  -12.9% to +14.8%
+    All of this ground      400      400    0.0%  -12.9% to +14.8%
+    Left out, for lack of matching counts in both: Gully
+
+    Season 2023/24
+    ==============
+    The peak was on 2023-12-01, with 100 nests in 1 reference plot.
+
+    Patch  Date        Raw count    Plots  At peak  Pairs     95% range  Notes
+    Beach  2023-12-01        400  100/100      400    400    362 to 442
+    Gully  2023-12-01        200  100/100      200  1,100  270 to 4,475  RECOUNT
+    Gully  2023-12-01       2000  100/100    2,000
+    Total                                           1,500  505 to 4,449
+
+    Season 2024/25
+    ==============
+    The peak was on 2024-12-01, with 100 nests in 1 reference plot.
+
+    Patch  Date         Raw count    Plots  At peak  Pairs     95% range  Notes
+    Beach  2024-12-01         400  100/100      400    400    362 to 442
+    Gully  not visited                               1,100  264 to 4,579  estimated from 2023/24 (disputed)
+    Total                                            1,500  496 to 4,537
+    """)
+}
+
+test "a comparison lists its rows that use a disputed count, on either side" with scenarios {
+  count_rows = """
+    date,patch,nests
+    2023-12-01,Beach,400
+    2023-12-01,Gully,200
+    2023-12-01,Ridge,300
+    2023-12-01,Ridge,200
+    2023-12-01,Scree,80
+    2023-12-01,Stack,100
+    2024-12-01,Shore,600
+    2024-12-01,Beach,400
+    2024-12-01,Beach,300
+    2024-12-01,Ridge,250
+    2024-12-01,Stack,100
+    """
+  patch_rows = """
+    season,patch,ground
+    2023,Beach,
+    2023,Gully,
+    2023,Ridge,
+    2023,Scree,
+    2023,Stack,
+    2024,Shore,Beach + Gully
+    """
+  expect_report(count_rows, patch_rows, steady_plots, """
+    Colony totals
+    =============
+    Season   Breeding pairs     95% range  Notes
+    2023/24           1,030  927 to 1,144  recount needed
+    2024/25           1,030  961 to 1,104  includes 80 on uncounted ground; recount needed
+
+    Recounts (tolerance 10%)
+    ========================
+    Season   Patch    Gap  Counts
+    2023/24  Ridge  40.0%  300 and 200 nests, both on 2023-12-01
+    2024/25  Beach  28.6%  400 and 300 nests, both on 2024-12-01
+
+    Equivalent ground, 2023/24 to 2024/25
+    =====================================
+    Ground                  2023/24  2024/25  Change         95% range
+    Beach + Gully -> Shore      600      600    0.0%  -11.5% to +13.0%
+    Ridge                       250      250    0.0%  -33.0% to +49.2%
+    Stack                       100      100    0.0%  -12.9% to +14.8%
+    All of this ground          950      950    0.0%  -12.4% to +14.1%
+    Uses disputed counts: Beach + Gully -> Shore, Ridge
+    Left out, for lack of matching counts in both: Scree
+
+    Season 2023/24
+    ==============
+    The peak was on 2023-12-01, with 100 nests in 1 reference plot.
+
+    Patch  Date        Raw count    Plots  At peak  Pairs     95% range  Notes
+    Beach  2023-12-01        400  100/100      400    400    362 to 442
+    Gully  2023-12-01        200  100/100      200    200    181 to 221
+    Ridge  2023-12-01        300  100/100      300    250    169 to 369  RECOUNT
+    Ridge  2023-12-01        200  100/100      200
+    Scree  2023-12-01         80  100/100       80     80      72 to 89
+    Stack  2023-12-01        100  100/100      100    100     90 to 111
+    Total                                           1,030  927 to 1,144
+
+    Season 2024/25
+    ==============
+    The peak was on 2024-12-01, with 100 nests in 1 reference plot.
+
+    Patch  Date         Raw count    Plots  At peak  Pairs     95% range  Notes
+    Beach  2024-12-01         400  100/100      400                       RECOUNT; left out: overlaps Shore
+    Beach  2024-12-01         300  100/100      300
+    Ridge  2024-12-01         250  100/100      250    250    226 to 276
+    Shore  2024-12-01         600  100/100      600    600    544 to 662
+    Stack  2024-12-01         100  100/100      100    100     90 to 111
+    Scree  not visited                                  80     55 to 116  estimated from 2023/24
+    Total                                            1,030  961 to 1,104
+    """)
+}
+
 // ## Drawn plot checks, against a plain version
 
 data DrawnCheck { year: Int, day: Int, plot: Text, nests: Int, reject_reason: Text = "" }
