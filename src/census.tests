@@ -243,6 +243,82 @@ test "the order of the rows changes no total, flag or comparison" (seed: u32) {
   })
 }
 
+// ## Disputed counts
+
+// The ground of all the patches that some text names.
+fn mask_in(text: Str) -> Int {
+  var mask = 0
+  for word in text.words() { mask |= word.strip_prefix("M")?.to_int() else 0 }
+  mask
+}
+
+fn disputed_mask(text: Str, season: Season) -> Int {
+  rows = section(text, "Recounts (tolerance 10%)")
+  mask_in(rows.filter(row => row.starts_with(label(season - 2020))).join(" "))
+}
+
+test "a comparison lists just the rows that overlap what either season's recounts name" (
+  seed: u32,
+) {
+  set_time_limit(120s)
+  for_wrong_counts(seed, seen => {
+    census = census_of_counts(seen)
+    text = report.render(census, [])
+    for one in census.comparisons {
+      lines =
+        section(text, "Equivalent ground, {label(one.earlier - 2020)} to {label(one.later - 2020)}")
+      disputed = disputed_mask(text, one.earlier) | disputed_mask(text, one.later)
+      names = lines
+        .filter(line => line.starts_with("M") and (mask_in(line) & disputed) != 0)
+        .map(line => "{line.cut_text("  ").0}")
+      expect lines.filter(line => line.starts_with("Uses"))
+        == if names.is_empty() { [] } else { ["Uses disputed counts: {names.join(", ")}"] }
+    }
+  })
+}
+
+// The ground of the counts that are linked to a gap by overlapping it, or each other.
+fn linked_mask(gap: Int, counted: [Entry]) -> Int {
+  var linked = gap
+  for _ in piece_pairs {
+    for mask in counted.map(entry => mask_in(entry.name)) {
+      if (mask & linked) != 0 { linked |= mask }
+    }
+  }
+
+  linked
+}
+
+test "an estimate is marked just if it's taken from a count that overlaps what the recounts name" (
+  seed: u32,
+) {
+  set_time_limit(120s)
+  for_wrong_counts(seed, drawn => {
+    // The last piece is counted alone in every season, so that there's a trend.
+    seen = drawn.filter(((visit, _)) => visit.mask <= 8) + [1, 2, 3].map(
+      age => (Visit { age, mask: 8, day: 2, is_rejected: false }, true_pairs(8, age))
+    )
+    census = census_of_counts(seen)
+    text = report.render(census, [])
+    for year in census.years {
+      lines = section(text, "Season {label(year.season - 2020)}")
+      for line in lines {
+        source = census.years.first_where(
+          other => line.contains("estimated from {label(other.season - 2020)}")
+        ) else continue
+        scaled = linked_mask(mask_in(line), source.tally.adjusted() + year.tally.adjusted())
+        subtracted = scaled - mask_in(line)
+        expect line.ends_with(" (disputed)")
+          == ((scaled & disputed_mask(text, source.season)) != 0
+            or (subtracted & disputed_mask(text, year.season)) != 0)
+      }
+
+      expect total_line(text, year.season - 2020).ends_with("; estimate uses a disputed count")
+        == lines.any(line => line.ends_with(" (disputed)"))
+    }
+  })
+}
+
 // ## Realistic counts
 
 fn survivors(nests: Int, share: F64, edit rng: random.Rng) -> Int {

@@ -677,6 +677,58 @@ test "a comparison lists its rows that use a disputed count, on either side" wit
     """)
 }
 
+// These are the estimates' notes, and then the list of a comparison's disputed rows.
+fn marks(count_rows: Str) -> List<Text> {
+  lines = report_lines(count_rows)
+  lines.filter_map(line => line.cut_text("estimated from ").1.map(source => "{source}"))
+    + lines.filter_map(line => line.strip_prefix("Uses disputed counts: ").map(names => "{names}"))
+}
+
+test "a dispute marks an estimate through a count that's scaled or subtracted, but not the trend"
+    with scenarios {
+  with_colony(() => {
+    write_file("patches", "{patches_file}\n2023,Stack,\n")
+    rows =
+      "2024-12-02,Shore,600,\n2024-12-02,Stack,100,\n2025-12-02,Beach,400,\n2025-12-02,Stack,100,\n"
+    expect marks(rows) == ["2024/25"]
+    expect marks("{rows}{each(2024, 2025)}-12-02,Stack,150,") == ["2024/25", "Stack"]
+    expect marks("{rows}2025-12-02,Beach,300,") == ["2024/25 (disputed)"]
+
+    // Shore is scaled, and it overlaps Beach, though the ground that's estimated doesn't.
+    expect marks("{rows}2024-12-02,Beach,400,\n2024-12-02,Beach,300,")
+      == ["2024/25 (disputed)", "Beach"]
+  })
+}
+
+test "a count is disputed if it's only named beside the patch that's flagged" with scenarios {
+  with_colony(() => {
+    write_file(
+      "patches",
+      "season,patch,ground\n2023,West,a+b\n2023,East,c+d\n2023,Far,e\n2023,Mid,b+c\n",
+    )
+    rows = "2023-12-02,West,500,\n2023-12-02,East,500,\n2023-12-02,Far,50,\n2024-12-02,Far,50,\n"
+    expect marks("{rows}2023-12-05,Mid,900,") == ["2023/24", "2023/24"]
+    expect marks("{rows}2023-12-05,Mid,2000,") == ["2023/24 (disputed)", "2023/24 (disputed)"]
+  })
+}
+
+test "a total's notes come in a fixed order" with scenarios {
+  with_colony(() => {
+    write_file("plots", "{plots_file()}2024-12-03,P,990\n".replace("2024-12-04", "2024-12-14"))
+    rows = """
+      2023-12-02,Beach,400,
+      2023-12-02,Gully,200,
+      2023-12-02,Gully,2000,
+      2024-12-03,Beach,300,
+      2024-12-03,Beach,500,
+      """
+    expect total_row(report_lines(rows), 2024).ends_with(
+      "includes 1,100 on uncounted ground; recount needed; peak may be missed; "
+        + "doubtful plot check; estimate uses a disputed count"
+    )
+  })
+}
+
 // ## Drawn plot checks, against a plain version
 
 data DrawnCheck { year: Int, day: Int, plot: Text, nests: Int, reject_reason: Text = "" }
