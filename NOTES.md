@@ -5,7 +5,7 @@ SPEC.md is a brief, so these were decided without the owner.
 
 - **What is the tolerance?** 10% of the two counts' mean, unless `--tolerance` says otherwise.
 - **Does a flagged patch stay in the total?** Yes, until the team rejects the count that was wrong. Its range is wider only if its own adjusted counts disagree.
-- **Should a flag show on what's worked out from that count?** It doesn't. A comparison, or another season's estimate, uses a flagged patch with no mark. It could be marked, or wait for the recount.
+- **Is an estimate disputed if the count that's subtracted from it is?** Yes. If Gully is last season's Shore less this season's Beach, and Beach is disputed, it reads "(disputed)" though Shore isn't in doubt. The ticket names counts that are scaled, but also asks that every estimate taken from a disputed count says so.
 - **What if a count that was left out contradicts the total?** Beyond the tolerance, that patch is flagged and the total says "recount needed". The total and its range aren't moved, since either figure may be the wrong one, so until the recount they can be below the nests that were seen. The total could be shown as incomplete instead.
 - **Should every combination of overlapping counts be tried?** It isn't, since that can take exponential time. With three or more layouts of the same ground in one season, a disagreement can go unflagged. And where boundaries cross, a total can estimate some ground, or leave it unknown, though another choice of counts would have covered it.
 - **Should a count that was left out of its total help to estimate another season?** It doesn't. If one season counted Shore and both of its parts, and the next reached only Beach, then Gully is estimated from Shore less Beach, or is unknown if no other ground gives a trend. Gully's own count could be used.
@@ -23,6 +23,7 @@ SPEC.md is a brief, so these were decided without the owner.
 6. Years are compared only on the very same ground, and only where it was really counted in both.
 7. Rejecting a plot check gives the same figures as deleting its row, and it still appears in the report.
 8. Warnings and marks never change a figure.
+9. Every comparison row or estimate that's taken from a disputed count says so.
 
 ## Other rules
 - The report has the seasons that have at least one count, and "the season before" is the last of those. Rejected checks from any other season are listed at the end, under "Seasons with no counts".

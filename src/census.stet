@@ -23,14 +23,34 @@ pub data Year {
   surveys: List<Survey>,
   tally: Tally,
   recounts: List<Recount>,
+  disputed: Ground,  // A count that has any of this ground is disputed.
   unknown: List<Area>,
 }
 
 // In each match, "ours" is the earlier season.
-pub data Comparison { earlier: Season, later: Season, matches: List<Match>, left_out: List<Area> }
+pub data Comparison {
+  earlier: Season,
+  later: Season,
+  matches: List<Match>,
+  left_out: List<Area>,
+  disputed: Ground,  // in either season
+}
+
+// Both sides of a match have the same ground, so either will do.
+pub fn Comparison.is_disputed(self, one: Match) -> Bool {
+  one.ours.any(entry => @disputed.has_any(entry.ground))
+}
 
 // There's a year for each season that has a count, oldest first.
 pub data Census { settings: Settings, years: List<Year>, comparisons: List<Comparison> }
+
+// Whether one of `year`'s figures is an estimate that's taken from a disputed count. The counts
+// that only set the trend are left aside.
+pub fn Census.is_disputed(self, entry: Entry, year: Year) -> Bool {
+  :filled(from) = entry.basis else return false
+  year.disputed.has_any(from.subtracted)
+    or @years.any(source => source.season == from.season and source.disputed.has_any(from.scaled))
+}
 
 // A season as its own counts leave it, before its gaps are filled from the others.
 data Fieldwork { season: Season, surveys: List<Survey>, tally: Tally }
@@ -158,7 +178,8 @@ fn complete_year(
   proof recount.never_misleads(tally, work.surveys, recounts, tolerance)
   prove has_every_count(tally, work.surveys)
   unknown = patches.name_areas(tally.unknown(), named)
-  Year { season: work.season, peak, surveys: work.surveys, tally, recounts, unknown }
+  disputed = recount.disputed_ground(work.surveys, recounts)
+  Year { season: work.season, peak, surveys: work.surveys, tally, recounts, disputed, unknown }
 }
 
 fn compare_all(years: [Year], baseline: Season?, atlas: Atlas) -> List<Comparison> {
@@ -232,7 +253,8 @@ fn compare_years(earlier: Year, later: Year, atlas: Atlas) -> Comparison {
   matches = of_totals + of_the_rest
   matched = compare.ground_of(matches.flat_map(one => one.ours))
   left_out = patches.name_areas(later.tally.colony.difference(matched), atlas.patches(later.season))
-  Comparison { earlier: earlier.season, later: later.season, matches, left_out }
+  disputed = earlier.disputed.union(later.disputed)
+  Comparison { earlier: earlier.season, later: later.season, matches, left_out, disputed }
 }
 
 // A season's adjusted counts that have none of this ground, whether or not they're in its total.

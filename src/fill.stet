@@ -5,7 +5,7 @@ import ./estimate { Estimate }
 import ./patches { Ground, Patch, Piece }
 import ./season { Season }
 import ./sheet
-import ./tally { Entry, Tally }
+import ./tally { Entry, Projection, Tally }
 
 // A patch is taken to stray from the colony's trend by at least this share in a year.
 const least_yearly_drift = 0.1
@@ -35,7 +35,13 @@ pub fn fill_gaps(edit tally: Tally, season: Season, sources: [Source], named: [P
       if not unknown.has_all(ground) or empty.has_all(ground) { continue }
       estimate = project(block, trend else continue) else continue
       name = patches.name_areas(ground, named).map(area => area.name).sorted().join(" + ")
-      entry = Entry { name, ground, estimate, basis: :filled(source.season) }
+      from = Projection {
+        season: source.season,
+        scaled: compare.ground_of(block.theirs),
+        subtracted: compare.ground_of(block.ours),
+      }
+
+      entry = Entry { name, ground, estimate, basis: :filled(from) }
       prove tally.colony.has_all(entry.ground)
       prove rests_on(entry, source)
       _ = tally.add(entry)
@@ -58,7 +64,7 @@ pub spec fn is_fill(entry: Entry, colony: Ground, sources: [Source]) -> Bool {
 }
 
 spec fn rests_on(entry: Entry, source: Source) -> Bool {
-  entry.basis == :filled(source.season) and every piece in entry.ground {
+  entry.basis is :filled(from) and from.season == source.season and every piece in entry.ground {
     source.tally.entries.any(counted => counted.basis is :adjusted and counted.ground.has(piece))
   }
 }

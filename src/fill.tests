@@ -20,8 +20,8 @@ fn tally_from(counts: Counts) -> Tally {
 // Says what was filled in for 2024.
 fn fills(now: Counts, others: [(Season, Counts)]) -> List<Text> {
   filled_tally(now, others).entries.filter_map(entry => {
-    :filled(season) = entry.basis else return none
-    "{entry.name} {entry.estimate.pairs} from {season}"
+    :filled(from) = entry.basis else return none
+    "{entry.name} {entry.estimate.pairs} from {from.season}"
   })
 }
 
@@ -150,7 +150,7 @@ test "however boundaries move, ground that was last seen empty gets no estimate"
   for _ in 0..20 {
     (now, near, far) = (drawn_counts(edit rng), drawn_counts(edit rng), drawn_counts(edit rng))
     for entry in filled_tally(now, [(2022, far), (2023, near)]).entries {
-      :filled(season) = entry.basis else continue
+      :filled(Projection { season, .. }) = entry.basis else continue
       expect not entry.ground.all(
         piece => was_empty(piece, if season == 2023 { near } else { far })
       )

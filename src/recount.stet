@@ -326,3 +326,23 @@ fn flagged_ground(surveys: [Survey], recounts: [Recount]) -> Ground {
 
   ground
 }
+
+// The ground of everything that the recounts name. A count that has any of it is disputed.
+pub fn disputed_ground(surveys: [Survey], recounts: [Recount]) -> Ground {
+  var ground = flagged_ground(surveys, recounts)
+  for recount in recounts {
+    ground.add_all(compare.ground_of(recount.reason.others_named()))
+  }
+
+  ground
+}
+
+fn Reason.others_named(self) -> List<Entry> {
+  match self {
+    :repeats(_) => []
+    :parts(breakdown) => breakdown.parts.entries
+    :layouts(layouts) => layouts.higher.entries + layouts.lower.entries
+    :total(shortfall) => shortfall.cover.entries
+    :estimates(surplus) => surplus.inside
+  }
+}

@@ -5,7 +5,7 @@ import time
 import unicode { Align }
 import ./census { Census, Comparison, Year }
 import ./checks { Remark }
-import ./compare
+import ./compare { Match }
 import ./estimate { Estimate }
 import ./figures { Figure }
 import ./patches { Ground }
@@ -24,12 +24,12 @@ pub fn render(census: Census, remarks: [Remark]) -> Text {
   calendar = census.settings.calendar
   by_season = remarks.group_by(remark => remark.check.season)
   var sections: List<Text> = [
-    totals(census.years, by_season, calendar),
+    totals(census, by_season),
     recounts(census.years, calendar, census.settings.tolerance),
   ]
   for comparison in census.comparisons { sections.push(comparison_section(comparison, calendar)) }
   for year in census.years {
-    sections.push(season_section(year, by_season.get(year.season) else [], calendar))
+    sections.push(season_section(year, by_season.get(year.season) else [], census))
   }
 
   if rejected_elsewhere(remarks, census.years) is some(section) { sections.push(section) }
@@ -48,12 +48,12 @@ fn range_text(estimate: Estimate) -> Text {
 
 // ## Colony totals
 
-fn totals(years: [Year], remarks: Map<Season, List<Remark>>, calendar: Calendar) -> Text {
+fn totals(census: Census, remarks: Map<Season, List<Remark>>) -> Text {
   var rows: List<List<Text>> = [["Season", "Breeding pairs", "95% range", "Notes"]]
-  for year in years {
+  for year in census.years {
     (pairs, range) = total_text(year.tally)
-    note = total_notes(year, remarks.get(year.season) else [])
-    rows.push([calendar.label(year.season), pairs, range, note])
+    note = total_notes(year, remarks.get(year.season) else [], census)
+    rows.push([census.settings.calendar.label(year.season), pairs, range, note])
   }
 
   heading("Colony totals") + unicode.format_table(rows, [:left, :right, :right])
@@ -67,7 +67,7 @@ fn total_text(tally: Tally) -> (Text, Text) {
   ("{total.pairs.with_commas()} + unknown", "{total.range().0.with_commas()} or more")
 }
 
-fn total_notes(year: Year, remarks: [Remark]) -> Text {
+fn total_notes(year: Year, remarks: [Remark], census: Census) -> Text {
   var parts = List<Text>()
   if not year.tally.is_complete() { parts.push("INCOMPLETE") }
   filled = year.tally.entries.filter(entry => entry.basis is :filled(_))
@@ -78,6 +78,10 @@ fn total_notes(year: Year, remarks: [Remark]) -> Text {
   if not year.recounts.is_empty() { parts.push("recount needed") }
   if year.peak is some(peak) and peak.may_be_missed() { parts.push("peak may be missed") }
   if remarks.any(remark => remark.finding is :doubtful(_, _)) { parts.push("doubtful plot check") }
+  if filled.any(entry => census.is_disputed(entry, year)) {
+    parts.push("estimate uses a disputed count")
+  }
+
   notes(parts)
 }
 
@@ -159,22 +163,30 @@ fn comparison_section(comparison: Comparison, calendar: Calendar) -> Text {
   if comparison.matches.is_empty() { return text + "No ground has adjusted counts in both.\n" }
 
   var rows = comparison.matches
-    .map(one => {
-      (old_name, new_name) = (names(one.ours), names(one.theirs))
-      name = if old_name == new_name { new_name } else { "{old_name} -> {new_name}" }
-      change_row(name, compare.pairs_in(one.ours), compare.pairs_in(one.theirs))
-    })
+    .map(
+      one => change_row(match_name(one), compare.pairs_in(one.ours), compare.pairs_in(one.theirs))
+    )
     .sorted()
   (before, after) = compare.totals(comparison.matches)
   rows.insert(0, ["Ground", earlier, later, "Change", "95% range"])
   rows.push(change_row("All of this ground", before, after))
   text.add(unicode.format_table(rows, [:left, :right, :right, :right, :right]))
+  disputed = comparison.matches.filter(one => comparison.is_disputed(one))
+  if not disputed.is_empty() {
+    text.add("Uses disputed counts: {disputed.map(one => match_name(one)).sorted().join(", ")}\n")
+  }
+
   if not comparison.left_out.is_empty() {
     left_out = comparison.left_out.map(area => area.name).sorted().join(", ")
     text.add("Left out, for lack of matching counts in both: {left_out}\n")
   }
 
   text
+}
+
+fn match_name(one: Match) -> Text {
+  (old_name, new_name) = (names(one.ours), names(one.theirs))
+  if old_name == new_name { new_name } else { "{old_name} -> {new_name}" }
 }
 
 fn names(entries: [Entry]) -> Text { entries.map(entry => entry.name).sorted().join(" + ") }
@@ -218,16 +230,18 @@ fn Line.cells(self) -> List<Text> {
   [@patch, @date, @raw, @plots, @at_peak, @pairs, @range, @note]
 }
 
-fn season_section(year: Year, remarks: [Remark], calendar: Calendar) -> Text {
+fn season_section(year: Year, remarks: [Remark], census: Census) -> Text {
+  calendar = census.settings.calendar
   var lines = year.surveys.flat_map(found => survey_lines(found, year.tally, year.recounts))
   for entry in year.tally.entries {
-    :filled(source) = entry.basis else continue
+    :filled(from) = entry.basis else continue
+    mark = if census.is_disputed(entry, year) { " (disputed)" } else { "" }
     lines.push(Line {
       patch: entry.name,
       date: why_uncounted(entry.ground, year),
       pairs: entry.estimate.pairs.with_commas(),
       range: range_text(entry.estimate),
-      note: "estimated from {calendar.label(source)}",
+      note: "estimated from {calendar.label(from.season)}{mark}",
     })
   }
 

@@ -5,9 +5,13 @@ import ./patches { Ground, Piece }
 import ./season { Season }
 
 pub type Basis =
-  | adjusted        // counted, and scaled to the peak
-  | unadjusted      // counted, but only the nests that were seen are known
-  | filled(Season)  // not counted, and estimated from that other season
+  | adjusted            // counted, and scaled to the peak
+  | unadjusted          // counted, but only the nests that were seen are known
+  | filled(Projection)  // not counted, and estimated from another season
+
+// An estimate is that season's counts on the `scaled` ground, carried over by the trend, less this
+// season's counts on the `subtracted` ground.
+pub data Projection { season: Season, scaled: Ground, subtracted: Ground }
 
 pub data Entry { name: Text, ground: Ground, estimate: Estimate, basis: Basis }
 
