@@ -729,6 +729,66 @@ test "a total's notes come in a fixed order" with scenarios {
   })
 }
 
+test "ground that was counted as empty gets no estimate, even if its total left that out"
+    with scenarios {
+  count_rows = """
+    date,patch,nests
+    2023-12-01,Beach,400
+    2023-12-01,Gully,0
+    2023-12-01,Shore,400
+    2023-12-01,Stack,100
+    2024-12-01,Beach,300
+    2024-12-01,Stack,100
+    """
+  patch_rows = """
+    season,patch,ground
+    2023,Beach,
+    2023,Gully,
+    2023,Stack,
+    2023,Shore,Beach + Gully
+    """
+  expect_report(count_rows, patch_rows, steady_plots, """
+    Colony totals
+    =============
+    Season   Breeding pairs    95% range  Notes
+    2023/24             500   461 to 543
+    2024/25   400 + unknown  370 or more  INCOMPLETE
+
+    Recounts (tolerance 10%)
+    ========================
+    No repeat counts disagree.
+
+    Equivalent ground, 2023/24 to 2024/25
+    =====================================
+    Ground              2023/24  2024/25  Change         95% range
+    Beach                   400      300  -25.0%  -34.7% to -13.9%
+    Stack                   100      100    0.0%  -12.9% to +14.8%
+    All of this ground      500      400  -20.0%  -28.5% to -10.5%
+    Left out, for lack of matching counts in both: Gully
+
+    Season 2023/24
+    ==============
+    The peak was on 2023-12-01, with 100 nests in 1 reference plot.
+
+    Patch  Date        Raw count    Plots  At peak  Pairs   95% range  Notes
+    Beach  2023-12-01        400  100/100      400                     left out: overlaps Shore
+    Gully  2023-12-01          0  100/100        0                     left out: overlaps Shore
+    Shore  2023-12-01        400  100/100      400    400  362 to 442
+    Stack  2023-12-01        100  100/100      100    100   90 to 111
+    Total                                             500  461 to 543
+
+    Season 2024/25
+    ==============
+    The peak was on 2024-12-01, with 100 nests in 1 reference plot.
+
+    Patch  Date         Raw count    Plots  At peak          Pairs    95% range  Notes
+    Beach  2024-12-01         300  100/100      300            300   272 to 331
+    Stack  2024-12-01         100  100/100      100            100    90 to 111
+    Gully  not visited                                     unknown
+    Total                                            400 + unknown  370 or more
+    """)
+}
+
 // ## Drawn plot checks, against a plain version
 
 data DrawnCheck { year: Int, day: Int, plot: Text, nests: Int, reject_reason: Text = "" }
