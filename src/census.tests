@@ -277,6 +277,12 @@ test "a comparison lists just the rows that overlap what either season's recount
   })
 }
 
+// Has the last piece counted alone in every season, so that gaps can be filled.
+fn with_trend(seen: [(Visit, Int)]) -> List<(Visit, Int)> {
+  seen.filter(((visit, _)) => visit.mask <= 8)
+    + [1, 2, 3].map(age => (Visit { age, mask: 8, day: 2, is_rejected: false }, true_pairs(8, age)))
+}
+
 // The ground of the counts that are linked to a gap by overlapping it, or each other.
 fn linked_mask(gap: Int, counted: [Entry]) -> Int {
   var linked = gap
@@ -294,10 +300,7 @@ test "an estimate is marked just if it's taken from a count that overlaps what t
 ) {
   set_time_limit(120s)
   for_wrong_counts(seed, drawn => {
-    // The last piece is counted alone in every season, so that there's a trend.
-    seen = drawn.filter(((visit, _)) => visit.mask <= 8) + [1, 2, 3].map(
-      age => (Visit { age, mask: 8, day: 2, is_rejected: false }, true_pairs(8, age))
-    )
+    seen = with_trend(drawn)
     census = census_of_counts(seen)
     text = report.render(census, [])
     for year in census.years {
@@ -317,6 +320,51 @@ test "an estimate is marked just if it's taken from a count that overlaps what t
         == lines.any(line => line.ends_with(" (disputed)"))
     }
   })
+}
+
+// ## Empty ground
+
+// Each season counts some patches of the first three pieces, and finds a third of them empty.
+fn counts_with_zeros(edit rng: random.Rng) -> List<(Visit, Int)> {
+  var seen = List<(Visit, Int)>()
+  for age in 1..=3 {
+    for mask in 1..=7 {
+      if rng.below(3) > 0 { continue }
+      visit = Visit { age, mask, day: 1 + rng.below(3), is_rejected: false }
+      seen.push((visit, if rng.below(3) == 0 { 0 } else { visit.nests() }))
+    }
+  }
+
+  with_trend(seen)
+}
+
+fn empty_mask(seen: [(Visit, Int)], age: Int) -> Int {
+  var empty = 0
+  for (visit, nests) in seen {
+    if visit.age == age and nests == 0 { empty |= visit.mask }
+  }
+
+  empty
+}
+
+test "however counts overlap, ground that was last counted as empty gets no estimate" (seed: u32) {
+  set_time_limit(120s)
+  var rng = random.new(seed)
+  for _ in 0..8 {
+    seen = counts_with_zeros(edit rng)
+    for year in census_of_counts(seen).years {
+      age = year.season - 2020
+      for entry in year.tally.entries {
+        :filled(from) = entry.basis else continue
+        (ground, source) = (mask_in(entry.name), from.season - 2020)
+        expect (ground & ~empty_mask(seen, source)) != 0
+        for nearer in [age - 1, age + 1, age - 2, age + 2] {
+          if nearer == source { break }
+          expect (ground & empty_mask(seen, nearer)) == 0
+        }
+      }
+    }
+  }
 }
 
 // ## Realistic counts

@@ -789,6 +789,28 @@ test "ground that was counted as empty gets no estimate, even if its total left 
     """)
 }
 
+test "only a patch whose adjusted counts come to 0 shows that its ground was empty" with scenarios {
+  with_colony(() => {
+    write_file("patches", "{patches_file}\n2023,Stack,\n")
+    rows = """
+      2023-12-02,Gully,50,
+      2023-12-02,Stack,100,
+      2024-12-02,Shore,400,
+      2024-12-02,Stack,100,
+      2025-12-02,Beach,300,
+      2025-12-02,Stack,100,
+      """
+    expect report_lines("{rows}\n2024-12-04,Gully,0,").has("Gully | not visited | unknown")
+    other = each(
+      "2024-12-05,Gully,0,",
+      "2024-12-02,Gully,0,fog",
+      "2024-12-02,Gully,0,\n2024-12-02,Gully,8,",
+    )
+    expect report_lines("{rows}\n{other}")
+      .any(line => line.starts_with("Gully | not visited | 100 |"))
+  })
+}
+
 // ## Drawn plot checks, against a plain version
 
 data DrawnCheck { year: Int, day: Int, plot: Text, nests: Int, reject_reason: Text = "" }
