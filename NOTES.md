@@ -11,7 +11,6 @@ SPEC.md is a brief, so these were decided without the owner.
 - **Should a count that was left out of its total help to estimate another season?** It doesn't. If one season counted Shore and both of its parts, and the next reached only Beach, then Gully is estimated from Shore less Beach, or is unknown if no other ground gives a trend. Gully's own count could be used.
 - **How far can the plot checks be trusted?** A gap of any length is interpolated, with no warning even if the peak could be in it. A mistyped check, or a plot that was only checked before the others began, can become the peak. A biologist could set limits for these.
 - **What stands in for a patch that nobody reached?** Its count in the nearest season, scaled by the change on ground counted in both. That season may be a later one, so adding a year's counts can revise an earlier total.
-- **What if the patch was empty in that season?** It gets no estimate, since an estimate of 0 would treat it as empty. So an abandoned patch has to be recorded as 0 each season, or the total is marked incomplete.
 - **How large are the errors that the data can't show?** One count is taken to be off by 5% (`--count-error`), and a patch to drift from the colony's trend by at least 10% in a year. A biologist should confirm both.
 
 ## Rules that must always hold
@@ -48,3 +47,4 @@ SPEC.md is a brief, so these were decided without the owner.
 - Ground on which the totals can't be compared is tried again with all of its adjusted counts, less those that reach onto ground that the other season lacks.
 - If two seasons are equally near, unvisited ground is estimated from the earlier.
 - If the other season's total has unvisited ground within a larger patch, this season's counted part is subtracted. If that leaves nothing, the next nearest season is tried.
+- A patch whose adjusted counts come to 0 shows that its ground was empty, even if it's left out of its total. That season gives no estimate for a gap that was all empty, and no farther season gives one for a gap that has any of that ground. So an abandoned patch has to be recorded as 0 each season, or the total is marked incomplete.

@@ -82,7 +82,7 @@ pub fn take_census(
   claim every comparison in result.comparisons { is_among_years(comparison, result.years) }
 
   seasons = count_seasons(atlas, counts, timings, settings.count_error)
-  tallies = seasons.map(work => (work.season, work.tally))
+  tallies = seasons.map(work => (work.season, work.tally, survey.empty_ground(work.surveys)))
 
   var years = List<Year>()
   for work in take seasons {
@@ -154,11 +154,12 @@ spec fn is_checked(year: Year, tolerance: Percent) -> Bool {
     and not recount.is_misleading(year.tally, year.surveys, year.recounts, tolerance)
 }
 
-// Fills in the gaps from the other seasons' `tallies`. Only then can the total be checked.
+// Fills in the gaps from the other seasons' `tallies`, each of which comes with the ground that it
+// found empty. Only then can the total be checked.
 fn complete_year(
   take work: Fieldwork,
   peak: Peak?,
-  tallies: [(Season, Tally)],
+  tallies: [(Season, Tally, Ground)],
   atlas: Atlas,
   tolerance: Percent,
 ) -> Year {
@@ -168,7 +169,9 @@ fn complete_year(
 
   var sources = List<Source>()
   for other in tallies {
-    if other.0 != work.season { sources.push(Source { season: other.0, tally: other.1 }) }
+    if other.0 != work.season {
+      sources.push(Source { season: other.0, tally: other.1, empty: other.2 })
+    }
   }
 
   var tally = copy work.tally

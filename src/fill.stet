@@ -10,7 +10,8 @@ import ./tally { Entry, Projection, Tally }
 // A patch is taken to stray from the colony's trend by at least this share in a year.
 const least_yearly_drift = 0.1
 
-pub data Source { season: Season, tally: read Tally }
+// `empty` is the ground that the season found empty, even by a count that its total leaves out.
+pub data Source { season: Season, tally: read Tally, empty: read Ground }
 
 // Each gap takes the nearest season that can fill it, and the earlier of two that are equally near.
 // `named` are this season's patches.
@@ -26,13 +27,12 @@ pub fn fill_gaps(edit tally: Tally, season: Season, sources: [Source], named: [P
     prove any other in sources { identical(other, source) }
     unknown = tally.unknown().difference(last_seen_empty)
     if unknown.is_empty() { return }
-    empty = compare.ground_of(source.tally.adjusted().filter(entry => entry.estimate.pairs == 0))
-    last_seen_empty.add_all(empty)
+    last_seen_empty.add_all(source.empty)
     blocks = compare.blocks(tally, source.tally)
     trend = find_trend(compare.matches(blocks), (source.season - season).abs())
     for block in blocks {
       ground = gap_in(block) else continue
-      if not unknown.has_all(ground) or empty.has_all(ground) { continue }
+      if not unknown.has_all(ground) or source.empty.has_all(ground) { continue }
       estimate = project(block, trend else continue) else continue
       name = patches.name_areas(ground, named).map(area => area.name).sorted().join(" + ")
       from = Projection {

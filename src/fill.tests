@@ -1,14 +1,22 @@
 import random
-import ./fixtures { patch, tally_of }
+import ./fixtures { count, patch, survey_of, tally_of }
 import ./sheet { Nests }
+import ./survey
 
 type Counts = List<(Text, Nests)>
 
 fn filled_tally(now: Counts, others: [(Season, Counts)]) -> Tally {
   var tally = tally_from(now)
   tallies = others.map(((_, counts)) => tally_from(counts))
+  empties = others.map(((_, counts)) => {
+    survey.empty_ground(counts.map(((name, nests)) => survey_of([count(name, 2, nests)])))
+  })
+
   var sources = List<Source>()
-  for at, other in tallies { sources.push(Source { season: others[at].0, tally: other }) }
+  for at, other in tallies {
+    sources.push(Source { season: others[at].0, tally: other, empty: empties[at] })
+  }
+
   fill_gaps(edit tally, 2024, sources, ["a", "b", "c"].map(name => patch(name)))
   tally
 }

@@ -3,7 +3,7 @@
 import time
 import ./counts { Count }
 import ./estimate { Estimate }
-import ./patches { Ground, Patch }
+import ./patches { Ground, Patch, Piece }
 import ./plots { Correction, Obstacle, Timing }
 import ./sheet { Nests }
 import ./tally { Entry, Tally, is_settled }
@@ -162,6 +162,16 @@ pub fn entries_by_rank(surveys: [Survey]) -> List<Entry> {
   }
 
   entries
+}
+
+// The ground of the patches whose adjusted counts come to 0.
+pub fn empty_ground(surveys: [Survey]) -> Ground {
+  var ground = Set<Piece>()
+  for found in surveys {
+    if found.estimate?.pairs == 0 { ground.add_all(found.patch.ground) }
+  }
+
+  ground
 }
 
 spec fn outranks(a: Entry, b: Entry) -> Bool {
