@@ -66,6 +66,8 @@ The proofs hold for every input on which the program finishes. They start from t
 
 **Scaling.** A count that isn't rejected is scaled by its own season's plots on its own day, whenever they give two figures for it and the result is at most 100,000,000. It's scaled to the nearest pair, and never to fewer than the nests seen. Finding the peak and those figures, and averaging repeats at the peak, are only tested.
 
+**Plot checks.** Every rejected check is among those that are passed to the report, with its reason, and none is in the lists of a plot's checks that the peak is found from. Reading and printing them, and that rejecting one gives the same figures as deleting it, are only tested. So is finding the doubtful checks and the long gaps.
+
 **Totals.**
 - No piece of ground is in two of the figures that a season's total adds up.
 - Each figure is a counted patch's own, on that patch's ground, or is marked as an estimate.

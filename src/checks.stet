@@ -32,6 +32,10 @@ pub fn read_checks(text: Str, calendar: Calendar) -> List<Check> {
 
 // Each list is one plot's checks in one season, in order of date, without the rejected ones.
 pub fn by_plot(checks: [Check]) -> List<List<Check>> {
+  claim every own in result {
+    every check in own { check.reject_reason is none }
+  }
+
   checks
     .filter(check => check.reject_reason is none)
     .group_by(check => (check.season, unicode.name_key(check.plot)))
@@ -47,6 +51,13 @@ pub data Remark { check: Check, finding: Finding }
 
 // Returns them by date, plot and nests. Any tie is broken too, so the rows' order doesn't matter.
 pub fn find_remarks(checks: [Check]) -> List<Remark> {
+  // No rejected check goes unlisted.
+  claim every check in checks {
+    if check.reject_reason is some(reason) {
+      any remark in result { remark.check == check and remark.finding == :rejected(reason) }
+    }
+  }
+
   var remarks = List<Remark>()
   for own in by_plot(checks) {
     for at in 1..own.size - 1 {
