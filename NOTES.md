@@ -1,17 +1,10 @@
 # Notes
 
 ## Open questions
-SPEC.md is a brief, so these were decided without the owner.
-
-- **What is the tolerance?** 10% of the two counts' mean, unless `--tolerance` says otherwise.
-- **Does a flagged patch stay in the total?** Yes, until the team rejects the count that was wrong. Its range is wider only if its own adjusted counts disagree.
 - **Is an estimate disputed if the count that's subtracted from it is?** Yes. If Gully is last season's Shore less this season's Beach, and Beach is disputed, it reads "(disputed)" though Shore isn't in doubt. The ticket names counts that are scaled, but also asks that every estimate taken from a disputed count says so.
-- **What if a count that was left out contradicts the total?** Beyond the tolerance, that patch is flagged and the total says "recount needed". The total and its range aren't moved, since either figure may be the wrong one, so until the recount they can be below the nests that were seen. The total could be shown as incomplete instead.
-- **Should every combination of overlapping counts be tried?** It isn't, since that can take exponential time. With three or more layouts of the same ground in one season, a disagreement can go unflagged. And where boundaries cross, a total can estimate some ground, or leave it unknown, though another choice of counts would have covered it.
-- **Should a count that was left out of its total help to estimate another season?** It doesn't. If one season counted Shore and both of its parts, and the next reached only Beach, then Gully is estimated from Shore less Beach, or is unknown if no other ground gives a trend. Gully's own count could be used.
-- **How far can the plot checks be trusted?** A gap of any length is interpolated, with no warning even if the peak could be in it. A mistyped check, or a plot that was only checked before the others began, can become the peak. A biologist could set limits for these.
-- **What stands in for a patch that nobody reached?** Its count in the nearest season, scaled by the change on ground counted in both. That season may be a later one, so adding a year's counts can revise an earlier total.
-- **How large are the errors that the data can't show?** One count is taken to be off by 5% (`--count-error`), and a patch to drift from the colony's trend by at least 10% in a year. A biologist should confirm both.
+- **Where does a rejected check go if its season has no counts?** Such a season isn't in the report, but a rejected check has to be. So it's listed at the end, under "Seasons with no counts". Doubtful checks there affect no total, and aren't listed.
+- **What if only part of a gap was last counted as empty?** If a season had Shore 400, with Gully 0 inside it, and the next reached none of Shore, then Shore is estimated as a whole. It could be unknown instead.
+- **What if a season's own left-out count found a gap empty?** That takes boundaries that cross. The gap still gets its estimate, and a count of 0 with an estimate inside it is flagged, as for any total that's contradicted. The gap could be unknown instead.
 
 ## Rules that must always hold
 1. No ground is counted twice, whether alone, in a merged patch or in an estimate for unvisited ground.
@@ -25,7 +18,8 @@ SPEC.md is a brief, so these were decided without the owner.
 9. Every comparison row or estimate that's taken from a disputed count says so.
 
 ## Other rules
-- The report has the seasons that have at least one count, and "the season before" is the last of those. Rejected checks from any other season are listed at the end, under "Seasons with no counts".
+- The tolerance is 10% of the two counts' mean, unless `--tolerance` says otherwise. One count is taken to be off by 5%, unless `--count-error` does. A patch is taken to drift from the colony's trend by at least 10% in a year.
+- The report has the seasons that have at least one count, and "the season before" is the last of those.
 - A blank `nests`, more than 100,000,000 nests, or two checks of one plot on one day that aren't rejected, is a mistake in the file. Two identical rows of counts are two counts.
 - After the first season, ground that no row has introduced is refused, so that a misspelling can't add ground.
 - Ground that a patch gives up has to be in another row of that season, and a patch with `+` in its name has to list its ground.
@@ -33,18 +27,23 @@ SPEC.md is a brief, so these were decided without the owner.
 - Ground never leaves the colony, and a patch can still be counted under its old name after a merge or a split.
 - Ground that the colony spread to isn't part of earlier totals, or of a comparison with an earlier season.
 - A tie for the peak goes to the day that more plots span, and then to the earlier. If the first or last day of checks is as high as the peak, in all the plots or in those that span the peak, the report warns that the peak may have been missed.
+- A plot that was only checked before the others began can set the peak, and so can a doubtful check.
 - A gap of any length in a plot's checks is interpolated. The report also warns of a missed peak, with a line for each gap, if the plots that span the peak were last checked more than 7 days before it, or next checked more than 7 days after it.
 - Every plot's checks are judged for being doubtful, even if they don't span the peak. Doubtful and rejected checks are listed by date, plot (ignoring case) and nests, each as its row has it.
 - A correction uses only the plots whose checks span both the peak and the count's day. If they held more on that day than at the peak, the count stands as it is.
 - A count of 0 gives 0 pairs, but its range goes above 0 if the plots were below their peak that day.
 - A patch with no count that can be adjusted adds its highest raw count to the total, which is then incomplete.
 - Counts of a patch on the same day are compared raw. Otherwise an unadjusted count is a minimum, so it's flagged only if it's too far above an adjusted one.
+- A flagged patch stays in the total until the team rejects the count that was wrong. Its range is wider only if its own adjusted counts disagree.
 - A merged patch is compared with the sum of its parts at the peak, and raw on each day that it was counted, using the mean of a patch's counts on that day. Parts that don't cover it are a minimum. If all of those counts are from one day and agree as they are, that settles it.
 - Parts that overlap each other go into separate sums, largest first, until each has been in one. Not every combination is tried.
 - Two patches that cross are each grown into a layout, with other counted patches, until both cover the same ground or no more fit. The layouts are compared as a merged patch and its parts are, and a disagreement is listed once, under the first name on the higher side. Not every layout is tried.
 - Each count is checked, by itself, against the figures in the total that overlap it, unless they're only a minimum for its ground. It isn't listed for that if all of its ground is already flagged. That check is at the peak, so rounding can flag a count of a few nests.
+- A total that a left-out count contradicts is flagged, but neither it nor its range is moved, since either figure may be the wrong one. So until the recount they can be below the nests that were seen.
+- Not every combination of overlapping counts is tried, since that can take exponential time. With three or more layouts of the same ground in one season, a disagreement can go unflagged. Where boundaries cross, a total can estimate some ground, or leave it unknown, though another choice of counts would have covered it.
 - Among overlapping patches, an adjusted count comes first, then the patch with more pieces, then the newer boundary, then the name. They're taken in that order with no search for a better fit, so boundaries that cross can leave ground with "no usable count", which is then treated as unvisited. The count that was left out is still checked against the total.
 - Ground on which the totals can't be compared is tried again with all of its adjusted counts, less those that reach onto ground that the other season lacks.
-- If two seasons are equally near, unvisited ground is estimated from the earlier.
+- Unvisited ground takes its count in the nearest season, scaled by the change on ground counted in both. If two are equally near, it's the earlier. The nearest may be a later one, so adding a year's counts can revise an earlier total.
+- A count that's left out of its total gives no figure for another season's estimate. If one season counted Shore and both of its parts, and the next reached only Beach, then Gully is estimated from Shore less Beach, or is unknown if no other ground gives a trend.
 - If the other season's total has unvisited ground within a larger patch, this season's counted part is subtracted. If that leaves nothing, the next nearest season is tried.
 - A patch whose adjusted counts come to 0 shows that its ground was empty, even if it's left out of its total. That season gives no estimate for a gap that was all empty, and no farther season gives one for a gap that has any of that ground. So an abandoned patch has to be recorded as 0 each season, or the total is marked incomplete.

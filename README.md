@@ -48,12 +48,12 @@ All are UTF-8 CSV with a header. Rows can be in any order, other columns are ign
 
 **Plots** has `date`, `plot` and `nests`, with a row for each day's check of each reference plot. Leave out the days that were missed. To reject a check, say why in an optional `reject_reason` column. It's still listed, but the figures are as if its row were deleted, and another check of that plot may share its day.
 
-A check is **doubtful** if it's far above its plot's previous and next checks that season, or both are far above it. That means by more than a quarter of the lower figure, and by at least 5 nests. It's listed, and its season's total is marked, but it's used until it's rejected. Small slips go unnoticed, and so does any in a plot's first or last check.
+A check is **doubtful** if it's far above its plot's previous and next checks that season, or both are far above it. That means by more than a quarter of the lower figure, and by at least 5 nests. It's listed, and its season's total is marked, but it's used until it's rejected. Small slips in plot checks go unnoticed, and so does any slip in a plot's first or last check.
 
 ## The method
-1. **The peak** is the day on which the plots together held the most nests. A count is multiplied by their nests at the peak over their nests on its day. Missed checks are interpolated, but nothing is guessed before the first or after the last.
+1. **The peak** is the day on which the plots together held the most nests. A count is multiplied by their nests at the peak over their nests on its day. Missed checks are interpolated, but nothing is guessed before the first or after the last. The total says that the peak may be missed if the checks show no rise or no fall, or have a gap of more than 7 days next to it.
 2. **Repeat counts** are averaged, each weighted by the share of nests still there. They're flagged if any two disagree, if a merged patch disagrees with its parts, or if two layouts of patches disagree on the same ground, whether at the peak or as counted on one day.
-3. **Where counted patches overlap,** the larger goes into the total, and the other is left out. That one is flagged if it shows far more pairs than the total has for the ground around it, or far fewer than the total has estimated inside it.
+3. **Where counted patches overlap,** the larger goes into the total, and the other is left out. That one is flagged if it shows far more pairs than the total has for the ground around it, or far fewer than the total has estimated inside it. Not every combination of overlapping counts is tried, so a disagreement can go unflagged, or a total can estimate ground that other counts would have covered.
 4. **Unvisited ground** takes its count from the nearest season whose total has one, scaled by the change on ground that both totals counted. If that fails, or the ground was last counted as empty, it's unknown, and the total reads `1,234 + unknown`.
 5. **Years are compared** on the smallest groups of patches that cover the same ground in both totals. Where the totals don't line up, counts that were left out of them are used too. Estimates for unvisited ground are never compared.
 6. **A count is disputed** if its ground overlaps anything that's named in its season's Recounts rows, in any column. An estimate that's taken from one is marked, and so is its season's total, unless the dispute touches only the trend. A comparison lists its rows that use one.
@@ -84,4 +84,4 @@ The proofs hold for every input on which the program finishes. They start from t
 
 **Comparisons.** The two sides of a comparison are the very same ground, and are adjusted counts from the two seasons that it names. No ground is in it twice, and it has all the ground that the totals' adjusted counts cover exactly in both. Finding more among the counts that were left out, which seasons are compared, the list of what's left out, and the percentages are only tested.
 
-The ranges, the options and the printed report are only tested too. The tests compare the plots' figures and the boundaries with plain versions, and run made-up colonies of known size, with perfect counts and with wrong ones. In 400 noisy ones the ranges held the true total about 98% of the time, so they're a little cautious. They haven't been checked against field data.
+The marks for disputed counts, the ranges, the options and the printed report are only tested too. The tests compare the plots' figures and the boundaries with plain versions, and run made-up colonies of known size, with perfect counts and with wrong ones. In 400 noisy ones the ranges held the true total about 98% of the time, so they're a little cautious. They haven't been checked against field data.
