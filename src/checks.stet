@@ -54,7 +54,9 @@ pub fn find_remarks(checks: [Check]) -> List<Remark> {
   // No rejected check goes unlisted.
   claim every check in checks {
     if check.reject_reason is some(reason) {
-      any remark in result { remark.check == check and remark.finding == :rejected(reason) }
+      any remark in result {
+        remark.check == check and remark.finding == :rejected(reason)
+      }
     }
   }
 

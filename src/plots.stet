@@ -6,8 +6,11 @@ import ./estimate
 import ./season { Season }
 import ./sheet { Nests }
 
+// Every correction copies these, so they leave out a check's text.
+type Point { date: time.Date, nests: Nests }
+
 // One plot's checks in one season, in order of date, with at most one for a day.
-type Plot { checks: List<Check> } where not checks.is_empty()
+type Plot { checks: List<Point> } where not checks.is_empty()
 
 // The day on which the plots held the most nests.
 pub data Peak {
@@ -46,8 +49,12 @@ pub table Obstacle | message: Str {
 }
 
 pub fn find_timings(checks: [Check]) -> Map<Season, Timing> {
-  by_season =
-    by_plot(checks).map(own => Plot { checks: own }).group_by(plot => plot.checks[0].season)
+  var by_season = Map<Season, List<Plot>>()
+  for own in by_plot(checks) {
+    points = own.map(check => Point { date: check.date, nests: check.nests })
+    by_season.get_or_insert(own[0].season, []).push(Plot { checks: points })
+  }
+
   Map.of_pairs(by_season.map((season, plots) => (season, timing_of(plots))))
 }
 
