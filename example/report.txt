@@ -24,6 +24,7 @@ Ground                            2024/25  2025/26  Change        95% range
 Ridge -> Ridge East + Ridge West      944      862   -8.7%  -23.7% to +9.2%
 Shore                                 562      540   -3.9%  -15.2% to +8.8%
 All of this ground                  1,506    1,402   -6.9%  -17.9% to +5.5%
+Uses disputed counts: Ridge -> Ridge East + Ridge West
 Left out, for lack of matching counts in both: Moraine, Stack
 
 Season 2023/24
