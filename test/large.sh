@@ -43,6 +43,31 @@ awk 'BEGIN {
 [ "$(grep -c '^[0-9/]*  *A1  .* 648,700 or more in A1 + .* and 500,000 in A0 + ' report)" = 40 ]
 [ "$(wc -c < report)" -lt 10000000 ]
 
+# Every count is disputed, and every plot check is doubtful or rejected, bar the first and last.
+awk 'BEGIN {
+  print "season,patch,ground" > "patches.csv"
+  for (p = 0; p < 1000; p++) print "1980,A" p "," > "patches.csv"
+  print "date,plot,nests,reject_reason" > "plots.csv"
+  print "date,patch,nests" > "counts.csv"
+  for (year = 1980; year < 2020; year++) {
+    for (plot = 0; plot < 20; plot++)
+      for (day = 1; day <= 31; day++) {
+        printf "%d-12-%02d,P%d,%d,\n", year, day, plot, (day % 2 ? 100 : 200) > "plots.csv"
+        printf "%d-12-%02d,P%d,9,fog\n", year, day, plot > "plots.csv"
+      }
+    for (p = 0; p < 1000; p++)
+      if (p % 10 != year % 10)
+        printf "%d-12-02,A%d,100\n%d-12-02,A%d,200\n", year, p, year, p > "counts.csv"
+  }
+}'
+
+"$PROGRAM" counts.csv patches.csv plots.csv > report
+[ "$(grep -c 'doubtful plot check; estimate uses a disputed count$' report)" = 40 ]
+[ "$(grep -c '^Doubtful check' report)" = $((40 * 20 * 29)) ]
+[ "$(grep -c '^Rejected check' report)" = $((40 * 20 * 31)) ]
+[ "$(grep -c '(disputed)$' report)" = $((40 * 100)) ]
+[ "$(grep -c '^Uses disputed counts' report)" = 39 ]
+
 # The largest count that's allowed, scaled by the most extreme plots.
 printf 'season,patch,ground\n2024,A,\n2024,B,\n' > patches.csv
 printf 'date,plot,nests\n2024-12-01,P,100000000\n2024-12-02,P,1\n' > plots.csv
