@@ -1,10 +1,7 @@
 # Notes
 
 ## Open questions
-- **Is an estimate disputed if the count that's subtracted from it is?** Yes. If Gully is last season's Shore less this season's Beach, and Beach is disputed, it reads "(disputed)" though Shore isn't in doubt. The ticket names counts that are scaled, but also asks that every estimate taken from a disputed count says so.
-- **Where does a rejected check go if its season has no counts?** Such a season isn't in the report, but a rejected check has to be. So it's listed at the end, under "Seasons with no counts". Doubtful checks there affect no total, and aren't listed.
-- **What if only part of a gap was last counted as empty?** If a season had Shore 400, with Gully 0 inside it, and the next reached none of Shore, then Shore is estimated as a whole. It could be unknown instead.
-- **What if a season's own left-out count found a gap empty?** That takes boundaries that cross. The gap still gets its estimate, and a count of 0 with an estimate inside it is flagged, as for any total that's contradicted. The gap could be unknown instead.
+- **Does a season's own left-out count of 0 stop an estimate from area?** Yes. The ticket rules out ground that was counted as empty "in a season at least as near as the mapping's", and no season is nearer than its own. An estimate from another season's counts is still made in that case, as the ticket settles, so the two kinds differ here.
 
 ## Rules that must always hold
 1. No ground is counted twice, whether alone, in a merged patch or in an estimate for unvisited ground.
@@ -16,6 +13,9 @@
 7. Rejecting a plot check gives the same figures as deleting its row, and it still appears in the report.
 8. Warnings and marks never change a figure.
 9. Every comparison row or estimate that's taken from a disputed count says so.
+10. Areas only fill ground that would be unknown. They never change the figures of a count, a comparison or another estimate.
+11. An estimate from area says so, is above zero, and shares no ground with any other figure in its total.
+12. Without `--areas`, nothing in the report comes from areas, or mentions them.
 
 ## Other rules
 - The tolerance is 10% of the two counts' mean, unless `--tolerance` says otherwise. One count is taken to be off by 5%, unless `--count-error` does. A patch is taken to drift from the colony's trend by at least 10% in a year.
@@ -30,6 +30,7 @@
 - A plot that was only checked before the others began can set the peak, and so can a doubtful check.
 - A gap of any length in a plot's checks is interpolated. The report also warns of a missed peak, with a line for each gap, if the plots that span the peak were last checked more than 7 days before it, or next checked more than 7 days after it.
 - Every plot's checks are judged for being doubtful, even if they don't span the peak. Doubtful and rejected checks are listed by date, plot (ignoring case) and nests, each as its row has it.
+- A rejected check in a season with no counts is listed at the end, under "Seasons with no counts". Doubtful checks there affect no total, and aren't listed.
 - A correction uses only the plots whose checks span both the peak and the count's day. If they held more on that day than at the peak, the count stands as it is.
 - A count of 0 gives 0 pairs, but its range goes above 0 if the plots were below their peak that day.
 - A patch with no count that can be adjusted adds its highest raw count to the total, which is then incomplete.
@@ -45,5 +46,13 @@
 - Ground on which the totals can't be compared is tried again with all of its adjusted counts, less those that reach onto ground that the other season lacks.
 - Unvisited ground takes its count in the nearest season, scaled by the change on ground counted in both. If two are equally near, it's the earlier. The nearest may be a later one, so adding a year's counts can revise an earlier total.
 - A count that's left out of its total gives no figure for another season's estimate. If one season counted Shore and both of its parts, and the next reached only Beach, then Gully is estimated from Shore less Beach, or is unknown if no other ground gives a trend.
-- If the other season's total has unvisited ground within a larger patch, this season's counted part is subtracted. If that leaves nothing, the next nearest season is tried.
-- A patch whose adjusted counts come to 0 shows that its ground was empty, even if it's left out of its total. That season gives no estimate for a gap that was all empty, and no farther season gives one for a gap that has any of that ground. So an abandoned patch has to be recorded as 0 each season, or the total is marked incomplete.
+- If the other season's total has unvisited ground within a larger patch, this season's counted part is subtracted. If that leaves nothing, the next nearest season is tried. The estimate is marked as disputed if the count that's subtracted is, as well as if the one that's scaled is.
+- A patch whose adjusted counts come to 0 shows that its ground was empty, even if it's left out of its total. That season gives no estimate for a gap that was all empty, and no farther season gives one for a gap that has any of that ground. So an abandoned patch has to be recorded as 0 each season, or the total is marked incomplete, unless a nearer mapping has it.
+- A gap that the other season found only partly empty is estimated as a whole. If that had Shore 400, with Gully 0 inside it, and this season reached none of Shore, all of Shore gets an estimate.
+- A gap that its own season's left-out count found empty still gets its estimate from another season. A count of 0 with an estimate inside it is flagged, as for any total that's contradicted.
+- A season that has a mapping and no counts stays out of the report. A patch that's listed twice in one mapping shares ground with itself, and is refused.
+- Mappings are tried nearest season first, and the earlier on a tie. One gives a season nothing if it lines up with the total's adjusted counts in fewer than two groups, or those have no pairs.
+- A mapped patch gets no estimate if any of its ground was counted as empty in a season at least as near as the mapping's. That includes a season that's just as near on the other side.
+- An estimate from area is rounded to the nearest pair, halves up, and is at least 1. One above 100,000,000 isn't made, and the next mapping is tried. The density is only rounded where it's printed, also halves up.
+- An estimate from area has two standard errors. One is s times its pairs, and is independent. The other is that over √n, and adds in full to the errors that a total's figures share. For n groups, s² is n/(n−1) times their mean of (own density / density − 1)², weighted by area, and s is at least 0.25.
+- Estimates from area are named as the other estimates are, and follow them in order of name. Left-out counts are checked against them, so `--areas` can add recounts and marks. One is marked as disputed if any count in its groups is.
