@@ -6,6 +6,7 @@ import system
 import ./census
 import ./checks
 import ./counts { Count }
+import ./mappings
 import ./patches
 import ./plots
 import ./report
@@ -18,6 +19,7 @@ data Options {
   counts: cli.File,          // CSV of date, patch, nests and optionally reject_reason
   patches: cli.File,         // CSV of season, patch, ground and optionally new_ground
   plots: cli.File,           // CSV of date, plot, nests and optionally reject_reason
+  areas: cli.File?,          // CSV of season, patch and area, to estimate unreachable ground
   tolerance: Percent = 10,   // how far apart repeat counts may be
   count_error: Percent = 5,  // the standard error of one count
   baseline: Text?,           // compare each season with this one, not with the one before
@@ -28,6 +30,7 @@ Options is cli.Cli {
   counts as "COUNTS",
   patches as "PATCHES",
   plots as "PLOTS",
+  areas as "--areas FILE",
   tolerance as "--tolerance PERCENT",
   count_error as "--count-error PERCENT",
   baseline as "--baseline SEASON",
@@ -62,6 +65,12 @@ fn run(options: Options) {
   atlas = load(options.patches, text => patches.read_atlas(text))
   all_counts = load(options.counts, text => counts.read_counts(text, atlas, calendar))
   all_checks = load(options.plots, text => checks.read_checks(text, calendar))
+  _ = if options.areas is some(file) {
+    load(file, text => mappings.read_mappings(text, atlas, calendar))
+  } else {
+    []
+  }
+
   timings = plots.find_timings(all_checks)
   settings = census.Settings {
     calendar,

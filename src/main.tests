@@ -945,3 +945,32 @@ test "each long gap beside the peak has a line in its place, and the total has o
     }
   })
 }
+
+// ## Estimates from area
+
+test "a mistake in the areas names its file and line, and no report is printed" with scenarios {
+  with_colony(() => {
+    write_file(
+      "patches",
+      """
+        season,patch,ground
+        2023,Beach,
+        2023,Gully,
+        2023,Ridge,
+        2023,Shore,Beach + Gully
+        """,
+    )
+    rows = "2023-12-02,Beach,400,\n2023-12-02,Ridge,600,"
+    expect run_census(rows, "--areas areas") == refusal(2, "areas: no such file or folder")
+
+    write_file("areas", "season,patch,area\n2023,Shore,625\n2023,Ridge,750\n2023,Gully,125\n")
+    expect run_census(rows, "--areas areas") == refusal(
+      1,
+      `areas: line 4: "Gully" shares ground with "Shore", which already has an area in 2023/24`,
+    )
+
+    write_file("areas", "season,patch,area\n2023,Beach,500\n2023,Ridge,750\n2023,Gully,0\n")
+    expect run_census(rows, "--areas areas")
+      == refusal(1, "areas: line 4: area can't be 0. Empty ground is recorded as a count of 0")
+  })
+}
