@@ -2,6 +2,7 @@
 import time
 import ./checks { read_checks }
 import ./counts { Count }
+import ./mappings { MappedPatch, Mapping, SquareMetres }
 import ./patches { Patch }
 import ./plots { Timing }
 import ./season { Calendar, Season }
@@ -40,4 +41,10 @@ pub fn survey_of(counts: [Count]) -> Survey {
 pub fn tally_of(patch_counts: [(Str, Nests)]) -> Tally {
   surveys = patch_counts.map(((name, nests)) => survey_of([count(name, 2, nests)]))
   survey.tally_surveys(patch("abcdef").ground, surveys)
+}
+
+pub fn mapping_of(season: Season, areas: [(Str, SquareMetres)]) -> Mapping {
+  patches =
+    Map.of(areas, ((name, area)) => ("{name}", MappedPatch { ground: patch(name).ground, area }))
+  Mapping { season, patches }
 }

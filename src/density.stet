@@ -1,0 +1,71 @@
+// How densely a season's pairs nest on the ground that was both counted and mapped.
+
+import ./compare
+import ./estimate { Estimate }
+import ./mappings { Mapping, SquareMetres }
+import ./patches { Ground }
+import ./sheet { Nests }
+import ./tally { Entry, Tally }
+
+// A patch is taken to stray from the colony's density by at least this share.
+const least_spread = 0.25
+
+// Counts and mapped patches that cover the very same ground.
+type Group { pairs: Size, area: Size }
+
+pub data Density {
+  pairs: Size,
+  area: Size,
+  groups: Size,
+  spread: F64,      // how far one group strays from the density, as a share of it
+  counted: Ground,  // the groups' ground
+} where pairs > 0 and area > 0 and groups >= 2
+
+// This is none with fewer than two groups, or no pairs in them.
+pub fn find_density(tally: Tally, mapping: Mapping) -> Density? {
+  matches = compare.equivalent_ground(tally, outline(mapping, tally.colony))
+  groups = matches.map(one => Group {
+    pairs: compare.pairs_in(one.ours).pairs,
+    area: one.theirs.sum(entry => Int(mapping.patches[entry.name].area)),
+  })
+
+  all = Group { pairs: groups.sum(group => group.pairs), area: groups.sum(group => group.area) }
+  if groups.size < 2 or all.pairs == 0 { return none }
+  Density {
+    pairs: all.pairs,
+    area: all.area,
+    groups: groups.size,
+    spread: find_spread(groups, all),
+    counted: compare.ground_of(matches.flat_map(one => one.ours)),
+  }
+}
+
+// The mapped patches as if they'd been counted, so that they line up as another season's would.
+fn outline(mapping: Mapping, colony: Ground) -> Tally {
+  entries = mapping.patches.map((name, patch) => Entry {
+    name,
+    ground: patch.ground,
+    estimate: Estimate {},
+    basis: :adjusted,
+  })
+
+  Tally.of(colony, entries)
+}
+
+fn Group.density(self) -> F64 { F64(@pairs) / F64(@area) }
+
+fn find_spread(groups: [Group], all: Group) -> F64 {
+  scatter = groups.sum(group => F64(group.area) * (group.density() / all.density() - 1.0).powi(2))
+  variance = scatter / F64(all.area) * F64(groups.size) / F64(groups.size - 1)
+  max(variance.sqrt(), least_spread)
+}
+
+// The pairs on some ground that wasn't counted. This is none if it's more than any count could be.
+pub fn Density.estimate(self, area: SquareMetres) -> Estimate? {
+  nearest = try Nests.of(try area.mul_div(@pairs, @area, :half_up))
+  pairs = max(nearest, 1)
+  error = @spread * F64(pairs)
+
+  // The patch strays from the density by itself, but an error in the density is in every estimate.
+  Estimate { pairs, own_variance: error.powi(2), shared_error: error / F64(@groups).sqrt() }
+}
