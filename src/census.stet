@@ -47,7 +47,7 @@ pub data Census { settings: Settings, years: List<Year>, comparisons: List<Compa
 // Whether one of `year`'s figures is an estimate that's taken from a disputed count. The counts
 // that only set the trend are left aside.
 pub fn Census.is_disputed(self, entry: Entry, year: Year) -> Bool {
-  :filled(from) = entry.basis else return false
+  :filled(:from_counts(from)) = entry.basis else return false
   year.disputed.has_any(from.subtracted)
     or @years.any(source => source.season == from.season and source.disputed.has_any(from.scaled))
 }

@@ -355,7 +355,7 @@ test "however counts overlap, ground that was last counted as empty gets no esti
     for year in census_of_counts(seen).years {
       age = year.season - 2020
       for entry in year.tally.entries {
-        :filled(from) = entry.basis else continue
+        :filled(:from_counts(from)) = entry.basis else continue
         (ground, source) = (mask_in(entry.name), from.season - 2020)
         expect (ground & ~empty_mask(seen, source)) != 0
         for nearer in [age - 1, age + 1, age - 2, age + 2] {

@@ -1,11 +1,13 @@
-// Estimates the ground that nobody counted, from a season in which somebody did.
+// Estimates the ground that nobody counted, from a season in which somebody did, or from its area.
 
 import ./compare { Block, Match }
+import ./density
 import ./estimate { Estimate }
+import ./mappings { Mapping }
 import ./patches { Ground, Patch, Piece }
 import ./season { Season }
 import ./sheet
-import ./tally { Entry, Projection, Tally }
+import ./tally { Entry, Measurement, Projection, Tally }
 
 // A patch is taken to stray from the colony's trend by at least this share in a year.
 const least_yearly_drift = 0.1
@@ -34,19 +36,23 @@ pub fn fill_gaps(edit tally: Tally, season: Season, sources: [Source], named: [P
       ground = gap_in(block) else continue
       if not unknown.has_all(ground) or source.empty.has_all(ground) { continue }
       estimate = project(block, trend else continue) else continue
-      name = patches.name_areas(ground, named).map(area => area.name).sorted().join(" + ")
+      name = name_of(ground, named)
       from = Projection {
         season: source.season,
         scaled: compare.ground_of(block.theirs),
         subtracted: compare.ground_of(block.ours),
       }
 
-      entry = Entry { name, ground, estimate, basis: :filled(from) }
+      entry = Entry { name, ground, estimate, basis: :filled(:from_counts(from)) }
       prove tally.colony.has_all(entry.ground)
       prove rests_on(entry, source)
       _ = tally.add(entry)
     }
   }
+}
+
+fn name_of(ground: Ground, named: [Patch]) -> Text {
+  patches.name_areas(ground, named).map(area => area.name).sorted().join(" + ")
 }
 
 // Whether the counts are left as they were, and all that's added is marked as an estimate, for the
@@ -64,9 +70,11 @@ pub spec fn is_fill(entry: Entry, colony: Ground, sources: [Source]) -> Bool {
 }
 
 spec fn rests_on(entry: Entry, source: Source) -> Bool {
-  entry.basis is :filled(from) and from.season == source.season and every piece in entry.ground {
-    source.tally.entries.any(counted => counted.basis is :adjusted and counted.ground.has(piece))
-  }
+  entry.basis is :filled(:from_counts(from))
+    and from.season == source.season
+    and every piece in entry.ground {
+      source.tally.entries.any(counted => counted.basis is :adjusted and counted.ground.has(piece))
+    }
 }
 
 // The part of a block that only the other season counted, if that season counted all of the block.
@@ -118,4 +126,38 @@ fn project(block: Block, trend: Trend) -> Estimate? {
     own_variance: source.own_variance * trend.ratio.powi(2) + drift + counted.own_variance,
     shared_error: expected * trend.variance.sqrt(),
   }
+}
+
+// Each mapped patch that's wholly unknown takes the nearest mapping that can fill it, and the
+// earlier of two that are equally near. `seasons` are all that have counts, including this one.
+pub fn fill_from_area(
+  edit tally: Tally,
+  season: Season,
+  mappings: [Mapping],
+  seasons: [Source],
+  named: [Patch],
+) {
+  for mapping in mappings.sorted_by(one => ((one.season - season).abs(), one.season)) {
+    open =
+      tally.unknown().difference(empty_within((mapping.season - season).abs(), season, seasons))
+    gaps = mapping.patches.values().filter(patch => open.has_all(patch.ground))
+    if gaps.is_empty() { continue }
+    found = Frozen.of(density.find_density(tally, mapping) else continue)
+    for gap in gaps {
+      estimate = found.value.estimate(gap.area) else continue
+      from = Measurement { season: mapping.season, area: gap.area, density: found }
+      name = name_of(gap.ground, named)
+      _ = tally.add(Entry { name, ground: gap.ground, estimate, basis: :filled(:from_area(from)) })
+    }
+  }
+}
+
+// The ground that was counted as empty at most this many years before or after `season`.
+fn empty_within(years: Int, season: Season, seasons: [Source]) -> Ground {
+  var empty = Set<Piece>()
+  for source in seasons {
+    if (source.season - season).abs() <= years { empty.add_all(source.empty) }
+  }
+
+  empty
 }

@@ -1,5 +1,6 @@
 import random
-import ./fixtures { count, patch, survey_of, tally_of }
+import ./fixtures { count, mapping_of, patch, survey_of, tally_of }
+import ./mappings { SquareMetres }
 import ./sheet { Nests }
 import ./survey
 
@@ -28,7 +29,7 @@ fn tally_from(counts: Counts) -> Tally {
 // Says what was filled in for 2024.
 fn fills(now: Counts, others: [(Season, Counts)]) -> List<Text> {
   filled_tally(now, others).entries.filter_map(entry => {
-    :filled(from) = entry.basis else return none
+    :filled(:from_counts(from)) = entry.basis else return none
     "{entry.name} {entry.estimate.pairs} from {from.season}"
   })
 }
@@ -158,11 +159,64 @@ test "however boundaries move, ground that was last seen empty gets no estimate"
   for _ in 0..20 {
     (now, near, far) = (drawn_counts(edit rng), drawn_counts(edit rng), drawn_counts(edit rng))
     for entry in filled_tally(now, [(2022, far), (2023, near)]).entries {
-      :filled(Projection { season, .. }) = entry.basis else continue
+      :filled(:from_counts(Projection { season, .. })) = entry.basis else continue
       expect not entry.ground.all(
         piece => was_empty(piece, if season == 2023 { near } else { far })
       )
       expect season == 2023 or not entry.ground.any(piece => was_empty(piece, near))
     }
   }
+}
+
+// ## From area
+
+type Areas = List<(Text, SquareMetres)>
+
+// Says what was filled in from area for 2024, which counted 100 pairs on each of a and b. Every
+// mapping gives those 100 m² each, and `empties` has the ground that some seasons found empty.
+fn area_fills(mapped: [(Season, Areas)], empties: [(Season, Str)] = []) -> List<Text> {
+  counted = tally_of([("a", 100), ("b", 100)])
+  grounds = empties.map(((_, name)) => patch(name).ground)
+  var seasons = List<Source>()
+  for at, empty in grounds {
+    seasons.push(Source { season: empties[at].0, tally: counted, empty })
+  }
+
+  mappings = mapped.map(((season, areas)) => {
+    mapping_of(season, areas.map(((name, area)) => (name[..], area)) + [("a", 100), ("b", 100)])
+  })
+
+  var tally = copy counted
+  fill_from_area(edit tally, 2024, mappings, seasons, ["c", "d", "ef"].map(name => patch(name)))
+  tally.entries.filter_map(entry => {
+    :filled(:from_area(from)) = entry.basis else return none
+    "{entry.name} {entry.estimate.pairs} from {from.season}"
+  })
+}
+
+test "the nearest mapping is used, and the earlier one in a tie" {
+  mapped: List<(Season, Areas)> = [
+    (2020, [("c", 1), ("d", 1), ("ef", 20)]),
+    (2025, [("c", 25), ("d", 35)]),
+    (2023, [("c", 23)]),
+  ]
+  expect area_fills(mapped) == ["c 23 from 2023", "d 35 from 2025", "ef 20 from 2020"]
+}
+
+test "a mapped patch that's only partly unknown gets no estimate" {
+  expect area_fills([(2024, [("c", 5)]), (2023, [("cd", 50)])]) == ["c 5 from 2024"]
+}
+
+test "mapped ground that the colony spread to later isn't filled in" {
+  expect area_fills([(2025, [("z", 50), ("cy", 50)])]) == []
+}
+
+test "an estimate from area is named by this season's patches" {
+  expect area_fills([(2020, [("cde", 50)])]) == ["c + d + ground e 50 from 2020"]
+}
+
+test "ground that was empty in a season at least as near as the mapping's gets no estimate" {
+  mapped: List<(Season, Areas)> = [(2022, [("cd", 50)])]
+  expect area_fills(mapped, [(each(2022..=2026), "de")]) == []
+  expect area_fills(mapped, [(each(2021, 2027), "de")]) == ["c + d 50 from 2022"]
 }

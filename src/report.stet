@@ -234,7 +234,7 @@ fn season_section(year: Year, remarks: [Remark], census: Census) -> Text {
   calendar = census.settings.calendar
   var lines = year.surveys.flat_map(found => survey_lines(found, year.tally, year.recounts))
   for entry in year.tally.entries {
-    :filled(from) = entry.basis else continue
+    :filled(:from_counts(from)) = entry.basis else continue
     mark = if census.is_disputed(entry, year) { " (disputed)" } else { "" }
     lines.push(Line {
       patch: entry.name,

@@ -1,17 +1,24 @@
 // What goes into one season's total. All of it has to pass through `Tally.add`.
 
+import ./density { Density }
 import ./estimate { Estimate }
+import ./mappings { SquareMetres }
 import ./patches { Ground, Piece }
 import ./season { Season }
 
 pub type Basis =
-  | adjusted            // counted, and scaled to the peak
-  | unadjusted          // counted, but only the nests that were seen are known
-  | filled(Projection)  // not counted, and estimated from another season
+  | adjusted        // counted, and scaled to the peak
+  | unadjusted      // counted, but only the nests that were seen are known
+  | filled(Method)  // not counted, but estimated
+
+pub type Method = from_counts(Projection) | from_area(Measurement)
 
 // An estimate is that season's counts on the `scaled` ground, carried over by the trend, less this
 // season's counts on the `subtracted` ground.
 pub data Projection { season: Season, scaled: Ground, subtracted: Ground }
+
+// An estimate is the area that the mapping of `season` gives, at the density that it gives.
+pub data Measurement { season: Season, area: SquareMetres, density: Frozen<Density> }
 
 pub data Entry { name: Text, ground: Ground, estimate: Estimate, basis: Basis }
 
