@@ -3,6 +3,7 @@
 import ./compare { Match }
 import ./counts { Count }
 import ./fill { Source }
+import ./mappings { Mapping }
 import ./patches { Area, Atlas, Ground, Piece }
 import ./plots { Peak, Timing }
 import ./recount { Recount }
@@ -59,6 +60,7 @@ pub fn take_census(
   atlas: Atlas,
   counts: [Count],
   timings: Map<Season, Timing>,
+  mappings: [Mapping],
   settings: Settings,
 ) -> Census {
   // Every count is under its own season and patch, once, and nothing else is there.
@@ -91,7 +93,7 @@ pub fn take_census(
     }
 
     peak = timings.get(work.season)?.peak
-    years.push(complete_year(work, peak, tallies, atlas, settings.tolerance))
+    years.push(complete_year(work, peak, tallies, mappings, atlas, settings.tolerance))
   }
 
   comparisons = compare_all(years, settings.baseline, atlas)
@@ -155,11 +157,12 @@ spec fn is_checked(year: Year, tolerance: Percent) -> Bool {
 }
 
 // Fills in the gaps from the other seasons' `tallies`, each of which comes with the ground that it
-// found empty. Only then can the total be checked.
+// found empty, and what's left from the `mappings`. Only then can the total be checked.
 fn complete_year(
   take work: Fieldwork,
   peak: Peak?,
   tallies: [(Season, Tally, Ground)],
+  mappings: [Mapping],
   atlas: Atlas,
   tolerance: Percent,
 ) -> Year {
@@ -168,15 +171,16 @@ fn complete_year(
   claim is_added_up(result, atlas) and is_checked(result, tolerance)
 
   var sources = List<Source>()
-  for other in tallies {
-    if other.0 != work.season {
-      sources.push(Source { season: other.0, tally: other.1, empty: other.2 })
-    }
+  for one in tallies {
+    sources.push(Source { season: one.0, tally: one.1, empty: one.2 })
   }
+
+  others = sources.filter(source => source.season != work.season)
 
   var tally = copy work.tally
   named = atlas.patches(work.season)
-  fill.fill_gaps(edit tally, work.season, sources, named)
+  fill.fill_gaps(edit tally, work.season, others, named)
+  fill.fill_from_area(edit tally, work.season, mappings, sources, named)
   recounts = recount.find_recounts(work.surveys, tally, tolerance)
   proof recount.never_misleads(tally, work.surveys, recounts, tolerance)
   prove has_every_count(tally, work.surveys)

@@ -9,6 +9,7 @@ fn census_of(patch_rows: Str, count_rows: Str, plot_rows: Str) -> Census {
     atlas,
     counts.read_counts("date,patch,nests,reject_reason\n{count_rows}", atlas, Calendar {}),
     timings_of("date,plot,nests\n{plot_rows}"),
+    [],
     Settings {},
   )
 }

@@ -65,7 +65,7 @@ fn run(options: Options) {
   atlas = load(options.patches, text => patches.read_atlas(text))
   all_counts = load(options.counts, text => counts.read_counts(text, atlas, calendar))
   all_checks = load(options.plots, text => checks.read_checks(text, calendar))
-  _ = if options.areas is some(file) {
+  all_mappings = if options.areas is some(file) {
     load(file, text => mappings.read_mappings(text, atlas, calendar))
   } else {
     []
@@ -79,7 +79,7 @@ fn run(options: Options) {
     baseline: if options.baseline is some(text) { find_baseline(text, all_counts) } else { none },
   }
 
-  results = census.take_census(atlas, all_counts, timings, settings)
+  results = census.take_census(atlas, all_counts, timings, all_mappings, settings)
   io.write_stdout(report.render(results, checks.find_remarks(all_checks))) catch e {
     fail Failure { exit_code: 3, message: "the report is incomplete: {e.reason}" }
   }

@@ -13,7 +13,7 @@ import ./plots { Peak }
 import ./recount { Reason, Recount }
 import ./season { Calendar, Season }
 import ./survey { Percent, Reading, Survey }
-import ./tally { Entry, Tally }
+import ./tally { Entry, Method, Tally }
 
 const legend = """
   Plots: the reference plots' nests on the day / at the peak. ~ marks a check that was interpolated.
@@ -72,7 +72,9 @@ fn total_notes(year: Year, remarks: [Remark], census: Census) -> Text {
   if not year.tally.is_complete() { parts.push("INCOMPLETE") }
   filled = year.tally.entries.filter(entry => entry.basis is :filled(_))
   if not filled.is_empty() {
-    parts.push("includes {compare.pairs_in(filled).pairs.with_commas()} on uncounted ground")
+    from_area = compare.pairs_in(filled.filter(entry => is_from_area(entry))).pairs
+    share = if from_area > 0 { " ({from_area.with_commas()} from area)" } else { "" }
+    parts.push("includes {compare.pairs_in(filled).pairs.with_commas()} on uncounted ground{share}")
   }
 
   if not year.recounts.is_empty() { parts.push("recount needed") }
@@ -84,6 +86,8 @@ fn total_notes(year: Year, remarks: [Remark], census: Census) -> Text {
 
   notes(parts)
 }
+
+fn is_from_area(entry: Entry) -> Bool { entry.basis is :filled(:from_area(_)) }
 
 // ## Recounts
 
@@ -233,15 +237,17 @@ fn Line.cells(self) -> List<Text> {
 fn season_section(year: Year, remarks: [Remark], census: Census) -> Text {
   calendar = census.settings.calendar
   var lines = year.surveys.flat_map(found => survey_lines(found, year.tally, year.recounts))
-  for entry in year.tally.entries {
-    :filled(:from_counts(from)) = entry.basis else continue
+  from_counts = year.tally.entries.filter(entry => entry.basis is :filled(:from_counts(_)))
+  from_area = year.tally.entries.filter(entry => is_from_area(entry))
+  for entry in from_counts + from_area.sorted_by(one => one.name[..]) {
+    :filled(method) = entry.basis else continue
     mark = if census.is_disputed(entry, year) { " (disputed)" } else { "" }
     lines.push(Line {
       patch: entry.name,
       date: why_uncounted(entry.ground, year),
       pairs: entry.estimate.pairs.with_commas(),
       range: range_text(entry.estimate),
-      note: "estimated from {calendar.label(from.season)}{mark}",
+      note: "estimated from {source_text(method, calendar)}{mark}",
     })
   }
 
@@ -258,6 +264,19 @@ fn season_section(year: Year, remarks: [Remark], census: Census) -> Text {
   rows = unicode.format_table([header] + lines.map(line => line.cells()), line_alignments)
   heading("Season {calendar.label(year.season)}")
     + "{peak_text(year.peak)}\n{remarks_text(remarks)}\n{rows}"
+}
+
+type Hundredths = Decimal(2)
+
+fn source_text(method: Method, calendar: Calendar) -> Text {
+  match method {
+    :from_counts(from) => calendar.label(from.season)
+    :from_area(from) => {
+      density = Hundredths.from_ratio(from.density.pairs, from.density.area, :half_up)
+        else panic("an estimate is limited to max_nests")
+      "{from.area.with_commas()} m² in {calendar.label(from.season)}, at {density} pairs per m²"
+    }
+  }
 }
 
 fn peak_text(found: Peak?) -> Text {
