@@ -46,11 +46,18 @@ pub fn Comparison.is_disputed(self, one: Match) -> Bool {
 pub data Census { settings: Settings, years: List<Year>, comparisons: List<Comparison> }
 
 // Whether one of `year`'s figures is an estimate that's taken from a disputed count. The counts
-// that only set the trend are left aside.
+// that only set the trend are left aside, but not those that set the density.
 pub fn Census.is_disputed(self, entry: Entry, year: Year) -> Bool {
-  :filled(:from_counts(from)) = entry.basis else return false
-  year.disputed.has_any(from.subtracted)
-    or @years.any(source => source.season == from.season and source.disputed.has_any(from.scaled))
+  :filled(method) = entry.basis else return false
+  match method {
+    :from_counts(from) => {
+      year.disputed.has_any(from.subtracted)
+        or @years.any(
+          source => source.season == from.season and source.disputed.has_any(from.scaled)
+        )
+    }
+    :from_area(from) => year.disputed.has_any(from.density.counted)
+  }
 }
 
 // A season as its own counts leave it, before its gaps are filled from the others.

@@ -1290,3 +1290,63 @@ test "the density is printed to two decimals, halves up" with scenarios {
     )
   })
 }
+
+test "a left-out count is checked against an estimate from area" with scenarios {
+  count_rows = """
+    date,patch,nests
+    2023-12-02,Beach,400
+    2023-12-02,Ridge,600
+    2023-12-20,Shore,900
+    """
+  patch_rows = """
+    season,patch,ground
+    2023,Beach,
+    2023,Gully,
+    2023,Ridge,
+    2023,Shore,Beach + Gully
+    """
+  area_rows = """
+    season,patch,area
+    2023,Beach,500
+    2023,Ridge,750
+    2023,Gully,125
+    """
+  expect_area_report(count_rows, patch_rows, area_rows, """
+    Colony totals
+    =============
+    Season   Breeding pairs       95% range  Notes
+    2023/24           1,100  1,011 to 1,197  includes 100 on uncounted ground (100 from area); recount needed; estimate uses a disputed count
+
+    Recounts (tolerance 10%)
+    ========================
+    Season   Patch    Gap  Counts
+    2023/24  Shore  57.1%  at peak, 900 or more, but the total has 500 for Beach + Gully
+
+    Season 2023/24
+    ==============
+    The peak was on 2023-12-02, with 100 nests in 1 reference plot.
+
+    Patch  Date             Raw count    Plots  At peak  Pairs       95% range  Notes
+    Beach  2023-12-02             400  100/100      400    400      362 to 442
+    Ridge  2023-12-02             600  100/100      600    600      544 to 662
+    Shore  2023-12-20             900                                           RECOUNT; not adjusted: the plot checks don't span this day and the peak; left out: overlaps Beach
+    Gully  no usable count                                 100       55 to 180  estimated from 125 m² in 2023/24, at 0.80 pairs per m² (disputed)
+    Total                                                1,100  1,011 to 1,197
+    """)
+}
+
+test "an estimate from area is marked just if a count in its groups is disputed" with scenarios {
+  with_colony(() => {
+    write_file("patches", "{patches_file}\n2023,Ridge,\n2023,Stack,\n")
+    write_file("areas", "season,patch,area\n2023,Beach,100\n2023,Gully,100\n2023,Stack,50\n")
+    rows = "2024-12-02,Beach,100,\n2024-12-02,Gully,100,\n2024-12-02,Ridge,100,\n"
+    (more_rows, is_marked) = each(
+      ("2024-12-02,Gully,150,", true),
+      ("2024-12-02,Ridge,150,", false),                         // Ridge isn't mapped.
+      ("2023-12-02,Gully,100,\n2023-12-02,Gully,150,", false),  // That's the mapping's season.
+    )
+    lines = report_lines(rows + more_rows, "--areas areas")
+    expect lines.count(line => line.ends_with("pairs per m² (disputed)")) == Int(is_marked)
+    expect total_row(lines, 2024).ends_with("; estimate uses a disputed count") == is_marked
+  })
+}
