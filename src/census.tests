@@ -1,15 +1,17 @@
 // These tests make up colonies whose true size is known, and see whether the census finds it.
 import random
+import ./estimate { Estimate }
 import ./fixtures { timings_of }
+import ./mappings
 import ./report
 
-fn census_of(patch_rows: Str, count_rows: Str, plot_rows: Str) -> Census {
+fn census_of(patch_rows: Str, count_rows: Str, plot_rows: Str, area_rows: Str = "") -> Census {
   atlas = patches.read_atlas("season,patch,ground\n{patch_rows}")
   take_census(
     atlas,
     counts.read_counts("date,patch,nests,reject_reason\n{count_rows}", atlas, Calendar {}),
     timings_of("date,plot,nests\n{plot_rows}"),
-    [],
+    mappings.read_mappings("season,patch,area\n{area_rows}", atlas, Calendar {}),
     Settings {},
   )
 }
@@ -366,6 +368,171 @@ test "however counts overlap, ground that was last counted as empty gets no esti
       }
     }
   }
+}
+
+// ## Estimates from area
+
+// Here a patch is a run of up to three of six pieces along a shore, with a bit for each.
+const shore_masks = [1, 2, 4, 8, 16, 32, 3, 6, 12, 24, 48, 7, 56]
+
+// A row of the counts, with its nests, or of the areas, with its square metres.
+data Drawn { age: Int, mask: Int, amount: Int, is_late: Bool = false }
+data Colony { counts: List<Drawn>, areas: List<Drawn> }
+
+// Counts overlap, and some are 0 or too late to be adjusted. The last piece is never counted alone.
+fn drawn_colony(edit rng: random.Rng) -> Colony {
+  var colony = Colony { counts: [Drawn { age: 3, mask: 1, amount: 70 }], areas: [] }
+  for age in 1..=5 {
+    is_counted = rng.below(2) == 0
+    var mapped = 0
+    for mask in shore_masks {
+      if is_counted and mask != 32 and rng.below(if mask is 1 | 2 | 4 { 2 } else { 8 }) == 0 {
+        amount = if rng.below(5) == 0 { 0 } else { 1 + rng.below(500) }
+        colony.counts.push(Drawn { age, mask, amount, is_late: rng.below(8) == 0 })
+      }
+
+      if (mapped & mask) == 0 and rng.below(3) > 0 {
+        mapped |= mask
+        amount = 1 + rng.below([3, 1000, 1000, 100_000_000][rng.below(4)])
+        colony.areas.push(Drawn { age, mask, amount })
+      }
+    }
+  }
+
+  rng.shuffle(edit colony.areas)
+  colony
+}
+
+fn Colony.census(self) -> Census {
+  patch_rows = shore_masks.map(mask => {
+    pieces = [0, 1, 2, 3, 4, 5].filter(piece => (mask >> piece) % 2 == 1)
+    "2021,M{mask},{pieces.map(piece => "g{piece}").join("+")}\n"
+  })
+
+  census_of(
+    patch_rows.join(""),
+    @counts
+      .map(row => "202{row.age}-12-0{1 + Int(row.is_late)},M{row.mask},{row.amount},\n")
+      .join(""),
+    [1, 2, 3, 4, 5].map(age => "202{age}-12-01,P,100\n").join(""),
+    @areas.map(row => "202{row.age},M{row.mask},{row.amount}\n").join(""),
+  )
+}
+
+fn union_of(rows: [Drawn]) -> Int {
+  var mask = 0
+  for row in rows { mask |= row.mask }
+  mask
+}
+
+fn rows_inside(ground: Int, rows: [Drawn]) -> List<Drawn> {
+  rows.filter(row => (row.mask | ground) == ground)
+}
+
+// The pairs and the area of each smallest ground that both the counts and the mapping cover
+// exactly.
+fn plain_groups(counted: [Drawn], mapped: [Drawn]) -> List<(Int, Int)> {
+  var groups = List<(Int, Int)>(), taken = 0
+  for ground in 1..64 {
+    (ours, theirs) = (rows_inside(ground, counted), rows_inside(ground, mapped))
+    if (ground & taken) == 0 and union_of(ours) == ground and union_of(theirs) == ground {
+      taken |= ground
+      groups.push((ours.sum(row => row.amount), theirs.sum(row => row.amount)))
+    }
+  }
+
+  groups
+}
+
+fn plain_estimate(area: Int, groups: [(Int, Int)]) -> Estimate? {
+  (all_pairs, all_area) = (groups.sum(group => group.0), groups.sum(group => group.1))
+  if groups.size < 2 or all_pairs == 0 { return none }
+  pairs = max((2 * area * all_pairs + all_area) / (2 * all_area), 1)
+  if pairs > 100_000_000 { return none }
+  (density, n) = (F64(all_pairs) / F64(all_area), F64(groups.size))
+  mean = groups.sum(((own, size)) => {
+    F64(size) / F64(all_area) * (F64(own) / F64(size) / density - 1.0).powi(2)
+  })
+
+  error = max((mean * n / (n - 1.0)).sqrt(), 0.25) * F64(pairs)
+  Estimate { pairs, own_variance: error * error, shared_error: error / n.sqrt() }
+}
+
+// A plain version of the estimates that areas add to a year that was worked out without them. Each
+// comes with the row of areas that it's for.
+fn plain_area_fills(year: Year, colony: Colony) -> List<(Drawn, Estimate)> {
+  age = year.season - 2020
+  counted = year.tally.entries
+    .filter(entry => entry.basis is :adjusted)
+    .map(entry => Drawn { age, mask: mask_in(entry.name), amount: entry.estimate.pairs })
+  var known = mask_in(year.tally.entries.map(entry => entry.name).join(" "))
+  var fills = List<(Drawn, Estimate)>()
+  for offset in [0, -1, 1, -2, 2, -3, 3, -4, 4] {
+    mapped = colony.areas.filter(row => row.age == age + offset)
+    groups = plain_groups(counted, mapped)
+    empty = colony.counts.filter(
+      row => row.amount == 0 and not row.is_late and (row.age - age).abs() <= offset.abs()
+    )
+    for row in mapped {
+      if (row.mask & (known | union_of(empty))) != 0 { continue }
+      fills.push((row, plain_estimate(row.amount, groups) else continue))
+      known |= row.mask
+    }
+  }
+
+  fills.sorted_by(((row, _)) => "M{row.mask}")
+}
+
+fn is_close(a: F64, b: F64) -> Bool { (a - b).abs() <= 1e-9 * b }
+
+test "the estimates from area, and their rows, are those of a plain version" (seed: u32) {
+  set_time_limit(120s)
+  var rng = random.new(seed)
+  for _ in 0..4 {
+    colony = drawn_colony(edit rng)
+    census = colony.census()
+    text = report.render(census, [])
+    for at, before in Colony { ..colony, areas: [] }.census().years {
+      expected = plain_area_fills(before, colony)
+      added = census.years[at].tally.entries[before.tally.entries.size..]
+      lines = section(text, "Season {label(before.season - 2020)}")
+        .filter(line => line.contains("estimated from"))
+      expect added.size == expected.size
+      expect lines.count(line => line.contains("m²")) == expected.size
+      for order, entry in added.sorted_by(one => one.name[..]) {
+        (row, estimate) = expected[order]
+        expect (entry.name, entry.estimate.pairs) == ("M{row.mask}", estimate.pairs)
+        expect is_close(entry.estimate.own_variance, estimate.own_variance)
+        expect is_close(entry.estimate.shared_error, estimate.shared_error)
+        line = lines.last_items(expected.size)[order]
+        expect line.starts_with("M{row.mask} ")
+          and line.contains("from {row.amount.with_commas()} m² in {label(row.age)}, at ")
+      }
+    }
+  }
+}
+
+test "areas change no count, comparison or other estimate, and drop no recount" (seed: u32) {
+  set_time_limit(120s)
+  var rng = random.new(seed)
+  for _ in 0..4 {
+    colony = drawn_colony(edit rng)
+    (before, after) = (Colony { ..colony, areas: [] }.census(), colony.census())
+    expect after.years.map(year => year.season) == before.years.map(year => year.season)
+    for at, year in before.years {
+      now = after.years[at]
+      expect now.tally.entries.filter(entry => entry.basis is not :filled(:from_area(_)))
+        == year.tally.entries
+      expect year.recounts.all(flag => now.recounts.any(other => other.patch == flag.patch))
+    }
+
+    expect after.comparisons.map(one => compared_figures(one))
+      == before.comparisons.map(one => compared_figures(one))
+  }
+}
+
+fn compared_figures(comparison: Comparison) -> List<(List<Entry>, List<Entry>)> {
+  comparison.matches.map(one => (one.ours, one.theirs))
 }
 
 // ## Realistic counts
