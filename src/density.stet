@@ -62,10 +62,20 @@ fn find_spread(groups: [Group], all: Group) -> F64 {
 
 // The pairs on some ground that wasn't counted. This is none if it's more than any count could be.
 pub fn Density.estimate(self, area: SquareMetres) -> Estimate? {
+  claim (result is none) == (2 * area * @pairs >= (2 * 100_000_000 + 1) * @area)
+  claim if result is some(found) { @gives(area, found.pairs) }
+
   nearest = try Nests.of(try area.mul_div(@pairs, @area, :half_up))
   pairs = max(nearest, 1)
   error = @spread * F64(pairs)
 
   // The patch strays from the density by itself, but an error in the density is in every estimate.
   Estimate { pairs, own_variance: error.powi(2), shared_error: error / F64(@groups).sqrt() }
+}
+
+// Whether `pairs` is the area times the density, to the nearest pair, halves up, and at least 1.
+pub spec fn Density.gives(self, area: Int, pairs: Int) -> Bool {
+  pairs >= 1
+    and 2 * area * @pairs < (2 * pairs + 1) * @area
+    and (pairs == 1 or 2 * area * @pairs >= (2 * pairs - 1) * @area)
 }

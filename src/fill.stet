@@ -58,11 +58,9 @@ fn name_of(ground: Ground, named: [Patch]) -> Text {
 // Whether the counts are left as they were, and all that's added is marked as an estimate, for the
 // colony's own ground, from a season that counted that ground.
 pub spec fn only_fills(before: Tally, after: Tally, sources: [Source]) -> Bool {
-  size = before.entries.size
-  identical(after.colony, before.colony)
-    and size <= after.entries.size
-    and (every at in 0..size { identical(after.entries[at], before.entries[at]) })
-    and every at in size..after.entries.size { is_fill(after.entries[at], before.colony, sources) }
+  only_appends(before, after) and every at in before.entries.size..after.entries.size {
+    is_fill(after.entries[at], before.colony, sources)
+  }
 }
 
 pub spec fn is_fill(entry: Entry, colony: Ground, sources: [Source]) -> Bool {
@@ -137,23 +135,79 @@ pub fn fill_from_area(
   seasons: [Source],
   named: [Patch],
 ) {
+  claim only_appends(old tally, tally)
+  claim every at in (old tally).entries.size..tally.entries.size {
+    is_mapped(tally.entries[at], tally.colony, mappings)
+      and was_not_empty(tally.entries[at], season, seasons)
+  }
+
   for mapping in mappings.sorted_by(one => ((one.season - season).abs(), one.season)) {
+    invariant only_appends(old tally, tally)
+    invariant every at in (old tally).entries.size..tally.entries.size {
+      is_mapped(tally.entries[at], tally.colony, mappings)
+        and was_not_empty(tally.entries[at], season, seasons)
+    }
+
+    prove any other in mappings { identical(other, mapping) }
     open =
       tally.unknown().difference(empty_within((mapping.season - season).abs(), season, seasons))
     gaps = mapping.patches.values().filter(patch => open.has_all(patch.ground))
     if gaps.is_empty() { continue }
     found = Frozen.of(density.find_density(tally, mapping) else continue)
     for gap in gaps {
+      invariant only_appends(old tally, tally)
+      invariant every at in (old tally).entries.size..tally.entries.size {
+        is_mapped(tally.entries[at], tally.colony, mappings)
+          and was_not_empty(tally.entries[at], season, seasons)
+      }
+
       estimate = found.value.estimate(gap.area) else continue
       from = Measurement { season: mapping.season, area: gap.area, density: found }
       name = name_of(gap.ground, named)
-      _ = tally.add(Entry { name, ground: gap.ground, estimate, basis: :filled(:from_area(from)) })
+      entry = Entry { name, ground: gap.ground, estimate, basis: :filled(:from_area(from)) }
+      prove is_mapped(entry, tally.colony, mappings)
+      prove was_not_empty(entry, season, seasons)
+      _ = tally.add(entry)
     }
   }
 }
 
+// Whether every figure that the total had is left as it was.
+pub spec fn only_appends(before: Tally, after: Tally) -> Bool {
+  identical(after.colony, before.colony)
+    and before.entries.size <= after.entries.size
+    and every at in 0..before.entries.size { identical(after.entries[at], before.entries[at]) }
+}
+
+// Whether an entry is marked as from area, and is for a patch on the colony's ground, with the area
+// that the mapping gives it, at the density that it states.
+pub spec fn is_mapped(entry: Entry, colony: Ground, mappings: [Mapping]) -> Bool {
+  entry.basis is :filled(:from_area(from))
+    and colony.has_all(entry.ground)
+    and from.density.value.gives(from.area, entry.estimate.pairs)
+    and any mapping in mappings {
+      mapping.season == from.season and any _, patch in mapping.patches {
+        identical(patch.ground, entry.ground) and patch.area == from.area
+      }
+    }
+}
+
+// The harm of an old map: pairs on ground that the team has since found empty.
+pub spec fn was_not_empty(entry: Entry, season: Season, seasons: [Source]) -> Bool {
+  entry.basis is :filled(:from_area(from)) and every source in seasons {
+    apart(source.season, season) > apart(from.season, season)
+      or not source.empty.has_any(entry.ground)
+  }
+}
+
+spec fn apart(a: Season, b: Season) -> Int { max(a - b, b - a) }
+
 // The ground that was counted as empty at most this many years before or after `season`.
 fn empty_within(years: Int, season: Season, seasons: [Source]) -> Ground {
+  claim every source in seasons {
+    apart(source.season, season) > years or result.has_all(source.empty)
+  }
+
   var empty = Set<Piece>()
   for source in seasons {
     if (source.season - season).abs() <= years { empty.add_all(source.empty) }
