@@ -68,6 +68,26 @@ awk 'BEGIN {
 [ "$(grep -c '(disputed)$' report)" = $((40 * 100)) ]
 [ "$(grep -c '^Uses disputed counts' report)" = 39 ]
 
+# Half of the patches are never reached, and each season maps them all.
+awk 'BEGIN {
+  print "season,patch,ground" > "patches.csv"
+  for (p = 0; p < 1000; p++) print "1980,A" p "," > "patches.csv"
+  print "date,plot,nests" > "plots.csv"
+  print "date,patch,nests" > "counts.csv"
+  print "season,patch,area" > "areas.csv"
+  for (year = 1980; year < 2020; year++) {
+    print year "-12-02,P,100" > "plots.csv"
+    for (p = 0; p < 1000; p++) {
+      print year ",A" p ",1250" > "areas.csv"
+      if (p % 2) print year "-12-02,A" p ",1000" > "counts.csv"
+    }
+  }
+}'
+
+"$PROGRAM" counts.csv patches.csv plots.csv --areas areas.csv > report
+[ "$(grep -c '^[0-9/]*  *1,000,000 .* (500,000 from area)' report)" = 40 ]
+[ "$(grep -c 'from 1,250 m² in [0-9/]*, at 0.80 pairs per m²$' report)" = $((40 * 500)) ]
+
 # The largest count that's allowed, scaled by the most extreme plots.
 printf 'season,patch,ground\n2024,A,\n2024,B,\n' > patches.csv
 printf 'date,plot,nests\n2024-12-01,P,100000000\n2024-12-02,P,1\n' > plots.csv
@@ -75,6 +95,14 @@ printf 'date,patch,nests\n2024-12-01,A,100000000\n2024-12-02,A,100000000\n2024-1
 "$PROGRAM" counts.csv patches.csv plots.csv > report
 grep -q '^2024/25  *200,000,000 ' report
 grep -q 'not adjusted' report
+
+# The largest estimate from area that's allowed, from the most uneven ground, and one beyond it.
+printf 'season,patch,ground\n2024,A,\n2024,B,\n2024,C,\n2024,D,\n' > patches.csv
+printf 'date,patch,nests\n2024-12-01,A,100000000\n2024-12-01,B,0\n' > counts.csv
+printf 'season,patch,area\n2024,A,1\n2024,B,99999998\n2024,C,99999999\n2024,D,100000000\n' > areas.csv
+"$PROGRAM" counts.csv patches.csv plots.csv --areas areas.csv > report
+grep -q '^C  *not visited  *100,000,000 .* from 99,999,999 m²' report
+grep -q '^D  *not visited  *unknown$' report
 
 # A report that can't be written isn't a success.
 if [ -c /dev/full ]; then
