@@ -16,6 +16,7 @@ That prints [example/report.txt](example/report.txt), which begins:
 
 | Option | Meaning | Default |
 |-|-|-|
+| `--areas FILE` | Measured areas, to estimate ground that would otherwise be unknown | none |
 | `--tolerance 5` | How far apart repeat counts may be, as a percentage of their mean | 10 |
 | `--count-error 2.5` | The standard error of one count, as a percentage | 5 |
 | `--baseline 2023` | Compare every season with this one | the season before |
@@ -50,14 +51,33 @@ All are UTF-8 CSV with a header. Rows can be in any order, other columns are ign
 
 A check is **doubtful** if it's far above its plot's previous and next checks that season, or both are far above it. That means by more than a quarter of the lower figure, and by at least 5 nests. It's listed, and its season's total is marked, but it's used until it's rejected. Small slips in plot checks go unnoticed, and so does any slip in a plot's first or last check.
 
+## Ground that nobody can reach
+Say that the example's colony also has an Arch, on which nobody can land. Then its totals read `1,759 + unknown` and so on. With the areas that were measured from photographs, they're complete:
+
+    tmp/main example/counts.csv example/patches-with-arch.csv example/plots.csv --areas example/areas.csv
+
+    Season   Breeding pairs       95% range  Notes
+    2023/24           2,008  1,817 to 2,219  includes 249 on uncounted ground (249 from area)
+    2024/25           1,896  1,652 to 2,175  includes 390 on uncounted ground (234 from area)
+
+    Patch  Date         Raw count    Plots  At peak  Pairs       95% range  Notes
+    Arch   not visited                                 249      145 to 427  estimated from 300 m² in 2023/24, at 0.83 pairs per m²
+
+**Areas** is CSV like the others, with `season`, `patch` and `area`, in whole square metres from 1 to 100,000,000. One season's rows are a *mapping*. They use that season's boundaries, and no two may share any ground. Empty ground is recorded as a count of 0, and not as an area of 0. Map the patches that are counted too, since they give the density.
+
+There are two limits:
+- Unreachable ground is assumed to be as densely nested as the rest.
+- A mapped patch that's only partly unknown gets no estimate.
+
 ## The method
 1. **The peak** is the day on which the plots together held the most nests. A count is multiplied by their nests at the peak over their nests on its day. Missed checks are interpolated, but nothing is guessed before the first or after the last. The total says that the peak may be missed if the checks show no rise or no fall, or have a gap of more than 7 days next to it.
 2. **Repeat counts** are averaged, each weighted by the share of nests still there. They're flagged if any two disagree, if a merged patch disagrees with its parts, or if two layouts of patches disagree on the same ground, whether at the peak or as counted on one day.
 3. **Where counted patches overlap,** the larger goes into the total, and the other is left out. That one is flagged if it shows far more pairs than the total has for the ground around it, or far fewer than the total has estimated inside it. Not every combination of overlapping counts is tried, so a disagreement can go unflagged, or a total can estimate ground that other counts would have covered.
 4. **Unvisited ground** takes its count from the nearest season whose total has one, scaled by the change on ground that both totals counted. If that fails, or the ground was last counted as empty, it's unknown, and the total reads `1,234 + unknown`.
-5. **Years are compared** on the smallest groups of patches that cover the same ground in both totals. Where the totals don't line up, counts that were left out of them are used too. Estimates for unvisited ground are never compared.
-6. **A count is disputed** if its ground overlaps anything that's named in its season's Recounts rows, in any column. An estimate that's taken from one is marked, and so is its season's total, unless the dispute touches only the trend. A comparison lists its rows that use one.
-7. **The 95% ranges** are log-normal, and allow for counting error, for the plots being a small sample, and for an unvisited patch straying from the trend. They assume that the patches lose nests as the plots do.
+5. **With `--areas`,** a mapped patch that's still unknown gets its area times the season's density, from the nearest mapping that gives one. The density is the pairs over the area, on the ground where the total's adjusted counts line up with the mapping, which takes at least two groups of patches. So an old mapping follows the colony's trend. A mapping isn't used for ground that was counted as empty in a season at least as near.
+6. **Years are compared** on the smallest groups of patches that cover the same ground in both totals. Where the totals don't line up, counts that were left out of them are used too. Estimates for unvisited ground are never compared.
+7. **A count is disputed** if its ground overlaps anything that's named in its season's Recounts rows, in any column. An estimate that's taken from one is marked, and so is its season's total, unless the dispute touches only the trend. An estimate from area is taken from all the counts that set its density. A comparison lists its rows that use one.
+8. **The 95% ranges** are log-normal, and allow for counting error, for the plots being a small sample, and for an unvisited patch straying from the trend or the density. They assume that the patches lose nests as the plots do.
 
 ## What's proved, and what's tested
 The proofs hold for every input on which the program finishes. They start from the rows and cells that were read, and stop at the results, before those are printed.
@@ -73,7 +93,15 @@ The proofs hold for every input on which the program finishes. They start from t
 - Each figure is a counted patch's own, on that patch's ground, or is marked as an estimate.
 - A patch with a usable count is only left out for another count that overlaps it. An adjusted count only gives way to an adjusted count of at least as many pieces.
 - No estimate for unvisited ground is zero. A total is complete only if it covers all of the colony's ground and has no unadjusted count, and the ground that it lacks is exactly what's listed as unknown.
-- A patch's ground is part of the colony's. That both are what the patches file says is only tested, and so are ties between overlapping patches, and which ground gets an estimate, from which season and of what size.
+- A patch's ground is part of the colony's. That both are what the patches file says is only tested, and so are ties between overlapping patches, and which ground gets an estimate from another season, from which one and of what size.
+
+**Estimates from area.** The first four points above hold for these too, as does all that's proved of recounts and comparisons. The step that adds them to a total is also proved to keep these rules:
+- It leaves every figure that the total had as it was.
+- Each figure that it adds is marked as from area, and is for a patch of the mapping that it names, with that patch's area.
+- That figure is the area times the density that goes with it, to the nearest pair, halves up, and at least 1.
+- It has none of the ground that the step is told was empty in a season at least as near as the mapping's.
+
+Reading the areas, finding the density and the empty ground, which mapping is used, and that a patch gets an estimate whenever it's due are only tested, the last four against a plain version. So is that areas change no comparison, and no other season's estimate.
 
 **Recounts.**
 - A patch is listed if two of its counts disagree beyond the tolerance.
@@ -84,4 +112,4 @@ The proofs hold for every input on which the program finishes. They start from t
 
 **Comparisons.** The two sides of a comparison are the very same ground, and are adjusted counts from the two seasons that it names. No ground is in it twice, and it has all the ground that the totals' adjusted counts cover exactly in both. Finding more among the counts that were left out, which seasons are compared, the list of what's left out, and the percentages are only tested.
 
-The marks for disputed counts, the ranges, the options and the printed report are only tested too. The tests compare the plots' figures and the boundaries with plain versions, and run made-up colonies of known size, with perfect counts and with wrong ones. In 400 noisy ones the ranges held the true total about 98% of the time, so they're a little cautious. They haven't been checked against field data.
+The marks for disputed counts, the ranges, the options and the printed report are only tested too. The tests compare the plots' figures and the boundaries with plain versions, and run made-up colonies of known size, with perfect counts and with wrong ones. In 400 noisy ones the ranges held the true total about 98% of the time, so they're a little cautious. Those colonies had no estimates from area. The ranges haven't been checked against field data.

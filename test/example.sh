@@ -5,3 +5,9 @@ set -eu
 example=$(dirname "$0")/../example
 "$PROGRAM" "$example/counts.csv" "$example/patches.csv" "$example/plots.csv" > report
 diff "$example/report.txt" report
+
+# The lines that README.md shows for --areas are in that report.
+"$PROGRAM" "$example/counts.csv" "$example/patches-with-arch.csv" "$example/plots.csv" \
+  --areas "$example/areas.csv" > report
+grep -E '^    .*(from area\)|per m²)$' "$example/../README.md" | cut -c 5- > shown
+[ "$(grep -cxFf shown report)" = 3 ]
