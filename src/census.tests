@@ -458,6 +458,15 @@ fn plain_estimate(area: Int, groups: [(Int, Int)]) -> Estimate? {
   Estimate { pairs, own_variance: error * error, shared_error: error / n.sqrt() }
 }
 
+// The counts of the patches whose adjusted counts in a season come to 0.
+fn Colony.empty_counts(self) -> List<Drawn> {
+  adjusted = @counts.filter(row => not row.is_late)
+  adjusted.filter(row => {
+    repeats = adjusted.filter(other => (other.age, other.mask) == (row.age, row.mask))
+    2 * repeats.sum(other => other.amount) < repeats.size
+  })
+}
+
 // A plain version of the estimates that areas add to a year that was worked out without them. Each
 // comes with the row of areas that it's for.
 fn plain_area_fills(year: Year, colony: Colony) -> List<(Drawn, Estimate)> {
@@ -470,9 +479,7 @@ fn plain_area_fills(year: Year, colony: Colony) -> List<(Drawn, Estimate)> {
   for offset in [0, -1, 1, -2, 2, -3, 3, -4, 4] {
     mapped = colony.areas.filter(row => row.age == age + offset)
     groups = plain_groups(counted, mapped)
-    empty = colony.counts.filter(
-      row => row.amount == 0 and not row.is_late and (row.age - age).abs() <= offset.abs()
-    )
+    empty = colony.empty_counts().filter(row => (row.age - age).abs() <= offset.abs())
     for row in mapped {
       if (row.mask & (known | union_of(empty))) != 0 { continue }
       fills.push((row, plain_estimate(row.amount, groups) else continue))
