@@ -1,10 +1,11 @@
 # Notes
 
 ## Open questions
-- **Does a season's own left-out count of 0 stop an estimate from area?** Yes. The ticket rules out ground that was counted as empty "in a season at least as near as the mapping's", and no season is nearer than its own. An estimate from another season's counts is still made in that case, as the ticket settles, so the two kinds differ here.
+- **What if the patches of a subtotal share ground,** as Shore and Beach do? The ticket says to add up what each gives, but that would count Beach twice, against rule 1. So the ground is counted once, and the patches aren't refused, since they may only overlap in some seasons. The choice of figures is under Other rules.
+- **Should Beach + Gully get a count of all of Shore?** It doesn't. The ticket gives a patch the figures that lie wholly inside it, and Shore's lies inside neither, so that season is unknown. Naming Shore gets the figure.
 
 ## Rules that must always hold
-1. No ground is counted twice, whether alone, in a merged patch or in an estimate for unvisited ground.
+1. No ground is counted twice, whether alone, in a merged patch or in an estimate for unvisited ground. That goes for a subtotal too.
 2. An unvisited patch is never treated as empty. It gets an estimate above zero, or the total says that it's incomplete.
 3. Repeat counts that disagree beyond the tolerance are flagged for recounting, and so is a count that's that far above what the total has for its ground, or that far below what the total estimates inside it. No others are.
 4. Every raw count appears in the report as it was recorded.
@@ -16,6 +17,8 @@
 10. Areas only fill ground that would be unknown. They never change the figures of a count, a comparison or another estimate.
 11. An estimate from area says so, is above zero, and shares no ground with any other figure in its total.
 12. Without `--areas`, nothing in the report comes from areas, or mentions them.
+13. `--subtotal` adds its section, and changes nothing else in the report.
+14. A subtotal that lacks any of its ground, or includes an estimate, says so.
 
 ## Other rules
 - The tolerance is 10% of the two counts' mean, unless `--tolerance` says otherwise. One count is taken to be off by 5%, unless `--count-error` does. A patch is taken to drift from the colony's trend by at least 10% in a year.
@@ -53,6 +56,11 @@
 - A season that has a mapping and no counts stays out of the report. A patch that's listed twice in one mapping shares ground with itself, and is refused.
 - Mappings are tried nearest season first, and the earlier on a tie. One gives a season nothing if it lines up with the total's adjusted counts in fewer than two groups, or those have no pairs.
 - A mapped patch gets no estimate if any of its ground was counted as empty in a season at least as near as the mapping's. That includes a season that's just as near on the other side.
+- A season's own left-out count of 0 stops an estimate from area, though it doesn't stop one from another season's counts.
 - An estimate from area is rounded to the nearest pair, halves up, and is at least 1. One above 100,000,000 isn't made, and the next mapping is tried. The density is only rounded where it's printed, also halves up.
 - An estimate from area has two standard errors. One is s times its pairs, and is independent. The other is that over √n, and adds in full to the errors that a total's figures share. For n groups, s² is n/(n−1) times their mean of (own density / density − 1)², weighted by area, and s is at least 0.25.
 - Estimates from area are named as the other estimates are, and follow them in order of name. Left-out counts are checked against them, so `--areas` can add recounts and marks. One is marked as disputed if any count in its groups is.
+- A patch that's named twice for a subtotal is in it, and in its heading, once. The heading spells a patch as its earliest season's row does.
+- A season in which none of a subtotal's patches has any ground gets no row, so the table can be just its header.
+- A subtotal says `recount needed` just if one of its counts, adjusted or not, is disputed. Its two notes about plots are the season's, and its other notes are from its own figures.
+- If the figures that a subtotal's patches give overlap, they're taken in the order that a total takes counts, with estimates last, and one that overlaps an earlier one is left out. A patch whose own count is left out that way gives the total's figures inside it instead, on ground that's still free. The order of the options changes only the heading.
