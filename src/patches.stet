@@ -184,6 +184,20 @@ pub fn Atlas.find(self, name: Str, season: Season) -> Patch? {
   in_force(try @boundaries.get(unicode.name_key(name)), season)
 }
 
+// The patch as its earliest row has it.
+pub fn Atlas.first_row(self, name: Str) -> Patch? {
+  (try @boundaries.get(unicode.name_key(name))).first()
+}
+
+// Like `find`, but before a patch's first row it has as much of that row's ground as the colony had
+// spread to. This is none if that's no ground at all.
+pub fn Atlas.follow(self, name: Str, season: Season) -> Patch? {
+  if @find(name, season) is some(patch) { return patch }
+  first = try @first_row(name)
+  ground = first.ground.filter(piece => @origins[unicode.name_key(piece)].since <= season)
+  if ground.is_empty() { none } else { Patch { ..first, ground } }
+}
+
 // Every patch that can be counted in a season. These may overlap, since a merged patch's parts
 // keep their names.
 pub fn Atlas.patches(self, season: Season) -> List<Patch> {

@@ -29,6 +29,25 @@ test "a name means the ground that it had in that season" {
   expect ground_of("East", 2025) == ["East"]
 }
 
+test "before its first row, a patch has that row's ground, less any that's newer" {
+  (name, season, expected): (Str, Season, List<Piece>?) = each(
+    ("east", 2023, ["East"]),
+    ("Top", 2024, ["West"]),
+    ("Top", 2025, ["West", "Moraine"]),
+    ("Moraine", 2024, none),
+    ("Beach", 2023, ["Beach"]),
+    ("Beach", 2024, ["Beach", "Gully"]),
+    ("West", 2025, none),  // That's a piece, and no patch.
+  )
+  expect read_atlas(history).follow(name, season).map(patch => patch.ground.keys()) == expected
+}
+
+test "a patch is followed back from its first row, and not from a later one" {
+  atlas = read_atlas("season,patch,ground\n2025,TOP,A + B\n2024,Top,A\n2023,A,\n2023,B,\n")
+  expect atlas.first_row("top")?.name == "Top"
+  expect atlas.follow("top", 2023).map(patch => patch.ground.keys()) == ["A"]
+}
+
 test "a patch can still be counted after it has merged or split" {
   expect ground_of("Gully", 2025) == ["Gully"]
   expect ground_of("Ridge", 2025) == ["East", "West"]
