@@ -28,6 +28,10 @@ pub data Year {
   unknown: List<Area>,
 }
 
+pub fn Year.disputes_a_count_in(self, tally: Tally) -> Bool {
+  tally.entries.any(entry => entry.basis is not :filled(_) and @disputed.has_any(entry.ground))
+}
+
 // In each match, "ours" is the earlier season.
 pub data Comparison {
   earlier: Season,

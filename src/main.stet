@@ -7,11 +7,12 @@ import ./census
 import ./checks
 import ./counts { Count }
 import ./mappings
-import ./patches
+import ./patches { Atlas }
 import ./plots
 import ./report
 import ./season { Calendar, Month, Season }
 import ./sheet { Mistake }
+import ./subtotal
 import ./survey { Percent }
 
 // Estimates a penguin colony's breeding pairs from nest counts.
@@ -24,6 +25,7 @@ data Options {
   count_error: Percent = 5,  // the standard error of one count
   baseline: Text?,           // compare each season with this one, not with the one before
   season_start: Month = 7,   // the month in which a season starts
+  subtotal: List<Text>,      // add this patch to a subtotal; give it once for each patch
 }
 
 Options is cli.Cli {
@@ -34,7 +36,8 @@ Options is cli.Cli {
   tolerance as "--tolerance PERCENT",
   count_error as "--count-error PERCENT",
   baseline as "--baseline SEASON",
-  season_start as "--season-start MONTH"
+  season_start as "--season-start MONTH",
+  subtotal as "--subtotal PATCH"
 }
 
 type Failure { exit_code: u8, message: LogLine }
@@ -60,6 +63,18 @@ fn find_baseline(text: Str, all_counts: [Count]) -> Season {
   fail Failure { exit_code: 2, message: "--baseline must be a season that has counts, not {text}" }
 }
 
+// Spells each name as the patches file does, and drops repeats.
+fn find_patches(names: [Text], atlas: Atlas) -> List<Text> {
+  var found = List<Text>()
+  for name in names {
+    patch = atlas.first_row(name)
+      else fail Failure { exit_code: 2, message: "--subtotal must be a patch, not {name}" }
+    found.push_unique(patch.name)
+  }
+
+  found
+}
+
 fn run(options: Options) {
   calendar = Calendar { first_month: options.season_start }
   atlas = load(options.patches, text => patches.read_atlas(text))
@@ -79,8 +94,11 @@ fn run(options: Options) {
     baseline: if options.baseline is some(text) { find_baseline(text, all_counts) } else { none },
   }
 
+  names = find_patches(options.subtotal, atlas)
+
   results = census.take_census(atlas, all_counts, timings, all_mappings, settings)
-  io.write_stdout(report.render(results, checks.find_remarks(all_checks))) catch e {
+  chosen = if names.is_empty() { none } else { subtotal.find_subtotal(names, atlas, results.years) }
+  io.write_stdout(report.render(results, checks.find_remarks(all_checks), chosen)) catch e {
     fail Failure { exit_code: 3, message: "the report is incomplete: {e.reason}" }
   }
 }

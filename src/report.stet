@@ -12,6 +12,7 @@ import ./patches { Ground }
 import ./plots { Peak }
 import ./recount { Reason, Recount }
 import ./season { Calendar, Season }
+import ./subtotal { Subtotal }
 import ./survey { Percent, Reading, Survey }
 import ./tally { Entry, Method, Tally }
 
@@ -20,13 +21,12 @@ const legend = """
   At peak: the raw count, scaled by the plots. Pairs: what goes into the season's total.
   """
 
-pub fn render(census: Census, remarks: [Remark]) -> Text {
+pub fn render(census: Census, remarks: [Remark], subtotal: Subtotal? = none) -> Text {
   calendar = census.settings.calendar
   by_season = remarks.group_by(remark => remark.check.season)
-  var sections: List<Text> = [
-    totals(census, by_season),
-    recounts(census.years, calendar, census.settings.tolerance),
-  ]
+  var sections: List<Text> = [totals(census, by_season)]
+  if subtotal is some(chosen) { sections.push(subtotals(chosen, census, by_season)) }
+  sections.push(recounts(census.years, calendar, census.settings.tolerance))
   for comparison in census.comparisons { sections.push(comparison_section(comparison, calendar)) }
   for year in census.years {
     sections.push(season_section(year, by_season.get(year.season) else [], census))
@@ -37,7 +37,7 @@ pub fn render(census: Census, remarks: [Remark]) -> Text {
   sections.join("\n")
 }
 
-fn heading(title: Str) -> Text { "{title}\n{"=".repeat(title.size)}\n" }
+fn heading(title: Str) -> Text { "{title}\n{"=".repeat(unicode.display_width(title))}\n" }
 
 fn notes(parts: [Text]) -> Text { parts.filter(part => not part.is_empty()).join("; ") }
 
@@ -46,17 +46,41 @@ fn range_text(estimate: Estimate) -> Text {
   "{low.with_commas()} to {high.with_commas()}"
 }
 
-// ## Colony totals
+// ## Colony totals and subtotals
 
 fn totals(census: Census, remarks: Map<Season, List<Remark>>) -> Text {
-  var rows: List<List<Text>> = [["Season", "Breeding pairs", "95% range", "Notes"]]
+  rows = census.years.map(
+    year => total_cells(year.tally, not year.recounts.is_empty(), year, remarks, census)
+  )
+  totals_table("Colony totals", rows)
+}
+
+fn subtotals(subtotal: Subtotal, census: Census, remarks: Map<Season, List<Remark>>) -> Text {
+  var rows = List<List<Text>>()
   for year in census.years {
-    (pairs, range) = total_text(year.tally)
-    note = total_notes(year, remarks.get(year.season) else [], census)
-    rows.push([census.settings.calendar.label(year.season), pairs, range, note])
+    tally = subtotal.tallies.get(year.season) else continue
+    rows.push(total_cells(tally, year.disputes_a_count_in(tally), year, remarks, census))
   }
 
-  heading("Colony totals") + unicode.format_table(rows, [:left, :right, :right])
+  totals_table("Subtotal of {subtotal.names.join(" + ")}", rows)
+}
+
+fn totals_table(title: Str, rows: [List<Text>]) -> Text {
+  header: List<Text> = ["Season", "Breeding pairs", "95% range", "Notes"]
+  heading(title) + unicode.format_table([header] + rows, [:left, :right, :right])
+}
+
+// `tally` is the year's total or its subtotal.
+fn total_cells(
+  tally: Tally,
+  needs_recount: Bool,
+  year: Year,
+  remarks: Map<Season, List<Remark>>,
+  census: Census,
+) -> List<Text> {
+  (pairs, range) = total_text(tally)
+  note = total_notes(tally, needs_recount, year, remarks.get(year.season) else [], census)
+  [census.settings.calendar.label(year.season), pairs, range, note]
 }
 
 // An incomplete total never appears as a bare number, and has no upper limit.
@@ -67,17 +91,23 @@ fn total_text(tally: Tally) -> (Text, Text) {
   ("{total.pairs.with_commas()} + unknown", "{total.range().0.with_commas()} or more")
 }
 
-fn total_notes(year: Year, remarks: [Remark], census: Census) -> Text {
+fn total_notes(
+  tally: Tally,
+  needs_recount: Bool,
+  year: Year,
+  remarks: [Remark],
+  census: Census,
+) -> Text {
   var parts = List<Text>()
-  if not year.tally.is_complete() { parts.push("INCOMPLETE") }
-  filled = year.tally.entries.filter(entry => entry.basis is :filled(_))
+  if not tally.is_complete() { parts.push("INCOMPLETE") }
+  filled = tally.entries.filter(entry => entry.basis is :filled(_))
   if not filled.is_empty() {
     from_area = compare.pairs_in(filled.filter(entry => is_from_area(entry))).pairs
     share = if from_area > 0 { " ({from_area.with_commas()} from area)" } else { "" }
     parts.push("includes {compare.pairs_in(filled).pairs.with_commas()} on uncounted ground{share}")
   }
 
-  if not year.recounts.is_empty() { parts.push("recount needed") }
+  if needs_recount { parts.push("recount needed") }
   if year.peak is some(peak) and peak.may_be_missed() { parts.push("peak may be missed") }
   if remarks.any(remark => remark.finding is :doubtful(_, _)) { parts.push("doubtful plot check") }
   if filled.any(entry => census.is_disputed(entry, year)) {
