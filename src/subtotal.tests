@@ -60,3 +60,29 @@ test "the rest of its ground is unknown" {
 test "a count that can't be adjusted is only a minimum" {
   expect subtotal_of("A B", ["late A,9", "B,20"]) == "A 9 + B 20 + unknown"
 }
+
+// ## Patches that share ground
+
+test "a patch inside another that's named isn't counted twice" {
+  names = each("AB A", "A AB")
+  expect subtotal_of(names, ["AB,31", "A,10"]) == "AB 31"
+  expect subtotal_of(names, ["A,10", "B,20"]) == "A 10 + B 20"
+  expect subtotal_of(names, ["ABC,70", "A,10"]) == "A 10 + unknown"
+  expect subtotal_of(each("AB Old", "Old AB"), ["AB,31", "Old,30"]) == "AB 31"
+}
+
+test "a left-out count doesn't break up the figures that the total preferred to it" {
+  expect subtotal_of(each("BC ABCD", "ABCD BC"), ["AB,30", "BC,60", "CD,120"]) == "AB 30 + CD 120"
+}
+
+test "of two counts that cross, one is used, and the total's figures stand in for the other" {
+  names = each("AB BC", "BC AB")
+  expect subtotal_of(names, ["AB,30", "BC,60"]) == "AB 30 + unknown"
+  expect subtotal_of(names, ["AB,30", "BC,60", "C,40"]) == "AB 30 + C 40"
+}
+
+test "a count comes before an estimate that overlaps it" {
+  rows = ["AB,30", "BC,60", "earlier AB,30", "earlier C,40"]
+  expect subtotal_of("C", rows) == "C 40"
+  expect subtotal_of(each("C BC", "BC C"), rows) == "BC 60"
+}
