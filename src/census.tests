@@ -4,6 +4,7 @@ import ./estimate { Estimate }
 import ./fixtures { timings_of }
 import ./mappings
 import ./report
+import ./subtotal { Subtotal }
 
 fn census_of(patch_rows: Str, count_rows: Str, plot_rows: Str, area_rows: Str = "") -> Census {
   atlas = patches.read_atlas("season,patch,ground\n{patch_rows}")
@@ -403,14 +404,18 @@ fn drawn_colony(edit rng: random.Rng) -> Colony {
   colony
 }
 
-fn Colony.census(self) -> Census {
-  patch_rows = shore_masks.map(mask => {
+fn rows_of_patches(masks: [Int]) -> Text {
+  rows = masks.map(mask => {
     pieces = [0, 1, 2, 3, 4, 5].filter(piece => (mask >> piece) % 2 == 1)
     "2021,M{mask},{pieces.map(piece => "g{piece}").join("+")}\n"
   })
 
+  rows.join("")
+}
+
+fn Colony.census(self) -> Census {
   census_of(
-    patch_rows.join(""),
+    rows_of_patches(shore_masks),
     @counts
       .map(row => "202{row.age}-12-0{1 + Int(row.is_late)},M{row.mask},{row.amount},\n")
       .join(""),
@@ -540,6 +545,138 @@ test "areas change no count, comparison or other estimate, and drop no recount" 
 
 fn compared_figures(comparison: Comparison) -> List<(List<Entry>, List<Entry>)> {
   comparison.matches.map(one => (one.ours, one.theirs))
+}
+
+// ## Subtotals
+
+fn subtotal_of(masks: [Int], census: Census) -> Subtotal {
+  atlas = patches.read_atlas("season,patch,ground\n{rows_of_patches(masks)}")
+  subtotal.find_subtotal(masks.map(mask => "M{mask}"), atlas, census.years)
+}
+
+// The cells of a season's row in a table of totals.
+fn cells_for(season: Season, rows: [Text]) -> List<Text> {
+  row = rows.first_where(line => line.starts_with(label(season - 2020))) else panic("no row")
+  row.split_text("  ").map(cell => "{cell.trim()}").filter(cell => not cell.is_empty())
+}
+
+fn subtotal_rows(text: Str, masks: [Int]) -> List<Text> {
+  section(text, "Subtotal of {masks.map(mask => "M{mask}").join(" + ")}")
+}
+
+test "however the patches overlap, a subtotal of perfect counts is the truth or says it's short" (
+  seed: u32,
+) {
+  set_time_limit(120s)
+  var rng = random.new(seed)
+  census = perfect_census(List.filled_by(1 + rng.below(12), _ => Visit {
+    age: 1 + rng.below(3),
+    mask: 1 + rng.below(15),
+    day: 1 + rng.below(4),
+    is_rejected: rng.below(8) == 0,
+  }))
+
+  for _ in 0..8 {
+    masks = Set.of(List.filled_by(1 + rng.below(4), _ => 1 + rng.below(15))).keys()
+    found = subtotal_of(masks, census)
+    backward = subtotal_of(masks.reversed(), census)
+    for year in census.years {
+      tally = found.tallies[year.season]
+      truth = true_pairs(mask_in(found.names.join(" ")), year.season - 2020)
+      total = tally.total().pairs
+      expect if tally.is_complete() { total == truth } else { total < truth }
+      expect backward.tallies[year.season].entries.sorted_by(entry => entry.name[..])
+        == tally.entries.sorted_by(entry => entry.name[..])
+    }
+  }
+}
+
+// A plain version of a subtotal's row, for patches that share no ground. The plots of a drawn
+// colony are only checked once, so the peak may always be missed.
+fn plain_subtotal(masks: [Int], year: Year, census: Census, text: Str) -> List<Text> {
+  var figures = List<Entry>()
+  for mask in masks {
+    own = year.surveys.first_where(found => found.patch.name == "M{mask}")
+    if own?.estimate is some(estimate) {
+      figures.push(Entry { name: "M{mask}", ground: Set(), estimate, basis: :adjusted })
+    } else {
+      figures.append(year.tally.entries.filter(entry => (mask_in(entry.name) | mask) == mask))
+    }
+  }
+
+  known = figures.filter(entry => entry.basis is not :unadjusted)
+  is_complete = known.sum(entry => mask_in(entry.name)) == masks.sum()
+  sum = compare.pairs_in(figures)
+  (pairs, (low, high)) = (sum.pairs.with_commas(), sum.range())
+  var row: List<Text> = [label(year.season - 2020)], notes = List<Text>()
+  if is_complete {
+    row.append([pairs, "{low.with_commas()} to {high.with_commas()}"])
+  } else {
+    row.append(
+      if figures.is_empty() {
+        ["unknown"]
+      } else {
+        ["{pairs} + unknown", "{low.with_commas()} or more"]
+      }
+    )
+    notes.push("INCOMPLETE")
+  }
+
+  filled = figures.filter(entry => entry.basis is :filled(_))
+  by_area = compare.pairs_in(filled.filter(entry => entry.basis is :filled(:from_area(_)))).pairs
+  if not filled.is_empty() {
+    share = if by_area == 0 { "" } else { " ({by_area.with_commas()} from area)" }
+    notes.push("includes {compare.pairs_in(filled).pairs.with_commas()} on uncounted ground{share}")
+  }
+
+  counted = figures.filter(entry => entry.basis is not :filled(_))
+  if (counted.sum(entry => mask_in(entry.name)) & disputed_mask(text, year.season)) != 0 {
+    notes.push("recount needed")
+  }
+
+  notes.push("peak may be missed")
+  if filled.any(entry => census.is_disputed(entry, year)) {
+    notes.push("estimate uses a disputed count")
+  }
+
+  row + [notes.join("; ")]
+}
+
+test "a subtotal's rows are those of a plain version, and the rest of the report is unchanged" (
+  seed: u32,
+) {
+  set_time_limit(120s)
+  var rng = random.new(seed)
+  census = drawn_colony(edit rng).census()
+  plain = report.render(census, [])
+  for _ in 0..4 {
+    var masks = List<Int>()
+    for _ in 0..1 + rng.below(4) {
+      mask = shore_masks[rng.below(shore_masks.size)]
+      if (mask & masks.sum()) == 0 { masks.push(mask) }
+    }
+
+    text = report.render(census, [], subtotal_of(masks, census))
+    for year in census.years {
+      expect cells_for(year.season, subtotal_rows(text, masks))
+        == plain_subtotal(masks, year, census, plain)
+    }
+
+    var sections = text.split_text("\n\n").map(part => "{part}")
+    expect sections.remove(1).starts_with("Subtotal of ")
+    expect sections.join("\n\n") == plain
+  }
+}
+
+test "the subtotal of every patch is the colony's total" (seed: u32) {
+  set_time_limit(120s)
+  var rng = random.new(seed)
+  census = drawn_colony(edit rng).census()
+
+  // The last patch is the whole shore, so that every estimate lies inside one.
+  masks = shore_masks.map(mask => mask) + [63]
+  text = report.render(census, [], subtotal_of(masks, census))
+  expect subtotal_rows(text, masks) == section(text, "Colony totals")
 }
 
 // ## Realistic counts
