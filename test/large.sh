@@ -29,6 +29,12 @@ awk 'BEGIN {
 grep -q '^No repeat counts disagree' report
 [ "$(grep -c '^[AM][0-9]*  *[0-9]*-12-' report)" = "$(($(wc -l < counts.csv) - 1))" ]
 
+# A subtotal of all 1,500 patches, which cover the colony twice over, is the colony's total.
+"$PROGRAM" counts.csv patches.csv plots.csv \
+  $(awk -F, 'NR > 1 { print "--subtotal", $2 }' patches.csv) > with_subtotal
+[ "$(sed -n '47,87p' with_subtotal)" = "$(sed -n '3,43p' report)" ]
+sed '45,88d' with_subtotal | cmp - report
+
 # Two layouts of 500 patches that interlock all along the shore, and disagree in every season.
 awk 'BEGIN {
   print "season,patch,ground" > "patches.csv"
