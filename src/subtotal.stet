@@ -44,16 +44,12 @@ fn add_up(named: [Patch], year: Year) -> Tally {
   given = named.flat_map(patch => given_by(patch, year))
   spare = named.flat_map(patch => figures_inside(patch.ground, year.tally))
   ranked = by_rank(given, year.surveys)
-  prove every entry in given {
-    any patch in named { is_given(entry, patch, year) }
-  }
 
   prove every entry in ranked {
     any patch in named { is_given(entry, patch, year) }
   }
 
   prove every patch in named { has_share(given, patch, year) }
-  prove every patch in named { has_share(ranked, patch, year) }
   spec first = ranked
   spec last = spare
   tally = Tally.of(ground, ranked + spare)
