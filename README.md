@@ -17,6 +17,7 @@ That prints [example/report.txt](example/report.txt), which begins:
 | Option | Meaning | Default |
 |-|-|-|
 | `--areas FILE` | Measured areas, to estimate ground that would otherwise be unknown | none |
+| `--subtotal Stack` | A patch to put in a subtotal. Give it once for each patch | none |
 | `--tolerance 5` | How far apart repeat counts may be, as a percentage of their mean | 10 |
 | `--count-error 2.5` | The standard error of one count, as a percentage | 5 |
 | `--baseline 2023` | Compare every season with this one | the season before |
@@ -69,6 +70,26 @@ There are two limits:
 - Unreachable ground is assumed to be as densely nested as the rest.
 - A mapped patch that's only partly unknown gets no estimate.
 
+## A subtotal for chosen patches
+Name each patch, in any case. One that isn't a patch in any season is a bad option.
+
+    tmp/main example/counts.csv example/patches.csv example/plots.csv --subtotal Stack --subtotal Beach
+
+That adds a section after the colony totals, and changes nothing else:
+
+    Subtotal of Stack + Beach
+    =========================
+    Season   Breeding pairs    95% range  Notes
+    2023/24             579   538 to 624
+    2024/25             548   484 to 621  includes 156 on uncounted ground
+    2025/26   143 + unknown  126 or more  INCOMPLETE
+
+- A patch with an adjusted count gives its own pairs, even if the colony's total leaves it out, as it does Beach in 2024/25.
+- Any other gives that total's figures that lie wholly inside it, estimates too. The rest of its ground is unknown. In 2025/26 Beach was only counted as part of Shore, so it's unknown, and would be even if Gully were named as well.
+- Before its first row, a patch has that row's ground, less any that the colony hadn't yet spread to. So `--subtotal Shore` gives Beach + Gully in 2023/24.
+- Ground that's in two of the patches is counted once, so here naming Beach beside Shore adds nothing.
+- The range and the notes are from the subtotal's own figures, but the two notes about plots are the season's.
+
 ## The method
 1. **The peak** is the day on which the plots together held the most nests. A count is multiplied by their nests at the peak over their nests on its day. Missed checks are interpolated, but nothing is guessed before the first or after the last. The total says that the peak may be missed if the checks show no rise or no fall, or have a gap of more than 7 days next to it.
 2. **Repeat counts** are averaged, each weighted by the share of nests still there. They're flagged if any two disagree, if a merged patch disagrees with its parts, or if two layouts of patches disagree on the same ground, whether at the peak or as counted on one day.
@@ -102,6 +123,13 @@ The proofs hold for every input on which the program finishes. They start from t
 - It has none of the ground that the step is told was empty in a season at least as near as the mapping's.
 
 Reading the areas, finding the density and the empty ground, which mapping is used, and that a patch gets an estimate whenever it's due are only tested, the last four against a plain version. So is that areas change no comparison, and no other season's estimate.
+
+**Subtotals.** These start from the ground that each named patch has in a season.
+- No piece of ground is in two of a subtotal's figures. It's complete only if it covers all of the patches' ground and has no unadjusted count.
+- Each figure is a named patch's own adjusted count, or is one of the total's that lies wholly inside a named patch, unchanged, so that an estimate is still marked as one.
+- A patch that shares no ground with the others gives its adjusted count if it has one, and otherwise all of the total's figures that lie wholly inside it.
+
+Finding the patches and their ground, which seasons get a row, the choice of figures where the patches share ground, the printed notes, and that the rest of the report is unchanged are only tested.
 
 **Recounts.**
 - A patch is listed if two of its counts disagree beyond the tolerance.

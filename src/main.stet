@@ -25,7 +25,7 @@ data Options {
   count_error: Percent = 5,  // the standard error of one count
   baseline: Text?,           // compare each season with this one, not with the one before
   season_start: Month = 7,   // the month in which a season starts
-  subtotal: List<Text>,      // add this patch to a subtotal; give it once for each patch
+  subtotal: List<Text>,      // a patch to put in a subtotal
 }
 
 Options is cli.Cli {

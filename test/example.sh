@@ -11,3 +11,10 @@ diff "$example/report.txt" report
   --areas "$example/areas.csv" > report
 grep -E '^    .*(from area\)|per m²)$' "$example/../README.md" | cut -c 5- > shown
 [ "$(grep -cxFf shown report)" = 3 ]
+
+# So is the section that it shows for --subtotal.
+"$PROGRAM" "$example/counts.csv" "$example/patches.csv" "$example/plots.csv" \
+  --subtotal Stack --subtotal Beach > report
+sed -n '/^    Subtotal of/,/^$/p' "$example/../README.md" | cut -c 5- > shown
+sed -n '/^Subtotal of/,/^$/p' report | diff shown -
+[ -s shown ]
