@@ -101,43 +101,46 @@ That adds a section after the colony totals, and changes nothing else:
 8. **The 95% ranges** are log-normal, and allow for counting error, for the plots being a small sample, and for an unvisited patch straying from the trend or the density. They assume that the patches lose nests as the plots do.
 
 ## What's proved, and what's tested
-The proofs hold for every input on which the program finishes. They start from the rows and cells that were read, and stop at the results, before those are printed.
+The proofs hold for every input on which the program finishes. They cover the working out, and not the steps on either side of it. Reading the files and the options, the 95% ranges, the marks for disputed counts and the printed report, with its notes, are only tested. A count is *adjusted* if it could be scaled to the peak.
 
-**Raw counts.** Each row of counts reaches its own season and patch exactly once, with its date and its nests, and has a line of that patch's in the table with that number. Only a `reject_reason` rejects it. Splitting the file into rows, reading a cell, and printing those lines under their season are only tested.
+**Raw counts.** Once the file has been read, each row of counts reaches its own season and patch exactly once, with its date and its nests, and gets a line for the report with that patch and that number. Only a `reject_reason` rejects it.
 
-**Scaling.** A count that isn't rejected is scaled by its own season's plots on its own day, whenever they give two figures for it and the result is at most 100,000,000. It's scaled to the nearest pair, and never to fewer than the nests seen. Finding the peak and those figures, and averaging repeats at the peak, are only tested.
+**Scaling.** A count that isn't rejected is scaled by its own season's plots on its own day, whenever they give figures for that day and the peak, and the result is at most 100,000,000. It's scaled to the nearest pair, and never to fewer than the nests seen. Finding the peak and the plots' figures is only tested. So is the step from a patch's scaled counts to its pairs in the total, even if it has just one count.
 
-**Plot checks.** Every rejected check is among those that are passed to the report, with its reason, and none is in the lists of a plot's checks that the peak is found from. Reading and printing them, and that rejecting one gives the same figures as deleting it, are only tested. So is finding the doubtful checks and the long gaps.
+**Plot checks.** A rejected check is left out of its plot's list of checks, and is passed to the report with its reason. That rejecting a check gives the same figures as deleting it is only tested, and so is finding the doubtful checks and the long gaps.
 
 **Totals.**
 - No piece of ground is in two of the figures that a season's total adds up.
 - Each figure is a counted patch's own, on that patch's ground, or is marked as an estimate.
-- A patch with a usable count is only left out for another count that overlaps it. An adjusted count only gives way to an adjusted count of at least as many pieces.
+- A patch with a count that isn't rejected is only left out for another count that overlaps it. An adjusted count only gives way to an adjusted count of at least as many pieces.
 - No estimate for unvisited ground is zero. A total is complete only if it covers all of the colony's ground and has no unadjusted count, and the ground that it lacks is exactly what's listed as unknown.
-- A patch's ground is part of the colony's. That both are what the patches file says is only tested, and so are ties between overlapping patches, and which ground gets an estimate from another season, from which one and of what size.
 
-**Estimates from area.** The first four points above hold for these too, as does all that's proved of recounts and comparisons. The step that adds them to a total is also proved to keep these rules:
-- It leaves every figure that the total had as it was.
-- Each figure that it adds is marked as from area, and is for a patch of the mapping that it names, with that patch's area.
-- That figure is the area times the density that goes with it, to the nearest pair, halves up, and at least 1.
-- It has none of the ground that the step is told was empty in a season at least as near as the mapping's.
+That the patches and the colony have the ground that the patches file gives them is only tested. So are ties between overlapping patches, which ground gets an estimate from another season, from which season, and how large it is.
 
-Reading the areas, finding the density and the empty ground, which mapping is used, and that a patch gets an estimate whenever it's due are only tested, the last four against a plain version. So is that areas change no comparison, and no other season's estimate.
+**Estimates from area.** What's proved of totals, recounts and comparisons holds with `--areas` too. Besides that:
+- Adding these estimates to a total leaves its other figures as they were.
+- Each is marked as from area, and is for a patch of the mapping that it names.
+- It's that patch's area times the density, to the nearest pair, halves up, and at least 1.
+- It has no ground that was found to be empty in a season at least as near as the mapping's.
 
-**Subtotals.** These start from the ground that each named patch has in a season.
+Finding the density and the empty ground, choosing the mapping, and that a patch gets an estimate whenever it's due are only tested. So is that areas change no comparison, and no other season's estimate.
+
+**Subtotals.**
 - No piece of ground is in two of a subtotal's figures. It's complete only if it covers all of the patches' ground and has no unadjusted count.
-- Each figure is a named patch's own adjusted count, or is one of the total's that lies wholly inside a named patch, unchanged, so that an estimate is still marked as one.
+- Each figure is a named patch's own adjusted count, or is one of the total's figures that lies wholly inside a named patch. An estimate is still marked as one.
 - A patch that shares no ground with the others gives its adjusted count if it has one, and otherwise all of the total's figures that lie wholly inside it.
 
-Finding the patches and their ground, which seasons get a row, the choice of figures where the patches share ground, the printed notes, and that the rest of the report is unchanged are only tested.
+Finding the named patches and their ground in each season, which seasons get a row, the choice of figures where the patches share ground, and that the rest of the report is unchanged are only tested.
 
-**Recounts.**
+**Recounts.** Counts from the same day are compared as they were recorded, and others at the peak. There an unadjusted count is only a minimum, so it's never found too low, and two of them from different days never disagree.
 - A patch is listed if two of its counts disagree beyond the tolerance.
-- It's listed if it disagrees with the sum of its parts, at the peak or as counted on one day. Counts that are all from one day need only agree on that day. The case of parts that overlap each other is only tested.
-- If a count is too far above the total's full figures for the ground around it, all of its ground is listed. So a complete total with no recount is never further below the nests that any one count saw than the tolerance allows, unless that count was rejected.
-- If a patch's pairs at the peak are too far below the total's figures inside it, and any of those is an estimate, all of its ground is listed too.
-- No patch is listed without one of those four kinds of disagreement, unless it's among some patches that have too many pairs for others that cover their ground. Finding such layouts is only tested. So are the figures that are shown as the reason, and that rounding at the peak doesn't flag a merged patch against parts from the same day.
+- It's listed if it disagrees with the sum of its counted parts, at the peak or on one day. Parts that don't cover it can only show that it's too low, and counts that are all from one day need only agree on that day. If any of the parts overlap each other, this is only tested.
+- If a patch's pairs, or the nests in any of its counts, are too far above the total's figures that cover its ground, all of that ground is listed. So a complete total with no recount is never further below the nests in any one count than the tolerance allows, unless that count was rejected. That says nothing of several left-out counts added together.
+- If a patch's pairs are too far below the total's figures inside it, and any of those is an estimate, all of its ground is listed too.
+- No patch is listed for anything else, unless it's in a layout of patches with too many pairs for another layout that covers the same ground.
 
-**Comparisons.** The two sides of a comparison are the very same ground, and are adjusted counts from the two seasons that it names. No ground is in it twice, and it has all the ground that the totals' adjusted counts cover exactly in both. Finding more among the counts that were left out, which seasons are compared, the list of what's left out, and the percentages are only tested.
+Finding such layouts is only tested, and some are missed. The figures that are shown as the reason are only tested too, as is that rounding at the peak doesn't flag a merged patch against parts from the same day.
 
-The marks for disputed counts, the ranges, the options and the printed report are only tested too. The tests compare the plots' figures and the boundaries with plain versions, and run made-up colonies of known size, with perfect counts and with wrong ones. In 400 noisy ones the ranges held the true total about 98% of the time, so they're a little cautious. Those colonies had no estimates from area. The ranges haven't been checked against field data.
+**Comparisons.** The two sides of a comparison are the very same ground, and are adjusted counts from the two seasons that it names. No ground is in it twice, and it has all the ground on which the two totals' adjusted counts line up. Finding more among the counts that the totals left out is only tested, and where boundaries cross, it can miss a patch that both seasons counted. Which seasons are compared, the list of what's left out, and the percentages are only tested too.
+
+**The tests** compare the plots' figures, the boundaries, the estimates from area and the subtotals with simple versions that were written to check them. They also run made-up colonies of known size, with perfect counts and with wrong ones. In 400 noisy ones the ranges held the true total about 98% of the time. But those had no estimates from area, and their patches strayed from the trend by only about 10%. A very uncertain estimate can put the low end of a total's range far below the nests that were counted (see [REVIEWS.md](REVIEWS.md)). The ranges haven't been checked against field data.
