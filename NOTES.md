@@ -1,8 +1,7 @@
 # Notes
 
 ## Open questions
-- **What if the patches of a subtotal share ground,** as Shore and Beach do? The ticket says to add up what each gives, but that would count Beach twice, against rule 1. So the ground is counted once, and the patches aren't refused, since they may only overlap in some seasons. The choice of figures is under Other rules.
-- **Should Beach + Gully get a count of all of Shore?** It doesn't. The ticket gives a patch the figures that lie wholly inside it, and Shore's lies inside neither, so that season is unknown. Naming Shore gets the figure.
+None.
 
 ## Rules that must always hold
 1. No ground is counted twice, whether alone, in a merged patch or in an estimate for unvisited ground. That goes for a subtotal too.
@@ -63,4 +62,6 @@
 - A patch that's named twice for a subtotal is in it, and in its heading, once. The heading spells a patch as its earliest season's row does.
 - A season in which none of a subtotal's patches has any ground gets no row, so the table can be just its header.
 - A subtotal says `recount needed` just if one of its counts, adjusted or not, is disputed. Its two notes about plots are the season's, and its other notes are from its own figures.
+- A subtotal gets no figure that reaches outside each of its patches, even if they cover it together. So Beach + Gully is unknown in a season that only counted Shore. Naming Shore gets the figure.
+- A subtotal's patches may share ground, as Shore and Beach do. They aren't refused, and that ground is counted once.
 - If the figures that a subtotal's patches give overlap, they're taken in the order that a total takes counts, with estimates last, and one that overlaps an earlier one is left out. A patch whose own count is left out that way gives the total's figures inside it instead, on ground that's still free. The order of the options changes only the heading.
