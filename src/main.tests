@@ -1626,3 +1626,159 @@ test "a patch from after the last counts has an empty table, under a heading of 
       """,
   )
 }
+
+// ## Left-out counts that are too many together
+
+// Each of these seasons peaks on 1 December, and is down to 90% on the 5th, when the checks end.
+fn short_plots(years: [Int]) -> Text {
+  "date,plot,nests\n"
+    + years.map(year => "{year}-11-28,P,90\n{year}-12-01,P,100\n{year}-12-05,P,90\n").join("")
+}
+
+test "left-out counts are flagged if together they're far above a total with an estimate"
+    with scenarios {
+  count_rows = """
+    date,patch,nests
+    2023-12-01,North,300
+    2023-12-01,South,100
+    2024-12-01,North,300
+    2024-12-01,West,280
+    2024-12-01,East,400
+    2025-12-01,North,300
+    2025-12-01,West,250
+    2025-12-01,East,192
+    """
+  patch_rows = """
+    season,patch,ground
+    2023,North,A + B + C
+    2023,South,D
+    2024,West,A + B
+    2024,East,C + D
+    """
+  expect_report(count_rows, patch_rows, short_plots([2023, 2024, 2025]), """
+    Colony totals
+    =============
+    Season   Breeding pairs   95% range  Notes
+    2023/24             400  370 to 433
+    2024/25             400  353 to 453  includes 100 on uncounted ground; recount needed
+    2025/26             400  347 to 461  includes 100 on uncounted ground
+
+    Recounts (tolerance 10%)
+    ========================
+    Season   Patch    Gap  Counts
+    2024/25  East   51.9%  at peak, 680 or more in East + West, but the total has 400 for North + South
+
+    Equivalent ground, 2023/24 to 2024/25
+    =====================================
+    Ground              2023/24  2024/25  Change         95% range
+    North                   300      300    0.0%  -12.9% to +14.8%
+    All of this ground      300      300    0.0%  -12.9% to +14.8%
+    Uses disputed counts: North
+    Left out, for lack of matching counts in both: South
+
+    Equivalent ground, 2024/25 to 2025/26
+    =====================================
+    Ground              2024/25  2025/26  Change         95% range
+    North                   300      300    0.0%  -12.9% to +14.8%
+    All of this ground      300      300    0.0%  -12.9% to +14.8%
+    Uses disputed counts: North
+    Left out, for lack of matching counts in both: South
+
+    Season 2023/24
+    ==============
+    The peak was on 2023-12-01, with 100 nests in 1 reference plot.
+
+    Patch  Date        Raw count    Plots  At peak  Pairs   95% range  Notes
+    North  2023-12-01        300  100/100      300    300  272 to 331
+    South  2023-12-01        100  100/100      100    100   90 to 111
+    Total                                             400  370 to 433
+
+    Season 2024/25
+    ==============
+    The peak was on 2024-12-01, with 100 nests in 1 reference plot.
+
+    Patch  Date             Raw count    Plots  At peak  Pairs   95% range  Notes
+    East   2024-12-01             400  100/100      400                     RECOUNT; left out: overlaps North
+    North  2024-12-01             300  100/100      300    300  272 to 331
+    West   2024-12-01             280  100/100      280                     left out: overlaps North
+    South  no usable count                                 100   67 to 149  estimated from 2023/24
+    Total                                                  400  353 to 453
+
+    Season 2025/26
+    ==============
+    The peak was on 2025-12-01, with 100 nests in 1 reference plot.
+
+    Patch  Date             Raw count    Plots  At peak  Pairs   95% range  Notes
+    East   2025-12-01             192  100/100      192                     left out: overlaps North
+    North  2025-12-01             300  100/100      300    300  272 to 331
+    West   2025-12-01             250  100/100      250                     left out: overlaps North
+    South  no usable count                                 100   62 to 162  estimated from 2023/24
+    Total                                                  400  347 to 461
+    """)
+}
+
+test "left-out counts that can't be adjusted are added up too" with scenarios {
+  count_rows = """
+    date,patch,nests
+    2023-12-01,A,50
+    2023-12-01,B,250
+    2023-12-01,C,250
+    2023-12-01,D,50
+    2024-12-01,Mid,500
+    2024-12-06,West,540
+    2024-12-06,East,540
+    """
+  patch_rows = """
+    season,patch,ground
+    2023,A,
+    2023,B,
+    2023,C,
+    2023,D,
+    2024,Mid,B + C
+    2024,West,A + B
+    2024,East,C + D
+    """
+  expect_report(count_rows, patch_rows, short_plots([2023, 2024]), """
+    Colony totals
+    =============
+    Season   Breeding pairs   95% range  Notes
+    2023/24             600  565 to 637
+    2024/25             600  542 to 664  includes 100 on uncounted ground; recount needed
+
+    Recounts (tolerance 10%)
+    ========================
+    Season   Patch    Gap  Counts
+    2024/25  East   57.1%  at peak, 1,080 or more in East + West, but the total has 600 for A + D + Mid
+
+    Equivalent ground, 2023/24 to 2024/25
+    =====================================
+    Ground              2023/24  2024/25  Change         95% range
+    B + C -> Mid            500      500    0.0%  -11.3% to +12.7%
+    All of this ground      500      500    0.0%  -11.3% to +12.7%
+    Uses disputed counts: B + C -> Mid
+    Left out, for lack of matching counts in both: A, D
+
+    Season 2023/24
+    ==============
+    The peak was on 2023-12-01, with 100 nests in 1 reference plot.
+
+    Patch  Date        Raw count    Plots  At peak  Pairs   95% range  Notes
+    A      2023-12-01         50  100/100       50     50    45 to 56
+    B      2023-12-01        250  100/100      250    250  226 to 276
+    C      2023-12-01        250  100/100      250    250  226 to 276
+    D      2023-12-01         50  100/100       50     50    45 to 56
+    Total                                             600  565 to 637
+
+    Season 2024/25
+    ==============
+    The peak was on 2024-12-01, with 100 nests in 1 reference plot.
+
+    Patch  Date             Raw count    Plots  At peak  Pairs   95% range  Notes
+    East   2024-12-06             540                                       RECOUNT; not adjusted: the plot checks don't span this day and the peak; left out: overlaps Mid
+    Mid    2024-12-01             500  100/100      500    500  453 to 552
+    West   2024-12-06             540                                       not adjusted: the plot checks don't span this day and the peak; left out: overlaps Mid
+    A      no usable count                                  50    32 to 77  estimated from 2023/24
+    D      no usable count                                  50    32 to 77  estimated from 2023/24
+    Total                                                  600  542 to 664
+    """)
+}
