@@ -415,7 +415,7 @@ fn rows_of_patches(masks: [Int]) -> Text {
 
 fn Colony.census(self) -> Census {
   census_of(
-    rows_of_patches(shore_masks),
+    rows_of_patches(Set.of(shore_masks.map(mask => mask) + @counts.map(row => row.mask)).keys()),
     @counts
       .map(row => "202{row.age}-12-0{1 + Int(row.is_late)},M{row.mask},{row.amount},\n")
       .join(""),
@@ -545,6 +545,118 @@ test "areas change no count, comparison or other estimate, and drop no recount" 
 
 fn compared_figures(comparison: Comparison) -> List<(List<Entry>, List<Entry>)> {
   comparison.matches.map(one => (one.ours, one.theirs))
+}
+
+// ## Left-out counts together
+
+// Each of six pieces has 100 pairs in the first season, though one may be missed. The second has
+// counts of patches that cross, of which some are too high, too late to be adjusted, or repeated.
+fn crossing_colony(edit rng: random.Rng) -> Colony {
+  missed = 1 << rng.below(16)
+  var counts = [1, 2, 4, 8, 16, 32]
+    .filter(mask => mask != missed)
+    .map(mask => Drawn { age: 1, mask, amount: 100 })
+  for mask in [3, 6, 12, 24, 48, 33, 7, 14, 28, 56] {
+    if rng.below(5) >= 2 { continue }
+    amount = piece_count(mask) * [100, 100, 110, 111, 150][rng.below(5)]
+    counts.push(Drawn { age: 2, mask, amount, is_late: rng.below(3) == 0 })
+    if rng.below(4) == 0 {
+      counts.push(Drawn { age: 2, mask, amount: amount + 9, is_late: true })
+    }
+  }
+
+  Colony { counts, areas: [] }
+}
+
+fn piece_count(mask: Int) -> Int { [1, 2, 4, 8, 16, 32].count(piece => (mask & piece) != 0) }
+
+// The second season's patches that its total left out, in its order of preference. Each has the
+// most nests that were seen on it.
+fn left_out_of(year: Year, colony: Colony) -> List<Drawn> {
+  used = year.tally.entries.filter(entry => entry.basis is not :filled(_)).map(entry => entry.name)
+  colony.counts
+    .filter(row => row.age == 2 and not used.has("M{row.mask}"))
+    .group_by(row => row.mask)
+    .map((_, rows) => Drawn { ..rows[0], amount: rows[rows.size - 1].amount })
+    .sorted_by(row => (row.is_late, -piece_count(row.mask), "M{row.mask}"))
+}
+
+// A plain version of the Recounts rows for groups, as a name and the last cell.
+fn plain_group_rows(year: Year, colony: Colony, flagged: Int) -> List<(Text, Text)> {
+  var taken = List<Drawn>()
+  for row in left_out_of(year, colony) {
+    if (row.mask & union_of(taken)) == 0 { taken.push(row) }
+  }
+
+  var rows = Set<(Text, Text)>()
+  for first in taken {
+    var group: List<Drawn> = [first], around = List<Entry>()
+    for _ in 0..=taken.size {
+      around = year.tally.entries.filter(entry => (mask_in(entry.name) & union_of(group)) != 0)
+      group = taken.filter(row => around.any(entry => (mask_in(entry.name) & row.mask) != 0))
+    }
+
+    known = around.filter(entry => entry.basis is not :unadjusted)
+    (seen, pairs) = (group.sum(row => row.amount), around.sum(entry => entry.estimate.pairs))
+    if group.size >= 2
+        and around.any(entry => entry.basis is :filled(_))
+        and (union_of(group) & ~known.sum(entry => mask_in(entry.name))) == 0
+        and (union_of(group) & ~flagged) != 0
+        and is_far_above(seen, pairs) {
+      names = group.map(row => "M{row.mask}").sorted()
+      rows.add(
+        (
+          names[0],
+          "at peak, {seen} or more in {names.join(" + ")}, but the total has {pairs} for "
+            + around.map(entry => entry.name).sorted().join(" + "),
+        )
+      )
+    }
+  }
+
+  rows.keys().sorted()
+}
+
+fn is_group_row(row: Str) -> Bool {
+  row.contains(" or more in ") and row.contains("the total has")
+}
+
+test "the groups of left-out counts that are flagged are those of a plain version" (seed: u32) {
+  set_time_limit(120s)
+  var rng = random.new(seed)
+  for _ in 0..8 {
+    colony = crossing_colony(edit rng)
+    census = colony.census()
+    year = census.years.get(1) else continue
+    text = report.render(census, [])
+    rows = section(text, "Recounts (tolerance 10%)")
+    flagged =
+      mask_in(rows.filter(row => not is_group_row(row)).map(row => first_words(row, 2)).join(" "))
+    expect rows.filter(row => is_group_row(row)).map(row => {
+      cells = cells_for(year.season, [row])
+      (cells[1], cells[3])
+    }) == plain_group_rows(year, colony, flagged)
+
+    disputed = mask_in(rows.join(" ").replace(",", ""))
+    expect year.disputed.keys().sum(piece => 1 << (piece[1] - '0')) == disputed
+  }
+}
+
+test "a final total is never far below left-out counts that could all have been used" (seed: u32) {
+  set_time_limit(120s)
+  var rng = random.new(seed)
+  for _ in 0..8 {
+    // Repeats are left aside, since a layout goes by a patch's pairs and not by its highest count.
+    drawn = crossing_colony(edit rng)
+    counts = drawn.counts.group_by(row => (row.age, row.mask)).map((_, rows) => rows[0])
+    colony = Colony { ..drawn, counts }
+    year = colony.census().years.get(1) else continue
+    left_out = left_out_of(year, colony)
+    if left_out.sum(row => row.mask) != union_of(left_out) { continue }
+    expect not year.tally.is_complete()
+      or not year.recounts.is_empty()
+      or not is_far_above(left_out.sum(row => row.amount), year.tally.total().pairs)
+  }
 }
 
 // ## Subtotals
