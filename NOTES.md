@@ -6,7 +6,7 @@ None.
 ## Rules that must always hold
 1. No ground is counted twice, whether alone, in a merged patch or in an estimate for unvisited ground. That goes for a subtotal too.
 2. An unvisited patch is never treated as empty. It gets an estimate above zero, or the total says that it's incomplete.
-3. Repeat counts that disagree beyond the tolerance are flagged for recounting, and so is a count that's that far above what the total has for its ground, or that far below what the total estimates inside it. No others are.
+3. Repeat counts that disagree beyond the tolerance are flagged for recounting, and so is a count that's that far above what the total has for its ground, or that far below what the total estimates inside it, and a group of left-out counts that's that far above figures that include an estimate. No others are.
 4. Every raw count appears in the report as it was recorded.
 5. A count is scaled to the peak by what the reference plots show, and never to fewer pairs than the nests that were seen.
 6. Years are compared only on the very same ground, and only where it was really counted in both.
@@ -42,6 +42,7 @@ None.
 - Parts that overlap each other go into separate sums, largest first, until each has been in one. Not every combination is tried.
 - Two patches that cross are each grown into a layout, with other counted patches, until both cover the same ground or no more fit. The layouts are compared as a merged patch and its parts are, and a disagreement is listed once, under the first name on the higher side. Not every layout is tried.
 - Each count is checked, by itself, against the figures in the total that overlap it, unless they're only a minimum for its ground. It isn't listed for that if all of its ground is already flagged. That check is at the peak, so rounding can flag a count of a few nests.
+- Left-out counts are also taken in the total's order of preference, skipping any that overlaps one already taken, and grouped where they overlap the same figure of the total. A group of two or more whose figures include an estimate is checked for being too high, as one count is. It's listed under its alphabetically first name, ignoring case, unless all of its ground is already flagged, which it may be for its counts one by one.
 - A total that a left-out count contradicts is flagged, but neither it nor its range is moved, since either figure may be the wrong one. So until the recount they can be below the nests that were seen.
 - Not every combination of overlapping counts is tried, since that can take exponential time. With three or more layouts of the same ground in one season, a disagreement can go unflagged. Where boundaries cross, a total can estimate some ground, or leave it unknown, though another choice of counts would have covered it.
 - Among overlapping patches, an adjusted count comes first, then the patch with more pieces, then the newer boundary, then the name. They're taken in that order with no search for a better fit, so boundaries that cross can leave ground with "no usable count", which is then treated as unvisited. The count that was left out is still checked against the total.

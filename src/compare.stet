@@ -189,7 +189,7 @@ fn by_region(side: [Entry], numbers: Map<Piece, Size>) -> Map<Size?, List<Entry>
   side.group_by(entry => region_of(entry, numbers))
 }
 
-fn region_of(entry: Entry, numbers: Map<Piece, Size>) -> Size? {
+pub fn region_of(entry: Entry, numbers: Map<Piece, Size>) -> Size? {
   claim if is_in_one_region(entry, numbers) {
     every piece in entry.ground { numbers.get(piece) == result }
   }

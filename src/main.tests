@@ -1782,3 +1782,23 @@ test "left-out counts that can't be adjusted are added up too" with scenarios {
     Total                                                  600  542 to 664
     """)
 }
+
+test "a group is listed under its first name in any case, unless all of its ground is flagged"
+    with scenarios {
+  with_colony(() => {
+    write_file(
+      "patches",
+      "season,patch,ground\n2023,North,a+b+c\n2023,South,d\n2024,West,a+b\n2024,east,c+d\n",
+    )
+    earlier = "2023-12-02,North,300,\n2023-12-02,South,100,\n2024-12-02,North,300,\n"
+    listed = [(280, 400), (280, 500), (400, 500)].map(((west, east)) => {
+      report_lines("{earlier}2024-12-02,West,{west},\n2024-12-02,east,{east},")
+        .filter(line => line.contains("% | at peak"))
+        .map(
+          line => "{line.words().list()[2]}{if line.contains("West + east") { " group" } else { "" }}"
+        )
+    })
+
+    expect listed == [["east group"], ["east", "east group"], ["North", "east"]]
+  })
+}

@@ -4,6 +4,7 @@ import time
 import ./compare
 import ./crossing { Layouts }
 import ./figures { Figure, conflict, too_far }
+import ./leftover
 import ./merged { Breakdown }
 import ./patches { Ground, Piece }
 import ./survey { Percent, Reading, Survey }
@@ -72,8 +73,7 @@ fn worst_repeat(readings: [Reading], tolerance: Percent) -> Repeat? {
   worst
 }
 
-// A patch's counts show at least `least` pairs, but the total has fewer on the ground that holds
-// it.
+// Some counts show at least `least` pairs, but the total has fewer on the ground that holds them.
 pub data Shortfall { least: Int, cover: Tally }
 
 // A count that's left out of the total still shows how many pairs there were. The figures that
@@ -81,8 +81,20 @@ pub data Shortfall { least: Int, cover: Tally }
 fn against_total(found: Survey, tally: Tally, tolerance: Percent) -> Shortfall? {
   claim (result is not none) == is_above_total(found, tally, tolerance)
 
-  least = try found.least_pairs()
-  ground = found.patch.ground
+  shortfall_on(found.patch.ground, try found.least_pairs(), tally, tolerance)
+}
+
+// Where the total has only counts, they've been compared as layouts, so this is only for estimates.
+fn group_against_total(group: Tally, tally: Tally, tolerance: Percent) -> Shortfall? {
+  claim (result is not none) == is_group_above_total(group, tally, tolerance)
+
+  if not tally.overlapping(group.colony).any(entry => entry.basis is :filled(_)) { return none }
+  shortfall_on(group.colony, group.total().pairs, tally, tolerance)
+}
+
+fn shortfall_on(ground: Ground, least: Size, tally: Tally, tolerance: Percent) -> Shortfall? {
+  claim (result is not none) == falls_short(tally, ground, least, tolerance)
+
   around = tally.overlapping(ground)
   prove can_all_be_taken(around)
   cover = Tally.of(ground, around)
@@ -91,15 +103,29 @@ fn against_total(found: Survey, tally: Tally, tolerance: Percent) -> Shortfall? 
   Shortfall { least, cover }
 }
 
-// Whether the total has full figures for all of a patch's ground, and they're too few for it.
-spec fn is_above_total(found: Survey, tally: Tally, tolerance: Percent) -> Bool {
-  around = tally.entries.filter(entry => entry.ground.has_any(found.patch.ground))
+// Whether the total has full figures for all of some ground, and they're too few for `least`.
+spec fn falls_short(tally: Tally, ground: Ground, least: Int, tolerance: Percent) -> Bool {
+  around = tally.entries.filter(entry => entry.ground.has_any(ground))
   pairs = around.sum(entry => entry.estimate.pairs)
-  found.least_pairs() is some(least)
-    and least > pairs
+  least > pairs
     and too_far(least, pairs, tolerance)
-    and (every piece in found.patch.ground { around.any(entry => entry.ground.has(piece)) })
+    and (every piece in ground { around.any(entry => entry.ground.has(piece)) })
     and every entry in around { entry.basis is not :unadjusted }
+}
+
+spec fn is_above_total(found: Survey, tally: Tally, tolerance: Percent) -> Bool {
+  found.least_pairs() is some(least) and falls_short(tally, found.patch.ground, least, tolerance)
+}
+
+spec fn is_group_above_total(group: Tally, tally: Tally, tolerance: Percent) -> Bool {
+  around = tally.entries.filter(entry => entry.ground.has_any(group.colony))
+  around.any(entry => entry.basis is :filled(_))
+    and falls_short(
+      tally,
+      group.colony,
+      group.entries.sum(entry => entry.estimate.pairs),
+      tolerance,
+    )
 }
 
 // A patch was counted at `pairs`, but the total has more on ground that's inside it.
@@ -141,6 +167,8 @@ pub type Reason =
   | layouts(Layouts)
   | total(Shortfall)
   | estimates(Surplus)
+  // It's the first of some left-out patches that together have far more than the total.
+  | group(Tally, Shortfall)
 
 pub data Recount { patch: Text, reason: Reason }
 
@@ -176,6 +204,11 @@ spec fn is_due(
     :layouts(layouts) => layouts.is_justified(surveys, tolerance) and is_higher(found, layouts)
     :total(_) => is_above_total(found, tally, tolerance)
     :estimates(_) => is_below_total(found, tally, tolerance)
+    :group(group, _) => {
+      leftover.is_group(group, surveys)
+        and is_group_above_total(group, tally, tolerance)
+        and group.entries.any(entry => entry.name == found.patch.name)
+    }
   }
 }
 
@@ -306,7 +339,16 @@ pub fn find_recounts(surveys: [Survey], tally: Tally, tolerance: Percent) -> Lis
     }
   }
 
-  prove are_exact(recounts, surveys, tally, tolerance)
+  flagged_alone = flagged_ground(surveys, recounts)
+  for group in leftover.groups(surveys, tally) {
+    invariant are_exact(recounts, surveys, tally, tolerance)
+
+    if flagged_alone.has_all(group.colony) { continue }
+    shortfall = group_against_total(group, tally, tolerance) else continue
+    patch = leftover.lead(group) else panic("a group has two or more patches")
+    recounts.push(Recount { patch, reason: :group(group, shortfall) })
+  }
+
   spec unsorted = recounts
   in_order = recounts.sorted_by(recount => recount.patch[..])
   proof permutation_has_same_items(in_order, unsorted)
@@ -344,5 +386,6 @@ fn Reason.others_named(self) -> List<Entry> {
     :layouts(layouts) => layouts.higher.entries + layouts.lower.entries
     :total(shortfall) => shortfall.cover.entries
     :estimates(surplus) => surplus.inside
+    :group(group, shortfall) => group.entries + shortfall.cover.entries
   }
 }

@@ -10,7 +10,7 @@ import ./estimate { Estimate }
 import ./figures { Figure }
 import ./patches { Ground }
 import ./plots { Peak }
-import ./recount { Reason, Recount }
+import ./recount { Reason, Recount, Shortfall }
 import ./season { Calendar, Season }
 import ./subtotal { Subtotal }
 import ./survey { Percent, Reading, Survey }
@@ -164,13 +164,8 @@ fn reason_text(reason: Reason) -> (F64, Text) {
         + "{figure_text(low)} in {names(layouts.lower.entries)}"
       (figures.gap(high, low), text)
     }
-    :total(shortfall) => {
-      least = Figure { pairs: shortfall.least, is_minimum: true }
-      allowed = Figure { pairs: shortfall.cover.total().pairs }
-      text = "at peak, {figure_text(least)}, but the total has {figure_text(allowed)} for "
-        + names(shortfall.cover.entries)
-      (figures.gap(least, allowed), text)
-    }
+    :total(shortfall) => shortfall_text(shortfall, "")
+    :group(group, shortfall) => shortfall_text(shortfall, " in {names(group.entries)}")
     :estimates(surplus) => {
       own = Figure { pairs: surplus.pairs }
       sum = Figure { pairs: compare.pairs_in(surplus.inside).pairs }
@@ -179,6 +174,14 @@ fn reason_text(reason: Reason) -> (F64, Text) {
       (figures.gap(own, sum), text)
     }
   }
+}
+
+fn shortfall_text(shortfall: Shortfall, place: Str) -> (F64, Text) {
+  least = Figure { pairs: shortfall.least, is_minimum: true }
+  allowed = Figure { pairs: shortfall.cover.total().pairs }
+  text = "at peak, {figure_text(least)}{place}, but the total has {figure_text(allowed)} for "
+    + names(shortfall.cover.entries)
+  (figures.gap(least, allowed), text)
 }
 
 fn when(day: time.Date?) -> Text {
