@@ -719,7 +719,11 @@ fn plain_subtotal(masks: [Int], year: Year, census: Census, text: Str) -> List<T
   known = figures.filter(entry => entry.basis is not :unadjusted)
   is_complete = known.sum(entry => mask_in(entry.name)) == masks.sum()
   sum = compare.pairs_in(figures)
-  (pairs, (low, high)) = (sum.pairs.with_commas(), sum.range())
+  counted = figures.filter(entry => entry.basis is not :filled(_))
+
+  // Every adjusted count is from the peak day.
+  low = max(sum.range().0, compare.pairs_in(counted).range().0)
+  (pairs, high) = (sum.pairs.with_commas(), sum.range().1)
   var row: List<Text> = [label(year.season - 2020)], notes = List<Text>()
   if is_complete {
     row.append([pairs, "{low.with_commas()} to {high.with_commas()}"])
@@ -741,7 +745,6 @@ fn plain_subtotal(masks: [Int], year: Year, census: Census, text: Str) -> List<T
     notes.push("includes {compare.pairs_in(filled).pairs.with_commas()} on uncounted ground{share}")
   }
 
-  counted = figures.filter(entry => entry.basis is not :filled(_))
   if (counted.sum(entry => mask_in(entry.name)) & disputed_mask(text, year.season)) != 0 {
     notes.push("recount needed")
   }
@@ -789,6 +792,83 @@ test "the subtotal of every patch is the colony's total" (seed: u32) {
   masks = shore_masks.map(mask => mask) + [63]
   text = report.render(census, [], subtotal_of(masks, census))
   expect subtotal_rows(text, masks) == section(text, "Colony totals")
+}
+
+// ## The low end of a range
+
+// Spreads a colony's counts over four days, and repeats some. The plot may be tiny. It peaks on the
+// first day, and isn't checked on the last.
+fn Colony.scattered_census(self, edit rng: random.Rng) -> Census {
+  var count_rows = "", plot_rows = ""
+  for row in @counts {
+    most = if rng.below(4) == 0 { 1 } else { row.amount }
+    for _ in 0..1 + rng.below(3) {
+      nests = max(most - rng.below(most / 8 + 2), 0)
+      count_rows.add("202{row.age}-12-0{1 + rng.below(4)},M{row.mask},{nests},\n")
+    }
+  }
+
+  for age in 1..=5 {
+    size = [1, 3, 10, 100][rng.below(4)]
+    for day, nests in [size, size - rng.below(size / 4 + 1), 1 + rng.below(size)] {
+      plot_rows.add("202{age}-12-0{day + 1},P,{nests}\n")
+    }
+  }
+
+  area_rows = @areas.map(row => "202{row.age},M{row.mask},{row.amount}\n").join("")
+  census_of(rows_of_patches(shore_masks), count_rows, plot_rows, area_rows)
+}
+
+// What a count's figure would be if the team had written the peak's date on each adjusted count.
+fn moved_to_peak(entry: Entry, year: Year) -> Estimate {
+  if entry.basis is :unadjusted { return entry.estimate }
+  date = year.peak?.date else panic("a count was adjusted")
+  found = year.surveys.first_where(one => one.patch.name == entry.name) else panic("it's a count")
+  moved = found.readings
+    .filter(reading => reading.adjustment is :adjusted(_, _))
+    .map(reading => Count { ..reading.count, date })
+  timing = timings_of("date,plot,nests\n{date},P,1\n").get(year.season)
+  survey.survey_patch(found.patch, moved, timing, 5).estimate else panic("it's the peak")
+}
+
+fn expect_range_of(figures: [Entry], year: Year, row: Str) {
+  if figures.is_empty() { return }
+  sum = compare.pairs_in(figures)
+  counted = figures.filter(entry => entry.basis is not :filled(_))
+  alone = compare.pairs_in(counted).range().0
+  as_recorded = estimate.sum(counted.map(entry => moved_to_peak(entry, year))).range().0
+
+  words = row.replace(",", "").words().map(word => "{word}")
+  at = words.find_where(word => word == "to" or word == "or") else panic("no range")
+  low = words[at - 1].to_int() else panic("no low end")
+  expect alone <= low <= sum.pairs
+  expect low == min(max(sum.range().0, max(alone, as_recorded)), sum.pairs)
+  expect words[at + 1] == "more" or words[at + 1].to_int() == sum.range().1
+}
+
+test "each printed range holds its figure, and starts no lower than its counts allow" (seed: u32) {
+  set_time_limit(120s)
+  var rng = random.new(seed)
+  census = drawn_colony(edit rng).scattered_census(edit rng)
+  masks = Set.of(List.filled_by(3, _ => shore_masks[rng.below(shore_masks.size)])).keys()
+  chosen = subtotal_of(masks, census)
+  text = report.render(census, [], chosen)
+  for year in census.years {
+    age = year.season - 2020
+    lines = section(text, "Season {label(age)}")
+    expect_range_of(year.tally.entries, year, total_line(text, age))
+    expect_range_of(
+      year.tally.entries,
+      year,
+      lines.first_where(line => line.starts_with("Total")) else panic("no total"),
+    )
+    row = cells_for(year.season, subtotal_rows(text, masks)).join(" ")
+    expect_range_of(chosen.tallies[year.season].entries, year, row)
+    for entry in year.tally.entries.filter(one => one.basis is not :unadjusted) {
+      own = lines.first_where(line => line.starts_with("{entry.name}  ") and line.contains(" to "))
+      expect_range_of([entry], year, own else panic("no row"))
+    }
+  }
 }
 
 // ## Realistic counts
