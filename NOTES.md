@@ -18,6 +18,7 @@ None.
 12. Without `--areas`, nothing in the report comes from areas, or mentions them.
 13. `--subtotal` adds its section, and changes nothing else in the report.
 14. A subtotal that lacks any of its ground, or includes an estimate, says so.
+15. A range holds its figure, and an estimate never puts its low end below that of the counts alone.
 
 ## Other rules
 - The tolerance is 10% of the two counts' mean, unless `--tolerance` says otherwise. One count is taken to be off by 5%, unless `--count-error` does. A patch is taken to drift from the colony's trend by at least 10% in a year.
@@ -35,6 +36,7 @@ None.
 - A rejected check in a season with no counts is listed at the end, under "Seasons with no counts". Doubtful checks there affect no total, and aren't listed.
 - A correction uses only the plots whose checks span both the peak and the count's day. If they held more on that day than at the peak, the count stands as it is.
 - A count of 0 gives 0 pairs, but its range goes above 0 if the plots were below their peak that day.
+- A low end is never above its figure, even where repeats of a nest or so come to more as they were recorded than once they're weighted.
 - A patch with no count that can be adjusted adds its highest raw count to the total, which is then incomplete.
 - Counts of a patch on the same day are compared raw. Otherwise an unadjusted count is a minimum, so it's flagged only if it's too far above an adjusted one.
 - A flagged patch stays in the total until the team rejects the count that was wrong. Its range is wider only if its own adjusted counts disagree.

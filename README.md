@@ -98,10 +98,10 @@ That adds a section after the colony totals, and changes nothing else:
 5. **With `--areas`,** a mapped patch that's still unknown gets its area times the season's density, from the nearest mapping that gives one. The density is the pairs over the area, on the ground where the total's adjusted counts line up with the mapping, which takes at least two groups of patches. So an old mapping follows the colony's trend. A mapping isn't used for ground that was counted as empty in a season at least as near.
 6. **Years are compared** on the smallest groups of patches that cover the same ground in both totals. Where the totals don't line up, counts that were left out of them are used too. Estimates for unvisited ground are never compared.
 7. **A count is disputed** if its ground overlaps anything that's named in its season's Recounts rows, in any column. An estimate that's taken from one is marked, and so is its season's total, unless the dispute touches only the trend. An estimate from area is taken from all the counts that set its density. A comparison lists its rows that use one.
-8. **The 95% ranges** are log-normal, and allow for counting error, for the plots being a small sample, and for an unvisited patch straying from the trend or the density. They assume that the patches lose nests as the plots do.
+8. **The 95% ranges** are log-normal, and allow for counting error, for the plots being a small sample, and for an unvisited patch straying from the trend or the density. They assume that the patches lose nests as the plots do. The low end for a patch, a total or a subtotal, complete or not, is the highest of three: that of its log-normal range, the one for its counts without any estimates, and the one for those counts if each adjusted count had been made, as recorded, on the peak day. Comparisons keep their log-normal ranges.
 
 ## What's proved, and what's tested
-The proofs hold for every input on which the program finishes. They cover the working out, and not the steps on either side of it. Reading the files and the options, the 95% ranges, the marks for disputed counts and the printed report, with its notes, are only tested. A count is *adjusted* if it could be scaled to the peak.
+The proofs hold for every input on which the program finishes. They cover the working out, and not the steps on either side of it. Reading the files and the options, the width of the 95% ranges, the marks for disputed counts and the printed report, with its notes, are only tested. A count is *adjusted* if it could be scaled to the peak.
 
 **Raw counts.** Once the file has been read, each row of counts reaches its own season and patch exactly once, with its date and its nests, and gets a line for the report with that patch and that number. Only a `reject_reason` rejects it.
 
@@ -132,6 +132,8 @@ Finding the density and the empty ground, choosing the mapping, and that a patch
 
 Finding the named patches and their ground in each season, which seasons get a row, the choice of figures where the patches share ground, and that the rest of the report is unchanged are only tested.
 
+**Ranges.** The low end for a patch, a total or a subtotal is never above its figure, and is never below what it would be without the estimates. That the high end is at least the figure is only tested, and so is the low end's size.
+
 **Recounts.** Counts from the same day are compared as they were recorded, and others at the peak. There an unadjusted count is only a minimum, so it's never found too low, and two of them from different days never disagree.
 - A patch is listed if two of its counts disagree beyond the tolerance.
 - It's listed if it disagrees with the sum of its counted parts, at the peak or on one day. Parts that don't cover it can only show that it's too low, and counts that are all from one day need only agree on that day. If any of the parts overlap each other, this is only tested.
@@ -143,4 +145,4 @@ Finding such layouts and groups is only tested, and some are missed. The figures
 
 **Comparisons.** The two sides of a comparison are the very same ground, and are adjusted counts from the two seasons that it names. No ground is in it twice, and it has all the ground on which the two totals' adjusted counts line up. Finding more among the counts that the totals left out is only tested, and where boundaries cross, it can miss a patch that both seasons counted. Which seasons are compared, the list of what's left out, and the percentages are only tested too.
 
-**The tests** compare the plots' figures, the boundaries, the estimates from area and the subtotals with simple versions that were written to check them. They also run made-up colonies of known size, with perfect counts and with wrong ones. In 400 noisy ones the ranges held the true total about 98% of the time. But those had no estimates from area, and their patches strayed from the trend by only about 10%. A very uncertain estimate can put the low end of a total's range far below the nests that were counted (see [REVIEWS.md](REVIEWS.md)). The ranges haven't been checked against field data.
+**The tests** compare the plots' figures, the boundaries, the estimates from area and the subtotals with simple versions that were written to check them. They also run made-up colonies of known size, with perfect counts and with wrong ones. In 400 noisy ones the ranges held the true total about 98% of the time. But those had no estimates from area, and their patches strayed from the trend by only about 10%. The ranges haven't been checked against field data.

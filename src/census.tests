@@ -921,7 +921,7 @@ test "the 95% range holds the truth in 95% of colonies, and isn't needlessly wid
     (census, truths) = noisy_census(edit rng)
     for at, year in census.years {
       total = year.tally.total()
-      (low, high) = total.range()
+      (low, high) = tally.range_of(year.tally.entries)
       if low <= truths[at] <= high { hits[at] += 1 }
       error[at] += F64(total.pairs - truths[at]).powi(2)
       reach[at] += total.variance()

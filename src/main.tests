@@ -1894,3 +1894,10 @@ test "the low end is that of the counts at the peak, if it's above that of the r
     Total                                           1,600  996 to 3,228
     """)
 }
+
+test "a range holds its figure even if the raw counts round to more" with scenarios {
+  with_colony(() => {
+    expect report_lines("2024-12-02,Shore,0,\n2024-12-04,Shore,1,")
+      .has("Shore | 2024-12-02 | 0 | 100/100 | 0 | 0 | 0 to 2 | RECOUNT")
+  })
+}

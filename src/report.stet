@@ -14,7 +14,7 @@ import ./recount { Reason, Recount, Shortfall }
 import ./season { Calendar, Season }
 import ./subtotal { Subtotal }
 import ./survey { Percent, Reading, Survey }
-import ./tally { Entry, Method, Tally }
+import ./tally { Entry, Method, Tally, range_of }
 
 const legend = """
   Plots: the reference plots' nests on the day / at the peak. ~ marks a check that was interpolated.
@@ -41,8 +41,8 @@ fn heading(title: Str) -> Text { "{title}\n{"=".repeat(unicode.display_width(tit
 
 fn notes(parts: [Text]) -> Text { parts.filter(part => not part.is_empty()).join("; ") }
 
-fn range_text(estimate: Estimate) -> Text {
-  (low, high) = estimate.range()
+fn range_text(entries: [Entry]) -> Text {
+  (low, high) = range_of(entries)
   "{low.with_commas()} to {high.with_commas()}"
 }
 
@@ -86,9 +86,12 @@ fn total_cells(
 // An incomplete total never appears as a bare number, and has no upper limit.
 fn total_text(tally: Tally) -> (Text, Text) {
   total = tally.total()
-  if tally.is_complete() { return (total.pairs.with_commas(), range_text(total)) }
+  if tally.is_complete() {
+    return (total.pairs.with_commas(), range_text(tally.entries))
+  }
+
   if tally.entries.is_empty() { return ("unknown", "") }
-  ("{total.pairs.with_commas()} + unknown", "{total.range().0.with_commas()} or more")
+  ("{total.pairs.with_commas()} + unknown", "{range_of(tally.entries).0.with_commas()} or more")
 }
 
 fn total_notes(
@@ -279,7 +282,7 @@ fn season_section(year: Year, remarks: [Remark], census: Census) -> Text {
       patch: entry.name,
       date: why_uncounted(entry.ground, year),
       pairs: entry.estimate.pairs.with_commas(),
-      range: range_text(entry.estimate),
+      range: range_text([entry]),
       note: "estimated from {source_text(method, calendar)}{mark}",
     })
   }
@@ -382,7 +385,7 @@ fn survey_lines(found: Survey, tally: Tally, flags: [Recount]) -> List<Line> {
       first.pairs = "{used.estimate.pairs.with_commas()} or more"
     } else {
       first.pairs = used.estimate.pairs.with_commas()
-      first.range = range_text(used.estimate)
+      first.range = range_text([used])
     }
   } else if not counted.is_empty() {
     others = counted.map(other => other.name).join(", ")

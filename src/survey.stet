@@ -28,6 +28,7 @@ pub data Survey {
   patch: Patch,
   readings: List<Reading>,
   estimate: Estimate?,  // This is none if no count could be adjusted to the peak.
+  unscaled: Estimate?,  // the estimate if those counts had been made, as recorded, on the peak day
 }
 
 // `counts` are all of `patch`'s counts in one season.
@@ -46,8 +47,10 @@ pub fn survey_patch(
     == result.readings.any(reading => reading.adjustment is :adjusted(_, _))
 
   readings = counts.map(count => Reading { count, adjustment: adjust(count, timing) })
-  estimate = average(readings, F64(count_error.units) / 10_000.0)
-  Survey { patch, readings, estimate }
+  error = F64(count_error.units) / 10_000.0
+  estimate = average(readings.filter_map(reading => reading.sample()), error)
+  unscaled = average(readings.filter_map(reading => reading.unscaled_sample()), error)
+  Survey { patch, readings, estimate, unscaled }
 }
 
 // Whether a count that's kept is scaled by its own day's correction, whenever the plots give one.
@@ -81,14 +84,18 @@ fn Reading.sample(self) -> Sample? {
   Sample { pairs: F64(pairs), share, timing_error: correction.relative_error }
 }
 
+fn Reading.unscaled_sample(self) -> Sample? {
+  if @adjustment is not :adjusted(_, _) { return none }
+  Sample { pairs: F64(@count.nests), share: 1.0, timing_error: 0.0 }
+}
+
 // A patch that was found empty may have lost its last nests by chance. By the statisticians' rule
 // of three, it's as uncertain as a count of that many.
 const nests_behind_zero = 3.0
 
 // Each count is weighted by the share of nests that were there to be seen, so a late count with a
 // large correction can't outweigh one from the peak.
-fn average(readings: [Reading], count_error: F64) -> Estimate? {
-  samples = readings.filter_map(reading => reading.sample())
+fn average(samples: [Sample], count_error: F64) -> Estimate? {
   if samples.is_empty() { return none }
   mean = weighted_mean(samples, sample => sample.pairs)
 
@@ -223,7 +230,10 @@ pub fn Survey.entry(self) -> Entry? {
   claim if result is some(entry) { stands_for(entry, self) }
 
   (name, ground) = (@patch.name, @patch.ground)
-  if @estimate is some(estimate) { return Entry { name, ground, estimate, basis: :adjusted } }
+  if @estimate is some(estimate) {
+    return Entry { name, ground, estimate, basis: :adjusted, unscaled: @unscaled }
+  }
+
   Entry { name, ground, estimate: Estimate { pairs: try @most_seen() }, basis: :unadjusted }
 }
 

@@ -20,7 +20,43 @@ pub data Projection { season: Season, scaled: Ground, subtracted: Ground }
 // An estimate is the area that the mapping of `season` gives, at the density that it gives.
 pub data Measurement { season: Season, area: SquareMetres, density: Frozen<Density> }
 
-pub data Entry { name: Text, ground: Ground, estimate: Estimate, basis: Basis }
+pub data Entry {
+  name: Text,
+  ground: Ground,
+  estimate: Estimate,
+  basis: Basis,
+  unscaled: Estimate? = none,  // what adjusted counts would give, had they been from the peak day
+}
+
+// The 95% range of some figures' sum. Nests that were seen are there whatever else is in doubt, so
+// neither an estimate nor an uncertain scaling may drag the low end down.
+pub fn range_of(entries: [Entry]) -> (Int, Int) {
+  claim result.0 <= entries.sum(entry => entry.estimate.pairs)
+
+  (low, high) = range_of_sum(entries)
+  counts = entries.filter(entry => entry.basis is not :filled(_))
+  counted = max(range_of_sum(counts).0, unscaled_range(counts).0)
+
+  // Repeats of a nest or so can round up as they were recorded, and down once they're weighted.
+  (min(max(low, counted), entries.sum(entry => entry.estimate.pairs)), high)
+}
+
+fn range_of_sum(entries: [Entry]) -> (Int, Int) {
+  estimate.sum(entries.map(entry => entry.estimate)).range()
+}
+
+fn unscaled_range(counts: [Entry]) -> (Int, Int) {
+  estimate.sum(counts.map(entry => entry.unscaled else entry.estimate)).range()
+}
+
+// Estimates never put a low end below that of the counts alone.
+pub proof fn estimates_never_lower(entries: [Entry], counts: [Entry]) {
+  require identical(counts, entries.filter(entry => entry.basis is not :filled(_)))
+  claim if range_of(entries) returns all and range_of(counts) returns alone { all.0 >= alone.0 }
+
+  prove identical(counts.filter(entry => entry.basis is not :filled(_)), counts)
+  prove counts.sum(entry => entry.estimate.pairs) <= entries.sum(entry => entry.estimate.pairs)
+}
 
 pub type Tally {
   pub readonly colony: Ground,
