@@ -1901,3 +1901,57 @@ test "a range holds its figure even if the raw counts round to more" with scenar
       .has("Shore | 2024-12-02 | 0 | 100/100 | 0 | 0 | 0 to 2 | RECOUNT")
   })
 }
+
+// ## Tiny plots
+
+test "a count that's scaled by a tiny plot has a wide range, though the plot lost no nest"
+    with scenarios {
+  count_rows = "date,patch,nests\n2023-12-01,Beach,600\n2024-12-15,Beach,600\n"
+  patch_rows = "season,patch,ground\n2023,Beach,\n"
+  plot_rows = """
+    date,plot,nests
+    2023-11-28,P,90
+    2023-12-01,P,100
+    2023-12-05,P,90
+    2024-11-28,P,90
+    2024-12-01,P,100
+    2024-12-05,P,90
+    2024-12-14,P,60
+    2024-11-28,Q,3
+    2024-12-01,Q,3
+    2024-12-15,Q,3
+    """
+  expect_report(count_rows, patch_rows, plot_rows, """
+    Colony totals
+    =============
+    Season   Breeding pairs     95% range  Notes
+    2023/24             600    544 to 662
+    2024/25             600  544 to 1,975
+
+    Recounts (tolerance 10%)
+    ========================
+    No repeat counts disagree.
+
+    Equivalent ground, 2023/24 to 2024/25
+    =====================================
+    Ground              2023/24  2024/25  Change          95% range
+    Beach                   600      600    0.0%  -69.7% to +230.1%
+    All of this ground      600      600    0.0%  -69.7% to +230.1%
+
+    Season 2023/24
+    ==============
+    The peak was on 2023-12-01, with 100 nests in 1 reference plot.
+
+    Patch  Date        Raw count    Plots  At peak  Pairs   95% range  Notes
+    Beach  2023-12-01        600  100/100      600    600  544 to 662
+    Total                                             600  544 to 662
+
+    Season 2024/25
+    ==============
+    The peak was on 2024-12-01, with 103 nests in 2 reference plots.
+
+    Patch  Date        Raw count  Plots  At peak  Pairs     95% range  Notes
+    Beach  2024-12-15        600    3/3      600    600  544 to 1,975
+    Total                                           600  544 to 1,975
+    """)
+}
