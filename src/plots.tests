@@ -147,3 +147,20 @@ test "a peak goes without a warning only if its own plots were seen to rise and 
     expect peak.may_be_missed() or used.sum(days => held(days, side)) < peak.nests
   }
 }
+
+test "off the peak, a scaling is never surer than 2 nests of the plots that it rests on" (
+  drawn: [Days; 3],
+) {
+  plots = drawn.filter(days => days.any(nests => nests is not none))
+  if plots.is_empty() { return }
+  lines = plots.map(days => written(days))
+  found = timing(lines.map(text => text[..]))
+  for day in 1..=5 {
+    correction = found.correction(december(day)) catch _ { continue }
+    if december(day) == found.peak.date {
+      expect correction.relative_error == 0.0
+    } else {
+      expect correction.relative_error >= 2.0 / F64(correction.at_peak)
+    }
+  }
+}

@@ -70,6 +70,19 @@ test "however few pairs a patch had, and however late it's counted, they're seld
   }
 }
 
+test "however small the plot, a large patch's pairs are seldom above the range" {
+  size = each(2, 3, 5, 10, 30, 60)
+  percent = each(50, 60, 70, 80, 90, 95, 97)
+  var missed = 0.0
+  for left, chance in chances_left(size, F64(percent) / 100.0) {
+    timing = timings_of("date,plot,nests\n2024-12-01,P,{size}\n2024-12-02,P,{left}\n").get(2024)
+    found = survey_patch(patch("a"), [count("a", 2, 100 * percent)], timing, 5)
+    if found.estimate is some(estimate) and estimate.range().1 < 10_000 { missed += chance }
+  }
+
+  expect missed < 0.06
+}
+
 // The colony is a, b and c, and each count is of a different patch.
 fn tally_of(counts: [Count]) -> Tally {
   tally_surveys(patch("abc").ground, counts.map(one => survey_of([one])))
