@@ -1,7 +1,7 @@
 # Notes
 
 ## Open questions
-None.
+- **Should an estimate's own range allow for the scaling of the counts that it's taken from?** An estimate from another season has the scaling's error only through the trend, and one from area doesn't have it at all. So an estimate that's taken from a count that a tiny plot scaled can have a narrower range than that count does.
 
 ## Rules that must always hold
 1. No ground is counted twice, whether alone, in a merged patch or in an estimate for unvisited ground. That goes for a subtotal too.
@@ -35,7 +35,7 @@ None.
 - Every plot's checks are judged for being doubtful, even if they don't span the peak. Doubtful and rejected checks are listed by date, plot (ignoring case) and nests, each as its row has it.
 - A rejected check in a season with no counts is listed at the end, under "Seasons with no counts". Doubtful checks there affect no total, and aren't listed.
 - A correction uses only the plots whose checks span both the peak and the count's day. If they held more on that day than at the peak, the count stands as it is.
-- A count of 0 gives 0 pairs, but its range goes above 0 if the plots were below their peak that day.
+- A count of 0 gives 0 pairs, but its range goes above 0 if the plots were below their peak that day. If they weren't, it's 0 to 0, however small they are.
 - A low end is never above its figure, even where repeats of a nest or so come to more as they were recorded than once they're weighted.
 - A patch with no count that can be adjusted adds its highest raw count to the total, which is then incomplete.
 - Counts of a patch on the same day are compared raw. Otherwise an unadjusted count is a minimum, so it's flagged only if it's too far above an adjusted one.

@@ -10,9 +10,9 @@ That prints [example/report.txt](example/report.txt), which begins:
     Colony totals
     =============
     Season   Breeding pairs       95% range  Notes
-    2023/24           1,759  1,651 to 1,874
+    2023/24           1,759  1,649 to 1,877
     2024/25           1,662  1,502 to 1,839  includes 156 on uncounted ground
-    2025/26           1,571  1,453 to 1,698  recount needed
+    2025/26           1,571  1,452 to 1,699  recount needed
 
 | Option | Meaning | Default |
 |-|-|-|
@@ -58,8 +58,8 @@ Say that the example's colony also has an Arch, on which nobody can land. Then i
     tmp/main example/counts.csv example/patches-with-arch.csv example/plots.csv --areas example/areas.csv
 
     Season   Breeding pairs       95% range  Notes
-    2023/24           2,008  1,817 to 2,219  includes 249 on uncounted ground (249 from area)
-    2024/25           1,896  1,652 to 2,175  includes 390 on uncounted ground (234 from area)
+    2023/24           2,008  1,815 to 2,222  includes 249 on uncounted ground (249 from area)
+    2024/25           1,896  1,652 to 2,176  includes 390 on uncounted ground (234 from area)
 
     Patch  Date         Raw count    Plots  At peak  Pairs       95% range  Notes
     Arch   not visited                                 249      145 to 427  estimated from 300 m² in 2023/24, at 0.83 pairs per m²
@@ -81,7 +81,7 @@ That adds a section after the colony totals, and changes nothing else:
     =========================
     Season   Breeding pairs    95% range  Notes
     2023/24             579   538 to 624
-    2024/25             548   484 to 621  includes 156 on uncounted ground
+    2024/25             548   481 to 625  includes 156 on uncounted ground
     2025/26   143 + unknown  126 or more  INCOMPLETE
 
 - A patch with an adjusted count gives its own pairs, even if the colony's total leaves it out, as it does Beach in 2024/25.
@@ -98,7 +98,7 @@ That adds a section after the colony totals, and changes nothing else:
 5. **With `--areas`,** a mapped patch that's still unknown gets its area times the season's density, from the nearest mapping that gives one. The density is the pairs over the area, on the ground where the total's adjusted counts line up with the mapping, which takes at least two groups of patches. So an old mapping follows the colony's trend. A mapping isn't used for ground that was counted as empty in a season at least as near.
 6. **Years are compared** on the smallest groups of patches that cover the same ground in both totals. Where the totals don't line up, counts that were left out of them are used too. Estimates for unvisited ground are never compared.
 7. **A count is disputed** if its ground overlaps anything that's named in its season's Recounts rows, in any column. An estimate that's taken from one is marked, and so is its season's total, unless the dispute touches only the trend. An estimate from area is taken from all the counts that set its density. A comparison lists its rows that use one.
-8. **The 95% ranges** are log-normal, and allow for counting error, for the plots being a small sample, and for an unvisited patch straying from the trend or the density. They assume that the patches lose nests as the plots do. The low end for a patch, a total or a subtotal, complete or not, is the highest of three: that of its log-normal range, the one for its counts without any estimates, and the one for those counts if each adjusted count had been made, as recorded, on the peak day. Comparisons keep their log-normal ranges.
+8. **The 95% ranges** are log-normal, and allow for counting error, for the plots being a small sample, and for an unvisited patch straying from the trend or the density. On any day but the peak's, the relative standard error of a count's scaling is at least 2 divided by the peak nests of the plots that scale it, even if they lost none. The ranges assume that the patches lose nests as the plots do. The low end for a patch, a total or a subtotal, complete or not, is the highest of three: that of its log-normal range, the one for its counts without any estimates, and the one for those counts if each adjusted count had been made, as recorded, on the peak day. Comparisons keep their log-normal ranges.
 
 ## What's proved, and what's tested
 The proofs hold for every input on which the program finishes. They cover the working out, and not the steps on either side of it. Reading the files and the options, the width of the 95% ranges, the marks for disputed counts and the printed report, with its notes, are only tested. A count is *adjusted* if it could be scaled to the peak.

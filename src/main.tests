@@ -426,7 +426,7 @@ test "a rejected check is listed but not used, and another may share its day" wi
     Colony totals
     =============
     Season   Breeding pairs   95% range  Notes
-    2024/25             500  462 to 542
+    2024/25             500  459 to 544
 
     Recounts (tolerance 10%)
     ========================
@@ -439,9 +439,9 @@ test "a rejected check is listed but not used, and another may share its day" wi
     Rejected check: P on 2024-12-04, 9 (fog)
 
     Patch  Date        Raw count    Plots  At peak  Pairs   95% range  Notes
-    Beach  2024-12-02        495   99/100      500    500  462 to 542
+    Beach  2024-12-02        495   99/100      500    500  459 to 544
     Beach  2024-12-04        470  ~94/100      500
-    Total                                             500  462 to 542
+    Total                                             500  459 to 544
     """)
 }
 

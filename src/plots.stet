@@ -108,16 +108,22 @@ fn Plot.nests_on(self, date: time.Date) -> Int {
   (before.nests * (span - gone) + after.nests * gone + span / 2) / span
 }
 
+// A small plot can keep every nest by luck, so off the peak it's taken to be out by at least this
+// many.
+const least_error_in_nests = 2.0
+
 pub fn Timing.correction(self, date: time.Date) -> Correction {
   plots = @plots.filter(plot => plot.spans(date))
   if plots.is_empty() { fail Obstacle.outside_checks }
 
   nests = plots.map(plot => (plot.nests_on(@peak.date), plot.nests_on(date)))
+  at_peak = Occupied.of(nests.sum(plot => plot.0)) else fail Obstacle.empty_plots
+  least_error = if date == @peak.date { 0.0 } else { least_error_in_nests / F64(at_peak) }
   Correction {
-    at_peak: Occupied.of(nests.sum(plot => plot.0)) else fail Obstacle.empty_plots,
+    at_peak,
     on_day: Occupied.of(nests.sum(plot => plot.1)) else fail Obstacle.empty_plots,
     is_interpolated: plots.any(plot => not plot.was_checked(date)),
-    relative_error: share_error(nests.map(plot => (F64(plot.0), F64(plot.1)))),
+    relative_error: max(share_error(nests.map(plot => (F64(plot.0), F64(plot.1)))), least_error),
   }
 }
 
