@@ -1955,3 +1955,58 @@ test "a count that's scaled by a tiny plot has a wide range, though the plot los
     Total                                           600  544 to 1,975
     """)
 }
+
+// ## Two names for the same ground
+
+test "repeats that disagree are flagged, though the patch was renamed between them" with scenarios {
+  count_rows = """
+    date,patch,nests
+    2024-12-01,Beach,1000
+    2024-12-01,Beach,1100
+    2024-12-01,Cove,1150
+    2025-12-01,Beach,1000
+    2025-12-05,Beach,990
+    2025-12-05,Cove,1035
+    """
+  patch_rows = "season,patch,ground\n2023,Beach,\n2024,Cove,Beach\n"
+  expect_report(count_rows, patch_rows, short_plots([2024, 2025]), """
+    Colony totals
+    =============
+    Season   Breeding pairs       95% range  Notes
+    2024/25           1,150  1,042 to 1,269  recount needed
+    2025/26           1,150  1,020 to 1,296  recount needed
+
+    Recounts (tolerance 10%)
+    ========================
+    Season   Patch    Gap  Counts
+    2024/25  Cove   14.0%  1000 and 1150 nests, both on 2024-12-01
+    2025/26  Cove   14.0%  at peak, 1,000 from 2025-12-01 and 1,150 from 2025-12-05
+
+    Equivalent ground, 2024/25 to 2025/26
+    =====================================
+    Ground              2024/25  2025/26  Change         95% range
+    Cove                  1,150    1,150    0.0%  -14.3% to +16.7%
+    All of this ground    1,150    1,150    0.0%  -14.3% to +16.7%
+    Uses disputed counts: Cove
+
+    Season 2024/25
+    ==============
+    The peak was on 2024-12-01, with 100 nests in 1 reference plot.
+
+    Patch  Date        Raw count    Plots  At peak  Pairs       95% range  Notes
+    Beach  2024-12-01       1000  100/100    1,000                         left out: overlaps Cove
+    Beach  2024-12-01       1100  100/100    1,100
+    Cove   2024-12-01       1150  100/100    1,150  1,150  1,042 to 1,269  RECOUNT
+    Total                                           1,150  1,042 to 1,269
+
+    Season 2025/26
+    ==============
+    The peak was on 2025-12-01, with 100 nests in 1 reference plot.
+
+    Patch  Date        Raw count    Plots  At peak  Pairs       95% range  Notes
+    Beach  2025-12-01       1000  100/100    1,000                         left out: overlaps Cove
+    Beach  2025-12-05        990   90/100    1,100
+    Cove   2025-12-05       1035   90/100    1,150  1,150  1,020 to 1,296  RECOUNT
+    Total                                           1,150  1,020 to 1,296
+    """)
+}
