@@ -50,6 +50,17 @@ spec fn any_disagree(readings: [Reading], tolerance: Percent) -> Bool {
   }
 }
 
+// Whether any two counts of this very ground disagree, whatever names they're under.
+spec fn any_disagree_on(ground: Ground, surveys: [Survey], tolerance: Percent) -> Bool {
+  any a in surveys {
+    any b in surveys {
+      a.patch.ground == ground and b.patch.ground == ground and any first in a.readings {
+        any second in b.readings { disagree(first, second, tolerance) }
+      }
+    }
+  }
+}
+
 // Returns the two of a patch's counts that are furthest apart, if any two disagree.
 fn worst_repeat(readings: [Reading], tolerance: Percent) -> Repeat? {
   claim (result is not none) == any_disagree(readings, tolerance)
@@ -185,6 +196,10 @@ pub spec fn are_exact(
     and (every found in surveys {
       not must_recount(found, surveys, tolerance) or is_listed(found, recounts)
     })
+    and (every found in surveys {
+      not any_disagree_on(found.patch.ground, surveys, tolerance)
+        or has_listed_name(found.patch.ground, surveys, recounts)
+    })
     and every found in surveys {
       not belies_total(found, tally, tolerance)
         or is_all_listed(found.patch.ground, surveys, recounts)
@@ -222,6 +237,10 @@ spec fn must_recount(found: Survey, surveys: [Survey], tolerance: Percent) -> Bo
 
 spec fn is_listed(found: Survey, recounts: [Recount]) -> Bool {
   recounts.any(recount => recount.patch == found.patch.name)
+}
+
+spec fn has_listed_name(ground: Ground, surveys: [Survey], recounts: [Recount]) -> Bool {
+  any found in surveys { found.patch.ground == ground and is_listed(found, recounts) }
 }
 
 spec fn is_all_listed(ground: Ground, surveys: [Survey], recounts: [Recount]) -> Bool {

@@ -197,3 +197,35 @@ test "however two layouts cut the ground, they're flagged if they disagree on an
   expect is_flagged or not disagree
   expect is_wrong or not is_flagged
 }
+
+// ## One ground under several names
+
+test "counts that are flagged under one name are flagged under any, and by as wide a gap" (
+  seed: u32,
+) {
+  var rng = random.new(seed)
+  names = ["abc", "bca", "cab"]
+  drawn = List.filled_by(2 + rng.below(4), _ => {
+    day = [2, 2, 4, 9][rng.below(4)]
+    one = count(names[rng.below(3)], day, (1000 + rng.below(160)) / if day == 4 { 2 } else { 1 })
+    Count { ..one, reject_reason: if rng.below(8) == 0 { "fog" } else { none } }
+  })
+
+  found = recounts(drawn)
+  as_one = recounts(drawn.map(one => Count { ..one, patch: patch("abc") }))
+  [Recount { reason: :repeats(worst), .. }] = as_one else {
+    expect found.all(one => one.reason is not :repeats(_))
+    return
+  }
+
+  expect not found.is_empty()
+
+  // A name that's listed for its own repeats or its parts needs no other row.
+  own = names.flat_map(name => flagged(drawn.filter(one => one.patch.name == name)))
+  repeats = found.filter(one => one.reason is :repeats(_))
+  if own.is_empty() and found.all(one => one.reason is not :parts(_)) {
+    expect found is [Recount { reason: :repeats(shown), .. }] and shown.gap() == worst.gap()
+  } else {
+    expect repeats.map(one => one.patch) == own
+  }
+}
