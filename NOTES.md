@@ -6,7 +6,7 @@
 ## Rules that must always hold
 1. No ground is counted twice, whether alone, in a merged patch or in an estimate for unvisited ground. That goes for a subtotal too.
 2. An unvisited patch is never treated as empty. It gets an estimate above zero, or the total says that it's incomplete.
-3. Repeat counts that disagree beyond the tolerance are flagged for recounting, and so is a count that's that far above what the total has for its ground, or that far below what the total estimates inside it, and a group of left-out counts that's that far above figures that include an estimate. No others are.
+3. Two counts of the same ground that disagree beyond the tolerance are flagged for recounting, whatever their names, and so is a count that's that far above what the total has for its ground, or that far below what the total estimates inside it, and a group of left-out counts that's that far above figures that include an estimate. No others are.
 4. Every raw count appears in the report as it was recorded.
 5. A count is scaled to the peak by what the reference plots show, and never to fewer pairs than the nests that were seen.
 6. Years are compared only on the very same ground, and only where it was really counted in both.
@@ -26,7 +26,7 @@
 - A blank `nests`, more than 100,000,000 nests, or two checks of one plot on one day that aren't rejected, is a mistake in the file. Two identical rows of counts are two counts.
 - After the first season, ground that no row has introduced is refused, so that a misspelling can't add ground.
 - Ground that a patch gives up has to be in another row of that season, and a patch with `+` in its name has to list its ground.
-- Patches that get the very same ground in different seasons are two names for it. If both are counted, they're compared as repeats, and one goes into the total.
+- Patches that get the very same ground in different seasons are two names for it. If both are counted, only one goes into the total, and they're compared as a whole and its part. Any two of their counts are compared as one patch's are, too. Unless one of the names is already listed for repeats or parts, the worst pair is listed under the name that the total prefers, in order of date and then of name.
 - Ground never leaves the colony, and a patch can still be counted under its old name after a merge or a split.
 - Ground that the colony spread to isn't part of earlier totals, or of a comparison with an earlier season.
 - A tie for the peak goes to the day that more plots span, and then to the earlier. If the first or last day of checks is as high as the peak, in all the plots or in those that span the peak, the report warns that the peak may have been missed.

@@ -92,7 +92,7 @@ That adds a section after the colony totals, and changes nothing else:
 
 ## The method
 1. **The peak** is the day on which the plots together held the most nests. A count is multiplied by their nests at the peak over their nests on its day. Missed checks are interpolated, but nothing is guessed before the first or after the last. The total says that the peak may be missed if the checks show no rise or no fall, or have a gap of more than 7 days next to it.
-2. **Repeat counts** are averaged, each weighted by the share of nests still there. They're flagged if any two disagree, if a merged patch disagrees with its parts, or if two layouts of patches disagree on the same ground, whether at the peak or as counted on one day.
+2. **Repeat counts** are averaged, each weighted by the share of nests still there. They're flagged if any two of the very same ground disagree, even under a patch's old and new names, if a merged patch disagrees with its parts, or if two layouts of patches disagree on the same ground, whether at the peak or as counted on one day.
 3. **Where counted patches overlap,** the larger goes into the total, and the other is left out. That one is flagged if it shows far more pairs than the total has for the ground around it, or far fewer than the total has estimated inside it. Left-out counts that overlap the same figures are also added up, if any of those is an estimate, and flagged if together they show far more. They're taken in the total's order of preference, skipping any that overlaps one already taken. Other combinations of overlapping counts aren't tried, so a disagreement can go unflagged, or a total can estimate ground that other counts would have covered.
 4. **Unvisited ground** takes its count from the nearest season whose total has one, scaled by the change on ground that both totals counted. If that fails, or the ground was last counted as empty, it's unknown, and the total reads `1,234 + unknown`.
 5. **With `--areas`,** a mapped patch that's still unknown gets its area times the season's density, from the nearest mapping that gives one. The density is the pairs over the area, on the ground where the total's adjusted counts line up with the mapping, which takes at least two groups of patches. So an old mapping follows the colony's trend. A mapping isn't used for ground that was counted as empty in a season at least as near.
@@ -136,7 +136,8 @@ Finding the named patches and their ground in each season, which seasons get a r
 
 **Recounts.** Counts from the same day are compared as they were recorded, and others at the peak. There an unadjusted count is only a minimum, so it's never found too low, and two of them from different days never disagree.
 - A patch is listed if two of its counts disagree beyond the tolerance.
-- It's listed if it disagrees with the sum of its counted parts, at the peak or on one day. Parts that don't cover it can only show that it's too low, and counts that are all from one day need only agree on that day. If any of the parts overlap each other, this is only tested.
+- If two counts of the very same ground disagree under different names, one of that ground's names is listed. Which one is only tested.
+- A patch is listed if it disagrees with the sum of its counted parts, at the peak or on one day. Parts that don't cover it can only show that it's too low, and counts that are all from one day need only agree on that day. If any of the parts overlap each other, this is only tested.
 - If a patch's pairs, or the nests in any of its counts, are too far above the total's figures that cover its ground, all of that ground is listed. So a complete total with no recount is never further below the nests in any one count than the tolerance allows, unless that count was rejected. That says nothing of several left-out counts added together.
 - If a patch's pairs are too far below the total's figures inside it, and any of those is an estimate, all of its ground is listed too.
 - No patch is listed for anything else, unless it's in a layout of patches with too many pairs for another layout that covers the same ground, or in a group of patches with too many for figures of the total that cover their ground and include an estimate.

@@ -50,18 +50,23 @@ spec fn any_disagree(readings: [Reading], tolerance: Percent) -> Bool {
   }
 }
 
-// Whether any two counts of this very ground disagree, whatever names they're under.
-spec fn any_disagree_on(ground: Ground, surveys: [Survey], tolerance: Percent) -> Bool {
-  any a in surveys {
-    any b in surveys {
-      a.patch.ground == ground and b.patch.ground == ground and any first in a.readings {
+// The patches that have these pieces and no others.
+spec fn names_for(pieces: [Piece], surveys: [Survey]) -> [Survey] {
+  surveys.filter(found => found.pieces() == pieces)
+}
+
+// Whether any two of these patches' counts disagree, whichever names they're under.
+spec fn any_disagree_in(names: [Survey], tolerance: Percent) -> Bool {
+  any a in names {
+    any b in names {
+      any first in a.readings {
         any second in b.readings { disagree(first, second, tolerance) }
       }
     }
   }
 }
 
-// Returns the two of a patch's counts that are furthest apart, if any two disagree.
+// Returns the two of some counts that are furthest apart, if any two disagree.
 fn worst_repeat(readings: [Reading], tolerance: Percent) -> Repeat? {
   claim (result is not none) == any_disagree(readings, tolerance)
 
@@ -196,10 +201,7 @@ pub spec fn are_exact(
     and (every found in surveys {
       not must_recount(found, surveys, tolerance) or is_listed(found, recounts)
     })
-    and (every found in surveys {
-      not any_disagree_on(found.patch.ground, surveys, tolerance)
-        or has_listed_name(found.patch.ground, surveys, recounts)
-    })
+    and are_repeats_listed(surveys, recounts, tolerance)
     and every found in surveys {
       not belies_total(found, tally, tolerance)
         or is_all_listed(found.patch.ground, surveys, recounts)
@@ -214,7 +216,7 @@ spec fn is_due(
   tolerance: Percent,
 ) -> Bool {
   recount.patch == found.patch.name and match recount.reason {
-    :repeats(_) => any_disagree(found.readings, tolerance)
+    :repeats(_) => any_disagree_in(names_for(found.pieces(), surveys), tolerance)
     :parts(breakdown) => breakdown.is_justified(found, surveys, tolerance)
     :layouts(layouts) => layouts.is_justified(surveys, tolerance) and is_higher(found, layouts)
     :total(_) => is_above_total(found, tally, tolerance)
@@ -239,8 +241,15 @@ spec fn is_listed(found: Survey, recounts: [Recount]) -> Bool {
   recounts.any(recount => recount.patch == found.patch.name)
 }
 
-spec fn has_listed_name(ground: Ground, surveys: [Survey], recounts: [Recount]) -> Bool {
-  any found in surveys { found.patch.ground == ground and is_listed(found, recounts) }
+// Whether ground whose counts disagree is listed under one of its names.
+spec fn are_repeats_listed(surveys: [Survey], recounts: [Recount], tolerance: Percent) -> Bool {
+  every found in surveys {
+    is_settled(names_for(found.pieces(), surveys), recounts, tolerance)
+  }
+}
+
+spec fn is_settled(names: [Survey], recounts: [Recount], tolerance: Percent) -> Bool {
+  not any_disagree_in(names, tolerance) or any found in names { is_listed(found, recounts) }
 }
 
 spec fn is_all_listed(ground: Ground, surveys: [Survey], recounts: [Recount]) -> Bool {
@@ -333,6 +342,9 @@ pub fn find_recounts(surveys: [Survey], tally: Tally, tolerance: Percent) -> Lis
     }
   }
 
+  // A patch's repeats come before its other rows.
+  recounts = repeats_across_names(surveys, recounts, tolerance) + recounts
+
   // Ground that will be recounted anyway isn't listed again for the total.
   flagged = flagged_ground(surveys, recounts)
   for at, found in surveys {
@@ -344,6 +356,7 @@ pub fn find_recounts(surveys: [Survey], tally: Tally, tolerance: Percent) -> Lis
       not must_recount(other, surveys, tolerance) or is_listed(other, recounts)
     }
 
+    invariant are_repeats_listed(surveys, recounts, tolerance)
     invariant is_all_listed(flagged, surveys, recounts)
     invariant every done in surveys[..at] {
       not belies_total(done, tally, tolerance)
@@ -373,6 +386,70 @@ pub fn find_recounts(surveys: [Survey], tally: Tally, tolerance: Percent) -> Lis
   proof permutation_has_same_items(in_order, unsorted)
   prove every found in surveys { is_listed(found, in_order) == is_listed(found, unsorted) }
   in_order
+}
+
+// The counts of a renamed patch are repeats, whichever of its names they're under. Returns the rows
+// to add to those that are `listed` for each name by itself.
+fn repeats_across_names(surveys: [Survey], listed: [Recount], tolerance: Percent) -> List<Recount> {
+  proved require are_own_repeats_listed(surveys, listed, tolerance)
+  claim every recount in result { is_for_repeats(recount, surveys, tolerance) }
+  claim are_repeats_listed(surveys, result + listed, tolerance)
+
+  var recounts = List<Recount>()
+  groups = surveys.group_by(found => found.pieces()).entry_list()
+  prove every group in groups { identical(group.value, names_for(group.key, surveys)) }
+  for at, group in groups {
+    invariant every recount in recounts { is_for_repeats(recount, surveys, tolerance) }
+    invariant every done in groups[..at] { is_settled(done.value, recounts + listed, tolerance) }
+
+    recount = recount_of_names(group.value, listed, tolerance) else continue
+    prove is_for_repeats(recount, surveys, tolerance)
+    recounts.push(recount)
+  }
+
+  prove every found in surveys {
+    any group in groups { group.key == found.pieces() }
+  }
+
+  recounts
+}
+
+spec fn are_own_repeats_listed(surveys: [Survey], listed: [Recount], tolerance: Percent) -> Bool {
+  every found in surveys {
+    not any_disagree(found.readings, tolerance) or is_listed(found, listed)
+  }
+}
+
+spec fn is_for_repeats(recount: Recount, surveys: [Survey], tolerance: Percent) -> Bool {
+  recount.reason is :repeats(_) and any found in surveys {
+    recount.patch == found.patch.name
+      and any_disagree_in(names_for(found.pieces(), surveys), tolerance)
+  }
+}
+
+// `names` all have the same ground, which needs no more rows if it's listed for repeats or parts.
+fn recount_of_names(names: [Survey], listed: [Recount], tolerance: Percent) -> Recount? {
+  proved require are_own_repeats_listed(names, listed, tolerance)
+  claim result is not none or is_settled(names, listed, tolerance)
+  claim if result is some(recount) {
+    recount.reason is :repeats(_)
+      and any_disagree_in(names, tolerance)
+      and any found in names { found.patch.name == recount.patch }
+  }
+
+  if names.size < 2 { return none }
+  for recount in listed {
+    if recount.reason is :layouts(_) { continue }
+    if names.any(found => found.patch.name == recount.patch) { return none }
+  }
+
+  readings = names.flat_map(found => found.readings).sorted_by(reading => reading.count.date)
+  repeat = try worst_repeat(readings, tolerance)
+
+  // A total passes over a name whose counts were all rejected.
+  preferred =
+    names.min_by(found => (found.entry() is none, found.rank())) else panic("there are two")
+  Recount { patch: preferred.patch.name, reason: :repeats(repeat) }
 }
 
 fn flagged_ground(surveys: [Survey], recounts: [Recount]) -> Ground {

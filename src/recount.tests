@@ -200,6 +200,15 @@ test "however two layouts cut the ground, they're flagged if they disagree on an
 
 // ## One ground under several names
 
+test "repeats under two names are listed under the one that a total would use" {
+  expect flagged([count("ba", 2, 1000), count("ba", 2, 1100), count("ab", 2, 1150)]) == ["ab"]
+  expect flagged([count("ba", 2, 1000), count("ba", 2, 1100), count("ab", 9, 1150)]) == ["ba"]
+
+  rejected = Count { ..count("abc", 9, 7), reject_reason: "fog" }
+  expect flagged([rejected, count("cab", 9, 1000), count("cab", 9, 1100), count("bca", 9, 1150)])
+    == ["bca"]
+}
+
 test "counts that are flagged under one name are flagged under any, and by as wide a gap" (
   seed: u32,
 ) {

@@ -171,6 +171,17 @@ pub fn entries_by_rank(surveys: [Survey]) -> List<Entry> {
   entries
 }
 
+pub fn Survey.pieces(self) -> List<Piece> { @patch.ground.keys().sorted() }
+
+// So patches are names for the very same ground just if they have equal lists of pieces.
+pub proof fn pieces_are_ground(a: Survey, b: Survey) {
+  claim (a.pieces() == b.pieces()) == (a.patch.ground == b.patch.ground)
+
+  if a.patch.ground == b.patch.ground {
+    same_members_sorted(a.pieces(), b.pieces(), (first, second) => first < second)
+  }
+}
+
 // The ground of the patches whose adjusted counts come to 0.
 pub fn empty_ground(surveys: [Survey]) -> Ground {
   var ground = Set<Piece>()
