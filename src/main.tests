@@ -2010,3 +2010,52 @@ test "repeats that disagree are flagged, though the patch was renamed between th
     Total                                           1,150  1,020 to 1,296
     """)
 }
+
+// ## Ditto marks
+
+test "ditto marks are refused, and can't give one patch another's count" with scenarios {
+  with_colony(() => {
+    write_file("patches", "season,patch,ground\n2024,Beach,\n2024,Ridge,\n2024,Stack,\n")
+    write_file("plots", short_plots([2024]))
+    write_file(
+      "counts",
+      """
+        date,patch,observer,nests
+        2024-12-01,Beach,AB,100
+        2024-12-01,Ridge,",900
+        2024-12-01,Stack,",50
+        """,
+    )
+    outcome = run_command("counts patches plots")
+    expect (outcome.exit_code, outcome.stdout) == (1, "")
+    expect outcome.stderr.starts_with("census: counts: line 3: ")
+  })
+}
+
+test "a note of several lines is still read, and so are quotes that are closed" with scenarios {
+  count_rows = "date,patch,nests,notes\n"
+    + "2024-12-01,Beach,100,\"windy,\nbut clear\"\n"
+    + "2024-12-01,Ridge,900,\"\"\"\"\n"
+    + "2024-12-01,Stack,50,\"\"\n"
+  patch_rows = "season,patch,ground\n2024,Beach,\n2024,Ridge,\n2024,Stack,\n"
+  expect_report(count_rows, patch_rows, short_plots([2024]), """
+    Colony totals
+    =============
+    Season   Breeding pairs     95% range  Notes
+    2024/25           1,050  964 to 1,143
+
+    Recounts (tolerance 10%)
+    ========================
+    No repeat counts disagree.
+
+    Season 2024/25
+    ==============
+    The peak was on 2024-12-01, with 100 nests in 1 reference plot.
+
+    Patch  Date        Raw count    Plots  At peak  Pairs     95% range  Notes
+    Beach  2024-12-01        100  100/100      100    100     90 to 111
+    Ridge  2024-12-01        900  100/100      900    900    816 to 993
+    Stack  2024-12-01         50  100/100       50     50      45 to 56
+    Total                                           1,050  964 to 1,143
+    """)
+}
