@@ -2059,3 +2059,22 @@ test "a note of several lines is still read, and so are quotes that are closed" 
     Total                                           1,050  964 to 1,143
     """)
 }
+
+test "a ditto mark is refused in any of the four files" with scenarios {
+  file = each("counts", "patches", "plots", "areas")
+  with_colony(() => {
+    for (name, header, first, second) in [
+      ("counts", "date,patch,nests", "2023-12-02,Beach,1", "2023-12-02,Gully,2"),
+      ("patches", "season,patch,ground", "2023,Beach,", "2023,Gully,"),
+      ("plots", "date,plot,nests", "2023-12-01,P,90", "2023-12-02,P,100"),
+      ("areas", "season,patch,area", "2023,Beach,10", "2023,Gully,20"),
+    ] {
+      note = if name == file { `"` } else { "" }
+      write_file(name, "{header},notes\n{first},{note}\n{second},{note}\n")
+    }
+
+    outcome = run_command("counts patches plots --areas areas")
+    expect (outcome.exit_code, outcome.stdout) == (1, "")
+    expect outcome.stderr.starts_with("census: {file}: line 2: ")
+  })
+}
