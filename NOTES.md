@@ -2,6 +2,7 @@
 
 ## Open questions
 - **Should an estimate's own range allow for the scaling of the counts that it's taken from?** An estimate from another season has the scaling's error only through the trend, and one from area doesn't have it at all. So an estimate that's taken from a count that a tiny plot scaled can have a narrower range than that count does.
+- **Should a note that ends in a comma be refused if it runs onto another line?** It isn't, since other notes of several lines are read. But if a note's closing quote is forgotten, and a later row has a ditto mark in that column, the mark closes the note, and the rows in between are lost in it, against rule 16.
 
 ## Rules that must always hold
 1. No ground is counted twice, whether alone, in a merged patch or in an estimate for unvisited ground. That goes for a subtotal too.
@@ -19,11 +20,13 @@
 13. `--subtotal` adds its section, and changes nothing else in the report.
 14. A subtotal that lacks any of its ground, or includes an estimate, says so.
 15. A range holds its figure, and an estimate never puts its low end below that of the counts alone.
+16. No row of a file is silently lost to a ditto mark.
 
 ## Other rules
 - The tolerance is 10% of the two counts' mean, unless `--tolerance` says otherwise. One count is taken to be off by 5%, unless `--count-error` does. A patch is taken to drift from the colony's trend by at least 10% in a year.
 - The report has the seasons that have at least one count, and "the season before" is the last of those.
 - A blank `nests`, more than 100,000,000 nests, or two checks of one plot on one day that aren't rejected, is a mistake in the file. Two identical rows of counts are two counts.
+- A quote with spaces after it, and then a comma or the line's end, is refused as a ditto mark too, but only if the quote that closes it on a later line also stands alone in a row's cell. A ditto mark is reported before any other mistake in its file.
 - After the first season, ground that no row has introduced is refused, so that a misspelling can't add ground.
 - Ground that a patch gives up has to be in another row of that season, and a patch with `+` in its name has to list its ground.
 - Patches that get the very same ground in different seasons are two names for it. If both are counted, only one goes into the total, and they're compared as a whole and its part. Any two of their counts are compared as one patch's are, too. Unless one of the names is already listed for repeats or parts, the worst pair is listed under the name that the total prefers, in order of date and then of name.

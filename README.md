@@ -28,6 +28,8 @@ It exits with 0 after a report, even one that asks for recounts, 1 for a mistake
 ## The three files
 All are UTF-8 CSV with a header. Rows can be in any order, other columns are ignored, and names ignore case.
 
+Don't use ditto marks (`"`), since CSV takes two of them as the quotes around one cell. A cell that runs onto another line is a mistake if its opening quote is followed directly by a comma or the line's end. Other notes of several lines are read.
+
 **Counts** has `date` (as 2024-12-03), `patch` and `nests`, with a row for each count. Write 0 for a patch that was visited and found empty, and no row for one that wasn't visited. When a recount shows that a count was wrong, say why in an optional `reject_reason` column. That count is still shown, but isn't used.
 
 **Patches** says what ground each patch covers. A row holds from its season on, so later seasons list only what changed.

@@ -16,10 +16,65 @@ pub type Row { pub readonly line: Int, cells: Map<Text, Text> }
 
 // Returns the rows under the header, apart from blank ones. Only the named columns are kept.
 pub fn rows(text: Str, required: [Str], optional: [Str] = []) -> List<Row> {
+  refuse_dittos(text)
   read_rows(text, required, optional) catch csv.ParseError(e) {
     fail Mistake { line: e.line, message: "{e.kind.message()}" }
   }
 }
+
+const cell_ends = ascii_set(",\n")
+const blanks = ascii_set(" \t")
+
+// To CSV a ditto mark opens a quoted cell, which swallows all that's before the next. This comes
+// before the reader, which may only stumble some lines later, or not at all.
+fn refuse_dittos(text: Str) {
+  var rest = text.trim_prefix("\u{feff}"), line = 1
+  loop {
+    if rest.strip_prefix(`"`) is some(opened) {
+      cell = opened[..closing_quote(opened)]
+      rest = opened[cell.size..]
+      if is_opened_by_ditto(cell, rest) {
+        fail Mistake {
+          line,
+          message: "a quote here looks like a ditto mark, and would swallow the next line. Write "
+            + "the cell out in full",
+        }
+      }
+
+      line += cell.count("\n")
+    }
+
+    end = rest.find_in(cell_ends) else return
+    if rest[end] == '\n' { line += 1 }
+    rest = rest[end + 1..]
+  }
+}
+
+// Where a quoted cell ends, given what follows its opening quote. Two quotes stand for one.
+fn closing_quote(opened: Str) -> Int {
+  var at = 0
+  while opened[at..].find('"') is some(offset) {
+    at += offset
+    if not opened[at..].starts_with(`""`) { return at }
+    at += 2
+  }
+
+  opened.size
+}
+
+// `cell` is what's between the quotes, and `rest` begins with the closing one.
+fn is_opened_by_ditto(cell: Str, rest: Str) -> Bool {
+  (_, some(last_line)) = cell.cut_last('\n') else return false
+  if begins_with_cell_end(cell) { return true }
+
+  // With a space after it, the quote may open a note, but not if the closing one stands alone in a
+  // row's cell too.
+  is_closed_by_ditto =
+    last_line.trim().ends_with(",") or (last_line.is_blank() and rest.starts_with(`",`))
+  is_closed_by_ditto and begins_with_cell_end(cell[cell.skip(0, blanks)..])
+}
+
+fn begins_with_cell_end(text: Str) -> Bool { [",", "\n", "\r\n"].any(end => text.starts_with(end)) }
 
 fn read_rows(text: Str, required: [Str], optional: [Str]) -> List<Row> {
   var reader = csv.named_reader(text, ',')
