@@ -94,6 +94,36 @@ awk 'BEGIN {
 [ "$(grep -c '^[0-9/]*  *1,000,000 .* (500,000 from area)' report)" = 40 ]
 [ "$(grep -c 'from 1,250 m² in [0-9/]*, at 0.80 pairs per m²$' report)" = $((40 * 500)) ]
 
+# After the first season, 200 pairs of left-out counts are too many for a total with an estimate,
+# and 200 renamed patches have repeats that disagree. Every row has a note of two lines.
+awk 'BEGIN {
+  print "season,patch,ground" > "patches.csv"
+  for (p = 0; p < 200; p++) {
+    printf "1980,N%d,a%d + b%d + c%d\n1980,S%d,d%d\n1980,Old%d,\n", p, p, p, p, p, p, p > "patches.csv"
+    printf "1981,W%d,a%d + b%d\n1981,E%d,c%d + d%d\n", p, p, p, p, p, p > "patches.csv"
+    print "1981,New" p ",Old" p > "patches.csv"
+  }
+  print "date,patch,nests,notes" > "counts.csv"
+  for (year = 1980; year < 2020; year++) {
+    size = split(year == 1980 ? "N 300 S 100 Old 1150" : "N 300 W 280 E 400 Old 1000 Old 1100 New 1150", row)
+    for (p = 0; p < 200; p++)
+      for (at = 1; at < size; at += 2)
+        printf "%d-12-02,%s%d,%d,\"windy,\nbut clear\"\n", year, row[at], p, row[at + 1] > "counts.csv"
+  }
+}'
+
+"$PROGRAM" counts.csv patches.csv plots.csv > report
+[ "$(grep -c ' 680 or more in E[0-9]* + W[0-9]*, but the total has 400 ' report)" = $((39 * 200)) ]
+[ "$(grep -c ' New[0-9]*  *14.0%  1150 and 1000 nests' report)" = $((39 * 200)) ]
+
+# A ditto mark at the end of that file is found on its own line.
+line=$(($(wc -l < counts.csv) + 1))
+printf '2019-12-02,N0,300,"\n2019-12-02,N1,300,"\n' >> counts.csv
+code=0
+"$PROGRAM" counts.csv patches.csv plots.csv > report 2> error || code=$?
+[ "$code" = 1 ]
+grep -q "line $line: .*ditto mark" error
+
 # The largest count that's allowed, scaled by the most extreme plots.
 printf 'season,patch,ground\n2024,A,\n2024,B,\n' > patches.csv
 printf 'date,plot,nests\n2024-12-01,P,100000000\n2024-12-02,P,1\n' > plots.csv
