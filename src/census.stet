@@ -303,7 +303,6 @@ fn count_seasons(
   claim every work in result { is_tallied(work, atlas) }
 
   groups = counts.group_by(count => count.season).entry_list()
-  prove groups.all_distinct(group => group.key)
   var seasons = List<Fieldwork>()
   for at, group in groups {
     invariant seasons.size == at

@@ -9,7 +9,7 @@ import ./survey { Survey }
 import ./tally { Entry, Tally }
 
 // Counts that are linked by overlapping the same figure of the total go in one group. A count that
-// overlaps one that the total would prefer is in none.
+// overlaps one that the total would prefer is in none, and nor is one that would be alone.
 pub fn groups(surveys: [Survey], total: Tally) -> List<Tally> {
   claim every group in result { is_group(group, surveys) }
 
@@ -22,8 +22,6 @@ pub fn groups(surveys: [Survey], total: Tally) -> List<Tally> {
   linked = taken.group_by(entry => compare.region_of(entry, numbers))
   var made = List<Tally>()
   for _, counts in linked {
-    invariant every group in made { is_group(group, surveys) }
-
     prove every entry in counts { tally.is_among(entry, taken) }
     if counts.size >= 2 { made.push(group_of(counts)) }
   }

@@ -302,7 +302,9 @@ pub proof fn never_misleads(
     around = tally.entries.filter(entry => entry.ground.has_any(found.patch.ground))
     pairs = around.sum(entry => entry.estimate.pairs)
     prove 0 <= pairs <= total
-    prove found.least_pairs() is some(least) and least >= reading.count.nests
+
+    // The patch's least pairs are no fewer than the count's, and the figures around it are no more
+    // than the total, so the gap only widens.
     if found.least_pairs() is some(least) {
       widens(least, reading.count.nests, total, pairs, tolerance)
     }

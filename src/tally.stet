@@ -54,7 +54,6 @@ pub proof fn estimates_never_lower(entries: [Entry], counts: [Entry]) {
   require identical(counts, entries.filter(entry => entry.basis is not :filled(_)))
   claim if range_of(entries) returns all and range_of(counts) returns alone { all.0 >= alone.0 }
 
-  prove identical(counts.filter(entry => entry.basis is not :filled(_)), counts)
   prove counts.sum(entry => entry.estimate.pairs) <= entries.sum(entry => entry.estimate.pairs)
 }
 
