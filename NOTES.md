@@ -1,9 +1,5 @@
 # Notes
 
-## Open questions
-- **Should an estimate's own range allow for the scaling of the counts that it's taken from?** An estimate from another season has the scaling's error only through the trend, and one from area doesn't have it at all. So an estimate that's taken from a count that a tiny plot scaled can have a narrower range than that count does.
-- **Should a note that ends in a comma be refused if it runs onto another line?** It isn't, since other notes of several lines are read. But if a note's closing quote is forgotten, and a later row has a ditto mark in that column, the mark closes the note, and the rows in between are lost in it, against rule 16.
-
 ## Rules that must always hold
 1. No ground is counted twice, whether alone, in a merged patch or in an estimate for unvisited ground. That goes for a subtotal too.
 2. An unvisited patch is never treated as empty. It gets an estimate above zero, or the total says that it's incomplete.
@@ -20,7 +16,7 @@
 13. `--subtotal` adds its section, and changes nothing else in the report.
 14. A subtotal that lacks any of its ground, or includes an estimate, says so.
 15. A range holds its figure, and an estimate never puts its low end below that of the counts alone.
-16. No row of a file is silently lost to a ditto mark.
+16. No row of a file is silently lost to a ditto mark, unless the mark closes a note that was left open.
 
 ## Other rules
 - The tolerance is 10% of the two counts' mean, unless `--tolerance` says otherwise. One count is taken to be off by 5%, unless `--count-error` does. A patch is taken to drift from the colony's trend by at least 10% in a year.

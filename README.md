@@ -52,7 +52,7 @@ Don't use ditto marks (`"`), since CSV takes two of them as the quotes around on
 
 **Plots** has `date`, `plot` and `nests`, with a row for each day's check of each reference plot. Leave out the days that were missed. To reject a check, say why in an optional `reject_reason` column. It's still listed, but the figures are as if its row were deleted, and another check of that plot may share its day.
 
-A check is **doubtful** if it's far above its plot's previous and next checks that season, or both are far above it. That means by more than a quarter of the lower figure, and by at least 5 nests. It's listed, and its season's total is marked, but it's used until it's rejected. Small slips in plot checks go unnoticed, and so does any slip in a plot's first or last check.
+A check is **doubtful** if it's far above its plot's previous and next checks that season, or both are far above it. That means by more than a quarter of the lower figure, and by at least 5 nests. It's listed, and its season's total is marked, but it's used until it's rejected.
 
 ## Ground that nobody can reach
 Say that the example's colony also has an Arch, on which nobody can land. Then its totals read `1,759 + unknown` and so on. With the areas that were measured from photographs, they're complete:
@@ -67,10 +67,6 @@ Say that the example's colony also has an Arch, on which nobody can land. Then i
     Arch   not visited                                 249      145 to 427  estimated from 300 m² in 2023/24, at 0.83 pairs per m²
 
 **Areas** is CSV like the others, with `season`, `patch` and `area`, in whole square metres from 1 to 100,000,000. One season's rows are a *mapping*. They use that season's boundaries, and no two may share any ground. Empty ground is recorded as a count of 0, and not as an area of 0. Map the patches that are counted too, since they give the density.
-
-There are two limits:
-- Unreachable ground is assumed to be as densely nested as the rest.
-- A mapped patch that's only partly unknown gets no estimate.
 
 ## A subtotal for chosen patches
 Name each patch, in any case. One that isn't a patch in any season is a bad option.
@@ -95,12 +91,36 @@ That adds a section after the colony totals, and changes nothing else:
 ## The method
 1. **The peak** is the day on which the plots together held the most nests. A count is multiplied by their nests at the peak over their nests on its day. Missed checks are interpolated, but nothing is guessed before the first or after the last. The total says that the peak may be missed if the checks show no rise or no fall, or have a gap of more than 7 days next to it.
 2. **Repeat counts** are averaged, each weighted by the share of nests still there. They're flagged if any two of the very same ground disagree, even under a patch's old and new names, if a merged patch disagrees with its parts, or if two layouts of patches disagree on the same ground, whether at the peak or as counted on one day.
-3. **Where counted patches overlap,** the larger goes into the total, and the other is left out. That one is flagged if it shows far more pairs than the total has for the ground around it, or far fewer than the total has estimated inside it. Left-out counts that overlap the same figures are also added up, if any of those is an estimate, and flagged if together they show far more. They're taken in the total's order of preference, skipping any that overlaps one already taken. Other combinations of overlapping counts aren't tried, so a disagreement can go unflagged, or a total can estimate ground that other counts would have covered.
+3. **Where counted patches overlap,** the larger goes into the total, and the other is left out. That one is flagged if it shows far more pairs than the total has for the ground around it, or far fewer than the total has estimated inside it. Left-out counts that overlap the same figures are also added up, if any of those is an estimate, and flagged if together they show far more. They're taken in the total's order of preference, skipping any that overlaps one already taken.
 4. **Unvisited ground** takes its count from the nearest season whose total has one, scaled by the change on ground that both totals counted. If that fails, or the ground was last counted as empty, it's unknown, and the total reads `1,234 + unknown`.
 5. **With `--areas`,** a mapped patch that's still unknown gets its area times the season's density, from the nearest mapping that gives one. The density is the pairs over the area, on the ground where the total's adjusted counts line up with the mapping, which takes at least two groups of patches. So an old mapping follows the colony's trend. A mapping isn't used for ground that was counted as empty in a season at least as near.
 6. **Years are compared** on the smallest groups of patches that cover the same ground in both totals. Where the totals don't line up, counts that were left out of them are used too. Estimates for unvisited ground are never compared.
 7. **A count is disputed** if its ground overlaps anything that's named in its season's Recounts rows, in any column. An estimate that's taken from one is marked, and so is its season's total, unless the dispute touches only the trend. An estimate from area is taken from all the counts that set its density. A comparison lists its rows that use one.
-8. **The 95% ranges** are log-normal, and allow for counting error, for the plots being a small sample, and for an unvisited patch straying from the trend or the density. On any day but the peak's, the relative standard error of a count's scaling is at least 2 divided by the peak nests of the plots that scale it, even if they lost none. The ranges assume that the patches lose nests as the plots do. The low end for a patch, a total or a subtotal, complete or not, is the highest of three: that of its log-normal range, the one for its counts without any estimates, and the one for those counts if each adjusted count had been made, as recorded, on the peak day. Comparisons keep their log-normal ranges.
+8. **The 95% ranges** are log-normal, and allow for counting error, for the plots being a small sample, and for an unvisited patch straying from the trend or the density. On any day but the peak's, the relative standard error of a count's scaling is at least 2 divided by the peak nests of the plots that scale it, even if they lost none. The low end for a patch, a total or a subtotal, complete or not, is the highest of three: that of its log-normal range, the one for its counts without any estimates, and the one for those counts if each adjusted count had been made, as recorded, on the peak day. Comparisons keep their log-normal ranges.
+
+## Limits
+**In the files**
+- If a note's closing quote is forgotten, a later ditto mark in that column closes it, and the rows in between are lost. That can't be told from a note of several lines that ends in a comma.
+- A no-break space after `reject_reason` in a header hides that column. Two columns of one name are refused, even ignored ones.
+- A piece that's misspelt in the first season is new ground, so it can be counted twice.
+- Small slips in plot checks go unnoticed, and so does any slip in a plot's first or last check.
+
+**In totals and recounts**
+- Not every combination of overlapping counts is tried. So a disagreement can go unflagged, and a total can estimate ground, or leave it unknown, though other counts would have covered it.
+- Counts from outside the plot checks aren't compared with each other across days, and a 0 there doesn't show that ground was empty.
+- A subtotal doesn't say when its ground changes, or when a recount questions its estimate.
+
+**In estimates and ranges**
+- Ground that's estimated as a whole less its counted part takes up that part's decline.
+- A disputed count can set another season's trend with no mark.
+- Ground that's estimated from its area is assumed to be as densely nested as the rest. A mapped patch that's only partly unknown gets no estimate.
+- An estimate's range doesn't fully allow for the scaling of the counts that it's taken from, so it can be narrower than theirs. One from another season has that error only through the trend, and one from area doesn't have it at all.
+- The ranges assume that the patches lose nests as the plots do, and they haven't been checked against field data.
+
+**In comparisons**
+- Where boundaries cross, a patch that both seasons counted can go uncompared, even under `No ground has adjusted counts in both.`
+- One poor season stops the comparison across it, unless you give `--baseline`.
+- A comparison doesn't repeat its seasons' warnings about plots.
 
 ## What's proved, and what's tested
 The proofs hold for every input on which the program finishes. They cover the working out, and not the steps on either side of it. Reading the files and the options, the width of the 95% ranges, the marks for disputed counts and the printed report, with its notes, are only tested. A count is *adjusted* if it could be scaled to the peak.
@@ -148,4 +168,4 @@ Finding such layouts and groups is only tested, and some are missed. The figures
 
 **Comparisons.** The two sides of a comparison are the very same ground, and are adjusted counts from the two seasons that it names. No ground is in it twice, and it has all the ground on which the two totals' adjusted counts line up. Finding more among the counts that the totals left out is only tested, and where boundaries cross, it can miss a patch that both seasons counted. Which seasons are compared, the list of what's left out, and the percentages are only tested too.
 
-**The tests** compare the plots' figures, the boundaries, the estimates from area and the subtotals with simple versions that were written to check them. They also run made-up colonies of known size, with perfect counts and with wrong ones. In 400 noisy ones the ranges held the true total about 98% of the time. But those had no estimates from area, and their patches strayed from the trend by only about 10%. The ranges haven't been checked against field data.
+**The tests** compare the plots' figures, the boundaries, the estimates from area and the subtotals with simple versions that were written to check them. They also run made-up colonies of known size, with perfect counts and with wrong ones. In 400 noisy ones the ranges held the true total about 98% of the time. But those had no estimates from area, and their patches strayed from the trend by only about 10%.
