@@ -1,6 +1,6 @@
 // These tests run the real main on a simulated machine.
 import random
-import server/scenarios { CommandResult, run_command, write_file }
+import server/scenarios { CommandResult, run_command }
 
 const patches_file = """
   season,patch,ground
@@ -9,31 +9,64 @@ const patches_file = """
   2024,Shore,Beach + Gully
   """
 
-// Each season peaks on 2 December, and is down to 80% on the 4th, when the checks end.
-fn plots_file() -> Text {
+// A plot's nests on some days of the year. No plot is checked after the last of them.
+type Checks = List<(Text, Int)>
+
+const usual_checks: Checks = [("12-01", 90), ("12-02", 100), ("12-04", 80)]
+const daily_checks: Checks = usual_checks + [("12-03", 90)]
+const early_checks: Checks = [("11-28", 90), ("12-01", 100), ("12-05", 90)]
+
+// One plot has these checks in each season from 2023 to 2025.
+fn plots_file(checks: Checks = usual_checks) -> Text {
   var text = "date,plot,nests\n"
   for year in 2023..=2025 {
-    text.add("{year}-12-01,P,90\n{year}-12-02,P,100\n{year}-12-04,P,80\n")
+    for (day, nests) in checks { text.add("{year}-{day},P,{nests}\n") }
   }
 
   text
 }
 
-fn with_colony(scene: fn()) {
-  files: [(Str, [u8])] = [("patches", patches_file), ("plots", plots_file())]
-  scenarios.run(main, autostart: false, files: files, scene)
+// A file that's none isn't on the disk.
+data Files {
+  counts: Text? = none,
+  patches: Text = patches_file,
+  plots: Text = plots_file(),
+  areas: Text? = none,
 }
 
-fn run_census(count_rows: Str, options: Str = "") -> CommandResult {
-  write_file("counts", "date,patch,nests,reject_reason\n{count_rows}")
-  run_command("counts patches plots {options}")
+fn with_counts(rows: Str, files: Files = Files {}) -> Files {
+  Files { ..files, counts: "date,patch,nests,reject_reason\n{rows}" }
+}
+
+// Each run has a machine of its own. It's given `--areas` if there's a file of areas.
+fn run_census(files: Files, options: Str = "") -> CommandResult {
+  var disk: List<(Str, [u8])> = [("patches", files.patches), ("plots", files.plots)]
+  if files.counts is some(text) { disk.push(("counts", text)) }
+  if files.areas is some(text) { disk.push(("areas", text)) }
+  areas = if files.areas is none { "" } else { "--areas areas" }
+
+  var outcome: CommandResult? = none
+  scenarios.run(main, autostart: false, files: disk, () => {
+    outcome = run_command("counts patches plots {areas} {options}")
+  })
+
+  outcome else panic("the scene ran")
+}
+
+fn report_of(files: Files, options: Str = "") -> Text {
+  outcome = run_census(files, options)
+  expect (outcome.exit_code, outcome.stderr) == (0, "")
+  outcome.stdout
+}
+
+// `expected` is all that's printed before the legend.
+fn expect_report(files: Files, expected: Str, options: Str = "") {
+  expect report_of(files, options).cut_text("\n\nPlots: the reference").0 == expected
 }
 
 // Returns the report's lines, with " | " between columns in place of their padding.
-fn report_lines(count_rows: Str, options: Str = "") -> List<Text> {
-  outcome = run_census(count_rows, options)
-  expect (outcome.exit_code, outcome.stderr) == (0, "")
-  outcome.stdout.lines().map(line => {
+fn report_lines(files: Files, options: Str = "") -> List<Text> {
+  report_of(files, options).lines().map(line => {
     line.split_text("  ").map(cell => cell.trim()).filter(cell => not cell.is_empty()).join(" | ")
   })
 }
@@ -43,114 +76,96 @@ fn refusal(exit_code: u8, message: Str) -> CommandResult {
 }
 
 test "raw counts are shown beside the estimates, whatever became of them" with scenarios {
-  with_colony(() => {
-    lines = report_lines("""
-      2024-01-05,beach,321,
-      2023-12-04,Beach,5,fog
-      2023-12-03,Beach,1800,
-      2023-12-02,Gully,0,
-      """)
-    expect lines.has("2023/24 | 2,000 | 1,776 to 2,252")
-    expect lines.has("Beach | 2023-12-03 | 1800 | ~90/100 | 2,000 | 2,000 | 1,776 to 2,252")
-    expect lines.has("Beach | 2023-12-04 | 5 | rejected: fog")
-    expect lines.has(
-      "Beach | 2024-01-05 | 321 | not adjusted: the plot checks don't span this day and the peak"
-    )
-    expect lines.has("Gully | 2023-12-02 | 0 | 100/100 | 0 | 0 | 0 to 0")
-  })
+  lines = report_lines(with_counts("""
+    2024-01-05,beach,321,
+    2023-12-04,Beach,5,fog
+    2023-12-03,Beach,1800,
+    2023-12-02,Gully,0,
+    """))
+  expect lines.has("2023/24 | 2,000 | 1,776 to 2,252")
+  expect lines.has("Beach | 2023-12-03 | 1800 | ~90/100 | 2,000 | 2,000 | 1,776 to 2,252")
+  expect lines.has("Beach | 2023-12-04 | 5 | rejected: fog")
+  expect lines.has(
+    "Beach | 2024-01-05 | 321 | not adjusted: the plot checks don't span this day and the peak"
+  )
+  expect lines.has("Gully | 2023-12-02 | 0 | 100/100 | 0 | 0 | 0 to 0")
 }
 
 test "an estimate never stands beside a rejected count" with scenarios {
-  with_colony(() => {
-    lines = report_lines("2024-12-01,Shore,5,fog\n2024-12-02,Shore,100,")
-    expect lines.has("Shore | 2024-12-01 | 5 | rejected: fog")
-    expect lines.has("Shore | 2024-12-02 | 100 | 100/100 | 100 | 100 | 90 to 111")
-  })
+  lines = report_lines(with_counts("2024-12-01,Shore,5,fog\n2024-12-02,Shore,100,"))
+  expect lines.has("Shore | 2024-12-01 | 5 | rejected: fog")
+  expect lines.has("Shore | 2024-12-02 | 100 | 100/100 | 100 | 100 | 90 to 111")
 }
 
 test "a part of a merged patch is shown, but isn't added to it" with scenarios {
-  with_colony(() => {
-    lines = report_lines("2024-12-02,Beach,60,\n2024-12-02,Shore,100,")
-    expect lines.has("2024/25 | 100 | 90 to 111")
-    expect lines.has("Beach | 2024-12-02 | 60 | 100/100 | 60 | left out: overlaps Shore")
-  })
+  lines = report_lines(with_counts("2024-12-02,Beach,60,\n2024-12-02,Shore,100,"))
+  expect lines.has("2024/25 | 100 | 90 to 111")
+  expect lines.has("Beach | 2024-12-02 | 60 | 100/100 | 60 | left out: overlaps Shore")
 }
 
 test "counts that disagree are listed for recounting, and stay in the total" with scenarios {
-  with_colony(() => {
-    rows = """
-      2023-12-02,Beach,100,
-      2023-12-04,Beach,100,
-      2023-12-02,Gully,40,
-      2023-12-02,Gully,60,
-      2024-12-02,Shore,100,
-      2024-12-02,Beach,150,
-      """
-    lines = report_lines(rows)
-    expect lines.has(
-      "2023/24 | Beach | 22.2% | at peak, 100 from 2023-12-02 and 125 from 2023-12-04"
-    )
-    expect lines.has("2023/24 | Gully | 40.0% | 40 and 60 nests, both on 2023-12-02")
-    expect lines.has("2024/25 | Shore | 40.0% | at peak, 100 as a whole and 150 or more in Beach")
-    expect lines.has("2024/25 | 100 | 90 to 111 | recount needed")
-    expect lines.has("Shore | 2024-12-02 | 100 | 100/100 | 100 | 100 | 90 to 111 | RECOUNT")
-    expect report_lines(rows, "--tolerance 40").has("No repeat counts disagree.")
-  })
+  rows = """
+    2023-12-02,Beach,100,
+    2023-12-04,Beach,100,
+    2023-12-02,Gully,40,
+    2023-12-02,Gully,60,
+    2024-12-02,Shore,100,
+    2024-12-02,Beach,150,
+    """
+  lines = report_lines(with_counts(rows))
+  expect lines.has("2023/24 | Beach | 22.2% | at peak, 100 from 2023-12-02 and 125 from 2023-12-04")
+  expect lines.has("2023/24 | Gully | 40.0% | 40 and 60 nests, both on 2023-12-02")
+  expect lines.has("2024/25 | Shore | 40.0% | at peak, 100 as a whole and 150 or more in Beach")
+  expect lines.has("2024/25 | 100 | 90 to 111 | recount needed")
+  expect lines.has("Shore | 2024-12-02 | 100 | 100/100 | 100 | 100 | 90 to 111 | RECOUNT")
+  expect report_lines(with_counts(rows), "--tolerance 40").has("No repeat counts disagree.")
 }
 
 test "a merged patch is checked against its parts on a day without plot checks" with scenarios {
-  with_colony(() => {
-    lines = report_lines("2024-12-05,Shore,900,\n2024-12-05,Beach,400,\n2024-12-05,Gully,100,")
-    expect lines.has(
-      "2024/25 | Shore | 57.1% | on 2024-12-05, 900 as a whole and 500 in Beach + Gully"
-    )
-    expect lines.has("2024/25 | 900 + unknown | 900 or more | INCOMPLETE; recount needed")
-  })
+  lines =
+    report_lines(with_counts("2024-12-05,Shore,900,\n2024-12-05,Beach,400,\n2024-12-05,Gully,100,"))
+  expect lines.has(
+    "2024/25 | Shore | 57.1% | on 2024-12-05, 900 as a whole and 500 in Beach + Gully"
+  )
+  expect lines.has("2024/25 | 900 + unknown | 900 or more | INCOMPLETE; recount needed")
 }
 
 test "the same ground in two layouts is a repeat count" with scenarios {
-  with_colony(() => {
-    write_file("patches", "season,patch,ground\n2024,N,a+b\n2024,S,c+d\n2024,W,a+c\n2024,E,b+d\n")
-    rows = "2024-12-02,N,900,\n2024-12-02,S,900,\n2024-12-02,W,500,\n2024-12-02,E,500,"
-    lines = report_lines(rows)
-    expect lines.has("2024/25 | 1,000 | 933 to 1,072 | recount needed")
-    expect lines.filter(line => line.contains("57.1%"))
-      == ["2024/25 | N | 57.1% | on 2024-12-02, 1,800 in N + S and 1,000 in E + W"]
-    expect report_lines(rows.replace("12-02,E,500", "12-04,E,400"))
-      .has("2024/25 | N | 57.1% | at peak, 1,800 in N + S and 1,000 in E + W")
-    expect report_lines(rows.replace("12-02", "12-05"))
-      .has("2024/25 | N | 57.1% | on 2024-12-05, 1,800 in N + S and 1,000 in E + W")
-  })
+  files = Files { patches: "season,patch,ground\n2024,N,a+b\n2024,S,c+d\n2024,W,a+c\n2024,E,b+d\n" }
+  rows = "2024-12-02,N,900,\n2024-12-02,S,900,\n2024-12-02,W,500,\n2024-12-02,E,500,"
+  lines = report_lines(with_counts(rows, files))
+  expect lines.has("2024/25 | 1,000 | 933 to 1,072 | recount needed")
+  expect lines.filter(line => line.contains("57.1%"))
+    == ["2024/25 | N | 57.1% | on 2024-12-02, 1,800 in N + S and 1,000 in E + W"]
+  expect report_lines(with_counts(rows.replace("12-02,E,500", "12-04,E,400"), files))
+    .has("2024/25 | N | 57.1% | at peak, 1,800 in N + S and 1,000 in E + W")
+  expect report_lines(with_counts(rows.replace("12-02", "12-05"), files))
+    .has("2024/25 | N | 57.1% | on 2024-12-05, 1,800 in N + S and 1,000 in E + W")
 }
 
 test "an estimate for uncounted ground is checked against a count that was left out"
     with scenarios {
-  with_colony(() => {
-    rows = "2023-12-02,Beach,400,\n2023-12-02,Gully,100,\n2024-12-02,Beach,400,\n"
-    lines = report_lines("{rows}2024-12-05,Shore,900,")
-    expect lines.has(
-      "2024/25 | Shore | 57.1% | at peak, 900 or more, but the total has 500 for Beach + Gully"
-    )
-    expect lines.has(
-      "2024/25 | 500 | 447 to 559 | includes 100 on uncounted ground; recount needed"
-    )
-    expect lines.any(line => line.starts_with("Shore | 2024-12-05 | 900 | RECOUNT;"))
-    expect report_lines("{rows}2024-12-05,Shore,520,").has("No repeat counts disagree.")
-  })
+  rows = "2023-12-02,Beach,400,\n2023-12-02,Gully,100,\n2024-12-02,Beach,400,\n"
+  lines = report_lines(with_counts("{rows}2024-12-05,Shore,900,"))
+  expect lines.has(
+    "2024/25 | Shore | 57.1% | at peak, 900 or more, but the total has 500 for Beach + Gully"
+  )
+  expect lines.has("2024/25 | 500 | 447 to 559 | includes 100 on uncounted ground; recount needed")
+  expect lines.any(line => line.starts_with("Shore | 2024-12-05 | 900 | RECOUNT;"))
+  expect report_lines(with_counts("{rows}2024-12-05,Shore,520,")).has("No repeat counts disagree.")
 }
 
 test "an estimate can't be far above a count that includes its ground" with scenarios {
-  with_colony(() => {
-    write_file(
-      "patches",
-      "season,patch,ground\n2023,West,a+b\n2023,Far,c\n2024,East,b+c\n2024,Bay,a+b\n",
-    )
-    rows = "2023-12-02,West,500,\n2023-12-02,Far,1000,\n2024-12-02,Bay,500,\n"
-    lines = report_lines("{rows}2024-12-02,East,100,")
-    expect lines.any(line => line.ends_with("includes 1,000 on uncounted ground; recount needed"))
-    expect lines.has("2024/25 | East | 163.6% | at peak, 100, but the total has 1,000 for Far")
-    expect report_lines("{rows}2024-12-02,East,950,").has("No repeat counts disagree.")
-  })
+  files = Files {
+    patches: "season,patch,ground\n2023,West,a+b\n2023,Far,c\n2024,East,b+c\n2024,Bay,a+b\n",
+  }
+
+  rows = "2023-12-02,West,500,\n2023-12-02,Far,1000,\n2024-12-02,Bay,500,\n"
+  lines = report_lines(with_counts("{rows}2024-12-02,East,100,", files))
+  expect lines.any(line => line.ends_with("includes 1,000 on uncounted ground; recount needed"))
+  expect lines.has("2024/25 | East | 163.6% | at peak, 100, but the total has 1,000 for Far")
+  expect report_lines(with_counts("{rows}2024-12-02,East,950,", files))
+    .has("No repeat counts disagree.")
 }
 
 const three_seasons = """
@@ -161,190 +176,146 @@ const three_seasons = """
   """
 
 test "each season is compared with the one before, across a merge" with scenarios {
-  with_colony(() => {
-    lines = report_lines(three_seasons)
-    expect lines.filter(line => line.starts_with("Equivalent"))
-      == ["Equivalent ground, 2023/24 to 2024/25", "Equivalent ground, 2024/25 to 2025/26"]
-    expect lines.has("Beach + Gully -> Shore | 1,000 | 800 | -20.0% | -31.9% to -6.0%")
-    expect lines.has("No ground has adjusted counts in both.")
-  })
+  lines = report_lines(with_counts(three_seasons))
+  expect lines.filter(line => line.starts_with("Equivalent"))
+    == ["Equivalent ground, 2023/24 to 2024/25", "Equivalent ground, 2024/25 to 2025/26"]
+  expect lines.has("Beach + Gully -> Shore | 1,000 | 800 | -20.0% | -31.9% to -6.0%")
+  expect lines.has("No ground has adjusted counts in both.")
 }
 
 test "a patch that's counted in both seasons is compared, even if a total leaves it out"
     with scenarios {
-  with_colony(() => {
-    lines = report_lines("2023-12-02,Beach,500,\n2024-12-02,Shore,700,\n2024-12-02,Beach,400,")
-    expect lines.has("Beach | 500 | 400 | -20.0% | -30.3% to -8.1%")
-    expect lines.has("Left out, for lack of matching counts in both: Gully")
-  })
+  lines =
+    report_lines(with_counts("2023-12-02,Beach,500,\n2024-12-02,Shore,700,\n2024-12-02,Beach,400,"))
+  expect lines.has("Beach | 500 | 400 | -20.0% | -30.3% to -8.1%")
+  expect lines.has("Left out, for lack of matching counts in both: Gully")
 }
 
 test "--baseline compares every season with one" with scenarios {
-  with_colony(() => {
-    lines = report_lines(three_seasons, "--baseline 2023/24")
-    expect lines.has("Equivalent ground, 2023/24 to 2025/26")
-    expect lines.has("All of this ground | 300 | 330 | +10.0% | -4.2% to +26.3%")
-    expect lines.has("Left out, for lack of matching counts in both: Gully")
-    expect report_lines(three_seasons, "--baseline 2025")
-        .filter(line => line.starts_with("Equivalent"))
-      == ["Equivalent ground, 2023/24 to 2025/26", "Equivalent ground, 2024/25 to 2025/26"]
-    expect run_census(three_seasons, "--baseline 2020")
-      == refusal(2, "--baseline must be a season that has counts, not 2020")
-  })
+  lines = report_lines(with_counts(three_seasons), "--baseline 2023/24")
+  expect lines.has("Equivalent ground, 2023/24 to 2025/26")
+  expect lines.has("All of this ground | 300 | 330 | +10.0% | -4.2% to +26.3%")
+  expect lines.has("Left out, for lack of matching counts in both: Gully")
+  expect report_lines(with_counts(three_seasons), "--baseline 2025")
+      .filter(line => line.starts_with("Equivalent"))
+    == ["Equivalent ground, 2023/24 to 2025/26", "Equivalent ground, 2024/25 to 2025/26"]
+  expect run_census(with_counts(three_seasons), "--baseline 2020")
+    == refusal(2, "--baseline must be a season that has counts, not 2020")
 }
 
 test "ground that the colony spread to is named as left out of a comparison" with scenarios {
-  with_colony(() => {
-    write_file("patches", "season,patch,ground,new_ground\n2023,Beach,,\n2024,Scree,,Scree\n")
-    lines = report_lines("2023-12-02,Beach,100,\n2024-12-02,Beach,100,\n2024-12-02,Scree,50,")
-    expect lines.has("2023/24 | 100 | 90 to 111")
-    expect lines.any(line => line.starts_with("All of this ground | 100 | 100 | 0.0%"))
-    expect lines.has("Left out, for lack of matching counts in both: Scree")
-  })
+  files = Files { patches: "season,patch,ground,new_ground\n2023,Beach,,\n2024,Scree,,Scree\n" }
+  lines = report_lines(
+    with_counts("2023-12-02,Beach,100,\n2024-12-02,Beach,100,\n2024-12-02,Scree,50,", files)
+  )
+  expect lines.has("2023/24 | 100 | 90 to 111")
+  expect lines.any(line => line.starts_with("All of this ground | 100 | 100 | 0.0%"))
+  expect lines.has("Left out, for lack of matching counts in both: Scree")
 }
 
 test "a change from empty ground has no percentage" with scenarios {
-  with_colony(() => {
-    lines = report_lines(
+  lines = report_lines(
+    with_counts(
       "2023-12-02,Beach,0,\n2023-12-02,Gully,8,\n2024-12-02,Beach,5,\n2024-12-02,Gully,0,"
     )
-    expect lines.has("Beach | 0 | 5 | was empty")
-    expect lines.has("Gully | 8 | 0 | -100.0%")
-    expect report_lines("2023-12-02,Beach,0,\n2024-12-02,Beach,0,")
-      .has("Beach | 0 | 0 | still empty")
-  })
+  )
+  expect lines.has("Beach | 0 | 5 | was empty")
+  expect lines.has("Gully | 8 | 0 | -100.0%")
+  expect report_lines(with_counts("2023-12-02,Beach,0,\n2024-12-02,Beach,0,"))
+    .has("Beach | 0 | 0 | still empty")
 }
 
 test "an unvisited patch is unknown, and so is the total" with scenarios {
-  with_colony(() => {
-    lines = report_lines("2023-12-02,Beach,100,")
-    expect lines.has("2023/24 | 100 + unknown | 90 or more | INCOMPLETE")
-    expect lines.has("Gully | not visited | unknown")
-    expect report_lines("2023-12-02,Beach,100,fog").has("2023/24 | unknown | INCOMPLETE")
-  })
+  lines = report_lines(with_counts("2023-12-02,Beach,100,"))
+  expect lines.has("2023/24 | 100 + unknown | 90 or more | INCOMPLETE")
+  expect lines.has("Gully | not visited | unknown")
+  expect report_lines(with_counts("2023-12-02,Beach,100,fog")).has("2023/24 | unknown | INCOMPLETE")
 }
 
 test "an unvisited patch is estimated from another season, but never compared" with scenarios {
-  with_colony(() => {
-    lines = report_lines(three_seasons)
-    expect lines.has("Gully | not visited | 770 | 494 to 1,198 | estimated from 2023/24")
-    expect lines.has("2025/26 | 1,100 | 804 to 1,504 | includes 770 on uncounted ground")
-    expect lines.has("No ground has adjusted counts in both.")
-  })
+  lines = report_lines(with_counts(three_seasons))
+  expect lines.has("Gully | not visited | 770 | 494 to 1,198 | estimated from 2023/24")
+  expect lines.has("2025/26 | 1,100 | 804 to 1,504 | includes 770 on uncounted ground")
+  expect lines.has("No ground has adjusted counts in both.")
 }
 
 test "a patch whose only count was rejected is estimated once" with scenarios {
-  with_colony(() => {
-    lines = report_lines("{three_seasons}\n2025-12-02,Gully,9,fog")
-    expect lines.has("Gully | 2025-12-02 | 9 | rejected: fog")
-    expect lines.has("Gully | no usable count | 770 | 494 to 1,198 | estimated from 2023/24")
-  })
+  lines = report_lines(with_counts("{three_seasons}\n2025-12-02,Gully,9,fog"))
+  expect lines.has("Gully | 2025-12-02 | 9 | rejected: fog")
+  expect lines.has("Gully | no usable count | 770 | 494 to 1,198 | estimated from 2023/24")
 }
 
 test "a season without plots gives only the nests that were seen" with scenarios {
-  with_colony(() => {
-    lines = report_lines("2026-12-02,Shore,100,")
-    expect lines.has("2026/27 | 100 + unknown | 100 or more | INCOMPLETE")
-    expect lines.has(
-      "Shore | 2026-12-02 | 100 | 100 or more | not adjusted: no plot was checked this season"
-    )
-    expect lines.has("No reference plot was checked, so no count could be adjusted.")
-  })
+  lines = report_lines(with_counts("2026-12-02,Shore,100,"))
+  expect lines.has("2026/27 | 100 + unknown | 100 or more | INCOMPLETE")
+  expect lines.has(
+    "Shore | 2026-12-02 | 100 | 100 or more | not adjusted: no plot was checked this season"
+  )
+  expect lines.has("No reference plot was checked, so no count could be adjusted.")
 }
 
 test "a peak at the end of the checks gets a warning" with scenarios {
-  with_colony(() => {
-    write_file("plots", "date,plot,nests\n2024-12-02,P,100\n2024-12-03,P,90\n")
-    expect report_lines("2024-12-02,Shore,100,")
-      .has("2024/25 | 100 | 90 to 111 | peak may be missed")
-  })
+  files = Files { plots: "date,plot,nests\n2024-12-02,P,100\n2024-12-03,P,90\n" }
+  expect report_lines(with_counts("2024-12-02,Shore,100,", files))
+    .has("2024/25 | 100 | 90 to 111 | peak may be missed")
 }
 
 test "the report says when a plot's checks don't span the peak" with scenarios {
-  with_colony(() => {
-    write_file("plots", "{plots_file()}2024-12-04,Q,50\n")
-    expect report_lines("2024-12-02,Shore,100,")
-      .has("Plots left out, since their checks don't span that day: 1.")
-  })
+  files = Files { plots: "{plots_file()}2024-12-04,Q,50\n" }
+  expect report_lines(with_counts("2024-12-02,Shore,100,", files))
+    .has("Plots left out, since their checks don't span that day: 1.")
 }
 
 test "the options set the season and the error of a count" with scenarios {
-  with_colony(() => {
-    expect report_lines("2024-12-02,Shore,1000,", "--season-start 1 --count-error 2.5")
-      .has("2024 | 1,000 | 952 to 1,051")
-  })
+  expect report_lines(with_counts("2024-12-02,Shore,1000,"), "--season-start 1 --count-error 2.5")
+    .has("2024 | 1,000 | 952 to 1,051")
 }
 
 test "a mistake names its file and line, and no report is printed" with scenarios {
-  with_colony(() => {
-    expect run_census("2023-12-01,Beach,1,\n2023-12-01,Shore,1,")
-      == refusal(1, `counts: line 3: the patches file has no "Shore" in 2023/24`)
-    expect run_census("1/12/23,Beach,1,")
-      == refusal(1, `counts: line 2: "1/12/23" isn't a date such as 2024-12-03`)
-    expect run_census("") == refusal(1, "counts: line 1: there are no counts")
-  })
+  expect run_census(with_counts("2023-12-01,Beach,1,\n2023-12-01,Shore,1,"))
+    == refusal(1, `counts: line 3: the patches file has no "Shore" in 2023/24`)
+  expect run_census(with_counts("1/12/23,Beach,1,"))
+    == refusal(1, `counts: line 2: "1/12/23" isn't a date such as 2024-12-03`)
+  expect run_census(with_counts("")) == refusal(1, "counts: line 1: there are no counts")
 }
 
 test "a missing file or a bad option exits with 2" with scenarios {
-  with_colony(() => {
-    expect run_command("none patches plots") == refusal(2, "none: no such file or folder")
-    expect run_census("2023-12-01,Beach,1,", "--season-start 13").exit_code == 2
-  })
+  expect run_census(Files {}) == refusal(2, "counts: no such file or folder")
+  expect run_census(with_counts("2023-12-01,Beach,1,"), "--season-start 13").exit_code == 2
 }
 
 // ## Totals that must not pass as final
 
-const steady_plots = """
-  date,plot,nests
-  2023-11-30,P,90
-  2023-12-01,P,100
-  2023-12-02,P,95
-  2024-11-30,P,90
-  2024-12-01,P,100
-  2024-12-02,P,95
-  """
-
 test "a split that gives both halves the same ground is refused, with what to write"
     with scenarios {
-  with_colony(() => {
-    rows = "2023-12-01,Ridge,1000,\n2024-12-01,East,510,\n2024-12-01,West,490,"
-    write_file("plots", steady_plots)
-    write_file("patches", "season,patch,ground\n2023,Ridge,\n2024,East,Ridge\n2024,West,Ridge\n")
-    expect run_census(rows) == refusal(
-      1,
-      `patches: line 4: "West" has the very same ground as "East". To split a patch, give each `
-        + "new patch its own piece of ground, and list all of those pieces in the old patch's rows",
-    )
+  rows = "2023-12-01,Ridge,1000,\n2024-12-01,East,510,\n2024-12-01,West,490,"
+  files = Files {
+    patches: "season,patch,ground\n2023,Ridge,\n2024,East,Ridge\n2024,West,Ridge\n",
+    plots: plots_file(early_checks),
+  }
 
-    write_file("patches", "season,patch,ground\n2023,Ridge,East + West\n2024,East,\n2024,West,\n")
-    expect report_lines(rows).has("2024/25 | 1,000 | 933 to 1,072")
-  })
-}
+  expect run_census(with_counts(rows, files)) == refusal(
+    1,
+    `patches: line 4: "West" has the very same ground as "East". To split a patch, give each `
+      + "new patch its own piece of ground, and list all of those pieces in the old patch's rows",
+  )
 
-// `expected` is all that's printed before the legend.
-fn expect_report(count_rows: Str, patch_rows: Str, plot_rows: Str, expected: Str) {
-  files: [(Str, [u8])] = [("counts", count_rows), ("patches", patch_rows), ("plots", plot_rows)]
-  scenarios.run(main, autostart: false, files: files, () => {
-    expect_printed(run_command("counts patches plots"), expected)
-  })
-}
-
-fn expect_printed(outcome: CommandResult, expected: Str) {
-  expect (outcome.exit_code, outcome.stderr) == (0, "")
-  expect outcome.stdout.cut_text("\n\nPlots: the reference").0 == expected
+  patches = "season,patch,ground\n2023,Ridge,East + West\n2024,East,\n2024,West,\n"
+  expect report_lines(with_counts(rows, Files { ..files, patches }))
+    .has("2024/25 | 1,000 | 933 to 1,072")
 }
 
 test "a mistyped plot check is listed as doubtful, and is still used" with scenarios {
-  count_rows = "date,patch,nests\n2024-12-01,Beach,500\n"
-  patch_rows = "season,patch,ground\n2024,Beach,\n"
-  plot_rows = """
+  counts = "date,patch,nests\n2024-12-01,Beach,500\n"
+  patches = "season,patch,ground\n2024,Beach,\n"
+  plots = """
     date,plot,nests
     2024-11-30,P,90
     2024-12-01,P,100
     2024-12-02,P,990
     2024-12-03,P,98
     """
-  expect_report(count_rows, patch_rows, plot_rows, """
+  expect_report(Files { counts, patches, plots }, """
     Colony totals
     =============
     Season   Breeding pairs       95% range  Notes
@@ -366,9 +337,9 @@ test "a mistyped plot check is listed as doubtful, and is still used" with scena
 }
 
 test "a check is only doubtful beyond a quarter and from 5 nests, up or down" with scenarios {
-  count_rows = "date,patch,nests\n2024-12-01,Beach,500\n"
-  patch_rows = "season,patch,ground\n2024,Beach,\n"
-  plot_rows = """
+  counts = "date,patch,nests\n2024-12-01,Beach,500\n"
+  patches = "season,patch,ground\n2024,Beach,\n"
+  plots = """
     date,plot,nests
     2024-11-30,P,80
     2024-12-01,P,100
@@ -383,7 +354,7 @@ test "a check is only doubtful beyond a quarter and from 5 nests, up or down" wi
     2024-12-01,S,100
     2024-12-02,S,79
     """
-  expect_report(count_rows, patch_rows, plot_rows, """
+  expect_report(Files { counts, patches, plots }, """
     Colony totals
     =============
     Season   Breeding pairs   95% range  Notes
@@ -406,13 +377,13 @@ test "a check is only doubtful beyond a quarter and from 5 nests, up or down" wi
 }
 
 test "a rejected check is listed but not used, and another may share its day" with scenarios {
-  count_rows = """
+  counts = """
     date,patch,nests
     2024-12-02,Beach,495
     2024-12-04,Beach,470
     """
-  patch_rows = "season,patch,ground\n2024,Beach,\n"
-  plot_rows = """
+  patches = "season,patch,ground\n2024,Beach,\n"
+  plots = """
     date,plot,nests,reject_reason
     2024-11-30,P,90,
     2024-12-01,P,100,
@@ -422,7 +393,7 @@ test "a rejected check is listed but not used, and another may share its day" wi
     2024-12-03,P,98,
     2024-12-05,P,90,
     """
-  expect_report(count_rows, patch_rows, plot_rows, """
+  expect_report(Files { counts, patches, plots }, """
     Colony totals
     =============
     Season   Breeding pairs   95% range  Notes
@@ -447,66 +418,58 @@ test "a rejected check is listed but not used, and another may share its day" wi
 
 test "a rejected check is listed even if its season has no other check, or no count"
     with scenarios {
-  with_colony(() => {
-    write_file(
-      "plots",
-      """
-        date,plot,nests,reject_reason
-        2024-12-02,P,1000,"fog\nand wind"
-        2042-12-01,P,10,
-        2042-12-02,P,99,
-        2042-12-03,P,10,
-        2042-12-04,P,98,wrong year
-        """,
-    )
-    lines = report_lines("2024-12-02,Shore,100,")
-    expect lines_on_peak(lines, 2024) == [
-      "No reference plot was checked, so no count could be adjusted.",
-      "Rejected check: P on 2024-12-02, 1000 (fog\u{fffd}and wind)",
-    ]
-    expect lines.filter(line => line.contains("2042"))
-      == ["Rejected check: P on 2042-12-04, 98 (wrong year)"]
-  })
+  plots = """
+    date,plot,nests,reject_reason
+    2024-12-02,P,1000,"fog\nand wind"
+    2042-12-01,P,10,
+    2042-12-02,P,99,
+    2042-12-03,P,10,
+    2042-12-04,P,98,wrong year
+    """
+  files = Files { plots }
+  lines = report_lines(with_counts("2024-12-02,Shore,100,", files))
+  expect lines_on_peak(lines, 2024) == [
+    "No reference plot was checked, so no count could be adjusted.",
+    "Rejected check: P on 2024-12-02, 1000 (fog\u{fffd}and wind)",
+  ]
+  expect lines.filter(line => line.contains("2042"))
+    == ["Rejected check: P on 2042-12-04, 98 (wrong year)"]
 }
 
 test "doubtful and rejected checks are listed together, by date, plot and nests" with scenarios {
-  with_colony(() => {
-    write_file(
-      "plots",
-      """
-        date,plot,nests,reject_reason
-        2024-12-03,a,20,
-        2024-12-02,B,1,fog
-        2024-12-02,A,100,slip
-        2024-12-02,a,50,
-        2024-12-02,a,9,fog
-        2024-12-01,B,7,snow
-        2024-12-01,a,20,
-        """,
-    )
-    expect lines_on_peak(report_lines("2024-12-02,Shore,100,"), 2024) == [
-      "The peak was on 2024-12-02, with 50 nests in 1 reference plot.",
-      "Rejected check: B on 2024-12-01, 7 (snow)",
-      "Rejected check: a on 2024-12-02, 9 (fog)",
-      "Doubtful check: a on 2024-12-02, 50 between 20 and 20",
-      "Rejected check: A on 2024-12-02, 100 (slip)",
-      "Rejected check: B on 2024-12-02, 1 (fog)",
-    ]
-  })
+  plots = """
+    date,plot,nests,reject_reason
+    2024-12-03,a,20,
+    2024-12-02,B,1,fog
+    2024-12-02,A,100,slip
+    2024-12-02,a,50,
+    2024-12-02,a,9,fog
+    2024-12-01,B,7,snow
+    2024-12-01,a,20,
+    """
+  files = Files { plots }
+  expect lines_on_peak(report_lines(with_counts("2024-12-02,Shore,100,", files)), 2024) == [
+    "The peak was on 2024-12-02, with 50 nests in 1 reference plot.",
+    "Rejected check: B on 2024-12-01, 7 (snow)",
+    "Rejected check: a on 2024-12-02, 9 (fog)",
+    "Doubtful check: a on 2024-12-02, 50 between 20 and 20",
+    "Rejected check: A on 2024-12-02, 100 (slip)",
+    "Rejected check: B on 2024-12-02, 1 (fog)",
+  ]
 }
 
 test "a gap of more than 7 days beside the peak gets a warning" with scenarios {
-  count_rows = """
+  counts = """
     date,patch,nests
     2023-12-01,Beach,500
     2024-12-01,Strand,500
     """
-  patch_rows = """
+  patches = """
     season,patch,ground
     2023,Beach,
     2024,Strand,Beach
     """
-  plot_rows = """
+  plots = """
     date,plot,nests
     2023-11-24,P,90
     2023-12-01,P,100
@@ -516,7 +479,7 @@ test "a gap of more than 7 days beside the peak gets a warning" with scenarios {
     2024-12-01,P,101
     2024-12-02,P,95
     """
-  expect_report(count_rows, patch_rows, plot_rows, """
+  expect_report(Files { counts, patches, plots }, """
     Colony totals
     =============
     Season   Breeding pairs   95% range  Notes
@@ -553,19 +516,19 @@ test "a gap of more than 7 days beside the peak gets a warning" with scenarios {
 }
 
 test "an estimate that's scaled from a disputed count says so" with scenarios {
-  count_rows = """
+  counts = """
     date,patch,nests
     2023-12-01,Beach,400
     2023-12-01,Gully,200
     2023-12-01,Gully,2000
     2024-12-01,Beach,400
     """
-  patch_rows = """
+  patches = """
     season,patch,ground
     2023,Beach,
     2023,Gully,
     """
-  expect_report(count_rows, patch_rows, steady_plots, """
+  expect_report(Files { counts, patches, plots: plots_file(early_checks) }, """
     Colony totals
     =============
     Season   Breeding pairs     95% range  Notes
@@ -606,7 +569,7 @@ test "an estimate that's scaled from a disputed count says so" with scenarios {
 }
 
 test "a comparison lists its rows that use a disputed count, on either side" with scenarios {
-  count_rows = """
+  counts = """
     date,patch,nests
     2023-12-01,Beach,400
     2023-12-01,Gully,200
@@ -620,7 +583,7 @@ test "a comparison lists its rows that use a disputed count, on either side" wit
     2024-12-01,Ridge,250
     2024-12-01,Stack,100
     """
-  patch_rows = """
+  patches = """
     season,patch,ground
     2023,Beach,
     2023,Gully,
@@ -629,7 +592,7 @@ test "a comparison lists its rows that use a disputed count, on either side" wit
     2023,Stack,
     2024,Shore,Beach + Gully
     """
-  expect_report(count_rows, patch_rows, steady_plots, """
+  expect_report(Files { counts, patches, plots: plots_file(early_checks) }, """
     Colony totals
     =============
     Season   Breeding pairs     95% range  Notes
@@ -681,60 +644,56 @@ test "a comparison lists its rows that use a disputed count, on either side" wit
 }
 
 // These are the estimates' notes, and then the list of a comparison's disputed rows.
-fn marks(count_rows: Str) -> List<Text> {
-  lines = report_lines(count_rows)
+fn marks(files: Files) -> List<Text> {
+  lines = report_lines(files)
   lines.filter_map(line => line.cut_text("estimated from ").1.map(source => "{source}"))
     + lines.filter_map(line => line.strip_prefix("Uses disputed counts: ").map(names => "{names}"))
 }
 
 test "a dispute marks an estimate through a count that's scaled or subtracted, but not the trend"
     with scenarios {
-  with_colony(() => {
-    write_file("patches", "{patches_file}\n2023,Stack,\n")
-    rows =
-      "2024-12-02,Shore,600,\n2024-12-02,Stack,100,\n2025-12-02,Beach,400,\n2025-12-02,Stack,100,\n"
-    expect marks(rows) == ["2024/25"]
-    expect marks("{rows}{each(2024, 2025)}-12-02,Stack,150,") == ["2024/25", "Stack"]
-    expect marks("{rows}2025-12-02,Beach,300,") == ["2024/25 (disputed)"]
+  files = Files { patches: "{patches_file}\n2023,Stack,\n" }
+  rows =
+    "2024-12-02,Shore,600,\n2024-12-02,Stack,100,\n2025-12-02,Beach,400,\n2025-12-02,Stack,100,\n"
+  expect marks(with_counts(rows, files)) == ["2024/25"]
+  expect marks(with_counts("{rows}{each(2024, 2025)}-12-02,Stack,150,", files))
+    == ["2024/25", "Stack"]
+  expect marks(with_counts("{rows}2025-12-02,Beach,300,", files)) == ["2024/25 (disputed)"]
 
-    // Shore is scaled, and it overlaps Beach, though the ground that's estimated doesn't.
-    expect marks("{rows}2024-12-02,Beach,400,\n2024-12-02,Beach,300,")
-      == ["2024/25 (disputed)", "Beach"]
-  })
+  // Shore is scaled, and it overlaps Beach, though the ground that's estimated doesn't.
+  expect marks(with_counts("{rows}2024-12-02,Beach,400,\n2024-12-02,Beach,300,", files))
+    == ["2024/25 (disputed)", "Beach"]
 }
 
 test "a count is disputed if it's only named beside the patch that's flagged" with scenarios {
-  with_colony(() => {
-    write_file(
-      "patches",
-      "season,patch,ground\n2023,West,a+b\n2023,East,c+d\n2023,Far,e\n2023,Mid,b+c\n",
-    )
-    rows = "2023-12-02,West,500,\n2023-12-02,East,500,\n2023-12-02,Far,50,\n2024-12-02,Far,50,\n"
-    expect marks("{rows}2023-12-05,Mid,900,") == ["2023/24", "2023/24"]
-    expect marks("{rows}2023-12-05,Mid,2000,") == ["2023/24 (disputed)", "2023/24 (disputed)"]
-  })
+  files = Files {
+    patches: "season,patch,ground\n2023,West,a+b\n2023,East,c+d\n2023,Far,e\n2023,Mid,b+c\n",
+  }
+
+  rows = "2023-12-02,West,500,\n2023-12-02,East,500,\n2023-12-02,Far,50,\n2024-12-02,Far,50,\n"
+  expect marks(with_counts("{rows}2023-12-05,Mid,900,", files)) == ["2023/24", "2023/24"]
+  expect marks(with_counts("{rows}2023-12-05,Mid,2000,", files))
+    == ["2023/24 (disputed)", "2023/24 (disputed)"]
 }
 
 test "a total's notes come in a fixed order" with scenarios {
-  with_colony(() => {
-    write_file("plots", "{plots_file()}2024-12-03,P,990\n".replace("2024-12-04", "2024-12-14"))
-    rows = """
-      2023-12-02,Beach,400,
-      2023-12-02,Gully,200,
-      2023-12-02,Gully,2000,
-      2024-12-03,Beach,300,
-      2024-12-03,Beach,500,
-      """
-    expect total_row(report_lines(rows), 2024).ends_with(
-      "includes 1,100 on uncounted ground; recount needed; peak may be missed; "
-        + "doubtful plot check; estimate uses a disputed count"
-    )
-  })
+  files = Files { plots: "{plots_file()}2024-12-03,P,990\n".replace("2024-12-04", "2024-12-14") }
+  rows = """
+    2023-12-02,Beach,400,
+    2023-12-02,Gully,200,
+    2023-12-02,Gully,2000,
+    2024-12-03,Beach,300,
+    2024-12-03,Beach,500,
+    """
+  expect total_row(report_lines(with_counts(rows, files)), 2024).ends_with(
+    "includes 1,100 on uncounted ground; recount needed; peak may be missed; "
+      + "doubtful plot check; estimate uses a disputed count"
+  )
 }
 
 test "ground that was counted as empty gets no estimate, even if its total left that out"
     with scenarios {
-  count_rows = """
+  counts = """
     date,patch,nests
     2023-12-01,Beach,400
     2023-12-01,Gully,0
@@ -743,14 +702,14 @@ test "ground that was counted as empty gets no estimate, even if its total left 
     2024-12-01,Beach,300
     2024-12-01,Stack,100
     """
-  patch_rows = """
+  patches = """
     season,patch,ground
     2023,Beach,
     2023,Gully,
     2023,Stack,
     2023,Shore,Beach + Gully
     """
-  expect_report(count_rows, patch_rows, steady_plots, """
+  expect_report(Files { counts, patches, plots: plots_file(early_checks) }, """
     Colony totals
     =============
     Season   Breeding pairs    95% range  Notes
@@ -793,25 +752,24 @@ test "ground that was counted as empty gets no estimate, even if its total left 
 }
 
 test "only a patch whose adjusted counts come to 0 shows that its ground was empty" with scenarios {
-  with_colony(() => {
-    write_file("patches", "{patches_file}\n2023,Stack,\n")
-    rows = """
-      2023-12-02,Gully,50,
-      2023-12-02,Stack,100,
-      2024-12-02,Shore,400,
-      2024-12-02,Stack,100,
-      2025-12-02,Beach,300,
-      2025-12-02,Stack,100,
-      """
-    expect report_lines("{rows}\n2024-12-04,Gully,0,").has("Gully | not visited | unknown")
-    other = each(
-      "2024-12-05,Gully,0,",
-      "2024-12-02,Gully,0,fog",
-      "2024-12-02,Gully,0,\n2024-12-02,Gully,8,",
-    )
-    expect report_lines("{rows}\n{other}")
-      .any(line => line.starts_with("Gully | not visited | 100 |"))
-  })
+  files = Files { patches: "{patches_file}\n2023,Stack,\n" }
+  rows = """
+    2023-12-02,Gully,50,
+    2023-12-02,Stack,100,
+    2024-12-02,Shore,400,
+    2024-12-02,Stack,100,
+    2025-12-02,Beach,300,
+    2025-12-02,Stack,100,
+    """
+  expect report_lines(with_counts("{rows}\n2024-12-04,Gully,0,", files))
+    .has("Gully | not visited | unknown")
+  other = each(
+    "2024-12-05,Gully,0,",
+    "2024-12-02,Gully,0,fog",
+    "2024-12-02,Gully,0,\n2024-12-02,Gully,8,",
+  )
+  expect report_lines(with_counts("{rows}\n{other}", files))
+    .any(line => line.starts_with("Gully | not visited | 100 |"))
 }
 
 // ## Drawn plot checks, against a plain version
@@ -844,8 +802,10 @@ fn DrawnCheck.date(self) -> Text { "{@year}-12-{@day.zero_pad(2)}" }
 fn report_on(drawn: [DrawnCheck], edit rng: random.Rng) -> List<Text> {
   var rows = drawn.map(check => "{check.date()},{check.plot},{check.nests},{check.reject_reason}\n")
   rng.shuffle(edit rows)
-  write_file("plots", "date,plot,nests,reject_reason\n{rows.join("")}")
-  report_lines("2023-12-03,Beach,300,\n2023-12-02,Gully,70,\n2024-12-03,Beach,400,")
+  files = Files { plots: "date,plot,nests,reject_reason\n{rows.join("")}" }
+  report_lines(
+    with_counts("2023-12-03,Beach,300,\n2023-12-02,Gully,70,\n2024-12-03,Beach,400,", files)
+  )
 }
 
 fn total_row(lines: [Text], year: Int) -> Text {
@@ -878,15 +838,13 @@ test "each check that stands out from its neighbours is listed and noted, and no
     with scenarios {
   var rng = random.new(seed)
   drawn = drawn_checks([1, 2, 3, 4, 5], edit rng)
-  with_colony(() => {
-    lines = report_on(drawn, edit rng)
-    for year in [2023, 2024] {
-      doubtful =
-        drawn.filter(check => check.year == year).filter_map(check => doubtful_line(check, drawn))
-      expect lines_on_peak(lines, year).filter(line => line.contains(" check: ")) == doubtful
-      expect total_row(lines, year).ends_with("doubtful plot check") == not doubtful.is_empty()
-    }
-  })
+  lines = report_on(drawn, edit rng)
+  for year in [2023, 2024] {
+    doubtful =
+      drawn.filter(check => check.year == year).filter_map(check => doubtful_line(check, drawn))
+    expect lines_on_peak(lines, year).filter(line => line.contains(" check: ")) == doubtful
+    expect total_row(lines, year).ends_with("doubtful plot check") == not doubtful.is_empty()
+  }
 }
 
 test "rejecting checks gives the report that deleting them does, with a line for each" (seed: u32)
@@ -895,16 +853,14 @@ test "rejecting checks gives the report that deleting them does, with a line for
   kept = drawn_checks([1, 2, 3, 4, 5].filter(_ => rng.below(2) == 0), edit rng)
   rejected =
     drawn_checks([1, 3, 4, 20], edit rng).map(check => DrawnCheck { ..check, reject_reason: "fog" })
-  with_colony(() => {
-    lines = report_on(kept + rejected, edit rng)
-    expect lines.filter(line => not line.starts_with("Rejected")) == report_on(kept, edit rng)
-    for year in [2023, 2024] {
-      expect lines_on_peak(lines, year).filter(line => line.starts_with("Rejected"))
-        == rejected
-          .filter(check => check.year == year)
-          .map(check => "Rejected check: {check.plot} on {check.date()}, {check.nests} (fog)")
-    }
-  })
+  lines = report_on(kept + rejected, edit rng)
+  expect lines.filter(line => not line.starts_with("Rejected")) == report_on(kept, edit rng)
+  for year in [2023, 2024] {
+    expect lines_on_peak(lines, year).filter(line => line.starts_with("Rejected"))
+      == rejected
+        .filter(check => check.year == year)
+        .map(check => "Rejected check: {check.plot} on {check.date()}, {check.nests} (fog)")
+  }
 }
 
 // The gaps of more than 7 days beside the peak, in the checks of the plots that span it.
@@ -932,81 +888,64 @@ test "each long gap beside the peak has a line in its place, and the total has o
     with scenarios {
   var rng = random.new(seed)
   drawn = drawn_checks([1, 2, 9, 10, 17, 18, 26].filter(_ => rng.below(3) > 0), edit rng)
-  with_colony(() => {
-    lines = report_on(drawn, edit rng)
-    for year in [2023, 2024] {
-      season = drawn.filter(check => check.year == year)
-      shown = lines_on_peak(lines, year)
-      peak = season.first_where(check => shown[0].contains(check.date())) else continue
-      gaps = gap_lines(season, peak)
-      expect shown
-        == shown.filter(line => not line.contains("weren't") and not line.starts_with("Doubtful"))
-          + gaps
-          + shown.filter(line => line.starts_with("Doubtful"))
-      expect total_row(lines, year).count("peak may be missed")
-        == Int(not gaps.is_empty() or shown.any(line => line.contains("a rise and a fall")))
-    }
-  })
+  lines = report_on(drawn, edit rng)
+  for year in [2023, 2024] {
+    season = drawn.filter(check => check.year == year)
+    shown = lines_on_peak(lines, year)
+    peak = season.first_where(check => shown[0].contains(check.date())) else continue
+    gaps = gap_lines(season, peak)
+    expect shown
+      == shown.filter(line => not line.contains("weren't") and not line.starts_with("Doubtful"))
+        + gaps
+        + shown.filter(line => line.starts_with("Doubtful"))
+    expect total_row(lines, year).count("peak may be missed")
+      == Int(not gaps.is_empty() or shown.any(line => line.contains("a rise and a fall")))
+  }
 }
 
 // ## Estimates from area
 
 test "a mistake in the areas names its file and line, and no report is printed" with scenarios {
-  with_colony(() => {
-    write_file(
-      "patches",
-      """
-        season,patch,ground
-        2023,Beach,
-        2023,Gully,
-        2023,Ridge,
-        2023,Shore,Beach + Gully
-        """,
-    )
-    rows = "2023-12-02,Beach,400,\n2023-12-02,Ridge,600,"
-    expect run_census(rows, "--areas areas") == refusal(2, "areas: no such file or folder")
+  patches = """
+    season,patch,ground
+    2023,Beach,
+    2023,Gully,
+    2023,Ridge,
+    2023,Shore,Beach + Gully
+    """
+  files = with_counts("2023-12-02,Beach,400,\n2023-12-02,Ridge,600,", Files { patches })
+  expect run_census(files, "--areas areas") == refusal(2, "areas: no such file or folder")
 
-    write_file("areas", "season,patch,area\n2023,Shore,625\n2023,Ridge,750\n2023,Gully,125\n")
-    expect run_census(rows, "--areas areas") == refusal(
-      1,
-      `areas: line 4: "Gully" shares ground with "Shore", which already has an area in 2023/24`,
-    )
+  overlapping = "season,patch,area\n2023,Shore,625\n2023,Ridge,750\n2023,Gully,125\n"
+  expect run_census(Files { ..files, areas: overlapping }) == refusal(
+    1,
+    `areas: line 4: "Gully" shares ground with "Shore", which already has an area in 2023/24`,
+  )
 
-    write_file("areas", "season,patch,area\n2023,Beach,500\n2023,Ridge,750\n2023,Gully,0\n")
-    expect run_census(rows, "--areas areas")
-      == refusal(1, "areas: line 4: area can't be 0. Empty ground is recorded as a count of 0")
-  })
-}
-
-fn expect_area_report(count_rows: Str, patch_rows: Str, area_rows: Str, expected: Str) {
-  with_colony(() => {
-    write_file("counts", count_rows)
-    write_file("patches", patch_rows)
-    write_file("plots", "{plots_file()}2023-12-03,P,90\n2024-12-03,P,90\n")
-    write_file("areas", area_rows)
-    expect_printed(run_command("counts patches plots --areas areas"), expected)
-  })
+  with_zero = "season,patch,area\n2023,Beach,500\n2023,Ridge,750\n2023,Gully,0\n"
+  expect run_census(Files { ..files, areas: with_zero })
+    == refusal(1, "areas: line 4: area can't be 0. Empty ground is recorded as a count of 0")
 }
 
 test "ground that nobody can reach is estimated from its area" with scenarios {
-  count_rows = """
+  counts = """
     date,patch,nests
     2023-12-02,Beach,400
     2023-12-02,Ridge,600
     """
-  patch_rows = """
+  patches = """
     season,patch,ground
     2023,Beach,
     2023,Ridge,
     2023,Stack,
     """
-  area_rows = """
+  areas = """
     season,patch,area
     2023,Beach,500
     2023,Ridge,700
     2023,Stack,1200
     """
-  expect_area_report(count_rows, patch_rows, area_rows, """
+  expect_report(Files { counts, patches, plots: plots_file(daily_checks), areas }, """
     Colony totals
     =============
     Season   Breeding pairs       95% range  Notes
@@ -1029,7 +968,7 @@ test "ground that nobody can reach is estimated from its area" with scenarios {
 }
 
 test "other seasons' counts come first, and an old mapping follows the trend" with scenarios {
-  count_rows = """
+  counts = """
     date,patch,nests
     2023-12-02,Beach,400
     2023-12-03,Gully,180
@@ -1037,21 +976,21 @@ test "other seasons' counts come first, and an old mapping follows the trend" wi
     2024-12-03,Beach,288
     2024-12-04,Ridge,384
     """
-  patch_rows = """
+  patches = """
     season,patch,ground
     2021,Beach,
     2021,Gully,
     2021,Ridge,
     2021,Arch,
     """
-  area_rows = """
+  areas = """
     season,patch,area
     2021,Beach,800
     2021,Gully,100
     2021,Ridge,600
     2021,Arch,250
     """
-  expect_area_report(count_rows, patch_rows, area_rows, """
+  expect_report(Files { counts, patches, plots: plots_file(daily_checks), areas }, """
     Colony totals
     =============
     Season   Breeding pairs       95% range  Notes
@@ -1095,14 +1034,14 @@ test "other seasons' counts come first, and an old mapping follows the trend" wi
 }
 
 test "the density is from the adjusted counts that line up with the mapping" with scenarios {
-  count_rows = """
+  counts = """
     date,patch,nests
     2024-12-02,Shore,300
     2024-12-02,Flat,100
     2024-12-02,East,250
     2024-12-20,Hill,70
     """
-  patch_rows = """
+  patches = """
     season,patch,ground
     2023,Beach,
     2023,Gully,
@@ -1115,7 +1054,7 @@ test "the density is from the adjusted counts that line up with the mapping" wit
     2024,East,
     2024,West,
     """
-  area_rows = """
+  areas = """
     season,patch,area
     2023,Stack,505
     2023,Beach,500
@@ -1125,7 +1064,7 @@ test "the density is from the adjusted counts that line up with the mapping" wit
     2023,Hill,50
     2023,Ledge,1
     """
-  expect_area_report(count_rows, patch_rows, area_rows, """
+  expect_report(Files { counts, patches, plots: plots_file(daily_checks), areas }, """
     Colony totals
     =============
     Season   Breeding pairs    95% range  Notes
@@ -1152,19 +1091,19 @@ test "the density is from the adjusted counts that line up with the mapping" wit
 }
 
 test "each patch takes the nearest mapping that gives a density" with scenarios {
-  count_rows = """
+  counts = """
     date,patch,nests
     2023-12-02,Beach,400
     2023-12-02,Ridge,600
     """
-  patch_rows = """
+  patches = """
     season,patch,ground
     2020,Beach,
     2020,Ridge,
     2020,Stack,
     2020,Arch,
     """
-  area_rows = """
+  areas = """
     season,patch,area
     2024,Beach,800
     2024,Ridge,1200
@@ -1179,7 +1118,7 @@ test "each patch takes the nearest mapping that gives a density" with scenarios 
     2020,Ridge,300
     2020,Arch,700
     """
-  expect_area_report(count_rows, patch_rows, area_rows, """
+  expect_report(Files { counts, patches, plots: plots_file(daily_checks), areas }, """
     Colony totals
     =============
     Season   Breeding pairs       95% range  Notes
@@ -1203,7 +1142,7 @@ test "each patch takes the nearest mapping that gives a density" with scenarios 
 }
 
 test "ground that was found empty only gets an estimate from a nearer mapping" with scenarios {
-  count_rows = """
+  counts = """
     date,patch,nests
     2023-12-02,Beach,400
     2023-12-02,Ridge,600
@@ -1212,14 +1151,14 @@ test "ground that was found empty only gets an estimate from a nearer mapping" w
     2024-12-02,Beach,420
     2024-12-02,Ridge,630
     """
-  patch_rows = """
+  patches = """
     season,patch,ground
     2022,Beach,
     2022,Ridge,
     2022,Gully,
     2022,Stack,
     """
-  area_rows = """
+  areas = """
     season,patch,area
     2022,Beach,500
     2022,Ridge,750
@@ -1229,7 +1168,7 @@ test "ground that was found empty only gets an estimate from a nearer mapping" w
     2024,Ridge,900
     2024,Stack,50
     """
-  expect_area_report(count_rows, patch_rows, area_rows, """
+  expect_report(Files { counts, patches, plots: plots_file(daily_checks), areas }, """
     Colony totals
     =============
     Season    Breeding pairs      95% range  Notes
@@ -1273,45 +1212,44 @@ test "ground that was found empty only gets an estimate from a nearer mapping" w
 }
 
 test "a file of areas with only a header changes nothing" with scenarios {
-  with_colony(() => {
-    write_file("areas", "season,patch,area\n")
-    rows = "2023-12-02,Beach,400,"
-    expect report_lines(rows, "--areas areas") == report_lines(rows)
-  })
+  files = Files { areas: "season,patch,area\n" }
+  rows = "2023-12-02,Beach,400,"
+  expect report_lines(with_counts(rows, files)) == report_lines(with_counts(rows))
 }
 
 test "the density is printed to two decimals, halves up" with scenarios {
-  with_colony(() => {
-    write_file("patches", "{patches_file}\n2023,Stack,\n")
-    write_file("areas", "season,patch,area\n2023,Beach,100\n2023,Gully,100\n2023,Stack,2000\n")
-    expect report_lines("2023-12-02,Beach,100,\n2023-12-02,Gully,101,", "--areas areas").has(
-      "Stack | not visited | 2,010 | 1,117 to 3,615 | "
-        + "estimated from 2,000 m² in 2023/24, at 1.01 pairs per m²"
-    )
-  })
+  files = Files {
+    patches: "{patches_file}\n2023,Stack,\n",
+    areas: "season,patch,area\n2023,Beach,100\n2023,Gully,100\n2023,Stack,2000\n",
+  }
+
+  expect report_lines(with_counts("2023-12-02,Beach,100,\n2023-12-02,Gully,101,", files)).has(
+    "Stack | not visited | 2,010 | 1,117 to 3,615 | "
+      + "estimated from 2,000 m² in 2023/24, at 1.01 pairs per m²"
+  )
 }
 
 test "a left-out count is checked against an estimate from area" with scenarios {
-  count_rows = """
+  counts = """
     date,patch,nests
     2023-12-02,Beach,400
     2023-12-02,Ridge,600
     2023-12-20,Shore,900
     """
-  patch_rows = """
+  patches = """
     season,patch,ground
     2023,Beach,
     2023,Gully,
     2023,Ridge,
     2023,Shore,Beach + Gully
     """
-  area_rows = """
+  areas = """
     season,patch,area
     2023,Beach,500
     2023,Ridge,750
     2023,Gully,125
     """
-  expect_area_report(count_rows, patch_rows, area_rows, """
+  expect_report(Files { counts, patches, plots: plots_file(daily_checks), areas }, """
     Colony totals
     =============
     Season   Breeding pairs       95% range  Notes
@@ -1336,54 +1274,47 @@ test "a left-out count is checked against an estimate from area" with scenarios 
 }
 
 test "an estimate from area is marked just if a count in its groups is disputed" with scenarios {
-  with_colony(() => {
-    write_file("patches", "{patches_file}\n2023,Ridge,\n2023,Stack,\n")
-    write_file("areas", "season,patch,area\n2023,Beach,100\n2023,Gully,100\n2023,Stack,50\n")
-    rows = "2024-12-02,Beach,100,\n2024-12-02,Gully,100,\n2024-12-02,Ridge,100,\n"
-    (more_rows, is_marked) = each(
-      ("2024-12-02,Gully,150,", true),
-      ("2024-12-02,Ridge,150,", false),                         // Ridge isn't mapped.
-      ("2023-12-02,Gully,100,\n2023-12-02,Gully,150,", false),  // That's the mapping's season.
-    )
-    lines = report_lines(rows + more_rows, "--areas areas")
-    expect lines.count(line => line.ends_with("pairs per m² (disputed)")) == Int(is_marked)
-    expect total_row(lines, 2024).ends_with("; estimate uses a disputed count") == is_marked
-  })
+  files = Files {
+    patches: "{patches_file}\n2023,Ridge,\n2023,Stack,\n",
+    areas: "season,patch,area\n2023,Beach,100\n2023,Gully,100\n2023,Stack,50\n",
+  }
+
+  rows = "2024-12-02,Beach,100,\n2024-12-02,Gully,100,\n2024-12-02,Ridge,100,\n"
+  (more_rows, is_marked) = each(
+    ("2024-12-02,Gully,150,", true),
+    ("2024-12-02,Ridge,150,", false),                         // Ridge isn't mapped.
+    ("2023-12-02,Gully,100,\n2023-12-02,Gully,150,", false),  // That's the mapping's season.
+  )
+  lines = report_lines(with_counts(rows + more_rows, files))
+  expect lines.count(line => line.ends_with("pairs per m² (disputed)")) == Int(is_marked)
+  expect total_row(lines, 2024).ends_with("; estimate uses a disputed count") == is_marked
 }
 
 // ## Subtotals
 
-fn daily_plots() -> Text {
-  plots_file() + [2023, 2024, 2025].map(year => "{year}-12-03,P,90\n").join("")
-}
-
 // Checks the section that the options add, and that the rest of the report is as it is without
 // them.
-fn expect_subtotal(files: [(Str, [u8])], options: Str, expected: Str) {
-  areas = if files.any(((name, _)) => name == "areas") { "--areas areas" } else { "" }
-  scenarios.run(main, autostart: false, files: files, () => {
-    plain = run_command("counts patches plots {areas}").stdout
-    (totals, some(rest)) = plain.cut_text("\n\n") else panic("no report")
-    expect run_command("counts patches plots {areas} {options}")
-      == CommandResult { exit_code: 0, stdout: "{totals}\n\n{expected}\n\n{rest}" }
-  })
+fn expect_subtotal(files: Files, options: Str, expected: Str) {
+  plain = report_of(files)
+  (totals, some(rest)) = plain.cut_text("\n\n") else panic("no report")
+  expect report_of(files, options) == "{totals}\n\n{expected}\n\n{rest}"
 }
 
 test "a subtotal follows the totals, with its patches in order and spelled as in their file"
     with scenarios {
-  count_rows = """
+  counts = """
     date,patch,nests
     2023-12-03,Beach,360
     2023-12-02,Ridge,600
     2023-12-04,Stack,120
     """
-  patch_rows = """
+  patches = """
     season,patch,ground
     2023,Beach,
     2023,Ridge,
     2023,Stack,
     """
-  files: [(Str, [u8])] = [("counts", count_rows), ("patches", patch_rows), ("plots", daily_plots())]
+  files = Files { counts, patches, plots: plots_file(daily_checks) }
   expect_subtotal(
     files,
     "--subtotal stack --subtotal BEACH",
@@ -1397,7 +1328,7 @@ test "a subtotal follows the totals, with its patches in order and spelled as in
 }
 
 test "a subtotal follows its patches through a merge and a split" with scenarios {
-  count_rows = """
+  counts = """
     date,patch,nests
     2023-12-02,Beach,400
     2023-12-02,Gully,200
@@ -1408,7 +1339,7 @@ test "a subtotal follows its patches through a merge and a split" with scenarios
     2024-12-02,West,380
     2024-12-02,Stack,140
     """
-  patch_rows = """
+  patches = """
     season,patch,ground
     2023,Beach,
     2023,Gully,
@@ -1418,7 +1349,7 @@ test "a subtotal follows its patches through a merge and a split" with scenarios
     2024,East,
     2024,West,
     """
-  files: [(Str, [u8])] = [("counts", count_rows), ("patches", patch_rows), ("plots", daily_plots())]
+  files = Files { counts, patches, plots: plots_file(daily_checks) }
   expect_subtotal(
     files,
     "--subtotal Shore --subtotal Ridge",
@@ -1434,7 +1365,7 @@ test "a subtotal follows its patches through a merge and a split" with scenarios
 
 test "a patch's own count is used though the total left it out, but a larger patch's isn't"
     with scenarios {
-  count_rows = """
+  counts = """
     date,patch,nests
     2023-12-02,Beach,400
     2023-12-02,Gully,200
@@ -1442,13 +1373,13 @@ test "a patch's own count is used though the total left it out, but a larger pat
     2024-12-02,Beach,380
     2025-12-02,Shore,540
     """
-  patch_rows = """
+  patches = """
     season,patch,ground
     2023,Beach,
     2023,Gully,
     2024,Shore,Beach + Gully
     """
-  files: [(Str, [u8])] = [("counts", count_rows), ("patches", patch_rows), ("plots", daily_plots())]
+  files = Files { counts, patches, plots: plots_file(daily_checks) }
   expect_subtotal(
     files,
     "--subtotal Beach",
@@ -1464,7 +1395,7 @@ test "a patch's own count is used though the total left it out, but a larger pat
 }
 
 test "a subtotal that includes estimates says so" with scenarios {
-  count_rows = """
+  counts = """
     date,patch,nests
     2023-12-02,Beach,400
     2023-12-02,Ridge,600
@@ -1472,25 +1403,20 @@ test "a subtotal that includes estimates says so" with scenarios {
     2024-12-02,Beach,360
     2024-12-02,Ridge,540
     """
-  patch_rows = """
+  patches = """
     season,patch,ground
     2023,Beach,
     2023,Ridge,
     2023,Stack,
     2023,Arch,
     """
-  area_rows = """
+  areas = """
     season,patch,area
     2023,Beach,500
     2023,Ridge,750
     2023,Arch,125
     """
-  files: [(Str, [u8])] = [
-    ("counts", count_rows),
-    ("patches", patch_rows),
-    ("plots", daily_plots()),
-    ("areas", area_rows),
-  ]
+  files = Files { counts, patches, plots: plots_file(daily_checks), areas }
   expect_subtotal(
     files,
     "--subtotal Beach --subtotal Stack --subtotal Arch",
@@ -1505,18 +1431,18 @@ test "a subtotal that includes estimates says so" with scenarios {
 }
 
 test "a subtotal that lacks some of its ground says so" with scenarios {
-  count_rows = """
+  counts = """
     date,patch,nests
     2023-12-02,Beach,400
     2023-12-02,Ridge,600
     """
-  patch_rows = """
+  patches = """
     season,patch,ground
     2023,Beach,
     2023,Ridge,
     2023,Stack,
     """
-  files: [(Str, [u8])] = [("counts", count_rows), ("patches", patch_rows), ("plots", daily_plots())]
+  files = Files { counts, patches, plots: plots_file(daily_checks) }
   expect_subtotal(
     files,
     "--subtotal Beach --subtotal Stack",
@@ -1531,7 +1457,7 @@ test "a subtotal that lacks some of its ground says so" with scenarios {
 
 test "a subtotal only needs a recount for its own counts, but has the season's notes on plots"
     with scenarios {
-  count_rows = """
+  counts = """
     date,patch,nests
     2023-12-02,Beach,400
     2023-12-02,Ridge,500
@@ -1540,13 +1466,13 @@ test "a subtotal only needs a recount for its own counts, but has the season's n
     2024-12-02,Beach,420
     2024-12-02,Ridge,580
     """
-  patch_rows = """
+  patches = """
     season,patch,ground
     2023,Beach,
     2023,Ridge,
     2023,Stack,
     """
-  plot_rows = """
+  plots = """
     date,plot,nests
     2023-12-01,P,90
     2023-12-02,P,100
@@ -1555,7 +1481,7 @@ test "a subtotal only needs a recount for its own counts, but has the season's n
     2024-12-02,P,100
     2024-12-03,P,90
     """
-  files: [(Str, [u8])] = [("counts", count_rows), ("patches", patch_rows), ("plots", plot_rows)]
+  files = Files { counts, patches, plots }
   expect_subtotal(
     files,
     "--subtotal Beach",
@@ -1570,18 +1496,18 @@ test "a subtotal only needs a recount for its own counts, but has the season's n
 }
 
 test "a season in which the patches had no ground gets no row" with scenarios {
-  count_rows = """
+  counts = """
     date,patch,nests
     2023-12-02,Beach,400
     2024-12-02,Beach,380
     2024-12-02,Moraine,30
     """
-  patch_rows = """
+  patches = """
     season,patch,ground,new_ground
     2023,Beach,,
     2024,Moraine,,Moraine
     """
-  files: [(Str, [u8])] = [("counts", count_rows), ("patches", patch_rows), ("plots", daily_plots())]
+  files = Files { counts, patches, plots: plots_file(daily_checks) }
   expect_subtotal(
     files,
     "--subtotal Moraine",
@@ -1595,27 +1521,28 @@ test "a season in which the patches had no ground gets no row" with scenarios {
 }
 
 test "a name that isn't a patch in any season is a bad option" with scenarios {
-  with_colony(() => {
-    write_file("patches", "season,patch,ground\n2023,Beach,\n2023,Ridge,East + West\n2023,Stack,\n")
-    name = each("Stakc", "East")  // East is only a piece.
-    expect run_census("2023-12-03,Beach,360,", "--subtotal Beach --subtotal {name}")
-      == refusal(2, "--subtotal must be a patch, not {name}")
-  })
+  files = Files {
+    patches: "season,patch,ground\n2023,Beach,\n2023,Ridge,East + West\n2023,Stack,\n",
+  }
+
+  name = each("Stakc", "East")  // East is only a piece.
+  expect run_census(
+    with_counts("2023-12-03,Beach,360,", files),
+    "--subtotal Beach --subtotal {name}",
+  ) == refusal(2, "--subtotal must be a patch, not {name}")
 }
 
 test "a patch that's named twice is in the subtotal once" with scenarios {
-  with_colony(() => {
-    rows = "2023-12-02,Beach,400,\n2023-12-02,Gully,200,"
-    expect report_lines(rows, "--subtotal Beach --subtotal Gully --subtotal BEACH")
-      == report_lines(rows, "--subtotal Beach --subtotal Gully")
-  })
+  rows = "2023-12-02,Beach,400,\n2023-12-02,Gully,200,"
+  expect report_lines(with_counts(rows), "--subtotal Beach --subtotal Gully --subtotal BEACH")
+    == report_lines(with_counts(rows), "--subtotal Beach --subtotal Gully")
 }
 
 test "a patch from after the last counts has an empty table, under a heading of the right width"
     with scenarios {
-  patch_rows = "season,patch,ground,new_ground\n2023,Beach,,\n2030,Île,,Île\n"
-  count_rows = "date,patch,nests\n2023-12-02,Beach,400\n"
-  files: [(Str, [u8])] = [("counts", count_rows), ("patches", patch_rows), ("plots", daily_plots())]
+  patches = "season,patch,ground,new_ground\n2023,Beach,,\n2030,Île,,Île\n"
+  counts = "date,patch,nests\n2023-12-02,Beach,400\n"
+  files = Files { counts, patches, plots: plots_file(daily_checks) }
   expect_subtotal(
     files,
     "--subtotal île",
@@ -1629,15 +1556,9 @@ test "a patch from after the last counts has an empty table, under a heading of 
 
 // ## Left-out counts that are too many together
 
-// Each of these seasons peaks on 1 December, and is down to 90% on the 5th, when the checks end.
-fn short_plots(years: [Int]) -> Text {
-  "date,plot,nests\n"
-    + years.map(year => "{year}-11-28,P,90\n{year}-12-01,P,100\n{year}-12-05,P,90\n").join("")
-}
-
 test "left-out counts are flagged if together they're far above a total with an estimate"
     with scenarios {
-  count_rows = """
+  counts = """
     date,patch,nests
     2023-12-01,North,300
     2023-12-01,South,100
@@ -1648,14 +1569,14 @@ test "left-out counts are flagged if together they're far above a total with an 
     2025-12-01,West,250
     2025-12-01,East,192
     """
-  patch_rows = """
+  patches = """
     season,patch,ground
     2023,North,A + B + C
     2023,South,D
     2024,West,A + B
     2024,East,C + D
     """
-  expect_report(count_rows, patch_rows, short_plots([2023, 2024, 2025]), """
+  expect_report(Files { counts, patches, plots: plots_file(early_checks) }, """
     Colony totals
     =============
     Season   Breeding pairs   95% range  Notes
@@ -1718,7 +1639,7 @@ test "left-out counts are flagged if together they're far above a total with an 
 }
 
 test "left-out counts that can't be adjusted are added up too" with scenarios {
-  count_rows = """
+  counts = """
     date,patch,nests
     2023-12-01,A,50
     2023-12-01,B,250
@@ -1728,7 +1649,7 @@ test "left-out counts that can't be adjusted are added up too" with scenarios {
     2024-12-06,West,540
     2024-12-06,East,540
     """
-  patch_rows = """
+  patches = """
     season,patch,ground
     2023,A,
     2023,B,
@@ -1738,7 +1659,7 @@ test "left-out counts that can't be adjusted are added up too" with scenarios {
     2024,West,A + B
     2024,East,C + D
     """
-  expect_report(count_rows, patch_rows, short_plots([2023, 2024]), """
+  expect_report(Files { counts, patches, plots: plots_file(early_checks) }, """
     Colony totals
     =============
     Season   Breeding pairs   95% range  Notes
@@ -1785,67 +1706,64 @@ test "left-out counts that can't be adjusted are added up too" with scenarios {
 
 test "a group is listed under its first name in any case, unless all of its ground is flagged"
     with scenarios {
-  with_colony(() => {
-    write_file(
-      "patches",
-      "season,patch,ground\n2023,North,a+b+c\n2023,South,d\n2024,West,a+b\n2024,east,c+d\n",
-    )
-    earlier = "2023-12-02,North,300,\n2023-12-02,South,100,\n2024-12-02,North,300,\n"
-    listed = [(280, 400), (280, 500), (400, 500)].map(((west, east)) => {
-      report_lines("{earlier}2024-12-02,West,{west},\n2024-12-02,east,{east},")
-        .filter(line => line.contains("% | at peak"))
-        .map(
-          line => "{line.words().list()[2]}{if line.contains("West + east") { " group" } else { "" }}"
-        )
-    })
+  files = Files {
+    patches: "season,patch,ground\n2023,North,a+b+c\n2023,South,d\n2024,West,a+b\n2024,east,c+d\n",
+  }
 
-    expect listed == [["east group"], ["east", "east group"], ["North", "east"]]
+  earlier = "2023-12-02,North,300,\n2023-12-02,South,100,\n2024-12-02,North,300,\n"
+  listed = [(280, 400), (280, 500), (400, 500)].map(((west, east)) => {
+    report_lines(with_counts("{earlier}2024-12-02,West,{west},\n2024-12-02,east,{east},", files))
+      .filter(line => line.contains("% | at peak"))
+      .map(
+        line => "{line.words().list()[2]}{if line.contains("West + east") { " group" } else { "" }}"
+      )
   })
+
+  expect listed == [["east group"], ["east", "east group"], ["North", "east"]]
 }
 
 // ## The low end of a range
 
 test "an uncertain estimate can't take a total or a subtotal below the range of its counts"
     with scenarios {
-  files: [(Str, [u8])] = [
-    ("counts", "date,patch,nests\n2024-12-01,Beach,1000\n2024-12-01,Ridge,200\n"),
-    ("patches", "season,patch,ground\n2024,Beach,\n2024,Ridge,\n2024,Arch,\n"),
-    ("plots", short_plots([2024])),
-    ("areas", "season,patch,area\n2024,Beach,1000\n2024,Ridge,4000\n2024,Arch,3000\n"),
-  ]
-  scenarios.run(main, autostart: false, files: files, () => {
-    outcome = run_command("counts patches plots --areas areas --subtotal Ridge --subtotal Arch")
-    expect_printed(outcome, """
-      Colony totals
-      =============
-      Season   Breeding pairs        95% range  Notes
-      2024/25           1,920  1,104 to 10,152  includes 720 on uncounted ground (720 from area)
+  files = Files {
+    counts: "date,patch,nests\n2024-12-01,Beach,1000\n2024-12-01,Ridge,200\n",
+    patches: "season,patch,ground\n2024,Beach,\n2024,Ridge,\n2024,Arch,\n",
+    plots: plots_file(early_checks),
+    areas: "season,patch,area\n2024,Beach,1000\n2024,Ridge,4000\n2024,Arch,3000\n",
+  }
 
-      Subtotal of Ridge + Arch
-      ========================
-      Season   Breeding pairs      95% range  Notes
-      2024/25             920  181 to 12,063  includes 720 on uncounted ground (720 from area)
+  expected = """
+    Colony totals
+    =============
+    Season   Breeding pairs        95% range  Notes
+    2024/25           1,920  1,104 to 10,152  includes 720 on uncounted ground (720 from area)
 
-      Recounts (tolerance 10%)
-      ========================
-      No repeat counts disagree.
+    Subtotal of Ridge + Arch
+    ========================
+    Season   Breeding pairs      95% range  Notes
+    2024/25             920  181 to 12,063  includes 720 on uncounted ground (720 from area)
 
-      Season 2024/25
-      ==============
-      The peak was on 2024-12-01, with 100 nests in 1 reference plot.
+    Recounts (tolerance 10%)
+    ========================
+    No repeat counts disagree.
 
-      Patch  Date         Raw count    Plots  At peak  Pairs        95% range  Notes
-      Beach  2024-12-01        1000  100/100    1,000  1,000     906 to 1,103
-      Ridge  2024-12-01         200  100/100      200    200       181 to 221
-      Arch   not visited                                 720     40 to 12,685  estimated from 3,000 m² in 2024/25, at 0.24 pairs per m²
-      Total                                            1,920  1,104 to 10,152
-      """)
-  })
+    Season 2024/25
+    ==============
+    The peak was on 2024-12-01, with 100 nests in 1 reference plot.
+
+    Patch  Date         Raw count    Plots  At peak  Pairs        95% range  Notes
+    Beach  2024-12-01        1000  100/100    1,000  1,000     906 to 1,103
+    Ridge  2024-12-01         200  100/100      200    200       181 to 221
+    Arch   not visited                                 720     40 to 12,685  estimated from 3,000 m² in 2024/25, at 0.24 pairs per m²
+    Total                                            1,920  1,104 to 10,152
+    """
+  expect_report(files, expected, "--subtotal Ridge --subtotal Arch")
 }
 
 test "the low end is that of the counts at the peak, if it's above that of the raw counts"
     with scenarios {
-  count_rows = """
+  counts = """
     date,patch,nests
     2023-12-01,Beach,200
     2023-12-01,Ridge,900
@@ -1853,8 +1771,8 @@ test "the low end is that of the counts at the peak, if it's above that of the r
     2024-12-05,Beach,360
     2024-12-05,Ridge,630
     """
-  patch_rows = "season,patch,ground\n2023,Beach,\n2023,Ridge,\n2023,Stack,\n"
-  expect_report(count_rows, patch_rows, short_plots([2023, 2024]), """
+  patches = "season,patch,ground\n2023,Beach,\n2023,Ridge,\n2023,Stack,\n"
+  expect_report(Files { counts, patches, plots: plots_file(early_checks) }, """
     Colony totals
     =============
     Season   Breeding pairs       95% range  Notes
@@ -1896,19 +1814,17 @@ test "the low end is that of the counts at the peak, if it's above that of the r
 }
 
 test "a range holds its figure even if the raw counts round to more" with scenarios {
-  with_colony(() => {
-    expect report_lines("2024-12-02,Shore,0,\n2024-12-04,Shore,1,")
-      .has("Shore | 2024-12-02 | 0 | 100/100 | 0 | 0 | 0 to 2 | RECOUNT")
-  })
+  expect report_lines(with_counts("2024-12-02,Shore,0,\n2024-12-04,Shore,1,"))
+    .has("Shore | 2024-12-02 | 0 | 100/100 | 0 | 0 | 0 to 2 | RECOUNT")
 }
 
 // ## Tiny plots
 
 test "a count that's scaled by a tiny plot has a wide range, though the plot lost no nest"
     with scenarios {
-  count_rows = "date,patch,nests\n2023-12-01,Beach,600\n2024-12-15,Beach,600\n"
-  patch_rows = "season,patch,ground\n2023,Beach,\n"
-  plot_rows = """
+  counts = "date,patch,nests\n2023-12-01,Beach,600\n2024-12-15,Beach,600\n"
+  patches = "season,patch,ground\n2023,Beach,\n"
+  plots = """
     date,plot,nests
     2023-11-28,P,90
     2023-12-01,P,100
@@ -1921,7 +1837,7 @@ test "a count that's scaled by a tiny plot has a wide range, though the plot los
     2024-12-01,Q,3
     2024-12-15,Q,3
     """
-  expect_report(count_rows, patch_rows, plot_rows, """
+  expect_report(Files { counts, patches, plots }, """
     Colony totals
     =============
     Season   Breeding pairs     95% range  Notes
@@ -1959,7 +1875,7 @@ test "a count that's scaled by a tiny plot has a wide range, though the plot los
 // ## Two names for the same ground
 
 test "repeats that disagree are flagged, though the patch was renamed between them" with scenarios {
-  count_rows = """
+  counts = """
     date,patch,nests
     2024-12-01,Beach,1000
     2024-12-01,Beach,1100
@@ -1968,8 +1884,8 @@ test "repeats that disagree are flagged, though the patch was renamed between th
     2025-12-05,Beach,990
     2025-12-05,Cove,1035
     """
-  patch_rows = "season,patch,ground\n2023,Beach,\n2024,Cove,Beach\n"
-  expect_report(count_rows, patch_rows, short_plots([2024, 2025]), """
+  patches = "season,patch,ground\n2023,Beach,\n2024,Cove,Beach\n"
+  expect_report(Files { counts, patches, plots: plots_file(early_checks) }, """
     Colony totals
     =============
     Season   Breeding pairs       95% range  Notes
@@ -2014,31 +1930,25 @@ test "repeats that disagree are flagged, though the patch was renamed between th
 // ## Ditto marks
 
 test "ditto marks are refused, and can't give one patch another's count" with scenarios {
-  with_colony(() => {
-    write_file("patches", "season,patch,ground\n2024,Beach,\n2024,Ridge,\n2024,Stack,\n")
-    write_file("plots", short_plots([2024]))
-    write_file(
-      "counts",
-      """
-        date,patch,observer,nests
-        2024-12-01,Beach,AB,100
-        2024-12-01,Ridge,",900
-        2024-12-01,Stack,",50
-        """,
-    )
-    outcome = run_command("counts patches plots")
-    expect (outcome.exit_code, outcome.stdout) == (1, "")
-    expect outcome.stderr.starts_with("census: counts: line 3: ")
-  })
+  counts = """
+    date,patch,observer,nests
+    2024-12-01,Beach,AB,100
+    2024-12-01,Ridge,",900
+    2024-12-01,Stack,",50
+    """
+  patches = "season,patch,ground\n2024,Beach,\n2024,Ridge,\n2024,Stack,\n"
+  outcome = run_census(Files { counts, patches, plots: plots_file(early_checks) })
+  expect (outcome.exit_code, outcome.stdout) == (1, "")
+  expect outcome.stderr.starts_with("census: counts: line 3: ")
 }
 
 test "a note of several lines is still read, and so are quotes that are closed" with scenarios {
-  count_rows = "date,patch,nests,notes\n"
+  counts = "date,patch,nests,notes\n"
     + "2024-12-01,Beach,100,\"windy,\nbut clear\"\n"
     + "2024-12-01,Ridge,900,\"\"\"\"\n"
     + "2024-12-01,Stack,50,\"\"\n"
-  patch_rows = "season,patch,ground\n2024,Beach,\n2024,Ridge,\n2024,Stack,\n"
-  expect_report(count_rows, patch_rows, short_plots([2024]), """
+  patches = "season,patch,ground\n2024,Beach,\n2024,Ridge,\n2024,Stack,\n"
+  expect_report(Files { counts, patches, plots: plots_file(early_checks) }, """
     Colony totals
     =============
     Season   Breeding pairs     95% range  Notes
@@ -2062,19 +1972,18 @@ test "a note of several lines is still read, and so are quotes that are closed" 
 
 test "a ditto mark is refused in any of the four files" with scenarios {
   file = each("counts", "patches", "plots", "areas")
-  with_colony(() => {
-    for (name, header, first, second) in [
-      ("counts", "date,patch,nests", "2023-12-02,Beach,1", "2023-12-02,Gully,2"),
-      ("patches", "season,patch,ground", "2023,Beach,", "2023,Gully,"),
-      ("plots", "date,plot,nests", "2023-12-01,P,90", "2023-12-02,P,100"),
-      ("areas", "season,patch,area", "2023,Beach,10", "2023,Gully,20"),
-    ] {
-      note = if name == file { `"` } else { "" }
-      write_file(name, "{header},notes\n{first},{note}\n{second},{note}\n")
-    }
-
-    outcome = run_command("counts patches plots --areas areas")
-    expect (outcome.exit_code, outcome.stdout) == (1, "")
-    expect outcome.stderr.starts_with("census: {file}: line 2: ")
+  texts = [
+    ("counts", "date,patch,nests", "2023-12-02,Beach,1", "2023-12-02,Gully,2"),
+    ("patches", "season,patch,ground", "2023,Beach,", "2023,Gully,"),
+    ("plots", "date,plot,nests", "2023-12-01,P,90", "2023-12-02,P,100"),
+    ("areas", "season,patch,area", "2023,Beach,10", "2023,Gully,20"),
+  ].map(((name, header, first, second)) => {
+    note = if name == file { `"` } else { "" }
+    "{header},notes\n{first},{note}\n{second},{note}\n"
   })
+
+  outcome =
+    run_census(Files { counts: texts[0], patches: texts[1], plots: texts[2], areas: texts[3] })
+  expect (outcome.exit_code, outcome.stdout) == (1, "")
+  expect outcome.stderr.starts_with("census: {file}: line 2: ")
 }
