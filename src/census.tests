@@ -1,72 +1,22 @@
 // These tests make up colonies whose true size is known, and see whether the census finds it.
 import random
+import ./end_to_end/colonies {
+  Colony, DrawnArea, DrawnCount, Visit, census_of, drawn_shore, drawn_visit, for_wrong_counts,
+  growth, is_far_above, known_colony, late_day, mask_in, peak_day, perfect_census, pieces_of,
+  shore_colony, shore_masks, shore_seasons, subtotal_of, true_pairs, union_of, with_trend,
+}
 import ./estimate { Estimate }
 import ./fixtures { timings_of }
-import ./mappings
 import ./report
-import ./subtotal { Subtotal }
-
-fn census_of(patch_rows: Str, count_rows: Str, plot_rows: Str, area_rows: Str = "") -> Census {
-  atlas = patches.read_atlas("season,patch,ground\n{patch_rows}")
-  take_census(
-    atlas,
-    counts.read_counts("date,patch,nests,reject_reason\n{count_rows}", atlas, Calendar {}),
-    timings_of("date,plot,nests\n{plot_rows}"),
-    mappings.read_mappings("season,patch,area\n{area_rows}", atlas, Calendar {}),
-    Settings {},
-  )
-}
 
 // ## Perfect counts
-
-// A patch is any set of four pieces, with a bit for each. The plots aren't checked on day 4.
-type Mask = Int where 1 <= it <= 15
-type Day = Int where 1 <= it <= 4
-type Age = Int where 1 <= it <= 3
-data Visit { age: Age, mask: Mask, day: Day, is_rejected: Bool }
-
-const piece_pairs = [40, 400, 4000, 40_000]
-const percent_left = [50, 100, 75, 25]
-
-fn pieces_of(mask: Int) -> List<Int> { [0, 1, 2, 3].filter(piece => (mask >> piece) % 2 == 1) }
-
-// The whole colony doubles in its second year, and is three times its first size in the third.
-fn true_pairs(mask: Int, age: Int) -> Int { age * pieces_of(mask).sum(piece => piece_pairs[piece]) }
-
-fn Visit.nests(self) -> Int {
-  if @is_rejected { 7 } else { true_pairs(@mask, @age) * percent_left[@day - 1] / 100 }
-}
-
-fn perfect_census(visits: [Visit]) -> Census {
-  census_of_counts(visits.map(visit => (visit, visit.nests())))
-}
-
-fn census_of_counts(seen: [(Visit, Int)]) -> Census {
-  var patch_rows = "", plot_rows = ""
-  for mask in 1..=15 {
-    patch_rows.add("2021,M{mask},{pieces_of(mask).map(piece => "g{piece}").join("+")}\n")
-  }
-
-  for age in 1..=3 {
-    for day in 1..=3 {
-      plot_rows.add("202{age}-12-0{day},P,{percent_left[day - 1]}\n")
-    }
-  }
-
-  count_rows = seen.map(((visit, nests)) => {
-    reason = if visit.is_rejected { "fog" } else { "" }
-    "202{visit.age}-12-0{visit.day},M{visit.mask},{nests},{reason}\n"
-  })
-
-  census_of(patch_rows, count_rows.join(""), plot_rows)
-}
 
 test "however perfect counts overlap, a total is the truth or says that it's short" (
   first: Visit,
   rest: List<Visit>,
 ) {
   for year in perfect_census([first] + rest).years {
-    truth = true_pairs(15, year.season - 2020)
+    truth = true_pairs(15, year.season)
     total = year.tally.total().pairs
     expect if year.tally.is_complete() { total == truth } else { total < truth }
     expect year.recounts.is_empty()
@@ -80,7 +30,7 @@ test "perfect counts show the true change on any ground that's compared" (
   for comparison in perfect_census([first] + rest).comparisons {
     for one in comparison.matches {
       (before, after) = (compare.pairs_in(one.ours).pairs, compare.pairs_in(one.theirs).pairs)
-      expect before * (comparison.later - 2020) == after * (comparison.earlier - 2020)
+      expect before * growth(comparison.later) == after * growth(comparison.earlier)
     }
   }
 }
@@ -98,15 +48,15 @@ test "any ground that both seasons counted is compared, whatever else they count
   before = [1, 2, 4, 8, 3, 12, 15].filter(mask => rng.below(2) == 0)
   after = [1, 2, 4, 8, 6, 7, 15].filter(mask => rng.below(2) == 0)
   if before.is_empty() or after.is_empty() { return }
-  visits = before.map(mask => Visit { age: 1, mask, day: 2, is_rejected: false })
-    + after.map(mask => Visit { age: 2, mask, day: 2, is_rejected: false })
+  visits = before.map(mask => Visit { season: 2021, mask, day: 2, is_rejected: false })
+    + after.map(mask => Visit { season: 2022, mask, day: 2, is_rejected: false })
   compared = perfect_census(visits).comparisons[0].matches.flat_map(one => one.ours)
   var comparable = 0
   for ground in 1..=15 {
     if can_tile(ground, before) and can_tile(ground, after) { comparable |= ground }
   }
 
-  expect compare.pairs_in(compared).pairs == true_pairs(comparable, 1)
+  expect compare.pairs_in(compared).pairs == true_pairs(comparable, 2021)
 }
 
 test "the report has a line for every raw count, and no other" (first: Visit, rest: List<Visit>) {
@@ -116,31 +66,13 @@ test "the report has a line for every raw count, and no other" (first: Visit, re
     if patch.starts_with("M") and date.contains("-12-") { "{patch} {date} {raw}" } else { none }
   })
 
-  recorded = visits.map(visit => "M{visit.mask} 202{visit.age}-12-0{visit.day} {visit.nests()}")
+  recorded = visits.map(visit => visit.perfect_count().line())
   expect shown.sorted() == recorded.sorted()
 }
 
 // ## Wrong counts
 
-// Each seed gives 8 sets of counts, of which one in four is a quarter or four times the truth.
-// Half of the counts are from the second season, so that they often overlap.
-fn for_wrong_counts(seed: u32, check: fn([(Visit, Int)])) {
-  var rng = random.new(seed)
-  for _ in 0..8 {
-    check(List.filled_by(1 + rng.below(12), _ => {
-      visit = Visit {
-        age: [1, 2, 2, 3][rng.below(4)],
-        mask: 1 + rng.below(15),
-        day: 1 + rng.below(4),
-        is_rejected: rng.below(8) == 0,
-      }
-
-      (visit, visit.nests() * [1, 16, 4, 4, 4, 4, 4, 4][rng.below(8)] / 4)
-    }))
-  }
-}
-
-fn label(age: Int) -> Text { "202{age}/2{age + 1}" }
+fn label(season: Season) -> Text { "{season}/{(season + 1) % 100}" }
 
 // The lines from a heading to the next.
 fn section(text: Str, title: Str) -> List<Text> {
@@ -152,25 +84,23 @@ fn section(text: Str, title: Str) -> List<Text> {
 
 fn first_words(line: Str, count: Int) -> Text { line.words().list().first_items(count).join(" ") }
 
-fn total_line(text: Str, age: Int) -> Text {
-  section(text, "Colony totals").first_where(line => line.starts_with(label(age)))
+fn total_line(text: Str, season: Season) -> Text {
+  section(text, "Colony totals").first_where(line => line.starts_with(label(season)))
     else panic("no total")
 }
-
-fn is_far_above(high: Int, low: Int) -> Bool { 20 * (high - low) > high + low }
 
 test "a total that's printed as final is never far below the nests that were seen" (seed: u32) {
   set_time_limit(120s)
   for_wrong_counts(seed, seen => {
-    text = report.render(census_of_counts(seen), [])
-    for (visit, nests) in seen {
-      line = total_line(text, visit.age)
-      if visit.is_rejected or line.contains("unknown") or line.contains("recount needed") {
+    text = report.render(known_colony(seen).census(), [])
+    for count in seen {
+      line = total_line(text, count.season)
+      if count.is_rejected or line.contains("unknown") or line.contains("recount needed") {
         continue
       }
 
       expect line.words().list()[1].replace(",", "").to_int() is some(total)
-        and not is_far_above(nests, total)
+        and not is_far_above(count.nests, total)
     }
   })
 }
@@ -178,20 +108,19 @@ test "a total that's printed as final is never far below the nests that were see
 test "a patch is flagged if any patch inside it had far more nests on the same day" (seed: u32) {
   set_time_limit(120s)
   for_wrong_counts(seed, seen => {
-    listed = section(report.render(census_of_counts(seen), []), "Recounts (tolerance 10%)")
+    listed = section(report.render(known_colony(seen).census(), []), "Recounts (tolerance 10%)")
       .map(line => first_words(line, 2))
-    kept = seen.filter(((visit, _)) => not visit.is_rejected)
-    for (whole, nests) in kept {
-      inside = kept.filter(((part, _)) => {
-        (part.age, part.day) == (whole.age, whole.day) and (part.mask | whole.mask) == whole.mask
-      })
+    kept = seen.filter(count => not count.is_rejected)
+    for whole in kept {
+      inside =
+        kept.filter(part => part.date() == whole.date() and (part.mask | whole.mask) == whole.mask)
 
       // A part's repeats are averaged, so all of them have to be too high.
-      is_belied = inside.any(((part, _)) => {
-        inside.all(((other, more)) => other.mask != part.mask or is_far_above(more, nests))
+      is_belied = inside.any(part => {
+        inside.all(other => other.mask != part.mask or is_far_above(other.nests, whole.nests))
       })
 
-      expect not is_belied or listed.has("{label(whole.age)} M{whole.mask}")
+      expect not is_belied or listed.has("{label(whole.season)} M{whole.mask}")
     }
   })
 }
@@ -199,28 +128,25 @@ test "a patch is flagged if any patch inside it had far more nests on the same d
 test "each season's counts, flags and gaps are printed under that season" (seed: u32) {
   set_time_limit(120s)
   for_wrong_counts(seed, seen => {
-    census = census_of_counts(seen)
+    census = known_colony(seen).census()
     text = report.render(census, [])
     for year in census.years {
-      age = year.season - 2020
-      lines = section(text, "Season {label(age)}").filter(line => not line.starts_with("The peak"))
+      lines = section(text, "Season {label(year.season)}")
+        .filter(line => not line.starts_with("The peak"))
       expect lines.filter(line => line.contains("-12-")).map(line => first_words(line, 3)).sorted()
-        == seen
-          .filter(((visit, _)) => visit.age == age)
-          .map(((visit, nests)) => "M{visit.mask} 202{age}-12-0{visit.day} {nests}")
-          .sorted()
+        == seen.filter(count => count.season == year.season).map(count => count.line()).sorted()
 
       flagged = year.recounts.map(flag => flag.patch)
       expect section(text, "Recounts (tolerance 10%)")
-          .filter(line => line.starts_with(label(age)))
+          .filter(line => line.starts_with(label(year.season)))
           .map(line => first_words(line, 2))
-        == flagged.map(name => "{label(age)} {name}")
+        == flagged.map(name => "{label(year.season)} {name}")
       expect Set.of(
         lines.filter(line => line.contains("RECOUNT")).map(line => first_words(line, 1))
       ) == Set.of(flagged)
-      expect total_line(text, age).contains("recount needed") == not flagged.is_empty()
+      expect total_line(text, year.season).contains("recount needed") == not flagged.is_empty()
 
-      expect total_line(text, age).contains("unknown") == not year.tally.is_complete()
+      expect total_line(text, year.season).contains("unknown") == not year.tally.is_complete()
       expect lines
           .filter(line => line.ends_with("unknown") and not line.starts_with("Total"))
           .map(line => first_words(line, 1))
@@ -234,14 +160,18 @@ test "each season's counts, flags and gaps are printed under that season" (seed:
 test "the order of the rows changes no total, flag or comparison" (seed: u32) {
   set_time_limit(120s)
   for_wrong_counts(seed, seen => {
-    [ours, theirs] = [census_of_counts(seen), census_of_counts(seen.reversed())].map(census => {
-      (
-        census.years.map(year => (year.tally.total().pairs, year.recounts.map(flag => flag.patch))),
-        census.comparisons.map(
-          one => (one.matches.size, one.left_out.map(area => area.name).sorted())
-        ),
-      )
-    }) else panic("there are two")
+    [ours, theirs] = [known_colony(seen).census(), known_colony(seen.reversed()).census()].map(
+      census => {
+        (
+          census.years.map(
+            year => (year.tally.total().pairs, year.recounts.map(flag => flag.patch))
+          ),
+          census.comparisons.map(
+            one => (one.matches.size, one.left_out.map(area => area.name).sorted())
+          ),
+        )
+      }
+    ) else panic("there are two")
 
     expect ours == theirs
   })
@@ -249,16 +179,9 @@ test "the order of the rows changes no total, flag or comparison" (seed: u32) {
 
 // ## Disputed counts
 
-// The ground of all the patches that some text names.
-fn mask_in(text: Str) -> Int {
-  var mask = 0
-  for word in text.words() { mask |= word.strip_prefix("M")?.to_int() else 0 }
-  mask
-}
-
 fn disputed_mask(text: Str, season: Season) -> Int {
   rows = section(text, "Recounts (tolerance 10%)")
-  mask_in(rows.filter(row => row.starts_with(label(season - 2020))).join(" "))
+  mask_in(rows.filter(row => row.starts_with(label(season))).join(" "))
 }
 
 test "a comparison lists just the rows that overlap what either season's recounts name" (
@@ -266,11 +189,10 @@ test "a comparison lists just the rows that overlap what either season's recount
 ) {
   set_time_limit(120s)
   for_wrong_counts(seed, seen => {
-    census = census_of_counts(seen)
+    census = known_colony(seen).census()
     text = report.render(census, [])
     for one in census.comparisons {
-      lines =
-        section(text, "Equivalent ground, {label(one.earlier - 2020)} to {label(one.later - 2020)}")
+      lines = section(text, "Equivalent ground, {label(one.earlier)} to {label(one.later)}")
       disputed = disputed_mask(text, one.earlier) | disputed_mask(text, one.later)
       names = lines
         .filter(line => line.starts_with("M") and (mask_in(line) & disputed) != 0)
@@ -281,16 +203,10 @@ test "a comparison lists just the rows that overlap what either season's recount
   })
 }
 
-// Has the last piece counted alone in every season, so that gaps can be filled.
-fn with_trend(seen: [(Visit, Int)]) -> List<(Visit, Int)> {
-  seen.filter(((visit, _)) => visit.mask <= 8)
-    + [1, 2, 3].map(age => (Visit { age, mask: 8, day: 2, is_rejected: false }, true_pairs(8, age)))
-}
-
 // The ground of the counts that are linked to a gap by overlapping it, or each other.
 fn linked_mask(gap: Int, counted: [Entry]) -> Int {
   var linked = gap
-  for _ in piece_pairs {
+  for _ in counted {
     for mask in counted.map(entry => mask_in(entry.name)) {
       if (mask & linked) != 0 { linked |= mask }
     }
@@ -305,13 +221,13 @@ test "an estimate is marked just if it's taken from a count that overlaps what t
   set_time_limit(120s)
   for_wrong_counts(seed, drawn => {
     seen = with_trend(drawn)
-    census = census_of_counts(seen)
+    census = known_colony(seen).census()
     text = report.render(census, [])
     for year in census.years {
-      lines = section(text, "Season {label(year.season - 2020)}")
+      lines = section(text, "Season {label(year.season)}")
       for line in lines {
         source = census.years.first_where(
-          other => line.contains("estimated from {label(other.season - 2020)}")
+          other => line.contains("estimated from {label(other.season)}")
         ) else continue
         scaled = linked_mask(mask_in(line), source.tally.adjusted() + year.tally.adjusted())
         subtracted = scaled - mask_in(line)
@@ -320,7 +236,7 @@ test "an estimate is marked just if it's taken from a count that overlaps what t
             or (subtracted & disputed_mask(text, year.season)) != 0)
       }
 
-      expect total_line(text, year.season - 2020).ends_with("; estimate uses a disputed count")
+      expect total_line(text, year.season).ends_with("; estimate uses a disputed count")
         == lines.any(line => line.ends_with(" (disputed)"))
     }
   })
@@ -329,26 +245,23 @@ test "an estimate is marked just if it's taken from a count that overlaps what t
 // ## Empty ground
 
 // Each season counts some patches of the first three pieces, and finds a third of them empty.
-fn counts_with_zeros(edit rng: random.Rng) -> List<(Visit, Int)> {
-  var seen = List<(Visit, Int)>()
-  for age in 1..=3 {
+fn counts_with_zeros(edit rng: random.Rng) -> List<DrawnCount> {
+  var seen = List<DrawnCount>()
+  for season in 2021..=2023 {
     for mask in 1..=7 {
       if rng.below(3) > 0 { continue }
-      visit = Visit { age, mask, day: 1 + rng.below(3), is_rejected: false }
-      seen.push((visit, if rng.below(3) == 0 { 0 } else { visit.nests() }))
+      count = Visit { season, mask, day: 1 + rng.below(3), is_rejected: false }.perfect_count()
+      seen.push(if rng.below(3) == 0 { DrawnCount { ..count, nests: 0 } } else { count })
     }
   }
 
   with_trend(seen)
 }
 
-fn empty_mask(seen: [(Visit, Int)], age: Int) -> Int {
-  var empty = 0
-  for (visit, nests) in seen {
-    if visit.age == age and nests == 0 { empty |= visit.mask }
-  }
-
-  empty
+fn empty_mask(seen: [DrawnCount], season: Season) -> Int {
+  union_of(
+    seen.filter(count => count.season == season and count.nests == 0).map(count => count.mask)
+  )
 }
 
 test "however counts overlap, ground that was last counted as empty gets no estimate" (seed: u32) {
@@ -356,13 +269,12 @@ test "however counts overlap, ground that was last counted as empty gets no esti
   var rng = random.new(seed)
   for _ in 0..8 {
     seen = counts_with_zeros(edit rng)
-    for year in census_of_counts(seen).years {
-      age = year.season - 2020
+    for year in known_colony(seen).census().years {
       for entry in year.tally.entries {
         :filled(:from_counts(from)) = entry.basis else continue
-        (ground, source) = (mask_in(entry.name), from.season - 2020)
+        (ground, source) = (mask_in(entry.name), from.season)
         expect (ground & ~empty_mask(seen, source)) != 0
-        for nearer in [age - 1, age + 1, age - 2, age + 2] {
+        for nearer in [-1, 1, -2, 2].map(offset => year.season + offset) {
           if nearer == source { break }
           expect (ground & empty_mask(seen, nearer)) == 0
         }
@@ -373,76 +285,19 @@ test "however counts overlap, ground that was last counted as empty gets no esti
 
 // ## Estimates from area
 
-// Here a patch is a run of up to three of six pieces along a shore, with a bit for each.
-const shore_masks = [1, 2, 4, 8, 16, 32, 3, 6, 12, 24, 48, 7, 56]
-
-// A row of the counts, with its nests, or of the areas, with its square metres.
-data Drawn { age: Int, mask: Int, amount: Int, is_late: Bool = false }
-data Colony { counts: List<Drawn>, areas: List<Drawn> }
-
-// Counts overlap, and some are 0 or too late to be adjusted. The last piece is never counted alone.
-fn drawn_colony(edit rng: random.Rng) -> Colony {
-  var colony = Colony { counts: [Drawn { age: 3, mask: 1, amount: 70 }], areas: [] }
-  for age in 1..=5 {
-    is_counted = rng.below(2) == 0
-    var mapped = 0
-    for mask in shore_masks {
-      if is_counted and mask != 32 and rng.below(if mask is 1 | 2 | 4 { 2 } else { 8 }) == 0 {
-        amount = if rng.below(5) == 0 { 0 } else { 1 + rng.below(500) }
-        colony.counts.push(Drawn { age, mask, amount, is_late: rng.below(8) == 0 })
-      }
-
-      if (mapped & mask) == 0 and rng.below(3) > 0 {
-        mapped |= mask
-        amount = 1 + rng.below([3, 1000, 1000, 100_000_000][rng.below(4)])
-        colony.areas.push(Drawn { age, mask, amount })
-      }
-    }
-  }
-
-  rng.shuffle(edit colony.areas)
-  colony
-}
-
-fn rows_of_patches(masks: [Int]) -> Text {
-  rows = masks.map(mask => {
-    pieces = [0, 1, 2, 3, 4, 5].filter(piece => (mask >> piece) % 2 == 1)
-    "2021,M{mask},{pieces.map(piece => "g{piece}").join("+")}\n"
-  })
-
-  rows.join("")
-}
-
-fn Colony.census(self) -> Census {
-  census_of(
-    rows_of_patches(Set.of(shore_masks.map(mask => mask) + @counts.map(row => row.mask)).keys()),
-    @counts
-      .map(row => "202{row.age}-12-0{1 + Int(row.is_late)},M{row.mask},{row.amount},\n")
-      .join(""),
-    [1, 2, 3, 4, 5].map(age => "202{age}-12-01,P,100\n").join(""),
-    @areas.map(row => "202{row.age},M{row.mask},{row.amount}\n").join(""),
-  )
-}
-
-fn union_of(rows: [Drawn]) -> Int {
-  var mask = 0
-  for row in rows { mask |= row.mask }
-  mask
-}
-
-fn rows_inside(ground: Int, rows: [Drawn]) -> List<Drawn> {
-  rows.filter(row => (row.mask | ground) == ground)
-}
-
 // The pairs and the area of each smallest ground that both the counts and the mapping cover
 // exactly.
-fn plain_groups(counted: [Drawn], mapped: [Drawn]) -> List<(Int, Int)> {
+fn plain_groups(counted: [Entry], mapped: [DrawnArea]) -> List<(Int, Int)> {
+  counts = counted.map(entry => (mask_in(entry.name), entry.estimate.pairs))
   var groups = List<(Int, Int)>(), taken = 0
   for ground in 1..64 {
-    (ours, theirs) = (rows_inside(ground, counted), rows_inside(ground, mapped))
-    if (ground & taken) == 0 and union_of(ours) == ground and union_of(theirs) == ground {
+    ours = counts.filter(((mask, _)) => (mask | ground) == ground)
+    theirs = mapped.filter(row => (row.mask | ground) == ground)
+    if (ground & taken) == 0
+        and union_of(ours.map(((mask, _)) => mask)) == ground
+        and union_of(theirs.map(row => row.mask)) == ground {
       taken |= ground
-      groups.push((ours.sum(row => row.amount), theirs.sum(row => row.amount)))
+      groups.push((ours.sum(((_, pairs)) => pairs), theirs.sum(row => row.area)))
     }
   }
 
@@ -464,30 +319,27 @@ fn plain_estimate(area: Int, groups: [(Int, Int)]) -> Estimate? {
 }
 
 // The counts of the patches whose adjusted counts in a season come to 0.
-fn Colony.empty_counts(self) -> List<Drawn> {
-  adjusted = @counts.filter(row => not row.is_late)
+fn empty_counts(colony: Colony) -> List<DrawnCount> {
+  adjusted = colony.counts.filter(row => row.day == peak_day)
   adjusted.filter(row => {
-    repeats = adjusted.filter(other => (other.age, other.mask) == (row.age, row.mask))
-    2 * repeats.sum(other => other.amount) < repeats.size
+    repeats = adjusted.filter(other => (other.season, other.mask) == (row.season, row.mask))
+    2 * repeats.sum(other => other.nests) < repeats.size
   })
 }
 
 // A plain version of the estimates that areas add to a year that was worked out without them. Each
 // comes with the row of areas that it's for.
-fn plain_area_fills(year: Year, colony: Colony) -> List<(Drawn, Estimate)> {
-  age = year.season - 2020
-  counted = year.tally.entries
-    .filter(entry => entry.basis is :adjusted)
-    .map(entry => Drawn { age, mask: mask_in(entry.name), amount: entry.estimate.pairs })
+fn plain_area_fills(year: Year, colony: Colony) -> List<(DrawnArea, Estimate)> {
+  counted = year.tally.entries.filter(entry => entry.basis is :adjusted)
   var known = mask_in(year.tally.entries.map(entry => entry.name).join(" "))
-  var fills = List<(Drawn, Estimate)>()
+  var fills = List<(DrawnArea, Estimate)>()
   for offset in [0, -1, 1, -2, 2, -3, 3, -4, 4] {
-    mapped = colony.areas.filter(row => row.age == age + offset)
+    mapped = colony.areas.filter(row => row.season == year.season + offset)
     groups = plain_groups(counted, mapped)
-    empty = colony.empty_counts().filter(row => (row.age - age).abs() <= offset.abs())
+    empty = empty_counts(colony).filter(row => (row.season - year.season).abs() <= offset.abs())
     for row in mapped {
-      if (row.mask & (known | union_of(empty))) != 0 { continue }
-      fills.push((row, plain_estimate(row.amount, groups) else continue))
+      if (row.mask & (known | union_of(empty.map(count => count.mask)))) != 0 { continue }
+      fills.push((row, plain_estimate(row.area, groups) else continue))
       known |= row.mask
     }
   }
@@ -501,13 +353,13 @@ test "the estimates from area, and their rows, are those of a plain version" (se
   set_time_limit(120s)
   var rng = random.new(seed)
   for _ in 0..4 {
-    colony = drawn_colony(edit rng)
+    colony = drawn_shore(edit rng)
     census = colony.census()
     text = report.render(census, [])
     for at, before in Colony { ..colony, areas: [] }.census().years {
       expected = plain_area_fills(before, colony)
       added = census.years[at].tally.entries[before.tally.entries.size..]
-      lines = section(text, "Season {label(before.season - 2020)}")
+      lines = section(text, "Season {label(before.season)}")
         .filter(line => line.contains("estimated from"))
       expect added.size == expected.size
       expect lines.count(line => line.contains("m²")) == expected.size
@@ -518,7 +370,7 @@ test "the estimates from area, and their rows, are those of a plain version" (se
         expect is_close(entry.estimate.shared_error, estimate.shared_error)
         line = lines.last_items(expected.size)[order]
         expect line.starts_with("M{row.mask} ")
-          and line.contains("from {row.amount.with_commas()} m² in {label(row.age)}, at ")
+          and line.contains("from {row.area.with_commas()} m² in {label(row.season)}, at ")
       }
     }
   }
@@ -528,7 +380,7 @@ test "areas change no count, comparison or other estimate, and drop no recount" 
   set_time_limit(120s)
   var rng = random.new(seed)
   for _ in 0..4 {
-    colony = drawn_colony(edit rng)
+    colony = drawn_shore(edit rng)
     (before, after) = (Colony { ..colony, areas: [] }.census(), colony.census())
     expect after.years.map(year => year.season) == before.years.map(year => year.season)
     for at, year in before.years {
@@ -555,53 +407,54 @@ fn crossing_colony(edit rng: random.Rng) -> Colony {
   missed = 1 << rng.below(16)
   var counts = [1, 2, 4, 8, 16, 32]
     .filter(mask => mask != missed)
-    .map(mask => Drawn { age: 1, mask, amount: 100 })
+    .map(mask => DrawnCount { season: 2021, mask, day: peak_day, nests: 100 })
   for mask in [3, 6, 12, 24, 48, 33, 7, 14, 28, 56] {
     if rng.below(5) >= 2 { continue }
-    amount = piece_count(mask) * [100, 100, 110, 111, 150][rng.below(5)]
-    counts.push(Drawn { age: 2, mask, amount, is_late: rng.below(3) == 0 })
+    nests = pieces_of(mask).size * [100, 100, 110, 111, 150][rng.below(5)]
+    day = if rng.below(3) == 0 { late_day } else { peak_day }
+    counts.push(DrawnCount { season: 2022, mask, day, nests })
     if rng.below(4) == 0 {
-      counts.push(Drawn { age: 2, mask, amount: amount + 9, is_late: true })
+      counts.push(DrawnCount { season: 2022, mask, day: late_day, nests: nests + 9 })
     }
   }
 
-  Colony { counts, areas: [] }
+  shore_colony(counts)
 }
 
-fn piece_count(mask: Int) -> Int { [1, 2, 4, 8, 16, 32].count(piece => (mask & piece) != 0) }
+fn mask_of(counts: [DrawnCount]) -> Int { union_of(counts.map(count => count.mask)) }
 
 // The second season's patches that its total left out, in its order of preference. Each has the
 // most nests that were seen on it.
-fn left_out_of(year: Year, colony: Colony) -> List<Drawn> {
+fn left_out_of(year: Year, colony: Colony) -> List<DrawnCount> {
   used = year.tally.entries.filter(entry => entry.basis is not :filled(_)).map(entry => entry.name)
   colony.counts
-    .filter(row => row.age == 2 and not used.has("M{row.mask}"))
+    .filter(row => row.season == 2022 and not used.has("M{row.mask}"))
     .group_by(row => row.mask)
-    .map((_, rows) => Drawn { ..rows[0], amount: rows[rows.size - 1].amount })
-    .sorted_by(row => (row.is_late, -piece_count(row.mask), "M{row.mask}"))
+    .map((_, rows) => DrawnCount { ..rows[0], nests: rows[rows.size - 1].nests })
+    .sorted_by(row => (row.day, -pieces_of(row.mask).size, "M{row.mask}"))
 }
 
 // A plain version of the Recounts rows for groups, as a name and the last cell.
 fn plain_group_rows(year: Year, colony: Colony, flagged: Int) -> List<(Text, Text)> {
-  var taken = List<Drawn>()
+  var taken = List<DrawnCount>()
   for row in left_out_of(year, colony) {
-    if (row.mask & union_of(taken)) == 0 { taken.push(row) }
+    if (row.mask & mask_of(taken)) == 0 { taken.push(row) }
   }
 
   var rows = Set<(Text, Text)>()
   for first in taken {
-    var group: List<Drawn> = [first], around = List<Entry>()
+    var group: List<DrawnCount> = [first], around = List<Entry>()
     for _ in 0..=taken.size {
-      around = year.tally.entries.filter(entry => (mask_in(entry.name) & union_of(group)) != 0)
+      around = year.tally.entries.filter(entry => (mask_in(entry.name) & mask_of(group)) != 0)
       group = taken.filter(row => around.any(entry => (mask_in(entry.name) & row.mask) != 0))
     }
 
     known = around.filter(entry => entry.basis is not :unadjusted)
-    (seen, pairs) = (group.sum(row => row.amount), around.sum(entry => entry.estimate.pairs))
+    (seen, pairs) = (group.sum(row => row.nests), around.sum(entry => entry.estimate.pairs))
     if group.size >= 2
         and around.any(entry => entry.basis is :filled(_))
-        and (union_of(group) & ~known.sum(entry => mask_in(entry.name))) == 0
-        and (union_of(group) & ~flagged) != 0
+        and (mask_of(group) & ~known.sum(entry => mask_in(entry.name))) == 0
+        and (mask_of(group) & ~flagged) != 0
         and is_far_above(seen, pairs) {
       names = group.map(row => "M{row.mask}").sorted()
       rows.add(
@@ -648,27 +501,22 @@ test "a final total is never far below left-out counts that could all have been 
   for _ in 0..8 {
     // Repeats are left aside, since a layout goes by a patch's pairs and not by its highest count.
     drawn = crossing_colony(edit rng)
-    counts = drawn.counts.group_by(row => (row.age, row.mask)).map((_, rows) => rows[0])
+    counts = drawn.counts.group_by(row => (row.season, row.mask)).map((_, rows) => rows[0])
     colony = Colony { ..drawn, counts }
     year = colony.census().years.get(1) else continue
     left_out = left_out_of(year, colony)
-    if left_out.sum(row => row.mask) != union_of(left_out) { continue }
+    if left_out.sum(row => row.mask) != mask_of(left_out) { continue }
     expect not year.tally.is_complete()
       or not year.recounts.is_empty()
-      or not is_far_above(left_out.sum(row => row.amount), year.tally.total().pairs)
+      or not is_far_above(left_out.sum(row => row.nests), year.tally.total().pairs)
   }
 }
 
 // ## Subtotals
 
-fn subtotal_of(masks: [Int], census: Census) -> Subtotal {
-  atlas = patches.read_atlas("season,patch,ground\n{rows_of_patches(masks)}")
-  subtotal.find_subtotal(masks.map(mask => "M{mask}"), atlas, census.years)
-}
-
 // The cells of a season's row in a table of totals.
 fn cells_for(season: Season, rows: [Text]) -> List<Text> {
-  row = rows.first_where(line => line.starts_with(label(season - 2020))) else panic("no row")
+  row = rows.first_where(line => line.starts_with(label(season))) else panic("no row")
   row.split_text("  ").map(cell => "{cell.trim()}").filter(cell => not cell.is_empty())
 }
 
@@ -681,12 +529,9 @@ test "however the patches overlap, a subtotal of perfect counts is the truth or 
 ) {
   set_time_limit(120s)
   var rng = random.new(seed)
-  census = perfect_census(List.filled_by(1 + rng.below(12), _ => Visit {
-    age: 1 + rng.below(3),
-    mask: 1 + rng.below(15),
-    day: 1 + rng.below(4),
-    is_rejected: rng.below(8) == 0,
-  }))
+  census = perfect_census(
+    List.filled_by(1 + rng.below(12), _ => drawn_visit([2021, 2022, 2023], edit rng))
+  )
 
   for _ in 0..8 {
     masks = Set.of(List.filled_by(1 + rng.below(4), _ => 1 + rng.below(15))).keys()
@@ -694,7 +539,7 @@ test "however the patches overlap, a subtotal of perfect counts is the truth or 
     backward = subtotal_of(masks.reversed(), census)
     for year in census.years {
       tally = found.tallies[year.season]
-      truth = true_pairs(mask_in(found.names.join(" ")), year.season - 2020)
+      truth = true_pairs(mask_in(found.names.join(" ")), year.season)
       total = tally.total().pairs
       expect if tally.is_complete() { total == truth } else { total < truth }
       expect backward.tallies[year.season].entries.sorted_by(entry => entry.name[..])
@@ -724,7 +569,7 @@ fn plain_subtotal(masks: [Int], year: Year, census: Census, text: Str) -> List<T
   // Every adjusted count is from the peak day.
   low = max(sum.range().0, compare.pairs_in(counted).range().0)
   (pairs, high) = (sum.pairs.with_commas(), sum.range().1)
-  var row: List<Text> = [label(year.season - 2020)], notes = List<Text>()
+  var row: List<Text> = [label(year.season)], notes = List<Text>()
   if is_complete {
     row.append([pairs, "{low.with_commas()} to {high.with_commas()}"])
   } else {
@@ -762,7 +607,7 @@ test "a subtotal's rows are those of a plain version, and the rest of the report
 ) {
   set_time_limit(120s)
   var rng = random.new(seed)
-  census = drawn_colony(edit rng).census()
+  census = drawn_shore(edit rng).census()
   plain = report.render(census, [])
   for _ in 0..4 {
     var masks = List<Int>()
@@ -786,10 +631,10 @@ test "a subtotal's rows are those of a plain version, and the rest of the report
 test "the subtotal of every patch is the colony's total" (seed: u32) {
   set_time_limit(120s)
   var rng = random.new(seed)
-  census = drawn_colony(edit rng).census()
+  census = drawn_shore(edit rng).census()
 
   // The last patch is the whole shore, so that every estimate lies inside one.
-  masks = shore_masks.map(mask => mask) + [63]
+  masks = shore_masks + [63]
   text = report.render(census, [], subtotal_of(masks, census))
   expect subtotal_rows(text, masks) == section(text, "Colony totals")
 }
@@ -798,25 +643,22 @@ test "the subtotal of every patch is the colony's total" (seed: u32) {
 
 // Spreads a colony's counts over four days, and repeats some. The plot may be tiny. It peaks on the
 // first day, and isn't checked on the last.
-fn Colony.scattered_census(self, edit rng: random.Rng) -> Census {
-  var count_rows = "", plot_rows = ""
-  for row in @counts {
-    most = if rng.below(4) == 0 { 1 } else { row.amount }
+fn scattered(colony: Colony, edit rng: random.Rng) -> Colony {
+  var counts = List<DrawnCount>(), plot = Map<Season, List<Int>>()
+  for count in colony.counts {
+    most = if rng.below(4) == 0 { 1 } else { count.nests }
     for _ in 0..1 + rng.below(3) {
       nests = max(most - rng.below(most / 8 + 2), 0)
-      count_rows.add("202{row.age}-12-0{1 + rng.below(4)},M{row.mask},{nests},\n")
+      counts.push(DrawnCount { ..count, day: 1 + rng.below(4), nests })
     }
   }
 
-  for age in 1..=5 {
+  for season in shore_seasons {
     size = [1, 3, 10, 100][rng.below(4)]
-    for day, nests in [size, size - rng.below(size / 4 + 1), 1 + rng.below(size)] {
-      plot_rows.add("202{age}-12-0{day + 1},P,{nests}\n")
-    }
+    plot[season] = [size, size - rng.below(size / 4 + 1), 1 + rng.below(size)]
   }
 
-  area_rows = @areas.map(row => "202{row.age},M{row.mask},{row.amount}\n").join("")
-  census_of(rows_of_patches(shore_masks), count_rows, plot_rows, area_rows)
+  Colony { ..colony, counts, plot }
 }
 
 // What a count's figure would be if the team had written the peak's date on each adjusted count.
@@ -849,14 +691,13 @@ fn expect_range_of(figures: [Entry], year: Year, row: Str) {
 test "each printed range holds its figure, and starts no lower than its counts allow" (seed: u32) {
   set_time_limit(120s)
   var rng = random.new(seed)
-  census = drawn_colony(edit rng).scattered_census(edit rng)
+  census = scattered(drawn_shore(edit rng), edit rng).census()
   masks = Set.of(List.filled_by(3, _ => shore_masks[rng.below(shore_masks.size)])).keys()
   chosen = subtotal_of(masks, census)
   text = report.render(census, [], chosen)
   for year in census.years {
-    age = year.season - 2020
-    lines = section(text, "Season {label(age)}")
-    expect_range_of(year.tally.entries, year, total_line(text, age))
+    lines = section(text, "Season {label(year.season)}")
+    expect_range_of(year.tally.entries, year, total_line(text, year.season))
     expect_range_of(
       year.tally.entries,
       year,
