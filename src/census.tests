@@ -1,93 +1,18 @@
 // These tests make up colonies whose true size is known, and see whether the census finds it.
 import random
 import ./end_to_end/colonies {
-  Colony, DrawnArea, DrawnCount, Visit, census_of, drawn_shore, drawn_visit, for_wrong_counts,
-  growth, is_far_above, known_colony, late_day, mask_in, peak_day, perfect_census, pieces_of,
-  shore_colony, shore_masks, shore_seasons, subtotal_of, true_pairs, union_of, with_trend,
+  Colony, DrawnArea, DrawnCount, census_of, drawn_shore, drawn_visit, for_wrong_counts,
+  is_far_above, known_colony, late_day, mask_in, peak_day, perfect_census, pieces_of, shore_colony,
+  shore_masks, shore_seasons, subtotal_of, true_pairs, union_of, with_trend,
+}
+import ./end_to_end/printed {
+  cells_for, disputed_mask, first_words, label, section, subtotal_rows, total_line,
 }
 import ./estimate { Estimate }
 import ./fixtures { timings_of }
 import ./report
 
-// ## Perfect counts
-
-test "however perfect counts overlap, a total is the truth or says that it's short" (
-  first: Visit,
-  rest: List<Visit>,
-) {
-  for year in perfect_census([first] + rest).years {
-    truth = true_pairs(15, year.season)
-    total = year.tally.total().pairs
-    expect if year.tally.is_complete() { total == truth } else { total < truth }
-    expect year.recounts.is_empty()
-  }
-}
-
-test "perfect counts show the true change on any ground that's compared" (
-  first: Visit,
-  rest: List<Visit>,
-) {
-  for comparison in perfect_census([first] + rest).comparisons {
-    for one in comparison.matches {
-      (before, after) = (compare.pairs_in(one.ours).pairs, compare.pairs_in(one.theirs).pairs)
-      expect before * growth(comparison.later) == after * growth(comparison.earlier)
-    }
-  }
-}
-
-// Whether some of these patches cover the ground exactly, without overlapping.
-fn can_tile(ground: Int, masks: [Int]) -> Bool {
-  ground == 0 or masks.any(mask => (mask | ground) == ground and can_tile(ground - mask, masks))
-}
-
-test "any ground that both seasons counted is compared, whatever else they counted" (seed: u32) {
-  set_time_limit(120s)
-
-  // The boundaries move between the seasons, but those of one season don't cross.
-  var rng = random.new(seed)
-  before = [1, 2, 4, 8, 3, 12, 15].filter(mask => rng.below(2) == 0)
-  after = [1, 2, 4, 8, 6, 7, 15].filter(mask => rng.below(2) == 0)
-  if before.is_empty() or after.is_empty() { return }
-  visits = before.map(mask => Visit { season: 2021, mask, day: 2, is_rejected: false })
-    + after.map(mask => Visit { season: 2022, mask, day: 2, is_rejected: false })
-  compared = perfect_census(visits).comparisons[0].matches.flat_map(one => one.ours)
-  var comparable = 0
-  for ground in 1..=15 {
-    if can_tile(ground, before) and can_tile(ground, after) { comparable |= ground }
-  }
-
-  expect compare.pairs_in(compared).pairs == true_pairs(comparable, 2021)
-}
-
-test "the report has a line for every raw count, and no other" (first: Visit, rest: List<Visit>) {
-  visits = [first] + rest
-  shown = report.render(perfect_census(visits), []).lines().filter_map(line => {
-    [patch, date, raw, ..] = line.words().list() else return none
-    if patch.starts_with("M") and date.contains("-12-") { "{patch} {date} {raw}" } else { none }
-  })
-
-  recorded = visits.map(visit => visit.perfect_count().line())
-  expect shown.sorted() == recorded.sorted()
-}
-
 // ## Wrong counts
-
-fn label(season: Season) -> Text { "{season}/{(season + 1) % 100}" }
-
-// The lines from a heading to the next.
-fn section(text: Str, title: Str) -> List<Text> {
-  lines = text.lines()
-  start = (lines.find(title) else panic("no such section")) + 2
-  size = lines[start..].find_where(line => line.starts_with("==")) else lines.size - start
-  lines[start..start + size - 1].map(line => "{line}")
-}
-
-fn first_words(line: Str, count: Int) -> Text { line.words().list().first_items(count).join(" ") }
-
-fn total_line(text: Str, season: Season) -> Text {
-  section(text, "Colony totals").first_where(line => line.starts_with(label(season)))
-    else panic("no total")
-}
 
 test "a total that's printed as final is never far below the nests that were seen" (seed: u32) {
   set_time_limit(120s)
@@ -125,64 +50,7 @@ test "a patch is flagged if any patch inside it had far more nests on the same d
   })
 }
 
-test "each season's counts, flags and gaps are printed under that season" (seed: u32) {
-  set_time_limit(120s)
-  for_wrong_counts(seed, seen => {
-    census = known_colony(seen).census()
-    text = report.render(census, [])
-    for year in census.years {
-      lines = section(text, "Season {label(year.season)}")
-        .filter(line => not line.starts_with("The peak"))
-      expect lines.filter(line => line.contains("-12-")).map(line => first_words(line, 3)).sorted()
-        == seen.filter(count => count.season == year.season).map(count => count.line()).sorted()
-
-      flagged = year.recounts.map(flag => flag.patch)
-      expect section(text, "Recounts (tolerance 10%)")
-          .filter(line => line.starts_with(label(year.season)))
-          .map(line => first_words(line, 2))
-        == flagged.map(name => "{label(year.season)} {name}")
-      expect Set.of(
-        lines.filter(line => line.contains("RECOUNT")).map(line => first_words(line, 1))
-      ) == Set.of(flagged)
-      expect total_line(text, year.season).contains("recount needed") == not flagged.is_empty()
-
-      expect total_line(text, year.season).contains("unknown") == not year.tally.is_complete()
-      expect lines
-          .filter(line => line.ends_with("unknown") and not line.starts_with("Total"))
-          .map(line => first_words(line, 1))
-        == year.unknown.map(area => area.name)
-      expect lines.count(line => line.contains("estimated from"))
-        == year.tally.entries.count(entry => entry.basis is :filled(_))
-    }
-  })
-}
-
-test "the order of the rows changes no total, flag or comparison" (seed: u32) {
-  set_time_limit(120s)
-  for_wrong_counts(seed, seen => {
-    [ours, theirs] = [known_colony(seen).census(), known_colony(seen.reversed()).census()].map(
-      census => {
-        (
-          census.years.map(
-            year => (year.tally.total().pairs, year.recounts.map(flag => flag.patch))
-          ),
-          census.comparisons.map(
-            one => (one.matches.size, one.left_out.map(area => area.name).sorted())
-          ),
-        )
-      }
-    ) else panic("there are two")
-
-    expect ours == theirs
-  })
-}
-
 // ## Disputed counts
-
-fn disputed_mask(text: Str, season: Season) -> Int {
-  rows = section(text, "Recounts (tolerance 10%)")
-  mask_in(rows.filter(row => row.starts_with(label(season))).join(" "))
-}
 
 test "a comparison lists just the rows that overlap what either season's recounts name" (
   seed: u32,
@@ -240,47 +108,6 @@ test "an estimate is marked just if it's taken from a count that overlaps what t
         == lines.any(line => line.ends_with(" (disputed)"))
     }
   })
-}
-
-// ## Empty ground
-
-// Each season counts some patches of the first three pieces, and finds a third of them empty.
-fn counts_with_zeros(edit rng: random.Rng) -> List<DrawnCount> {
-  var seen = List<DrawnCount>()
-  for season in 2021..=2023 {
-    for mask in 1..=7 {
-      if rng.below(3) > 0 { continue }
-      count = Visit { season, mask, day: 1 + rng.below(3), is_rejected: false }.perfect_count()
-      seen.push(if rng.below(3) == 0 { DrawnCount { ..count, nests: 0 } } else { count })
-    }
-  }
-
-  with_trend(seen)
-}
-
-fn empty_mask(seen: [DrawnCount], season: Season) -> Int {
-  union_of(
-    seen.filter(count => count.season == season and count.nests == 0).map(count => count.mask)
-  )
-}
-
-test "however counts overlap, ground that was last counted as empty gets no estimate" (seed: u32) {
-  set_time_limit(120s)
-  var rng = random.new(seed)
-  for _ in 0..8 {
-    seen = counts_with_zeros(edit rng)
-    for year in known_colony(seen).census().years {
-      for entry in year.tally.entries {
-        :filled(:from_counts(from)) = entry.basis else continue
-        (ground, source) = (mask_in(entry.name), from.season)
-        expect (ground & ~empty_mask(seen, source)) != 0
-        for nearer in [-1, 1, -2, 2].map(offset => year.season + offset) {
-          if nearer == source { break }
-          expect (ground & empty_mask(seen, nearer)) == 0
-        }
-      }
-    }
-  }
 }
 
 // ## Estimates from area
@@ -513,16 +340,6 @@ test "a final total is never far below left-out counts that could all have been 
 }
 
 // ## Subtotals
-
-// The cells of a season's row in a table of totals.
-fn cells_for(season: Season, rows: [Text]) -> List<Text> {
-  row = rows.first_where(line => line.starts_with(label(season))) else panic("no row")
-  row.split_text("  ").map(cell => "{cell.trim()}").filter(cell => not cell.is_empty())
-}
-
-fn subtotal_rows(text: Str, masks: [Int]) -> List<Text> {
-  section(text, "Subtotal of {masks.map(mask => "M{mask}").join(" + ")}")
-}
 
 test "however the patches overlap, a subtotal of perfect counts is the truth or says it's short" (
   seed: u32,

@@ -1,23 +1,32 @@
-// These tests run the real main on a simulated machine.
+// Runs the real main on a simulated machine. The tests here are of the options and of mistakes in
+// the files. Those in end_to_end/ use the same helpers, and have a file for each subject.
 import random
 import server/scenarios { CommandResult, run_command }
 
-const patches_file = """
+pub const patches_file = """
   season,patch,ground
   2023,Beach,
   2023,Gully,
   2024,Shore,Beach + Gully
   """
 
+// Beach and Gully are counted apart, then as Shore, and then only Beach is reached.
+pub const three_seasons = """
+  2025-12-02,Beach,330,
+  2023-12-02,Beach,300,
+  2023-12-02,Gully,700,
+  2024-12-04,Shore,640,
+  """
+
 // A plot's nests on some days of the year. No plot is checked after the last of them.
-type Checks = List<(Text, Int)>
+pub type Checks = List<(Text, Int)>
 
 const usual_checks: Checks = [("12-01", 90), ("12-02", 100), ("12-04", 80)]
-const daily_checks: Checks = usual_checks + [("12-03", 90)]
-const early_checks: Checks = [("11-28", 90), ("12-01", 100), ("12-05", 90)]
+pub const daily_checks: Checks = usual_checks + [("12-03", 90)]
+pub const early_checks: Checks = [("11-28", 90), ("12-01", 100), ("12-05", 90)]
 
 // One plot has these checks in each season from 2023 to 2025.
-fn plots_file(checks: Checks = usual_checks) -> Text {
+pub fn plots_file(checks: Checks = usual_checks) -> Text {
   var text = "date,plot,nests\n"
   for year in 2023..=2025 {
     for (day, nests) in checks { text.add("{year}-{day},P,{nests}\n") }
@@ -27,19 +36,19 @@ fn plots_file(checks: Checks = usual_checks) -> Text {
 }
 
 // A file that's none isn't on the disk.
-data Files {
+pub data Files {
   counts: Text? = none,
   patches: Text = patches_file,
   plots: Text = plots_file(),
   areas: Text? = none,
 }
 
-fn with_counts(rows: Str, files: Files = Files {}) -> Files {
+pub fn with_counts(rows: Str, files: Files = Files {}) -> Files {
   Files { ..files, counts: "date,patch,nests,reject_reason\n{rows}" }
 }
 
 // Each run has a machine of its own. It's given `--areas` if there's a file of areas.
-fn run_census(files: Files, options: Str = "") -> CommandResult {
+pub fn run_census(files: Files, options: Str = "") -> CommandResult {
   var disk: List<(Str, [u8])> = [("patches", files.patches), ("plots", files.plots)]
   if files.counts is some(text) { disk.push(("counts", text)) }
   if files.areas is some(text) { disk.push(("areas", text)) }
@@ -53,54 +62,30 @@ fn run_census(files: Files, options: Str = "") -> CommandResult {
   outcome else panic("the scene ran")
 }
 
-fn report_of(files: Files, options: Str = "") -> Text {
+pub fn report_of(files: Files, options: Str = "") -> Text {
   outcome = run_census(files, options)
   expect (outcome.exit_code, outcome.stderr) == (0, "")
   outcome.stdout
 }
 
 // `expected` is all that's printed before the legend.
-fn expect_report(files: Files, expected: Str, options: Str = "") {
+pub fn expect_report(files: Files, expected: Str, options: Str = "") {
   expect report_of(files, options).cut_text("\n\nPlots: the reference").0 == expected
 }
 
 // Returns the report's lines, with " | " between columns in place of their padding.
-fn report_lines(files: Files, options: Str = "") -> List<Text> {
+pub fn report_lines(files: Files, options: Str = "") -> List<Text> {
   report_of(files, options).lines().map(line => {
     line.split_text("  ").map(cell => cell.trim()).filter(cell => not cell.is_empty()).join(" | ")
   })
 }
 
-fn refusal(exit_code: u8, message: Str) -> CommandResult {
+pub fn total_row(lines: [Text], year: Int) -> Text {
+  lines.first_where(line => line.starts_with("{year}/")) else panic("no total")
+}
+
+pub fn refusal(exit_code: u8, message: Str) -> CommandResult {
   CommandResult { exit_code, stderr: "census: {message}\n" }
-}
-
-test "raw counts are shown beside the estimates, whatever became of them" with scenarios {
-  lines = report_lines(with_counts("""
-    2024-01-05,beach,321,
-    2023-12-04,Beach,5,fog
-    2023-12-03,Beach,1800,
-    2023-12-02,Gully,0,
-    """))
-  expect lines.has("2023/24 | 2,000 | 1,776 to 2,252")
-  expect lines.has("Beach | 2023-12-03 | 1800 | ~90/100 | 2,000 | 2,000 | 1,776 to 2,252")
-  expect lines.has("Beach | 2023-12-04 | 5 | rejected: fog")
-  expect lines.has(
-    "Beach | 2024-01-05 | 321 | not adjusted: the plot checks don't span this day and the peak"
-  )
-  expect lines.has("Gully | 2023-12-02 | 0 | 100/100 | 0 | 0 | 0 to 0")
-}
-
-test "an estimate never stands beside a rejected count" with scenarios {
-  lines = report_lines(with_counts("2024-12-01,Shore,5,fog\n2024-12-02,Shore,100,"))
-  expect lines.has("Shore | 2024-12-01 | 5 | rejected: fog")
-  expect lines.has("Shore | 2024-12-02 | 100 | 100/100 | 100 | 100 | 90 to 111")
-}
-
-test "a part of a merged patch is shown, but isn't added to it" with scenarios {
-  lines = report_lines(with_counts("2024-12-02,Beach,60,\n2024-12-02,Shore,100,"))
-  expect lines.has("2024/25 | 100 | 90 to 111")
-  expect lines.has("Beach | 2024-12-02 | 60 | 100/100 | 60 | left out: overlaps Shore")
 }
 
 test "counts that disagree are listed for recounting, and stay in the total" with scenarios {
@@ -166,92 +151,6 @@ test "an estimate can't be far above a count that includes its ground" with scen
   expect lines.has("2024/25 | East | 163.6% | at peak, 100, but the total has 1,000 for Far")
   expect report_lines(with_counts("{rows}2024-12-02,East,950,", files))
     .has("No repeat counts disagree.")
-}
-
-const three_seasons = """
-  2025-12-02,Beach,330,
-  2023-12-02,Beach,300,
-  2023-12-02,Gully,700,
-  2024-12-04,Shore,640,
-  """
-
-test "each season is compared with the one before, across a merge" with scenarios {
-  lines = report_lines(with_counts(three_seasons))
-  expect lines.filter(line => line.starts_with("Equivalent"))
-    == ["Equivalent ground, 2023/24 to 2024/25", "Equivalent ground, 2024/25 to 2025/26"]
-  expect lines.has("Beach + Gully -> Shore | 1,000 | 800 | -20.0% | -31.9% to -6.0%")
-  expect lines.has("No ground has adjusted counts in both.")
-}
-
-test "a patch that's counted in both seasons is compared, even if a total leaves it out"
-    with scenarios {
-  lines =
-    report_lines(with_counts("2023-12-02,Beach,500,\n2024-12-02,Shore,700,\n2024-12-02,Beach,400,"))
-  expect lines.has("Beach | 500 | 400 | -20.0% | -30.3% to -8.1%")
-  expect lines.has("Left out, for lack of matching counts in both: Gully")
-}
-
-test "--baseline compares every season with one" with scenarios {
-  lines = report_lines(with_counts(three_seasons), "--baseline 2023/24")
-  expect lines.has("Equivalent ground, 2023/24 to 2025/26")
-  expect lines.has("All of this ground | 300 | 330 | +10.0% | -4.2% to +26.3%")
-  expect lines.has("Left out, for lack of matching counts in both: Gully")
-  expect report_lines(with_counts(three_seasons), "--baseline 2025")
-      .filter(line => line.starts_with("Equivalent"))
-    == ["Equivalent ground, 2023/24 to 2025/26", "Equivalent ground, 2024/25 to 2025/26"]
-  expect run_census(with_counts(three_seasons), "--baseline 2020")
-    == refusal(2, "--baseline must be a season that has counts, not 2020")
-}
-
-test "ground that the colony spread to is named as left out of a comparison" with scenarios {
-  files = Files { patches: "season,patch,ground,new_ground\n2023,Beach,,\n2024,Scree,,Scree\n" }
-  lines = report_lines(
-    with_counts("2023-12-02,Beach,100,\n2024-12-02,Beach,100,\n2024-12-02,Scree,50,", files)
-  )
-  expect lines.has("2023/24 | 100 | 90 to 111")
-  expect lines.any(line => line.starts_with("All of this ground | 100 | 100 | 0.0%"))
-  expect lines.has("Left out, for lack of matching counts in both: Scree")
-}
-
-test "a change from empty ground has no percentage" with scenarios {
-  lines = report_lines(
-    with_counts(
-      "2023-12-02,Beach,0,\n2023-12-02,Gully,8,\n2024-12-02,Beach,5,\n2024-12-02,Gully,0,"
-    )
-  )
-  expect lines.has("Beach | 0 | 5 | was empty")
-  expect lines.has("Gully | 8 | 0 | -100.0%")
-  expect report_lines(with_counts("2023-12-02,Beach,0,\n2024-12-02,Beach,0,"))
-    .has("Beach | 0 | 0 | still empty")
-}
-
-test "an unvisited patch is unknown, and so is the total" with scenarios {
-  lines = report_lines(with_counts("2023-12-02,Beach,100,"))
-  expect lines.has("2023/24 | 100 + unknown | 90 or more | INCOMPLETE")
-  expect lines.has("Gully | not visited | unknown")
-  expect report_lines(with_counts("2023-12-02,Beach,100,fog")).has("2023/24 | unknown | INCOMPLETE")
-}
-
-test "an unvisited patch is estimated from another season, but never compared" with scenarios {
-  lines = report_lines(with_counts(three_seasons))
-  expect lines.has("Gully | not visited | 770 | 494 to 1,198 | estimated from 2023/24")
-  expect lines.has("2025/26 | 1,100 | 804 to 1,504 | includes 770 on uncounted ground")
-  expect lines.has("No ground has adjusted counts in both.")
-}
-
-test "a patch whose only count was rejected is estimated once" with scenarios {
-  lines = report_lines(with_counts("{three_seasons}\n2025-12-02,Gully,9,fog"))
-  expect lines.has("Gully | 2025-12-02 | 9 | rejected: fog")
-  expect lines.has("Gully | no usable count | 770 | 494 to 1,198 | estimated from 2023/24")
-}
-
-test "a season without plots gives only the nests that were seen" with scenarios {
-  lines = report_lines(with_counts("2026-12-02,Shore,100,"))
-  expect lines.has("2026/27 | 100 + unknown | 100 or more | INCOMPLETE")
-  expect lines.has(
-    "Shore | 2026-12-02 | 100 | 100 or more | not adjusted: no plot was checked this season"
-  )
-  expect lines.has("No reference plot was checked, so no count could be adjusted.")
 }
 
 test "a peak at the end of the checks gets a warning" with scenarios {
@@ -676,102 +575,6 @@ test "a count is disputed if it's only named beside the patch that's flagged" wi
     == ["2023/24 (disputed)", "2023/24 (disputed)"]
 }
 
-test "a total's notes come in a fixed order" with scenarios {
-  files = Files { plots: "{plots_file()}2024-12-03,P,990\n".replace("2024-12-04", "2024-12-14") }
-  rows = """
-    2023-12-02,Beach,400,
-    2023-12-02,Gully,200,
-    2023-12-02,Gully,2000,
-    2024-12-03,Beach,300,
-    2024-12-03,Beach,500,
-    """
-  expect total_row(report_lines(with_counts(rows, files)), 2024).ends_with(
-    "includes 1,100 on uncounted ground; recount needed; peak may be missed; "
-      + "doubtful plot check; estimate uses a disputed count"
-  )
-}
-
-test "ground that was counted as empty gets no estimate, even if its total left that out"
-    with scenarios {
-  counts = """
-    date,patch,nests
-    2023-12-01,Beach,400
-    2023-12-01,Gully,0
-    2023-12-01,Shore,400
-    2023-12-01,Stack,100
-    2024-12-01,Beach,300
-    2024-12-01,Stack,100
-    """
-  patches = """
-    season,patch,ground
-    2023,Beach,
-    2023,Gully,
-    2023,Stack,
-    2023,Shore,Beach + Gully
-    """
-  expect_report(Files { counts, patches, plots: plots_file(early_checks) }, """
-    Colony totals
-    =============
-    Season   Breeding pairs    95% range  Notes
-    2023/24             500   461 to 543
-    2024/25   400 + unknown  370 or more  INCOMPLETE
-
-    Recounts (tolerance 10%)
-    ========================
-    No repeat counts disagree.
-
-    Equivalent ground, 2023/24 to 2024/25
-    =====================================
-    Ground              2023/24  2024/25  Change         95% range
-    Beach                   400      300  -25.0%  -34.7% to -13.9%
-    Stack                   100      100    0.0%  -12.9% to +14.8%
-    All of this ground      500      400  -20.0%  -28.5% to -10.5%
-    Left out, for lack of matching counts in both: Gully
-
-    Season 2023/24
-    ==============
-    The peak was on 2023-12-01, with 100 nests in 1 reference plot.
-
-    Patch  Date        Raw count    Plots  At peak  Pairs   95% range  Notes
-    Beach  2023-12-01        400  100/100      400                     left out: overlaps Shore
-    Gully  2023-12-01          0  100/100        0                     left out: overlaps Shore
-    Shore  2023-12-01        400  100/100      400    400  362 to 442
-    Stack  2023-12-01        100  100/100      100    100   90 to 111
-    Total                                             500  461 to 543
-
-    Season 2024/25
-    ==============
-    The peak was on 2024-12-01, with 100 nests in 1 reference plot.
-
-    Patch  Date         Raw count    Plots  At peak          Pairs    95% range  Notes
-    Beach  2024-12-01         300  100/100      300            300   272 to 331
-    Stack  2024-12-01         100  100/100      100            100    90 to 111
-    Gully  not visited                                     unknown
-    Total                                            400 + unknown  370 or more
-    """)
-}
-
-test "only a patch whose adjusted counts come to 0 shows that its ground was empty" with scenarios {
-  files = Files { patches: "{patches_file}\n2023,Stack,\n" }
-  rows = """
-    2023-12-02,Gully,50,
-    2023-12-02,Stack,100,
-    2024-12-02,Shore,400,
-    2024-12-02,Stack,100,
-    2025-12-02,Beach,300,
-    2025-12-02,Stack,100,
-    """
-  expect report_lines(with_counts("{rows}\n2024-12-04,Gully,0,", files))
-    .has("Gully | not visited | unknown")
-  other = each(
-    "2024-12-05,Gully,0,",
-    "2024-12-02,Gully,0,fog",
-    "2024-12-02,Gully,0,\n2024-12-02,Gully,8,",
-  )
-  expect report_lines(with_counts("{rows}\n{other}", files))
-    .any(line => line.starts_with("Gully | not visited | 100 |"))
-}
-
 // ## Drawn plot checks, against a plain version
 
 data DrawnCheck { year: Int, day: Int, plot: Text, nests: Int, reject_reason: Text = "" }
@@ -806,10 +609,6 @@ fn report_on(drawn: [DrawnCheck], edit rng: random.Rng) -> List<Text> {
   report_lines(
     with_counts("2023-12-03,Beach,300,\n2023-12-02,Gully,70,\n2024-12-03,Beach,400,", files)
   )
-}
-
-fn total_row(lines: [Text], year: Int) -> Text {
-  lines.first_where(line => line.starts_with("{year}/")) else panic("no total")
 }
 
 // The lines between a season's heading and its table.
