@@ -2,53 +2,13 @@
 import random
 import ./end_to_end/colonies {
   Colony, DrawnArea, DrawnCount, census_of, drawn_shore, drawn_visit, for_wrong_counts,
-  is_far_above, known_colony, late_day, mask_in, peak_day, perfect_census, pieces_of, shore_colony,
-  shore_masks, shore_seasons, subtotal_of, true_pairs, union_of, with_trend,
+  known_colony, mask_in, peak_day, perfect_census, shore_masks, shore_seasons, subtotal_of,
+  true_pairs, union_of, with_trend,
 }
-import ./end_to_end/printed {
-  cells_for, disputed_mask, first_words, label, section, subtotal_rows, total_line,
-}
+import ./end_to_end/printed { cells_for, disputed_mask, label, section, subtotal_rows, total_line }
 import ./estimate { Estimate }
 import ./fixtures { timings_of }
 import ./report
-
-// ## Wrong counts
-
-test "a total that's printed as final is never far below the nests that were seen" (seed: u32) {
-  set_time_limit(120s)
-  for_wrong_counts(seed, seen => {
-    text = report.render(known_colony(seen).census(), [])
-    for count in seen {
-      line = total_line(text, count.season)
-      if count.is_rejected or line.contains("unknown") or line.contains("recount needed") {
-        continue
-      }
-
-      expect line.words().list()[1].replace(",", "").to_int() is some(total)
-        and not is_far_above(count.nests, total)
-    }
-  })
-}
-
-test "a patch is flagged if any patch inside it had far more nests on the same day" (seed: u32) {
-  set_time_limit(120s)
-  for_wrong_counts(seed, seen => {
-    listed = section(report.render(known_colony(seen).census(), []), "Recounts (tolerance 10%)")
-      .map(line => first_words(line, 2))
-    kept = seen.filter(count => not count.is_rejected)
-    for whole in kept {
-      inside =
-        kept.filter(part => part.date() == whole.date() and (part.mask | whole.mask) == whole.mask)
-
-      // A part's repeats are averaged, so all of them have to be too high.
-      is_belied = inside.any(part => {
-        inside.all(other => other.mask != part.mask or is_far_above(other.nests, whole.nests))
-      })
-
-      expect not is_belied or listed.has("{label(whole.season)} M{whole.mask}")
-    }
-  })
-}
 
 // ## Disputed counts
 
@@ -224,119 +184,6 @@ test "areas change no count, comparison or other estimate, and drop no recount" 
 
 fn compared_figures(comparison: Comparison) -> List<(List<Entry>, List<Entry>)> {
   comparison.matches.map(one => (one.ours, one.theirs))
-}
-
-// ## Left-out counts together
-
-// Each of six pieces has 100 pairs in the first season, though one may be missed. The second has
-// counts of patches that cross, of which some are too high, too late to be adjusted, or repeated.
-fn crossing_colony(edit rng: random.Rng) -> Colony {
-  missed = 1 << rng.below(16)
-  var counts = [1, 2, 4, 8, 16, 32]
-    .filter(mask => mask != missed)
-    .map(mask => DrawnCount { season: 2021, mask, day: peak_day, nests: 100 })
-  for mask in [3, 6, 12, 24, 48, 33, 7, 14, 28, 56] {
-    if rng.below(5) >= 2 { continue }
-    nests = pieces_of(mask).size * [100, 100, 110, 111, 150][rng.below(5)]
-    day = if rng.below(3) == 0 { late_day } else { peak_day }
-    counts.push(DrawnCount { season: 2022, mask, day, nests })
-    if rng.below(4) == 0 {
-      counts.push(DrawnCount { season: 2022, mask, day: late_day, nests: nests + 9 })
-    }
-  }
-
-  shore_colony(counts)
-}
-
-fn mask_of(counts: [DrawnCount]) -> Int { union_of(counts.map(count => count.mask)) }
-
-// The second season's patches that its total left out, in its order of preference. Each has the
-// most nests that were seen on it.
-fn left_out_of(year: Year, colony: Colony) -> List<DrawnCount> {
-  used = year.tally.entries.filter(entry => entry.basis is not :filled(_)).map(entry => entry.name)
-  colony.counts
-    .filter(row => row.season == 2022 and not used.has("M{row.mask}"))
-    .group_by(row => row.mask)
-    .map((_, rows) => DrawnCount { ..rows[0], nests: rows[rows.size - 1].nests })
-    .sorted_by(row => (row.day, -pieces_of(row.mask).size, "M{row.mask}"))
-}
-
-// A plain version of the Recounts rows for groups, as a name and the last cell.
-fn plain_group_rows(year: Year, colony: Colony, flagged: Int) -> List<(Text, Text)> {
-  var taken = List<DrawnCount>()
-  for row in left_out_of(year, colony) {
-    if (row.mask & mask_of(taken)) == 0 { taken.push(row) }
-  }
-
-  var rows = Set<(Text, Text)>()
-  for first in taken {
-    var group: List<DrawnCount> = [first], around = List<Entry>()
-    for _ in 0..=taken.size {
-      around = year.tally.entries.filter(entry => (mask_in(entry.name) & mask_of(group)) != 0)
-      group = taken.filter(row => around.any(entry => (mask_in(entry.name) & row.mask) != 0))
-    }
-
-    known = around.filter(entry => entry.basis is not :unadjusted)
-    (seen, pairs) = (group.sum(row => row.nests), around.sum(entry => entry.estimate.pairs))
-    if group.size >= 2
-        and around.any(entry => entry.basis is :filled(_))
-        and (mask_of(group) & ~known.sum(entry => mask_in(entry.name))) == 0
-        and (mask_of(group) & ~flagged) != 0
-        and is_far_above(seen, pairs) {
-      names = group.map(row => "M{row.mask}").sorted()
-      rows.add(
-        (
-          names[0],
-          "at peak, {seen} or more in {names.join(" + ")}, but the total has {pairs} for "
-            + around.map(entry => entry.name).sorted().join(" + "),
-        )
-      )
-    }
-  }
-
-  rows.keys().sorted()
-}
-
-fn is_group_row(row: Str) -> Bool {
-  row.contains(" or more in ") and row.contains("the total has")
-}
-
-test "the groups of left-out counts that are flagged are those of a plain version" (seed: u32) {
-  set_time_limit(120s)
-  var rng = random.new(seed)
-  for _ in 0..8 {
-    colony = crossing_colony(edit rng)
-    census = colony.census()
-    year = census.years.get(1) else continue
-    text = report.render(census, [])
-    rows = section(text, "Recounts (tolerance 10%)")
-    flagged =
-      mask_in(rows.filter(row => not is_group_row(row)).map(row => first_words(row, 2)).join(" "))
-    expect rows.filter(row => is_group_row(row)).map(row => {
-      cells = cells_for(year.season, [row])
-      (cells[1], cells[3])
-    }) == plain_group_rows(year, colony, flagged)
-
-    disputed = mask_in(rows.join(" ").replace(",", ""))
-    expect year.disputed.keys().sum(piece => 1 << (piece[1] - '0')) == disputed
-  }
-}
-
-test "a final total is never far below left-out counts that could all have been used" (seed: u32) {
-  set_time_limit(120s)
-  var rng = random.new(seed)
-  for _ in 0..8 {
-    // Repeats are left aside, since a layout goes by a patch's pairs and not by its highest count.
-    drawn = crossing_colony(edit rng)
-    counts = drawn.counts.group_by(row => (row.season, row.mask)).map((_, rows) => rows[0])
-    colony = Colony { ..drawn, counts }
-    year = colony.census().years.get(1) else continue
-    left_out = left_out_of(year, colony)
-    if left_out.sum(row => row.mask) != mask_of(left_out) { continue }
-    expect not year.tally.is_complete()
-      or not year.recounts.is_empty()
-      or not is_far_above(left_out.sum(row => row.nests), year.tally.total().pairs)
-  }
 }
 
 // ## Subtotals

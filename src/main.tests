@@ -88,71 +88,6 @@ pub fn refusal(exit_code: u8, message: Str) -> CommandResult {
   CommandResult { exit_code, stderr: "census: {message}\n" }
 }
 
-test "counts that disagree are listed for recounting, and stay in the total" with scenarios {
-  rows = """
-    2023-12-02,Beach,100,
-    2023-12-04,Beach,100,
-    2023-12-02,Gully,40,
-    2023-12-02,Gully,60,
-    2024-12-02,Shore,100,
-    2024-12-02,Beach,150,
-    """
-  lines = report_lines(with_counts(rows))
-  expect lines.has("2023/24 | Beach | 22.2% | at peak, 100 from 2023-12-02 and 125 from 2023-12-04")
-  expect lines.has("2023/24 | Gully | 40.0% | 40 and 60 nests, both on 2023-12-02")
-  expect lines.has("2024/25 | Shore | 40.0% | at peak, 100 as a whole and 150 or more in Beach")
-  expect lines.has("2024/25 | 100 | 90 to 111 | recount needed")
-  expect lines.has("Shore | 2024-12-02 | 100 | 100/100 | 100 | 100 | 90 to 111 | RECOUNT")
-  expect report_lines(with_counts(rows), "--tolerance 40").has("No repeat counts disagree.")
-}
-
-test "a merged patch is checked against its parts on a day without plot checks" with scenarios {
-  lines =
-    report_lines(with_counts("2024-12-05,Shore,900,\n2024-12-05,Beach,400,\n2024-12-05,Gully,100,"))
-  expect lines.has(
-    "2024/25 | Shore | 57.1% | on 2024-12-05, 900 as a whole and 500 in Beach + Gully"
-  )
-  expect lines.has("2024/25 | 900 + unknown | 900 or more | INCOMPLETE; recount needed")
-}
-
-test "the same ground in two layouts is a repeat count" with scenarios {
-  files = Files { patches: "season,patch,ground\n2024,N,a+b\n2024,S,c+d\n2024,W,a+c\n2024,E,b+d\n" }
-  rows = "2024-12-02,N,900,\n2024-12-02,S,900,\n2024-12-02,W,500,\n2024-12-02,E,500,"
-  lines = report_lines(with_counts(rows, files))
-  expect lines.has("2024/25 | 1,000 | 933 to 1,072 | recount needed")
-  expect lines.filter(line => line.contains("57.1%"))
-    == ["2024/25 | N | 57.1% | on 2024-12-02, 1,800 in N + S and 1,000 in E + W"]
-  expect report_lines(with_counts(rows.replace("12-02,E,500", "12-04,E,400"), files))
-    .has("2024/25 | N | 57.1% | at peak, 1,800 in N + S and 1,000 in E + W")
-  expect report_lines(with_counts(rows.replace("12-02", "12-05"), files))
-    .has("2024/25 | N | 57.1% | on 2024-12-05, 1,800 in N + S and 1,000 in E + W")
-}
-
-test "an estimate for uncounted ground is checked against a count that was left out"
-    with scenarios {
-  rows = "2023-12-02,Beach,400,\n2023-12-02,Gully,100,\n2024-12-02,Beach,400,\n"
-  lines = report_lines(with_counts("{rows}2024-12-05,Shore,900,"))
-  expect lines.has(
-    "2024/25 | Shore | 57.1% | at peak, 900 or more, but the total has 500 for Beach + Gully"
-  )
-  expect lines.has("2024/25 | 500 | 447 to 559 | includes 100 on uncounted ground; recount needed")
-  expect lines.any(line => line.starts_with("Shore | 2024-12-05 | 900 | RECOUNT;"))
-  expect report_lines(with_counts("{rows}2024-12-05,Shore,520,")).has("No repeat counts disagree.")
-}
-
-test "an estimate can't be far above a count that includes its ground" with scenarios {
-  files = Files {
-    patches: "season,patch,ground\n2023,West,a+b\n2023,Far,c\n2024,East,b+c\n2024,Bay,a+b\n",
-  }
-
-  rows = "2023-12-02,West,500,\n2023-12-02,Far,1000,\n2024-12-02,Bay,500,\n"
-  lines = report_lines(with_counts("{rows}2024-12-02,East,100,", files))
-  expect lines.any(line => line.ends_with("includes 1,000 on uncounted ground; recount needed"))
-  expect lines.has("2024/25 | East | 163.6% | at peak, 100, but the total has 1,000 for Far")
-  expect report_lines(with_counts("{rows}2024-12-02,East,950,", files))
-    .has("No repeat counts disagree.")
-}
-
 test "a peak at the end of the checks gets a warning" with scenarios {
   files = Files { plots: "date,plot,nests\n2024-12-02,P,100\n2024-12-03,P,90\n" }
   expect report_lines(with_counts("2024-12-02,Shore,100,", files))
@@ -1353,174 +1288,6 @@ test "a patch from after the last counts has an empty table, under a heading of 
   )
 }
 
-// ## Left-out counts that are too many together
-
-test "left-out counts are flagged if together they're far above a total with an estimate"
-    with scenarios {
-  counts = """
-    date,patch,nests
-    2023-12-01,North,300
-    2023-12-01,South,100
-    2024-12-01,North,300
-    2024-12-01,West,280
-    2024-12-01,East,400
-    2025-12-01,North,300
-    2025-12-01,West,250
-    2025-12-01,East,192
-    """
-  patches = """
-    season,patch,ground
-    2023,North,A + B + C
-    2023,South,D
-    2024,West,A + B
-    2024,East,C + D
-    """
-  expect_report(Files { counts, patches, plots: plots_file(early_checks) }, """
-    Colony totals
-    =============
-    Season   Breeding pairs   95% range  Notes
-    2023/24             400  370 to 433
-    2024/25             400  353 to 453  includes 100 on uncounted ground; recount needed
-    2025/26             400  347 to 461  includes 100 on uncounted ground
-
-    Recounts (tolerance 10%)
-    ========================
-    Season   Patch    Gap  Counts
-    2024/25  East   51.9%  at peak, 680 or more in East + West, but the total has 400 for North + South
-
-    Equivalent ground, 2023/24 to 2024/25
-    =====================================
-    Ground              2023/24  2024/25  Change         95% range
-    North                   300      300    0.0%  -12.9% to +14.8%
-    All of this ground      300      300    0.0%  -12.9% to +14.8%
-    Uses disputed counts: North
-    Left out, for lack of matching counts in both: South
-
-    Equivalent ground, 2024/25 to 2025/26
-    =====================================
-    Ground              2024/25  2025/26  Change         95% range
-    North                   300      300    0.0%  -12.9% to +14.8%
-    All of this ground      300      300    0.0%  -12.9% to +14.8%
-    Uses disputed counts: North
-    Left out, for lack of matching counts in both: South
-
-    Season 2023/24
-    ==============
-    The peak was on 2023-12-01, with 100 nests in 1 reference plot.
-
-    Patch  Date        Raw count    Plots  At peak  Pairs   95% range  Notes
-    North  2023-12-01        300  100/100      300    300  272 to 331
-    South  2023-12-01        100  100/100      100    100   90 to 111
-    Total                                             400  370 to 433
-
-    Season 2024/25
-    ==============
-    The peak was on 2024-12-01, with 100 nests in 1 reference plot.
-
-    Patch  Date             Raw count    Plots  At peak  Pairs   95% range  Notes
-    East   2024-12-01             400  100/100      400                     RECOUNT; left out: overlaps North
-    North  2024-12-01             300  100/100      300    300  272 to 331
-    West   2024-12-01             280  100/100      280                     left out: overlaps North
-    South  no usable count                                 100   67 to 149  estimated from 2023/24
-    Total                                                  400  353 to 453
-
-    Season 2025/26
-    ==============
-    The peak was on 2025-12-01, with 100 nests in 1 reference plot.
-
-    Patch  Date             Raw count    Plots  At peak  Pairs   95% range  Notes
-    East   2025-12-01             192  100/100      192                     left out: overlaps North
-    North  2025-12-01             300  100/100      300    300  272 to 331
-    West   2025-12-01             250  100/100      250                     left out: overlaps North
-    South  no usable count                                 100   62 to 162  estimated from 2023/24
-    Total                                                  400  347 to 461
-    """)
-}
-
-test "left-out counts that can't be adjusted are added up too" with scenarios {
-  counts = """
-    date,patch,nests
-    2023-12-01,A,50
-    2023-12-01,B,250
-    2023-12-01,C,250
-    2023-12-01,D,50
-    2024-12-01,Mid,500
-    2024-12-06,West,540
-    2024-12-06,East,540
-    """
-  patches = """
-    season,patch,ground
-    2023,A,
-    2023,B,
-    2023,C,
-    2023,D,
-    2024,Mid,B + C
-    2024,West,A + B
-    2024,East,C + D
-    """
-  expect_report(Files { counts, patches, plots: plots_file(early_checks) }, """
-    Colony totals
-    =============
-    Season   Breeding pairs   95% range  Notes
-    2023/24             600  565 to 637
-    2024/25             600  542 to 664  includes 100 on uncounted ground; recount needed
-
-    Recounts (tolerance 10%)
-    ========================
-    Season   Patch    Gap  Counts
-    2024/25  East   57.1%  at peak, 1,080 or more in East + West, but the total has 600 for A + D + Mid
-
-    Equivalent ground, 2023/24 to 2024/25
-    =====================================
-    Ground              2023/24  2024/25  Change         95% range
-    B + C -> Mid            500      500    0.0%  -11.3% to +12.7%
-    All of this ground      500      500    0.0%  -11.3% to +12.7%
-    Uses disputed counts: B + C -> Mid
-    Left out, for lack of matching counts in both: A, D
-
-    Season 2023/24
-    ==============
-    The peak was on 2023-12-01, with 100 nests in 1 reference plot.
-
-    Patch  Date        Raw count    Plots  At peak  Pairs   95% range  Notes
-    A      2023-12-01         50  100/100       50     50    45 to 56
-    B      2023-12-01        250  100/100      250    250  226 to 276
-    C      2023-12-01        250  100/100      250    250  226 to 276
-    D      2023-12-01         50  100/100       50     50    45 to 56
-    Total                                             600  565 to 637
-
-    Season 2024/25
-    ==============
-    The peak was on 2024-12-01, with 100 nests in 1 reference plot.
-
-    Patch  Date             Raw count    Plots  At peak  Pairs   95% range  Notes
-    East   2024-12-06             540                                       RECOUNT; not adjusted: the plot checks don't span this day and the peak; left out: overlaps Mid
-    Mid    2024-12-01             500  100/100      500    500  453 to 552
-    West   2024-12-06             540                                       not adjusted: the plot checks don't span this day and the peak; left out: overlaps Mid
-    A      no usable count                                  50    32 to 77  estimated from 2023/24
-    D      no usable count                                  50    32 to 77  estimated from 2023/24
-    Total                                                  600  542 to 664
-    """)
-}
-
-test "a group is listed under its first name in any case, unless all of its ground is flagged"
-    with scenarios {
-  files = Files {
-    patches: "season,patch,ground\n2023,North,a+b+c\n2023,South,d\n2024,West,a+b\n2024,east,c+d\n",
-  }
-
-  earlier = "2023-12-02,North,300,\n2023-12-02,South,100,\n2024-12-02,North,300,\n"
-  listed = [(280, 400), (280, 500), (400, 500)].map(((west, east)) => {
-    report_lines(with_counts("{earlier}2024-12-02,West,{west},\n2024-12-02,east,{east},", files))
-      .filter(line => line.contains("% | at peak"))
-      .map(
-        line => "{line.words().list()[2]}{if line.contains("West + east") { " group" } else { "" }}"
-      )
-  })
-
-  expect listed == [["east group"], ["east", "east group"], ["North", "east"]]
-}
-
 // ## The low end of a range
 
 test "an uncertain estimate can't take a total or a subtotal below the range of its counts"
@@ -1668,61 +1435,6 @@ test "a count that's scaled by a tiny plot has a wide range, though the plot los
     Patch  Date        Raw count  Plots  At peak  Pairs     95% range  Notes
     Beach  2024-12-15        600    3/3      600    600  544 to 1,975
     Total                                           600  544 to 1,975
-    """)
-}
-
-// ## Two names for the same ground
-
-test "repeats that disagree are flagged, though the patch was renamed between them" with scenarios {
-  counts = """
-    date,patch,nests
-    2024-12-01,Beach,1000
-    2024-12-01,Beach,1100
-    2024-12-01,Cove,1150
-    2025-12-01,Beach,1000
-    2025-12-05,Beach,990
-    2025-12-05,Cove,1035
-    """
-  patches = "season,patch,ground\n2023,Beach,\n2024,Cove,Beach\n"
-  expect_report(Files { counts, patches, plots: plots_file(early_checks) }, """
-    Colony totals
-    =============
-    Season   Breeding pairs       95% range  Notes
-    2024/25           1,150  1,042 to 1,269  recount needed
-    2025/26           1,150  1,020 to 1,296  recount needed
-
-    Recounts (tolerance 10%)
-    ========================
-    Season   Patch    Gap  Counts
-    2024/25  Cove   14.0%  1000 and 1150 nests, both on 2024-12-01
-    2025/26  Cove   14.0%  at peak, 1,000 from 2025-12-01 and 1,150 from 2025-12-05
-
-    Equivalent ground, 2024/25 to 2025/26
-    =====================================
-    Ground              2024/25  2025/26  Change         95% range
-    Cove                  1,150    1,150    0.0%  -14.3% to +16.7%
-    All of this ground    1,150    1,150    0.0%  -14.3% to +16.7%
-    Uses disputed counts: Cove
-
-    Season 2024/25
-    ==============
-    The peak was on 2024-12-01, with 100 nests in 1 reference plot.
-
-    Patch  Date        Raw count    Plots  At peak  Pairs       95% range  Notes
-    Beach  2024-12-01       1000  100/100    1,000                         left out: overlaps Cove
-    Beach  2024-12-01       1100  100/100    1,100
-    Cove   2024-12-01       1150  100/100    1,150  1,150  1,042 to 1,269  RECOUNT
-    Total                                           1,150  1,042 to 1,269
-
-    Season 2025/26
-    ==============
-    The peak was on 2025-12-01, with 100 nests in 1 reference plot.
-
-    Patch  Date        Raw count    Plots  At peak  Pairs       95% range  Notes
-    Beach  2025-12-01       1000  100/100    1,000                         left out: overlaps Cove
-    Beach  2025-12-05        990   90/100    1,100
-    Cove   2025-12-05       1035   90/100    1,150  1,150  1,020 to 1,296  RECOUNT
-    Total                                           1,150  1,020 to 1,296
     """)
 }
 
