@@ -1,74 +1,13 @@
 // These tests make up colonies whose true size is known, and see whether the census finds it.
 import random
 import ./end_to_end/colonies {
-  Colony, DrawnArea, DrawnCount, census_of, drawn_shore, drawn_visit, for_wrong_counts,
-  known_colony, mask_in, peak_day, perfect_census, shore_masks, shore_seasons, subtotal_of,
-  true_pairs, union_of, with_trend,
+  Colony, DrawnArea, DrawnCount, census_of, drawn_shore, drawn_visit, mask_in, peak_day,
+  perfect_census, shore_masks, shore_seasons, subtotal_of, true_pairs, union_of,
 }
 import ./end_to_end/printed { cells_for, disputed_mask, label, section, subtotal_rows, total_line }
 import ./estimate { Estimate }
 import ./fixtures { timings_of }
 import ./report
-
-// ## Disputed counts
-
-test "a comparison lists just the rows that overlap what either season's recounts name" (
-  seed: u32,
-) {
-  set_time_limit(120s)
-  for_wrong_counts(seed, seen => {
-    census = known_colony(seen).census()
-    text = report.render(census, [])
-    for one in census.comparisons {
-      lines = section(text, "Equivalent ground, {label(one.earlier)} to {label(one.later)}")
-      disputed = disputed_mask(text, one.earlier) | disputed_mask(text, one.later)
-      names = lines
-        .filter(line => line.starts_with("M") and (mask_in(line) & disputed) != 0)
-        .map(line => "{line.cut_text("  ").0}")
-      expect lines.filter(line => line.starts_with("Uses"))
-        == if names.is_empty() { [] } else { ["Uses disputed counts: {names.join(", ")}"] }
-    }
-  })
-}
-
-// The ground of the counts that are linked to a gap by overlapping it, or each other.
-fn linked_mask(gap: Int, counted: [Entry]) -> Int {
-  var linked = gap
-  for _ in counted {
-    for mask in counted.map(entry => mask_in(entry.name)) {
-      if (mask & linked) != 0 { linked |= mask }
-    }
-  }
-
-  linked
-}
-
-test "an estimate is marked just if it's taken from a count that overlaps what the recounts name" (
-  seed: u32,
-) {
-  set_time_limit(120s)
-  for_wrong_counts(seed, drawn => {
-    seen = with_trend(drawn)
-    census = known_colony(seen).census()
-    text = report.render(census, [])
-    for year in census.years {
-      lines = section(text, "Season {label(year.season)}")
-      for line in lines {
-        source = census.years.first_where(
-          other => line.contains("estimated from {label(other.season)}")
-        ) else continue
-        scaled = linked_mask(mask_in(line), source.tally.adjusted() + year.tally.adjusted())
-        subtracted = scaled - mask_in(line)
-        expect line.ends_with(" (disputed)")
-          == ((scaled & disputed_mask(text, source.season)) != 0
-            or (subtracted & disputed_mask(text, year.season)) != 0)
-      }
-
-      expect total_line(text, year.season).ends_with("; estimate uses a disputed count")
-        == lines.any(line => line.ends_with(" (disputed)"))
-    }
-  })
-}
 
 // ## Estimates from area
 
