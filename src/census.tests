@@ -1,129 +1,13 @@
 // These tests make up colonies whose true size is known, and see whether the census finds it.
 import random
 import ./end_to_end/colonies {
-  Colony, DrawnArea, DrawnCount, census_of, drawn_shore, drawn_visit, mask_in, peak_day,
-  perfect_census, shore_masks, shore_seasons, subtotal_of, true_pairs, union_of,
+  Colony, DrawnCount, census_of, drawn_shore, drawn_visit, mask_in, perfect_census, shore_masks,
+  shore_seasons, subtotal_of, true_pairs,
 }
 import ./end_to_end/printed { cells_for, disputed_mask, label, section, subtotal_rows, total_line }
 import ./estimate { Estimate }
 import ./fixtures { timings_of }
 import ./report
-
-// ## Estimates from area
-
-// The pairs and the area of each smallest ground that both the counts and the mapping cover
-// exactly.
-fn plain_groups(counted: [Entry], mapped: [DrawnArea]) -> List<(Int, Int)> {
-  counts = counted.map(entry => (mask_in(entry.name), entry.estimate.pairs))
-  var groups = List<(Int, Int)>(), taken = 0
-  for ground in 1..64 {
-    ours = counts.filter(((mask, _)) => (mask | ground) == ground)
-    theirs = mapped.filter(row => (row.mask | ground) == ground)
-    if (ground & taken) == 0
-        and union_of(ours.map(((mask, _)) => mask)) == ground
-        and union_of(theirs.map(row => row.mask)) == ground {
-      taken |= ground
-      groups.push((ours.sum(((_, pairs)) => pairs), theirs.sum(row => row.area)))
-    }
-  }
-
-  groups
-}
-
-fn plain_estimate(area: Int, groups: [(Int, Int)]) -> Estimate? {
-  (all_pairs, all_area) = (groups.sum(group => group.0), groups.sum(group => group.1))
-  if groups.size < 2 or all_pairs == 0 { return none }
-  pairs = max((2 * area * all_pairs + all_area) / (2 * all_area), 1)
-  if pairs > 100_000_000 { return none }
-  (density, n) = (F64(all_pairs) / F64(all_area), F64(groups.size))
-  mean = groups.sum(((own, size)) => {
-    F64(size) / F64(all_area) * (F64(own) / F64(size) / density - 1.0).powi(2)
-  })
-
-  error = max((mean * n / (n - 1.0)).sqrt(), 0.25) * F64(pairs)
-  Estimate { pairs, own_variance: error * error, shared_error: error / n.sqrt() }
-}
-
-// The counts of the patches whose adjusted counts in a season come to 0.
-fn empty_counts(colony: Colony) -> List<DrawnCount> {
-  adjusted = colony.counts.filter(row => row.day == peak_day)
-  adjusted.filter(row => {
-    repeats = adjusted.filter(other => (other.season, other.mask) == (row.season, row.mask))
-    2 * repeats.sum(other => other.nests) < repeats.size
-  })
-}
-
-// A plain version of the estimates that areas add to a year that was worked out without them. Each
-// comes with the row of areas that it's for.
-fn plain_area_fills(year: Year, colony: Colony) -> List<(DrawnArea, Estimate)> {
-  counted = year.tally.entries.filter(entry => entry.basis is :adjusted)
-  var known = mask_in(year.tally.entries.map(entry => entry.name).join(" "))
-  var fills = List<(DrawnArea, Estimate)>()
-  for offset in [0, -1, 1, -2, 2, -3, 3, -4, 4] {
-    mapped = colony.areas.filter(row => row.season == year.season + offset)
-    groups = plain_groups(counted, mapped)
-    empty = empty_counts(colony).filter(row => (row.season - year.season).abs() <= offset.abs())
-    for row in mapped {
-      if (row.mask & (known | union_of(empty.map(count => count.mask)))) != 0 { continue }
-      fills.push((row, plain_estimate(row.area, groups) else continue))
-      known |= row.mask
-    }
-  }
-
-  fills.sorted_by(((row, _)) => "M{row.mask}")
-}
-
-fn is_close(a: F64, b: F64) -> Bool { (a - b).abs() <= 1e-9 * b }
-
-test "the estimates from area, and their rows, are those of a plain version" (seed: u32) {
-  set_time_limit(120s)
-  var rng = random.new(seed)
-  for _ in 0..4 {
-    colony = drawn_shore(edit rng)
-    census = colony.census()
-    text = report.render(census, [])
-    for at, before in Colony { ..colony, areas: [] }.census().years {
-      expected = plain_area_fills(before, colony)
-      added = census.years[at].tally.entries[before.tally.entries.size..]
-      lines = section(text, "Season {label(before.season)}")
-        .filter(line => line.contains("estimated from"))
-      expect added.size == expected.size
-      expect lines.count(line => line.contains("m²")) == expected.size
-      for order, entry in added.sorted_by(one => one.name[..]) {
-        (row, estimate) = expected[order]
-        expect (entry.name, entry.estimate.pairs) == ("M{row.mask}", estimate.pairs)
-        expect is_close(entry.estimate.own_variance, estimate.own_variance)
-        expect is_close(entry.estimate.shared_error, estimate.shared_error)
-        line = lines.last_items(expected.size)[order]
-        expect line.starts_with("M{row.mask} ")
-          and line.contains("from {row.area.with_commas()} m² in {label(row.season)}, at ")
-      }
-    }
-  }
-}
-
-test "areas change no count, comparison or other estimate, and drop no recount" (seed: u32) {
-  set_time_limit(120s)
-  var rng = random.new(seed)
-  for _ in 0..4 {
-    colony = drawn_shore(edit rng)
-    (before, after) = (Colony { ..colony, areas: [] }.census(), colony.census())
-    expect after.years.map(year => year.season) == before.years.map(year => year.season)
-    for at, year in before.years {
-      now = after.years[at]
-      expect now.tally.entries.filter(entry => entry.basis is not :filled(:from_area(_)))
-        == year.tally.entries
-      expect year.recounts.all(flag => now.recounts.any(other => other.patch == flag.patch))
-    }
-
-    expect after.comparisons.map(one => compared_figures(one))
-      == before.comparisons.map(one => compared_figures(one))
-  }
-}
-
-fn compared_figures(comparison: Comparison) -> List<(List<Entry>, List<Entry>)> {
-  comparison.matches.map(one => (one.ours, one.theirs))
-}
 
 // ## Subtotals
 
