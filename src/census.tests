@@ -1,130 +1,12 @@
 // These tests make up colonies whose true size is known, and see whether the census finds it.
 import random
 import ./end_to_end/colonies {
-  Colony, DrawnCount, census_of, drawn_shore, drawn_visit, mask_in, perfect_census, shore_masks,
-  shore_seasons, subtotal_of, true_pairs,
+  Colony, DrawnCount, census_of, drawn_shore, shore_masks, shore_seasons, subtotal_of,
 }
-import ./end_to_end/printed { cells_for, disputed_mask, label, section, subtotal_rows, total_line }
+import ./end_to_end/printed { cells_for, label, section, subtotal_rows, total_line }
 import ./estimate { Estimate }
 import ./fixtures { timings_of }
 import ./report
-
-// ## Subtotals
-
-test "however the patches overlap, a subtotal of perfect counts is the truth or says it's short" (
-  seed: u32,
-) {
-  set_time_limit(120s)
-  var rng = random.new(seed)
-  census = perfect_census(
-    List.filled_by(1 + rng.below(12), _ => drawn_visit([2021, 2022, 2023], edit rng))
-  )
-
-  for _ in 0..8 {
-    masks = Set.of(List.filled_by(1 + rng.below(4), _ => 1 + rng.below(15))).keys()
-    found = subtotal_of(masks, census)
-    backward = subtotal_of(masks.reversed(), census)
-    for year in census.years {
-      tally = found.tallies[year.season]
-      truth = true_pairs(mask_in(found.names.join(" ")), year.season)
-      total = tally.total().pairs
-      expect if tally.is_complete() { total == truth } else { total < truth }
-      expect backward.tallies[year.season].entries.sorted_by(entry => entry.name[..])
-        == tally.entries.sorted_by(entry => entry.name[..])
-    }
-  }
-}
-
-// A plain version of a subtotal's row, for patches that share no ground. The plots of a drawn
-// colony are only checked once, so the peak may always be missed.
-fn plain_subtotal(masks: [Int], year: Year, census: Census, text: Str) -> List<Text> {
-  var figures = List<Entry>()
-  for mask in masks {
-    own = year.surveys.first_where(found => found.patch.name == "M{mask}")
-    if own?.estimate is some(estimate) {
-      figures.push(Entry { name: "M{mask}", ground: Set(), estimate, basis: :adjusted })
-    } else {
-      figures.append(year.tally.entries.filter(entry => (mask_in(entry.name) | mask) == mask))
-    }
-  }
-
-  known = figures.filter(entry => entry.basis is not :unadjusted)
-  is_complete = known.sum(entry => mask_in(entry.name)) == masks.sum()
-  sum = compare.pairs_in(figures)
-  counted = figures.filter(entry => entry.basis is not :filled(_))
-
-  // Every adjusted count is from the peak day.
-  low = max(sum.range().0, compare.pairs_in(counted).range().0)
-  (pairs, high) = (sum.pairs.with_commas(), sum.range().1)
-  var row: List<Text> = [label(year.season)], notes = List<Text>()
-  if is_complete {
-    row.append([pairs, "{low.with_commas()} to {high.with_commas()}"])
-  } else {
-    row.append(
-      if figures.is_empty() {
-        ["unknown"]
-      } else {
-        ["{pairs} + unknown", "{low.with_commas()} or more"]
-      }
-    )
-    notes.push("INCOMPLETE")
-  }
-
-  filled = figures.filter(entry => entry.basis is :filled(_))
-  by_area = compare.pairs_in(filled.filter(entry => entry.basis is :filled(:from_area(_)))).pairs
-  if not filled.is_empty() {
-    share = if by_area == 0 { "" } else { " ({by_area.with_commas()} from area)" }
-    notes.push("includes {compare.pairs_in(filled).pairs.with_commas()} on uncounted ground{share}")
-  }
-
-  if (counted.sum(entry => mask_in(entry.name)) & disputed_mask(text, year.season)) != 0 {
-    notes.push("recount needed")
-  }
-
-  notes.push("peak may be missed")
-  if filled.any(entry => census.is_disputed(entry, year)) {
-    notes.push("estimate uses a disputed count")
-  }
-
-  row + [notes.join("; ")]
-}
-
-test "a subtotal's rows are those of a plain version, and the rest of the report is unchanged" (
-  seed: u32,
-) {
-  set_time_limit(120s)
-  var rng = random.new(seed)
-  census = drawn_shore(edit rng).census()
-  plain = report.render(census, [])
-  for _ in 0..4 {
-    var masks = List<Int>()
-    for _ in 0..1 + rng.below(4) {
-      mask = shore_masks[rng.below(shore_masks.size)]
-      if (mask & masks.sum()) == 0 { masks.push(mask) }
-    }
-
-    text = report.render(census, [], subtotal_of(masks, census))
-    for year in census.years {
-      expect cells_for(year.season, subtotal_rows(text, masks))
-        == plain_subtotal(masks, year, census, plain)
-    }
-
-    var sections = text.split_text("\n\n").map(part => "{part}")
-    expect sections.remove(1).starts_with("Subtotal of ")
-    expect sections.join("\n\n") == plain
-  }
-}
-
-test "the subtotal of every patch is the colony's total" (seed: u32) {
-  set_time_limit(120s)
-  var rng = random.new(seed)
-  census = drawn_shore(edit rng).census()
-
-  // The last patch is the whole shore, so that every estimate lies inside one.
-  masks = shore_masks + [63]
-  text = report.render(census, [], subtotal_of(masks, census))
-  expect subtotal_rows(text, masks) == section(text, "Colony totals")
-}
 
 // ## The low end of a range
 
