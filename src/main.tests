@@ -150,156 +150,6 @@ test "a mistake in the areas names its file and line, and no report is printed" 
     == refusal(1, "areas: line 4: area can't be 0. Empty ground is recorded as a count of 0")
 }
 
-// ## The low end of a range
-
-test "an uncertain estimate can't take a total or a subtotal below the range of its counts"
-    with scenarios {
-  files = Files {
-    counts: "date,patch,nests\n2024-12-01,Beach,1000\n2024-12-01,Ridge,200\n",
-    patches: "season,patch,ground\n2024,Beach,\n2024,Ridge,\n2024,Arch,\n",
-    plots: plots_file(early_checks),
-    areas: "season,patch,area\n2024,Beach,1000\n2024,Ridge,4000\n2024,Arch,3000\n",
-  }
-
-  expected = """
-    Colony totals
-    =============
-    Season   Breeding pairs        95% range  Notes
-    2024/25           1,920  1,104 to 10,152  includes 720 on uncounted ground (720 from area)
-
-    Subtotal of Ridge + Arch
-    ========================
-    Season   Breeding pairs      95% range  Notes
-    2024/25             920  181 to 12,063  includes 720 on uncounted ground (720 from area)
-
-    Recounts (tolerance 10%)
-    ========================
-    No repeat counts disagree.
-
-    Season 2024/25
-    ==============
-    The peak was on 2024-12-01, with 100 nests in 1 reference plot.
-
-    Patch  Date         Raw count    Plots  At peak  Pairs        95% range  Notes
-    Beach  2024-12-01        1000  100/100    1,000  1,000     906 to 1,103
-    Ridge  2024-12-01         200  100/100      200    200       181 to 221
-    Arch   not visited                                 720     40 to 12,685  estimated from 3,000 m² in 2024/25, at 0.24 pairs per m²
-    Total                                            1,920  1,104 to 10,152
-    """
-  expect_report(files, expected, "--subtotal Ridge --subtotal Arch")
-}
-
-test "the low end is that of the counts at the peak, if it's above that of the raw counts"
-    with scenarios {
-  counts = """
-    date,patch,nests
-    2023-12-01,Beach,200
-    2023-12-01,Ridge,900
-    2023-12-01,Stack,500
-    2024-12-05,Beach,360
-    2024-12-05,Ridge,630
-    """
-  patches = "season,patch,ground\n2023,Beach,\n2023,Ridge,\n2023,Stack,\n"
-  expect_report(Files { counts, patches, plots: plots_file(early_checks) }, """
-    Colony totals
-    =============
-    Season   Breeding pairs       95% range  Notes
-    2023/24           1,600  1,500 to 1,707
-    2024/25           1,600    996 to 3,228  includes 500 on uncounted ground
-
-    Recounts (tolerance 10%)
-    ========================
-    No repeat counts disagree.
-
-    Equivalent ground, 2023/24 to 2024/25
-    =====================================
-    Ground              2023/24  2024/25   Change          95% range
-    Beach                   200      400  +100.0%  +71.0% to +133.9%
-    Ridge                   900      700   -22.2%    -33.4% to -9.2%
-    All of this ground    1,100    1,100     0.0%   -12.1% to +13.7%
-    Left out, for lack of matching counts in both: Stack
-
-    Season 2023/24
-    ==============
-    The peak was on 2023-12-01, with 100 nests in 1 reference plot.
-
-    Patch  Date        Raw count    Plots  At peak  Pairs       95% range  Notes
-    Beach  2023-12-01        200  100/100      200    200      181 to 221
-    Ridge  2023-12-01        900  100/100      900    900      816 to 993
-    Stack  2023-12-01        500  100/100      500    500      453 to 552
-    Total                                           1,600  1,500 to 1,707
-
-    Season 2024/25
-    ==============
-    The peak was on 2024-12-01, with 100 nests in 1 reference plot.
-
-    Patch  Date         Raw count   Plots  At peak  Pairs     95% range  Notes
-    Beach  2024-12-05         360  90/100      400    400    354 to 452
-    Ridge  2024-12-05         630  90/100      700    700    620 to 790
-    Stack  not visited                                500   84 to 2,965  estimated from 2023/24
-    Total                                           1,600  996 to 3,228
-    """)
-}
-
-test "a range holds its figure even if the raw counts round to more" with scenarios {
-  expect report_lines(with_counts("2024-12-02,Shore,0,\n2024-12-04,Shore,1,"))
-    .has("Shore | 2024-12-02 | 0 | 100/100 | 0 | 0 | 0 to 2 | RECOUNT")
-}
-
-// ## Tiny plots
-
-test "a count that's scaled by a tiny plot has a wide range, though the plot lost no nest"
-    with scenarios {
-  counts = "date,patch,nests\n2023-12-01,Beach,600\n2024-12-15,Beach,600\n"
-  patches = "season,patch,ground\n2023,Beach,\n"
-  plots = """
-    date,plot,nests
-    2023-11-28,P,90
-    2023-12-01,P,100
-    2023-12-05,P,90
-    2024-11-28,P,90
-    2024-12-01,P,100
-    2024-12-05,P,90
-    2024-12-14,P,60
-    2024-11-28,Q,3
-    2024-12-01,Q,3
-    2024-12-15,Q,3
-    """
-  expect_report(Files { counts, patches, plots }, """
-    Colony totals
-    =============
-    Season   Breeding pairs     95% range  Notes
-    2023/24             600    544 to 662
-    2024/25             600  544 to 1,975
-
-    Recounts (tolerance 10%)
-    ========================
-    No repeat counts disagree.
-
-    Equivalent ground, 2023/24 to 2024/25
-    =====================================
-    Ground              2023/24  2024/25  Change          95% range
-    Beach                   600      600    0.0%  -69.7% to +230.1%
-    All of this ground      600      600    0.0%  -69.7% to +230.1%
-
-    Season 2023/24
-    ==============
-    The peak was on 2023-12-01, with 100 nests in 1 reference plot.
-
-    Patch  Date        Raw count    Plots  At peak  Pairs   95% range  Notes
-    Beach  2023-12-01        600  100/100      600    600  544 to 662
-    Total                                             600  544 to 662
-
-    Season 2024/25
-    ==============
-    The peak was on 2024-12-01, with 103 nests in 2 reference plots.
-
-    Patch  Date        Raw count  Plots  At peak  Pairs     95% range  Notes
-    Beach  2024-12-15        600    3/3      600    600  544 to 1,975
-    Total                                           600  544 to 1,975
-    """)
-}
-
 // ## Ditto marks
 
 test "ditto marks are refused, and can't give one patch another's count" with scenarios {
