@@ -87,9 +87,90 @@ pub fn refusal(exit_code: u8, message: Str) -> CommandResult {
   CommandResult { exit_code, stderr: "census: {message}\n" }
 }
 
+// ## Options
+
 test "the options set the season and the error of a count" with scenarios {
   expect report_lines(with_counts("2024-12-02,Shore,1000,"), "--season-start 1 --count-error 2.5")
     .has("2024 | 1,000 | 952 to 1,051")
+}
+
+test "the tolerance and the error of a count may have decimals" with scenarios {
+  counts = """
+    date,patch,nests,reject_reason
+    2024-12-01,Beach,790,
+    2024-12-01,Beach,810,
+    2024-12-01,Ridge,790,
+    2024-12-01,Ridge,812,
+    2024-12-01,Stack,9,fog
+    2024-12-05,Stack,90,
+    """
+  patches = "season,patch,ground\n2024,Beach,\n2024,Ridge,\n2024,Stack,\n"
+  expected = """
+    Colony totals
+    =============
+    Season   Breeding pairs       95% range  Notes
+    2024/25           1,701  1,668 to 1,735  recount needed
+
+    Recounts (tolerance 2.5%)
+    =========================
+    Season   Patch   Gap  Counts
+    2024/25  Ridge  2.7%  790 and 812 nests, both on 2024-12-01
+
+    Season 2024/25
+    ==============
+    The peak was on 2024-12-01, with 100 nests in 1 reference plot.
+
+    Patch  Date        Raw count    Plots  At peak  Pairs       95% range  Notes
+    Beach  2024-12-01        790  100/100      790    800      778 to 823
+    Beach  2024-12-01        810  100/100      810
+    Ridge  2024-12-01        790  100/100      790    801      779 to 824  RECOUNT
+    Ridge  2024-12-01        812  100/100      812
+    Stack  2024-12-01          9                                           rejected: fog
+    Stack  2024-12-05         90   90/100      100    100       90 to 111
+    Total                                           1,701  1,668 to 1,735
+    """
+  expect_report(
+    Files { counts, patches, plots: plots_file(early_checks) },
+    expected,
+    "--tolerance 2.5 --count-error 2",
+  )
+}
+
+test "a missing file or a bad option exits with 2" with scenarios {
+  expect run_census(Files {}) == refusal(2, "counts: no such file or folder")
+  expect run_census(with_counts("2023-12-01,Beach,1,"), "--season-start 13").exit_code == 2
+}
+
+// ## The files
+
+test "files are read however a spreadsheet saved them" with scenarios {
+  counts = "\u{feff}Patch, Nests ,Date,Weather,Reject Reason\r\n"
+    + "beach, 450 ,2024-12-05,sun,\r\n"
+    + ",,,,\r\n"
+    + "RIDGE,12,2024-11-28,fog,\"wet, cold\"\r\n"
+    + "ridge,300,2024-12-01,sun,\r\n"
+  patches = "Season,Patch,Ground\r\n" + "2024/25,Beach,\r\n" + "2024/25,Ridge,\r\n"
+  plots = "Nests,Plot,Date\r\n" + "90,p,2024-12-05\r\n" + "100,P,2024-12-01\r\n" + "90,P,2024-11-28"
+  expect_report(Files { counts, patches, plots }, """
+    Colony totals
+    =============
+    Season   Breeding pairs   95% range  Notes
+    2024/25             800  735 to 871
+
+    Recounts (tolerance 10%)
+    ========================
+    No repeat counts disagree.
+
+    Season 2024/25
+    ==============
+    The peak was on 2024-12-01, with 100 nests in 1 reference plot.
+
+    Patch  Date        Raw count    Plots  At peak  Pairs   95% range  Notes
+    Beach  2024-12-05        450   90/100      500    500  442 to 565
+    Ridge  2024-11-28         12                                       rejected: wet, cold
+    Ridge  2024-12-01        300  100/100      300    300  272 to 331
+    Total                                             800  735 to 871
+    """)
 }
 
 test "a mistake names its file and line, and no report is printed" with scenarios {
@@ -99,13 +180,6 @@ test "a mistake names its file and line, and no report is printed" with scenario
     == refusal(1, `counts: line 2: "1/12/23" isn't a date such as 2024-12-03`)
   expect run_census(with_counts("")) == refusal(1, "counts: line 1: there are no counts")
 }
-
-test "a missing file or a bad option exits with 2" with scenarios {
-  expect run_census(Files {}) == refusal(2, "counts: no such file or folder")
-  expect run_census(with_counts("2023-12-01,Beach,1,"), "--season-start 13").exit_code == 2
-}
-
-// ## Totals that must not pass as final
 
 test "a split that gives both halves the same ground is refused, with what to write"
     with scenarios {
@@ -125,8 +199,6 @@ test "a split that gives both halves the same ground is refused, with what to wr
   expect report_lines(with_counts(rows, Files { ..files, patches }))
     .has("2024/25 | 1,000 | 933 to 1,072")
 }
-
-// ## Estimates from area
 
 test "a mistake in the areas names its file and line, and no report is printed" with scenarios {
   patches = """
@@ -209,4 +281,16 @@ test "a ditto mark is refused in any of the four files" with scenarios {
     run_census(Files { counts: texts[0], patches: texts[1], plots: texts[2], areas: texts[3] })
   expect (outcome.exit_code, outcome.stdout) == (1, "")
   expect outcome.stderr.starts_with("census: {file}: line 2: ")
+}
+
+test "a ditto mark with a space after it is refused too" with scenarios {
+  counts = "date,patch,nests\n2024-12-01,Beach,100\n"
+  patches = "season,patch,ground\n2024,Beach,\n"
+  plots = "date,plot,nests,observer\n"
+    + "2024-11-28,P,90,AB\n"
+    + "2024-12-01,P,100,\" \n"
+    + "2024-12-05,P,90,\"\n"
+  outcome = run_census(Files { counts, patches, plots })
+  expect (outcome.exit_code, outcome.stdout) == (1, "")
+  expect outcome.stderr.starts_with("census: plots: line 3: ")
 }

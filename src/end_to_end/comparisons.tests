@@ -2,7 +2,9 @@
 import random
 import server/scenarios
 import ../compare
-import ../main { Files, refusal, report_lines, run_census, three_seasons, with_counts }
+import ../main {
+  Files, expect_report, refusal, report_lines, run_census, three_seasons, with_counts,
+}
 import ./colonies { Visit, growth, perfect_census, true_pairs }
 
 test "each season is compared with the one before, across a merge" with scenarios {
@@ -53,6 +55,93 @@ test "a change from empty ground has no percentage" with scenarios {
   expect lines.has("Gully | 8 | 0 | -100.0%")
   expect report_lines(with_counts("2023-12-02,Beach,0,\n2024-12-02,Beach,0,"))
     .has("Beach | 0 | 0 | still empty")
+}
+
+test "a baseline in the middle is compared both ways, on empty ground too" with scenarios {
+  counts = """
+    date,patch,nests
+    2022-12-01,Beach,400
+    2022-12-01,Gully,0
+    2022-12-01,Stack,0
+    2023-12-01,Beach,500
+    2023-12-01,Gully,20
+    2023-12-01,Stack,0
+    2024-12-01,Beach,450
+    2024-12-01,Gully,0
+    2024-12-01,Stack,0
+    """
+  patches = "season,patch,ground\n2022,Beach,\n2022,Gully,\n2022,Stack,\n"
+  plots = """
+    date,plot,nests
+    2022-11-28,P,90
+    2022-12-01,P,100
+    2022-12-05,P,90
+    2023-11-28,P,90
+    2023-12-01,P,100
+    2023-12-05,P,90
+    2024-11-28,P,90
+    2024-12-01,P,100
+    2024-12-05,P,90
+    """
+  expected = """
+    Colony totals
+    =============
+    Season   Breeding pairs   95% range  Notes
+    2022/23             400  362 to 442
+    2023/24             520  473 to 572
+    2024/25             450  408 to 497
+
+    Recounts (tolerance 10%)
+    ========================
+    No repeat counts disagree.
+
+    Equivalent ground, 2022/23 to 2023/24
+    =====================================
+    Ground              2022/23  2023/24       Change         95% range
+    Beach                   400      500       +25.0%   +8.8% to +43.6%
+    Gully                     0       20    was empty
+    Stack                     0        0  still empty
+    All of this ground      400      520       +30.0%  +13.5% to +48.9%
+
+    Equivalent ground, 2023/24 to 2024/25
+    =====================================
+    Ground              2023/24  2024/25       Change        95% range
+    Beach                   500      450       -10.0%  -21.6% to +3.4%
+    Gully                    20        0      -100.0%
+    Stack                     0        0  still empty
+    All of this ground      520      450       -13.5%  -24.5% to -0.9%
+
+    Season 2022/23
+    ==============
+    The peak was on 2022-12-01, with 100 nests in 1 reference plot.
+
+    Patch  Date        Raw count    Plots  At peak  Pairs   95% range  Notes
+    Beach  2022-12-01        400  100/100      400    400  362 to 442
+    Gully  2022-12-01          0  100/100        0      0      0 to 0
+    Stack  2022-12-01          0  100/100        0      0      0 to 0
+    Total                                             400  362 to 442
+
+    Season 2023/24
+    ==============
+    The peak was on 2023-12-01, with 100 nests in 1 reference plot.
+
+    Patch  Date        Raw count    Plots  At peak  Pairs   95% range  Notes
+    Beach  2023-12-01        500  100/100      500    500  453 to 552
+    Gully  2023-12-01         20  100/100       20     20    18 to 23
+    Stack  2023-12-01          0  100/100        0      0      0 to 0
+    Total                                             520  473 to 572
+
+    Season 2024/25
+    ==============
+    The peak was on 2024-12-01, with 100 nests in 1 reference plot.
+
+    Patch  Date        Raw count    Plots  At peak  Pairs   95% range  Notes
+    Beach  2024-12-01        450  100/100      450    450  408 to 497
+    Gully  2024-12-01          0  100/100        0      0      0 to 0
+    Stack  2024-12-01          0  100/100        0      0      0 to 0
+    Total                                             450  408 to 497
+    """
+  expect_report(Files { counts, patches, plots }, expected, "--baseline 2023/24")
 }
 
 // ## Made-up colonies

@@ -170,6 +170,62 @@ test "a count is disputed if it's only named beside the patch that's flagged" wi
     == ["2023/24 (disputed)", "2023/24 (disputed)"]
 }
 
+test "a count that's far below an estimate disputes the counts that it overlaps" with scenarios {
+  counts = """
+    date,patch,nests
+    2023-12-01,West,500
+    2023-12-01,Far,1000
+    2024-12-01,Bay,500
+    2024-12-01,East,100
+    """
+  patches = """
+    season,patch,ground
+    2023,West,A + B
+    2023,Far,C
+    2024,East,B + C
+    2024,Bay,A + B
+    """
+  expect_report(Files { counts, patches, plots: plots_file(early_checks) }, """
+    Colony totals
+    =============
+    Season   Breeding pairs       95% range  Notes
+    2023/24           1,500  1,394 to 1,614
+    2024/25           1,500  1,192 to 1,888  includes 1,000 on uncounted ground; recount needed
+
+    Recounts (tolerance 10%)
+    ========================
+    Season   Patch     Gap  Counts
+    2024/25  East   163.6%  at peak, 100, but the total has 1,000 for Far
+
+    Equivalent ground, 2023/24 to 2024/25
+    =====================================
+    Ground              2023/24  2024/25  Change         95% range
+    West -> Bay             500      500    0.0%  -12.9% to +14.8%
+    All of this ground      500      500    0.0%  -12.9% to +14.8%
+    Uses disputed counts: West -> Bay
+    Left out, for lack of matching counts in both: Far
+
+    Season 2023/24
+    ==============
+    The peak was on 2023-12-01, with 100 nests in 1 reference plot.
+
+    Patch  Date        Raw count    Plots  At peak  Pairs       95% range  Notes
+    Far    2023-12-01       1000  100/100    1,000  1,000    906 to 1,103
+    West   2023-12-01        500  100/100      500    500      453 to 552
+    Total                                           1,500  1,394 to 1,614
+
+    Season 2024/25
+    ==============
+    The peak was on 2024-12-01, with 100 nests in 1 reference plot.
+
+    Patch  Date             Raw count    Plots  At peak  Pairs       95% range  Notes
+    Bay    2024-12-01             500  100/100      500    500      453 to 552
+    East   2024-12-01             100  100/100      100                         RECOUNT; left out: overlaps Bay
+    Far    no usable count                               1,000    711 to 1,405  estimated from 2023/24
+    Total                                                1,500  1,192 to 1,888
+    """)
+}
+
 test "an estimate from area is marked just if a count in its groups is disputed" with scenarios {
   files = Files {
     patches: "{patches_file}\n2023,Ridge,\n2023,Stack,\n",

@@ -141,6 +141,43 @@ test "a rejected check is listed even if its season has no other check, or no co
     == ["Rejected check: P on 2042-12-04, 98 (wrong year)"]
 }
 
+test "a check that's rejected for its year is listed apart, in seasons from January"
+    with scenarios {
+  counts = "date,patch,nests\n2024-06-30,Beach,200\n2024-07-04,Beach,160\n"
+  patches = "season,patch,ground\n2024,Beach,\n"
+  plots = """
+    date,plot,nests,reject_reason
+    2024-06-26,P,45,
+    2024-06-30,P,50,
+    2024-07-04,P,40,
+    2042-07-01,P,48,wrong year
+    """
+  expected = """
+    Colony totals
+    =============
+    Season  Breeding pairs   95% range  Notes
+    2024               200  180 to 222
+
+    Recounts (tolerance 10%)
+    ========================
+    No repeat counts disagree.
+
+    Season 2024
+    ===========
+    The peak was on 2024-06-30, with 50 nests in 1 reference plot.
+
+    Patch  Date        Raw count  Plots  At peak  Pairs   95% range  Notes
+    Beach  2024-06-30        200  50/50      200    200  180 to 222
+    Beach  2024-07-04        160  40/50      200
+    Total                                           200  180 to 222
+
+    Seasons with no counts
+    ======================
+    Rejected check: P on 2042-07-01, 48 (wrong year)
+    """
+  expect_report(Files { counts, patches, plots }, expected, "--season-start 1")
+}
+
 test "doubtful and rejected checks are listed together, by date, plot and nests" with scenarios {
   plots = """
     date,plot,nests,reject_reason

@@ -98,6 +98,67 @@ test "the same ground in two layouts is a repeat count" with scenarios {
     .has("2024/25 | N | 57.1% | on 2024-12-05, 1,800 in N + S and 1,000 in E + W")
 }
 
+test "recounts are listed by patch, and a patch's repeats come before its parts" with scenarios {
+  counts = """
+    date,patch,nests
+    2024-12-01,Shore,500
+    2024-12-01,Shore,700
+    2024-12-01,Beach,250
+    2024-12-01,Gully,150
+    2024-12-01,North,900
+    2024-12-01,South,900
+    2024-12-01,West,500
+    2024-12-01,East,500
+    2024-12-01,Cove,100
+    2024-12-05,Bay,135
+    """
+  patches = """
+    season,patch,ground
+    2023,Beach,
+    2023,Gully,
+    2023,North,A + B
+    2023,South,C + D
+    2023,Cove,
+    2024,Shore,Beach + Gully
+    2024,West,A + C
+    2024,East,B + D
+    2024,Bay,Cove
+    """
+  expect_report(Files { counts, patches, plots: plots_file(early_checks) }, """
+    Colony totals
+    =============
+    Season   Breeding pairs       95% range  Notes
+    2024/25           1,750  1,553 to 1,972  recount needed
+
+    Recounts (tolerance 10%)
+    ========================
+    Season   Patch    Gap  Counts
+    2024/25  Bay    40.0%  at peak, 150 as a whole and 100 in Cove
+    2024/25  North  57.1%  on 2024-12-01, 1,800 in North + South and 1,000 in East + West
+    2024/25  Shore  33.3%  500 and 700 nests, both on 2024-12-01
+    2024/25  Shore  40.0%  at peak, 600 as a whole and 400 in Beach + Gully
+
+    Season 2024/25
+    ==============
+    The peak was on 2024-12-01, with 100 nests in 1 reference plot.
+
+    Patch  Date        Raw count    Plots  At peak  Pairs       95% range  Notes
+    Bay    2024-12-05        135   90/100      150    150      131 to 171  RECOUNT
+    Beach  2024-12-01        250  100/100      250                         left out: overlaps Shore
+    Cove   2024-12-01        100  100/100      100                         left out: overlaps Bay
+    East   2024-12-01        500  100/100      500    500      453 to 552
+    Gully  2024-12-01        150  100/100      150                         left out: overlaps Shore
+    North  2024-12-01        900  100/100      900                         RECOUNT; left out: overlaps East, West
+    Shore  2024-12-01        500  100/100      500    600      433 to 830  RECOUNT
+    Shore  2024-12-01        700  100/100      700
+    South  2024-12-01        900  100/100      900                         left out: overlaps East, West
+    West   2024-12-01        500  100/100      500    500      453 to 552
+    Total                                           1,750  1,553 to 1,972
+    """)
+}
+
+// ## Made-up colonies
+
 test "a patch is flagged if any patch inside it had far more nests on the same day" (seed: u32) {
   set_time_limit(120s)
   for_wrong_counts(seed, seen => {

@@ -1,6 +1,6 @@
 // What a season's table and its total show.
 import server/scenarios
-import ../main { Files, plots_file, report_lines, total_row, with_counts }
+import ../main { Files, expect_report, plots_file, report_lines, total_row, with_counts }
 import ../report
 import ./colonies { Visit, for_wrong_counts, known_colony, perfect_census, true_pairs }
 import ./printed { first_words, label, section, total_line }
@@ -40,6 +40,60 @@ test "a season without plots gives only the nests that were seen" with scenarios
     "Shore | 2026-12-02 | 100 | 100 or more | not adjusted: no plot was checked this season"
   )
   expect lines.has("No reference plot was checked, so no count could be adjusted.")
+}
+
+test "counts without plots, or with empty ones, give only a minimum" with scenarios {
+  counts = """
+    date,patch,nests
+    2023-12-01,Beach,400
+    2024-12-01,Beach,380
+    2024-12-07,East,60
+    """
+  patches = "season,patch,ground\n2023,Beach,\n2023,Ridge,East + West\n2024,East,\n"
+  plots = """
+    date,plot,nests
+    2024-11-28,P,90
+    2024-12-01,P,100
+    2024-12-04,P,40
+    2024-12-07,P,0
+    2024-12-04,Q,30
+    2024-12-07,Q,25
+    """
+  expect_report(Files { counts, patches, plots }, """
+    Colony totals
+    =============
+    Season   Breeding pairs    95% range  Notes
+    2023/24   400 + unknown  400 or more  INCOMPLETE
+    2024/25   440 + unknown  404 or more  INCOMPLETE
+
+    Recounts (tolerance 10%)
+    ========================
+    No repeat counts disagree.
+
+    Equivalent ground, 2023/24 to 2024/25
+    =====================================
+    No ground has adjusted counts in both.
+
+    Season 2023/24
+    ==============
+    No reference plot was checked, so no count could be adjusted.
+
+    Patch  Date         Raw count  Plots  At peak          Pairs    95% range  Notes
+    Beach  2023-12-01         400                    400 or more               not adjusted: no plot was checked this season
+    Ridge  not visited                                   unknown
+    Total                                          400 + unknown  400 or more
+
+    Season 2024/25
+    ==============
+    The peak was on 2024-12-01, with 100 nests in 1 reference plot.
+    Plots left out, since their checks don't span that day: 1.
+
+    Patch        Date         Raw count    Plots  At peak          Pairs    95% range  Notes
+    Beach        2024-12-01         380  100/100      380            380   344 to 420
+    East         2024-12-07          60                       60 or more               not adjusted: the plots were empty
+    ground West  not visited                                     unknown
+    Total                                                  440 + unknown  404 or more
+    """)
 }
 
 test "a total's notes come in a fixed order" with scenarios {
