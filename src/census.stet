@@ -2,6 +2,7 @@
 
 import ./compare { Match }
 import ./counts { Count }
+import ./entry { Entry, ground_of, holds, is_among }
 import ./fill { Source }
 import ./mappings { Mapping }
 import ./patches { Area, Atlas, Ground, Piece }
@@ -9,7 +10,7 @@ import ./plots { Peak, Timing }
 import ./recount { Recount }
 import ./season { Calendar, Season }
 import ./survey { Percent, Survey }
-import ./tally { Entry, Tally, is_among }
+import ./tally { Tally }
 
 pub data Settings {
   calendar: Calendar = Calendar {},
@@ -158,7 +159,7 @@ spec fn is_added_up(year: Year, atlas: Atlas) -> Bool {
     and has_every_count(year.tally, year.surveys)
     and every piece: Piece {
       year.unknown.count(area => area.ground.has(piece))
-        == Int(year.tally.colony.has(piece) and not compare.holds(year.tally.entries, piece))
+        == Int(year.tally.colony.has(piece) and not holds(year.tally.entries, piece))
     }
 }
 
@@ -252,7 +253,7 @@ fn compare_years(earlier: Year, later: Year, atlas: Atlas) -> Comparison {
   claim compares(result, earlier, later)
 
   of_totals = compare.equivalent_ground(earlier.tally, later.tally)
-  taken = compare.ground_of(of_totals.flat_map(one => one.ours))
+  taken = ground_of(of_totals.flat_map(one => one.ours))
   of_the_rest =
     compare.match_overlapping(counted_outside(taken, earlier), counted_outside(taken, later))
   prove every one in of_totals {
@@ -264,12 +265,12 @@ fn compare_years(earlier: Year, later: Year, atlas: Atlas) -> Comparison {
   }
 
   prove every piece: Piece {
-    of_totals.count(one => compare.holds(one.ours, piece)) == 0
-      or of_the_rest.count(one => compare.holds(one.ours, piece)) == 0
+    of_totals.count(one => holds(one.ours, piece)) == 0
+      or of_the_rest.count(one => holds(one.ours, piece)) == 0
   }
 
   matches = of_totals + of_the_rest
-  matched = compare.ground_of(matches.flat_map(one => one.ours))
+  matched = ground_of(matches.flat_map(one => one.ours))
   left_out = patches.name_areas(later.tally.colony.difference(matched), atlas.patches(later.season))
   disputed = earlier.disputed.union(later.disputed)
   Comparison { earlier: earlier.season, later: later.season, matches, left_out, disputed }

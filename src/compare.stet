@@ -1,9 +1,10 @@
 // Lines up two seasons' counts on the same ground, however the boundaries changed between them.
 
+import ./entry { Entry, ground_of, holds, is_among, pairs_in }
 import ./estimate { Estimate }
 import ./patches { Ground, Piece }
-import ./regions { cuts_none, is_in_one_region, is_whole_regions }
-import ./tally { Entry, Tally, is_among }
+import ./regions { cuts_none, is_in_one_region, is_whole_regions, region_of }
+import ./tally { Tally }
 
 // Patches from two seasons that are linked by the ground that they share. Either side may be empty.
 pub type Block {
@@ -13,10 +14,6 @@ pub type Block {
 }
   claim are_counted(@ours) and are_counted(@theirs)
   claim if @is_counted_in_both { is_same_ground(@ours, @theirs) }
-
-pub spec fn holds(entries: [Entry], piece: Piece) -> Bool {
-  entries.any(entry => entry.ground.has(piece))
-}
 
 spec fn is_same_ground(ours: [Entry], theirs: [Entry]) -> Bool {
   every piece: Piece { holds(ours, piece) == holds(theirs, piece) }
@@ -188,27 +185,6 @@ fn by_region(side: [Entry], numbers: Map<Piece, Size>) -> Map<Size?, List<Entry>
 
   side.group_by(entry => region_of(entry, numbers))
 }
-
-pub fn region_of(entry: Entry, numbers: Map<Piece, Size>) -> Size? {
-  claim if is_in_one_region(entry, numbers) {
-    every piece in entry.ground { numbers.get(piece) == result }
-  }
-
-  for piece in entry.ground { return numbers.get(piece) }
-  none
-}
-
-pub fn ground_of(entries: [Entry]) -> Ground {
-  claim every piece: Piece {
-    result.has(piece) == entries.any(entry => entry.ground.has(piece))
-  }
-
-  var ground = Set<Piece>()
-  for entry in entries { ground.add_all(entry.ground) }
-  ground
-}
-
-pub fn pairs_in(entries: [Entry]) -> Estimate { estimate.sum(entries.map(entry => entry.estimate)) }
 
 // Equivalent ground in two seasons.
 pub type Match { pub readonly ours: List<Entry>, pub readonly theirs: List<Entry> }

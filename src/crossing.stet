@@ -2,12 +2,12 @@
 // too.
 
 import time
-import ./compare { ground_of, holds }
+import ./entry { Entry, ground_of, holds }
 import ./figures { Figure, too_far }
 import ./merged { entry_of, speaks_for }
 import ./patches { Ground, Piece }
 import ./survey { Percent, Survey }
-import ./tally { Entry, Tally, is_among }
+import ./tally { Tally }
 
 // Two sets of patches that disagree. Each tally has the other's ground as its colony, so it's only
 // a minimum if it doesn't cover that. With a `day`, these are that day's counts as they were

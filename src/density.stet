@@ -1,11 +1,12 @@
 // How densely a season's pairs nest on the ground that was both counted and mapped.
 
 import ./compare
+import ./entry { Entry, ground_of, pairs_in }
 import ./estimate { Estimate }
 import ./mappings { Mapping, SquareMetres }
 import ./patches { Ground }
 import ./sheet { Nests }
-import ./tally { Entry, Tally }
+import ./tally { Tally }
 
 // A patch is taken to stray from the colony's density by at least this share.
 const least_spread = 0.25
@@ -25,7 +26,7 @@ pub data Density {
 pub fn find_density(tally: Tally, mapping: Mapping) -> Density? {
   matches = compare.equivalent_ground(tally, outline(mapping, tally.colony))
   groups = matches.map(one => Group {
-    pairs: compare.pairs_in(one.ours).pairs,
+    pairs: pairs_in(one.ours).pairs,
     area: one.theirs.sum(entry => Int(mapping.patches[entry.name].area)),
   })
 
@@ -36,7 +37,7 @@ pub fn find_density(tally: Tally, mapping: Mapping) -> Density? {
     area: all.area,
     groups: groups.size,
     spread: find_spread(groups, all),
-    counted: compare.ground_of(matches.flat_map(one => one.ours)),
+    counted: ground_of(matches.flat_map(one => one.ours)),
   }
 }
 

@@ -2,12 +2,13 @@
 
 import ./compare { Block, Match }
 import ./density
+import ./entry { Entry, Measurement, Projection, ground_of, pairs_in }
 import ./estimate { Estimate }
 import ./mappings { Mapping }
 import ./patches { Ground, Patch, Piece }
 import ./season { Season }
 import ./sheet
-import ./tally { Entry, Measurement, Projection, Tally }
+import ./tally { Tally }
 
 // A patch is taken to stray from the colony's trend by at least this share in a year.
 const least_yearly_drift = 0.1
@@ -39,8 +40,8 @@ pub fn fill_gaps(edit tally: Tally, season: Season, sources: [Source], named: [P
       name = name_of(ground, named)
       from = Projection {
         season: source.season,
-        scaled: compare.ground_of(block.theirs),
-        subtracted: compare.ground_of(block.ours),
+        scaled: ground_of(block.theirs),
+        subtracted: ground_of(block.ours),
       }
 
       entry = Entry { name, ground, estimate, basis: :filled(:from_counts(from)) }
@@ -77,7 +78,7 @@ spec fn rests_on(entry: Entry, source: Source) -> Bool {
 
 // The part of a block that only the other season counted, if that season counted all of the block.
 fn gap_in(block: Block) -> Ground? {
-  (ours, theirs) = (compare.ground_of(block.ours), compare.ground_of(block.theirs))
+  (ours, theirs) = (ground_of(block.ours), ground_of(block.theirs))
   if theirs.size > ours.size and theirs.has_all(ours) { theirs.difference(ours) } else { none }
 }
 
@@ -91,7 +92,7 @@ fn find_trend(matches: [Match], years_apart: Int) -> Trend? {
 
   var scatter = 0.0, averaging = 0.0, occupied = List<(F64, F64)>()
   for one in matches {
-    (now, then) = (compare.pairs_in(one.ours).pairs, compare.pairs_in(one.theirs).pairs)
+    (now, then) = (pairs_in(one.ours).pairs, pairs_in(one.theirs).pairs)
     if then > 0 or now > 0 { occupied.push((F64(then), F64(now))) }
     if then == 0 { continue }
     weight = F64(then) / F64(theirs.pairs)
@@ -115,7 +116,7 @@ fn find_trend(matches: [Match], years_apart: Int) -> Trend? {
 
 // Carries the whole block over by the trend, and takes away the part that was counted this season.
 fn project(block: Block, trend: Trend) -> Estimate? {
-  (counted, source) = (compare.pairs_in(block.ours), compare.pairs_in(block.theirs))
+  (counted, source) = (pairs_in(block.ours), pairs_in(block.theirs))
   expected = F64(source.pairs) * trend.ratio
   pairs = try (expected - F64(counted.pairs)).round().to_int(low: 1, high: sheet.max_nests)
   drift = trend.drift_variance * expected.powi(2) + expected

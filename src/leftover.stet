@@ -1,12 +1,12 @@
 // Groups the counts that a total left out, since together they can show more than each does alone.
 
 import unicode
-import ./compare { ground_of, holds }
+import ./entry { Entry, ground_of, holds, is_among }
 import ./estimate { Estimate }
 import ./patches { Piece }
-import ./regions
+import ./regions { region_of }
 import ./survey { Survey }
-import ./tally { Entry, Tally }
+import ./tally { Tally }
 
 // Counts that are linked by overlapping the same figure of the total go in one group. A count that
 // overlaps one that the total would prefer is in none, and nor is one that would be alone.
@@ -19,10 +19,10 @@ pub fn groups(surveys: [Survey], total: Tally) -> List<Tally> {
   taken = Tally.of(total.colony, minimums_by_rank(left_out)).entries
   prove are_minimums(taken, surveys) and tally.can_all_be_taken(taken)
   numbers = regions.number(taken + total.entries)
-  linked = taken.group_by(entry => compare.region_of(entry, numbers))
+  linked = taken.group_by(entry => region_of(entry, numbers))
   var made = List<Tally>()
   for _, counts in linked {
-    prove every entry in counts { tally.is_among(entry, taken) }
+    prove every entry in counts { is_among(entry, taken) }
     if counts.size >= 2 { made.push(group_of(counts)) }
   }
 

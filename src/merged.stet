@@ -1,10 +1,11 @@
 // Checks a merged patch against its parts, since counting both is a repeat count too.
 
 import time
+import ./entry { Entry, is_among }
 import ./figures { Figure, too_far }
 import ./patches { Ground }
 import ./survey { Percent, Survey }
-import ./tally { Entry, Tally, can_all_be_taken, is_among }
+import ./tally { Tally, can_all_be_taken }
 
 // A merged patch, beside some of the patches inside it. With a `day`, these are that day's counts
 // as they were recorded, which needs no plots. Without one, they're the estimates at the peak.

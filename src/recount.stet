@@ -1,14 +1,14 @@
 // Finds the counts of the same ground that disagree beyond the tolerance.
 
 import time
-import ./compare
 import ./crossing { Layouts }
+import ./entry { Entry, ground_of, pairs_in }
 import ./figures { Figure, conflict, too_far }
 import ./leftover
 import ./merged { Breakdown }
 import ./patches { Ground, Piece }
 import ./survey { Percent, Reading, Survey }
-import ./tally { Entry, Tally, can_all_be_taken }
+import ./tally { Tally, can_all_be_taken }
 
 // What two repeat counts say. On the same day they're compared as they were recorded, which needs
 // no plots. On different days they're compared at the peak, so that lost nests aren't a fault.
@@ -155,7 +155,7 @@ fn against_estimates(found: Survey, tally: Tally, tolerance: Percent) -> Surplus
   ground = found.patch.ground
   inside = tally.overlapping(ground).filter(entry => ground.has_all(entry.ground))
   if not inside.any(entry => entry.basis is :filled(_)) { return none }
-  sum = Figure { pairs: compare.pairs_in(inside).pairs, is_minimum: true }
+  sum = Figure { pairs: pairs_in(inside).pairs, is_minimum: true }
   if not conflict(own, sum, tolerance) { return none }
   Surplus { pairs: own.pairs, inside }
 }
@@ -470,9 +470,7 @@ fn flagged_ground(surveys: [Survey], recounts: [Recount]) -> Ground {
 // The ground of everything that the recounts name. A count that has any of it is disputed.
 pub fn disputed_ground(surveys: [Survey], recounts: [Recount]) -> Ground {
   var ground = flagged_ground(surveys, recounts)
-  for recount in recounts {
-    ground.add_all(compare.ground_of(recount.reason.others_named()))
-  }
+  for recount in recounts { ground.add_all(ground_of(recount.reason.others_named())) }
 
   ground
 }

@@ -1,8 +1,8 @@
 // Finds the smallest regions of ground whose borders cut through no patch.
 
 import graph
+import ./entry { Entry }
 import ./patches { Ground, Piece }
-import ./tally { Entry }
 
 // Numbers each piece of the entries' ground by its region.
 pub fn number(entries: [Entry]) -> Map<Piece, Size> {
@@ -30,6 +30,15 @@ pub fn number(entries: [Entry]) -> Map<Piece, Size> {
   }
 
   regions
+}
+
+pub fn region_of(entry: Entry, numbers: Map<Piece, Size>) -> Size? {
+  claim if is_in_one_region(entry, numbers) {
+    every piece in entry.ground { numbers.get(piece) == result }
+  }
+
+  for piece in entry.ground { return numbers.get(piece) }
+  none
 }
 
 // Joins each entry to the first that has any of its pieces.

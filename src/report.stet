@@ -6,6 +6,7 @@ import unicode { Align }
 import ./census { Census, Comparison, Year }
 import ./checks { Remark }
 import ./compare { Match }
+import ./entry { Entry, Method, pairs_in, range_of }
 import ./estimate { Estimate }
 import ./figures { Figure }
 import ./patches { Ground }
@@ -14,7 +15,7 @@ import ./recount { Reason, Recount, Shortfall }
 import ./season { Calendar, Season }
 import ./subtotal { Subtotal }
 import ./survey { Percent, Reading, Survey }
-import ./tally { Entry, Method, Tally, range_of }
+import ./tally { Tally }
 
 const legend = """
   Plots: the reference plots' nests on the day / at the peak. ~ marks a check that was interpolated.
@@ -105,9 +106,9 @@ fn total_notes(
   if not tally.is_complete() { parts.push("INCOMPLETE") }
   filled = tally.entries.filter(entry => entry.basis is :filled(_))
   if not filled.is_empty() {
-    from_area = compare.pairs_in(filled.filter(entry => is_from_area(entry))).pairs
+    from_area = pairs_in(filled.filter(entry => is_from_area(entry))).pairs
     share = if from_area > 0 { " ({from_area.with_commas()} from area)" } else { "" }
-    parts.push("includes {compare.pairs_in(filled).pairs.with_commas()} on uncounted ground{share}")
+    parts.push("includes {pairs_in(filled).pairs.with_commas()} on uncounted ground{share}")
   }
 
   if needs_recount { parts.push("recount needed") }
@@ -171,7 +172,7 @@ fn reason_text(reason: Reason) -> (F64, Text) {
     :group(group, shortfall) => shortfall_text(shortfall, " in {names(group.entries)}")
     :estimates(surplus) => {
       own = Figure { pairs: surplus.pairs }
-      sum = Figure { pairs: compare.pairs_in(surplus.inside).pairs }
+      sum = Figure { pairs: pairs_in(surplus.inside).pairs }
       text = "at peak, {figure_text(own)}, but the total has {figure_text(sum)} for "
         + names(surplus.inside)
       (figures.gap(own, sum), text)
@@ -203,9 +204,7 @@ fn comparison_section(comparison: Comparison, calendar: Calendar) -> Text {
   if comparison.matches.is_empty() { return text + "No ground has adjusted counts in both.\n" }
 
   var rows = comparison.matches
-    .map(
-      one => change_row(match_name(one), compare.pairs_in(one.ours), compare.pairs_in(one.theirs))
-    )
+    .map(one => change_row(match_name(one), pairs_in(one.ours), pairs_in(one.theirs)))
     .sorted()
   (before, after) = compare.totals(comparison.matches)
   rows.insert(0, ["Ground", earlier, later, "Change", "95% range"])

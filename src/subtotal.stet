@@ -1,10 +1,11 @@
 // Adds up the pairs on some chosen patches. It only reads the census, so it can't change a total.
 
 import ./census { Year }
+import ./entry { Entry, is_among }
 import ./patches { Atlas, Ground, Patch, Piece }
 import ./season { Season }
 import ./survey { Survey }
-import ./tally { Entry, Tally, is_among, is_settled }
+import ./tally { Tally, is_settled }
 
 // A season has a tally if any of the patches had ground in it. That ground is the tally's `colony`.
 pub data Subtotal { names: List<Text>, tallies: Map<Season, Tally> }

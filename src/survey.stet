@@ -2,11 +2,12 @@
 
 import time
 import ./counts { Count }
+import ./entry { Entry }
 import ./estimate { Estimate }
 import ./patches { Ground, Patch, Piece }
 import ./plots { Correction, Obstacle, Timing }
 import ./sheet { Nests }
-import ./tally { Entry, Tally, is_settled }
+import ./tally { Tally }
 
 pub type Percent = Decimal(2) where 0 <= it <= 100, "must be a percentage from 0 to 100"
 

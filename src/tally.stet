@@ -1,61 +1,8 @@
 // What goes into one season's total. All of it has to pass through `Tally.add`.
 
-import ./density { Density }
+import ./entry { Entry, is_among, pairs_in }
 import ./estimate { Estimate }
-import ./mappings { SquareMetres }
 import ./patches { Ground, Piece }
-import ./season { Season }
-
-pub type Basis =
-  | adjusted        // counted, and scaled to the peak
-  | unadjusted      // counted, but only the nests that were seen are known
-  | filled(Method)  // not counted, but estimated
-
-pub type Method = from_counts(Projection) | from_area(Measurement)
-
-// An estimate is that season's counts on the `scaled` ground, carried over by the trend, less this
-// season's counts on the `subtracted` ground.
-pub data Projection { season: Season, scaled: Ground, subtracted: Ground }
-
-// An estimate is the area that the mapping of `season` gives, at the density that it gives.
-pub data Measurement { season: Season, area: SquareMetres, density: Frozen<Density> }
-
-pub data Entry {
-  name: Text,
-  ground: Ground,
-  estimate: Estimate,
-  basis: Basis,
-  unscaled: Estimate? = none,  // what adjusted counts would give, had they been from the peak day
-}
-
-// The 95% range of some figures' sum. Nests that were seen are there whatever else is in doubt, so
-// neither an estimate nor an uncertain scaling may drag the low end down.
-pub fn range_of(entries: [Entry]) -> (Int, Int) {
-  claim result.0 <= entries.sum(entry => entry.estimate.pairs)
-
-  (low, high) = range_of_sum(entries)
-  counts = entries.filter(entry => entry.basis is not :filled(_))
-  counted = max(range_of_sum(counts).0, unscaled_range(counts).0)
-
-  // Repeats of a nest or so can round up as they were recorded, and down once they're weighted.
-  (min(max(low, counted), entries.sum(entry => entry.estimate.pairs)), high)
-}
-
-fn range_of_sum(entries: [Entry]) -> (Int, Int) {
-  estimate.sum(entries.map(entry => entry.estimate)).range()
-}
-
-fn unscaled_range(counts: [Entry]) -> (Int, Int) {
-  estimate.sum(counts.map(entry => entry.unscaled else entry.estimate)).range()
-}
-
-// Estimates never put a low end below that of the counts alone.
-pub proof fn estimates_never_lower(entries: [Entry], counts: [Entry]) {
-  require identical(counts, entries.filter(entry => entry.basis is not :filled(_)))
-  claim if range_of(entries) returns all and range_of(counts) returns alone { all.0 >= alone.0 }
-
-  prove counts.sum(entry => entry.estimate.pairs) <= entries.sum(entry => entry.estimate.pairs)
-}
 
 pub type Tally {
   pub readonly colony: Ground,
@@ -103,10 +50,6 @@ pub fn Tally.of(colony: Ground, entries: [Entry]) -> Tally {
   }
 
   tally
-}
-
-pub spec fn is_among(entry: Entry, entries: [Entry]) -> Bool {
-  any other in entries { identical(other, entry) }
 }
 
 pub spec fn can_all_be_taken(entries: [Entry]) -> Bool {
@@ -190,7 +133,7 @@ pub fn Tally.is_complete(self) -> Bool {
 pub fn Tally.total(self) -> Estimate {
   claim result.pairs == @entries.sum(entry => entry.estimate.pairs)
 
-  estimate.sum(@entries.map(entry => entry.estimate))
+  pairs_in(@entries)
 }
 
 // The entries that rest on this season's own counts, at the peak.

@@ -2,12 +2,12 @@
 import random
 import server/scenarios
 import ../census { Comparison, Year }
+import ../entry { Entry }
 import ../estimate { Estimate }
 import ../main {
   Files, daily_checks, expect_report, patches_file, plots_file, report_lines, with_counts,
 }
 import ../report
-import ../tally { Entry }
 import ./colonies { Colony, DrawnArea, DrawnCount, drawn_shore, mask_in, peak_day, union_of }
 import ./printed { label, section }
 

@@ -1,7 +1,7 @@
 // Comparing equivalent ground across seasons.
 import random
 import server/scenarios
-import ../compare
+import ../entry { pairs_in }
 import ../main {
   Files, expect_report, refusal, report_lines, run_census, three_seasons, with_counts,
 }
@@ -152,7 +152,7 @@ test "perfect counts show the true change on any ground that's compared" (
 ) {
   for comparison in perfect_census([first] + rest).comparisons {
     for one in comparison.matches {
-      (before, after) = (compare.pairs_in(one.ours).pairs, compare.pairs_in(one.theirs).pairs)
+      (before, after) = (pairs_in(one.ours).pairs, pairs_in(one.theirs).pairs)
       expect before * growth(comparison.later) == after * growth(comparison.earlier)
     }
   }
@@ -179,5 +179,5 @@ test "any ground that both seasons counted is compared, whatever else they count
     if can_tile(ground, before) and can_tile(ground, after) { comparable |= ground }
   }
 
-  expect compare.pairs_in(compared).pairs == true_pairs(comparable, 2021)
+  expect pairs_in(compared).pairs == true_pairs(comparable, 2021)
 }

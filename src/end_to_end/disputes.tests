@@ -1,11 +1,11 @@
 // The marks on estimates and comparisons that are taken from a disputed count.
 import server/scenarios
+import ../entry { Entry }
 import ../main {
   Files, early_checks, expect_report, patches_file, plots_file, report_lines, total_row,
   with_counts,
 }
 import ../report
-import ../tally { Entry }
 import ./colonies { for_wrong_counts, known_colony, mask_in, with_trend }
 import ./printed { disputed_mask, label, section, total_line }
 

@@ -2,9 +2,9 @@
 import random
 import server/scenarios
 import ../census { Year }
+import ../entry { Entry }
 import ../main { Files, early_checks, expect_report, plots_file, report_lines, with_counts }
 import ../report
-import ../tally { Entry }
 import ./colonies {
   Colony, DrawnCount, for_wrong_counts, is_far_above, known_colony, late_day, mask_in, peak_day,
   pieces_of, shore_colony, union_of,

@@ -2,15 +2,14 @@
 import random
 import server/scenarios
 import ../census { Census, Year }
-import ../compare
 import ../counts { Count }
+import ../entry { Entry, pairs_in, range_of }
 import ../estimate { Estimate }
 import ../fixtures { timings_of }
 import ../main { Files, early_checks, expect_report, plots_file, report_lines, with_counts }
 import ../report
 import ../season { Season }
 import ../survey
-import ../tally { Entry }
 import ./colonies {
   Colony, DrawnCount, census_of, drawn_shore, shore_masks, shore_seasons, subtotal_of,
 }
@@ -198,9 +197,9 @@ fn moved_to_peak(entry: Entry, year: Year) -> Estimate {
 
 fn expect_range_of(figures: [Entry], year: Year, row: Str) {
   if figures.is_empty() { return }
-  sum = compare.pairs_in(figures)
+  sum = pairs_in(figures)
   counted = figures.filter(entry => entry.basis is not :filled(_))
-  alone = compare.pairs_in(counted).range().0
+  alone = pairs_in(counted).range().0
   as_recorded = estimate.sum(counted.map(entry => moved_to_peak(entry, year))).range().0
 
   words = row.replace(",", "").words().map(word => "{word}")
@@ -285,7 +284,7 @@ test "the 95% range holds the truth in 95% of colonies, and isn't needlessly wid
     (census, truths) = noisy_census(edit rng)
     for at, year in census.years {
       total = year.tally.total()
-      (low, high) = tally.range_of(year.tally.entries)
+      (low, high) = range_of(year.tally.entries)
       if low <= truths[at] <= high { hits[at] += 1 }
       error[at] += F64(total.pairs - truths[at]).powi(2)
       reach[at] += total.variance()

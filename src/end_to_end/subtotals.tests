@@ -2,12 +2,11 @@
 import random
 import server/scenarios
 import ../census { Census, Year }
-import ../compare
+import ../entry { Entry, pairs_in }
 import ../main {
   Files, daily_checks, plots_file, refusal, report_lines, report_of, run_census, with_counts,
 }
 import ../report
-import ../tally { Entry }
 import ./colonies {
   drawn_shore, drawn_visit, mask_in, perfect_census, shore_masks, subtotal_of, true_pairs,
 }
@@ -316,11 +315,11 @@ fn plain_subtotal(masks: [Int], year: Year, census: Census, text: Str) -> List<T
 
   known = figures.filter(entry => entry.basis is not :unadjusted)
   is_complete = known.sum(entry => mask_in(entry.name)) == masks.sum()
-  sum = compare.pairs_in(figures)
+  sum = pairs_in(figures)
   counted = figures.filter(entry => entry.basis is not :filled(_))
 
   // Every adjusted count is from the peak day.
-  low = max(sum.range().0, compare.pairs_in(counted).range().0)
+  low = max(sum.range().0, pairs_in(counted).range().0)
   (pairs, high) = (sum.pairs.with_commas(), sum.range().1)
   var row: List<Text> = [label(year.season)], notes = List<Text>()
   if is_complete {
@@ -337,10 +336,10 @@ fn plain_subtotal(masks: [Int], year: Year, census: Census, text: Str) -> List<T
   }
 
   filled = figures.filter(entry => entry.basis is :filled(_))
-  by_area = compare.pairs_in(filled.filter(entry => entry.basis is :filled(:from_area(_)))).pairs
+  by_area = pairs_in(filled.filter(entry => entry.basis is :filled(:from_area(_)))).pairs
   if not filled.is_empty() {
     share = if by_area == 0 { "" } else { " ({by_area.with_commas()} from area)" }
-    notes.push("includes {compare.pairs_in(filled).pairs.with_commas()} on uncounted ground{share}")
+    notes.push("includes {pairs_in(filled).pairs.with_commas()} on uncounted ground{share}")
   }
 
   if (counted.sum(entry => mask_in(entry.name)) & disputed_mask(text, year.season)) != 0 {
