@@ -33,10 +33,8 @@ fn read_count(row: Row, atlas: Atlas, calendar: Calendar) -> Count {
   claim if succeeds { records(result, row, atlas, calendar) }
 
   date = row.date()
-  name = row.name("patch")
   season = calendar.season_of(date)
-  patch = atlas.find(name, season)
-    else fail row.mistake("the patches file has no \"{name}\" in {calendar.label(season)}")
+  patch = atlas.named_in(row, season, calendar)
   Count { season, patch, date, nests: row.nests(), reject_reason: row.reject_reason() }
 }
 

@@ -17,9 +17,7 @@ pub fn read_mappings(text: Str, atlas: Atlas, calendar: Calendar) -> List<Mappin
   var mappings = Map<Season, Mapping>(), holders = Map<(Season, Piece), Text>()
   for row in sheet.rows(text, ["season", "patch", "area"]) {
     season = row.season()
-    name = row.name("patch")
-    patch = atlas.find(name, season)
-      else fail row.mistake("the patches file has no \"{name}\" in {calendar.label(season)}")
+    patch = atlas.named_in(row, season, calendar)
     area = read_area(row)
     for piece in patch.ground {
       if holders.get((season, piece)) is some(other) {

@@ -4,7 +4,7 @@
 // works with pieces of ground, which are never divided and keep their names for good.
 
 import unicode
-import ./season { Season }
+import ./season { Calendar, Season }
 import ./sheet { Row }
 
 pub type Piece = Text
@@ -182,6 +182,17 @@ pub fn Atlas.find(self, name: Str, season: Season) -> Patch? {
   }
 
   in_force(try @boundaries.get(unicode.name_key(name)), season)
+}
+
+// The patch that a row of another file names, with the boundary that it had in that season.
+pub fn Atlas.named_in(self, row: Row, season: Season, calendar: Calendar) -> Patch {
+  claim if succeeds {
+    @find(row.text("patch"), season) is some(patch) and identical(result, patch)
+  }
+
+  name = row.name("patch")
+  @find(name, season)
+    else fail row.mistake("the patches file has no \"{name}\" in {calendar.label(season)}")
 }
 
 // The patch as its earliest row has it.

@@ -152,8 +152,7 @@ fn against_estimates(found: Survey, tally: Tally, tolerance: Percent) -> Surplus
   claim (result is not none) == is_below_total(found, tally, tolerance)
 
   own = Figure { pairs: try found.estimate?.pairs }
-  ground = found.patch.ground
-  inside = tally.overlapping(ground).filter(entry => ground.has_all(entry.ground))
+  inside = tally.inside(found.patch.ground)
   if not inside.any(entry => entry.basis is :filled(_)) { return none }
   sum = Figure { pairs: pairs_in(inside).pairs, is_minimum: true }
   if not conflict(own, sum, tolerance) { return none }
@@ -244,11 +243,11 @@ spec fn is_listed(found: Survey, recounts: [Recount]) -> Bool {
 // Whether ground whose counts disagree is listed under one of its names.
 spec fn are_repeats_listed(surveys: [Survey], recounts: [Recount], tolerance: Percent) -> Bool {
   every found in surveys {
-    is_settled(names_for(found.pieces(), surveys), recounts, tolerance)
+    is_listed_if_disagreeing(names_for(found.pieces(), surveys), recounts, tolerance)
   }
 }
 
-spec fn is_settled(names: [Survey], recounts: [Recount], tolerance: Percent) -> Bool {
+spec fn is_listed_if_disagreeing(names: [Survey], recounts: [Recount], tolerance: Percent) -> Bool {
   not any_disagree_in(names, tolerance) or any found in names { is_listed(found, recounts) }
 }
 
@@ -402,7 +401,9 @@ fn repeats_across_names(surveys: [Survey], listed: [Recount], tolerance: Percent
   prove every group in groups { identical(group.value, names_for(group.key, surveys)) }
   for at, group in groups {
     invariant every recount in recounts { is_for_repeats(recount, surveys, tolerance) }
-    invariant every done in groups[..at] { is_settled(done.value, recounts + listed, tolerance) }
+    invariant every done in groups[..at] {
+      is_listed_if_disagreeing(done.value, recounts + listed, tolerance)
+    }
 
     recount = recount_of_names(group.value, listed, tolerance) else continue
     prove is_for_repeats(recount, surveys, tolerance)
@@ -432,7 +433,7 @@ spec fn is_for_repeats(recount: Recount, surveys: [Survey], tolerance: Percent) 
 // `names` all have the same ground, which needs no more rows if it's listed for repeats or parts.
 fn recount_of_names(names: [Survey], listed: [Recount], tolerance: Percent) -> Recount? {
   proved require are_own_repeats_listed(names, listed, tolerance)
-  claim result is not none or is_settled(names, listed, tolerance)
+  claim result is not none or is_listed_if_disagreeing(names, listed, tolerance)
   claim if result is some(recount) {
     recount.reason is :repeats(_)
       and any_disagree_in(names, tolerance)

@@ -5,7 +5,7 @@ import ./entry { Entry, is_among }
 import ./patches { Atlas, Ground, Patch, Piece }
 import ./season { Season }
 import ./survey { Survey }
-import ./tally { Tally, is_settled }
+import ./tally { Tally, is_taken_or_refused }
 
 // A season has a tally if any of the patches had ground in it. That ground is the tally's `colony`.
 pub data Subtotal { names: List<Text>, tallies: Map<Season, Tally> }
@@ -43,7 +43,7 @@ fn add_up(named: [Patch], year: Year) -> Tally {
   var ground = Set<Piece>()
   for patch in named { ground.add_all(patch.ground) }
   given = named.flat_map(patch => given_by(patch, year))
-  spare = named.flat_map(patch => figures_inside(patch.ground, year.tally))
+  spare = named.flat_map(patch => year.tally.inside(patch.ground))
   ranked = by_rank(given, year.surveys)
 
   prove every entry in ranked {
@@ -77,7 +77,7 @@ proof fn share_is_kept(
   }
 
   require has_share(ranked, patch, year)
-  require every at in 0..(ranked + spare).size { is_settled(ranked + spare, at, taken) }
+  require every at in 0..(ranked + spare).size { is_taken_or_refused(ranked + spare, at, taken) }
   claim not is_apart(patch, named) or has_share(taken, patch, year)
 
   if is_apart(patch, named) {
@@ -90,7 +90,7 @@ proof fn share_is_kept(
             and is_given(earlier, patch, year)
         }
     } by {
-      prove is_settled(ranked + spare, at, taken)
+      prove is_taken_or_refused(ranked + spare, at, taken)
     }
   }
 }
@@ -152,14 +152,5 @@ fn given_by(patch: Patch, year: Year) -> List<Entry> {
   claim every entry in result { is_given(entry, patch, year) }
 
   own = year.surveys.first_where(found => found.patch == patch and found.estimate is not none)
-  if own?.entry() is some(entry) { [entry] } else { figures_inside(patch.ground, year.tally) }
-}
-
-fn figures_inside(ground: Ground, total: Tally) -> List<Entry> {
-  claim every entry in result { is_inside(entry, ground, total) }
-  claim every entry in total.entries {
-    not ground.has_all(entry.ground) or entry.ground.is_empty() or is_among(entry, result)
-  }
-
-  total.overlapping(ground).filter(entry => ground.has_all(entry.ground))
+  if own?.entry() is some(entry) { [entry] } else { year.tally.inside(patch.ground) }
 }

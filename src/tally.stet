@@ -35,14 +35,14 @@ pub fn Tally.new(colony: Ground) -> Tally {
 pub fn Tally.of(colony: Ground, entries: [Entry]) -> Tally {
   claim identical(result.colony, colony)
   claim every taken in result.entries { is_among(taken, entries) }
-  claim every at in 0..entries.size { is_settled(entries, at, result.entries) }
+  claim every at in 0..entries.size { is_taken_or_refused(entries, at, result.entries) }
   claim if can_all_be_taken(entries) { identical(result.entries, entries) }
 
   var tally = Tally.new(colony)
   for done, entry in entries {
     invariant identical(tally.colony, colony)
     invariant every taken in tally.entries { is_among(taken, entries[..done]) }
-    invariant every at in 0..done { is_settled(entries, at, tally.entries) }
+    invariant every at in 0..done { is_taken_or_refused(entries, at, tally.entries) }
 
     invariant if can_all_be_taken(entries) { identical(tally.entries, entries[..done]) }
 
@@ -58,7 +58,7 @@ pub spec fn can_all_be_taken(entries: [Entry]) -> Bool {
 }
 
 // Whether the entry at `at` was taken, or had a reason not to be.
-pub spec fn is_settled(offered: [Entry], at: Int, taken: [Entry]) -> Bool {
+pub spec fn is_taken_or_refused(offered: [Entry], at: Int, taken: [Entry]) -> Bool {
   entry = offered.get(at) else return false
   is_guessed_empty(entry) or is_among(entry, taken) or any earlier in offered[..at] {
     is_among(earlier, taken) and earlier.ground.has_any(entry.ground)
@@ -109,6 +109,22 @@ pub fn Tally.overlapping(self, ground: Ground) -> List<Entry> {
   }
 
   found
+}
+
+// The entries that lie wholly inside this ground.
+pub fn Tally.inside(self, ground: Ground) -> List<Entry> {
+  claim identical(
+    result,
+    @entries
+      .filter(entry => entry.ground.has_any(ground))
+      .filter(entry => ground.has_all(entry.ground)),
+  )
+  claim every entry in result { is_among(entry, @entries) and ground.has_all(entry.ground) }
+  claim every entry in @entries {
+    not ground.has_all(entry.ground) or entry.ground.is_empty() or is_among(entry, result)
+  }
+
+  @overlapping(ground).filter(entry => ground.has_all(entry.ground))
 }
 
 // The ground whose pairs are missing from the total.
