@@ -143,7 +143,7 @@ spec fn is_tallied(work: Fieldwork, atlas: Atlas) -> Bool {
 }
 
 spec fn is_colony(tally: Tally, season: Season, atlas: Atlas) -> Bool {
-  every piece: Piece { tally.colony.has(piece) == atlas.has_ground(piece, season) }
+  every piece: Piece { tally.ground.has(piece) == atlas.has_ground(piece, season) }
 }
 
 // Whether each figure is a patch's own or is marked as an estimate, and no count is needlessly left
@@ -159,7 +159,7 @@ spec fn is_added_up(year: Year, atlas: Atlas) -> Bool {
     and has_every_count(year.tally, year.surveys)
     and every piece: Piece {
       year.unknown.count(area => area.ground.has(piece))
-        == Int(year.tally.colony.has(piece) and not holds(year.tally.entries, piece))
+        == Int(year.tally.ground.has(piece) and not holds(year.tally.entries, piece))
     }
 }
 
@@ -271,7 +271,7 @@ fn compare_years(earlier: Year, later: Year, atlas: Atlas) -> Comparison {
 
   matches = of_totals + of_the_rest
   matched = ground_of(matches.flat_map(one => one.ours))
-  left_out = patches.name_areas(later.tally.colony.difference(matched), atlas.patches(later.season))
+  left_out = patches.name_areas(later.tally.ground.difference(matched), atlas.patches(later.season))
   disputed = earlier.disputed.union(later.disputed)
   Comparison { earlier: earlier.season, later: later.season, matches, left_out, disputed }
 }

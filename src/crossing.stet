@@ -9,7 +9,7 @@ import ./patches { Ground, Piece }
 import ./survey { Percent, Survey }
 import ./tally { Tally }
 
-// Two sets of patches that disagree. Each tally has the other's ground as its colony, so it's only
+// Two sets of patches that disagree. Each tally is meant to cover the other's ground, so it's only
 // a minimum if it doesn't cover that. With a `day`, these are that day's counts as they were
 // recorded. Without one, they're the estimates at the peak.
 pub data Layouts { day: time.Date?, higher: Tally, lower: Tally }

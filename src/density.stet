@@ -24,7 +24,7 @@ pub data Density {
 
 // This is none with fewer than two groups, or no pairs in them.
 pub fn find_density(tally: Tally, mapping: Mapping) -> Density? {
-  matches = compare.equivalent_ground(tally, outline(mapping, tally.colony))
+  matches = compare.equivalent_ground(tally, outline(mapping, tally.ground))
   groups = matches.map(one => Group {
     pairs: pairs_in(one.ours).pairs,
     area: one.theirs.sum(entry => Int(mapping.patches[entry.name].area)),

@@ -45,7 +45,7 @@ pub fn fill_gaps(edit tally: Tally, season: Season, sources: [Source], named: [P
       }
 
       entry = Entry { name, ground, estimate, basis: :filled(:from_counts(from)) }
-      prove tally.colony.has_all(entry.ground)
+      prove tally.ground.has_all(entry.ground)
       prove rests_on(entry, source)
       _ = tally.add(entry)
     }
@@ -60,7 +60,7 @@ fn name_of(ground: Ground, named: [Patch]) -> Text {
 // colony's own ground, from a season that counted that ground.
 pub spec fn only_fills(before: Tally, after: Tally, sources: [Source]) -> Bool {
   only_appends(before, after) and every at in before.entries.size..after.entries.size {
-    is_fill(after.entries[at], before.colony, sources)
+    is_fill(after.entries[at], before.ground, sources)
   }
 }
 
@@ -138,14 +138,14 @@ pub fn fill_from_area(
 ) {
   claim only_appends(old tally, tally)
   claim every at in (old tally).entries.size..tally.entries.size {
-    is_mapped(tally.entries[at], tally.colony, mappings)
+    is_mapped(tally.entries[at], tally.ground, mappings)
       and was_not_empty(tally.entries[at], season, seasons)
   }
 
   for mapping in mappings.sorted_by(one => ((one.season - season).abs(), one.season)) {
     invariant only_appends(old tally, tally)
     invariant every at in (old tally).entries.size..tally.entries.size {
-      is_mapped(tally.entries[at], tally.colony, mappings)
+      is_mapped(tally.entries[at], tally.ground, mappings)
         and was_not_empty(tally.entries[at], season, seasons)
     }
 
@@ -158,7 +158,7 @@ pub fn fill_from_area(
     for gap in gaps {
       invariant only_appends(old tally, tally)
       invariant every at in (old tally).entries.size..tally.entries.size {
-        is_mapped(tally.entries[at], tally.colony, mappings)
+        is_mapped(tally.entries[at], tally.ground, mappings)
           and was_not_empty(tally.entries[at], season, seasons)
       }
 
@@ -166,7 +166,7 @@ pub fn fill_from_area(
       from = Measurement { season: mapping.season, area: gap.area, density: found }
       name = name_of(gap.ground, named)
       entry = Entry { name, ground: gap.ground, estimate, basis: :filled(:from_area(from)) }
-      prove is_mapped(entry, tally.colony, mappings)
+      prove is_mapped(entry, tally.ground, mappings)
       prove was_not_empty(entry, season, seasons)
       _ = tally.add(entry)
     }
@@ -175,7 +175,7 @@ pub fn fill_from_area(
 
 // Whether every figure that the total had is left as it was.
 pub spec fn only_appends(before: Tally, after: Tally) -> Bool {
-  identical(after.colony, before.colony)
+  identical(after.ground, before.ground)
     and before.entries.size <= after.entries.size
     and every at in 0..before.entries.size { identical(after.entries[at], before.entries[at]) }
 }

@@ -16,7 +16,7 @@ pub fn groups(surveys: [Survey], total: Tally) -> List<Tally> {
   counted = total.entries.filter(entry => entry.basis is not :filled(_))
   used = Set.of(counted.map(entry => entry.name))
   left_out = surveys.filter(found => not used.has(found.patch.name))
-  taken = Tally.of(total.colony, minimums_by_rank(left_out)).entries
+  taken = Tally.of(total.ground, minimums_by_rank(left_out)).entries
   prove are_minimums(taken, surveys) and tally.can_all_be_taken(taken)
   numbers = regions.number(taken + total.entries)
   linked = taken.group_by(entry => region_of(entry, numbers))
@@ -32,7 +32,7 @@ pub fn groups(surveys: [Survey], total: Tally) -> List<Tally> {
 fn group_of(counts: [Entry]) -> Tally {
   proved require tally.can_all_be_taken(counts)
   claim identical(result.entries, counts)
-  claim every piece: Piece { result.colony.has(piece) == holds(counts, piece) }
+  claim every piece: Piece { result.ground.has(piece) == holds(counts, piece) }
 
   Tally.of(ground_of(counts), counts)
 }
@@ -58,7 +58,7 @@ pub fn lead(group: Tally) -> Text? {
 // Whether a group has the least pairs that some patches held, and has no ground but theirs.
 pub spec fn is_group(group: Tally, surveys: [Survey]) -> Bool {
   are_minimums(group.entries, surveys)
-    and every piece: Piece { group.colony.has(piece) == holds(group.entries, piece) }
+    and every piece: Piece { group.ground.has(piece) == holds(group.entries, piece) }
 }
 
 spec fn are_minimums(entries: [Entry], surveys: [Survey]) -> Bool {

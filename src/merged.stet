@@ -196,7 +196,7 @@ fn mismatch(whole: Survey, parts: [Survey], day: time.Date?, tolerance: Percent)
 }
 
 fn Breakdown.disagrees(self, tolerance: Percent) -> Bool {
-  claim if identical(@parts.colony, @whole.ground) {
+  claim if identical(@parts.ground, @whole.ground) {
     result == disagree(@whole, @parts.entries, @day, tolerance)
   }
 
@@ -236,7 +236,7 @@ fn ways_to_add_up(ground: Ground, parts: [Entry]) -> List<Tally> {
 }
 
 spec fn is_drawn_from(way: Tally, ground: Ground, parts: [Entry]) -> Bool {
-  identical(way.colony, ground) and every entry in way.entries { is_among(entry, parts) }
+  identical(way.ground, ground) and every entry in way.entries { is_among(entry, parts) }
 }
 
 pub fn entry_of(found: Survey, day: time.Date?) -> Entry? {

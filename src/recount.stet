@@ -104,8 +104,8 @@ fn against_total(found: Survey, tally: Tally, tolerance: Percent) -> Shortfall? 
 fn group_against_total(group: Tally, tally: Tally, tolerance: Percent) -> Shortfall? {
   claim (result is not none) == is_group_above_total(group, tally, tolerance)
 
-  if not tally.overlapping(group.colony).any(entry => entry.basis is :filled(_)) { return none }
-  shortfall_on(group.colony, group.total().pairs, tally, tolerance)
+  if not tally.overlapping(group.ground).any(entry => entry.basis is :filled(_)) { return none }
+  shortfall_on(group.ground, group.total().pairs, tally, tolerance)
 }
 
 fn shortfall_on(ground: Ground, least: Size, tally: Tally, tolerance: Percent) -> Shortfall? {
@@ -134,11 +134,11 @@ spec fn is_above_total(found: Survey, tally: Tally, tolerance: Percent) -> Bool 
 }
 
 spec fn is_group_above_total(group: Tally, tally: Tally, tolerance: Percent) -> Bool {
-  around = tally.entries.filter(entry => entry.ground.has_any(group.colony))
+  around = tally.entries.filter(entry => entry.ground.has_any(group.ground))
   around.any(entry => entry.basis is :filled(_))
     and falls_short(
       tally,
-      group.colony,
+      group.ground,
       group.entries.sum(entry => entry.estimate.pairs),
       tolerance,
     )
@@ -268,7 +268,7 @@ pub spec fn is_misleading(
   total = tally.entries.sum(entry => entry.estimate.pairs)
   tally.is_complete() and recounts.is_empty() and any found in surveys {
     not found.patch.ground.is_empty()
-      and tally.colony.has_all(found.patch.ground)
+      and tally.ground.has_all(found.patch.ground)
       and any reading in found.readings { saw_more(reading, total, tolerance) }
   }
 }
@@ -292,7 +292,7 @@ pub proof fn never_misleads(
   prove every found in surveys {
     every reading in found.readings {
       if tally.is_complete()
-          and tally.colony.has_all(found.patch.ground)
+          and tally.ground.has_all(found.patch.ground)
           and saw_more(reading, total, tolerance) {
         is_above_total(found, tally, tolerance)
       }
@@ -376,7 +376,7 @@ pub fn find_recounts(surveys: [Survey], tally: Tally, tolerance: Percent) -> Lis
   for group in leftover.groups(surveys, tally) {
     invariant are_exact(recounts, surveys, tally, tolerance)
 
-    if flagged_alone.has_all(group.colony) { continue }
+    if flagged_alone.has_all(group.ground) { continue }
     shortfall = group_against_total(group, tally, tolerance) else continue
     patch = leftover.lead(group) else panic("a group has two or more patches")
     recounts.push(Recount { patch, reason: :group(group, shortfall) })

@@ -7,7 +7,7 @@ import ./season { Season }
 import ./survey { Survey }
 import ./tally { Tally, is_taken_or_refused }
 
-// A season has a tally if any of the patches had ground in it. That ground is the tally's `colony`.
+// A season has a tally if any of the patches had ground in it. That's the tally's ground.
 pub data Subtotal { names: List<Text>, tallies: Map<Season, Tally> }
 
 pub fn find_subtotal(names: [Text], atlas: Atlas, years: [Year]) -> Subtotal {
@@ -25,7 +25,7 @@ pub fn find_subtotal(names: [Text], atlas: Atlas, years: [Year]) -> Subtotal {
 fn add_up(named: [Patch], year: Year) -> Tally {
   // It's only complete if it covers all of the patches' ground.
   claim every piece: Piece {
-    result.colony.has(piece) == named.any(patch => patch.ground.has(piece))
+    result.ground.has(piece) == named.any(patch => patch.ground.has(piece))
   }
 
   // No pairs come from other ground, and an estimate can't pass as a count.

@@ -132,7 +132,7 @@ pub fn Survey.rank(self) -> (Bool, Int, Int, Str) {
 }
 
 pub fn tally_surveys(colony: Ground, surveys: [Survey]) -> Tally {
-  claim identical(result.colony, colony)
+  claim identical(result.ground, colony)
   claim every entry in result.entries {
     any found in surveys { stands_for(entry, found) }
   }

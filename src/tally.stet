@@ -1,11 +1,14 @@
-// What goes into one season's total. All of it has to pass through `Tally.add`.
+// Adds up figures without counting any ground twice. Every figure has to pass through `Tally.add`.
 
 import ./entry { Entry, is_among, pairs_in }
 import ./estimate { Estimate }
 import ./patches { Ground, Piece }
 
+// Figures that are meant to cover some `ground`. That's the whole colony for a season's total, and
+// less for a subtotal or for one side of a recount. The figures may fall short of it, or reach
+// beyond it.
 pub type Tally {
-  pub readonly colony: Ground,
+  pub readonly ground: Ground,
   pub readonly entries: List<Entry>,
   holders: Map<Piece, Size>,  // where in `entries` each piece is
 }
@@ -25,22 +28,22 @@ fn is_guessed_empty(entry: Entry) -> Bool {
   entry.basis is :filled(_) and entry.estimate.pairs <= 0
 }
 
-pub fn Tally.new(colony: Ground) -> Tally {
-  claim result.entries.is_empty() and identical(result.colony, colony)
+pub fn Tally.new(ground: Ground) -> Tally {
+  claim result.entries.is_empty() and identical(result.ground, ground)
 
-  Tally { colony, entries: [], holders: Map() }
+  Tally { ground, entries: [], holders: Map() }
 }
 
 // Takes the entries in order, and leaves out each that overlaps one that it has taken.
-pub fn Tally.of(colony: Ground, entries: [Entry]) -> Tally {
-  claim identical(result.colony, colony)
+pub fn Tally.of(ground: Ground, entries: [Entry]) -> Tally {
+  claim identical(result.ground, ground)
   claim every taken in result.entries { is_among(taken, entries) }
   claim every at in 0..entries.size { is_taken_or_refused(entries, at, result.entries) }
   claim if can_all_be_taken(entries) { identical(result.entries, entries) }
 
-  var tally = Tally.new(colony)
+  var tally = Tally.new(ground)
   for done, entry in entries {
-    invariant identical(tally.colony, colony)
+    invariant identical(tally.ground, ground)
     invariant every taken in tally.entries { is_among(taken, entries[..done]) }
     invariant every at in 0..done { is_taken_or_refused(entries, at, tally.entries) }
 
@@ -71,7 +74,7 @@ pub fn Tally.add(edit self, entry: Entry) -> Bool {
     == ((entry.basis is not :filled(_) or entry.estimate.pairs > 0)
       and every earlier in old @entries { not earlier.ground.has_any(entry.ground) })
   claim identical(@entries, if result { old @entries + [entry] } else { old @entries })
-  claim identical(@colony, old @colony)
+  claim identical(@ground, old @ground)
 
   if is_guessed_empty(entry) or entry.ground.any(piece => @holders.has(piece)) { return false }
   hold(edit @holders, entry.ground, @entries.size)
@@ -127,22 +130,22 @@ pub fn Tally.inside(self, ground: Ground) -> List<Entry> {
   @overlapping(ground).filter(entry => ground.has_all(entry.ground))
 }
 
-// The ground whose pairs are missing from the total.
+// The part of its ground that no figure covers.
 pub fn Tally.unknown(self) -> Ground {
   claim every piece: Piece {
-    result.has(piece) == (@colony.has(piece) and not @entries.any(entry => entry.ground.has(piece)))
+    result.has(piece) == (@ground.has(piece) and not @entries.any(entry => entry.ground.has(piece)))
   }
 
-  @colony.difference(Set.of(@holders.keys()))
+  @ground.difference(Set.of(@holders.keys()))
 }
 
-// Whether the total stands for the whole colony at its peak.
+// Whether its total stands for all of its ground, and isn't only a minimum.
 pub fn Tally.is_complete(self) -> Bool {
   claim result
-    == ((every piece in @colony { @entries.any(entry => entry.ground.has(piece)) })
+    == ((every piece in @ground { @entries.any(entry => entry.ground.has(piece)) })
       and every entry in @entries { entry.basis is not :unadjusted })
 
-  @colony.all(piece => @holders.has(piece))
+  @ground.all(piece => @holders.has(piece))
     and @entries.all(entry => entry.basis is not :unadjusted)
 }
 
