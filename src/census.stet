@@ -283,7 +283,7 @@ fn counted_outside(ground: Ground, year: Year) -> List<Entry> {
 
   survey.entries_by_rank(
     year.surveys.filter(
-      found => found.estimate is not none and not ground.has_any(found.patch.ground)
+      found => found.at_peak is not none and not ground.has_any(found.patch.ground)
     )
   )
 }

@@ -21,7 +21,7 @@ spec fn is_same_ground(ours: [Entry], theirs: [Entry]) -> Bool {
 
 // Whether these were really counted and scaled to the peak, with no ground in two of them.
 spec fn are_counted(entries: [Entry]) -> Bool {
-  (every entry in entries { entry.basis is :adjusted })
+  (every entry in entries { entry.basis is :adjusted(_) })
     and every piece: Piece { entries.count(entry => entry.ground.has(piece)) <= 1 }
 }
 

@@ -172,10 +172,7 @@ fn grow(
           .filter(at => not surveys[at].patch.ground.any(own => grounds[other].has(own)))
           .filter(at => entry_of(surveys[at], day) is not none)
           .min_by(
-            at => (
-              surveys[at].estimate is none,
-              not grounds[side].has_all(surveys[at].patch.ground),
-            )
+            at => (surveys[at].at_peak is none, not grounds[side].has_all(surveys[at].patch.ground))
           )
         else continue
       layouts[other].push(next)

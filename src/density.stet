@@ -47,7 +47,7 @@ fn outline(mapping: Mapping, colony: Ground) -> Tally {
     name,
     ground: patch.ground,
     estimate: Estimate {},
-    basis: :adjusted,
+    basis: :adjusted(Estimate {}),
   })
 
   Tally.of(colony, entries)

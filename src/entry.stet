@@ -7,9 +7,11 @@ import ./patches { Ground, Piece }
 import ./season { Season }
 
 pub type Basis =
-  | adjusted        // counted, and scaled to the peak
-  | unadjusted      // counted, but only the nests that were seen are known
-  | filled(Method)  // not counted, but estimated
+  // It was counted, and scaled to the peak. `unscaled` is what those counts would give if they had
+  // been made, as recorded, on the peak day.
+  | adjusted(unscaled: Estimate)
+  | unadjusted      // It was counted, but only the most nests that were seen are known.
+  | filled(Method)  // It wasn't counted, but estimated.
 
 pub type Method = from_counts(Projection) | from_area(Measurement)
 
@@ -20,13 +22,7 @@ pub data Projection { season: Season, scaled: Ground, subtracted: Ground }
 // An estimate is the area that the mapping of `season` gives, at the density that it gives.
 pub data Measurement { season: Season, area: SquareMetres, density: Frozen<Density> }
 
-pub data Entry {
-  name: Text,
-  ground: Ground,
-  estimate: Estimate,
-  basis: Basis,
-  unscaled: Estimate? = none,  // what adjusted counts would give, had they been from the peak day
-}
+pub data Entry { name: Text, ground: Ground, estimate: Estimate, basis: Basis }
 
 pub spec fn is_among(entry: Entry, entries: [Entry]) -> Bool {
   any other in entries { identical(other, entry) }
@@ -66,7 +62,9 @@ pub fn range_of(entries: [Entry]) -> (Int, Int) {
 }
 
 fn unscaled_range(counts: [Entry]) -> (Int, Int) {
-  estimate.sum(counts.map(entry => entry.unscaled else entry.estimate)).range()
+  as_recorded =
+    counts.map(entry => if entry.basis is :adjusted(unscaled) { unscaled } else { entry.estimate })
+  estimate.sum(as_recorded).range()
 }
 
 // Estimates never put a low end below that of the counts alone.

@@ -72,7 +72,9 @@ spec fn rests_on(entry: Entry, source: Source) -> Bool {
   entry.basis is :filled(:from_counts(from))
     and from.season == source.season
     and every piece in entry.ground {
-      source.tally.entries.any(counted => counted.basis is :adjusted and counted.ground.has(piece))
+      source.tally.entries.any(
+        counted => counted.basis is :adjusted(_) and counted.ground.has(piece)
+      )
     }
 }
 

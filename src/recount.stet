@@ -151,7 +151,7 @@ pub data Surplus { pairs: Int, inside: List<Entry> }
 fn against_estimates(found: Survey, tally: Tally, tolerance: Percent) -> Surplus? {
   claim (result is not none) == is_below_total(found, tally, tolerance)
 
-  own = Figure { pairs: try found.estimate?.pairs }
+  own = Figure { pairs: try found.at_peak?.estimate.pairs }
   inside = tally.inside(found.patch.ground)
   if not inside.any(entry => entry.basis is :filled(_)) { return none }
   sum = Figure { pairs: pairs_in(inside).pairs, is_minimum: true }
@@ -165,7 +165,7 @@ spec fn is_below_total(found: Survey, tally: Tally, tolerance: Percent) -> Bool 
   around = tally.entries.filter(entry => entry.ground.has_any(found.patch.ground))
   inside = around.filter(entry => found.patch.ground.has_all(entry.ground))
   pairs = inside.sum(entry => entry.estimate.pairs)
-  found.estimate is some(own)
+  found.at_peak?.estimate is some(own)
     and own.pairs < pairs
     and too_far(own.pairs, pairs, tolerance)
     and inside.any(entry => entry.basis is :filled(_))

@@ -104,12 +104,12 @@ spec fn is_given(entry: Entry, patch: Patch, year: Year) -> Bool {
 }
 
 spec fn is_counted(patch: Patch, year: Year) -> Bool {
-  any found in year.surveys { found.patch == patch and found.estimate is not none }
+  any found in year.surveys { found.patch == patch and found.at_peak is not none }
 }
 
 spec fn is_own(entry: Entry, patch: Patch, year: Year) -> Bool {
   any found in year.surveys {
-    found.patch == patch and found.estimate is not none and survey.stands_for(entry, found)
+    found.patch == patch and found.at_peak is not none and survey.stands_for(entry, found)
   }
 }
 
@@ -141,8 +141,8 @@ fn by_rank(figures: [Entry], surveys: [Survey]) -> List<Entry> {
   claim every entry in figures { is_among(entry, result) }
 
   ranks = Map.of(surveys, found => (found.patch.name, found.rank()))
-  adjusted = figures.filter(entry => entry.basis is :adjusted)
-  others = figures.filter(entry => entry.basis is not :adjusted)
+  adjusted = figures.filter(entry => entry.basis is :adjusted(_))
+  others = figures.filter(entry => entry.basis is not :adjusted(_))
   adjusted.sorted_by(entry => ranks[entry.name]) + others
 }
 
@@ -151,6 +151,6 @@ fn given_by(patch: Patch, year: Year) -> List<Entry> {
   claim has_share(result, patch, year)
   claim every entry in result { is_given(entry, patch, year) }
 
-  own = year.surveys.first_where(found => found.patch == patch and found.estimate is not none)
+  own = year.surveys.first_where(found => found.patch == patch and found.at_peak is not none)
   if own?.entry() is some(entry) { [entry] } else { year.tally.inside(patch.ground) }
 }

@@ -25,11 +25,16 @@ pub fn Reading.is_kept(self) -> Bool {
   @adjustment is not :rejected(_)
 }
 
+// What a patch's adjusted counts come to.
+pub data AtPeak {
+  estimate: Estimate,
+  unscaled: Estimate,  // the estimate if those counts had been made, as recorded, on the peak day
+}
+
 pub data Survey {
   patch: Patch,
   readings: List<Reading>,
-  estimate: Estimate?,  // This is none if no count could be adjusted to the peak.
-  unscaled: Estimate?,  // the estimate if those counts had been made, as recorded, on the peak day
+  at_peak: AtPeak?,  // This is none if no count could be adjusted to the peak.
 }
 
 // `counts` are all of `patch`'s counts in one season.
@@ -44,14 +49,18 @@ pub fn survey_patch(
   claim every at, count in counts { identical(result.readings[at].count, count) }
   claim identical(result.patch, patch)
   claim every reading in result.readings { is_scaled(reading.count, reading.adjustment, timing) }
-  claim (result.estimate is not none)
+  claim (result.at_peak is not none)
     == result.readings.any(reading => reading.adjustment is :adjusted(_, _))
 
   readings = counts.map(count => Reading { count, adjustment: adjust(count, timing) })
-  error = F64(count_error.units) / 10_000.0
-  estimate = average(readings.filter_map(reading => reading.sample()), error)
-  unscaled = average(readings.filter_map(reading => reading.unscaled_sample()), error)
-  Survey { patch, readings, estimate, unscaled }
+  Survey { patch, readings, at_peak: find_at_peak(readings, F64(count_error.units) / 10_000.0) }
+}
+
+fn find_at_peak(readings: [Reading], count_error: F64) -> AtPeak? {
+  AtPeak {
+    estimate: try average(readings.filter_map(reading => reading.sample()), count_error),
+    unscaled: try average(readings.filter_map(reading => reading.unscaled_sample()), count_error),
+  }
 }
 
 // Whether a count that's kept is scaled by its own day's correction, whenever the plots give one.
@@ -128,7 +137,7 @@ fn weighted_mean(samples: [Sample], value: fn(Sample) -> F64) -> F64 {
 // Where counts overlap, the lower rank is used: an adjusted count before a raw one, then the larger
 // patch, since it leaves less ground to be guessed, and then the newer boundary.
 pub fn Survey.rank(self) -> (Bool, Int, Int, Str) {
-  (@estimate is none, -@patch.ground.size, -@patch.since, @patch.name[..])
+  (@at_peak is none, -@patch.ground.size, -@patch.since, @patch.name[..])
 }
 
 pub fn tally_surveys(colony: Ground, surveys: [Survey]) -> Tally {
@@ -187,19 +196,22 @@ pub proof fn pieces_are_ground(a: Survey, b: Survey) {
 pub fn empty_ground(surveys: [Survey]) -> Ground {
   var ground = Set<Piece>()
   for found in surveys {
-    if found.estimate?.pairs == 0 { ground.add_all(found.patch.ground) }
+    if found.at_peak?.estimate.pairs == 0 { ground.add_all(found.patch.ground) }
   }
 
   ground
 }
 
 spec fn outranks(a: Entry, b: Entry) -> Bool {
-  (a.basis is :adjusted and b.basis is :unadjusted)
-    or (a.basis == b.basis and a.ground.size >= b.ground.size)
+  match (a.basis, b.basis) {
+    (:adjusted(_), :unadjusted) => true
+    (:adjusted(_), :adjusted(_)) | (:unadjusted, :unadjusted) => a.ground.size >= b.ground.size
+    else => false
+  }
 }
 
 pub spec fn is_usable(found: Survey) -> Bool {
-  found.estimate is not none or found.readings.any(reading => reading.is_kept())
+  found.at_peak is not none or found.readings.any(reading => reading.is_kept())
 }
 
 // Whether an entry is this patch's own figure, on this patch's own ground.
@@ -208,8 +220,8 @@ pub spec fn stands_for(entry: Entry, found: Survey) -> Bool {
     return false
   }
 
-  if found.estimate is some(estimate) {
-    return entry.basis is :adjusted and identical(entry.estimate, estimate)
+  if found.at_peak is some(own) {
+    return entry.basis is :adjusted(_) and identical(entry.estimate, own.estimate)
   }
 
   entry.basis is :unadjusted and is_most_seen(entry.estimate.pairs, found)
@@ -230,8 +242,8 @@ pub spec fn is_accounted_for(found: Survey, entries: [Entry]) -> Bool {
 spec fn displaces(entry: Entry, found: Survey) -> Bool {
   is_as_large = entry.ground.size >= found.patch.ground.size
   entry.ground.has_any(found.patch.ground) and match entry.basis {
-    :adjusted => is_as_large or found.estimate is none
-    :unadjusted => is_as_large and found.estimate is none
+    :adjusted(_) => is_as_large or found.at_peak is none
+    :unadjusted => is_as_large and found.at_peak is none
     :filled(_) => false
   }
 }
@@ -242,8 +254,8 @@ pub fn Survey.entry(self) -> Entry? {
   claim if result is some(entry) { stands_for(entry, self) }
 
   (name, ground) = (@patch.name, @patch.ground)
-  if @estimate is some(estimate) {
-    return Entry { name, ground, estimate, basis: :adjusted, unscaled: @unscaled }
+  if @at_peak is some(own) {
+    return Entry { name, ground, estimate: own.estimate, basis: :adjusted(own.unscaled) }
   }
 
   Entry { name, ground, estimate: Estimate { pairs: try @most_seen() }, basis: :unadjusted }
@@ -258,11 +270,11 @@ pub fn Survey.least_pairs(self) -> Size? {
   claim (result is not none) == @readings.any(reading => reading.is_kept())
   claim if result is some(least) {
     (every reading in @readings { not reading.is_kept() or reading.count.nests <= least })
-      and (@estimate?.pairs else 0) <= least
-      and (least == @estimate?.pairs or is_most_seen(least, self))
+      and (@at_peak?.estimate.pairs else 0) <= least
+      and (least == @at_peak?.estimate.pairs or is_most_seen(least, self))
   }
 
-  max(try @most_seen(), @estimate?.pairs else 0)
+  max(try @most_seen(), @at_peak?.estimate.pairs else 0)
 }
 
 // The nests that were seen on one day. That's the mean, to the nearest nest, of its counts.

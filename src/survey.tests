@@ -1,6 +1,8 @@
 import ./fixtures { count, patch, survey_of, timings_of }
 
-fn estimate_of(counts: [Count]) -> Estimate { survey_of(counts).estimate else panic("no estimate") }
+fn estimate_of(counts: [Count]) -> Estimate {
+  survey_of(counts).at_peak?.estimate else panic("no estimate")
+}
 
 test "one count at the peak has only the error of counting" {
   expect estimate_of([count("a", 2, 1000)]) == Estimate { pairs: 1000, own_variance: 2500.0 }
@@ -23,14 +25,14 @@ test "repeats that agree narrow the range, and ones that disagree widen it" {
 test "a count that's rejected or can't be adjusted is kept, but isn't averaged in" {
   rejected = Count { ..count("a", 2, 5), reject_reason: "fog" }
   found = survey_of([rejected, count("a", 2, 1000), count("a", 9, 7)])
-  expect found.estimate?.pairs == 1000
+  expect found.at_peak?.estimate.pairs == 1000
   expect found.readings[0].adjustment == :rejected("fog")
   expect found.readings[2].adjustment == :unadjusted(:outside_checks)
 }
 
 test "a season without plots has no estimate" {
   found = survey_patch(patch("a"), [count("a", 2, 10)], none, 5)
-  expect found.estimate is none
+  expect found.at_peak is none
   expect found.readings[0].adjustment == :unadjusted(:no_plots)
 }
 
@@ -63,7 +65,7 @@ test "however few pairs a patch had, and however late it's counted, they're seld
     var missed = 0.0
     for left, chance in chances_left(pairs, F64(percent) / 100.0) {
       found = survey_patch(patch("a"), [count("a", 2, left)], timing, 5)
-      if (found.estimate else panic("no estimate")).range().1 < pairs { missed += chance }
+      if (found.at_peak?.estimate else panic("no estimate")).range().1 < pairs { missed += chance }
     }
 
     expect missed < 0.05
@@ -77,7 +79,9 @@ test "however small the plot, a large patch's pairs are seldom above the range" 
   for left, chance in chances_left(size, F64(percent) / 100.0) {
     timing = timings_of("date,plot,nests\n2024-12-01,P,{size}\n2024-12-02,P,{left}\n").get(2024)
     found = survey_patch(patch("a"), [count("a", 2, 100 * percent)], timing, 5)
-    if found.estimate is some(estimate) and estimate.range().1 < 10_000 { missed += chance }
+    if found.at_peak?.estimate is some(estimate) and estimate.range().1 < 10_000 {
+      missed += chance
+    }
   }
 
   expect missed < 0.06
@@ -127,7 +131,7 @@ test "an estimate lies among its counts at the peak" (first: (Day, u16), rest: L
     if reading.adjustment is :adjusted(pairs, _) { pairs } else { none }
   })
 
-  expect found.estimate is some(estimate)
+  expect found.at_peak?.estimate is some(estimate)
     and at_peak.any(pairs => pairs <= estimate.pairs)
     and at_peak.any(pairs => pairs >= estimate.pairs)
 }

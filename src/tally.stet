@@ -157,8 +157,8 @@ pub fn Tally.total(self) -> Estimate {
 
 // The entries that rest on this season's own counts, at the peak.
 pub fn Tally.adjusted(self) -> List<Entry> {
-  claim every entry in result { entry.basis is :adjusted }
-  claim every entry in @entries { entry.basis is not :adjusted or is_among(entry, result) }
+  claim every entry in result { entry.basis is :adjusted(_) }
+  claim every entry in @entries { entry.basis is not :adjusted(_) or is_among(entry, result) }
 
-  @entries.filter(entry => entry.basis is :adjusted)
+  @entries.filter(entry => entry.basis is :adjusted(_))
 }

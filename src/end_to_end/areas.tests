@@ -404,7 +404,7 @@ fn empty_counts(colony: Colony) -> List<DrawnCount> {
 // A plain version of the estimates that areas add to a year that was worked out without them. Each
 // comes with the row of areas that it's for.
 fn plain_area_fills(year: Year, colony: Colony) -> List<(DrawnArea, Estimate)> {
-  counted = year.tally.entries.filter(entry => entry.basis is :adjusted)
+  counted = year.tally.entries.filter(entry => entry.basis is :adjusted(_))
   var known = mask_in(year.tally.entries.map(entry => entry.name).join(" "))
   var fills = List<(DrawnArea, Estimate)>()
   for offset in [0, -1, 1, -2, 2, -3, 3, -4, 4] {

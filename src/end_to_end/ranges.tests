@@ -192,7 +192,7 @@ fn moved_to_peak(entry: Entry, year: Year) -> Estimate {
     .filter(reading => reading.adjustment is :adjusted(_, _))
     .map(reading => Count { ..reading.count, date })
   timing = timings_of("date,plot,nests\n{date},P,1\n").get(year.season)
-  survey.survey_patch(found.patch, moved, timing, 5).estimate else panic("it's the peak")
+  survey.survey_patch(found.patch, moved, timing, 5).at_peak?.estimate else panic("it's the peak")
 }
 
 fn expect_range_of(figures: [Entry], year: Year, row: Str) {

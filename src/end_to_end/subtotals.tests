@@ -306,8 +306,8 @@ fn plain_subtotal(masks: [Int], year: Year, census: Census, text: Str) -> List<T
   var figures = List<Entry>()
   for mask in masks {
     own = year.surveys.first_where(found => found.patch.name == "M{mask}")
-    if own?.estimate is some(estimate) {
-      figures.push(Entry { name: "M{mask}", ground: Set(), estimate, basis: :adjusted })
+    if own?.at_peak?.estimate is some(estimate) {
+      figures.push(Entry { name: "M{mask}", ground: Set(), estimate, basis: :adjusted(estimate) })
     } else {
       figures.append(year.tally.entries.filter(entry => (mask_in(entry.name) | mask) == mask))
     }
