@@ -14,9 +14,7 @@ import ./tally { Tally }
 // recorded. Without one, they're the estimates at the peak.
 pub data Layouts { day: time.Date?, higher: Tally, lower: Tally }
 
-pub fn Layouts.sides(self) -> (Figure, Figure) {
-  (merged.sum_of(@higher, @day), merged.sum_of(@lower, @day))
-}
+pub fn Layouts.sides(self) -> (Figure, Figure) { (figures.sum_of(@higher), figures.sum_of(@lower)) }
 
 // The patch that a disagreement is listed under. To list it under each would take the square of
 // their number.
@@ -33,7 +31,7 @@ pub spec fn Layouts.is_justified(self, surveys: [Survey], tolerance: Percent) ->
     and (every piece: Piece {
       not holds(@higher.entries, piece) or holds(@lower.entries, piece)
     })
-    and (@day is not none or every entry in @lower.entries { entry.basis is not :unadjusted })
+    and every entry in @lower.entries { entry.basis is not :unadjusted | :least_pairs }
 }
 
 spec fn are_own(entries: [Entry], surveys: [Survey], day: time.Date?) -> Bool {
@@ -71,7 +69,7 @@ fn excess(
 
   (high, low) = (entries_of(inner, surveys, day), entries_of(outer, surveys, day))
   (higher, lower) = (Tally.of(ground_of(low), high), Tally.of(ground_of(high), low))
-  (above, below) = (merged.sum_of(higher, day), merged.sum_of(lower, day))
+  (above, below) = (figures.sum_of(higher), figures.sum_of(lower))
   if above.pairs <= below.pairs or not figures.conflict(above, below, tolerance) { return none }
   Layouts { day, higher, lower }
 }

@@ -12,6 +12,9 @@ pub type Basis =
   | adjusted(unscaled: Estimate)
   | unadjusted      // It was counted, but only the most nests that were seen are known.
   | filled(Method)  // It wasn't counted, but estimated.
+  // These two are only for comparing counts, and never go into a total.
+  | on_day          // It's the mean of one day's counts, as they were recorded.
+  | least_pairs     // It's the fewest pairs that the patch's counts allow, adjusted or not.
 
 pub type Method = from_counts(Projection) | from_area(Measurement)
 
@@ -23,6 +26,8 @@ pub data Projection { season: Season, scaled: Ground, subtracted: Ground }
 pub data Measurement { season: Season, area: SquareMetres, density: Frozen<Density> }
 
 pub data Entry { name: Text, ground: Ground, estimate: Estimate, basis: Basis }
+
+pub fn Entry.is_minimum(self) -> Bool { @basis is :unadjusted | :least_pairs }
 
 pub spec fn is_among(entry: Entry, entries: [Entry]) -> Bool {
   any other in entries { identical(other, entry) }

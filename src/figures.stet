@@ -1,6 +1,7 @@
 // When two figures for the same ground disagree.
 
 import ./survey { Percent }
+import ./tally { Tally }
 
 // Two figures are too far apart if the gap is more than the tolerance's share of their mean.
 fn is_beyond(a: Int, b: Int, tolerance: Percent) -> Bool {
@@ -11,6 +12,11 @@ fn is_beyond(a: Int, b: Int, tolerance: Percent) -> Bool {
 
 // A count that couldn't be adjusted only gives a minimum for the peak.
 pub data Figure { pairs: Int, is_minimum: Bool = false }
+
+// A tally that lacks some of its ground is only a minimum too.
+pub fn sum_of(tally: Tally) -> Figure {
+  Figure { pairs: tally.total().pairs, is_minimum: not tally.is_complete() }
+}
 
 // A minimum can show that another figure is too low, but never that it's too high.
 pub fn conflict(a: Figure, b: Figure, tolerance: Percent) -> Bool {

@@ -45,7 +45,7 @@ fn minimums_by_rank(surveys: [Survey]) -> List<Entry> {
 
 fn minimum(found: Survey) -> Entry? {
   estimate = Estimate { pairs: try found.least_pairs() }
-  Entry { name: found.patch.name, ground: found.patch.ground, estimate, basis: :unadjusted }
+  Entry { name: found.patch.name, ground: found.patch.ground, estimate, basis: :least_pairs }
 }
 
 // The alphabetically first of a group's patches, which it's listed under.

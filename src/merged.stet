@@ -14,14 +14,7 @@ pub data Breakdown { day: time.Date?, whole: Entry, parts: Tally }
 // The whole's figure, and the sum of the parts. If only some of the parts were counted, they can
 // still show that the whole is too small.
 pub fn Breakdown.sides(self) -> (Figure, Figure) {
-  is_minimum = @day is none and @whole.basis is :unadjusted
-  (Figure { pairs: @whole.estimate.pairs, is_minimum }, sum_of(@parts, @day))
-}
-
-// What some patches show for a tally's ground, on a day or else at the peak.
-pub fn sum_of(parts: Tally, day: time.Date?) -> Figure {
-  is_short = if day is none { not parts.is_complete() } else { not parts.unknown().is_empty() }
-  Figure { pairs: parts.total().pairs, is_minimum: is_short }
+  (Figure { pairs: @whole.estimate.pairs, is_minimum: @whole.is_minimum() }, figures.sum_of(@parts))
 }
 
 // Of two names for the same ground, the one that a total prefers is taken as the whole.
@@ -50,12 +43,12 @@ pub proof fn one_name_is_the_whole(a: Survey, b: Survey) {
 }
 
 // Whether a whole is too far from the sum of some parts, by a figure that's more than a minimum.
-spec fn disagree(whole: Entry, parts: [Entry], day: time.Date?, tolerance: Percent) -> Bool {
+spec fn disagree(whole: Entry, parts: [Entry], tolerance: Percent) -> Bool {
   sum = parts.sum(part => part.estimate.pairs)
   if not too_far(whole.estimate.pairs, sum, tolerance) { return false }
-  if whole.estimate.pairs < sum { return day is not none or whole.basis is not :unadjusted }
+  if whole.estimate.pairs < sum { return whole.basis is not :unadjusted | :least_pairs }
   (every piece in whole.ground { parts.any(part => part.ground.has(piece)) })
-    and (day is not none or every part in parts { part.basis is not :unadjusted })
+    and every part in parts { part.basis is not :unadjusted | :least_pairs }
 }
 
 pub spec fn speaks_for(entry: Entry, found: Survey, day: time.Date?) -> Bool {
@@ -74,7 +67,7 @@ pub spec fn Breakdown.is_justified(
   tolerance: Percent,
 ) -> Bool {
   speaks_for(@whole, whole, @day)
-    and disagree(@whole, @parts.entries, @day, tolerance)
+    and disagree(@whole, @parts.entries, tolerance)
     and every entry in @parts.entries { is_of_part(entry, whole, surveys, @day) }
 }
 
@@ -95,7 +88,7 @@ spec fn is_off(whole: Survey, parts: [Survey], day: time.Date?, tolerance: Perce
   entry_of(whole, day) is some(entry)
     and not entries.is_empty()
     and can_all_be_taken(entries)
-    and disagree(entry, entries, day, tolerance)
+    and disagree(entry, entries, tolerance)
 }
 
 spec fn are_from_one_day(whole: Survey, parts: [Survey]) -> Bool {
@@ -197,7 +190,7 @@ fn mismatch(whole: Survey, parts: [Survey], day: time.Date?, tolerance: Percent)
 
 fn Breakdown.disagrees(self, tolerance: Percent) -> Bool {
   claim if identical(@parts.ground, @whole.ground) {
-    result == disagree(@whole, @parts.entries, @day, tolerance)
+    result == disagree(@whole, @parts.entries, tolerance)
   }
 
   (figure, sum) = @sides()
@@ -206,7 +199,7 @@ fn Breakdown.disagrees(self, tolerance: Percent) -> Bool {
 
 spec fn shows(found: Breakdown, whole: Survey, parts: [Survey], tolerance: Percent) -> Bool {
   speaks_for(found.whole, whole, found.day)
-    and disagree(found.whole, found.parts.entries, found.day, tolerance)
+    and disagree(found.whole, found.parts.entries, tolerance)
     and every entry in found.parts.entries {
       any part in parts { speaks_for(entry, part, found.day) }
     }

@@ -114,7 +114,7 @@ fn shortfall_on(ground: Ground, least: Size, tally: Tally, tolerance: Percent) -
   around = tally.overlapping(ground)
   prove can_all_be_taken(around)
   cover = Tally.of(ground, around)
-  allowed = Figure { pairs: cover.total().pairs, is_minimum: not cover.is_complete() }
+  allowed = figures.sum_of(cover)
   if not conflict(Figure { pairs: least, is_minimum: true }, allowed, tolerance) { return none }
   Shortfall { least, cover }
 }
@@ -126,7 +126,7 @@ spec fn falls_short(tally: Tally, ground: Ground, least: Int, tolerance: Percent
   least > pairs
     and too_far(least, pairs, tolerance)
     and (every piece in ground { around.any(entry => entry.ground.has(piece)) })
-    and every entry in around { entry.basis is not :unadjusted }
+    and every entry in around { entry.basis is not :unadjusted | :least_pairs }
 }
 
 spec fn is_above_total(found: Survey, tally: Tally, tolerance: Percent) -> Bool {

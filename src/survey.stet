@@ -244,7 +244,7 @@ spec fn displaces(entry: Entry, found: Survey) -> Bool {
   entry.ground.has_any(found.patch.ground) and match entry.basis {
     :adjusted(_) => is_as_large or found.at_peak is none
     :unadjusted => is_as_large and found.at_peak is none
-    :filled(_) => false
+    :filled(_) | :on_day | :least_pairs => false
   }
 }
 
@@ -287,7 +287,7 @@ pub fn Survey.entry_on(self, date: time.Date) -> Entry? {
     .map(reading => Int(reading.count.nests))
   if seen.is_empty() { return none }
   estimate = Estimate { pairs: (seen.sum() + seen.size / 2) / seen.size }
-  Entry { name: @patch.name, ground: @patch.ground, estimate, basis: :unadjusted }
+  Entry { name: @patch.name, ground: @patch.ground, estimate, basis: :on_day }
 }
 
 spec fn seen_on(found: Survey, date: time.Date) -> [Int] {
@@ -300,7 +300,7 @@ pub spec fn stands_for_day(entry: Entry, found: Survey, date: time.Date) -> Bool
   seen = seen_on(found, date)
   entry.name == found.patch.name
     and identical(entry.ground, found.patch.ground)
-    and entry.basis is :unadjusted
+    and entry.basis is :on_day
     and seen.size > 0
     and -seen.size <= 2 * (entry.estimate.pairs * seen.size - seen.sum()) <= seen.size
 }

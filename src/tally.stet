@@ -143,10 +143,9 @@ pub fn Tally.unknown(self) -> Ground {
 pub fn Tally.is_complete(self) -> Bool {
   claim result
     == ((every piece in @ground { @entries.any(entry => entry.ground.has(piece)) })
-      and every entry in @entries { entry.basis is not :unadjusted })
+      and every entry in @entries { entry.basis is not :unadjusted | :least_pairs })
 
-  @ground.all(piece => @holders.has(piece))
-    and @entries.all(entry => entry.basis is not :unadjusted)
+  @ground.all(piece => @holders.has(piece)) and @entries.all(entry => not entry.is_minimum())
 }
 
 pub fn Tally.total(self) -> Estimate {
