@@ -3,7 +3,7 @@
 import ./entry { Entry, ground_of, holds, is_among, pairs_in }
 import ./estimate { Estimate }
 import ./patches { Ground, Piece }
-import ./regions { cuts_none, is_in_one_region, is_whole_regions, region_of }
+import ./regions { is_in_one_region, is_whole_regions, region_of }
 import ./tally { Tally }
 
 // Patches from two seasons that are linked by the ground that they share. Either side may be empty.
@@ -35,7 +35,9 @@ pub spec fn is_comparable(ground: Ground, ours: Tally, theirs: Tally) -> Bool {
 }
 
 spec fn is_tiled(ground: Ground, entries: [Entry]) -> Bool {
-  cuts_none(ground, entries) and every piece in ground { holds(entries, piece) }
+  (every entry in entries {
+    ground.has_all(entry.ground) or not ground.has_any(entry.ground)
+  }) and every piece in ground { holds(entries, piece) }
 }
 
 // Sorts two seasons' adjusted counts into the smallest blocks that don't cut through a patch.
@@ -56,7 +58,8 @@ pub fn blocks(ours: Tally, theirs: Tally) -> List<Block> {
   (our_side, their_side) = (ours.adjusted(), theirs.adjusted())
   prove are_counted(our_side) and are_counted(their_side)
   prove are_from(our_side, ours) and are_from(their_side, theirs)
-  numbers = regions.number(our_side + their_side)
+  numbers =
+    regions.number(our_side.map(entry => entry.ground) + their_side.map(entry => entry.ground))
   found = Set.of(numbers.values()).keys()
   prove every _, region in numbers { found.has(region) }
   made = blocks_for(found, our_side, their_side, numbers)
@@ -126,8 +129,9 @@ fn blocks_for(
   theirs: [Entry],
   numbers: Map<Piece, Size>,
 ) -> List<Block> {
-  proved require are_counted(ours), every entry in ours { is_in_one_region(entry, numbers) }
-  proved require are_counted(theirs), every entry in theirs { is_in_one_region(entry, numbers) }
+  proved require are_counted(ours), every entry in ours { is_in_one_region(entry.ground, numbers) }
+  proved require are_counted(theirs),
+    every entry in theirs { is_in_one_region(entry.ground, numbers) }
   claim result.size == found.size
   claim every at in 0..found.size { is_block_of(result[at], found[at], ours, theirs, numbers) }
 
@@ -180,10 +184,10 @@ spec fn is_share(share: [Entry], region: Size, side: [Entry], numbers: Map<Piece
 }
 
 fn by_region(side: [Entry], numbers: Map<Piece, Size>) -> Map<Size?, List<Entry>> {
-  proved require are_counted(side), every entry in side { is_in_one_region(entry, numbers) }
+  proved require are_counted(side), every entry in side { is_in_one_region(entry.ground, numbers) }
   claim every region: Size { is_share(result.get(region) else [], region, side, numbers) }
 
-  side.group_by(entry => region_of(entry, numbers))
+  side.group_by(entry => region_of(entry.ground, numbers))
 }
 
 // Equivalent ground in two seasons.

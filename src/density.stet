@@ -1,10 +1,10 @@
 // How densely a season's pairs nest on the ground that was both counted and mapped.
 
-import ./compare
 import ./entry { Entry, ground_of, pairs_in }
 import ./estimate { Estimate }
-import ./mappings { Mapping, SquareMetres }
-import ./patches { Ground }
+import ./mappings { MappedPatch, Mapping, SquareMetres }
+import ./patches { Ground, Piece }
+import ./regions { region_of }
 import ./sheet { Nests }
 import ./tally { Tally }
 
@@ -24,12 +24,7 @@ pub data Density {
 
 // This is none with fewer than two groups, or no pairs in them.
 pub fn find_density(tally: Tally, mapping: Mapping) -> Density? {
-  matches = compare.equivalent_ground(tally, outline(mapping, tally.ground))
-  groups = matches.map(one => Group {
-    pairs: pairs_in(one.ours).pairs,
-    area: one.theirs.sum(entry => Int(mapping.patches[entry.name].area)),
-  })
-
+  (groups, counted) = find_groups(tally.adjusted(), mapping.patches.values())
   all = Group { pairs: groups.sum(group => group.pairs), area: groups.sum(group => group.area) }
   if groups.size < 2 or all.pairs == 0 { return none }
   Density {
@@ -37,20 +32,28 @@ pub fn find_density(tally: Tally, mapping: Mapping) -> Density? {
     area: all.area,
     groups: groups.size,
     spread: find_spread(groups, all),
-    counted: ground_of(matches.flat_map(one => one.ours)),
+    counted,
   }
 }
 
-// The mapped patches as if they'd been counted, so that they line up as another season's would.
-fn outline(mapping: Mapping, colony: Ground) -> Tally {
-  entries = mapping.patches.map((name, patch) => Entry {
-    name,
-    ground: patch.ground,
-    estimate: Estimate {},
-    basis: :adjusted(Estimate {}),
-  })
+// Returns the smallest groups, and all of their ground.
+fn find_groups(counts: [Entry], mapped: [MappedPatch]) -> (List<Group>, Ground) {
+  numbers = regions.number(counts.map(entry => entry.ground) + mapped.map(patch => patch.ground))
+  mapped_in = mapped.group_by(patch => region_of(patch.ground, numbers))
+  var groups = List<Group>(), counted = Set<Piece>()
+  for region, entries in counts.group_by(entry => region_of(entry.ground, numbers)) {
+    patches = mapped_in.get(region) else continue
+    ground = ground_of(entries)
+    if ground != Set.of(patches.flat_map(patch => patch.ground.keys())) { continue }
+    groups.push(Group {
+      pairs: pairs_in(entries).pairs,
+      area: patches.sum(patch => Int(patch.area)),
+    })
 
-  Tally.of(colony, entries)
+    counted.add_all(ground)
+  }
+
+  (groups, counted)
 }
 
 fn Group.density(self) -> F64 { F64(@pairs) / F64(@area) }

@@ -18,8 +18,9 @@ pub fn groups(surveys: [Survey], total: Tally) -> List<Tally> {
   left_out = surveys.filter(found => not used.has(found.patch.name))
   taken = Tally.of(total.ground, minimums_by_rank(left_out)).entries
   prove are_minimums(taken, surveys) and tally.can_all_be_taken(taken)
-  numbers = regions.number(taken + total.entries)
-  linked = taken.group_by(entry => region_of(entry, numbers))
+  numbers =
+    regions.number(taken.map(entry => entry.ground) + total.entries.map(entry => entry.ground))
+  linked = taken.group_by(entry => region_of(entry.ground, numbers))
   var made = List<Tally>()
   for _, counts in linked {
     prove every entry in counts { is_among(entry, taken) }

@@ -1,20 +1,19 @@
 // Finds the smallest regions of ground whose borders cut through no patch.
 
 import graph
-import ./entry { Entry }
 import ./patches { Ground, Piece }
 
-// Numbers each piece of the entries' ground by its region.
-pub fn number(entries: [Entry]) -> Map<Piece, Size> {
-  claim every entry in entries { is_in_one_region(entry, result) }
+// Numbers each piece of some patches by its region. Each patch is given as its ground.
+pub fn number(patches: [Ground]) -> Map<Piece, Size> {
+  claim every patch in patches { is_in_one_region(patch, result) }
 
   // No region could be divided without cutting through a patch.
   claim every ground: Ground {
-    if cuts_none(ground, entries) { is_whole_regions(ground, result) }
+    if cuts_none(ground, patches) { is_whole_regions(ground, result) }
   }
 
-  (links, first_holder) = link(entries)
-  roots = links.labels(entries.size)
+  (links, first_holder) = link(patches)
+  roots = links.labels(patches.size)
   var regions = Map<Piece, Size>()
   for piece, holder in first_holder {
     invariant every other: Piece {
@@ -32,45 +31,45 @@ pub fn number(entries: [Entry]) -> Map<Piece, Size> {
   regions
 }
 
-pub fn region_of(entry: Entry, numbers: Map<Piece, Size>) -> Size? {
-  claim if is_in_one_region(entry, numbers) {
-    every piece in entry.ground { numbers.get(piece) == result }
+pub fn region_of(patch: Ground, numbers: Map<Piece, Size>) -> Size? {
+  claim if is_in_one_region(patch, numbers) {
+    every piece in patch { numbers.get(piece) == result }
   }
 
-  for piece in entry.ground { return numbers.get(piece) }
+  for piece in patch { return numbers.get(piece) }
   none
 }
 
-// Joins each entry to the first that has any of its pieces.
-fn link(entries: [Entry]) -> (graph.UnionFind, Map<Piece, Size>) {
-  claim are_holders(result.1, entries)
-  claim every at in 0..entries.size {
-    every piece in entries[at].ground { is_linked(at, piece, result.0, result.1) }
+// Joins each patch to the first that has any of its pieces.
+fn link(patches: [Ground]) -> (graph.UnionFind, Map<Piece, Size>) {
+  claim are_holders(result.1, patches)
+  claim every at in 0..patches.size {
+    every piece in patches[at] { is_linked(at, piece, result.0, result.1) }
   }
 
   claim every ground: Ground {
-    if cuts_none(ground, entries) { keeps_sides(result.0, entries, ground) }
+    if cuts_none(ground, patches) { keeps_sides(result.0, patches, ground) }
   }
 
   var links = graph.UnionFind.new(), first_holder = Map<Piece, Size>()
-  for at, entry in entries {
-    invariant are_holders(first_holder, entries)
+  for at, patch in patches {
+    invariant are_holders(first_holder, patches)
     invariant every done in 0..at {
-      every piece in entries[done].ground { is_linked(done, piece, links, first_holder) }
+      every piece in patches[done] { is_linked(done, piece, links, first_holder) }
     }
 
-    for piece in entry.ground {
-      invariant are_holders(first_holder, entries)
+    for piece in patch {
+      invariant are_holders(first_holder, patches)
       invariant every done in 0..at {
-        every other in entries[done].ground { is_linked(done, other, links, first_holder) }
+        every other in patches[done] { is_linked(done, other, links, first_holder) }
       }
 
-      invariant every other in entry.ground {
+      invariant every other in patch {
         _rest.has(other) or is_linked(at, other, links, first_holder)
       }
 
       invariant every ground: Ground {
-        if cuts_none(ground, entries) { keeps_sides(links, entries, ground) }
+        if cuts_none(ground, patches) { keeps_sides(links, patches, ground) }
       }
 
       _ = links.union(at, first_holder.get_or_insert(piece, at))
@@ -80,8 +79,8 @@ fn link(entries: [Entry]) -> (graph.UnionFind, Map<Piece, Size>) {
   (links, first_holder)
 }
 
-spec fn are_holders(holders: Map<Piece, Size>, entries: [Entry]) -> Bool {
-  every piece, at in holders { at < entries.size and entries[at].ground.has(piece) }
+spec fn are_holders(holders: Map<Piece, Size>, patches: [Ground]) -> Bool {
+  every piece, at in holders { at < patches.size and patches[at].has(piece) }
 }
 
 spec fn is_linked(
@@ -93,27 +92,25 @@ spec fn is_linked(
   holders.get(piece) is some(holder) and links.smallest_in_set(holder) == links.smallest_in_set(at)
 }
 
-// Whether the entries that are linked are all in the ground, or all outside it.
-spec fn keeps_sides(links: graph.UnionFind, entries: [Entry], ground: Ground) -> Bool {
-  every a in 0..entries.size {
-    every b in 0..entries.size {
+// Whether the patches that are linked are all in the ground, or all outside it.
+spec fn keeps_sides(links: graph.UnionFind, patches: [Ground], ground: Ground) -> Bool {
+  every a in 0..patches.size {
+    every b in 0..patches.size {
       links.smallest_in_set(a) != links.smallest_in_set(b)
-        or ground.has_any(entries[a].ground) == ground.has_any(entries[b].ground)
+        or ground.has_any(patches[a]) == ground.has_any(patches[b])
     }
   }
 }
 
-pub spec fn is_in_one_region(entry: Entry, regions: Map<Piece, Size>) -> Bool {
-  every a in entry.ground {
-    regions.has(a) and every b in entry.ground { regions.get(a) == regions.get(b) }
+pub spec fn is_in_one_region(patch: Ground, regions: Map<Piece, Size>) -> Bool {
+  every a in patch {
+    regions.has(a) and every b in patch { regions.get(a) == regions.get(b) }
   }
 }
 
-// Whether each entry is wholly in the ground, or wholly outside it.
-pub spec fn cuts_none(ground: Ground, entries: [Entry]) -> Bool {
-  every entry in entries {
-    ground.has_all(entry.ground) or not ground.has_any(entry.ground)
-  }
+// Whether each patch is wholly in the ground, or wholly outside it.
+pub spec fn cuts_none(ground: Ground, patches: [Ground]) -> Bool {
+  every patch in patches { ground.has_all(patch) or not ground.has_any(patch) }
 }
 
 pub spec fn is_whole_regions(ground: Ground, regions: Map<Piece, Size>) -> Bool {
