@@ -96,7 +96,11 @@ pub fn take_census(
   claim every comparison in result.comparisons { is_among_years(comparison, result.years) }
 
   seasons = count_seasons(atlas, counts, timings, settings.count_error)
-  tallies = seasons.map(work => (work.season, work.tally, survey.empty_ground(work.surveys)))
+  sources = seasons.map(work => Source {
+    season: work.season,
+    tally: Frozen.of(work.tally),
+    empty: Frozen.of(survey.empty_ground(work.surveys)),
+  })
 
   var years = List<Year>()
   for work in take seasons {
@@ -105,7 +109,7 @@ pub fn take_census(
     }
 
     peak = timings.get(work.season)?.peak
-    years.push(complete_year(work, peak, tallies, mappings, atlas, settings.tolerance))
+    years.push(complete_year(work, peak, sources, mappings, atlas, settings.tolerance))
   }
 
   comparisons = compare_all(years, settings.baseline, atlas)
@@ -168,12 +172,12 @@ spec fn is_checked(year: Year, tolerance: Percent) -> Bool {
     and not recount.is_misleading(year.tally, year.surveys, year.recounts, tolerance)
 }
 
-// Fills in the gaps from the other seasons' `tallies`, each of which comes with the ground that it
-// found empty, and what's left from the `mappings`. Only then can the total be checked.
+// Fills in the gaps from the other seasons, and what's left from the `mappings`. Only then can the
+// total be checked.
 fn complete_year(
   take work: Fieldwork,
   peak: Peak?,
-  tallies: [(Season, Tally, Ground)],
+  sources: [Source],
   mappings: [Mapping],
   atlas: Atlas,
   tolerance: Percent,
@@ -182,16 +186,9 @@ fn complete_year(
   proved require is_tallied(work, atlas)
   claim is_added_up(result, atlas) and is_checked(result, tolerance)
 
-  var sources = List<Source>()
-  for one in tallies {
-    sources.push(Source { season: one.0, tally: one.1, empty: one.2 })
-  }
-
-  others = sources.filter(source => source.season != work.season)
-
   var tally = copy work.tally
   named = atlas.patches(work.season)
-  fill.fill_gaps(edit tally, work.season, others, named)
+  fill.fill_gaps(edit tally, work.season, sources, named)
   fill.fill_from_area(edit tally, work.season, mappings, sources, named)
   recounts = recount.find_recounts(work.surveys, tally, tolerance)
   proof recount.never_misleads(tally, work.surveys, recounts, tolerance)

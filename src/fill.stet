@@ -13,29 +13,37 @@ import ./tally { Tally }
 // A patch is taken to stray from the colony's trend by at least this share in a year.
 const least_yearly_drift = 0.1
 
-// `empty` is the ground that the season found empty, even by a count that its total leaves out.
-pub data Source { season: Season, tally: read Tally, empty: read Ground }
+// A season that has counts, as the estimates for any season see it. Each season sorts them all, so
+// the large fields are shared and not copied.
+pub data Source {
+  season: Season,
+  tally: Frozen<Tally>,   // its total, before any gap is filled
+  empty: Frozen<Ground>,  // the ground that it found empty, even by a count that's left out
+}
 
-// Each gap takes the nearest season that can fill it, and the earlier of two that are equally near.
-// `named` are this season's patches.
+// Estimates try the nearest season first, and the earlier of two that are equally near.
+fn nearest_first(other: Season, season: Season) -> (Int, Season) { ((other - season).abs(), other) }
+
+// Each gap takes the nearest other season that can fill it. `named` are this season's patches.
 pub fn fill_gaps(edit tally: Tally, season: Season, sources: [Source], named: [Patch]) {
   claim only_fills(old tally, tally, sources)
 
   // Ground that was empty in a nearer season can't be judged by the pairs that it held in a
   // farther.
   var last_seen_empty = Set<Piece>()
-  for source in sources.sorted_by(other => ((other.season - season).abs(), other.season)) {
+  for source in sources.sorted_by(other => nearest_first(other.season, season)) {
     invariant only_fills(old tally, tally, sources)
 
+    if source.season == season { continue }
     prove any other in sources { identical(other, source) }
     unknown = tally.unknown().difference(last_seen_empty)
     if unknown.is_empty() { return }
-    last_seen_empty.add_all(source.empty)
-    blocks = compare.blocks(tally, source.tally)
+    last_seen_empty.add_all(source.empty.value)
+    blocks = compare.blocks(tally, source.tally.value)
     trend = find_trend(compare.matches(blocks), (source.season - season).abs())
     for block in blocks {
       ground = gap_in(block) else continue
-      if not unknown.has_all(ground) or source.empty.has_all(ground) { continue }
+      if not unknown.has_all(ground) or source.empty.value.has_all(ground) { continue }
       estimate = project(block, trend else continue) else continue
       name = name_of(ground, named)
       from = Projection {
@@ -129,31 +137,31 @@ fn project(block: Block, trend: Trend) -> Estimate? {
   }
 }
 
-// Each mapped patch that's wholly unknown takes the nearest mapping that can fill it, and the
-// earlier of two that are equally near. `seasons` are all that have counts, including this one.
+// Each mapped patch that's wholly unknown takes the nearest mapping that can fill it. `named` are
+// this season's patches.
 pub fn fill_from_area(
   edit tally: Tally,
   season: Season,
   mappings: [Mapping],
-  seasons: [Source],
+  sources: [Source],
   named: [Patch],
 ) {
   claim only_appends(old tally, tally)
   claim every at in (old tally).entries.size..tally.entries.size {
     is_mapped(tally.entries[at], tally.ground, mappings)
-      and was_not_empty(tally.entries[at], season, seasons)
+      and was_not_empty(tally.entries[at], season, sources)
   }
 
-  for mapping in mappings.sorted_by(one => ((one.season - season).abs(), one.season)) {
+  for mapping in mappings.sorted_by(one => nearest_first(one.season, season)) {
     invariant only_appends(old tally, tally)
     invariant every at in (old tally).entries.size..tally.entries.size {
       is_mapped(tally.entries[at], tally.ground, mappings)
-        and was_not_empty(tally.entries[at], season, seasons)
+        and was_not_empty(tally.entries[at], season, sources)
     }
 
     prove any other in mappings { identical(other, mapping) }
     open =
-      tally.unknown().difference(empty_within((mapping.season - season).abs(), season, seasons))
+      tally.unknown().difference(empty_within((mapping.season - season).abs(), season, sources))
     gaps = mapping.patches.values().filter(patch => open.has_all(patch.ground))
     if gaps.is_empty() { continue }
     found = Frozen.of(density.find_density(tally, mapping) else continue)
@@ -161,7 +169,7 @@ pub fn fill_from_area(
       invariant only_appends(old tally, tally)
       invariant every at in (old tally).entries.size..tally.entries.size {
         is_mapped(tally.entries[at], tally.ground, mappings)
-          and was_not_empty(tally.entries[at], season, seasons)
+          and was_not_empty(tally.entries[at], season, sources)
       }
 
       estimate = found.value.estimate(gap.area) else continue
@@ -169,7 +177,7 @@ pub fn fill_from_area(
       name = name_of(gap.ground, named)
       entry = Entry { name, ground: gap.ground, estimate, basis: :filled(:from_area(from)) }
       prove is_mapped(entry, tally.ground, mappings)
-      prove was_not_empty(entry, season, seasons)
+      prove was_not_empty(entry, season, sources)
       _ = tally.add(entry)
     }
   }
@@ -196,24 +204,24 @@ pub spec fn is_mapped(entry: Entry, colony: Ground, mappings: [Mapping]) -> Bool
 }
 
 // The harm of an old map: pairs on ground that the team has since found empty.
-pub spec fn was_not_empty(entry: Entry, season: Season, seasons: [Source]) -> Bool {
-  entry.basis is :filled(:from_area(from)) and every source in seasons {
+pub spec fn was_not_empty(entry: Entry, season: Season, sources: [Source]) -> Bool {
+  entry.basis is :filled(:from_area(from)) and every source in sources {
     apart(source.season, season) > apart(from.season, season)
-      or not source.empty.has_any(entry.ground)
+      or not source.empty.value.has_any(entry.ground)
   }
 }
 
 spec fn apart(a: Season, b: Season) -> Int { max(a - b, b - a) }
 
 // The ground that was counted as empty at most this many years before or after `season`.
-fn empty_within(years: Int, season: Season, seasons: [Source]) -> Ground {
-  claim every source in seasons {
-    apart(source.season, season) > years or result.has_all(source.empty)
+fn empty_within(years: Int, season: Season, sources: [Source]) -> Ground {
+  claim every source in sources {
+    apart(source.season, season) > years or result.has_all(source.empty.value)
   }
 
   var empty = Set<Piece>()
-  for source in seasons {
-    if (source.season - season).abs() <= years { empty.add_all(source.empty) }
+  for source in sources {
+    if (source.season - season).abs() <= years { empty.add_all(source.empty.value) }
   }
 
   empty

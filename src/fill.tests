@@ -8,15 +8,14 @@ type Counts = List<(Text, Nests)>
 
 fn filled_tally(now: Counts, others: [(Season, Counts)]) -> Tally {
   var tally = tally_from(now)
-  tallies = others.map(((_, counts)) => tally_from(counts))
-  empties = others.map(((_, counts)) => {
-    survey.empty_ground(counts.map(((name, nests)) => survey_of([count(name, 2, nests)])))
+  sources = others.map(((season, counts)) => {
+    surveys = counts.map(((name, nests)) => survey_of([count(name, 2, nests)]))
+    Source {
+      season,
+      tally: Frozen.of(tally_from(counts)),
+      empty: Frozen.of(survey.empty_ground(surveys)),
+    }
   })
-
-  var sources = List<Source>()
-  for at, other in tallies {
-    sources.push(Source { season: others[at].0, tally: other, empty: empties[at] })
-  }
 
   fill_gaps(edit tally, 2024, sources, ["a", "b", "c"].map(name => patch(name)))
   tally
@@ -176,18 +175,16 @@ type Areas = List<(Text, SquareMetres)>
 // mapping gives those 100 m² each, and `empties` has the ground that some seasons found empty.
 fn area_fills(mapped: [(Season, Areas)], empties: [(Season, Str)] = []) -> List<Text> {
   counted = tally_of([("a", 100), ("b", 100)])
-  grounds = empties.map(((_, name)) => patch(name).ground)
-  var seasons = List<Source>()
-  for at, empty in grounds {
-    seasons.push(Source { season: empties[at].0, tally: counted, empty })
-  }
+  sources = empties.map(((season, name)) => {
+    Source { season, tally: Frozen.of(counted), empty: Frozen.of(patch(name).ground) }
+  })
 
   mappings = mapped.map(((season, areas)) => {
     mapping_of(season, areas.map(((name, area)) => (name[..], area)) + [("a", 100), ("b", 100)])
   })
 
   var tally = copy counted
-  fill_from_area(edit tally, 2024, mappings, seasons, ["c", "d", "ef"].map(name => patch(name)))
+  fill_from_area(edit tally, 2024, mappings, sources, ["c", "d", "ef"].map(name => patch(name)))
   tally.entries.filter_map(entry => {
     :filled(:from_area(from)) = entry.basis else return none
     "{entry.name} {entry.estimate.pairs} from {from.season}"
