@@ -188,8 +188,7 @@ fn complete_year(
 
   var tally = copy work.tally
   named = atlas.patches(work.season)
-  fill.fill_gaps(edit tally, work.season, sources, named)
-  fill.fill_from_area(edit tally, work.season, mappings, sources, named)
+  fill.fill_gaps(edit tally, work.season, sources, mappings, named)
   recounts = recount.find_recounts(work.surveys, tally, tolerance)
   proof recount.never_misleads(tally, work.surveys, recounts, tolerance)
   prove has_every_count(tally, work.surveys)

@@ -1,6 +1,5 @@
 import random
-import ./fixtures { count, mapping_of, patch, survey_of, tally_of }
-import ./mappings { SquareMetres }
+import ./fixtures { count, patch, survey_of, tally_of }
 import ./sheet { Nests }
 import ./survey
 
@@ -17,7 +16,7 @@ fn filled_tally(now: Counts, others: [(Season, Counts)]) -> Tally {
     }
   })
 
-  fill_gaps(edit tally, 2024, sources, ["a", "b", "c"].map(name => patch(name)))
+  fill_from_counts(edit tally, 2024, sources, ["a", "b", "c"].map(name => patch(name)))
   tally
 }
 
@@ -165,55 +164,4 @@ test "however boundaries move, ground that was last seen empty gets no estimate"
       expect season == 2023 or not entry.ground.any(piece => was_empty(piece, near))
     }
   }
-}
-
-// ## From area
-
-type Areas = List<(Text, SquareMetres)>
-
-// Says what was filled in from area for 2024, which counted 100 pairs on each of a and b. Every
-// mapping gives those 100 m² each, and `empties` has the ground that some seasons found empty.
-fn area_fills(mapped: [(Season, Areas)], empties: [(Season, Str)] = []) -> List<Text> {
-  counted = tally_of([("a", 100), ("b", 100)])
-  sources = empties.map(((season, name)) => {
-    Source { season, tally: Frozen.of(counted), empty: Frozen.of(patch(name).ground) }
-  })
-
-  mappings = mapped.map(((season, areas)) => {
-    mapping_of(season, areas.map(((name, area)) => (name[..], area)) + [("a", 100), ("b", 100)])
-  })
-
-  var tally = copy counted
-  fill_from_area(edit tally, 2024, mappings, sources, ["c", "d", "ef"].map(name => patch(name)))
-  tally.entries.filter_map(entry => {
-    :filled(:from_area(from)) = entry.basis else return none
-    "{entry.name} {entry.estimate.pairs} from {from.season}"
-  })
-}
-
-test "the nearest mapping is used, and the earlier one in a tie" {
-  mapped: List<(Season, Areas)> = [
-    (2020, [("c", 1), ("d", 1), ("ef", 20)]),
-    (2025, [("c", 25), ("d", 35)]),
-    (2023, [("c", 23)]),
-  ]
-  expect area_fills(mapped) == ["c 23 from 2023", "d 35 from 2025", "ef 20 from 2020"]
-}
-
-test "a mapped patch that's only partly unknown gets no estimate" {
-  expect area_fills([(2024, [("c", 5)]), (2023, [("cd", 50)])]) == ["c 5 from 2024"]
-}
-
-test "mapped ground that the colony spread to later isn't filled in" {
-  expect area_fills([(2025, [("z", 50), ("cy", 50)])]) == []
-}
-
-test "an estimate from area is named by this season's patches" {
-  expect area_fills([(2020, [("cde", 50)])]) == ["c + d + ground e 50 from 2020"]
-}
-
-test "ground that was empty in a season at least as near as the mapping's gets no estimate" {
-  mapped: List<(Season, Areas)> = [(2022, [("cd", 50)])]
-  expect area_fills(mapped, [(each(2022..=2026), "de")]) == []
-  expect area_fills(mapped, [(each(2021, 2027), "de")]) == ["c + d 50 from 2022"]
 }
