@@ -2,6 +2,7 @@
 
 import ./compare { Match }
 import ./counts { Count }
+import ./disputes
 import ./entry { Entry, ground_of, holds, is_among }
 import ./fill { Source }
 import ./mappings { Mapping }
@@ -193,7 +194,7 @@ fn complete_year(
   proof recount.never_misleads(tally, work.surveys, recounts, tolerance)
   prove has_every_count(tally, work.surveys)
   unknown = patches.name_areas(tally.unknown(), named)
-  disputed = recount.disputed_ground(work.surveys, recounts)
+  disputed = disputes.disputed_ground(work.surveys, recounts)
   Year { season: work.season, peak, surveys: work.surveys, tally, recounts, disputed, unknown }
 }
 

@@ -1,14 +1,16 @@
 // Finds the counts of the same ground that disagree beyond the tolerance.
 
 import time
+import ./against_total {
+  Shortfall, Surplus, belies_total, is_above_total, is_below_total, is_group_above_total,
+}
 import ./crossing { Layouts }
-import ./entry { Entry, ground_of, pairs_in }
 import ./figures { Figure, conflict, too_far }
 import ./leftover
 import ./merged { Breakdown }
 import ./patches { Ground, Piece }
 import ./survey { Percent, Reading, Survey }
-import ./tally { Tally, can_all_be_taken }
+import ./tally { Tally }
 
 // What two repeat counts say. On the same day they're compared as they were recorded, which needs
 // no plots. On different days they're compared at the peak, so that lost nests aren't a fault.
@@ -87,92 +89,6 @@ fn worst_repeat(readings: [Reading], tolerance: Percent) -> Repeat? {
   }
 
   worst
-}
-
-// Some counts show at least `least` pairs, but the total has fewer on the ground that holds them.
-pub data Shortfall { least: Int, cover: Tally }
-
-// A count that's left out of the total still shows how many pairs there were. The figures that
-// stand in for it may cover more ground, so they can only be found too low.
-fn against_total(found: Survey, tally: Tally, tolerance: Percent) -> Shortfall? {
-  claim (result is not none) == is_above_total(found, tally, tolerance)
-
-  shortfall_on(found.patch.ground, try found.least_pairs(), tally, tolerance)
-}
-
-// Where the total has only counts, they've been compared as layouts, so this is only for estimates.
-fn group_against_total(group: Tally, tally: Tally, tolerance: Percent) -> Shortfall? {
-  claim (result is not none) == is_group_above_total(group, tally, tolerance)
-
-  if not tally.overlapping(group.ground).any(entry => entry.basis is :filled(_)) { return none }
-  shortfall_on(group.ground, group.total().pairs, tally, tolerance)
-}
-
-fn shortfall_on(ground: Ground, least: Size, tally: Tally, tolerance: Percent) -> Shortfall? {
-  claim (result is not none) == falls_short(tally, ground, least, tolerance)
-
-  around = tally.overlapping(ground)
-  prove can_all_be_taken(around)
-  cover = Tally.of(ground, around)
-  allowed = figures.sum_of(cover)
-  if not conflict(Figure { pairs: least, is_minimum: true }, allowed, tolerance) { return none }
-  Shortfall { least, cover }
-}
-
-// Whether the total has full figures for all of some ground, and they're too few for `least`.
-spec fn falls_short(tally: Tally, ground: Ground, least: Int, tolerance: Percent) -> Bool {
-  around = tally.entries.filter(entry => entry.ground.has_any(ground))
-  pairs = around.sum(entry => entry.estimate.pairs)
-  least > pairs
-    and too_far(least, pairs, tolerance)
-    and (every piece in ground { around.any(entry => entry.ground.has(piece)) })
-    and every entry in around { entry.basis is not :unadjusted | :least_pairs }
-}
-
-spec fn is_above_total(found: Survey, tally: Tally, tolerance: Percent) -> Bool {
-  found.least_pairs() is some(least) and falls_short(tally, found.patch.ground, least, tolerance)
-}
-
-spec fn is_group_above_total(group: Tally, tally: Tally, tolerance: Percent) -> Bool {
-  around = tally.entries.filter(entry => entry.ground.has_any(group.ground))
-  around.any(entry => entry.basis is :filled(_))
-    and falls_short(
-      tally,
-      group.ground,
-      group.entries.sum(entry => entry.estimate.pairs),
-      tolerance,
-    )
-}
-
-// A patch was counted at `pairs`, but the total has more on ground that's inside it.
-pub data Surplus { pairs: Int, inside: List<Entry> }
-
-// Counts inside the patch have been checked as its parts, so this is only for estimates.
-fn against_estimates(found: Survey, tally: Tally, tolerance: Percent) -> Surplus? {
-  claim (result is not none) == is_below_total(found, tally, tolerance)
-
-  own = Figure { pairs: try found.at_peak?.estimate.pairs }
-  inside = tally.inside(found.patch.ground)
-  if not inside.any(entry => entry.basis is :filled(_)) { return none }
-  sum = Figure { pairs: pairs_in(inside).pairs, is_minimum: true }
-  if not conflict(own, sum, tolerance) { return none }
-  Surplus { pairs: own.pairs, inside }
-}
-
-// Whether the total has far more pairs inside a patch, some of them estimated, than it was counted
-// at.
-spec fn is_below_total(found: Survey, tally: Tally, tolerance: Percent) -> Bool {
-  around = tally.entries.filter(entry => entry.ground.has_any(found.patch.ground))
-  inside = around.filter(entry => found.patch.ground.has_all(entry.ground))
-  pairs = inside.sum(entry => entry.estimate.pairs)
-  found.at_peak?.estimate is some(own)
-    and own.pairs < pairs
-    and too_far(own.pairs, pairs, tolerance)
-    and inside.any(entry => entry.basis is :filled(_))
-}
-
-spec fn belies_total(found: Survey, tally: Tally, tolerance: Percent) -> Bool {
-  is_above_total(found, tally, tolerance) or is_below_total(found, tally, tolerance)
 }
 
 pub type Reason =
@@ -365,9 +281,9 @@ pub fn find_recounts(surveys: [Survey], tally: Tally, tolerance: Percent) -> Lis
     }
 
     if flagged.has_all(found.patch.ground) { continue }
-    if against_total(found, tally, tolerance) is some(shortfall) {
+    if against_total.shortfall(found, tally, tolerance) is some(shortfall) {
       recounts.push(Recount { patch: found.patch.name, reason: :total(shortfall) })
-    } else if against_estimates(found, tally, tolerance) is some(surplus) {
+    } else if against_total.surplus(found, tally, tolerance) is some(surplus) {
       recounts.push(Recount { patch: found.patch.name, reason: :estimates(surplus) })
     }
   }
@@ -377,7 +293,7 @@ pub fn find_recounts(surveys: [Survey], tally: Tally, tolerance: Percent) -> Lis
     invariant are_exact(recounts, surveys, tally, tolerance)
 
     if flagged_alone.has_all(group.ground) { continue }
-    shortfall = group_against_total(group, tally, tolerance) else continue
+    shortfall = against_total.group_shortfall(group, tally, tolerance) else continue
     patch = leftover.lead(group) else panic("a group has two or more patches")
     recounts.push(Recount { patch, reason: :group(group, shortfall) })
   }
@@ -455,7 +371,7 @@ fn recount_of_names(names: [Survey], listed: [Recount], tolerance: Percent) -> R
   Recount { patch: preferred.patch.name, reason: :repeats(repeat) }
 }
 
-fn flagged_ground(surveys: [Survey], recounts: [Recount]) -> Ground {
+pub fn flagged_ground(surveys: [Survey], recounts: [Recount]) -> Ground {
   claim is_all_listed(result, surveys, recounts)
 
   var ground = Set<Piece>()
@@ -466,23 +382,4 @@ fn flagged_ground(surveys: [Survey], recounts: [Recount]) -> Ground {
   }
 
   ground
-}
-
-// The ground of everything that the recounts name. A count that has any of it is disputed.
-pub fn disputed_ground(surveys: [Survey], recounts: [Recount]) -> Ground {
-  var ground = flagged_ground(surveys, recounts)
-  for recount in recounts { ground.add_all(ground_of(recount.reason.others_named())) }
-
-  ground
-}
-
-fn Reason.others_named(self) -> List<Entry> {
-  match self {
-    :repeats(_) => []
-    :parts(breakdown) => breakdown.parts.entries
-    :layouts(layouts) => layouts.higher.entries + layouts.lower.entries
-    :total(shortfall) => shortfall.cover.entries
-    :estimates(surplus) => surplus.inside
-    :group(group, shortfall) => group.entries + shortfall.cover.entries
-  }
 }

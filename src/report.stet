@@ -3,6 +3,7 @@
 import printf
 import time
 import unicode { Align }
+import ./against_total { Shortfall }
 import ./census { Census, Comparison, Year }
 import ./checks { Remark }
 import ./compare { Match }
@@ -11,7 +12,7 @@ import ./estimate { Estimate }
 import ./figures { Figure }
 import ./patches { Ground }
 import ./plots { Peak }
-import ./recount { Reason, Recount, Shortfall }
+import ./recount { Reason, Recount }
 import ./season { Calendar, Season }
 import ./subtotal { Subtotal }
 import ./survey { Percent, Reading, Survey }
