@@ -209,6 +209,13 @@ test "repeats under two names are listed under the one that a total would use" {
     == ["bca"]
 }
 
+test "a row for layouts doesn't stand in for repeats under two names, and comes after them" {
+  renamed = [count("ba", 2, 1000), count("ba", 2, 1100), count("ab", 2, 1150)]
+  others = [count("cd", 2, 1000), count("ac", 2, 500), count("bd", 2, 500)]
+  expect recounts(renamed[..] + others).filter(one => one.patch == "ab")
+    is [Recount { reason: :repeats(_), .. }, Recount { reason: :layouts(_), .. }]
+}
+
 test "counts that are flagged under one name are flagged under any, and by as wide a gap" (
   seed: u32,
 ) {
