@@ -1,95 +1,17 @@
-// Finds the counts of the same ground that disagree beyond the tolerance.
+// Lists the patches that should be counted again. Each kind of disagreement is found in a file of
+// its own, and this decides which of them get a row.
 
-import time
 import ./against_total {
   Shortfall, Surplus, belies_total, is_above_total, is_below_total, is_group_above_total,
 }
 import ./crossing { Layouts }
-import ./figures { Figure, conflict, too_far }
+import ./figures { too_far }
 import ./leftover
 import ./merged { Breakdown }
 import ./patches { Ground, Piece }
+import ./repeats { Repeat, any_disagree, any_disagree_in, names_for }
 import ./survey { Percent, Reading, Survey }
 import ./tally { Tally }
-
-// What two repeat counts say. On the same day they're compared as they were recorded, which needs
-// no plots. On different days they're compared at the peak, so that lost nests aren't a fault.
-pub data Repeat { first: (time.Date, Figure), second: (time.Date, Figure) }
-
-fn compared(a: Reading, b: Reading) -> Repeat? {
-  is_same_day = a.count.date == b.count.date
-  Repeat {
-    first: (a.count.date, try figure_of(a, is_same_day)),
-    second: (b.count.date, try figure_of(b, is_same_day)),
-  }
-}
-
-fn figure_of(reading: Reading, as_recorded: Bool) -> Figure? {
-  match reading.adjustment {
-    :rejected(_) => none
-    :adjusted(pairs, _) => Figure { pairs: if as_recorded { reading.count.nests } else { pairs } }
-    :unadjusted(_) => Figure { pairs: reading.count.nests, is_minimum: not as_recorded }
-  }
-}
-
-fn Repeat.gap(self) -> F64 { figures.gap(@first.1, @second.1) }
-
-spec fn disagree(a: Reading, b: Reading, tolerance: Percent) -> Bool {
-  if a.adjustment is :rejected(_) or b.adjustment is :rejected(_) { return false }
-  if a.count.date == b.count.date { return too_far(a.count.nests, b.count.nests, tolerance) }
-  is_too_low(a, b, tolerance) or is_too_low(b, a, tolerance)
-}
-
-// Whether a's pairs at the peak are too far below b's, or else below the nests that b saw.
-spec fn is_too_low(a: Reading, b: Reading, tolerance: Percent) -> Bool {
-  other = if b.adjustment is :adjusted(pairs, _) { pairs } else { b.count.nests }
-  a.adjustment is :adjusted(own, _) and own < other and too_far(own, other, tolerance)
-}
-
-spec fn any_disagree(readings: [Reading], tolerance: Percent) -> Bool {
-  any later in 0..readings.size {
-    any earlier in 0..later { disagree(readings[earlier], readings[later], tolerance) }
-  }
-}
-
-// The patches that have these pieces and no others.
-spec fn names_for(pieces: [Piece], surveys: [Survey]) -> [Survey] {
-  surveys.filter(found => found.pieces() == pieces)
-}
-
-// Whether any two of these patches' counts disagree, whichever names they're under.
-spec fn any_disagree_in(names: [Survey], tolerance: Percent) -> Bool {
-  any a in names {
-    any b in names {
-      any first in a.readings {
-        any second in b.readings { disagree(first, second, tolerance) }
-      }
-    }
-  }
-}
-
-// Returns the two of some counts that are furthest apart, if any two disagree.
-fn worst_repeat(readings: [Reading], tolerance: Percent) -> Repeat? {
-  claim (result is not none) == any_disagree(readings, tolerance)
-
-  var worst: Repeat? = none
-  for later in 0..readings.size {
-    spec was_none = worst is none
-    for earlier in 0..later {
-      invariant (worst is none)
-        == (was_none and every other in 0..earlier {
-          not disagree(readings[other], readings[later], tolerance)
-        })
-
-      repeat = compared(readings[earlier], readings[later]) else continue
-      if not conflict(repeat.first.1, repeat.second.1, tolerance) { continue }
-      if worst is some(known) and known.gap() >= repeat.gap() { continue }
-      worst = repeat
-    }
-  }
-
-  worst
-}
 
 pub type Reason =
   | repeats(Repeat)
@@ -103,6 +25,179 @@ pub type Reason =
 
 pub data Recount { patch: Text, reason: Reason }
 
+// `tally` is the season's total, with its gaps filled in. Counts are checked against each other,
+// then one by one against the total, and then in groups. A later stage passes over ground that's
+// all flagged by the earlier ones, since it will be recounted anyway.
+pub fn find_recounts(surveys: [Survey], tally: Tally, tolerance: Percent) -> List<Recount> {
+  claim are_exact(result, surveys, tally, tolerance)
+
+  var recounts = on_each_ground(surveys, tolerance) + for_layouts(surveys, tolerance)
+  recounts.append(for_single_counts(flagged_ground(surveys, recounts), surveys, tally, tolerance))
+  recounts.append(for_groups(flagged_ground(surveys, recounts), surveys, tally, tolerance))
+
+  spec unsorted = recounts
+  in_order = recounts.sorted_by(recount => (recount.patch[..], order_of(recount.reason)))
+  proof permutation_has_same_items(in_order, unsorted)
+  prove every found in surveys { is_listed(found, in_order) == is_listed(found, unsorted) }
+  in_order
+}
+
+// The order of a patch's rows. It has at most one for each reason.
+table order_of(reason: Reason) -> Int {
+  :repeats(_)   => 0
+  :parts(_)     => 1
+  :layouts(_)   => 2
+  :total(_)     => 3
+  :estimates(_) => 4
+  :group(_, _)  => 5
+}
+
+// The ground of the patches that are listed.
+pub fn flagged_ground(surveys: [Survey], recounts: [Recount]) -> Ground {
+  claim is_all_listed(result, surveys, recounts)
+
+  var ground = Set<Piece>()
+  for found in surveys {
+    if recounts.any(recount => recount.patch == found.patch.name) {
+      ground.add_all(found.patch.ground)
+    }
+  }
+
+  ground
+}
+
+fn on_each_ground(surveys: [Survey], tolerance: Percent) -> List<Recount> {
+  claim every recount in result { is_due_to_counts(recount, surveys, tolerance) }
+  claim every found in surveys {
+    not must_recount(found, surveys, tolerance) or is_listed(found, result)
+  }
+
+  claim are_repeats_listed(surveys, result, tolerance)
+
+  var recounts = List<Recount>()
+  groups = surveys.group_by(found => found.pieces()).entry_list()
+  prove every group in groups { identical(group.value, names_for(group.key, surveys)) }
+  for at, group in groups {
+    invariant every recount in recounts { is_due_to_counts(recount, surveys, tolerance) }
+    invariant every done in groups[..at] { has_its_rows(done.value, recounts, surveys, tolerance) }
+
+    recounts.append(on_one_ground(group.value, surveys, tolerance))
+  }
+
+  prove every found in surveys {
+    any group in groups { group.key == found.pieces() }
+  }
+
+  recounts
+}
+
+// The rows for repeats and for parts. `names` are all the patches that have some one ground.
+fn on_one_ground(names: [Survey], surveys: [Survey], tolerance: Percent) -> List<Recount> {
+  proved require every found in names { identical(names_for(found.pieces(), surveys), names) }
+  claim every recount in result { is_due_to_counts(recount, surveys, tolerance) }
+  claim has_its_rows(names, result, surveys, tolerance)
+
+  var recounts = List<Recount>()
+  for at, found in names {
+    invariant every recount in recounts { is_due_to_counts(recount, surveys, tolerance) }
+    invariant every recount in recounts {
+      any other in names { other.patch.name == recount.patch }
+    }
+
+    invariant every done in names[..at] {
+      not must_recount(done, surveys, tolerance) or is_listed(done, recounts)
+    }
+
+    if repeats.under_one_name(found, tolerance) is some(repeat) {
+      recounts.push(Recount { patch: found.patch.name, reason: :repeats(repeat) })
+    }
+
+    if merged.against_parts(found, surveys, tolerance) is some(breakdown) {
+      recounts.push(Recount { patch: found.patch.name, reason: :parts(breakdown) })
+    }
+  }
+
+  // Either of those rows already shows that this very ground's counts are in doubt. A row for
+  // layouts doesn't, since it's about a sum of patches and is just filed under the first. So those
+  // are found apart, and never stand in for this one.
+  if names.size < 2 or not recounts.is_empty() { return recounts }
+  repeat = repeats.across_names(names, tolerance) else return []
+
+  // A total passes over a name whose counts were all rejected.
+  preferred =
+    names.min_by(found => (found.entry() is none, found.rank())) else panic("there are two")
+  [Recount { patch: preferred.patch.name, reason: :repeats(repeat) }]
+}
+
+fn for_layouts(surveys: [Survey], tolerance: Percent) -> List<Recount> {
+  claim every recount in result { is_due_to_counts(recount, surveys, tolerance) }
+
+  crossed = crossing.disagreements(surveys, tolerance)
+  var recounts = List<Recount>()
+  for found in surveys {
+    layouts = crossed.first_where(one => one.lead() == found.patch.name) else continue
+    recounts.push(Recount { patch: found.patch.name, reason: :layouts(layouts) })
+  }
+
+  recounts
+}
+
+fn for_single_counts(
+  flagged: Ground,
+  surveys: [Survey],
+  tally: Tally,
+  tolerance: Percent,
+) -> List<Recount> {
+  claim are_due(result, surveys, tally, tolerance)
+  claim every found in surveys {
+    not belies_total(found, tally, tolerance)
+      or flagged.has_all(found.patch.ground)
+      or is_listed(found, result)
+  }
+
+  var recounts = List<Recount>()
+  for at, found in surveys {
+    invariant are_due(recounts, surveys, tally, tolerance)
+    invariant every done in surveys[..at] {
+      not belies_total(done, tally, tolerance)
+        or flagged.has_all(done.patch.ground)
+        or is_listed(done, recounts)
+    }
+
+    if flagged.has_all(found.patch.ground) { continue }
+    if against_total.shortfall(found, tally, tolerance) is some(shortfall) {
+      recounts.push(Recount { patch: found.patch.name, reason: :total(shortfall) })
+    } else if against_total.surplus(found, tally, tolerance) is some(surplus) {
+      recounts.push(Recount { patch: found.patch.name, reason: :estimates(surplus) })
+    }
+  }
+
+  recounts
+}
+
+fn for_groups(
+  flagged: Ground,
+  surveys: [Survey],
+  tally: Tally,
+  tolerance: Percent,
+) -> List<Recount> {
+  claim are_due(result, surveys, tally, tolerance)
+
+  var recounts = List<Recount>()
+  for group in leftover.groups(surveys, tally) {
+    invariant are_due(recounts, surveys, tally, tolerance)
+
+    if flagged.has_all(group.ground) { continue }
+    shortfall = against_total.group_shortfall(group, tally, tolerance) else continue
+    patch = leftover.lead(group) else panic("a group has two or more patches")
+    recounts.push(Recount { patch, reason: :group(group, shortfall) })
+  }
+
+  recounts
+}
+
+// ## What the list has to hold
+
 // Whether the list has every patch that should be counted again, and no other.
 pub spec fn are_exact(
   recounts: [Recount],
@@ -110,9 +205,7 @@ pub spec fn are_exact(
   tally: Tally,
   tolerance: Percent,
 ) -> Bool {
-  (every recount in recounts {
-    any found in surveys { is_due(recount, found, surveys, tally, tolerance) }
-  })
+  are_due(recounts, surveys, tally, tolerance)
     and (every found in surveys {
       not must_recount(found, surveys, tolerance) or is_listed(found, recounts)
     })
@@ -123,6 +216,12 @@ pub spec fn are_exact(
     }
 }
 
+spec fn are_due(recounts: [Recount], surveys: [Survey], tally: Tally, tolerance: Percent) -> Bool {
+  every recount in recounts {
+    any found in surveys { is_due(recount, found, surveys, tally, tolerance) }
+  }
+}
+
 spec fn is_due(
   recount: Recount,
   found: Survey,
@@ -131,9 +230,8 @@ spec fn is_due(
   tolerance: Percent,
 ) -> Bool {
   recount.patch == found.patch.name and match recount.reason {
-    :repeats(_) => any_disagree_in(names_for(found.pieces(), surveys), tolerance)
-    :parts(breakdown) => breakdown.is_justified(found, surveys, tolerance)
-    :layouts(layouts) => layouts.is_justified(surveys, tolerance) and is_higher(found, layouts)
+    :repeats(_) | :parts(_) | :layouts(_) =>
+      do_counts_disagree(recount.reason, found, surveys, tolerance)
     :total(_) => is_above_total(found, tally, tolerance)
     :estimates(_) => is_below_total(found, tally, tolerance)
     :group(group, _) => {
@@ -141,6 +239,28 @@ spec fn is_due(
         and is_group_above_total(group, tally, tolerance)
         and group.entries.any(entry => entry.name == found.patch.name)
     }
+  }
+}
+
+// Whether a row is due whatever the total has.
+spec fn is_due_to_counts(recount: Recount, surveys: [Survey], tolerance: Percent) -> Bool {
+  any found in surveys {
+    recount.patch == found.patch.name
+      and do_counts_disagree(recount.reason, found, surveys, tolerance)
+  }
+}
+
+spec fn do_counts_disagree(
+  reason: Reason,
+  found: Survey,
+  surveys: [Survey],
+  tolerance: Percent,
+) -> Bool {
+  match reason {
+    :repeats(_) => any_disagree_in(names_for(found.pieces(), surveys), tolerance)
+    :parts(breakdown) => breakdown.is_justified(found, surveys, tolerance)
+    :layouts(layouts) => layouts.is_justified(surveys, tolerance) and is_higher(found, layouts)
+    :total(_) | :estimates(_) | :group(_, _) => false
   }
 }
 
@@ -160,6 +280,18 @@ spec fn is_listed(found: Survey, recounts: [Recount]) -> Bool {
 spec fn are_repeats_listed(surveys: [Survey], recounts: [Recount], tolerance: Percent) -> Bool {
   every found in surveys {
     is_listed_if_disagreeing(names_for(found.pieces(), surveys), recounts, tolerance)
+  }
+}
+
+// Whether the list has the rows that one ground's `names` need for their repeats and their parts.
+spec fn has_its_rows(
+  names: [Survey],
+  recounts: [Recount],
+  surveys: [Survey],
+  tolerance: Percent,
+) -> Bool {
+  is_listed_if_disagreeing(names, recounts, tolerance) and every found in names {
+    not must_recount(found, surveys, tolerance) or is_listed(found, recounts)
   }
 }
 
@@ -229,157 +361,4 @@ pub proof fn never_misleads(
 proof fn widens(higher: Int, high: Int, low: Int, lower: Int, tolerance: Percent) {
   require higher >= high > low >= lower, too_far(high, low, tolerance)
   claim too_far(higher, lower, tolerance)
-}
-
-// `tally` is the season's total, with its gaps filled in.
-pub fn find_recounts(surveys: [Survey], tally: Tally, tolerance: Percent) -> List<Recount> {
-  claim are_exact(result, surveys, tally, tolerance)
-
-  crossed = crossing.disagreements(surveys, tolerance)
-  var recounts = List<Recount>()
-  for at, found in surveys {
-    invariant every recount in recounts {
-      any other in surveys { is_due(recount, other, surveys, tally, tolerance) }
-    }
-
-    invariant every done in surveys[..at] {
-      not must_recount(done, surveys, tolerance) or is_listed(done, recounts)
-    }
-
-    if worst_repeat(found.readings, tolerance) is some(repeat) {
-      recounts.push(Recount { patch: found.patch.name, reason: :repeats(repeat) })
-    }
-
-    if merged.against_parts(found, surveys, tolerance) is some(breakdown) {
-      recounts.push(Recount { patch: found.patch.name, reason: :parts(breakdown) })
-    }
-
-    if crossed.first_where(one => one.lead() == found.patch.name) is some(layouts) {
-      recounts.push(Recount { patch: found.patch.name, reason: :layouts(layouts) })
-    }
-  }
-
-  // A patch's repeats come before its other rows.
-  recounts = repeats_across_names(surveys, recounts, tolerance) + recounts
-
-  // Ground that will be recounted anyway isn't listed again for the total.
-  flagged = flagged_ground(surveys, recounts)
-  for at, found in surveys {
-    invariant every recount in recounts {
-      any other in surveys { is_due(recount, other, surveys, tally, tolerance) }
-    }
-
-    invariant every other in surveys {
-      not must_recount(other, surveys, tolerance) or is_listed(other, recounts)
-    }
-
-    invariant are_repeats_listed(surveys, recounts, tolerance)
-    invariant is_all_listed(flagged, surveys, recounts)
-    invariant every done in surveys[..at] {
-      not belies_total(done, tally, tolerance)
-        or is_all_listed(done.patch.ground, surveys, recounts)
-    }
-
-    if flagged.has_all(found.patch.ground) { continue }
-    if against_total.shortfall(found, tally, tolerance) is some(shortfall) {
-      recounts.push(Recount { patch: found.patch.name, reason: :total(shortfall) })
-    } else if against_total.surplus(found, tally, tolerance) is some(surplus) {
-      recounts.push(Recount { patch: found.patch.name, reason: :estimates(surplus) })
-    }
-  }
-
-  flagged_alone = flagged_ground(surveys, recounts)
-  for group in leftover.groups(surveys, tally) {
-    invariant are_exact(recounts, surveys, tally, tolerance)
-
-    if flagged_alone.has_all(group.ground) { continue }
-    shortfall = against_total.group_shortfall(group, tally, tolerance) else continue
-    patch = leftover.lead(group) else panic("a group has two or more patches")
-    recounts.push(Recount { patch, reason: :group(group, shortfall) })
-  }
-
-  spec unsorted = recounts
-  in_order = recounts.sorted_by(recount => recount.patch[..])
-  proof permutation_has_same_items(in_order, unsorted)
-  prove every found in surveys { is_listed(found, in_order) == is_listed(found, unsorted) }
-  in_order
-}
-
-// The counts of a renamed patch are repeats, whichever of its names they're under. Returns the rows
-// to add to those that are `listed` for each name by itself.
-fn repeats_across_names(surveys: [Survey], listed: [Recount], tolerance: Percent) -> List<Recount> {
-  proved require are_own_repeats_listed(surveys, listed, tolerance)
-  claim every recount in result { is_for_repeats(recount, surveys, tolerance) }
-  claim are_repeats_listed(surveys, result + listed, tolerance)
-
-  var recounts = List<Recount>()
-  groups = surveys.group_by(found => found.pieces()).entry_list()
-  prove every group in groups { identical(group.value, names_for(group.key, surveys)) }
-  for at, group in groups {
-    invariant every recount in recounts { is_for_repeats(recount, surveys, tolerance) }
-    invariant every done in groups[..at] {
-      is_listed_if_disagreeing(done.value, recounts + listed, tolerance)
-    }
-
-    recount = recount_of_names(group.value, listed, tolerance) else continue
-    prove is_for_repeats(recount, surveys, tolerance)
-    recounts.push(recount)
-  }
-
-  prove every found in surveys {
-    any group in groups { group.key == found.pieces() }
-  }
-
-  recounts
-}
-
-spec fn are_own_repeats_listed(surveys: [Survey], listed: [Recount], tolerance: Percent) -> Bool {
-  every found in surveys {
-    not any_disagree(found.readings, tolerance) or is_listed(found, listed)
-  }
-}
-
-spec fn is_for_repeats(recount: Recount, surveys: [Survey], tolerance: Percent) -> Bool {
-  recount.reason is :repeats(_) and any found in surveys {
-    recount.patch == found.patch.name
-      and any_disagree_in(names_for(found.pieces(), surveys), tolerance)
-  }
-}
-
-// `names` all have the same ground, which needs no more rows if it's listed for repeats or parts.
-fn recount_of_names(names: [Survey], listed: [Recount], tolerance: Percent) -> Recount? {
-  proved require are_own_repeats_listed(names, listed, tolerance)
-  claim result is not none or is_listed_if_disagreeing(names, listed, tolerance)
-  claim if result is some(recount) {
-    recount.reason is :repeats(_)
-      and any_disagree_in(names, tolerance)
-      and any found in names { found.patch.name == recount.patch }
-  }
-
-  if names.size < 2 { return none }
-  for recount in listed {
-    if recount.reason is :layouts(_) { continue }
-    if names.any(found => found.patch.name == recount.patch) { return none }
-  }
-
-  readings = names.flat_map(found => found.readings).sorted_by(reading => reading.count.date)
-  repeat = try worst_repeat(readings, tolerance)
-
-  // A total passes over a name whose counts were all rejected.
-  preferred =
-    names.min_by(found => (found.entry() is none, found.rank())) else panic("there are two")
-  Recount { patch: preferred.patch.name, reason: :repeats(repeat) }
-}
-
-pub fn flagged_ground(surveys: [Survey], recounts: [Recount]) -> Ground {
-  claim is_all_listed(result, surveys, recounts)
-
-  var ground = Set<Piece>()
-  for found in surveys {
-    if recounts.any(recount => recount.patch == found.patch.name) {
-      ground.add_all(found.patch.ground)
-    }
-  }
-
-  ground
 }

@@ -1,5 +1,6 @@
 import random
 import ./counts { Count }
+import ./figures { Figure }
 import ./fixtures { count, patch, survey_of }
 
 fn recounts(counts: [Count], tolerance: Percent = 10) -> List<Recount> {
