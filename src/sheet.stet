@@ -67,11 +67,13 @@ fn is_opened_by_ditto(cell: Str, rest: Str) -> Bool {
   (_, some(last_line)) = cell.cut_last('\n') else return false
   if begins_with_cell_end(cell) { return true }
 
-  // With a space after it, the quote may open a note, but not if the closing one stands alone in a
-  // row's cell too.
-  is_closed_by_ditto =
-    last_line.trim().ends_with(",") or (last_line.is_blank() and rest.starts_with(`",`))
-  is_closed_by_ditto and begins_with_cell_end(cell[cell.skip(0, blanks)..])
+  // With a space after it, the quote may open a note, but not if the closing one is a ditto mark
+  // too. A note's closing quote follows its words, while a mark begins a cell of a row. So a mark
+  // comes after a comma, or else it's first on its line and the row's other cells follow. A quote
+  // with a line to itself can't be a row, since every file has several columns, so it ends a note.
+  follows_a_cell = last_line.trim().ends_with(",")
+  begins_a_row = last_line.is_blank() and rest.starts_with(`",`)
+  (follows_a_cell or begins_a_row) and begins_with_cell_end(cell[cell.skip(0, blanks)..])
 }
 
 fn begins_with_cell_end(text: Str) -> Bool { [",", "\n", "\r\n"].any(end => text.starts_with(end)) }
