@@ -31,14 +31,20 @@ pub data Recount { patch: Text, reason: Reason }
 pub fn find_recounts(surveys: [Survey], tally: Tally, tolerance: Percent) -> List<Recount> {
   claim are_exact(result, surveys, tally, tolerance)
 
-  var recounts = on_each_ground(surveys, tolerance) + for_layouts(surveys, tolerance)
-  recounts.append(for_single_counts(flagged_ground(surveys, recounts), surveys, tally, tolerance))
-  recounts.append(for_groups(flagged_ground(surveys, recounts), surveys, tally, tolerance))
+  among_counts = on_each_ground(surveys, tolerance) + for_layouts(surveys, tolerance)
+  prove are_due(among_counts, surveys, tally, tolerance)
+  flagged = flagged_ground(surveys, among_counts)
+  one_by_one = among_counts + for_single_counts(flagged, surveys, tally, tolerance)
+  prove are_due(one_by_one, surveys, tally, tolerance)
+  prove is_all_listed(flagged, surveys, one_by_one)
+  prove are_exact(one_by_one, surveys, tally, tolerance)
+  recounts = one_by_one + for_groups(flagged_ground(surveys, one_by_one), surveys, tally, tolerance)
+  prove are_due(recounts, surveys, tally, tolerance)
+  prove are_exact(recounts, surveys, tally, tolerance)
 
   spec unsorted = recounts
   in_order = recounts.sorted_by(recount => (recount.patch[..], order_of(recount.reason)))
-  proof permutation_has_same_items(in_order, unsorted)
-  prove every found in surveys { is_listed(found, in_order) == is_listed(found, unsorted) }
+  proof order_is_ignored(unsorted, in_order, surveys, tally, tolerance)
   in_order
 }
 
@@ -97,6 +103,10 @@ fn on_one_ground(names: [Survey], surveys: [Survey], tolerance: Percent) -> List
   claim every recount in result { is_due_to_counts(recount, surveys, tolerance) }
   claim has_its_rows(names, result, surveys, tolerance)
 
+  prove every found in names {
+    any other in surveys { identical(other, found) }
+  }
+
   var recounts = List<Recount>()
   for at, found in names {
     invariant every recount in recounts { is_due_to_counts(recount, surveys, tolerance) }
@@ -109,6 +119,8 @@ fn on_one_ground(names: [Survey], surveys: [Survey], tolerance: Percent) -> List
     }
 
     if repeats.under_one_name(found, tolerance) is some(repeat) {
+      prove any_disagree_in(names, tolerance)
+      prove do_counts_disagree(:repeats(repeat), found, surveys, tolerance)
       recounts.push(Recount { patch: found.patch.name, reason: :repeats(repeat) })
     }
 
@@ -120,12 +132,18 @@ fn on_one_ground(names: [Survey], surveys: [Survey], tolerance: Percent) -> List
   // Either of those rows already shows that this very ground's counts are in doubt. A row for
   // layouts doesn't, since it's about a sum of patches and is just filed under the first. So those
   // are found apart, and never stand in for this one.
-  if names.size < 2 or not recounts.is_empty() { return recounts }
+  if not recounts.is_empty() {
+    prove any found in names { found.patch.name == recounts[0].patch }
+    return recounts
+  }
+
+  if names.size < 2 { return [] }
   repeat = repeats.across_names(names, tolerance) else return []
 
   // A total passes over a name whose counts were all rejected.
   preferred =
     names.min_by(found => (found.entry() is none, found.rank())) else panic("there are two")
+  prove do_counts_disagree(:repeats(repeat), preferred, surveys, tolerance)
   [Recount { patch: preferred.patch.name, reason: :repeats(repeat) }]
 }
 
@@ -303,6 +321,21 @@ spec fn is_all_listed(ground: Ground, surveys: [Survey], recounts: [Recount]) ->
   every piece in ground {
     any found in surveys { found.patch.ground.has(piece) and is_listed(found, recounts) }
   }
+}
+
+proof fn order_is_ignored(
+  a: [Recount],
+  b: [Recount],
+  surveys: [Survey],
+  tally: Tally,
+  tolerance: Percent,
+) {
+  require is_permutation(b, a), are_exact(a, surveys, tally, tolerance)
+  claim are_exact(b, surveys, tally, tolerance)
+
+  permutation_has_same_items(b, a)
+  prove every found in surveys { is_listed(found, b) == is_listed(found, a) }
+  prove are_due(b, surveys, tally, tolerance)
 }
 
 // The harm that the list is there to prevent: a total that looks final, but is well below the
