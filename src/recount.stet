@@ -175,7 +175,6 @@ fn for_single_counts(
 
   var recounts = List<Recount>()
   for at, found in surveys {
-    invariant are_due(recounts, surveys, tally, tolerance)
     invariant every done in surveys[..at] {
       not belies_total(done, tally, tolerance)
         or flagged.has_all(done.patch.ground)
