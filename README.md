@@ -1,6 +1,25 @@
 # Penguin breeding pair census
 
-Turns nest counts made on different dates into a colony total. It scales each count to the season's peak, estimates the patches that nobody reached, flags counts to repeat, and compares equivalent ground across years.
+This command works out how many pairs of penguins bred in a colony, from the nests that a field team counted.
+
+The team counts the colony one *patch* at a time, on whatever days the weather allows. By then some nests have been abandoned, and some patches are never reached. So the team also checks a few small reference *plots* every day. The command uses those to scale each count to the season's *peak*, when the most nests were occupied. It then estimates the patches that nobody reached, lists the counts that should be repeated, and compares the same ground across years.
+
+## An example
+The command reads three CSV files. The first, [example/counts.csv](example/counts.csv), has a row for each count of a patch:
+
+    date,patch,nests,reject_reason
+    2023-12-01,Beach,412,
+    2023-12-06,Beach,371,
+    2023-12-02,Gully,188,
+
+The second, [example/patches.csv](example/patches.csv), lists the patches and how their boundaries changed. The third, [example/plots.csv](example/plots.csv), has a row for each day's check of each plot:
+
+    date,plot,nests
+    2023-11-27,P1,32
+    2023-11-27,P2,29
+    2023-11-27,P3,39
+
+Build the program and run it from the top of this project:
 
     stet build
     tmp/main example/counts.csv example/patches.csv example/plots.csv
@@ -14,6 +33,23 @@ That prints [example/report.txt](example/report.txt), which begins:
     2024/25           1,662  1,502 to 1,839  includes 156 on uncounted ground
     2025/26           1,571  1,452 to 1,699  recount needed
 
+The report goes on to list the recounts, compare the seasons, and show each season's raw counts:
+
+    Patch  Date        Raw count    Plots  At peak  Pairs       95% range  Notes
+    Beach  2023-12-01        412  128/128      412    414      382 to 448
+    Beach  2023-12-06        371  114/128      417
+
+On 6 December the plots held 114 of the 128 nests that they had at the peak, so Beach's 371 nests stand for 417 pairs. Its two counts together give it 414.
+
+## The words that this page uses
+- A count is **adjusted** if it could be scaled to the peak. One from a day that the plot checks don't span is **unadjusted**, and is only a minimum.
+- An **estimate** stands in for ground that has no usable count. It comes from another season's counts, or from the ground's area.
+- A **figure** is the number of pairs for some ground in one season, such as Beach's 414. It's either what a patch's counts come to, or an estimate.
+- A season's **total** is the sum of figures that don't overlap. Any other count that overlaps them is **left out** of it.
+- A total is **complete** if it covers the whole colony and has no unadjusted count. Otherwise it reads `1,234 + unknown`.
+- A **piece** of ground is never divided, and keeps its name. Patches are made of pieces, which is how they can merge and split.
+
+## Options
 | Option | Meaning | Default |
 |-|-|-|
 | `--areas FILE` | Measured areas, to estimate ground that would otherwise be unknown | none |
@@ -23,10 +59,10 @@ That prints [example/report.txt](example/report.txt), which begins:
 | `--baseline 2023` | Compare every season with this one | the season before |
 | `--season-start 1` | The month in which a season starts | 7, so 2024 is July 2024 to June 2025 |
 
-It exits with 0 after a report, even one that asks for recounts, 1 for a mistake in a file, 2 for a bad option or an unreadable file, and 3 if the report couldn't be written.
+The command exits with 0 after a report, even one that asks for recounts. It exits with 1 for a mistake in a file, 2 for a bad option or an unreadable file, and 3 if the report couldn't be written.
 
-## The three files
-All are UTF-8 CSV with a header. Rows can be in any order, other columns are ignored, and names ignore case.
+## The files
+Each is a UTF-8 CSV file with a header. Rows can be in any order, other columns are ignored, and names ignore case.
 
 Don't use ditto marks (`"`), since CSV takes two of them as the quotes around one cell. A cell that runs onto another line is a mistake if its opening quote is followed directly by a comma or the line's end. Other notes of several lines are read.
 
@@ -50,18 +86,22 @@ Don't use ditto marks (`"`), since CSV takes two of them as the quotes around on
 - If the colony **spreads**, list the piece under the optional `new_ground`. If it joins a patch, list that patch's old pieces under `ground` too.
 - Always list pieces, and not patches. A name that could be either is refused, unless both come to the same ground.
 
-**Plots** has `date`, `plot` and `nests`, with a row for each day's check of each reference plot. Leave out the days that were missed. To reject a check, say why in an optional `reject_reason` column. It's still listed, but the figures are as if its row were deleted, and another check of that plot may share its day.
+**Plots** has `date`, `plot` and `nests`, with a row for each day's check of each reference plot. Leave out the days that were missed. To reject a check, say why in an optional `reject_reason` column. It's still listed, but the results are as if its row were deleted, and another check of that plot may share its day.
 
-A check is **doubtful** if it's far above its plot's previous and next checks that season, or both are far above it. That means by more than a quarter of the lower figure, and by at least 5 nests. It's listed, and its season's total is marked, but it's used until it's rejected.
+A check is **doubtful** if it's far above its plot's previous and next checks that season, or both are far above it. That means by more than a quarter of the lower number, and by at least 5 nests. It's listed, and its season's total is marked, but it's used until it's rejected.
 
 ## Ground that nobody can reach
 Say that the example's colony also has an Arch, on which nobody can land. Then its totals read `1,759 + unknown` and so on. With the areas that were measured from photographs, they're complete:
 
     tmp/main example/counts.csv example/patches-with-arch.csv example/plots.csv --areas example/areas.csv
 
+The first two totals become:
+
     Season   Breeding pairs       95% range  Notes
     2023/24           2,008  1,815 to 2,222  includes 249 on uncounted ground (249 from area)
     2024/25           1,896  1,652 to 2,176  includes 390 on uncounted ground (234 from area)
+
+Each season's table then has a row for the Arch:
 
     Patch  Date         Raw count    Plots  At peak  Pairs       95% range  Notes
     Arch   not visited                                 249      145 to 427  estimated from 300 m² in 2023/24, at 0.83 pairs per m²
@@ -90,13 +130,13 @@ That adds a section after the colony totals, and changes nothing else:
 
 ## The method
 1. **The peak** is the day on which the plots together held the most nests. A count is multiplied by their nests at the peak over their nests on its day. Missed checks are interpolated, but nothing is guessed before the first or after the last. The total says that the peak may be missed if the checks show no rise or no fall, or have a gap of more than 7 days next to it.
-2. **Repeat counts** are averaged, each weighted by the share of nests still there. They're flagged if any two of the very same ground disagree, even under a patch's old and new names, if a merged patch disagrees with its parts, or if two layouts of patches disagree on the same ground, whether at the peak or as counted on one day.
-3. **Where counted patches overlap,** the larger goes into the total, and the other is left out. That one is flagged if it shows far more pairs than the total has for the ground around it, or far fewer than the total has estimated inside it. Left-out counts that overlap the same figures are also added up, if any of those is an estimate, and flagged if together they show far more. They're taken in the total's order of preference, skipping any that overlaps one already taken.
-4. **Unvisited ground** takes its count from the nearest season whose total has one, scaled by the change on ground that both totals counted. If that fails, or the ground was last counted as empty, it's unknown, and the total reads `1,234 + unknown`.
+2. **Repeat counts** are averaged, each weighted by the share of nests still there. They're flagged for a recount if any two of the very same ground disagree, even under a patch's old and new names. So is a merged patch that disagrees with its parts, and so are two *layouts*, or sets of patches that divide the same ground differently. Counts from one day are compared as they were recorded, and others at the peak, where an unadjusted count is never found too low.
+3. **Where counted patches overlap,** the larger goes into the total, and the other is left out. That one is flagged if it shows far more pairs than the total has for the ground around it, or far fewer than the total has estimated inside it. Left-out counts that overlap the same figures are also added up, if any of those is an estimate, and flagged if together they show far more.
+4. **Unvisited ground** takes its count from the nearest season whose total has one, scaled by the change on ground that both totals counted. That change is the *trend*. If that fails, or the ground was last counted as empty, it's unknown.
 5. **With `--areas`,** a mapped patch that's still unknown gets its area times the season's density, from the nearest mapping that gives one. The density is the pairs over the area, on the ground where the total's adjusted counts line up with the mapping, which takes at least two groups of patches. So an old mapping follows the colony's trend. A mapping isn't used for ground that was counted as empty in a season at least as near.
-6. **Years are compared** on the smallest groups of patches that cover the same ground in both totals. Where the totals don't line up, counts that were left out of them are used too. Estimates for unvisited ground are never compared.
-7. **A count is disputed** if its ground overlaps anything that's named in its season's Recounts rows, in any column. An estimate that's taken from one is marked, and so is its season's total, unless the dispute touches only the trend. An estimate from area is taken from all the counts that set its density. A comparison lists its rows that use one.
-8. **The 95% ranges** are log-normal, and allow for counting error, for the plots being a small sample, and for an unvisited patch straying from the trend or the density. On any day but the peak's, the relative standard error of a count's scaling is at least 2 divided by the peak nests of the plots that scale it, even if they lost none. The low end for a patch, a total or a subtotal, complete or not, is the highest of three: that of its log-normal range, the one for its counts without any estimates, and the one for those counts if each adjusted count had been made, as recorded, on the peak day. Comparisons keep their log-normal ranges.
+6. **Years are compared** on the smallest groups of patches that cover the same ground in both totals. Where the totals don't line up, counts that were left out of them are used too. Estimates are never compared.
+7. **A count is disputed** if its ground overlaps anything that's named in its season's Recounts rows, in any column. An estimate that's taken from one is marked, and so is its season's total, unless the dispute touches only the trend. An estimate from area is taken from all the counts that set its density. A comparison lists its rows that use a disputed count.
+8. **The 95% ranges** are log-normal. They allow for counting error, for the plots being a small sample, and for an unvisited patch straying from the trend or the density. Nests that were seen are there whatever else is in doubt, so the range for a patch, a total or a subtotal starts no lower than that of its counts alone, whether they're scaled or as recorded.
 
 ## Limits
 **In the files**
@@ -122,50 +162,65 @@ That adds a section after the colony totals, and changes nothing else:
 - One poor season stops the comparison across it, unless you give `--baseline`.
 - A comparison doesn't repeat its seasons' warnings about plots.
 
-## What's proved, and what's tested
-The proofs hold for every input on which the program finishes. They cover the working out, and not the steps on either side of it. Reading the files and the options, the width of the 95% ranges, the marks for disputed counts and the printed report, with its notes, are only tested. A count is *adjusted* if it could be scaled to the peak.
+## What's proved, and what's only tested
+What's *proved* has been checked by the compiler for every input on which the program finishes. What's *only tested* has been tried on examples, and on made-up colonies.
 
-**Raw counts.** Once the file has been read, each row of counts reaches its own season and patch exactly once, with its date and its nests, and gets a line for the report with that patch and that number. Only a `reject_reason` rejects it.
+The proofs cover the working out. Reading the files and the options is only tested, and so is printing the report, with its notes and its marks for disputed counts.
 
-**Scaling.** A count that isn't rejected is scaled by its own season's plots on its own day, whenever they give figures for that day and the peak, and the result is at most 100,000,000. It's scaled to the nearest pair, and never to fewer than the nests seen. Finding the peak and the plots' figures is only tested. So is the step from a patch's scaled counts to its pairs in the total, even if it has just one count.
+### Counts
+It's proved that:
+- Each row of counts that's read goes to its own season and patch once, and gets a line for the report with its number unchanged. Only a `reject_reason` rejects it.
+- Any other count is scaled by its own season's plots, if they give a share for its day and the result is at most 100,000,000. It's scaled to the nearest pair, and never to fewer than the nests that were seen.
+- A rejected plot check is left out of its plot's checks, and is passed to the report with its reason.
 
-**Plot checks.** A rejected check is left out of its plot's list of checks, and is passed to the report with its reason. That rejecting a check gives the same figures as deleting it is only tested, and so is finding the doubtful checks and the long gaps.
+Finding the peak, the plots' shares, the doubtful checks and the long gaps is only tested. So is turning a patch's scaled counts into its figure, and that rejecting a check is the same as deleting it.
 
-**Totals.**
-- No piece of ground is in two of the figures that a season's total adds up.
-- Each figure is a counted patch's own, on that patch's ground, or is marked as an estimate.
+### Totals
+It's proved that:
+- No ground is counted twice in a total.
+- Each figure is a counted patch's own, or is marked as an estimate. No estimate is zero.
 - A patch with a count that isn't rejected is only left out for another count that overlaps it. An adjusted count only gives way to an adjusted count of at least as many pieces.
-- No estimate for unvisited ground is zero. A total is complete only if it covers all of the colony's ground and has no unadjusted count, and the ground that it lacks is exactly what's listed as unknown.
+- A total is only complete if it covers the whole colony and has no unadjusted count. The ground that it lacks is exactly what's listed as unknown.
 
-That the patches and the colony have the ground that the patches file gives them is only tested. So are ties between overlapping patches, which ground gets an estimate from another season, from which season, and how large it is.
+Working out each patch's ground from the patches file is only tested, and so is breaking a tie between overlapping patches.
 
-**Estimates from area.** What's proved of totals, recounts and comparisons holds with `--areas` too. Besides that:
-- Adding these estimates to a total leaves its other figures as they were.
-- Each is marked as from area, and is for a patch of the mapping that it names.
-- It's that patch's area times the density, to the nearest pair, halves up, and at least 1.
-- It has no ground that was found to be empty in a season at least as near as the mapping's.
+### Estimates
+It's proved that:
+- Adding an estimate leaves the total's other figures as they were.
+- An estimate from area is marked as one. It's a mapped patch's area times the density, to the nearest pair, and at least 1.
+- It has no ground that was found empty in a season at least as near as its mapping's.
 
-Finding the density and the empty ground, choosing the mapping, and that a patch gets an estimate whenever it's due are only tested. So is that areas change no comparison, and no other season's estimate.
+Which ground gets an estimate, and from which season or mapping, is only tested. So are the trend, the density, finding the empty ground, and that areas change no comparison and no other estimate.
 
-**Subtotals.**
-- No piece of ground is in two of a subtotal's figures. It's complete only if it covers all of the patches' ground and has no unadjusted count.
-- Each figure is a named patch's own adjusted count, or is one of the total's figures that lies wholly inside a named patch. An estimate is still marked as one.
-- A patch that shares no ground with the others gives its adjusted count if it has one, and otherwise all of the total's figures that lie wholly inside it.
+### Recounts
+Here "too far" and "disagree" mean by more than the tolerance. It's proved that:
+- A patch is listed if two of its counts disagree. If they're under different names for the very same ground, one of those names is listed.
+- A patch is listed if it disagrees with the sum of its counted parts, so long as those don't overlap each other. Parts that don't cover it can only show that it's too low, and counts that are all from one day need only agree on that day.
+- If a patch is too far above the total's figures that cover it, all of its ground is listed. So a complete total with no recount is never too far below any one count that isn't rejected.
+- If a patch is too far below the total's figures inside it, and one of those is an estimate, all of its ground is listed too.
+- A patch is only listed for one of those reasons, or for being in a layout or a group of patches that really has too many pairs.
 
-Finding the named patches and their ground in each season, which seasons get a row, the choice of figures where the patches share ground, and that the rest of the report is unchanged are only tested.
+Finding such layouts and groups is only tested, and some are missed. So are parts that overlap each other, the choice among a ground's names, the numbers that are shown as the reason, and that rounding doesn't flag parts from one day.
 
-**Ranges.** The low end for a patch, a total or a subtotal is never above its figure, and is never below what it would be without the estimates. That the high end is at least the figure is only tested, and so is the low end's size.
+### Comparisons
+It's proved that:
+- The two sides are the very same ground, and are adjusted counts from the two seasons that it names.
+- No ground is in a comparison twice, and it has all the ground on which the two totals' adjusted counts line up.
 
-**Recounts.** Counts from the same day are compared as they were recorded, and others at the peak. There an unadjusted count is only a minimum, so it's never found too low, and two of them from different days never disagree.
-- A patch is listed if two of its counts disagree beyond the tolerance.
-- If two counts of the very same ground disagree under different names, one of that ground's names is listed. Which one is only tested.
-- A patch is listed if it disagrees with the sum of its counted parts, at the peak or on one day. Parts that don't cover it can only show that it's too low, and counts that are all from one day need only agree on that day. If any of the parts overlap each other, this is only tested.
-- If a patch's pairs, or the nests in any of its counts, are too far above the total's figures that cover its ground, all of that ground is listed. So a complete total with no recount is never further below the nests in any one count than the tolerance allows, unless that count was rejected. That says nothing of several left-out counts added together.
-- If a patch's pairs are too far below the total's figures inside it, and any of those is an estimate, all of its ground is listed too.
-- No patch is listed for anything else, unless it's in a layout of patches with too many pairs for another layout that covers the same ground, or in a group of patches with too many for figures of the total that cover their ground and include an estimate.
+Finding more ground among the left-out counts is only tested. So are the choice of seasons, the list of what's left out, and the percentages.
 
-Finding such layouts and groups is only tested, and some are missed. The figures that are shown as the reason are only tested too, as is that rounding at the peak doesn't flag a merged patch against parts from the same day.
+### Subtotals
+It's proved that:
+- No ground is counted twice in a subtotal. It's only complete if it covers all of its patches' ground and has no unadjusted count.
+- Each figure is a named patch's own adjusted count, or is one of the total's figures that lies wholly inside a named patch.
+- A patch that shares no ground with the others gives its adjusted count if it has one, and otherwise all of the total's figures inside it.
 
-**Comparisons.** The two sides of a comparison are the very same ground, and are adjusted counts from the two seasons that it names. No ground is in it twice, and it has all the ground on which the two totals' adjusted counts line up. Finding more among the counts that the totals left out is only tested, and where boundaries cross, it can miss a patch that both seasons counted. Which seasons are compared, the list of what's left out, and the percentages are only tested too.
+Finding the named patches and their ground is only tested. So are which seasons get a row, the choice of figures where patches share ground, and that the rest of the report is unchanged.
 
-**The tests** compare the plots' figures, the boundaries, the estimates from area and the subtotals with simple versions that were written to check them. They also run made-up colonies of known size, with perfect counts and with wrong ones. In 400 noisy ones the ranges held the true total about 98% of the time. But those had no estimates from area, and their patches strayed from the trend by only about 10%.
+### Ranges
+It's proved that the low end for a patch, a total or a subtotal is never above its pairs, and is never below what it would be without the estimates.
+
+Everything else about the ranges is only tested. In 400 noisy colonies of known size, they held the true total about 98% of the time. But those colonies had no estimates from area, and their patches strayed from the trend by only about 10%.
+
+### Running the checks
+`stet prove` checks the proofs, and `stet test --scripts` runs the tests. Some tests compare the program with simple versions that were written to check it. Others take a census of made-up colonies, with perfect counts and with wrong ones.

@@ -1,20 +1,35 @@
 #!/bin/sh
-# Checks that the built program prints the report that README.md points to.
+# Checks that README.md's examples run as they're shown.
 set -eu
 
-example=$(dirname "$0")/../example
-"$PROGRAM" "$example/counts.csv" "$example/patches.csv" "$example/plots.csv" > report
-diff "$example/report.txt" report
+top=$(cd "$(dirname "$0")/.." && pwd)
+ln -s "$top/example" example
 
-# The lines that README.md shows for --areas are in that report.
-"$PROGRAM" "$example/counts.csv" "$example/patches-with-arch.csv" "$example/plots.csv" \
-  --areas "$example/areas.csv" > report
-grep -E '^    .*(from area\)|per m²)$' "$example/../README.md" | cut -c 5- > shown
+# Runs README.md's command that ends with these words.
+run_shown() {
+  arguments=$(sed -n "s|^    tmp/main \(.*$1\)\$|\1|p" "$top/README.md")
+  "$PROGRAM" $arguments > report
+}
+
+# Checks that a file has the lines of README.md's block that begins with $1, together and in order.
+expect_block() {
+  sed -n "/^    $1/,/^\$/p" "$top/README.md" | sed '/^$/,$d' | cut -c 5- > shown
+  [ -s shown ]
+  grep -m 1 -xF -A $(($(wc -l < shown) - 1)) "$(head -n 1 shown)" "$2" | diff shown -
+}
+
+expect_block 'date,patch' example/counts.csv
+expect_block 'date,plot' example/plots.csv
+
+run_shown example/plots.csv
+diff example/report.txt report
+expect_block 'Colony totals' report
+expect_block 'Patch  Date' report
+
+run_shown '--areas example/areas.csv'
+grep -E '^    .*(from area\)|per m²)$' "$top/README.md" | cut -c 5- > shown
 [ "$(grep -cxFf shown report)" = 3 ]
 
-# So is the section that it shows for --subtotal.
-"$PROGRAM" "$example/counts.csv" "$example/patches.csv" "$example/plots.csv" \
-  --subtotal Stack --subtotal Beach > report
-sed -n '/^    Subtotal of/,/^$/p' "$example/../README.md" | cut -c 5- > shown
-sed -n '/^Subtotal of/,/^$/p' report | diff shown -
-[ -s shown ]
+run_shown '--subtotal Beach'
+expect_block 'Subtotal of' report
+sed -n '/^Subtotal of/,/^$/p' report | sed '/^$/d' | diff shown -
