@@ -139,25 +139,18 @@ That adds a section after the colony totals, and changes nothing else:
 8. **The 95% ranges** are log-normal. They allow for counting error, for the plots being a small sample, and for an unvisited patch straying from the trend or the density. Nests that were seen are there whatever else is in doubt, so the range for a patch, a total or a subtotal starts no lower than that of its counts alone, whether they're scaled or as recorded.
 
 ## Limits
-**In the files**
 - If a note's closing quote is forgotten, a later ditto mark in that column closes it, and the rows in between are lost. That can't be told from a note of several lines that ends in a comma.
 - A no-break space after `reject_reason` in a header hides that column. Two columns of one name are refused, even ignored ones.
 - A piece that's misspelt in the first season is new ground, so it can be counted twice.
 - Small slips in plot checks go unnoticed, and so does any slip in a plot's first or last check.
-
-**In totals and recounts**
 - Not every combination of overlapping counts is tried. So a disagreement can go unflagged, and a total can estimate ground, or leave it unknown, though other counts would have covered it.
 - Counts from outside the plot checks aren't compared with each other across days, and a 0 there doesn't show that ground was empty.
 - A subtotal doesn't say when its ground changes, or when a recount questions its estimate.
-
-**In estimates and ranges**
 - Ground that's estimated as a whole less its counted part takes up that part's decline.
 - A disputed count can set another season's trend with no mark.
 - Ground that's estimated from its area is assumed to be as densely nested as the rest. A mapped patch that's only partly unknown gets no estimate.
 - An estimate's range doesn't fully allow for the scaling of the counts that it's taken from, so it can be narrower than theirs. One from another season has that error only through the trend, and one from area doesn't have it at all.
 - The ranges assume that the patches lose nests as the plots do, and they haven't been checked against field data.
-
-**In comparisons**
 - Where boundaries cross, a patch that both seasons counted can go uncompared, even under `No ground has adjusted counts in both.`
 - One poor season stops the comparison across it, unless you give `--baseline`.
 - A comparison doesn't repeat its seasons' warnings about plots.
